@@ -1,0 +1,78 @@
+// A blend of the three buckets.
+import json { Json }
+
+pub type Share = Int where 0 <= it <= 100
+
+// The buckets have no labels, so the player chalks a letter on each.
+pub table Bucket | letter: Str {
+  a              | "A"
+  b              | "B"
+  c              | "C"
+}
+
+// Three whole percentages that total one hundred. No other value of this type can be made, or read
+// from what's saved.
+pub data Blend { a: Share, b: Share, c: Share } where a + b + c == 100
+pub Blend is Json
+
+pub const even = Blend { a: 34, b: 33, c: 33 }
+
+pub fn Blend.share(self, bucket: Bucket) -> Share {
+  match bucket {
+    :a => @a
+    :b => @b
+    :c => @c
+  }
+}
+
+pub fn Blend.label(self) -> Text { "A {@a} · B {@b} · C {@c}" }
+
+// The most that any one bucket's share differs between the two blends.
+pub fn Blend.distance(self, other: Blend) -> Int {
+  max((@a - other.a).abs(), max((@b - other.b).abs(), (@c - other.c).abs()))
+}
+
+// Sets one bucket's share. The other two divide the rest in the proportion that they had.
+pub fn Blend.with_share(self, bucket: Bucket, share: Share) -> Blend {
+  claim result.share(bucket) == share
+
+  rest = 100 - share
+  match bucket {
+    :a => {
+      b = first_part(rest, @b, @c)
+      Blend { a: share, b, c: rest - b }
+    }
+    :b => {
+      c = first_part(rest, @c, @a)
+      Blend { a: rest - c, b: share, c }
+    }
+    :c => {
+      a = first_part(rest, @a, @b)
+      Blend { a, b: rest - a, c: share }
+    }
+  }
+}
+
+// The first of two parts, when a total is divided in the proportion of `first` to `second`.
+fn first_part(total: Share, first: Share, second: Share) -> Share {
+  claim result <= total
+
+  both = first + second
+  if both == 0 { return total / 2 }
+  min(total, (total * first + both / 2) / both)
+}
+
+// Every blend that's within `reach` of this one.
+pub fn Blend.neighbors(self, reach: Share) -> List<Blend> {
+  var found = List<Blend>()
+  for a in max(0, @a - reach)..=min(100, @a + reach) {
+    for b in max(0, @b - reach)..=min(100 - a, @b + reach) {
+      blend = Blend { a, b, c: 100 - a - b }
+      if @distance(blend) <= reach { found.push(blend) }
+    }
+  }
+
+  found
+}
+
+pub fn all() -> List<Blend> { even.neighbors(100) }

@@ -1,0 +1,20 @@
+// What decides how a piece comes out of the kiln.
+import json { Json }
+import ./blend { Blend }
+
+pub table Heat | celsius: Int {
+  lowest       | 1180
+  low          | 1210
+  middle       | 1240
+  high         | 1270
+  highest      | 1300
+}
+
+pub Heat is Json
+
+pub fn Heat.label(self) -> Text { "{@celsius} °C" }
+
+pub data Recipe { blend: Blend, heat: Heat }
+pub Recipe is Json
+
+pub fn Recipe.label(self) -> Text { "{@blend.label()} at {@heat.label()}" }
