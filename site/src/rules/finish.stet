@@ -1,0 +1,91 @@
+// How a fired glaze looks, and how alike two of them are.
+
+pub type Surface = chalky | glossy | runny | crystalline
+
+// The color bands are a ring, on which each blends into the next.
+pub type Band = celadon | turquoise | cobalt | plum | oxblood | persimmon | honey | moss
+
+pub const band_width = 100
+
+// A hue counts round the ring of bands. One glaze covers less than a turn, and its hues don't wrap,
+// so two of them can be compared by subtracting.
+pub type Hue = Int where 0 <= it <= 2000
+
+// From a pale wash to the deepest color.
+pub type Depth = Int where 0 <= it <= 100
+
+// How many degrees the kiln went past the blend's melting point.
+pub type Melt = Int where -300 <= it <= 300
+
+pub data Finish { surface: Surface, hue: Hue, depth: Depth, melt: Melt }
+
+pub fn band_at(hue: Hue) -> Band { Band.all[hue / band_width % Band.all.size] }
+
+pub fn Finish.name(self) -> Text { "{@surface.name} {band_at(@hue).name}" }
+
+pub type Likeness = Int where 0 <= it <= 100
+
+pub table Kinship | least: Likeness {
+  stranger        | 0
+  cousin          | 60
+  sister          | 75
+  twin            | 90
+}
+
+// A finish is only as like another as its worst feature is, so a perfect color can't make up for
+// the wrong melt.
+pub fn Finish.likeness(self, other: Finish) -> Likeness {
+  claim (result == 100) == (self == other)
+
+  by_color = 100 - hue_cost(@hue - other.hue)
+  by_depth = 100 - depth_cost(@depth - other.depth)
+  by_melt = 100 - melt_cost(@melt - other.melt)
+  max(0, min(min(by_color, by_depth), min(by_melt, ceiling(@surface, other.surface))))
+}
+
+// These give the points of likeness that a difference loses.
+pub fn hue_cost(difference: Int) -> Int { (difference.abs() * 2).ceil_div(5) }
+pub fn depth_cost(difference: Int) -> Int { (difference.abs() * 5).ceil_div(3) }
+pub fn melt_cost(difference: Int) -> Int { difference.abs().ceil_div(2) }
+
+// The best likeness that two surfaces allow.
+fn ceiling(first: Surface, second: Surface) -> Likeness {
+  if first == second { return 100 }
+  if first == :chalky or second == :chalky { return Kinship.cousin.least - 1 }
+  Kinship.sister.least - 1
+}
+
+pub table kinship_for(likeness: Likeness) -> Kinship {
+  90..=100 => :twin
+  75..=89  => :sister
+  60..=74  => :cousin
+  else     => :stranger
+}
+
+claim every likeness: Likeness, kinship: Kinship {
+  (likeness >= kinship.least) == (Int(kinship_for(likeness)) >= Int(kinship))
+}
+
+pub fn Finish.is_twin_of(self, other: Finish) -> Bool {
+  // Nothing that plainly looks different is ever called a twin.
+  claim if result {
+    @surface == other.surface
+      and (@hue - other.hue).abs() <= 25
+      and (@depth - other.depth).abs() <= 6
+      and (@melt - other.melt).abs() <= 20
+  }
+
+  @likeness(other) >= Kinship.twin.least
+}
+
+pub fn Finish.is_related_to(self, other: Finish) -> Bool {
+  // Relatives are both melted or both chalky, in the same color band or the next, and about as
+  // deep.
+  claim if result {
+    (@surface == :chalky) == (other.surface == :chalky)
+      and (@hue / band_width - other.hue / band_width).abs() <= 1
+      and (@depth - other.depth).abs() <= 24
+  }
+
+  @likeness(other) >= Kinship.cousin.least
+}
