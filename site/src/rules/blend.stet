@@ -64,9 +64,23 @@ fn first_part(total: Share, first: Share, second: Share) -> Share {
 
 // Every blend that's within `reach` of this one.
 pub fn Blend.neighbors(self, reach: Share) -> List<Blend> {
+  claim every other: Blend {
+    if @distance(other) <= reach { result.has(other) }
+  }
+
   var found = List<Blend>()
   for a in max(0, @a - reach)..=min(100, @a + reach) {
+    invariant every other: Blend {
+      if @distance(other) <= reach and other.a < a { found.has(other) }
+    }
+
     for b in max(0, @b - reach)..=min(100 - a, @b + reach) {
+      invariant every other: Blend {
+        if @distance(other) <= reach and (other.a < a or (other.a == a and other.b < b)) {
+          found.has(other)
+        }
+      }
+
       blend = Blend { a, b, c: 100 - a - b }
       if @distance(blend) <= reach { found.push(blend) }
     }
