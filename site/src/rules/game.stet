@@ -1,0 +1,143 @@
+// What the player has done about one bowl: four firings of six tiles, and then a pot.
+import json { Json }
+import ./blend { Blend }
+import ./finish { Finish }
+import ./glaze { Glaze }
+import ./recipe { Heat, Recipe }
+
+pub const firing_count = 4
+pub const tiles_per_firing = 6
+
+pub data Firing { heat: Heat, blends: List<Blend> }
+pub Firing is Json
+
+pub type Stage = testing | choosing | sealed | opened
+
+// Only the player's choices are kept, and never a finish, so nothing saved can disagree with the
+// glaze. `load` is the tiles that are waiting for the next firing.
+pub type Game {
+  pub readonly firings: List<Firing> = [],
+  pub readonly load: List<Blend> = [],
+  pub readonly heat: Heat = :middle,
+  pub readonly pot: Recipe? = none,
+  pub readonly is_opened: Bool = false,
+}
+  claim @firings.size <= 4 and @load.size <= 6
+  claim every firing in @firings { firing.blends.size == 6 }
+  claim if @firings.size == 4 { @load.is_empty() }
+  claim if @pot is not none { @firings.size == 4 }
+  claim if @is_opened { @pot is not none }
+
+pub Game is Json
+
+pub fn Game.new() -> Game { Game {} }
+
+pub fn Game.stage(self) -> Stage {
+  if @is_opened { return :opened }
+  if @pot is not none { return :sealed }
+  if @firings.size == firing_count { :choosing } else { :testing }
+}
+
+pub fn Game.has_room(self) -> Bool { @stage() == :testing and @load.size < tiles_per_firing }
+
+// Each move returns false, and changes nothing, if it isn't allowed now. A second tile of one blend
+// would only repeat the first, so it isn't allowed in the same load.
+pub fn Game.add_tile(edit self, blend: Blend) -> Bool {
+  claim result == (old @firings.size < 4 and old @load.size < 6 and not old @load.has(blend))
+  claim @load == if result { old @load + [blend] } else { old @load }
+  claim identical(self, Game { ..old self, load: @load })
+
+  if not @has_room() or @load.has(blend) { return false }
+  @load.push(blend)
+  true
+}
+
+// A tile is named by its blend, which stays right even if another tab has changed the load.
+pub fn Game.move_tile(edit self, from: Blend, to: Blend) -> Bool {
+  claim identical(self, Game { ..old self, load: @load }) and @load.size == old @load.size
+
+  index = @load.find(from) else return false
+  if @load.has(to) { return false }
+  @load[index] = to
+  true
+}
+
+pub fn Game.remove_tile(edit self, blend: Blend) {
+  claim identical(self, Game { ..old self, load: @load })
+
+  @load.retain(other => other != blend)
+}
+
+pub fn Game.set_heat(edit self, heat: Heat) {
+  claim identical(self, Game { ..old self, heat })
+
+  @heat = heat
+}
+
+pub fn Game.fire(edit self) -> Bool {
+  claim result == (old @load.size == 6)
+  claim if result {
+    @firings == old @firings + [Firing { heat: old @heat, blends: old @load }] and @load.is_empty()
+  } else {
+    identical(self, old self)
+  }
+
+  if @load.size != tiles_per_firing { return false }
+  @firings.push(Firing { heat: @heat, blends: @load })
+  @load = []
+  true
+}
+
+pub fn Game.commit(edit self, recipe: Recipe) -> Bool {
+  claim result == (old @firings.size == 4 and old @pot is none)
+  claim identical(self, if result { Game { ..old self, pot: recipe } } else { old self })
+
+  if @stage() != :choosing { return false }
+  @pot = recipe
+  true
+}
+
+pub fn Game.open_kiln(edit self) {
+  claim identical(self, Game { ..old self, is_opened: old @pot is not none })
+
+  if @stage() == :sealed { @is_opened = true }
+}
+
+// Something that has come out of the kiln.
+pub data Piece { recipe: Recipe, finish: Finish }
+
+pub fn Firing.tiles(self, glaze: Glaze) -> List<Piece> {
+  claim result.size == @blends.size
+  claim every i, tile in result {
+    tile.recipe == Recipe { blend: @blends[i], heat: @heat }
+      and tile.finish == glaze.fire(tile.recipe)
+  }
+
+  @blends.map(blend => fired(glaze, Recipe { blend, heat: @heat }))
+}
+
+pub fn Game.tiles(self, glaze: Glaze) -> List<Piece> {
+  @firings.flat_map(firing => firing.tiles(glaze))
+}
+
+// Nobody sees the pot until the kiln is opened.
+pub fn Game.finished_pot(self, glaze: Glaze) -> Piece? {
+  claim (result is not none) == @is_opened
+  claim if result is some(pot) { @pot == pot.recipe and pot.finish == glaze.fire(pot.recipe) }
+
+  if not @is_opened { return none }
+  fired(glaze, try @pot)
+}
+
+fn fired(glaze: Glaze, recipe: Recipe) -> Piece { Piece { recipe, finish: glaze.fire(recipe) } }
+
+// Identical blends at the same heat give the same finish, in any firing and on the pot.
+pub proof fn recipes_repeat(glaze: Glaze, game: Game, first: Firing, second: Firing) {
+  claim every one in first.tiles(glaze) {
+    every other in second.tiles(glaze) { one.recipe != other.recipe or one.finish == other.finish }
+  }
+
+  claim if game.finished_pot(glaze) is some(pot) {
+    every tile in first.tiles(glaze) { tile.recipe != pot.recipe or tile.finish == pot.finish }
+  }
+}
