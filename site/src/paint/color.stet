@@ -9,8 +9,10 @@ pub fn hex(code: Int) -> Color {
 }
 
 pub const white = hex(0xfffdf6)
+pub const black = hex(0x080504)
 pub const chalk = hex(0xe6dfd2)
-pub const clay = hex(0xb58a64)
+pub const rust = hex(0x6b4226)
+pub const clay = hex(0xb99572)
 
 pub fn Color.toward(self, other: Color, amount: F64) -> Color {
   Color {
@@ -36,14 +38,14 @@ fn tint(pale: Int, rich: Int, dark: Int, bloom: Int) -> Tint {
 }
 
 table tint_of_band(band: Band) -> Tint {
-  :celadon   => tint(0xdcebd8, 0x62ab88, 0x174a38, 0xf0f8d8)
-  :turquoise => tint(0xcdeeee, 0x14a0b0, 0x04404e, 0xdcfcee)
-  :cobalt    => tint(0xccdaf4, 0x2854bc, 0x0a1650, 0xb4e0ff)
-  :plum      => tint(0xe6d2ea, 0x803e9c, 0x2e0e42, 0xf8c8e8)
-  :oxblood   => tint(0xf4d0d2, 0xb01e36, 0x440610, 0xffd2b4)
-  :persimmon => tint(0xfadcc0, 0xde6420, 0x642006, 0xffe8b0)
-  :honey     => tint(0xf8eec4, 0xdca420, 0x664006, 0xfff8d8)
-  :moss      => tint(0xe6ebc2, 0x849a2c, 0x2c3a0c, 0xf4f4b8)
+  :celadon   => tint(0xdbe8d6, 0x6aa488, 0x1a4436, 0xeef6d6)
+  :turquoise => tint(0xcfe9e6, 0x21919f, 0x063a48, 0xd4f6e6)
+  :cobalt    => tint(0xcbd7ec, 0x2a4ea4, 0x0a1442, 0xb0dcfa)
+  :plum      => tint(0xe2d0e0, 0x743f84, 0x260e36, 0xeec4dc)
+  :oxblood   => tint(0xeed0cf, 0x9e2234, 0x3c070f, 0xf8c8a4)
+  :persimmon => tint(0xf4dac0, 0xc85e28, 0x561e0a, 0xfadca0)
+  :honey     => tint(0xf3e9c4, 0xcc9a2e, 0x58380a, 0xfdf2cc)
+  :moss      => tint(0xe1e5c2, 0x7a8a38, 0x28340f, 0xeceeb4)
 }
 
 // A band's own color is in its middle, and it eases into the next.

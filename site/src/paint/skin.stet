@@ -39,8 +39,14 @@ pub fn Skin.creep(self, across: F64) -> F64 {
 
   lane = cell(across / 11.0)
   off_center = (across / 11.0 - F64(lane) - 0.5) * 2.0
-  length = (0.15 + scatter(lane, 0, @seed)) * ease(0.0, 140.0, F64(@finish.melt)) * 0.62
-  waver + sag + length * ease(0.95, 0.2, off_center.abs()) * (1.0 - off_center * off_center * 0.6)
+  length = (0.15 + scatter(lane, 0, @seed)) * ease(0.0, 140.0, F64(@finish.melt)) * 0.66
+  waver + sag + length * drip_shape(off_center.abs())
+}
+
+// A drip has a round tip, and flares out where it leaves the rest of the glaze.
+fn drip_shape(off_center: F64) -> F64 {
+  tip = max(1.0 - off_center * off_center / 0.3, 0.0).sqrt()
+  tip * 0.55 + ease(1.0, 0.35, off_center) * 0.45
 }
 
 // How much of the room the surface reflects.
@@ -72,7 +78,10 @@ fn Skin.bare_clay(self, spot: Spot) -> Color {
 fn Skin.melted(self, spot: Spot, extra_depth: F64) -> Color {
   roll = ease(4.5, 0.5, spot.cover) * 20.0
   mottle = (clouds(spot.x / 16.0, spot.y / 16.0, @seed + 2) - 0.5) * 9.0
-  @tint.at_depth(F64(@finish.depth) * spot.thickness + roll + mottle + extra_depth)
+  glass = @tint.at_depth(F64(@finish.depth) * spot.thickness + roll + mottle + extra_depth)
+
+  // Where it's thinnest, the iron in the clay burns through.
+  glass.toward(color.rust, ease(0.75, 0.4, spot.thickness) * 0.6)
 }
 
 fn Skin.chalky(self, spot: Spot) -> Color {
@@ -84,8 +93,9 @@ fn Skin.chalky(self, spot: Spot) -> Color {
 
 // A clear glass, with a fine net of crazing under it.
 fn Skin.glossy(self, spot: Spot) -> Color {
-  crack = ease(0.05, 0.0, gap_to_crack(spot.x / 11.0, spot.y / 11.0, @seed + 5))
-  @melted(spot, crack * 17.0)
+  crack = ease(0.06, 0.0, gap_to_crack(spot.x / 8.0, spot.y / 8.0, @seed + 5))
+  haze = clouds(spot.x / 26.0, spot.y / 9.0, @seed + 12)
+  @melted(spot, crack * 26.0).toward(@tint.bloom, ease(0.45, 1.0, haze) * 0.1)
 }
 
 // Fine streaks, like a hare's fur, which stand out more as the glaze gets more fluid.
@@ -102,20 +112,16 @@ fn Skin.runny(self, spot: Spot) -> Color {
 // Round blooms of needles, which grow larger in a more fluid glaze.
 fn Skin.crystalline(self, spot: Spot) -> Color {
   ground = @melted(spot, 0.0)
-  size = 0.3 + ease(0.0, 110.0, F64(@finish.melt)) * 0.32
-  crystal = nearest_crystal(spot.x / 21.0, spot.y / 21.0, size, @seed + 9)
+  size = 0.36 + ease(0.0, 110.0, F64(@finish.melt)) * 0.3
+  crystal = nearest_crystal(spot.x / 20.0, spot.y / 20.0, size, @seed + 9)
   if crystal.reach > 1.3 { return ground }
 
-  needles = clouds(crystal.x * 13.0, crystal.y * 13.0, crystal.seed)
-  fans = clouds(crystal.x * 1.7, crystal.y * 1.7, crystal.seed + 1)
-  reach = crystal.reach + (needles - 0.5) * 0.1 + (fans - 0.5) * 0.14
-  growth_ring = ease(0.07, 0.0, (reach - 0.7).abs())
-  sheen = 0.08
-    + needles * 0.36
-    + fans * fans * 0.5
-    - growth_ring * 0.16
-    + ease(0.8, 0.94, reach) * 0.34
-    + ease(0.16, 0.04, reach) * 0.4
+  needles = clouds(crystal.x * 24.0, crystal.y * 24.0, crystal.seed)
+  fans = clouds(crystal.x * 1.9, crystal.y * 1.9, crystal.seed + 1)
+  reach = crystal.reach + (needles - 0.5) * 0.07 + (fans - 0.5) * 0.2
+  growth_ring = ease(0.08, 0.0, (reach - 0.76).abs())
+  satin = ease(0.2, 0.85, fans) * (0.3 + needles * 0.36) + needles * 0.14
+  sheen = 0.12 + satin - growth_ring * 0.14 + ease(0.84, 0.97, reach) * 0.22
   halo = ground.toward(@tint.dark, ease(1.2, 0.95, reach) * 0.5)
   halo.toward(ground.toward(@tint.bloom, min(sheen, 1.0)), ease(1.0, 0.96, reach))
 }
@@ -129,12 +135,12 @@ fn nearest_crystal(x: F64, y: F64, size: F64, seed: Int) -> Sighting {
   for row in cell(y) - 1..=cell(y) + 1 {
     for column in cell(x) - 1..=cell(x) + 1 {
       vigor = scatter(column, row, seed)
-      if vigor < 0.18 { continue }
+      if vigor < 0.08 { continue }
 
       right = x - F64(column) - scatter(column, row, seed + 1)
       down = y - F64(row) - scatter(column, row, seed + 2)
       away = (right * right + down * down).sqrt() + 0.0001
-      reach = away / (size * (0.2 + vigor * vigor))
+      reach = away / (size * (0.28 + vigor * vigor * 0.85))
       if reach < nearest.reach {
         nearest = Sighting { x: right / away, y: down / away, reach, seed: column * 64 + row }
       }

@@ -1,26 +1,51 @@
 // Canvases that show fired pieces.
 import browser
+import worker
 import ../paint/picture { Picture }
+import ../paint/pot
 import ../paint/tile
 import ../rules/game { Piece }
 
 pub view TilePicture(piece: Piece) {
   <canvas
     class="tile-picture"
-    key={piece.recipe.label() + piece.finish.name()}
+    key={identity(piece)}
     role="img"
     aria-label="A {piece.finish.name()} tile"
-    on.mount={show(element, tile.paint(piece))}
+    on.mount={show(element, await painted_tile(piece))}
   ></canvas>
+}
+
+// `width` is in the picture's own pixels. Twice the width on screen gives smooth edges.
+pub view PotPicture(piece: Piece, width: Int = 760) {
+  <canvas
+    class="pot-picture"
+    key={identity(piece)}
+    role="img"
+    aria-label="A {piece.finish.name()} bowl"
+    on.mount={show(element, await painted_pot(piece, width))}
+  ></canvas>
+}
+
+// A canvas is painted once, and is replaced when this changes.
+fn identity(piece: Piece) -> Text {
+  look = piece.finish
+  "{piece.recipe.label()} {look.surface.name} {look.hue} {look.depth} {look.melt}"
+}
+
+// Painting takes a while, so it's done on another core if there's one to be had.
+fn painted_tile(piece: Piece) -> Picture {
+  await worker.run(() => tile.paint(piece)) else tile.paint(piece)
+}
+
+fn painted_pot(piece: Piece, width: Int) -> Picture {
+  await worker.run(() => pot.paint(piece, width)) else pot.paint(piece, width)
 }
 
 pub fn show(canvas: HTMLCanvasElement, picture: Picture) {
   canvas.width = picture.width
   canvas.height = picture.height
   pen = canvas.get_context("2d") else return
-  pen.put_image_data(
-    ImageData(Uint8ClampedArray(picture.bytes), picture.width, sh: picture.height),
-    0,
-    0,
-  )
+  pixels = ImageData(Uint8ClampedArray(picture.bytes), picture.width, sh: picture.height)
+  pen.put_image_data(pixels, 0, 0)
 }
