@@ -1,7 +1,45 @@
 @import "stet/look";
 
-/* The build works out the page's colors from this one. `stet doc PAGE-PARTS.look` has the other settings, and the classes. */
-@palette { color: #2a5bd7 }
-body { background: #2a221d }
-.pot-picture { width: 340px }
-.tile-picture { width: 66px }
+/* The studio is always dim, so that the glazes glow. Each view's own styles are beside its code. */
+@palette { color: #e58a3c; gray: warm }
+
+:root {
+  --font-heading: "Iowan Old Style", "Palatino Linotype", Palatino, Georgia, "Liberation Serif", serif;
+  --radius: 8px;
+  --chalk: #f1e7d8;
+  --dust: #b5a594;
+  --panel: #261e19;
+  --edge: #42362d;
+  --ember: #f2a053;
+}
+
+body {
+  background: radial-gradient(90rem 50rem at 18% 8%, #33281f, #1a1411 70%) no-repeat #1a1411;
+  color: var(--chalk);
+}
+
+h1, h2 { font-weight: 500; letter-spacing: 0 }
+
+.studio { max-width: 96rem; margin: 0 auto; padding: 0 1.5rem 1rem }
+.masthead { display: flex; align-items: center; gap: 0.25rem; min-height: 3.75rem }
+.masthead h1 { margin-right: auto; font-size: 1.6rem }
+
+main {
+  display: grid;
+  grid-template-columns: minmax(0, 20fr) minmax(0, 35fr) minmax(22rem, 22fr);
+  gap: 1.25rem;
+  align-items: start;
+}
+
+.table-side, .bench, .kiln-side { display: grid; gap: 0.75rem; grid-template-columns: minmax(0, 1fr) }
+
+.pot-picture { display: block; width: 100%; aspect-ratio: 5 / 4 }
+.tile-picture { display: block; width: 100%; aspect-ratio: 11 / 14 }
+.shares { font-size: 0.6875rem; font-variant-numeric: tabular-nums; white-space: nowrap }
+
+/* The color of the kiln's glow at each heat. */
+.heat-lowest { --glow: #ea6a48 }
+.heat-low { --glow: #f0853c }
+.heat-middle { --glow: #f7a63e }
+.heat-high { --glow: #fbca5c }
+.heat-highest { --glow: #fff0b4 }

@@ -1,14 +1,19 @@
-import ./rules/game { Piece }
-import ./rules/puzzle { Puzzle }
-import ./views/pieces { PotPicture, TilePicture }
+import ./studio
+import ./views/bowl { Bowl }
+import ./views/kiln { TestFiring }
+import ./views/mixer { Mixer }
+import ./views/rack { Rack }
 
 view Page() {
-  <main>
-    <h1>"Three Buckets of Glaze"</h1>
-    for number in 1..=6 {
-      sample = Puzzle.numbered(number)
-      <PotPicture piece={Piece { recipe: sample.secret, finish: sample.bowl() }}/>
-      <TilePicture piece={Piece { recipe: sample.secret, finish: sample.bowl() }}/>
-    }
-  </main>
+  <div class="studio dark">
+    <header class="masthead"><h1>"Three Buckets of Glaze"</h1></header>
+    <main>
+      <div class="table-side"><Bowl/></div>
+      <div class="bench"><Mixer/></div>
+      <div class="kiln-side">
+        if studio.stage == :testing { <TestFiring/> }
+        <Rack/>
+      </div>
+    </main>
+  </div>
 }

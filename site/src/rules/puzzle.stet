@@ -9,6 +9,10 @@ import ./recipe { Heat, Recipe }
 pub const last_bowl = 9999
 pub type BowlNumber = Int where 1 <= it <= last_bowl
 
+// This was picked for its handsome first few bowls. Changing it changes every bowl, and so the
+// meaning of every saved game and shared link.
+const series = 371
+
 // A player can miss every bucket's share by this much, and still make a twin of the bowl.
 pub const twin_reach = 3
 
@@ -41,7 +45,7 @@ pub fn Puzzle.bowl(self) -> Finish { @glaze.fire(@secret) }
 
 // Invents glazes and proposes targets until one is fair. A test tries every number.
 pub fn Puzzle.numbered(number: BowlNumber) -> Puzzle {
-  var rng = random.new(number)
+  var rng = random.stream(series, number)
   surface = surface_of_bowl(number)
   for _ in 0..1000 {
     glaze = Glaze.invent(edit rng)

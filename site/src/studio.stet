@@ -1,0 +1,42 @@
+// The page's state: which bowl is on the table, and what the player has done about it.
+import ./rules/blend { Blend }
+import ./rules/game { Game, Piece }
+import ./rules/puzzle { BowlNumber, Puzzle }
+import ./rules/recipe { Heat }
+import ./rules/spread
+
+pub var number: BowlNumber = 1
+pub var progress = Game()
+
+// The blend that's in the mixing cup.
+pub var mix = blend.even
+
+pub live mystery = Puzzle.numbered(@number)
+pub live bowl = Piece { recipe: @mystery.secret, finish: @mystery.bowl() }
+pub live stage = @progress.stage()
+pub live is_firing = fire_load.running
+
+// Every move goes through here. Nothing can be touched while the kiln is hot.
+fn play(move: pure fn(edit Game)) {
+  if not @is_firing { move(edit @progress) }
+}
+
+pub fn set_mix(chosen: Blend) { @mix = chosen }
+
+pub fn set_heat(heat: Heat) { play(it => it.set_heat(heat)) }
+
+pub fn add_tile(added: Blend) { play(it => _ = it.add_tile(added)) }
+
+pub fn remove_tile(removed: Blend) { play(it => it.remove_tile(removed)) }
+
+pub fn fill_load() {
+  middle = @mix
+  play(it => spread.fill_load(edit it, middle))
+}
+
+pub action fire_load() {
+  skip if running
+
+  await sleep(1.5s)
+  _ = @progress.fire()
+}

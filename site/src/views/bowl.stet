@@ -1,0 +1,13 @@
+// The bowl that the potter left.
+import ../studio
+import ./pieces { PotPicture }
+
+pub view Bowl() {
+  <figure class="bowl">
+    <PotPicture piece={studio.bowl}/>
+    <figcaption>
+      <small>"The potter’s bowl"</small>
+      <h2>{studio.bowl.finish.name()}</h2>
+    </figcaption>
+  </figure>
+}

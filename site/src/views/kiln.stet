@@ -1,0 +1,81 @@
+// The kiln's controls: the tiles that are loaded, the heat, and the button that fires them.
+import icons { Icon }
+import ../rules/blend { Blend }
+import ../rules/game { firing_count, tiles_per_firing }
+import ../rules/recipe { Heat }
+import ../studio
+
+pub view TestFiring() {
+  live load = studio.progress.load
+  live missing = tiles_per_firing - @load.size
+
+  <section class="kiln" class.hot={studio.is_firing} aria-label="The kiln" tabindex="-1">
+    <h2>"Firing {studio.progress.firings.size + 1} of {firing_count}"</h2>
+    <ol class="load">
+      for slot in 0..tiles_per_firing {
+        <li>
+          if @load.get(slot) is some(mix) { <RawTile mix={mix} place={slot + 1}/> }
+        </li>
+      }
+    </ol>
+    <div class="pair">
+      <button
+        disabled={@missing == 0 or @load.has(studio.mix)}
+        on.click={studio.add_tile(studio.mix)}
+      >
+        <Icon name={icons.plus}/>"Add this mix"
+      </button>
+      <button disabled={@missing == 0} on.click={studio.fill_load()}>
+        <Icon name={icons.circle_dot_dashed}/>"Fill around it"
+      </button>
+    </div>
+    <HeatDial/>
+    <button
+      class="primary"
+      disabled={@missing > 0 or studio.is_firing}
+      on.click={studio.fire_load()}
+    >
+      <Icon name={icons.flame}/>
+      if studio.is_firing {
+        "Firing…"
+      } else if @missing > 0 {
+        "Load {@missing.with_noun("more tile", "more tiles")}"
+      } else {
+        "Fire at {studio.progress.heat.label()}"
+      }
+    </button>
+  </section>
+}
+
+view RawTile(mix: Blend, place: Int) {
+  <button
+    class="plain raw-tile"
+    aria-label="Remove tile {place}, {mix.label()}"
+    disabled={studio.is_firing}
+    on.click={studio.remove_tile(mix)}
+  >
+    <b>"{place}"</b>
+    <Shares mix={mix}/>
+    <Icon name={icons.x}/>
+  </button>
+}
+
+pub view Shares(mix: Blend) { <span class="shares">"{mix.a}·{mix.b}·{mix.c}"</span> }
+
+view HeatDial() {
+  <fieldset class="heats" disabled={studio.is_firing}>
+    <legend class="sr-only">"Heat"</legend>
+    for heat in Heat.all {
+      <label class="heat-{heat.name}">
+        <input
+          type="radio"
+          name="heat"
+          aria-label={heat.label()}
+          checked={studio.progress.heat == heat}
+          on.change={studio.set_heat(heat)}
+        />
+        "{heat.celsius}°"
+      </label>
+    }
+  </fieldset>
+}

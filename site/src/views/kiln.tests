@@ -1,0 +1,50 @@
+import test_tabs { css, wait }
+import ../helpers { fire_ring, load_shown, mix_shown, open_studio, rack_shown }
+
+with test_tabs
+
+test "the sliders always total one hundred" {
+  tab = open_studio()
+  expect mix_shown(tab) == "34% 33% 33%"
+  tab.type("Bucket A", "60")
+  expect mix_shown(tab) == "60% 20% 20%"
+  tab.type("Bucket C", "0")
+  expect mix_shown(tab) == "75% 25% 0%" and tab.value("Bucket B") == "25"
+}
+
+test "tiles are added and removed, and only six can be fired" {
+  tab = open_studio()
+  expect tab.is_disabled("Load 6 more tiles")
+  tab.click("Add this mix")
+  expect tab.is_disabled("Add this mix")
+  tab.type("Bucket A", "60")
+  tab.click("Add this mix")
+  expect load_shown(tab) == ["34·33·33", "60·20·20"]
+  tab.click("Fill around it")
+  expect load_shown(tab).size == 6 and tab.is_enabled("Fire at 1240 °C")
+  tab.click("Remove tile 1, A 34 · B 33 · C 33")
+  expect load_shown(tab)[0] == "60·20·20" and tab.is_disabled("Load 1 more tile")
+}
+
+test "a firing puts its tiles on the rack once, however often it's pressed" {
+  tab = open_studio()
+  tab.click("Fill around it")
+  loaded = load_shown(tab)
+  tab.click("1300 °C")
+  tab.double_click("Fire at 1300 °C")
+  expect tab.is_disabled("Firing…") and tab.is_disabled("1180 °C") and rack_shown(tab).is_empty()
+  wait(4s)
+  expect rack_shown(tab) == loaded and load_shown(tab).is_empty()
+  expect tab.texts(css(".shelf h3")) == ["Firing 1 1300 °C", "Firing 2", "Firing 3", "Firing 4"]
+  expect tab.is_visible("Firing 2 of 4")
+}
+
+test "there are four firings and no more" {
+  tab = open_studio()
+  for heat in ["1180 °C", "1210 °C", "1270 °C", "1300 °C"] {
+    expect tab.is_visible("Fill around it")
+    fire_ring(tab, heat)
+  }
+
+  expect rack_shown(tab).size == 24 and not tab.is_visible("Fill around it")
+}

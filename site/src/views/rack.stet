@@ -1,0 +1,33 @@
+// The fired tiles, with a shelf for each firing.
+import ../rules/game { Firing, Piece, firing_count }
+import ../studio
+import ./kiln { Shares }
+import ./pieces { TilePicture }
+
+pub view Rack() {
+  <section class="rack" aria-label="Fired tiles">
+    for index in 0..firing_count {
+      if studio.progress.firings.get(index) is some(firing) {
+        <Shelf firing={firing} place={index + 1}/>
+      } else {
+        <div class="shelf unused"><h3>"Firing {index + 1}"</h3></div>
+      }
+    }
+  </section>
+}
+
+view Shelf(firing: Firing, place: Int) {
+  <div class="shelf">
+    <h3>"Firing {place} " <span class="heat-{firing.heat.name}">{firing.heat.label()}</span></h3>
+    <ol>
+      for i, tile in firing.tiles(studio.mystery.glaze) key i { <li><FiredTile tile={tile}/></li> }
+    </ol>
+  </div>
+}
+
+view FiredTile(tile: Piece) {
+  <div class="fired-tile">
+    <TilePicture piece={tile}/>
+    <Shares mix={tile.recipe.blend}/>
+  </div>
+}
