@@ -32,34 +32,20 @@ pub fn Blend.distance(self, other: Blend) -> Int {
   max((@a - other.a).abs(), max((@b - other.b).abs(), (@c - other.c).abs()))
 }
 
-// Sets one bucket's share. The other two divide the rest in the proportion that they had.
-pub fn Blend.with_share(self, bucket: Bucket, share: Share) -> Blend {
+// Sets one bucket's share, and leaves `kept` as it is if there's room. The third bucket makes up
+// the difference, so setting two in turn gives exactly the blend that was meant.
+pub fn Blend.with_share(self, bucket: Bucket, share: Share, kept: Bucket) -> Blend {
+  require kept != bucket
   claim result.share(bucket) == share
+  claim result.share(kept) == min(@share(kept), 100 - share)
 
-  rest = 100 - share
-  match bucket {
-    :a => {
-      b = first_part(rest, @b, @c)
-      Blend { a: share, b, c: rest - b }
-    }
-    :b => {
-      c = first_part(rest, @c, @a)
-      Blend { a: rest - c, b: share, c }
-    }
-    :c => {
-      a = first_part(rest, @a, @b)
-      Blend { a, b: rest - a, c: share }
-    }
+  kept_share = min(@share(kept), 100 - share)
+  rest = 100 - share - kept_share
+  Blend {
+    a: if bucket == :a { share } else if kept == :a { kept_share } else { rest },
+    b: if bucket == :b { share } else if kept == :b { kept_share } else { rest },
+    c: if bucket == :c { share } else if kept == :c { kept_share } else { rest },
   }
-}
-
-// The first of two parts, when a total is divided in the proportion of `first` to `second`.
-fn first_part(total: Share, first: Share, second: Share) -> Share {
-  claim result <= total
-
-  both = first + second
-  if both == 0 { return total / 2 }
-  min(total, (total * first + both / 2) / both)
 }
 
 // Every blend that's within `reach` of this one.

@@ -3,13 +3,13 @@ import ../helpers { fire_ring, load_shown, mix_shown, open_studio, rack_shown }
 
 with test_tabs
 
-test "the sliders always total one hundred" {
+test "two sliders set a blend exactly, and the third keeps the total" {
   tab = open_studio()
   expect mix_shown(tab) == "34% 33% 33%"
   tab.type("Bucket A", "60")
-  expect mix_shown(tab) == "60% 20% 20%"
-  tab.type("Bucket C", "0")
-  expect mix_shown(tab) == "75% 25% 0%" and tab.value("Bucket B") == "25"
+  expect mix_shown(tab) == "60% 33% 7%"
+  tab.type("Bucket C", "15")
+  expect mix_shown(tab) == "60% 25% 15%" and tab.value("Bucket B") == "25"
 }
 
 test "tiles are added and removed, and only six can be fired" {
@@ -19,11 +19,11 @@ test "tiles are added and removed, and only six can be fired" {
   expect tab.is_disabled("Add this mix")
   tab.type("Bucket A", "60")
   tab.click("Add this mix")
-  expect load_shown(tab) == ["34·33·33", "60·20·20"]
+  expect load_shown(tab) == ["34·33·33", "60·33·7"]
   tab.click("Fill around it")
   expect load_shown(tab).size == 6 and tab.is_enabled("Fire at 1240 °C")
   tab.click("Remove tile 1, A 34 · B 33 · C 33")
-  expect load_shown(tab)[0] == "60·20·20" and tab.is_disabled("Load 1 more tile")
+  expect load_shown(tab)[0] == "60·33·7" and tab.is_disabled("Load 1 more tile")
 }
 
 test "a firing puts its tiles on the rack once, however often it's pressed" {
