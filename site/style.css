@@ -13,14 +13,16 @@
   --ember: #f2a053;
 }
 
-body {
-  background: radial-gradient(90rem 50rem at 18% 8%, #33281f, #1a1411 70%) no-repeat #1a1411;
+h1, h2, h3, p { margin: 0 }
+h1, h2 { font-family: var(--font-heading); font-weight: 500; letter-spacing: 0 }
+
+.studio {
+  min-height: 100dvh;
+  padding: 0 max(1.5rem, 50% - 47rem) 1rem;
+  background: radial-gradient(60rem 42rem at 14% 22%, #3d3026, #1c1612 75%);
   color: var(--chalk);
 }
 
-h1, h2 { font-weight: 500; letter-spacing: 0 }
-
-.studio { max-width: 96rem; margin: 0 auto; padding: 0 1.5rem 1rem }
 .masthead { display: flex; align-items: center; gap: 0.25rem; min-height: 3.75rem }
 .masthead h1 { margin-right: auto; font-size: 1.6rem }
 

@@ -1,5 +1,6 @@
 import ./studio
 import ./views/bowl { Bowl }
+import ./views/chart { Chart }
 import ./views/kiln { TestFiring }
 import ./views/mixer { Mixer }
 import ./views/rack { Rack }
@@ -9,7 +10,7 @@ view Page() {
     <header class="masthead"><h1>"Three Buckets of Glaze"</h1></header>
     <main>
       <div class="table-side"><Bowl/></div>
-      <div class="bench"><Mixer/></div>
+      <div class="bench"><Chart/><Mixer/></div>
       <div class="kiln-side">
         if studio.stage == :testing { <TestFiring/> }
         <Rack/>

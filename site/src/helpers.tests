@@ -1,5 +1,5 @@
 // Steps that the page tests share.
-import test_tabs { BrowserTab, css, open_tab, wait }
+import test_tabs { BrowserTab, TestColor, css, open_tab, wait }
 
 pub fn open_studio(address: Str = "/") -> BrowserTab {
   tab = open_tab(address)
@@ -18,4 +18,22 @@ pub fn fire_ring(tab: BrowserTab, heat: Str) {
   tab.click(heat)
   tab.click("Fire at {heat}")
   wait(2s)
+}
+
+// Where a blend is on the chart, in pixels. It's a weighted average of the triangle's corners.
+pub fn spot(tab: BrowserTab, a: Int, b: Int, c: Int) -> (F64, F64) {
+  scale = tab.bounding_box(css("#chart")).width / 600.0 / 100.0
+  (F64(a * 300 + b * 60 + c * 540) * scale, (F64(a) * 79.9 + F64(b + c) * 495.6) * scale)
+}
+
+// The chart's color a little to one side of a blend, clear of the sign that's drawn on a tile.
+pub fn color_near(tab: BrowserTab, a: Int, b: Int, c: Int) -> TestColor {
+  (x, y) = spot(tab, a, b, c)
+  tab.color_at(css("#chart"), x + 6.5, y)
+}
+
+pub fn set_mix(tab: BrowserTab, a: Int, b: Int) {
+  tab.type("Bucket B", "0")
+  tab.type("Bucket A", "{a}")
+  tab.type("Bucket B", "{b}")
 }

@@ -14,6 +14,7 @@ pub var mix = blend.even
 pub live mystery = Puzzle.numbered(@number)
 pub live bowl = Piece { recipe: @mystery.secret, finish: @mystery.bowl() }
 pub live stage = @progress.stage()
+pub live tiles = @progress.tiles(@mystery.glaze)
 pub live is_firing = fire_load.running
 
 // Every move goes through here. Nothing can be touched while the kiln is hot.

@@ -11,6 +11,7 @@
 h2 { font-size: 1.25rem }
 .pair { display: grid; grid-template-columns: 1fr 1fr; gap: 0.5rem }
 .primary { min-height: 2.5rem; font-size: 1rem }
+.primary:disabled { background: #3b2d22; color: var(--dust); opacity: 1 }
 
 .load {
   display: grid;
@@ -50,9 +51,9 @@ h2 { font-size: 1.25rem }
 
 .heats label {
   position: relative;
-  display: grid;
-  place-items: center;
-  height: 2.125rem;
+  display: block;
+  text-align: center;
+  line-height: 2rem;
   border-bottom: 3px solid var(--glow);
   border-radius: 6px 6px 3px 3px;
   background: #130e0b;

@@ -1,0 +1,96 @@
+// What's marked on the chart. Each of these draws around the pen's origin.
+import browser
+import math { tau }
+import ../paint/color
+import ../rules/finish { Finish, Surface }
+import ./slate { chalk, ink }
+
+const chip_radius = 10.0
+
+// A haze of a tile's color, so that the slate turns into a map as the tiles come in.
+pub fn draw_wash(pen: CanvasRenderingContext2D, look: Finish) {
+  paint = color.of_finish(look)
+  strength = if look.surface == :chalky { 0.3 } else { 0.75 }
+  haze = pen.create_radial_gradient(0, 0, 0, 0, 0, 84)
+  for step in 0..=6 {
+    part = F64(step) / 6.0
+    haze.add_color_stop(part, paint.css(opacity: strength * color.ease(1.0, 0.0, part)))
+  }
+
+  pen.fill_style = haze
+  pen.fill_rect(-84, -84, 168, 168)
+}
+
+// A fired tile, with a sign for its surface.
+pub fn draw_chip(pen: CanvasRenderingContext2D, look: Finish) {
+  paint = color.of_finish(look)
+  trace_circle(pen, 0.0, 0.0, chip_radius)
+  pen.fill_style = paint.css()
+  pen.fill()
+  pen.line_width = 1.5
+  pen.stroke_style = ink
+  pen.stroke()
+  is_pale = paint.red + paint.green * 2.0 + paint.blue > 640.0
+  draw_sign(pen, look.surface, if is_pale { ink } else { chalk })
+}
+
+pub fn draw_sign(pen: CanvasRenderingContext2D, surface: Surface, paint: Str) {
+  pen.fill_style = paint
+  pen.stroke_style = paint
+  pen.line_width = 1.8
+  pen.line_cap = :round
+  match surface {
+    :chalky => for (x, y) in [(0.0, -4.0), (-3.6, 2.4), (3.6, 2.4)] {
+      trace_circle(pen, x, y, 1.3)
+      pen.fill()
+    }
+    :glossy => {
+      pen.begin_path()
+      pen.arc(0, 0, 5.8, tau * 0.48, tau * 0.78)
+      pen.stroke()
+    }
+    :runny => for (x, end) in [(-4.0, 1.0), (0.0, 6.0), (4.0, 3.0)] {
+      draw_line(pen, x, -4.5, x, end)
+    }
+    :crystalline => for (x, y) in [(0.0, 6.0), (5.2, 3.0), (5.2, -3.0)] {
+      draw_line(pen, -x, -y, x, y)
+    }
+  }
+}
+
+// A tile that's waiting to be fired, with its number in the load.
+pub fn draw_raw_tile(pen: CanvasRenderingContext2D, place: Int) {
+  pen.begin_path()
+  pen.round_rect(-9, -11, 18, 22, 4)
+  pen.fill_style = "#e9e2d6"
+  pen.fill()
+  pen.line_width = 1.5
+  pen.stroke_style = ink
+  pen.stroke()
+  pen.font = "bold 14px system-ui, sans-serif"
+  pen.fill_style = ink
+  pen.fill_text("{place}", 0, 1)
+}
+
+// The dark edge lets a ring show on any glaze.
+pub fn draw_ring(pen: CanvasRenderingContext2D, radius: F64, paint: Str) {
+  trace_circle(pen, 0.0, 0.0, radius)
+  pen.line_width = 4.5
+  pen.stroke_style = ink
+  pen.stroke()
+  pen.line_width = 2.2
+  pen.stroke_style = paint
+  pen.stroke()
+}
+
+fn trace_circle(pen: CanvasRenderingContext2D, x: F64, y: F64, radius: F64) {
+  pen.begin_path()
+  pen.arc(x, y, radius, 0, tau)
+}
+
+fn draw_line(pen: CanvasRenderingContext2D, from_x: F64, from_y: F64, to_x: F64, to_y: F64) {
+  pen.begin_path()
+  pen.move_to(from_x, from_y)
+  pen.line_to(to_x, to_y)
+  pen.stroke()
+}
