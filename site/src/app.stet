@@ -1,3 +1,4 @@
+import widgets/toasts
 import ./studio
 import ./views/bowl { Bowl }
 import ./views/chart { Chart }
@@ -16,5 +17,6 @@ view Page() {
         <Rack/>
       </div>
     </main>
+    <toasts.ToastList/>
   </div>
 }

@@ -37,3 +37,14 @@ pub fn set_mix(tab: BrowserTab, a: Int, b: Int) {
   tab.type("Bucket A", "{a}")
   tab.type("Bucket B", "{b}")
 }
+
+pub fn point_at(tab: BrowserTab, a: Int, b: Int, c: Int) {
+  (x, y) = spot(tab, a, b, c)
+  tab.point_at(css(".board"), x, y)
+}
+
+pub fn tap(tab: BrowserTab, a: Int, b: Int, c: Int) {
+  point_at(tab, a, b, c)
+  tab.pointer_down()
+  tab.pointer_up()
+}

@@ -28,6 +28,8 @@ pub fn set_heat(heat: Heat) { play(it => it.set_heat(heat)) }
 
 pub fn add_tile(added: Blend) { play(it => _ = it.add_tile(added)) }
 
+pub fn move_tile(from: Blend, to: Blend) { play(it => _ = it.move_tile(from, to)) }
+
 pub fn remove_tile(removed: Blend) { play(it => it.remove_tile(removed)) }
 
 pub fn fill_load() {

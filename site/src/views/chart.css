@@ -1,4 +1,11 @@
 .chart { position: relative }
+.board { position: relative; border-radius: 12px; user-select: none; -webkit-user-select: none }
+
+/* A finger drags inside the triangle, and scrolls the page from anywhere else. */
+.triangle { position: absolute; inset: 0; clip-path: polygon(50% 5%, 98% 93%, 2% 93%); cursor: crosshair; touch-action: none }
+
+.readout { position: absolute; top: 12%; right: 0.75rem; font-variant-numeric: tabular-nums; pointer-events: none }
+
 #chart { display: block; width: 100% }
 
 .key { position: absolute; top: 12%; left: 0.75rem; margin: 0; padding: 0; list-style: none; pointer-events: none }

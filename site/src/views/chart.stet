@@ -3,11 +3,12 @@ import browser
 import ../chart/marks
 import ../chart/scene { Scene }
 import ../chart/slate
+import ../hand
 import ../rules/finish { Surface }
 import ../studio
 
 pub view Chart() {
-  live shown = Scene { tiles: studio.tiles, load: studio.progress.load, mix: studio.mix }
+  live shown = Scene { tiles: studio.tiles, load: hand.load, mix: studio.mix }
 
   task repaint {
     restart on @shown
@@ -18,7 +19,23 @@ pub view Chart() {
   }
 
   <div class="chart">
-    <canvas id="chart" width="1200" height="1120" role="img" aria-label="The mixing chart"></canvas>
+    <div
+      class="board"
+      role="application"
+      aria-label="The mixing chart. The arrow keys change your mix, and Enter adds a tile of it."
+      tabindex="0"
+      on.pointerdown={hand.press(event)}
+      on.pointermove={hand.move(event)}
+      on.pointerup={hand.release(event)}
+      on.pointercancel={hand.cancel()}
+      on.pointerleave={hand.leave()}
+      on.keydown={hand.press_key(event)}
+    >
+      <canvas id="chart" width="1200" height="1120" aria-hidden="true"></canvas>
+      <div class="triangle"></div>
+    </div>
+    if hand.hovered is some(mix) { <p class="readout" aria-hidden="true">{mix.label()}</p> }
+    <p class="sr-only" role="status">"Your mix is {studio.mix.label()}"</p>
     <Key/>
   </div>
 }

@@ -1,0 +1,53 @@
+// What a press or a key on the chart means.
+import ../rules/blend { Blend, Bucket }
+import ../rules/point { Point }
+import ./layout
+
+// What was under the pointer when it went down.
+pub type Grip = slate | raw_tile(Blend) | fired_tile(Blend)
+
+// `mix_before` is put back if the gesture is called off.
+pub data Gesture {
+  pointer: Int,
+  start: Point,
+  grip: Grip,
+  mix_before: Blend,
+  has_moved: Bool = false,
+}
+
+// A hand wobbles, so a press that strays less than this many percentage points is still a tap.
+const wobble = 1.0
+
+// A finger is given more room than a mouse to pick up a tile.
+pub fn grip_at(place: Point, load: [Blend], fired: [Blend], is_finger: Bool) -> Grip {
+  if layout.closest(load, place, if is_finger { 4.5 } else { 2.6 }) is some(mix) {
+    return :raw_tile(mix)
+  }
+
+  if layout.closest(fired, place, 2.1) is some(mix) { :fired_tile(mix) } else { :slate }
+}
+
+// Follows the pointer, and returns the blend that it's on. A tap on a tile is on exactly that tile.
+pub fn Gesture.follow(edit self, place: Point) -> Blend {
+  if place.distance(@start) > wobble { @has_moved = true }
+  match @grip {
+    :raw_tile(mix) | :fired_tile(mix) if not @has_moved => mix
+    else => place.nearest_blend()
+  }
+}
+
+// Where an arrow key takes the mix, or none for any other key.
+pub fn after_key(mix: Blend, key: Str) -> Blend? {
+  match key {
+    "ArrowUp" => with_a(mix, min(mix.a + 1, 100), mix.a)
+    "ArrowDown" => with_a(mix, max(mix.a - 1, 0), mix.a - 1)
+    "ArrowLeft" => mix.with_share(:b, min(mix.b + 1, 100), :a)
+    "ArrowRight" => mix.with_share(:c, min(mix.c + 1, 100), :a)
+    else => none
+  }
+}
+
+// No blend is straight above another, so B and C take turns to make up the difference.
+fn with_a(mix: Blend, share: blend.Share, lower_row: Int) -> Blend {
+  mix.with_share(:a, share, if lower_row % 2 == 0 { Bucket.c } else { Bucket.b })
+}

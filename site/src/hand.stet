@@ -1,0 +1,85 @@
+// The pointer on the chart. A tile is only placed or moved when the pointer is let go, so a gesture
+// that's interrupted changes nothing.
+import widgets/toasts
+import ./chart/gesture { Gesture }
+import ./chart/layout
+import ./rules/blend { Blend }
+import ./rules/point { Point }
+import ./studio
+
+var held: Gesture? = none
+
+// The blend that a mouse is over.
+pub var hovered: Blend? = none
+
+// The load as it would be if the pointer were let go now.
+pub live load = match @held?.grip {
+  some(:raw_tile(lifted)) =>
+    studio.progress.load.map(it => if it == lifted { studio.mix } else { it })
+  else => studio.progress.load
+}
+
+// A press this many percentage points outside the triangle still counts as on its edge.
+const slack = 5.0
+
+pub fn press(event: PointerEvent) {
+  place = place_of(event)
+  if event.button != 0 or @held is not none or studio.is_firing { return }
+  if not place.is_on_chart(slack: slack) { return }
+
+  fired = studio.tiles.map(tile => tile.recipe.blend)
+  grip = gesture.grip_at(place, studio.progress.load, fired, event.touch)
+  @held = Gesture { pointer: event.id, start: place, grip, mix_before: studio.mix }
+  move(event)
+}
+
+pub fn move(event: PointerEvent) {
+  place = place_of(event)
+  @hovered = if place.is_on_chart(slack: slack) { place.nearest_blend() } else { none }
+  if edit @held is some(current) and current.pointer == event.id {
+    studio.set_mix(current.follow(place))
+  }
+}
+
+pub fn release(event: PointerEvent) {
+  ended = @held else return
+  if ended.pointer != event.id { return }
+
+  @held = none
+  match ended.grip {
+    :raw_tile(lifted) => studio.move_tile(lifted, studio.mix)
+    :fired_tile(_) if not ended.has_moved => {}
+    else => place_tile()
+  }
+}
+
+pub fn cancel() {
+  if @held.take() is some(ended) { studio.set_mix(ended.mix_before) }
+}
+
+pub fn leave() { @hovered = none }
+
+pub fn press_key(event: KeyEvent) {
+  if gesture.after_key(studio.mix, event.key) is some(next) {
+    event.prevent_default()
+    studio.set_mix(next)
+  } else if event.key == "Enter" {
+    place_tile()
+  } else if event.key == "Escape" {
+    cancel()
+  }
+}
+
+fn place_tile() {
+  if studio.stage != :testing { return }
+  if studio.progress.has_room() {
+    studio.add_tile(studio.mix)
+  } else {
+    toasts.show("The kiln holds six tiles. Drag one to move it, or fire them.")
+  }
+}
+
+fn place_of(event: PointerEvent) -> Point {
+  scale = layout.width / event.width
+  layout.from_canvas(event.x * scale, event.y * scale)
+}
