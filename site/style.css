@@ -28,12 +28,26 @@ h1, h2 { font-family: var(--font-heading); font-weight: 500; letter-spacing: 0 }
 
 main {
   display: grid;
-  grid-template-columns: minmax(0, 20fr) minmax(0, 35fr) minmax(22rem, 22fr);
+  grid-template-columns: minmax(0, 22fr) minmax(0, 35fr) minmax(22rem, 22fr);
   gap: 1.25rem;
   align-items: start;
 }
 
 .table-side, .bench, .kiln-side { display: grid; gap: 0.75rem; grid-template-columns: minmax(0, 1fr) }
+
+.panel {
+  display: grid;
+  gap: 0.5rem;
+  padding: 0.75rem;
+  border: 1px solid var(--edge);
+  border-radius: 12px;
+  background: var(--panel);
+  outline: none;
+}
+
+.advice { min-height: 3.25rem; padding: 0 1.5rem; font: 1.1875rem/1.35 var(--font-heading); text-align: center; text-wrap: balance }
+.finish-name { font-style: italic }
+.finish-name::first-letter { text-transform: uppercase }
 
 .pot-picture { display: block; width: 100%; aspect-ratio: 5 / 4 }
 .tile-picture { display: block; width: 100%; aspect-ratio: 11 / 14 }

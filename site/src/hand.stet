@@ -48,7 +48,11 @@ pub fn release(event: PointerEvent) {
   @held = none
   match ended.grip {
     :raw_tile(lifted) => studio.move_tile(lifted, studio.mix)
-    :fired_tile(_) if not ended.has_moved => {}
+    :fired_tile(mix) if not ended.has_moved => {
+      if studio.tiles.last_where(tile => tile.recipe.blend == mix) is some(tile) {
+        studio.pick_up(tile)
+      }
+    }
     else => place_tile()
   }
 }

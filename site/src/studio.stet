@@ -1,8 +1,9 @@
 // The page's state: which bowl is on the table, and what the player has done about it.
 import ./rules/blend { Blend }
+import ./rules/finish { Kinship }
 import ./rules/game { Game, Piece }
 import ./rules/puzzle { BowlNumber, Puzzle }
-import ./rules/recipe { Heat }
+import ./rules/recipe { Heat, Recipe }
 import ./rules/spread
 
 pub var number: BowlNumber = 1
@@ -11,11 +12,34 @@ pub var progress = Game()
 // The blend that's in the mixing cup.
 pub var mix = blend.even
 
+// The recipe of the tile that the player has picked up to look at.
+var picked: Recipe? = none
+
 pub live mystery = Puzzle.numbered(@number)
 pub live bowl = Piece { recipe: @mystery.secret, finish: @mystery.bowl() }
 pub live stage = @progress.stage()
 pub live tiles = @progress.tiles(@mystery.glaze)
 pub live is_firing = fire_load.running
+
+// Until another is picked up, the tile in hand is the best of the latest firing.
+pub live tile_in_hand: Piece? =
+  @tiles.last_where(tile => @picked == tile.recipe) else best_of_latest()
+
+fn best_of_latest() -> Piece? {
+  latest = try @progress.firings.last()
+  latest.tiles(@mystery.glaze).max_by(tile => likeness_of(tile))
+}
+
+pub fn likeness_of(piece: Piece) -> finish.Likeness { piece.finish.likeness(@bowl.finish) }
+
+pub fn kinship_of(piece: Piece) -> Kinship { finish.kinship_for(likeness_of(piece)) }
+
+pub fn pick_up(tile: Piece) { @picked = tile.recipe }
+
+pub fn use_recipe(chosen: Recipe) {
+  set_mix(chosen.blend)
+  set_heat(chosen.heat)
+}
 
 // Every move goes through here. Nothing can be touched while the kiln is hot.
 fn play(move: pure fn(edit Game)) {
@@ -42,4 +66,5 @@ pub action fire_load() {
 
   await sleep(1.5s)
   _ = @progress.fire()
+  @picked = none
 }

@@ -9,7 +9,7 @@ import ./slate
 
 const ember = "#f2a053"
 
-pub data Scene { tiles: List<Piece>, load: List<Blend>, mix: Blend }
+pub data Scene { tiles: List<Piece>, load: List<Blend>, mix: Blend, in_hand: Piece? }
 
 pub fn draw(pen: CanvasRenderingContext2D, scene: Scene) {
   begin(pen, layout.width)
@@ -22,6 +22,7 @@ pub fn draw(pen: CanvasRenderingContext2D, scene: Scene) {
     at(pen, tile.recipe.blend, () => marks.draw_chip(pen, tile.finish))
   }
 
+  if scene.in_hand is some(tile) { at(pen, tile.recipe.blend, () => draw_in_hand(pen, tile)) }
   for i, mix in scene.load { at(pen, mix, () => marks.draw_raw_tile(pen, i + 1)) }
   at(pen, scene.mix, () => marks.draw_ring(pen, 16.0, ember))
 }
@@ -44,6 +45,12 @@ fn draw_washes(pen: CanvasRenderingContext2D, tiles: [Piece]) {
   }
 
   pen.restore()
+}
+
+// It's drawn again on top, since another tile may have the same blend.
+fn draw_in_hand(pen: CanvasRenderingContext2D, tile: Piece) {
+  marks.draw_chip(pen, tile.finish)
+  marks.draw_ring(pen, 11.5, slate.chalk)
 }
 
 // Three lines cross at the mix, and each runs out to its bucket's scale.

@@ -7,7 +7,7 @@ pub view Bowl() {
     <PotPicture piece={studio.bowl}/>
     <figcaption>
       <small>"The potter’s bowl"</small>
-      <h2>{studio.bowl.finish.name()}</h2>
+      <h2 class="finish-name">{studio.bowl.finish.name()}</h2>
     </figcaption>
   </figure>
 }

@@ -8,7 +8,12 @@ import ../rules/finish { Surface }
 import ../studio
 
 pub view Chart() {
-  live shown = Scene { tiles: studio.tiles, load: hand.load, mix: studio.mix }
+  live shown = Scene {
+    tiles: studio.tiles,
+    load: hand.load,
+    mix: studio.mix,
+    in_hand: studio.tile_in_hand,
+  }
 
   task repaint {
     restart on @shown

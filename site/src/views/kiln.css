@@ -1,13 +1,3 @@
-.kiln {
-  display: grid;
-  gap: 0.5rem;
-  padding: 0.75rem;
-  border: 1px solid var(--edge);
-  border-radius: 12px;
-  background: var(--panel);
-  outline: none;
-}
-
 h2 { font-size: 1.25rem }
 .pair { display: grid; grid-template-columns: 1fr 1fr; gap: 0.5rem }
 .primary { min-height: 2.5rem; font-size: 1rem }

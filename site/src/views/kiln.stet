@@ -9,7 +9,7 @@ pub view TestFiring() {
   live load = studio.progress.load
   live missing = tiles_per_firing - @load.size
 
-  <section class="kiln" class.hot={studio.is_firing} aria-label="The kiln" tabindex="-1">
+  <section class="panel" class.hot={studio.is_firing} aria-label="The kiln" tabindex="-1">
     <h2>"Firing {studio.progress.firings.size + 1} of {firing_count}"</h2>
     <ol class="load">
       for slot in 0..tiles_per_firing {

@@ -7,7 +7,10 @@ h3 span { color: var(--glow) }
 ol { display: grid; grid-template-columns: repeat(6, minmax(0, 1fr)); gap: 0.25rem; margin: 0; padding: 0; list-style: none }
 li { margin: 0 }
 
-.fired-tile { display: grid; justify-items: center; gap: 0; width: 100%; padding: 0; color: var(--dust) }
+.fired-tile { position: relative; display: grid; justify-items: center; gap: 0; width: 100%; padding: 2px 0 0; border-radius: 6px; color: var(--dust) }
+.fired-tile:hover { background: #ffffff12 }
+.fired-tile[aria-pressed="true"] { background: #ffffff1c; box-shadow: 0 0 0 1.5px var(--chalk); color: var(--chalk) }
+.stamp { position: absolute; bottom: 1.2rem; display: flex }
 .fired-tile :global(canvas) { max-width: 3rem; animation: cool 2.2s ease-out }
 
 @keyframes cool {

@@ -1,6 +1,7 @@
 // The fired tiles, with a shelf for each firing.
 import ../rules/game { Firing, Piece, firing_count }
 import ../studio
+import ./comparison { Dots }
 import ./kiln { Shares }
 import ./pieces { TilePicture }
 
@@ -26,8 +27,16 @@ view Shelf(firing: Firing, place: Int) {
 }
 
 view FiredTile(tile: Piece) {
-  <div class="fired-tile">
+  live kinship = studio.kinship_of(tile)
+
+  <button
+    class="plain fired-tile"
+    aria-label="{tile.recipe.label()}: {tile.finish.name()}, a {@kinship.name}"
+    aria-pressed={studio.tile_in_hand == tile}
+    on.click={studio.pick_up(tile)}
+  >
     <TilePicture piece={tile}/>
+    <span class="stamp"><Dots kinship={@kinship}/></span>
     <Shares mix={tile.recipe.blend}/>
-  </div>
+  </button>
 }

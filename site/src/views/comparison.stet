@@ -1,0 +1,62 @@
+// How a piece measures up to the bowl.
+import ../paint/color { Color }
+import ../rules/finish { Finish, Kinship }
+import ../rules/notes { Feature, twin_offset }
+import ../studio
+
+// A gauge has the bowl in its middle, and each end is this many points of likeness away.
+const gauge_reach = 70
+const swatch_count = 21
+
+pub view Comparison(look: Finish) {
+  live bowl = studio.bowl.finish
+
+  <dl class="comparison">
+    for feature in Feature.all {
+      note = notes.note_on(feature, look, @bowl)
+      <div>
+        <dt>{feature.label}</dt>
+        <dd class="note" class.matches={note.is_match()}>{note.words}</dd>
+        <dd class="gauge" aria-hidden="true"><Gauge feature={feature} offset={note.offset}/></dd>
+      </div>
+    }
+    <div>
+      <dt>"Surface"</dt>
+      <dd class="note" class.matches={look.surface == @bowl.surface}>
+        if look.surface == @bowl.surface { "Matches" } else { "Should be {@bowl.surface.name}" }
+      </dd>
+    </div>
+  </dl>
+}
+
+view Gauge(feature: Feature, offset: Int?) {
+  for i in 0..swatch_count {
+    paint =
+      swatch(feature, studio.bowl.finish, (i * 2 + 1 - swatch_count) * gauge_reach / swatch_count)
+    <span style.background-color="rgb({paint.red} {paint.green} {paint.blue})"></span>
+  }
+  <i class="goal" style.width="{twin_offset * 100 / gauge_reach}%"></i>
+  if offset is some(points) {
+    <i
+      class="needle"
+      style.left="{50 + points.clamp(-gauge_reach, gauge_reach) * 50 / gauge_reach}%"
+    ></i>
+  }
+}
+
+// The color of a gauge at an offset from its middle.
+fn swatch(feature: Feature, bowl: Finish, offset: Int) -> Color {
+  match feature {
+    :color => color.tint_at((bowl.hue + offset * 5 / 2).clamp(0, 2000)).rich
+    :depth => color.tint_at(bowl.hue).at_depth(F64(bowl.depth) + F64(offset) * 0.6)
+    :melt =>
+      color.hex(0x6f6a66).toward(color.hex(0xff8a2a), F64(offset) / F64(gauge_reach) / 2.0 + 0.5)
+  }
+}
+
+// A stranger has no dots, and a twin has all three.
+pub view Dots(kinship: Kinship) {
+  <span class="dots" aria-hidden="true">
+    for _ in 0..Int(kinship) { <i></i> }
+  </span>
+}
