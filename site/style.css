@@ -45,6 +45,9 @@ main {
   outline: none;
 }
 
+.panel .primary { min-height: 2.5rem; font-size: 1rem }
+.primary:disabled { background: #3b2d22; color: var(--dust); opacity: 1 }
+
 .advice { min-height: 3.25rem; padding: 0 1.5rem; font: 1.1875rem/1.35 var(--font-heading); text-align: center; text-wrap: balance }
 .finish-name { font-style: italic }
 .finish-name::first-letter { text-transform: uppercase }

@@ -1,3 +1,4 @@
+import widgets/dialog
 import widgets/toasts
 import ./studio
 import ./views/advice { Advice }
@@ -6,7 +7,12 @@ import ./views/chart { Chart }
 import ./views/inspector { Inspector, Story }
 import ./views/kiln { TestFiring }
 import ./views/mixer { Mixer }
+import ./views/opening { Opening }
+import ./views/pot { PotChoice, PotReport }
 import ./views/rack { Rack }
+
+// There's no taking back the pot, so it's never fired without asking.
+claim before studio.fire_pot(_) { dialog.confirm returned true }
 
 view Page() {
   <div class="studio dark">
@@ -16,12 +22,22 @@ view Page() {
         <Bowl/>
         if studio.tile_in_hand is some(tile) { <Inspector tile={tile}/> } else { <Story/> }
       </div>
-      <div class="bench"><Advice/><Chart/><Mixer/></div>
+      <div class="bench">
+        <Advice/>
+        if studio.progress.pot is none { <Chart/><Mixer/> } else { <Opening/> }
+      </div>
       <div class="kiln-side">
-        if studio.stage == :testing { <TestFiring/> }
+        if studio.progress.pot is some(chosen) {
+          <PotReport chosen={chosen}/>
+        } else if studio.stage == :choosing {
+          <PotChoice/>
+        } else {
+          <TestFiring/>
+        }
         <Rack/>
       </div>
     </main>
     <toasts.ToastList/>
+    <dialog.ConfirmDialog/>
   </div>
 }

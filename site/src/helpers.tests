@@ -3,6 +3,7 @@ import test_tabs { BrowserTab, TestColor, css, open_tab, wait }
 
 pub fn open_studio(address: Str = "/") -> BrowserTab {
   tab = open_tab(address)
+  tab.set_frame_rate(10)
   wait(1s)
   tab
 }
@@ -47,4 +48,21 @@ pub fn tap(tab: BrowserTab, a: Int, b: Int, c: Int) {
   point_at(tab, a, b, c)
   tab.pointer_down()
   tab.pointer_up()
+}
+
+pub fn use_up_tiles(tab: BrowserTab) {
+  for _ in 0..4 { fire_ring(tab, "1240 °C") }
+}
+
+pub fn fire_pot(tab: BrowserTab, a: Int, b: Int, heat: Str) {
+  set_mix(tab, a, b)
+  tab.click(heat)
+  tab.click("Glaze and fire the pot")
+  tab.click("Fire it")
+  wait(4s)
+}
+
+pub fn open_kiln(tab: BrowserTab) {
+  tab.click("Open the kiln")
+  wait(3s)
 }

@@ -6,6 +6,10 @@ import ./rules/puzzle { BowlNumber, Puzzle }
 import ./rules/recipe { Heat, Recipe }
 import ./rules/spread
 
+const test_firing_time = 1.5s
+pub const pot_firing_time = 3s
+pub const opening_time = 2.6s
+
 pub var number: BowlNumber = 1
 pub var progress = Game()
 
@@ -19,7 +23,12 @@ pub live mystery = Puzzle.numbered(@number)
 pub live bowl = Piece { recipe: @mystery.secret, finish: @mystery.bowl() }
 pub live stage = @progress.stage()
 pub live tiles = @progress.tiles(@mystery.glaze)
-pub live is_firing = fire_load.running
+pub live pot = @progress.finished_pot(@mystery.glaze)
+pub live is_firing = fire_load.running or fire_pot.running
+pub live is_opening = open_kiln.running
+
+// The verdict and the secret are held back until the last brick of the door is out.
+pub live judged_pot: Piece? = if @is_opening { none } else { @pot }
 
 // Until another is picked up, the tile in hand is the best of the latest firing.
 pub live tile_in_hand: Piece? =
@@ -64,7 +73,20 @@ pub fn fill_load() {
 pub action fire_load() {
   skip if running
 
-  await sleep(1.5s)
+  await sleep(test_firing_time)
   _ = @progress.fire()
   @picked = none
+}
+
+pub action fire_pot(chosen: Recipe) {
+  skip if running
+
+  if @progress.commit(chosen) { await sleep(pot_firing_time) }
+}
+
+pub action open_kiln() {
+  skip if running
+
+  @progress.open_kiln()
+  await sleep(opening_time)
 }

@@ -1,10 +1,21 @@
 // A line above the chart that says what to do next.
+import ../rules/game { Piece }
 import ../studio
 
 pub view Advice() { <p class="advice" role="status">{advice()}</p> }
 
-fn advice() -> Str {
+fn advice() -> Text {
   if studio.is_firing { return "The kiln is climbing…" }
+  if studio.judged_pot is some(pot) { return verdict(pot) }
+  match studio.stage {
+    :testing => testing_advice()
+    :choosing => "The tiles are used up. Choose a blend and a heat for your one pot."
+    :sealed => "The kiln has cooled. There’s nothing left to do but look."
+    :opened => "Brick by brick…"
+  }
+}
+
+fn testing_advice() -> Text {
   if not studio.progress.has_room() { return "The kiln is full. Choose a heat, and fire it." }
   if studio.tiles.is_empty() {
     return "Pick six blends on the chart. Spread them wide, to learn how the colors lie."
@@ -19,4 +30,14 @@ fn advice() -> Str {
   }
 
   "Pick up each tile to compare it with the bowl, and then load six more."
+}
+
+fn verdict(pot: Piece) -> Text {
+  if pot.recipe == studio.bowl.recipe { return "A perfect twin. You’ve found her very recipe." }
+  match studio.kinship_of(pot) {
+    :twin => "A twin! Even the potter would have to turn them over to tell which is hers."
+    :sister => "A sister. Side by side they differ, but they belong on the same shelf."
+    :cousin => "A cousin. There’s a family likeness, if the light is kind."
+    :stranger => "A stranger. It isn’t her bowl, but it will hold soup."
+  }
 }

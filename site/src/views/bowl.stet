@@ -8,6 +8,7 @@ pub view Bowl() {
     <figcaption>
       <small>"The potter’s bowl"</small>
       <h2 class="finish-name">{studio.bowl.finish.name()}</h2>
+      if studio.judged_pot is not none { <p class="secret">{studio.bowl.recipe.label()}</p> }
     </figcaption>
   </figure>
 }

@@ -14,9 +14,15 @@ pub view Inspector(tile: Piece) {
         <h2 class="finish-name">{tile.finish.name()}</h2>
         <p class="recipe">{tile.recipe.label()}</p>
         <p class="kinship">"A {@kinship.name} to the bowl " <Dots kinship={@kinship}/></p>
-        <button class="small" disabled={studio.is_firing} on.click={studio.use_recipe(tile.recipe)}>
-          "Use this recipe"
-        </button>
+        if studio.progress.pot is none {
+          <button
+            class="small"
+            disabled={studio.is_firing}
+            on.click={studio.use_recipe(tile.recipe)}
+          >
+            "Use this recipe"
+          </button>
+        }
       </div>
     </header>
     <Comparison look={tile.finish}/>

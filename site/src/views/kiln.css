@@ -1,7 +1,5 @@
 h2 { font-size: 1.25rem }
 .pair { display: grid; grid-template-columns: 1fr 1fr; gap: 0.5rem }
-.primary { min-height: 2.5rem; font-size: 1rem }
-.primary:disabled { background: #3b2d22; color: var(--dust); opacity: 1 }
 
 .load {
   display: grid;

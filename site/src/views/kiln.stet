@@ -62,7 +62,7 @@ view RawTile(mix: Blend, place: Int) {
 
 pub view Shares(mix: Blend) { <span class="shares">"{mix.a}·{mix.b}·{mix.c}"</span> }
 
-view HeatDial() {
+pub view HeatDial() {
   <fieldset class="heats" disabled={studio.is_firing}>
     <legend class="sr-only">"Heat"</legend>
     for heat in Heat.all {

@@ -1,0 +1,60 @@
+// The big kiln, from the pot's firing until it's open.
+import browser
+import math { pi }
+import ../chart/scene
+import ../paint/brickwork
+import ../studio { opening_time, pot_firing_time }
+import ./pieces { PotPicture }
+
+pub view Opening() {
+  task animate {
+    restart on studio.is_firing, studio.is_opening, studio.stage
+
+    await next_draw()
+    pen = document.element("canvas#big-kiln").get_context("2d") else return
+    if studio.is_firing {
+      await play(pen, pot_firing_time, part => ((part * pi).sin(), 0.0))
+    }
+
+    if studio.is_opening { await play(pen, opening_time, part => (0.0, part)) }
+    draw(pen, 0.0, if studio.stage == :opened { 1.0 } else { 0.0 })
+  }
+
+  <div class="big-kiln">
+    <div class="chamber"></div>
+    if studio.pot is some(pot) {
+      <div class="pot" class.cooling={studio.is_opening}><PotPicture piece={pot}/></div>
+    }
+    <canvas id="big-kiln" width="1200" height="960" aria-hidden="true"></canvas>
+  </div>
+  <div class="outcome">
+    if studio.judged_pot is some(pot) {
+      <p class="score"><b>"{studio.likeness_of(pot)}%"</b> " like the bowl"</p>
+    } else {
+      <button
+        class="primary"
+        disabled={studio.is_firing or studio.is_opening}
+        autofocus={not studio.is_firing}
+        on.click={studio.open_kiln()}
+      >
+        "Open the kiln"
+      </button>
+    }
+  </div>
+}
+
+// `pose` gives the glow and how far the door is open, when a part of the time has gone.
+fn play(pen: CanvasRenderingContext2D, time: Duration, pose: fn(F64) -> (F64, F64)) {
+  start = await Window.next_frame()
+  var part = 0.0
+  while part < 1.0 {
+    (glow, opened) = pose(part)
+    draw(pen, glow, opened)
+    part = (await Window.next_frame() - start) / F64(time.ms())
+  }
+}
+
+fn draw(pen: CanvasRenderingContext2D, glow: F64, opened: F64) {
+  scene.begin(pen, brickwork.width)
+  brickwork.draw(pen, glow, opened)
+}

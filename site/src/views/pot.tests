@@ -1,0 +1,58 @@
+import test_tabs { BrowserTab, css, role, wait }
+import ../helpers { fire_pot, open_kiln, open_studio, tap, use_up_tiles }
+
+with test_tabs
+
+fn is_door_bricked(tab: BrowserTab) -> Bool {
+  tab.color_at(css("#big-kiln"), 260.0, 260.0).a == 255
+}
+
+test "the potter's own recipe makes a perfect twin, which is hidden until the kiln is open" {
+  tab = open_studio()
+  use_up_tiles(tab)
+  fire_pot(tab, 61, 16, "1300 °C")
+  expect is_door_bricked(tab) and tab.count(css(".pot-picture")) == 1
+  tab.click("Open the kiln")
+  wait(1s)
+  expect tab.count(css(".score, .secret")) == 0
+  wait(2s)
+
+  expect not is_door_bricked(tab)
+  expect tab.texts(css(".score, .secret"))
+    == ["A 61 · B 16 · C 23 at 1300 °C", "100% like the bowl"]
+  expect tab.has_text(css(".advice"), "A perfect twin.")
+  expect tab.count(role(:img, "A crystalline turquoise bowl")) == 2
+}
+
+test "a pot comes out as its tile did, and is scored by its worst feature" {
+  tab = open_studio()
+  use_up_tiles(tab)
+  tab.click("A 63 · B 18 · C 19 at 1240 °C: glossy turquoise, a cousin")
+  tab.click("Use this recipe")
+  expect tab.has_text(css(".hint"), "The pot will be glossy turquoise, a cousin to the bowl.")
+  fire_pot(tab, 63, 18, "1240 °C")
+  open_kiln(tab)
+
+  // It's 72 degrees short of the bowl's melt, which loses 36 points.
+  expect tab.texts(css(".score")) == ["64% like the bowl"]
+  expect tab.has_text(css(".advice"), "A cousin.")
+  expect tab.texts(css(".kiln-side :is(h2, .recipe, .note)")) == [
+    "Your pot is glossy turquoise", "A 63 · B 18 · C 19 at 1240 °C",
+    "Matches", "Matches", "About 70° underfired", "Should be crystalline",
+  ]
+}
+
+test "the pot isn't fired until the player is sure" {
+  tab = open_studio()
+  use_up_tiles(tab)
+  tap(tab, 5, 5, 90)
+  expect tab.has_text(css(".hint"), "You haven’t tested this exact recipe")
+  tab.click("Glaze and fire the pot")
+  expect tab.is_visible("It will be A 5 · B 5 · C 90 at 1240 °C.")
+  tab.click("Not yet")
+  tab.click("Glaze and fire the pot")
+  tab.click("Fire it")
+  expect tab.is_disabled("Open the kiln") and not tab.is_visible("Glaze and fire the pot")
+  wait(4s)
+  expect tab.is_focused("Open the kiln")
+}
