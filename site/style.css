@@ -52,6 +52,12 @@ main {
 .finish-name { font-style: italic }
 .finish-name::first-letter { text-transform: uppercase }
 
+/* These sit in the empty corners above the triangle. */
+.key, .readout { position: absolute; top: 6%; pointer-events: none }
+.key { left: 0.75rem; margin: 0; padding: 0; list-style: none }
+.key li { display: flex; align-items: center; gap: 0.5rem; margin: 0 0 0.25rem; color: var(--dust); font-size: 0.8125rem }
+.readout { right: 0.75rem; font-variant-numeric: tabular-nums; text-align: right }
+
 .pot-picture { display: block; width: 100%; aspect-ratio: 5 / 4 }
 .tile-picture { display: block; width: 100%; aspect-ratio: 11 / 14 }
 .shares { font-size: 0.6875rem; font-variant-numeric: tabular-nums; white-space: nowrap }

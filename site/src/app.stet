@@ -4,10 +4,10 @@ import ./studio
 import ./views/advice { Advice }
 import ./views/bowl { Bowl }
 import ./views/chart { Chart }
+import ./views/ending { Ending }
 import ./views/inspector { Inspector, Story }
 import ./views/kiln { TestFiring }
 import ./views/mixer { Mixer }
-import ./views/opening { Opening }
 import ./views/pot { PotChoice, PotReport }
 import ./views/rack { Rack }
 
@@ -24,7 +24,7 @@ view Page() {
       </div>
       <div class="bench">
         <Advice/>
-        if studio.progress.pot is none { <Chart/><Mixer/> } else { <Opening/> }
+        if studio.progress.pot is none { <Chart/><Mixer/> } else { <Ending/> }
       </div>
       <div class="kiln-side">
         if studio.progress.pot is some(chosen) {

@@ -22,9 +22,13 @@ pub fn fire_ring(tab: BrowserTab, heat: Str) {
 }
 
 // Where a blend is on the chart, in pixels. It's a weighted average of the triangle's corners.
-pub fn spot(tab: BrowserTab, a: Int, b: Int, c: Int) -> (F64, F64) {
-  scale = tab.bounding_box(css("#chart")).width / 600.0 / 100.0
+pub fn spot_on(tab: BrowserTab, chart: Str, a: Int, b: Int, c: Int) -> (F64, F64) {
+  scale = tab.bounding_box(chart).width / 600.0 / 100.0
   (F64(a * 300 + b * 60 + c * 540) * scale, (F64(a) * 79.9 + F64(b + c) * 495.6) * scale)
+}
+
+pub fn spot(tab: BrowserTab, a: Int, b: Int, c: Int) -> (F64, F64) {
+  spot_on(tab, css("#chart"), a, b, c)
 }
 
 // The chart's color a little to one side of a blend, clear of the sign that's drawn on a tile.

@@ -72,9 +72,28 @@ pub fn draw_raw_tile(pen: CanvasRenderingContext2D, place: Int) {
   pen.fill_text("{place}", 0, 1)
 }
 
-// The dark edge lets a ring show on any glaze.
 pub fn draw_ring(pen: CanvasRenderingContext2D, radius: F64, paint: Str) {
   trace_circle(pen, 0.0, 0.0, radius)
+  stroke_boldly(pen, paint)
+}
+
+pub fn draw_star(pen: CanvasRenderingContext2D) {
+  pen.begin_path()
+  for i in 0..10 {
+    (angle, radius) = (F64(i) * tau / 10.0, if i % 2 == 0 { 9.0 } else { 4.0 })
+    pen.line_to(radius * angle.sin(), -radius * angle.cos())
+  }
+
+  pen.close_path()
+  pen.line_width = 3
+  pen.stroke_style = ink
+  pen.stroke()
+  pen.fill_style = "#ffd98a"
+  pen.fill()
+}
+
+// The dark edge lets a line show on any glaze.
+pub fn stroke_boldly(pen: CanvasRenderingContext2D, paint: Str) {
   pen.line_width = 4.5
   pen.stroke_style = ink
   pen.stroke()

@@ -7,8 +7,6 @@ import ./layout
 import ./marks
 import ./slate
 
-const ember = "#f2a053"
-
 pub data Scene { tiles: List<Piece>, load: List<Blend>, mix: Blend, in_hand: Piece? }
 
 pub fn draw(pen: CanvasRenderingContext2D, scene: Scene) {
@@ -16,6 +14,8 @@ pub fn draw(pen: CanvasRenderingContext2D, scene: Scene) {
   slate.draw_slate(pen)
   draw_washes(pen, scene.tiles)
   slate.draw_grid(pen)
+  slate.draw_frame(pen)
+  slate.draw_scales(pen)
   buckets.draw_buckets(pen)
   draw_guides(pen, scene.mix)
   for tile in scene.tiles {
@@ -24,7 +24,7 @@ pub fn draw(pen: CanvasRenderingContext2D, scene: Scene) {
 
   if scene.in_hand is some(tile) { at(pen, tile.recipe.blend, () => draw_in_hand(pen, tile)) }
   for i, mix in scene.load { at(pen, mix, () => marks.draw_raw_tile(pen, i + 1)) }
-  at(pen, scene.mix, () => marks.draw_ring(pen, 16.0, ember))
+  at(pen, scene.mix, () => marks.draw_ring(pen, 16.0, slate.ember))
 }
 
 // Wipes a canvas, and makes it `width` units across.
@@ -60,7 +60,8 @@ fn draw_guides(pen: CanvasRenderingContext2D, mix: Blend) {
   for bucket in Bucket.all { slate.draw_share_line(pen, bucket, mix.share(bucket)) }
 }
 
-fn at(pen: CanvasRenderingContext2D, mix: Blend, draw_mark: fn()) {
+// Draws a mark with the pen's origin at a blend.
+pub fn at(pen: CanvasRenderingContext2D, mix: Blend, draw_mark: fn()) {
   (x, y) = layout.position(mix)
   pen.save()
   pen.translate(x, y)

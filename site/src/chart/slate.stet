@@ -4,6 +4,7 @@ import ../rules/blend { Blend, Bucket, Share }
 import ./layout
 
 pub const chalk = "#f1e7d8"
+pub const ember = "#f2a053"
 pub const ink = "#17120f"
 
 pub fn trace_triangle(pen: CanvasRenderingContext2D) {
@@ -18,6 +19,17 @@ pub fn trace_triangle(pen: CanvasRenderingContext2D) {
 
 pub fn draw_slate(pen: CanvasRenderingContext2D) {
   trace_triangle(pen)
+  pen.fill_style = "#25282a"
+  pen.fill()
+}
+
+// The frame is clipped to the outside of the triangle, so that it covers no blend.
+pub fn draw_frame(pen: CanvasRenderingContext2D) {
+  pen.save()
+  trace_triangle(pen)
+  pen.rect(0, 0, layout.width, layout.height)
+  pen.clip(fill_rule: :evenodd)
+  trace_triangle(pen)
   pen.line_join = :round
   pen.line_width = 20
   pen.stroke_style = "#5a4230"
@@ -25,8 +37,7 @@ pub fn draw_slate(pen: CanvasRenderingContext2D) {
   pen.line_width = 8
   pen.stroke_style = "#1d1f20"
   pen.stroke()
-  pen.fill_style = "#25282a"
-  pen.fill()
+  pen.restore()
 }
 
 // There's a line for every tenth of each bucket.
@@ -36,7 +47,9 @@ pub fn draw_grid(pen: CanvasRenderingContext2D) {
   for tenth in 0..10 {
     for bucket in Bucket.all { draw_share_line(pen, bucket, tenth * 10) }
   }
+}
 
+pub fn draw_scales(pen: CanvasRenderingContext2D) {
   pen.font = "13px system-ui, sans-serif"
   pen.fill_style = "#b5a594"
   for share in 20..100 by 20 {

@@ -23,12 +23,11 @@ pub type Skin { finish: Finish, tint: Tint, flat: Color, seed: Int }
 // The seed comes from the recipe alone, so identical recipes match down to the last crystal.
 pub fn Skin.new(piece: Piece) -> Skin {
   (blend, heat) = (piece.recipe.blend, piece.recipe.heat)
-  Skin {
-    finish: piece.finish,
-    tint: color.tint_at(piece.finish.hue),
-    flat: color.of_finish(piece.finish),
-    seed: ((blend.a * 101 + blend.b) * 5 + Int(heat)) * 16,
-  }
+  Skin.of(piece.finish, ((blend.a * 101 + blend.b) * 5 + Int(heat)) * 16)
+}
+
+pub fn Skin.of(look: Finish, seed: Int) -> Skin {
+  Skin { finish: look, tint: color.tint_at(look.hue), flat: color.of_finish(look), seed }
 }
 
 // How far the glaze has crept below the line that it was dipped to, from 0 to about 1.

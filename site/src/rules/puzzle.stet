@@ -43,6 +43,11 @@ pub type Puzzle { pub readonly glaze: Glaze, pub readonly secret: Recipe }
 
 pub fn Puzzle.bowl(self) -> Finish { @glaze.fire(@secret) }
 
+pub fn Puzzle.twins_at(self, heat: Heat) -> List<Blend> {
+  bowl = @bowl()
+  blend.all().filter(mix => @glaze.fire(Recipe { blend: mix, heat }).is_twin_of(bowl))
+}
+
 // Invents glazes and proposes targets until one is fair. A test tries every number.
 pub fn Puzzle.numbered(number: BowlNumber) -> Puzzle {
   var rng = random.stream(series, number)

@@ -1,8 +1,3 @@
-fn twins_at(puzzle: Puzzle, heat: Heat) -> Int {
-  bowl = puzzle.bowl()
-  blend.all().count(mix => puzzle.glaze.fire(Recipe { blend: mix, heat }).is_twin_of(bowl))
-}
-
 test "every number has a bowl" {
   set_time_limit(120s)
   for number in 1..=last_bowl {
@@ -18,7 +13,7 @@ test "a number gives the same puzzle each time" (number: BowlNumber) {
 test "a target is wide enough to hit, but too small to stumble on" {
   for number in 1..=100 {
     puzzle = Puzzle.numbered(number)
-    expect 37 <= twins_at(puzzle, puzzle.secret.heat) <= 5151 / 25
+    expect 37 <= puzzle.twins_at(puzzle.secret.heat).size <= 5151 / 25
   }
 }
 

@@ -29,7 +29,7 @@ pub view TestFiring() {
         <Icon name={icons.circle_dot_dashed}/>"Fill around it"
       </button>
     </div>
-    <HeatDial/>
+    <HeatDial chosen={studio.progress.heat} on.choose={studio.set_heat(value)}/>
     <button
       class="primary"
       disabled={@missing > 0 or studio.is_firing}
@@ -62,7 +62,7 @@ view RawTile(mix: Blend, place: Int) {
 
 pub view Shares(mix: Blend) { <span class="shares">"{mix.a}·{mix.b}·{mix.c}"</span> }
 
-pub view HeatDial() {
+pub view HeatDial(chosen: Heat, on.choose: Heat) {
   <fieldset class="heats" disabled={studio.is_firing}>
     <legend class="sr-only">"Heat"</legend>
     for heat in Heat.all {
@@ -71,8 +71,8 @@ pub view HeatDial() {
           type="radio"
           name="heat"
           aria-label={heat.label()}
-          checked={studio.progress.heat == heat}
-          on.change={studio.set_heat(heat)}
+          checked={chosen == heat}
+          on.change={on.choose(heat)}
         />
         "{heat.celsius}°"
       </label>

@@ -23,7 +23,7 @@ pub view Opening() {
   <div class="big-kiln">
     <div class="chamber"></div>
     if studio.pot is some(pot) {
-      <div class="pot" class.cooling={studio.is_opening}><PotPicture piece={pot}/></div>
+      <div class="pot"><PotPicture piece={pot}/></div>
     }
     <canvas id="big-kiln" width="1200" height="960" aria-hidden="true"></canvas>
   </div>

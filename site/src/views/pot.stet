@@ -20,7 +20,7 @@ pub view PotChoice() {
         "You haven’t tested this exact recipe, so it’s a leap of faith."
       }
     </p>
-    <HeatDial/>
+    <HeatDial chosen={studio.progress.heat} on.choose={studio.set_heat(value)}/>
     <button class="primary" on.click={ask_to_fire(@chosen)}>
       <Icon name={icons.flame}/>"Glaze and fire the pot"
     </button>

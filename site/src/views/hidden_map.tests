@@ -1,0 +1,60 @@
+import test_tabs { BrowserTab, TestColor, css, wait }
+import ../helpers { fire_pot, open_kiln, open_studio, spot_on, use_up_tiles }
+import ../rules/blend
+import ../rules/puzzle { Puzzle }
+import ../rules/recipe { Heat }
+
+with test_tabs
+
+fn color_on(tab: BrowserTab, canvas: Str, a: Int, b: Int, c: Int, right: F64 = 0.0) -> TestColor {
+  (x, y) = spot_on(tab, css(canvas), a, b, c)
+  tab.color_at(css(canvas), x + right, y)
+}
+
+fn readout_at(tab: BrowserTab, a: Int, b: Int, c: Int) -> List<Text> {
+  (x, y) = spot_on(tab, css(".map"), a, b, c)
+  tab.point_at(css(".map"), x, y)
+  tab.texts(css(".readout"))
+}
+
+// The first bowl is crystalline, with hue 957, depth 78 and melt 74.
+fn count_twins(heat: Heat) -> Int {
+  glaze = Puzzle.numbered(1).glaze
+  blend.all().map(mix => glaze.fire(Recipe { blend: mix, heat })).count(it => {
+    it.surface == :crystalline
+      and 932 <= it.hue <= 982
+      and 72 <= it.depth <= 84
+      and 54 <= it.melt <= 94
+  })
+}
+
+test "the map is shown only at the end, and agrees with the tiles" {
+  set_time_limit(120s)
+  tab = open_studio()
+  use_up_tiles(tab)
+  fire_pot(tab, 20, 70, "1180 °C")
+  expect not tab.is_visible("The hidden map")
+  open_kiln(tab)
+  tab.click("The hidden map")
+  wait(1s)
+
+  // It opens at the potter's heat, with a star on her blend and a ring round the pot's.
+  expect tab.is_checked("1300 °C")
+  expect color_on(tab, "#answer", 61, 16, 23) == TestColor { r: 0xff, g: 0xd9, b: 0x8a, a: 255 }
+  expect color_on(tab, "#answer", 20, 70, 10, right: 7.6).a == 255
+  expect color_on(tab, "#answer", 20, 70, 10).a == 0
+  expect readout_at(tab, 61, 16, 23) == ["A 61 · B 16 · C 23 crystalline turquoise"]
+  expect tab.texts(css(".key li"))[2] == "{count_twins(:highest)} twins"
+  expect color_on(tab, "#terrain", 34, 33, 33).r < 90
+    and color_on(tab, "#answer", 11, 59, 30).a == 0
+
+  // The even blend's tile was chalky at this heat, and A 11 · B 59 · C 30 was plum.
+  tab.click("1240 °C")
+  wait(1s)
+  expect readout_at(tab, 34, 33, 33) == ["A 34 · B 33 · C 33 chalky cobalt"]
+  expect color_on(tab, "#terrain", 34, 33, 33).r > 110
+    and color_on(tab, "#answer", 11, 59, 30).a == 255
+  plum = color_on(tab, "#terrain", 11, 59, 30)
+  expect plum.r > plum.g + 20 and plum.b > plum.g + 20
+  expect tab.texts(css(".key li"))[2] == "{count_twins(:middle)} twins"
+}
