@@ -23,8 +23,6 @@ h1, h2 { font-family: var(--font-heading); font-weight: 500; letter-spacing: 0 }
   color: var(--chalk);
 }
 
-.masthead { display: flex; align-items: center; gap: 0.25rem; min-height: 3.75rem }
-.masthead h1 { margin-right: auto; font-size: 1.6rem }
 
 main {
   display: grid;

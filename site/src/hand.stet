@@ -3,6 +3,7 @@
 import widgets/toasts
 import ./chart/gesture { Gesture }
 import ./chart/layout
+import ./desk
 import ./rules/blend { Blend }
 import ./rules/point { Point }
 import ./studio
@@ -21,6 +22,12 @@ pub live load = match @held?.grip {
 
 // A press this many percentage points outside the triangle still counts as on its edge.
 const slack = 5.0
+
+task let_go {
+  restart on desk.number
+
+  @held = none
+}
 
 pub fn press(event: PointerEvent) {
   place = place_of(event)

@@ -1,8 +1,9 @@
-// The page's state: which bowl is on the table, and what the player has done about it.
+// The game on the table, and the moves that the page can make in it.
+import ./desk
 import ./rules/blend { Blend }
 import ./rules/finish { Kinship }
 import ./rules/game { Game, Piece }
-import ./rules/puzzle { BowlNumber, Puzzle }
+import ./rules/puzzle { Puzzle }
 import ./rules/recipe { Heat, Recipe }
 import ./rules/spread
 
@@ -10,16 +11,14 @@ const test_firing_time = 1.5s
 pub const pot_firing_time = 3s
 pub const opening_time = 2.6s
 
-pub var number: BowlNumber = 1
-pub var progress = Game()
-
 // The blend that's in the mixing cup.
 pub var mix = blend.even
 
 // The recipe of the tile that the player has picked up to look at.
 var picked: Recipe? = none
 
-pub live mystery = Puzzle.numbered(@number)
+pub live progress = desk.book.game_for(desk.number)
+pub live mystery = Puzzle.numbered(desk.number)
 pub live bowl = Piece { recipe: @mystery.secret, finish: @mystery.bowl() }
 pub live stage = @progress.stage()
 pub live tiles = @progress.tiles(@mystery.glaze)
@@ -39,6 +38,17 @@ fn best_of_latest() -> Piece? {
   latest.tiles(@mystery.glaze).max_by(tile => likeness_of(tile))
 }
 
+// A firing that's under way mustn't end up in the next bowl's game.
+task clear_table {
+  restart on desk.number
+
+  fire_load.stop()
+  fire_pot.stop()
+  open_kiln.stop()
+  @mix = blend.even
+  @picked = none
+}
+
 pub fn likeness_of(piece: Piece) -> finish.Likeness { piece.finish.likeness(@bowl.finish) }
 
 pub fn kinship_of(piece: Piece) -> Kinship { finish.kinship_for(likeness_of(piece)) }
@@ -50,9 +60,9 @@ pub fn use_recipe(chosen: Recipe) {
   set_heat(chosen.heat)
 }
 
-// Every move goes through here. Nothing can be touched while the kiln is hot.
+// Nothing can be touched while the kiln is hot.
 fn play(move: pure fn(edit Game)) {
-  if not @is_firing { move(edit @progress) }
+  if not @is_firing { desk.play(move) }
 }
 
 pub fn set_mix(chosen: Blend) { @mix = chosen }
@@ -74,19 +84,20 @@ pub action fire_load() {
   skip if running
 
   await sleep(test_firing_time)
-  _ = @progress.fire()
+  desk.play(it => _ = it.fire())
   @picked = none
 }
 
 pub action fire_pot(chosen: Recipe) {
   skip if running
 
-  if @progress.commit(chosen) { await sleep(pot_firing_time) }
+  desk.play(it => _ = it.commit(chosen))
+  await sleep(pot_firing_time)
 }
 
 pub action open_kiln() {
   skip if running
 
-  @progress.open_kiln()
+  desk.play(it => it.open_kiln())
   await sleep(opening_time)
 }

@@ -1,5 +1,6 @@
 // The bench once the pot is in the kiln. When that's open, the hidden map can be seen too.
 import widgets/tabs
+import ../desk
 import ../studio
 import ./hidden_map { HiddenMap }
 import ./opening { Opening }
@@ -29,6 +30,9 @@ pub view Ending() {
       >
         view label(it) { {it.label} }
       </tabs.Tabs>
+      <a class="button primary" href={desk.address_of(desk.book.next_bowl(desk.number))}>
+        "Next bowl"
+      </a>
     </footer>
   } else {
     <Opening/>

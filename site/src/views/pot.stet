@@ -9,6 +9,20 @@ import ./kiln { HeatDial }
 pub view PotChoice() {
   live chosen = Recipe { blend: studio.mix, heat: studio.progress.heat }
 
+  // This is the view's own action, so the question is withdrawn if the player goes to another bowl.
+  action ask_to_fire() {
+    skip if running
+
+    asked = @chosen
+    is_sure = await dialog.confirm(
+      "Fire your only pot?",
+      detail: "It will be {asked.label()}.",
+      accept: "Fire it",
+      decline: "Not yet",
+    )
+    if is_sure { studio.fire_pot(asked) }
+  }
+
   <section class="panel" aria-label="Your pot">
     <h2>"Your pot"</h2>
     <p class="recipe">{@chosen.label()}</p>
@@ -21,22 +35,10 @@ pub view PotChoice() {
       }
     </p>
     <HeatDial chosen={studio.progress.heat} on.choose={studio.set_heat(value)}/>
-    <button class="primary" on.click={ask_to_fire(@chosen)}>
+    <button class="primary" on.click={ask_to_fire()}>
       <Icon name={icons.flame}/>"Glaze and fire the pot"
     </button>
   </section>
-}
-
-action ask_to_fire(chosen: Recipe) {
-  skip if running
-
-  is_sure = await dialog.confirm(
-    "Fire your only pot?",
-    detail: "It will be {chosen.label()}.",
-    accept: "Fire it",
-    decline: "Not yet",
-  )
-  if is_sure { studio.fire_pot(chosen) }
 }
 
 pub view PotReport(chosen: Recipe) {

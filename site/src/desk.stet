@@ -1,0 +1,34 @@
+// The saved notebook, and the bowl that this tab has it open at. The address holds the bowl's
+// number, so a bowl can be shared, and Back works.
+import router
+import storage
+import widgets/toasts
+import ./rules/game { Game }
+import ./rules/notebook { Notebook }
+import ./rules/puzzle { BowlNumber, last_bowl }
+
+live saved = storage.slot("three-buckets-of-glaze", Notebook {})
+
+pub live book = @saved.value
+pub live number: BowlNumber = number_in_address() else @book.latest
+
+fn number_in_address() -> BowlNumber? { BowlNumber.of(try (try router.query("bowl")).to_int()) }
+
+pub fn address_of(bowl: BowlNumber) -> Href { "?bowl={bowl}" }
+
+task complete_address {
+  restart on router.url
+
+  if number_in_address() is not none { return }
+  if router.query("bowl") is not none {
+    toasts.show("There’s no such bowl. They’re numbered from 1 to {last_bowl}.")
+  }
+
+  router.replace(address_of(@number))
+}
+
+// The move is made on the newest save, in case another tab has played meanwhile.
+pub fn play(move: pure fn(edit Game)) {
+  bowl = @number
+  @saved.change(it => it.play(bowl, move))
+}
