@@ -33,6 +33,10 @@ main {
 
 .table-side, .bench, .kiln-side { display: grid; gap: 0.75rem; grid-template-columns: minmax(0, 1fr) }
 
+dialog { width: min(40rem, 100% - 2rem); max-width: none; border: 1px solid var(--edge); background: var(--panel); color: var(--chalk) }
+dialog.confirm { width: min(26rem, 100% - 2rem) }
+dialog h2 { margin-bottom: 0.75rem; font-size: 1.5rem }
+
 .panel {
   display: grid;
   gap: 0.5rem;

@@ -1,6 +1,9 @@
 // The bench once the pot is in the kiln. When that's open, the hidden map can be seen too.
+import browser
 import widgets/tabs
+import widgets/toasts
 import ../desk
+import ../rules/report
 import ../studio
 import ./hidden_map { HiddenMap }
 import ./opening { Opening }
@@ -30,11 +33,23 @@ pub view Ending() {
       >
         view label(it) { {it.label} }
       </tabs.Tabs>
+      <button on.click={copy_report()}>"Copy result"</button>
       <a class="button primary" href={desk.address_of(desk.book.next_bowl(desk.number))}>
         "Next bowl"
       </a>
     </footer>
   } else {
     <Opening/>
+  }
+}
+
+action copy_report() {
+  skip if running
+
+  text = report.write(desk.number, studio.progress) else return
+  if await Clipboard.write("{text}\n{window.location.href}") {
+    toasts.show("Copied, with a link to this bowl.", kind: :success)
+  } else {
+    toasts.show("This browser wouldn’t copy it.", kind: :error)
   }
 }

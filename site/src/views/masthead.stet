@@ -1,12 +1,19 @@
 // The page's title, and what can be reached from anywhere.
 import icons { Icon }
 import ../desk
+import ./collection { Collection }
 
 pub view Masthead() {
+  var shows_pots = false
+
   <header>
     <h1>"Three Buckets of Glaze"</h1>
+    <button class="ghost" on.click={@shows_pots = true}>
+      <Icon name={icons.amphora}/><span>"Your pots"</span>
+    </button>
     <a class="button ghost" href={desk.address_of(desk.book.next_bowl(desk.number))}>
       <Icon name={icons.arrow_right}/><span>"Another bowl"</span>
     </a>
   </header>
+  if @shows_pots { <Collection on.close={@shows_pots = false}/> }
 }
