@@ -29,11 +29,12 @@ pub live is_opening = open_kiln.running
 // The verdict and the secret are held back until the last brick of the door is out.
 pub live judged_pot: Piece? = if @is_opening { none } else { @pot }
 
-// Until another is picked up, the tile in hand is the best of the latest firing.
-pub live tile_in_hand: Piece? =
-  @tiles.last_where(tile => @picked == tile.recipe) else best_of_latest()
+// Until another is picked up, the tile in hand is the best of the latest firing, or the best of
+// them all when the firings are over.
+pub live tile_in_hand: Piece? = @tiles.last_where(tile => @picked == tile.recipe) else best_tile()
 
-fn best_of_latest() -> Piece? {
+fn best_tile() -> Piece? {
+  if @stage != :testing { return @tiles.max_by(tile => likeness_of(tile)) }
   latest = try @progress.firings.last()
   latest.tiles(@mystery.glaze).max_by(tile => likeness_of(tile))
 }

@@ -2,12 +2,17 @@
 import icons { Icon }
 import ../desk
 import ./collection { Collection }
+import ./help { Help }
 
 pub view Masthead() {
+  var shows_help = false
   var shows_pots = false
 
   <header>
     <h1>"Three Buckets of Glaze"</h1>
+    <button class="ghost" on.click={@shows_help = true}>
+      <Icon name={icons.book_open}/><span>"How to play"</span>
+    </button>
     <button class="ghost" on.click={@shows_pots = true}>
       <Icon name={icons.amphora}/><span>"Your pots"</span>
     </button>
@@ -15,5 +20,6 @@ pub view Masthead() {
       <Icon name={icons.arrow_right}/><span>"Another bowl"</span>
     </a>
   </header>
+  if @shows_help { <Help on.close={@shows_help = false}/> }
   if @shows_pots { <Collection on.close={@shows_pots = false}/> }
 }

@@ -27,7 +27,8 @@ test "the potter's own recipe makes a perfect twin, which is hidden until the ki
 test "a pot comes out as its tile did, and is scored by its worst feature" {
   tab = open_studio()
   use_up_tiles(tab)
-  tab.click("A 63 · B 18 · C 19 at 1240 °C: glossy turquoise, a cousin")
+
+  // The best of all the tiles is in hand, though it came from the first firing.
   tab.click("Use this recipe")
   expect tab.has_text(css(".hint"), "The pot will be glossy turquoise, a cousin to the bowl.")
   fire_pot(tab, 63, 18, "1240 °C")

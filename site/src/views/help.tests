@@ -1,0 +1,12 @@
+import test_tabs { css }
+import ../helpers { open_studio }
+
+test "the help shows each surface, and what counts as a twin" with test_tabs {
+  tab = open_studio()
+  tab.click("How to play")
+  expect tab.texts(css(".surfaces b")) == ["chalky", "glossy", "runny", "crystalline"]
+  expect tab.texts(css(".kinships li"))
+    == ["cousin, from 60%", "sister, from 75%", "twin, from 90%"]
+  tab.click("To the buckets")
+  expect tab.count(css(".surfaces")) == 0
+}
