@@ -70,3 +70,25 @@ dialog h2 { margin-bottom: 0.75rem; font-size: 1.5rem }
 .heat-middle { --glow: #f7a63e }
 .heat-high { --glow: #fbca5c }
 .heat-highest { --glow: #fff0b4 }
+
+/* On a tablet, the bowl and the tile in hand go above the chart and the kiln. */
+@media (width < 68rem) {
+  main { grid-template-columns: minmax(0, 3fr) minmax(21rem, 2fr); gap: 0.75rem 1.25rem }
+  .table-side { grid-column: 1 / -1; grid-template-columns: subgrid; column-gap: normal; align-items: center }
+  .bowl { justify-self: center; width: min(100%, 22rem) }
+}
+
+/* On a phone there's one column, with the tile in hand just above the rack that it's picked from. */
+@media (width < 44rem) {
+  .studio { padding-inline: 0.75rem; background-size: 100% 42rem; background-repeat: no-repeat; background-color: #1c1612 }
+  main { display: flex; flex-direction: column; align-items: stretch }
+  .table-side, .kiln-side { display: contents }
+  .bowl { align-self: center; width: min(100%, 17rem) }
+  .inspector { order: 1 }
+  .rack { order: 2 }
+  .shelf.unused { display: none }
+  .advice { padding: 0.5rem 0 0; min-height: 3.5rem; font-size: 1.0625rem }
+  .key, .readout { top: 2%; font-size: 0.8125rem }
+  .key { left: 0 }
+  .readout { right: 0 }
+}

@@ -1,1 +1,1 @@
-footer { display: flex; flex-wrap: wrap; align-items: center; justify-content: center; gap: 0.5rem 1rem }
+footer { display: flex; flex-wrap: wrap; align-items: center; justify-content: center; gap: 0.75rem 2rem }

@@ -33,10 +33,12 @@ pub view Ending() {
       >
         view label(it) { {it.label} }
       </tabs.Tabs>
-      <button on.click={copy_report()}>"Copy result"</button>
-      <a class="button primary" href={desk.address_of(desk.book.next_bowl(desk.number))}>
-        "Next bowl"
-      </a>
+      <div class="row">
+        <button on.click={copy_report()}>"Copy result"</button>
+        <a class="button primary" href={desk.address_of(desk.book.next_bowl(desk.number))}>
+          "Next bowl"
+        </a>
+      </div>
     </footer>
   } else {
     <Opening/>

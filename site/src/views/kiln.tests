@@ -48,3 +48,14 @@ test "there are four firings and no more" {
 
   expect rack_shown(tab).size == 24 and not tab.is_visible("Fill around it")
 }
+
+test "a share is nudged by one point, as far as its limits" {
+  tab = open_studio()
+  tab.click("More A")
+  tab.click("Less B")
+  expect mix_shown(tab) == "35% 32% 33%"
+  tab.type("Bucket C", "100")
+  expect tab.is_disabled("More C") and tab.is_disabled("Less A")
+  tab.click("Less C")
+  expect mix_shown(tab) == "1% 0% 99%"
+}

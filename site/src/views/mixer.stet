@@ -1,4 +1,5 @@
 // Sliders for the blend in the mixing cup.
+import icons { Icon }
 import ../rules/blend { Bucket, Share }
 import ../studio
 
@@ -24,8 +25,25 @@ pub view Mixer() {
 view Measure(bucket: Bucket, on.pour: Share) {
   live share = studio.mix.share(bucket)
 
-  <label class="measure bucket-{bucket.name}">
-    <span><b>{bucket.letter}</b> <span class="share">"{@share}%"</span></span>
+  <div class="measure bucket-{bucket.name}">
+    <b>{bucket.letter}</b>
+    <button
+      class="ghost icon small"
+      aria-label="Less {bucket.letter}"
+      disabled={@share == 0}
+      on.click={on.pour(max(@share - 1, 0))}
+    >
+      <Icon name={icons.minus}/>
+    </button>
+    <span class="share">"{@share}%"</span>
+    <button
+      class="ghost icon small"
+      aria-label="More {bucket.letter}"
+      disabled={@share == 100}
+      on.click={on.pour(min(@share + 1, 100))}
+    >
+      <Icon name={icons.plus}/>
+    </button>
     <input
       type="range"
       min="0"
@@ -34,5 +52,5 @@ view Measure(bucket: Bucket, on.pour: Share) {
       value={@share}
       on.input={on.pour(value)}
     />
-  </label>
+  </div>
 }

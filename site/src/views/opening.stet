@@ -13,6 +13,8 @@ pub view Opening() {
     await next_draw()
     pen = document.element("canvas#big-kiln").get_context("2d") else return
     if studio.is_firing {
+      // On a phone, the button that started this is a screen further down.
+      Window.scroll_into_view("big-kiln")
       await play(pen, pot_firing_time, part => ((part * pi).sin(), 0.0))
     }
 

@@ -1,5 +1,5 @@
 // The fired tiles, with a shelf for each firing.
-import ../rules/game { Firing, Piece, firing_count }
+import ../rules/game { Firing, Piece, firing_count, tiles_per_firing }
 import ../studio
 import ./comparison { Dots }
 import ./kiln { Shares }
@@ -11,7 +11,12 @@ pub view Rack() {
       if studio.progress.firings.get(index) is some(firing) {
         <Shelf firing={firing} place={index + 1}/>
       } else {
-        <div class="shelf unused"><h3>"Firing {index + 1}"</h3></div>
+        <div class="shelf unused">
+          <h3>"Firing {index + 1}"</h3>
+          <ol aria-hidden="true">
+            for _ in 0..tiles_per_firing { <li></li> }
+          </ol>
+        </div>
       }
     }
   </section>
