@@ -37,6 +37,8 @@ dialog { width: min(40rem, 100% - 2rem); max-width: none; border: 1px solid var(
 dialog.confirm { width: min(26rem, 100% - 2rem) }
 dialog h2 { margin-bottom: 0.75rem; font-size: 1.5rem }
 
+.bench { outline: none }
+
 .panel {
   display: grid;
   gap: 0.5rem;

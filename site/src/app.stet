@@ -28,7 +28,7 @@ view Page() {
         <Bowl/>
         if studio.tile_in_hand is some(tile) { <Inspector tile={tile}/> } else { <Story/> }
       </div>
-      <div class="bench">
+      <div class="bench" tabindex="-1">
         <Advice/>
         if studio.progress.pot is none { <Chart/><Mixer/> } else { <Ending/> }
       </div>

@@ -71,6 +71,8 @@ pub fn cancel() {
 pub fn leave() { @hovered = none }
 
 pub fn press_key(event: KeyEvent) {
+  // Keys such as Alt+Left belong to the browser.
+  if event.alt or event.ctrl or event.meta { return }
   if gesture.after_key(studio.mix, event.key) is some(next) {
     event.prevent_default()
     studio.set_mix(next)
@@ -83,11 +85,15 @@ pub fn press_key(event: KeyEvent) {
 
 fn place_tile() {
   if studio.stage != :testing { return }
-  if studio.progress.has_room() {
-    studio.add_tile(studio.mix)
-  } else {
-    toasts.show("The kiln holds six tiles. Drag one to move it, or fire them.")
-  }
+  if studio.progress.has_room() { studio.add_tile(studio.mix) } else { say_kiln_is_full() }
+}
+
+// It isn't said again while it's still showing.
+action say_kiln_is_full() {
+  skip if running
+
+  toasts.show("The kiln holds six tiles. Drag one to move it, or fire them.", duration: 5s)
+  await sleep(5s)
 }
 
 fn place_of(event: PointerEvent) -> Point {

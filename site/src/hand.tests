@@ -26,7 +26,8 @@ test "a seventh tile is refused, with a reason" {
   tab.click("Fill around it")
   loaded = load_shown(tab)
   tap(tab, 90, 5, 5)
-  expect load_shown(tab) == loaded
+  tap(tab, 5, 90, 5)
+  expect load_shown(tab) == loaded and tab.count(css(".toast")) == 1
   expect tab.has_text(css(".toast"), "The kiln holds six tiles.")
 }
 
@@ -99,6 +100,6 @@ test "a tap on a fired tile takes up its blend, and adds nothing" {
 test "the keyboard moves the mix and adds tiles" {
   tab = open_studio()
   tab.focus(board)
-  for key in ["up", "up", "right", "enter", "enter"] { tab.press(key) }
+  for key in ["up", "up", "ctrl+up", "right", "enter", "enter"] { tab.press(key) }
   expect load_shown(tab) == ["36·31·33"]
 }

@@ -7,3 +7,4 @@
 #chart { display: block; width: 100% }
 
 .key canvas { width: 1.25rem; border-radius: 50%; background: #4a3e35 }
+.ring { width: 1.25rem; height: 1.25rem; border: 2px solid var(--ember); border-radius: 50% }

@@ -46,7 +46,7 @@ pub view Chart() {
 }
 
 view Key() {
-  <ul class="key" aria-label="Surfaces">
+  <ul class="key" aria-label="Key">
     for surface in Surface.all {
       <li>
         <canvas
@@ -58,6 +58,7 @@ view Key() {
         {surface.name}
       </li>
     }
+    <li><b class="ring"></b>"your mix"</li>
   </ul>
 }
 

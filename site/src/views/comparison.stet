@@ -35,13 +35,15 @@ view Gauge(feature: Feature, offset: Int?) {
       swatch(feature, studio.bowl.finish, (i * 2 + 1 - swatch_count) * gauge_reach / swatch_count)
     <span style.background-color="rgb({paint.red} {paint.green} {paint.blue})"></span>
   }
-  <i class="goal" style.width="{twin_offset * 100 / gauge_reach}%"></i>
+  <i class="goal" style.width="{along_gauge(twin_offset) - along_gauge(-twin_offset)}%"></i>
   if offset is some(points) {
-    <i
-      class="needle"
-      style.left="{50 + points.clamp(-gauge_reach, gauge_reach) * 50 / gauge_reach}%"
-    ></i>
+    <i class="needle" style.left="{along_gauge(points)}%"></i>
   }
+}
+
+// As a percentage of a gauge's width.
+fn along_gauge(offset: Int) -> F64 {
+  50.0 + (F64(offset) / F64(gauge_reach)).clamp(-1.0, 1.0) * 50.0
 }
 
 // The color of a gauge at an offset from its middle.

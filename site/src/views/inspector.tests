@@ -24,7 +24,7 @@ test "the best tile of a firing is held up to the bowl" {
     "Glossy turquoise", "A 63 · B 18 · C 19 at 1240 °C", "A cousin to the bowl",
     "Matches", "Matches", "About 70° underfired", "Should be crystalline",
   ]
-  expect needles(tab) == [54, 48, 25]
+  expect needles(tab) == [54, 47, 24]
   expect tab.count(css(".rack .dots i")) == 1
     and tab.count(css(".rack li:nth-child(2) .dots i")) == 1
 }
@@ -64,7 +64,14 @@ test "a tile's recipe can be taken up again, and comes out the same" {
 test "the advice follows what has come out of the kiln" {
   tab = open_studio()
   expect tab.has_text(css(".advice"), "Pick six blends")
-  fire_ring(tab, "1240 °C")
+  set_mix(tab, 45, 55)
+  tab.click("Fill around it")
+  expect tab.has_text(css(".advice"), "The kiln is full.")
+  tab.click("1180 °C")
+  tab.click("Fire at 1180 °C")
+  wait(2s)
+  expect tab.has_text(css(".advice"), "Nothing has melted yet.")
+  fire_ring(tab, "1300 °C")
   expect tab.has_text(css(".advice"), "Pick up each tile")
   set_mix(tab, 61, 16)
   fire_ring(tab, "1300 °C")
