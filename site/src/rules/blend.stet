@@ -29,6 +29,9 @@ pub fn Blend.label(self) -> Text { "A {@a} · B {@b} · C {@c}" }
 
 // The most that any one bucket's share differs between the two blends.
 pub fn Blend.distance(self, other: Blend) -> Int {
+  claim every bucket: Bucket { (@share(bucket) - other.share(bucket)).abs() <= result }
+  claim any bucket: Bucket { (@share(bucket) - other.share(bucket)).abs() == result }
+
   max((@a - other.a).abs(), max((@b - other.b).abs(), (@c - other.c).abs()))
 }
 

@@ -76,6 +76,7 @@ pub fn Game.set_heat(edit self, heat: Heat) {
 
 pub fn Game.fire(edit self) -> Bool {
   claim result == (old @load.size == 6)
+  claim identical(self, Game { ..old self, firings: @firings, load: @load })
   claim if result {
     @firings == old @firings + [Firing { heat: old @heat, blends: old @load }] and @load.is_empty()
   } else {
