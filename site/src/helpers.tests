@@ -31,10 +31,11 @@ pub fn spot(tab: BrowserTab, a: Int, b: Int, c: Int) -> (F64, F64) {
   spot_on(tab, css("#chart"), a, b, c)
 }
 
-// The chart's color a little to one side of a blend, clear of the sign that's drawn on a tile.
-pub fn color_near(tab: BrowserTab, a: Int, b: Int, c: Int) -> TestColor {
+// The chart's color some pixels to the right of a blend. The default is on a tile, but clear of the
+// sign that's drawn on it.
+pub fn color_near(tab: BrowserTab, a: Int, b: Int, c: Int, right: F64 = 6.5) -> TestColor {
   (x, y) = spot(tab, a, b, c)
-  tab.color_at(css("#chart"), x + 6.5, y)
+  tab.color_at(css("#chart"), x + right, y)
 }
 
 pub fn set_mix(tab: BrowserTab, a: Int, b: Int) {

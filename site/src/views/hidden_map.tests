@@ -1,8 +1,8 @@
 import test_tabs { BrowserTab, TestColor, css, wait }
 import ../helpers { fire_pot, open_kiln, open_studio, spot_on, use_up_tiles }
-import ../rules/blend
+import ../rules/blend { Blend }
 import ../rules/puzzle { Puzzle }
-import ../rules/recipe { Heat }
+import ../rules/recipe { Heat, Recipe }
 
 with test_tabs
 
@@ -18,13 +18,14 @@ fn readout_at(tab: BrowserTab, a: Int, b: Int, c: Int) -> List<Text> {
 }
 
 // The first bowl is crystalline, with hue 957, depth 78 and melt 74.
-fn count_twins(heat: Heat) -> Int {
+fn twins(heat: Heat) -> List<Blend> {
   glaze = Puzzle.numbered(1).glaze
-  blend.all().map(mix => glaze.fire(Recipe { blend: mix, heat })).count(it => {
-    it.surface == :crystalline
-      and 932 <= it.hue <= 982
-      and 72 <= it.depth <= 84
-      and 54 <= it.melt <= 94
+  blend.all().filter(mix => {
+    look = glaze.fire(Recipe { blend: mix, heat })
+    look.surface == :crystalline
+      and 932 <= look.hue <= 982
+      and 72 <= look.depth <= 84
+      and 54 <= look.melt <= 94
   })
 }
 
@@ -44,9 +45,14 @@ test "the map is shown only at the end, and agrees with the tiles" {
   expect color_on(tab, "#answer", 20, 70, 10, right: 7.6).a == 255
   expect color_on(tab, "#answer", 20, 70, 10).a == 0
   expect readout_at(tab, 61, 16, 23) == ["A 61 · B 16 · C 23 crystalline turquoise"]
-  expect tab.texts(css(".key li"))[2] == "{count_twins(:highest)} twins"
+  expect tab.texts(css(".key li"))[2] == "{twins(:highest).size} twins"
   expect color_on(tab, "#terrain", 34, 33, 33).r < 90
     and color_on(tab, "#answer", 11, 59, 30).a == 0
+
+  // The twins' border passes half a point, which is two pixels, beyond the last of them.
+  last = twins(:highest).max_by(mix => mix.c - mix.b) else panic("there are twins")
+  expect color_on(tab, "#answer", last.a, last.b, last.c, right: 2.0).r == 0xf1
+  expect color_on(tab, "#answer", last.a, last.b, last.c, right: 8.0).a == 0
 
   // The even blend's tile was chalky at this heat, and A 11 · B 59 · C 30 was plum.
   tab.click("1240 °C")
@@ -56,5 +62,5 @@ test "the map is shown only at the end, and agrees with the tiles" {
     and color_on(tab, "#answer", 11, 59, 30).a == 255
   plum = color_on(tab, "#terrain", 11, 59, 30)
   expect plum.r > plum.g + 20 and plum.b > plum.g + 20
-  expect tab.texts(css(".key li"))[2] == "{count_twins(:middle)} twins"
+  expect tab.texts(css(".key li"))[2] == "{twins(:middle).size} twins"
 }

@@ -25,6 +25,10 @@ test "the best tile of a firing is held up to the bowl" {
     "Matches", "Matches", "About 70° underfired", "Should be crystalline",
   ]
   expect needles(tab) == [54, 47, 24]
+
+  // The marks are 10 points to each side, on a gauge that reaches 70.
+  goal = tab.bounding_boxes(css(".goal"))[0].width / tab.bounding_boxes(css(".gauge"))[0].width
+  expect goal.is_near(1.0 / 7.0, 0.002)
   expect tab.count(css(".rack .dots i")) == 1
     and tab.count(css(".rack li:nth-child(2) .dots i")) == 1
 }
@@ -41,6 +45,10 @@ test "a tile is picked up from the rack or from the chart" {
   tap(tab, 34, 33, 33)
   expect in_hand(tab)[0] == "Chalky cobalt" and in_hand(tab)[4] == "Hidden by chalk"
   expect needles(tab).size == 2
+
+  // The next firing's best tile takes its place.
+  fire_ring(tab, "1300 °C")
+  expect in_hand(tab)[1].ends_with("at 1300 °C")
 }
 
 test "a tile's recipe can be taken up again, and comes out the same" {

@@ -37,6 +37,9 @@ test "a pot comes out as its tile did, and is scored by its worst feature" {
   // It's 72 degrees short of the bowl's melt, which loses 36 points.
   expect tab.texts(css(".score")) == ["64% like the bowl"]
   expect tab.has_text(css(".advice"), "A cousin.")
+  expect tab.name_of(css(".big-kiln .pot-picture")) == "A glossy turquoise bowl"
+  glaze = tab.color_at(css(".big-kiln .pot-picture"), 165.0, 165.0)
+  expect glaze.b > glaze.r + 50 and glaze.a == 255
   expect tab.texts(css(".kiln-side :is(h2, .recipe, .note)")) == [
     "Your pot is glossy turquoise", "A 63 · B 18 · C 19 at 1240 °C",
     "Matches", "Matches", "About 70° underfired", "Should be crystalline",
