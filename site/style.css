@@ -23,7 +23,6 @@ h1, h2 { font-family: var(--font-heading); font-weight: 500; letter-spacing: 0 }
   color: var(--chalk);
 }
 
-
 main {
   display: grid;
   grid-template-columns: minmax(0, 22fr) minmax(0, 35fr) minmax(22rem, 22fr);
@@ -31,9 +30,20 @@ main {
   align-items: start;
 }
 
-.table-side, .bench, .kiln-side { display: grid; gap: 0.75rem; grid-template-columns: minmax(0, 1fr) }
+.table-side, .bench, .kiln-side {
+  display: grid;
+  gap: 0.75rem;
+  grid-template-columns: minmax(0, 1fr);
+}
 
-dialog { width: min(40rem, 100% - 2rem); max-width: none; border: 1px solid var(--edge); background: var(--panel); color: var(--chalk) }
+dialog {
+  width: min(40rem, 100% - 2rem);
+  max-width: none;
+  border: 1px solid var(--edge);
+  background: var(--panel);
+  color: var(--chalk);
+}
+
 dialog.confirm { width: min(26rem, 100% - 2rem) }
 dialog h2 { margin-bottom: 0.75rem; font-size: 1.5rem }
 
@@ -52,14 +62,30 @@ dialog h2 { margin-bottom: 0.75rem; font-size: 1.5rem }
 .panel .primary { min-height: 2.5rem; font-size: 1rem }
 .primary:disabled { background: #3b2d22; color: var(--dust); opacity: 1 }
 
-.advice { min-height: 3.25rem; padding: 0 1.5rem; font: 1.1875rem/1.35 var(--font-heading); text-align: center; text-wrap: balance }
+.advice {
+  min-height: 3.25rem;
+  padding: 0 1.5rem;
+  font: 1.1875rem/1.35 var(--font-heading);
+  text-align: center;
+  text-wrap: balance;
+}
+
 .finish-name { font-style: italic }
 .finish-name::first-letter { text-transform: uppercase }
 
 /* These sit in the empty corners above the triangle. */
 .key, .readout { position: absolute; top: 6%; pointer-events: none }
 .key { left: 0.75rem; margin: 0; padding: 0; list-style: none }
-.key li { display: flex; align-items: center; gap: 0.5rem; margin: 0 0 0.25rem; color: var(--dust); font-size: 0.8125rem }
+
+.key li {
+  display: flex;
+  align-items: center;
+  gap: 0.5rem;
+  margin: 0 0 0.25rem;
+  color: var(--dust);
+  font-size: 0.8125rem;
+}
+
 .readout { right: 0.75rem; font-variant-numeric: tabular-nums; text-align: right }
 
 .pot-picture { display: block; width: 100%; aspect-ratio: 5 / 4 }
@@ -76,13 +102,26 @@ dialog h2 { margin-bottom: 0.75rem; font-size: 1.5rem }
 /* On a tablet, the bowl and the tile in hand go above the chart and the kiln. */
 @media (width < 68rem) {
   main { grid-template-columns: minmax(0, 3fr) minmax(21rem, 2fr); gap: 0.75rem 1.25rem }
-  .table-side { grid-column: 1 / -1; grid-template-columns: subgrid; column-gap: normal; align-items: center }
+
+  .table-side {
+    grid-column: 1 / -1;
+    grid-template-columns: subgrid;
+    column-gap: normal;
+    align-items: center;
+  }
+
   .bowl { justify-self: center; width: min(100%, 22rem) }
 }
 
 /* On a phone there's one column, with the tile in hand just above the rack that it's picked from. */
 @media (width < 44rem) {
-  .studio { padding-inline: 0.75rem; background-size: 100% 42rem; background-repeat: no-repeat; background-color: #1c1612 }
+  .studio {
+    padding-inline: 0.75rem;
+    background-size: 100% 42rem;
+    background-repeat: no-repeat;
+    background-color: #1c1612;
+  }
+
   main { display: flex; flex-direction: column; align-items: stretch }
   .table-side, .kiln-side { display: contents }
   .bowl { align-self: center; width: min(100%, 17rem) }

@@ -2,7 +2,13 @@
 .board { position: relative; border-radius: 12px; user-select: none; -webkit-user-select: none }
 
 /* A finger drags inside the triangle, and scrolls the page from anywhere else. */
-.triangle { position: absolute; inset: 0; clip-path: polygon(50% 5%, 98% 93%, 2% 93%); cursor: crosshair; touch-action: none }
+.triangle {
+  position: absolute;
+  inset: 0;
+  clip-path: polygon(50% 5%, 98% 93%, 2% 93%);
+  cursor: crosshair;
+  touch-action: none;
+}
 
 #chart { display: block; width: 100% }
 

@@ -8,7 +8,14 @@ dd { margin: 0 }
 .gauge { position: relative; display: flex; grid-column: 1 / -1; height: 0.625rem }
 .gauge span { flex: 1 }
 .gauge i { position: absolute; top: 50%; translate: -50% -50% }
-.goal { left: 50%; height: 1rem; border: solid var(--chalk); border-width: 0 2px; background: linear-gradient(#17120f 0 0) center / 1px 100% no-repeat }
+
+.goal {
+  left: 50%;
+  height: 1rem;
+  border: solid var(--chalk);
+  border-width: 0 2px;
+  background: linear-gradient(#17120f 0 0) center / 1px 100% no-repeat;
+}
 
 .needle {
   width: 0.875rem;
@@ -20,4 +27,11 @@ dd { margin: 0 }
 }
 
 .dots { display: inline-flex; gap: 3px; vertical-align: middle }
-.dots i { width: 7px; height: 7px; border-radius: 50%; background: #ffd98a; box-shadow: 0 0 0 1.5px #2a1a0e }
+
+.dots i {
+  width: 7px;
+  height: 7px;
+  border-radius: 50%;
+  background: #ffd98a;
+  box-shadow: 0 0 0 1.5px #2a1a0e;
+}

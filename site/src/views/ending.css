@@ -1,1 +1,7 @@
-footer { display: flex; flex-wrap: wrap; align-items: center; justify-content: center; gap: 0.75rem 2rem }
+footer {
+  display: flex;
+  flex-wrap: wrap;
+  align-items: center;
+  justify-content: center;
+  gap: 0.75rem 2rem;
+}

@@ -35,7 +35,14 @@ h2 { font-size: 1.25rem }
 .raw-tile :global(svg) { position: absolute; top: 2px; right: 2px; width: 0.75rem; opacity: 0.55 }
 .raw-tile:hover :global(svg) { opacity: 1 }
 
-.heats { display: grid; grid-template-columns: repeat(5, 1fr); gap: 0.25rem; margin: 0; padding: 0; border: 0 }
+.heats {
+  display: grid;
+  grid-template-columns: repeat(5, 1fr);
+  gap: 0.25rem;
+  margin: 0;
+  padding: 0;
+  border: 0;
+}
 
 .heats label {
   position: relative;
@@ -49,7 +56,16 @@ h2 { font-size: 1.25rem }
   font-variant-numeric: tabular-nums;
 }
 
-.heats input { position: absolute; inset: 0; width: 100%; height: 100%; margin: 0; opacity: 0; cursor: pointer }
+.heats input {
+  position: absolute;
+  inset: 0;
+  width: 100%;
+  height: 100%;
+  margin: 0;
+  opacity: 0;
+  cursor: pointer;
+}
+
 .heats label:has(:checked) { background: var(--glow); color: #25150a; font-weight: 700 }
 .heats label:has(:focus-visible) { outline: 2px solid var(--chalk); outline-offset: 2px }
 

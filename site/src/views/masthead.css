@@ -6,5 +6,12 @@ h1 { margin-right: auto; font-size: 1.6rem }
   header { gap: 0 }
   h1 { font-size: 1.25rem }
   .ghost { padding-inline: 0.625rem }
-  span { position: absolute; width: 1px; overflow: hidden; clip-path: inset(50%); white-space: nowrap }
+
+  span {
+    position: absolute;
+    width: 1px;
+    overflow: hidden;
+    clip-path: inset(50%);
+    white-space: nowrap;
+  }
 }

@@ -14,7 +14,14 @@
 .pot { position: absolute; bottom: 10%; left: 18%; width: 64% }
 
 /* With this, the kiln is as tall as the hidden map, so that the tabs below them stay put. */
-.outcome { display: grid; place-content: center; box-sizing: content-box; height: 2.2rem; padding-block: 6.67% }
+.outcome {
+  display: grid;
+  place-content: center;
+  box-sizing: content-box;
+  height: 2.2rem;
+  padding-block: 6.67%;
+}
+
 .primary { min-height: 3rem; padding: 0 2.5rem; font-size: 1.125rem }
 .score { font: 1.375rem var(--font-heading) }
 .score b { color: var(--ember); font-size: 3.5rem; font-weight: 500 }
