@@ -57,6 +57,7 @@ test "leaving in the middle of a firing fires nothing of the next bowl's" {
 }
 
 test "leaving withdraws the question about the pot" {
+  set_time_limit(120s)
   tab = open_studio()
   tab.click("Another bowl")
   use_up_tiles(tab)

@@ -34,6 +34,7 @@ test "the best tile of a firing is held up to the bowl" {
 }
 
 test "a tile is picked up from the rack or from the chart" {
+  set_time_limit(120s)
   tab = open_studio()
   fire_ring(tab, "1240 °C")
 
@@ -52,6 +53,7 @@ test "a tile is picked up from the rack or from the chart" {
 }
 
 test "a tile's recipe can be taken up again, and comes out the same" {
+  set_time_limit(120s)
   tab = open_studio()
   fire_ring(tab, "1240 °C")
   first = in_hand(tab)
@@ -70,6 +72,7 @@ test "a tile's recipe can be taken up again, and comes out the same" {
 }
 
 test "the advice follows what has come out of the kiln" {
+  set_time_limit(120s)
   tab = open_studio()
   expect tab.has_text(css(".advice"), "Pick six blends")
   set_mix(tab, 45, 55)

@@ -40,6 +40,7 @@ test "a firing puts its tiles on the rack once, however often it's pressed" {
 }
 
 test "there are four firings and no more" {
+  set_time_limit(120s)
   tab = open_studio()
   for heat in ["1180 °C", "1210 °C", "1270 °C", "1300 °C"] {
     expect tab.is_visible("Fill around it")

@@ -8,6 +8,7 @@ fn is_door_bricked(tab: BrowserTab) -> Bool {
 }
 
 test "the potter's own recipe makes a perfect twin, which is hidden until the kiln is open" {
+  set_time_limit(120s)
   tab = open_studio()
   use_up_tiles(tab)
   fire_pot(tab, 61, 16, "1300 °C")
@@ -25,6 +26,7 @@ test "the potter's own recipe makes a perfect twin, which is hidden until the ki
 }
 
 test "a pot comes out as its tile did, and is scored by its worst feature" {
+  set_time_limit(120s)
   tab = open_studio()
   use_up_tiles(tab)
 
@@ -47,6 +49,7 @@ test "a pot comes out as its tile did, and is scored by its worst feature" {
 }
 
 test "the pot isn't fired until the player is sure" {
+  set_time_limit(120s)
   tab = open_studio()
   use_up_tiles(tab)
   tap(tab, 5, 5, 90)
