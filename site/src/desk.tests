@@ -83,6 +83,9 @@ test "a save that breaks the rules isn't played" {
   tab.store(:local, "three-buckets-of-glaze", `{"games":[[1,{"load":[{"a":50,"b":50,"c":1}]}]]}`)
   tab.visit("/")
   expect load_shown(tab).is_empty()
+  twice = `{"games":[[1,{"load":[{"a":50,"b":49,"c":1},{"a":50,"b":49,"c":1}]}]]}`
+  tab.store(:local, "three-buckets-of-glaze", twice)
+  expect load_shown(tab).is_empty()
   tab.store(:local, "three-buckets-of-glaze", `{"games":[[1,{"load":[{"a":50,"b":49,"c":1}]}]]}`)
   expect load_shown(tab) == ["50·49·1"]
 }

@@ -24,11 +24,20 @@ pub type Game {
 }
   claim @firings.size <= 4 and @load.size <= 6
   claim every firing in @firings { firing.blends.size == 6 }
+  // allow(slow-guard): the claims above limit these lists to six blends.
+  claim are_different(@load) and every firing in @firings { are_different(firing.blends) }
   claim if @firings.size == 4 { @load.is_empty() }
   claim if @pot is not none { @firings.size == 4 }
   claim if @is_opened { @pot is not none }
 
 pub Game is Json
+
+// A second tile of one blend would only repeat the first, so it isn't allowed in the same load.
+spec fn are_different(blends: [Blend]) -> Bool {
+  every later in 0..blends.size {
+    every earlier in 0..later { blends[earlier] != blends[later] }
+  }
+}
 
 pub fn Game.new() -> Game { Game {} }
 
@@ -40,8 +49,7 @@ pub fn Game.stage(self) -> Stage {
 
 pub fn Game.has_room(self) -> Bool { @stage() == :testing and @load.size < tiles_per_firing }
 
-// Each move returns false, and changes nothing, if it isn't allowed now. A second tile of one blend
-// would only repeat the first, so it isn't allowed in the same load.
+// Each move returns false, and changes nothing, if it isn't allowed now.
 pub fn Game.add_tile(edit self, blend: Blend) -> Bool {
   claim result == (old @firings.size < 4 and old @load.size < 6 and not old @load.has(blend))
   claim @load == if result { old @load + [blend] } else { old @load }
@@ -54,7 +62,11 @@ pub fn Game.add_tile(edit self, blend: Blend) -> Bool {
 
 // A tile is named by its blend, which stays right even if another tab has changed the load.
 pub fn Game.move_tile(edit self, from: Blend, to: Blend) -> Bool {
+  claim result == (old @load.has(from) and not old @load.has(to))
   claim identical(self, Game { ..old self, load: @load }) and @load.size == old @load.size
+  claim every i, was in old @load {
+    @load[i] == if result and was == from { to } else { was }
+  }
 
   index = @load.find(from) else return false
   if @load.has(to) { return false }
@@ -64,6 +76,15 @@ pub fn Game.move_tile(edit self, from: Blend, to: Blend) -> Bool {
 
 pub fn Game.remove_tile(edit self, blend: Blend) {
   claim identical(self, Game { ..old self, load: @load })
+  claim if old @load.find(blend) is some(i) {
+    @load == (old @load)[..i] + (old @load)[i + 1..]
+  } else {
+    @load == old @load
+  }
+
+  claim every other: Blend {
+    @load.has(other) == (old @load.has(other) and other != blend)
+  }
 
   @load.retain(other => other != blend)
 }

@@ -48,3 +48,14 @@ test "a saved game reads back, unless it breaks the rules" {
   expect json.try_decode<Game>(`{"pot":{"blend":{"a":100,"b":0,"c":0},"heat":"low"}}`) is none
   expect json.try_decode<Game>(`{"firings":[{"heat":"low","blends":[]}]}`) is none
 }
+
+fn saved_blends(shares: [blend.Share]) -> Text { json.encode(shares.map(a => mix(a))) }
+
+test "a saved load or firing can't have the same blend twice" {
+  for (last, is_read) in [(5, true), (4, false), (0, false)] {
+    blends = saved_blends([0, 1, 2, 3, 4, last])
+    load = json.try_decode<Game>("\{\"load\":{blends}}")
+    fired = json.try_decode<Game>("\{\"firings\":[\{\"heat\":\"low\",\"blends\":{blends}}]}")
+    expect (load is not none) == is_read and (fired is not none) == is_read
+  }
+}
