@@ -138,7 +138,14 @@ pub fn Firing.tiles(self, glaze: Glaze) -> List<Piece> {
   @blends.map(blend => fired(glaze, Recipe { blend, heat: @heat }))
 }
 
+// Every tile that has been fired, six to a firing, in the order that they were loaded.
 pub fn Game.tiles(self, glaze: Glaze) -> List<Piece> {
+  claim result.size == @firings.size * 6
+  claim every i, tile in result {
+    tile.recipe == Recipe { blend: @firings[i / 6].blends[i % 6], heat: @firings[i / 6].heat }
+      and tile.finish == glaze.fire(tile.recipe)
+  }
+
   @firings.flat_map(firing => firing.tiles(glaze))
 }
 
@@ -161,5 +168,13 @@ pub proof fn recipes_repeat(glaze: Glaze, game: Game, first: Firing, second: Fir
 
   claim if game.finished_pot(glaze) is some(pot) {
     every tile in first.tiles(glaze) { tile.recipe != pot.recipe or tile.finish == pot.finish }
+  }
+
+  claim every one in game.tiles(glaze) {
+    every other in game.tiles(glaze) { one.recipe != other.recipe or one.finish == other.finish }
+  }
+
+  claim if game.finished_pot(glaze) is some(pot) {
+    every tile in game.tiles(glaze) { tile.recipe != pot.recipe or tile.finish == pot.finish }
   }
 }
