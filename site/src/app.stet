@@ -17,8 +17,15 @@ import ./views/rack { Rack }
 // The built site works in any folder.
 const config = site.Config { base: "./" }
 
-// There's no taking back the pot, so it's never fired without asking.
-claim before studio.fire_pot(_) { dialog.confirm returned true }
+// There's no taking back the pot, so it's never fired without a yes to that very recipe.
+claim before desk.play(move) {
+  if move is :commit_pot(chosen) {
+    dialog.confirm returned true and pot.is_sure_of(chosen) returned true
+  }
+}
+
+// Nothing is saved but by a move, and rules/notebook proves that no move takes anything back.
+claim never uses Storage.set except [desk.play]
 
 view Page() {
   <div class="studio dark">

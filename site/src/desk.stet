@@ -3,11 +3,11 @@
 import router
 import storage
 import widgets/toasts
-import ./rules/game { Game }
+import ./rules/move { Move }
 import ./rules/notebook { Notebook }
 import ./rules/puzzle { BowlNumber, last_bowl }
 
-live saved = storage.slot("three-buckets-of-glaze", Notebook {})
+live saved = storage.slot("three-buckets-of-glaze", Notebook())
 
 pub live book = @saved.value
 pub live number: BowlNumber = number_in_address() else @book.latest
@@ -28,7 +28,7 @@ task complete_address {
 }
 
 // The move is made on the newest save, in case another tab has played meanwhile.
-pub fn play(move: pure fn(edit Game)) {
+pub fn play(move: Move) {
   bowl = @number
   @saved.change(it => it.play(bowl, move))
 }

@@ -2,10 +2,10 @@
 import ./desk
 import ./rules/blend { Blend }
 import ./rules/finish { Kinship }
-import ./rules/game { Game, Piece }
+import ./rules/game { Piece }
+import ./rules/move { Move }
 import ./rules/puzzle { Puzzle }
 import ./rules/recipe { Heat, Recipe }
-import ./rules/spread
 
 const test_firing_time = 1.5s
 pub const pot_firing_time = 3s
@@ -62,43 +62,40 @@ pub fn use_recipe(chosen: Recipe) {
 }
 
 // Nothing can be touched while the kiln is hot.
-fn play(move: pure fn(edit Game)) {
+fn play(move: Move) {
   if not @is_firing { desk.play(move) }
 }
 
 pub fn set_mix(chosen: Blend) { @mix = chosen }
 
-pub fn set_heat(heat: Heat) { play(it => it.set_heat(heat)) }
+pub fn set_heat(heat: Heat) { play(:set_heat(heat)) }
 
-pub fn add_tile(added: Blend) { play(it => _ = it.add_tile(added)) }
+pub fn add_tile(added: Blend) { play(:add_tile(added)) }
 
-pub fn move_tile(from: Blend, to: Blend) { play(it => _ = it.move_tile(from, to)) }
+pub fn move_tile(from: Blend, to: Blend) { play(:move_tile(from, to)) }
 
-pub fn remove_tile(removed: Blend) { play(it => it.remove_tile(removed)) }
+pub fn remove_tile(removed: Blend) { play(:remove_tile(removed)) }
 
-pub fn fill_load() {
-  middle = @mix
-  play(it => spread.fill_load(edit it, middle))
-}
+pub fn fill_load() { play(:fill_load(@mix)) }
 
 pub action fire_load() {
   skip if running
 
   await sleep(test_firing_time)
-  desk.play(it => _ = it.fire())
+  desk.play(:fire_load)
   @picked = none
 }
 
 pub action fire_pot(chosen: Recipe) {
   skip if running
 
-  desk.play(it => _ = it.commit(chosen))
+  desk.play(:commit_pot(chosen))
   await sleep(pot_firing_time)
 }
 
 pub action open_kiln() {
   skip if running
 
-  desk.play(it => it.open_kiln())
+  desk.play(:open_kiln)
   await sleep(opening_time)
 }

@@ -39,6 +39,14 @@ spec fn are_different(blends: [Blend]) -> Bool {
   }
 }
 
+// Whether nothing has been taken back: no firing, no pot and no opening.
+pub spec fn Game.continues(self, earlier: Game) -> Bool {
+  @firings.size >= earlier.firings.size
+    and @firings[..earlier.firings.size] == earlier.firings
+    and (earlier.pot is none or @pot == earlier.pot)
+    and (@is_opened or not earlier.is_opened)
+}
+
 pub fn Game.new() -> Game { Game {} }
 
 pub fn Game.stage(self) -> Stage {

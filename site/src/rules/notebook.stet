@@ -1,16 +1,36 @@
 // Everything that's saved: a game for each bowl that the player has started.
 import json { Json }
 import ./game { Game }
+import ./move { Move }
 import ./puzzle { BowlNumber, last_bowl }
 
 // `latest` is the bowl that was last worked on.
-pub data Notebook { games: Map<BowlNumber, Game> = Map(), latest: BowlNumber = 1 }
+pub type Notebook {
+  pub readonly games: Map<BowlNumber, Game> = Map(),
+  pub readonly latest: BowlNumber = 1,
+}
+  claim every method { @continues(old self) }
+
 pub Notebook is Json
+
+pub fn Notebook.new() -> Notebook { Notebook {} }
+
+// Whether every game that had been started is still here, with nothing taken back.
+pub spec fn Notebook.continues(self, earlier: Notebook) -> Bool {
+  every number, was in earlier.games { @games.get(number) is some(now) and now.continues(was) }
+}
 
 pub fn Notebook.game_for(self, number: BowlNumber) -> Game { @games.get(number) else Game() }
 
-pub fn Notebook.play(edit self, number: BowlNumber, move: pure fn(edit Game)) {
-  move(edit @games.get_or_insert(number, Game()))
+pub fn Notebook.play(edit self, number: BowlNumber, move: Move) {
+  claim every other: BowlNumber {
+    other == number or @games.get(other) == (old @games).get(other)
+  }
+
+  claim @game_for(number).pot == old @game_for(number).pot
+    or (move is :commit_pot(chosen) and @game_for(number).pot == chosen)
+
+  move.make(edit @games.get_or_insert(number, Game()))
   @latest = number
 }
 

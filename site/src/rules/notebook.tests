@@ -1,21 +1,21 @@
 import ./blend
 import ./recipe { Recipe }
-import ./spread
 
-fn finish_game(edit played: Game) {
+fn finish_game(edit book: Notebook, number: BowlNumber) {
   for _ in 0..4 {
-    spread.fill_load(edit played, blend.even)
-    expect played.fire()
+    book.play(number, :fill_load(blend.even))
+    book.play(number, :fire_load)
   }
 
-  expect played.commit(Recipe { blend: blend.even, heat: :low })
-  played.open_kiln()
+  book.play(number, :commit_pot(Recipe { blend: blend.even, heat: :low }))
+  book.play(number, :open_kiln)
+  expect book.game_for(number).is_opened
 }
 
 test "the next bowl skips those that are finished, and wraps round" {
-  var book = Notebook {}
-  book.play(2, it => finish_game(edit it))
-  book.play(3, it => it.set_heat(:low))
-  book.play(last_bowl, it => finish_game(edit it))
+  var book = Notebook()
+  finish_game(edit book, 2)
+  book.play(3, :set_heat(:low))
+  finish_game(edit book, last_bowl)
   expect book.next_bowl(1) == 3 and book.next_bowl(3) == 4 and book.next_bowl(last_bowl - 1) == 1
 }

@@ -14,13 +14,7 @@ pub view PotChoice() {
     skip if running
 
     asked = @chosen
-    is_sure = await dialog.confirm(
-      "Fire your only pot?",
-      detail: "It will be {asked.label()}.",
-      accept: "Fire it",
-      decline: "Not yet",
-    )
-    if is_sure { studio.fire_pot(asked) }
+    if await is_sure_of(asked) { studio.fire_pot(asked) }
   }
 
   <section class="panel" aria-label="Your pot">
@@ -39,6 +33,15 @@ pub view PotChoice() {
       <Icon name={icons.flame}/>"Glaze and fire the pot"
     </button>
   </section>
+}
+
+fn is_sure_of(asked: Recipe) -> Bool {
+  await dialog.confirm(
+    "Fire your only pot?",
+    detail: "It will be {asked.label()}.",
+    accept: "Fire it",
+    decline: "Not yet",
+  )
 }
 
 pub view PotReport(chosen: Recipe) {

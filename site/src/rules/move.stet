@@ -1,0 +1,49 @@
+// All that the page can do to a game. A move is a value and not a closure, so that the claims here
+// cover whatever a handler asks for.
+import ./blend { Blend }
+import ./game { Firing, Game }
+import ./recipe { Heat, Recipe }
+import ./spread
+
+pub type Move =
+  | add_tile(Blend)
+  | move_tile(from: Blend, to: Blend)
+  | remove_tile(Blend)
+  | fill_load(middle: Blend)
+  | set_heat(Heat)
+  | fire_load
+  | commit_pot(Recipe)
+  | open_kiln
+
+// A move that isn't allowed now changes nothing.
+pub fn Move.make(self, edit played: Game) {
+  claim played.continues(old played)
+
+  // Each step that can't be undone is taken by its own move, and by no other.
+  claim played.firings
+    == if self is :fire_load and old played.load.size == 6 {
+      old played.firings + [Firing { heat: old played.heat, blends: old played.load }]
+    } else {
+      old played.firings
+    }
+
+  claim if self is :commit_pot(chosen) and old played.firings.size == 4 and old played.pot is none {
+    played.pot == chosen
+  } else {
+    played.pot == old played.pot
+  }
+
+  claim played.is_opened
+    == (old played.is_opened or (self is :open_kiln and played.pot is not none))
+
+  match self {
+    :add_tile(added) => _ = played.add_tile(added)
+    :move_tile(from, to) => _ = played.move_tile(from, to)
+    :remove_tile(removed) => played.remove_tile(removed)
+    :fill_load(middle) => spread.fill_load(edit played, middle)
+    :set_heat(heat) => played.set_heat(heat)
+    :fire_load => _ = played.fire()
+    :commit_pot(chosen) => _ = played.commit(chosen)
+    :open_kiln => played.open_kiln()
+  }
+}

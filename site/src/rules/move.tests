@@ -1,0 +1,72 @@
+// With only eight blends, steps often name the same one.
+type Choice = Int where 0 <= it < 8
+
+type Step =
+  | add(Choice)
+  | drag(Choice, Choice)
+  | remove(Choice)
+  | heat(Heat)
+  | fire
+  | commit(Choice)
+  | open
+
+type Count = Int where 0 <= it <= 4
+
+fn mix(choice: Choice) -> Blend { Blend { a: choice, b: 100 - choice, c: 0 } }
+
+fn move_for(step: Step) -> Move {
+  match step {
+    :add(choice) => :add_tile(mix(choice))
+    :drag(from, to) => :move_tile(mix(from), mix(to))
+    :remove(choice) => :remove_tile(mix(choice))
+    :heat(heat) => :set_heat(heat)
+    :fire => :fire_load
+    :commit(choice) => :commit_pot(Recipe { blend: mix(choice), heat: :low })
+    :open => :open_kiln
+  }
+}
+
+// The game as README.md tells it, with no code in common.
+data Model {
+  fired: List<(Choice, Heat)> = [],
+  load: List<Choice> = [],
+  heat: Heat = :middle,
+  pot: Choice? = none,
+  is_open: Bool = false,
+}
+
+fn Model.follow(edit self, step: Step) {
+  match step {
+    :add(new) if @fired.size < 24 and @load.size < 6 and not @load.has(new) => @load.push(new)
+    :drag(from, to) if not @load.has(to) =>
+      @load = @load.map(it => if it == from { to } else { it })
+    :remove(choice) => @load = @load.filter(it => it != choice)
+    :heat(heat) => @heat = heat
+    :fire if @load.size == 6 => {
+      for choice in @load { @fired.push((choice, @heat)) }
+      @load = []
+    }
+    :commit(choice) if @fired.size == 24 and @pot is none => @pot = choice
+    :open if @pot is not none => @is_open = true
+    else => {}
+  }
+}
+
+// Random steps seldom fill a load, so these lead up to each stage.
+fn lead_up(firings: Count) -> List<Step> {
+  five = List.filled_by(5, i => Step.add(i))
+  List.filled(firings, five + [Step.add(5), Step.fire]).flat_map(steps => steps) + five
+}
+
+test "any moves do what a plain model's do" (steps: List<Step>) {
+  var played = Game(), model = Model {}
+  for step in lead_up(each(0, 3, 4)) + steps {
+    move_for(step).make(edit played)
+    model.follow(step)
+    expect played.firings.flat_map(firing => firing.blends.map(it => (it, firing.heat)))
+      == model.fired.map(((choice, heat)) => (mix(choice), heat))
+    expect played.load == model.load.map(choice => mix(choice)) and played.heat == model.heat
+    expect played.pot == model.pot.map(choice => Recipe { blend: mix(choice), heat: :low })
+    expect played.is_opened == model.is_open
+  }
+}
