@@ -1,7 +1,9 @@
 import test_tabs { BrowserTab, css, open_blank_tab, wait }
 import ./helpers {
-  fire_pot, fire_ring, load_shown, mix_shown, open_kiln, open_studio, rack_shown, tap, use_up_tiles,
+  all_firings, fire_pot, fire_ring, load_shown, mix_shown, open_kiln, open_saved, open_studio,
+  pot_of, rack_shown, save_after, save_key, set_mix, tap, use_up_tiles,
 }
+import ./rules/blend
 
 with test_tabs
 
@@ -80,13 +82,13 @@ test "two tabs share one game, and firing in both at once spends one firing" {
 
 test "a save that breaks the rules isn't played" {
   tab = open_blank_tab()
-  tab.store(:local, "three-buckets-of-glaze", `{"games":[[1,{"load":[{"a":50,"b":50,"c":1}]}]]}`)
+  tab.store(:local, save_key, `{"games":[[1,{"load":[{"a":50,"b":50,"c":1}]}]]}`)
   tab.visit("/")
   expect load_shown(tab).is_empty()
   twice = `{"games":[[1,{"load":[{"a":50,"b":49,"c":1},{"a":50,"b":49,"c":1}]}]]}`
-  tab.store(:local, "three-buckets-of-glaze", twice)
+  tab.store(:local, save_key, twice)
   expect load_shown(tab).is_empty()
-  tab.store(:local, "three-buckets-of-glaze", `{"games":[[1,{"load":[{"a":50,"b":49,"c":1}]}]]}`)
+  tab.store(:local, save_key, `{"games":[[1,{"load":[{"a":50,"b":49,"c":1}]}]]}`)
   expect load_shown(tab) == ["50·49·1"]
 }
 
@@ -95,4 +97,71 @@ test "the game can be played when nothing can be saved" {
   tab.set_storage_full(true)
   fire_ring(tab, "1270 °C")
   expect rack_shown(tab).size == 6
+  fire_ring(tab, "1270 °C")
+  expect rack_shown(tab).size == 12
+}
+
+test "the question about the pot is withdrawn when another tab commits one" {
+  set_time_limit(120s)
+  first = open_saved(save_after(all_firings()))
+  second = open_studio()
+  set_mix(first, 63, 18)
+  set_mix(second, 61, 16)
+  first.click("Glaze and fire the pot")
+  second.click("Glaze and fire the pot")
+  first.click("Fire it")
+  wait(4s)
+  expect not second.is_visible("Fire it")
+  expect second.texts(css(".kiln-side .recipe")) == ["A 63 · B 18 · C 19 at 1240 °C"]
+}
+
+test "a tab that missed the ending can't commit another pot" {
+  set_time_limit(120s)
+  tab = open_saved(save_after(all_firings()))
+  ended = save_after(all_firings() + [pot_of(63, 18, :middle), :open_kiln])
+  set_mix(tab, 61, 16)
+  tab.click("Glaze and fire the pot")
+  tab.store(:local, save_key, ended, is_heard: false)
+  tab.click("Fire it")
+  wait(4s)
+  expect tab.stored(:local, save_key) == ended
+  expect tab.texts(css(".score")) == ["64% like the bowl"]
+}
+
+test "a tab that missed the firings can't take them back, or fire a fifth" {
+  set_time_limit(120s)
+  tab = open_saved(save_after([:fill_load(blend.even)]))
+  tab.store(:local, save_key, save_after(all_firings()), is_heard: false)
+  tab.click("Fire at 1240 °C")
+  wait(2s)
+  expect tab.stored(:local, save_key) == save_after(all_firings()) and rack_shown(tab).size == 24
+}
+
+test "a finished bowl stays finished while others are played" {
+  set_time_limit(120s)
+  tab = open_saved(save_after(all_firings() + [pot_of(63, 18, :middle), :open_kiln]))
+  tab.click("Next bowl")
+  fire_ring(tab, "1240 °C")
+  tab.visit("/?bowl=1")
+  wait(1s)
+  expect tab.texts(css(".score")) == ["64% like the bowl"] and rack_shown(tab).size == 24
+  expect tab.count(css(".board")) == 0
+}
+
+// This is written out, since it has to be read as it is whatever the page comes to write.
+const early_firing = `{"heat":"high","blends":[{"a":21,"b":62,"c":17},{"a":100,"b":0,"c":0},`
+  + `{"a":0,"b":100,"c":0},{"a":0,"b":0,"c":100},{"a":34,"b":33,"c":33},{"a":25,"b":60,"c":15}]}`
+
+const early_save = `{"games":[[187,{"firings":[`
+  + "{early_firing},{early_firing},{early_firing},{early_firing}"
+  + `],"load":[],"heat":"high","pot":{"blend":{"a":22,"b":60,"c":18},"heat":"high"},`
+  + `"is_opened":true}]],"latest":187}`
+
+test "a save from the first release shows the same bowl, tiles and score" {
+  set_time_limit(120s)
+  tab = open_saved(early_save)
+  expect tab.address() == "/?bowl=187"
+  expect tab.texts(css(".secret, .score")) == ["A 21 · B 62 · C 17 at 1270 °C", "98% like the bowl"]
+  expect tab.name_of(css(".shelf:last-child li:first-child button"))
+    == "A 21 · B 62 · C 17 at 1270 °C: crystalline honey, a twin"
 }

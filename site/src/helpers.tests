@@ -1,5 +1,10 @@
 // Steps that the page tests share.
-import test_tabs { BrowserTab, TestColor, css, open_tab, wait }
+import json
+import test_tabs { BrowserTab, TestColor, css, open_blank_tab, open_tab, wait }
+import ./rules/blend { Blend, Share }
+import ./rules/move { Move }
+import ./rules/notebook { Notebook }
+import ./rules/recipe { Heat, Recipe }
 
 pub fn open_studio(address: Str = "/") -> BrowserTab {
   tab = open_tab(address)
@@ -70,4 +75,32 @@ pub fn fire_pot(tab: BrowserTab, a: Int, b: Int, heat: Str) {
 pub fn open_kiln(tab: BrowserTab) {
   tab.click("Open the kiln")
   wait(3s)
+}
+
+pub const save_key = "three-buckets-of-glaze"
+
+// Four rings around the even blend at 1240 °C, as `use_up_tiles` fires them.
+pub fn all_firings() -> List<Move> {
+  List.filled_by(8, i => if i % 2 == 0 { Move.fill_load(blend.even) } else { Move.fire_load })
+}
+
+pub fn pot_of(a: Share, b: Share, heat: Heat) -> Move {
+  :commit_pot(Recipe { blend: Blend { a, b, c: 100 - a - b }, heat })
+}
+
+// The save that these moves on the first bowl would leave.
+pub fn save_after(moves: [Move]) -> Text {
+  var book = Notebook()
+  for move in moves { book.play(1, move) }
+  json.encode(book)
+}
+
+// This is a quick way to a late stage of a game.
+pub fn open_saved(save: Str, address: Str = "/", browser: Str = "tab") -> BrowserTab {
+  tab = open_blank_tab(browser: browser)
+  tab.store(:local, save_key, save)
+  tab.visit(address)
+  tab.set_frame_rate(10)
+  wait(1s)
+  tab
 }

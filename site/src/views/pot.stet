@@ -9,7 +9,13 @@ import ./kiln { HeatDial }
 pub view PotChoice() {
   live chosen = Recipe { blend: studio.mix, heat: studio.progress.heat }
 
-  // This is the view's own action, so the question is withdrawn if the player goes to another bowl.
+  // An action outlasts its view, so the question has to be withdrawn if the player goes to another
+  // bowl, or another tab commits the pot.
+  task withdraw_question {
+    on_exit(() => ask_to_fire.stop())
+    await until false
+  }
+
   action ask_to_fire() {
     skip if running
 
