@@ -1,8 +1,9 @@
 // The game on the table, and the moves that the page can make in it.
 import ./desk
+import ./potter
 import ./rules/blend { Blend }
 import ./rules/finish { Kinship }
-import ./rules/game { Piece }
+import ./rules/game { Piece, tiles_per_firing }
 import ./rules/move { Move }
 import ./rules/puzzle { Puzzle }
 import ./rules/recipe { Heat, Recipe }
@@ -18,16 +19,17 @@ pub var mix = blend.even
 var picked: Recipe? = none
 
 pub live progress = desk.book.game_for(desk.number)
-pub live mystery = Puzzle.numbered(desk.number)
-pub live bowl = Piece { recipe: @mystery.secret, finish: @mystery.bowl() }
+pub live bowl = potter.known.bowl
 pub live stage = @progress.stage()
-pub live tiles = @progress.tiles(@mystery.glaze)
-pub live pot = @progress.finished_pot(@mystery.glaze)
+pub live tiles = potter.known.tiles
+pub live shelves = @tiles.chunks(tiles_per_firing).list()
+pub live pot = potter.known.pot
 pub live is_firing = fire_load.running or fire_pot.running
 pub live is_opening = open_kiln.running
 
 // The verdict and the secret are held back until the last brick of the door is out.
 pub live judged_pot: Piece? = if @is_opening { none } else { @pot }
+pub live answer: Puzzle? = if @is_opening { none } else { potter.known.answer }
 
 // Until another is picked up, the tile in hand is the best of the latest firing, or the best of
 // them all when the firings are over.
@@ -35,8 +37,8 @@ pub live tile_in_hand: Piece? = @tiles.last_where(tile => @picked == tile.recipe
 
 fn best_tile() -> Piece? {
   if @stage != :testing { return @tiles.max_by(tile => likeness_of(tile)) }
-  latest = try @progress.firings.last()
-  latest.tiles(@mystery.glaze).max_by(tile => likeness_of(tile))
+  latest = try @shelves.last()
+  latest.max_by(tile => likeness_of(tile))
 }
 
 // A firing that's under way mustn't end up in the next bowl's game.
@@ -50,7 +52,7 @@ task clear_table {
   @picked = none
 }
 
-pub fn likeness_of(piece: Piece) -> finish.Likeness { piece.finish.likeness(@bowl.finish) }
+pub fn likeness_of(piece: Piece) -> finish.Likeness { piece.finish.likeness(@bowl) }
 
 pub fn kinship_of(piece: Piece) -> Kinship { finish.kinship_for(likeness_of(piece)) }
 

@@ -1,5 +1,5 @@
 // A glazed bowl on a table, lit by a window at the upper left.
-import ../rules/game { Piece }
+import ../rules/finish { Finish }
 import ./color { Color, ease }
 import ./noise { clouds }
 import ./picture { Picture }
@@ -22,8 +22,8 @@ const to_eye = Way { x: 0.0, y: tilt_sine, z: tilt_cosine }
 
 fn Way.dot(self, other: Way) -> F64 { @x * other.x + @y * other.y + @z * other.z }
 
-pub fn paint(piece: Piece, width: Int) -> Picture {
-  glaze = Skin(piece)
+pub fn paint(look: Finish, pattern: Int, width: Int) -> Picture {
+  glaze = Skin.of(look, pattern)
   pixels_per_mm = F64(width) / frame_width
   var picture = Picture(width, (frame_height * pixels_per_mm).to_int_clamped())
   for column in 0..width {

@@ -1,6 +1,5 @@
 // What a finish looks like close up. Tiles and pots share this, so a tile is a true sample.
 import ../rules/finish { Finish }
-import ../rules/game { Piece }
 import ./color { Color, Tint, ease }
 import ./noise { cell, clouds, scatter }
 
@@ -19,12 +18,6 @@ pub data Spot {
 }
 
 pub type Skin { finish: Finish, tint: Tint, flat: Color, seed: Int }
-
-// The seed comes from the recipe alone, so identical recipes match down to the last crystal.
-pub fn Skin.new(piece: Piece) -> Skin {
-  (blend, heat) = (piece.recipe.blend, piece.recipe.heat)
-  Skin.of(piece.finish, ((blend.a * 101 + blend.b) * 5 + Int(heat)) * 16)
-}
 
 pub fn Skin.of(look: Finish, seed: Int) -> Skin {
   Skin { finish: look, tint: color.tint_at(look.hue), flat: color.of_finish(look), seed }

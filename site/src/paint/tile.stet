@@ -12,7 +12,7 @@ const dip_line = 41.0
 const pixels_per_mm = 3.0
 
 pub fn paint(piece: Piece) -> Picture {
-  glaze = Skin(piece)
+  glaze = Skin.of(piece.finish, piece.recipe.pattern())
   var tile = Picture(132, 168)
   for row in 0..tile.height {
     for column in 0..tile.width {

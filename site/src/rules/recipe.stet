@@ -17,4 +17,7 @@ pub fn Heat.label(self) -> Text { "{@celsius} °C" }
 pub data Recipe { blend: Blend, heat: Heat }
 pub Recipe is Json
 
+// Where a piece's crystals and streaks fall. Identical recipes match down to the last of them.
+pub fn Recipe.pattern(self) -> Int { ((@blend.a * 101 + @blend.b) * 5 + Int(@heat)) * 16 }
+
 pub fn Recipe.label(self) -> Text { "{@blend.label()} at {@heat.label()}" }

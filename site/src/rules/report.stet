@@ -1,15 +1,14 @@
 // A finished game in a few lines, to send to a friend. It gives away no recipe.
+import ./clues { Clues }
 import ./finish { Finish }
-import ./game { Game }
-import ./puzzle { BowlNumber, Puzzle }
+import ./game { tiles_per_firing }
+import ./puzzle { BowlNumber }
 
-pub fn write(number: BowlNumber, played: Game) -> Text? {
-  mystery = Puzzle.numbered(number)
-  bowl = mystery.bowl()
-  likeness = (try played.finished_pot(mystery.glaze)).finish.likeness(bowl)
+pub fn write(number: BowlNumber, known: Clues) -> Text? {
+  likeness = (try known.pot).finish.likeness(known.bowl)
   var lines: List<Text> = ["Three Buckets of Glaze, bowl no. {number}"]
-  for firing in played.firings {
-    lines.push(firing.tiles(mystery.glaze).map(tile => square(tile.finish, bowl)).join(""))
+  for firing in known.tiles.chunks(tiles_per_firing) {
+    lines.push(firing.map(tile => square(tile.finish, known.bowl)).join(""))
   }
 
   lines.push("My pot was a {finish.kinship_for(likeness).name}, {likeness}% like the bowl.")

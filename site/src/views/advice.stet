@@ -33,7 +33,7 @@ fn testing_advice() -> Text {
 }
 
 fn verdict(pot: Piece) -> Text {
-  if pot.recipe == studio.bowl.recipe { return "A perfect twin. You’ve found her very recipe." }
+  if studio.answer?.secret == pot.recipe { return "A perfect twin. You’ve found her very recipe." }
   match studio.kinship_of(pot) {
     :twin => "A twin! Even the potter would have to turn them over to tell which is hers."
     :sister => "A sister. Side by side they differ, but they belong on the same shelf."

@@ -1,9 +1,10 @@
 // Every bowl that the player has started, with the pots that came of them.
 import widgets/dialog
 import ../desk
+import ../potter
 import ../rules/finish
-import ../rules/game { Game, Piece, firing_count }
-import ../rules/puzzle { BowlNumber, Puzzle }
+import ../rules/game { Game, firing_count }
+import ../rules/puzzle { BowlNumber }
 import ./pieces { PotPicture }
 
 const picture_width = 320
@@ -31,19 +32,16 @@ pub view Collection(on.close) {
 }
 
 view Entry(number: BowlNumber, played: Game) {
-  live mystery = Puzzle.numbered(number)
+  live known = potter.known_about(number)
 
-  if played.finished_pot(@mystery.glaze) is some(pot) {
-    likeness = pot.finish.likeness(@mystery.bowl())
-    <PotPicture piece={pot} width={picture_width}/>
+  if @known.pot is some(pot) {
+    likeness = pot.finish.likeness(@known.bowl)
+    <PotPicture look={pot.finish} pattern={pot.recipe.pattern()} width={picture_width}/>
     <b>"No. {number}"</b>
     <small>"A {finish.kinship_for(likeness).name}, {likeness}%"</small>
   } else {
     <div class="unfinished">
-      <PotPicture
-        piece={Piece { recipe: @mystery.secret, finish: @mystery.bowl() }}
-        width={picture_width}
-      />
+      <PotPicture look={@known.bowl} pattern={@known.bowl_pattern} width={picture_width}/>
     </div>
     <b>"No. {number}"</b>
     <small>

@@ -3,6 +3,7 @@ import browser
 import widgets/tabs
 import widgets/toasts
 import ../desk
+import ../potter
 import ../rules/report
 import ../studio
 import ./hidden_map { HiddenMap }
@@ -16,11 +17,11 @@ table Sight | label: Str {
 pub view Ending() {
   var sight = Sight.kiln
 
-  if studio.judged_pot is some(pot) {
+  if studio.judged_pot is some(pot) and studio.answer is some(mystery) {
     <tabs.Panel id="ending">
       match @sight {
         :kiln => <Opening/>
-        :map => <HiddenMap pot={pot}/>
+        :map => <HiddenMap mystery={mystery} pot={pot}/>
       }
     </tabs.Panel>
     <footer>
@@ -48,7 +49,7 @@ pub view Ending() {
 action copy_report() {
   skip if running
 
-  text = report.write(desk.number, studio.progress) else return
+  text = report.write(desk.number, potter.known) else return
   if await Clipboard.write("{text}\n{window.location.href}") {
     toasts.show("Copied, with a link to this bowl.", kind: :success)
   } else {

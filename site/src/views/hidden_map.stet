@@ -5,6 +5,7 @@ import ../chart/answer { Answer }
 import ../chart/terrain
 import ../hand
 import ../rules/game { Piece }
+import ../rules/puzzle { Puzzle }
 import ../rules/recipe { Recipe }
 import ../studio
 import ./kiln { HeatDial }
@@ -12,19 +13,19 @@ import ./pieces
 
 const terrain_width = 1050
 
-pub view HiddenMap(pot: Piece) {
-  var heat = studio.bowl.recipe.heat
+pub view HiddenMap(mystery: Puzzle, pot: Piece) {
+  var heat = mystery.secret.heat
   live shown = Answer {
-    twins: studio.mystery.twins_at(@heat),
+    twins: mystery.twins_at(@heat),
     tiles: studio.tiles.filter(tile => tile.recipe.heat == @heat),
-    secret: studio.bowl.recipe.blend,
+    secret: mystery.secret.blend,
     pot: pot.recipe.blend,
   }
 
   task repaint {
     restart on @heat
 
-    (glaze, chosen) = (studio.mystery.glaze, @heat)
+    (glaze, chosen) = (mystery.glaze, @heat)
     land = await worker.run(() => terrain.paint(glaze, chosen, terrain_width))
       else terrain.paint(glaze, chosen, terrain_width)
     await next_draw()
@@ -48,7 +49,7 @@ pub view HiddenMap(pot: Piece) {
     if hand.hovered is some(mix) {
       <p class="readout">
         {mix.label()}<br/>
-        <i>{studio.mystery.glaze.fire(Recipe { blend: mix, heat: @heat }).name()}</i>
+        <i>{mystery.glaze.fire(Recipe { blend: mix, heat: @heat }).name()}</i>
       </p>
     }
   </div>

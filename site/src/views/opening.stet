@@ -25,7 +25,7 @@ pub view Opening() {
   <div class="big-kiln">
     <div class="chamber"></div>
     if studio.pot is some(pot) {
-      <div class="pot"><PotPicture piece={pot}/></div>
+      <div class="pot"><PotPicture look={pot.finish} pattern={pot.recipe.pattern()}/></div>
     }
     <canvas id="big-kiln" width="1200" height="960" aria-hidden="true"></canvas>
   </div>

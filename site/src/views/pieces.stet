@@ -4,12 +4,13 @@ import worker
 import ../paint/picture { Picture }
 import ../paint/pot
 import ../paint/tile
+import ../rules/finish { Finish }
 import ../rules/game { Piece }
 
 pub view TilePicture(piece: Piece) {
   <canvas
     class="tile-picture"
-    key={identity(piece)}
+    key={identity(piece.finish, piece.recipe.pattern())}
     role="img"
     aria-label="A {piece.finish.name()} tile"
     on.mount={show(element, await painted_tile(piece))}
@@ -17,20 +18,19 @@ pub view TilePicture(piece: Piece) {
 }
 
 // `width` is in the picture's own pixels. Twice the width on screen gives smooth edges.
-pub view PotPicture(piece: Piece, width: Int = 760) {
+pub view PotPicture(look: Finish, pattern: Int, width: Int = 760) {
   <canvas
     class="pot-picture"
-    key={identity(piece)}
+    key={identity(look, pattern)}
     role="img"
-    aria-label="A {piece.finish.name()} bowl"
-    on.mount={show(element, await painted_pot(piece, width))}
+    aria-label="A {look.name()} bowl"
+    on.mount={show(element, await painted_pot(look, pattern, width))}
   ></canvas>
 }
 
 // A canvas is painted once, and is replaced when this changes.
-fn identity(piece: Piece) -> Text {
-  look = piece.finish
-  "{piece.recipe.label()} {look.surface.name} {look.hue} {look.depth} {look.melt}"
+fn identity(look: Finish, pattern: Int) -> Text {
+  "{pattern} {look.surface.name} {look.hue} {look.depth} {look.melt}"
 }
 
 // Painting takes a while, so it's done on another core if there's one to be had.
@@ -38,8 +38,8 @@ fn painted_tile(piece: Piece) -> Picture {
   await worker.run(() => tile.paint(piece)) else tile.paint(piece)
 }
 
-fn painted_pot(piece: Piece, width: Int) -> Picture {
-  await worker.run(() => pot.paint(piece, width)) else pot.paint(piece, width)
+fn painted_pot(look: Finish, pattern: Int, width: Int) -> Picture {
+  await worker.run(() => pot.paint(look, pattern, width)) else pot.paint(look, pattern, width)
 }
 
 pub fn show(canvas: HTMLCanvasElement, picture: Picture) {

@@ -1,5 +1,6 @@
 // The fired tiles, with a shelf for each firing.
-import ../rules/game { Firing, Piece, firing_count, tiles_per_firing }
+import ../rules/game { Piece, firing_count, tiles_per_firing }
+import ../rules/recipe { Heat }
 import ../studio
 import ./comparison { Dots }
 import ./kiln { Shares }
@@ -8,8 +9,8 @@ import ./pieces { TilePicture }
 pub view Rack() {
   <section class="rack" aria-label="Fired tiles">
     for index in 0..firing_count {
-      if studio.progress.firings.get(index) is some(firing) {
-        <Shelf firing={firing} place={index + 1}/>
+      if studio.shelves.get(index) is some(tiles) {
+        <Shelf tiles={tiles} heat={studio.progress.firings[index].heat} place={index + 1}/>
       } else {
         <div class="shelf unused">
           <h3>"Firing {index + 1}"</h3>
@@ -22,11 +23,11 @@ pub view Rack() {
   </section>
 }
 
-view Shelf(firing: Firing, place: Int) {
+view Shelf(tiles: [Piece], heat: Heat, place: Int) {
   <div class="shelf">
-    <h3>"Firing {place} " <span class="heat-{firing.heat.name}">{firing.heat.label()}</span></h3>
+    <h3>"Firing {place} " <span class="heat-{heat.name}">{heat.label()}</span></h3>
     <ol>
-      for i, tile in firing.tiles(studio.mystery.glaze) key i { <li><FiredTile tile={tile}/></li> }
+      for i, tile in tiles key i { <li><FiredTile tile={tile}/></li> }
     </ol>
   </div>
 }
