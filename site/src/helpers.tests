@@ -4,6 +4,7 @@ import test_tabs { BrowserTab, TestColor, css, open_blank_tab, open_tab, wait }
 import ./rules/blend { Blend, Share }
 import ./rules/move { Move }
 import ./rules/notebook { Notebook }
+import ./rules/puzzle { BowlNumber }
 import ./rules/recipe { Heat, Recipe }
 
 pub fn open_studio(address: Str = "/") -> BrowserTab {
@@ -88,10 +89,10 @@ pub fn pot_of(a: Share, b: Share, heat: Heat) -> Move {
   :commit_pot(Recipe { blend: Blend { a, b, c: 100 - a - b }, heat })
 }
 
-// The save that these moves on the first bowl would leave.
-pub fn save_after(moves: [Move]) -> Text {
+// The save that these moves would leave.
+pub fn save_after(moves: [Move], number: BowlNumber = 1) -> Text {
   var book = Notebook()
-  for move in moves { book.play(1, move) }
+  for move in moves { book.play(number, move) }
   json.encode(book)
 }
 

@@ -1,0 +1,146 @@
+// What the page says before the kiln is open. `screen` has the labels that a screen reader speaks,
+// as well as the text.
+import test_tabs { BrowserTab, css, wait }
+import ./helpers {
+  all_firings, open_kiln, open_saved, open_studio, point_at, pot_of, rack_shown, save_after,
+  save_key, set_mix,
+}
+import ./rules/blend { Blend }
+import ./rules/move { Move }
+import ./rules/puzzle { BowlNumber }
+
+with test_tabs
+
+const answer_parts = css(".secret, .score, .map, #terrain, #answer, [role=tab], .big-kiln .pot")
+
+// Four firings of blends whose shares are all multiples of ten.
+fn round_firings() -> List<Move> {
+  var moves = List<Move>()
+  for b in 0..40 by 10 {
+    for a in 0..60 by 10 { moves.push(:add_tile(Blend { a, b, c: 100 - a - b })) }
+    moves.push(:fire_load)
+  }
+
+  moves
+}
+
+// The first bowl's blend is A 61 · B 16 · C 23, and no tile or pot here has any of those shares.
+fn names_her_blend(tab: BrowserTab) -> Bool {
+  said = tab.screen()
+  ["61", "16", "23"].any(share => {
+    in_attributes = [
+      "aria-label", "aria-description", "aria-valuetext", "title", "alt", "href",
+    ].map(name => "[{name}*='{share}']")
+    said.contains(share) or tab.count(css(in_attributes.join(", "))) > 0
+  })
+}
+
+fn keeps_the_answer(tab: BrowserTab) -> Bool {
+  not names_her_blend(tab) and tab.count(answer_parts) == 0
+}
+
+test "her recipe and the map are kept back at every stage, and in every dialog" {
+  set_time_limit(120s)
+  moves = round_firings() + [pot_of(20, 70, :lowest)]
+  tab = open_studio()
+  for made in [0, 6, 7, 14, 21, 27, 28, 29] {
+    tab.store(:local, save_key, save_after(moves[..made]))
+    expect rack_shown(tab).size == made / 7 * 6 and keeps_the_answer(tab)
+    tab.click("Your pots")
+    expect keeps_the_answer(tab)
+    tab.click("Close")
+  }
+
+  tab.click("How to play")
+  expect keeps_the_answer(tab)
+}
+
+test "they're kept back while the pot is fired and the door comes down, and are then shown" {
+  set_time_limit(120s)
+  tab = open_saved(save_after(round_firings()))
+  set_mix(tab, 20, 70)
+  always(
+    () => keeps_the_answer(tab),
+    () => {
+      tab.click("Glaze and fire the pot")
+      tab.click("Fire it")
+      wait(4s)
+    },
+  )
+
+  always(
+    () => not names_her_blend(tab),
+    () => {
+      tab.click("Open the kiln")
+      wait(2s)
+    },
+  )
+
+  wait(1s)
+  expect tab.count(answer_parts) == 5
+  tab.click("The hidden map")
+  expect names_her_blend(tab) and tab.count(answer_parts) == 6
+}
+
+test "one bowl's ending shows nothing of the next" {
+  set_time_limit(120s)
+  ended = save_after(all_firings() + [pot_of(20, 70, :lowest), :open_kiln], number: 2)
+  tab = open_saved(ended, address: "/?bowl=1")
+  tab.click("Your pots")
+  tab.click(css("dialog li a"))
+  tab.click("The hidden map")
+  expect tab.count(answer_parts) == 6
+  tab.back()
+  expect tab.address() == "/?bowl=1" and keeps_the_answer(tab)
+}
+
+// All that's said on the page and on the shelf, with the words that may differ taken out.
+fn said_apart_from(tab: BrowserTab, words: [Str]) -> Text {
+  var said = tab.screen()
+  tab.click("Your pots")
+  said.add(tab.screen())
+  tab.click("Close")
+  for word in words { said = said.replace(word, "…") }
+  said
+}
+
+// Both are crystalline turquoise, but one was fired at 1240 °C and the other at 1210 °C.
+test "two bowls of one name start alike, whatever their blends and heats" {
+  set_time_limit(120s)
+  said = [43, 57].map(number => {
+    started = save_after([:set_heat(:high)], number: BowlNumber(number))
+    said_apart_from(open_saved(started, browser: "{number}"), ["{number}"])
+  })
+
+  expect said[0] == said[1]
+}
+
+test "a perfect pot and a chalky one can't be told apart until the kiln is open" {
+  set_time_limit(120s)
+  perfect = open_saved(save_after(all_firings() + [pot_of(61, 16, :highest)]))
+  chalky = open_saved(save_after(all_firings() + [pot_of(45, 55, :lowest)]), browser: "other")
+  recipes = ["A 61 · B 16 · C 23 at 1300 °C", "A 45 · B 55 · C 0 at 1180 °C"]
+  expect said_apart_from(perfect, recipes) == said_apart_from(chalky, recipes)
+  for (x, y) in [(260.0, 260.0), (260.0, 120.0), (160.0, 320.0)] {
+    brick = perfect.color_at(css("#big-kiln"), x, y)
+    expect brick.a == 255 and brick == chalky.color_at(css("#big-kiln"), x, y)
+  }
+
+  open_kiln(perfect)
+  open_kiln(chalky)
+  expect said_apart_from(perfect, recipes) != said_apart_from(chalky, recipes)
+}
+
+test "mixing her very recipe, or pointing at it, gives no sign" {
+  set_time_limit(120s)
+  save = save_after(all_firings()[..each(0, 8)])
+  (right, wrong) = (open_saved(save), open_saved(save, browser: "other"))
+  for (tab, a, b) in [(right, 61, 16), (wrong, 14, 79)] {
+    set_mix(tab, a, b)
+    tab.click("1300 °C")
+    point_at(tab, a, b, 100 - a - b)
+  }
+
+  expect right.texts(css(".readout")) == ["A 61 · B 16 · C 23"]
+  expect right.screen().replace("61", "14").replace("16", "79").replace("23", "7") == wrong.screen()
+}
