@@ -78,4 +78,8 @@ pub fn Blend.neighbors(self, reach: Share) -> List<Blend> {
   found
 }
 
-pub fn all() -> List<Blend> { even.neighbors(100) }
+pub fn all() -> List<Blend> {
+  claim every blend: Blend { result.has(blend) }
+
+  even.neighbors(100)
+}

@@ -47,3 +47,14 @@ pub proof fn nothing_else_shows(first: Puzzle, second: Puzzle, played: Game, rep
     Clues { ..of(second, replayed), bowl_pattern: 0 },
   )
 }
+
+// A player who comes within 3 points on each bucket, at her heat, isn't denied a twin.
+pub proof fn a_near_pot_is_a_twin(mystery: Puzzle, played: Game, chosen: Recipe) {
+  require played.is_opened and played.pot == chosen and chosen.heat == mystery.secret.heat
+  require (chosen.blend.a - mystery.secret.blend.a).abs() <= 3
+  require (chosen.blend.b - mystery.secret.blend.b).abs() <= 3
+  require (chosen.blend.c - mystery.secret.blend.c).abs() <= 3
+
+  spec known = of(mystery, played)
+  claim known.pot is some(pot) and finish.kinship_for(pot.finish.likeness(known.bowl)) == :twin
+}

@@ -37,6 +37,10 @@ pub table Kinship | least: Likeness {
 pub fn Finish.likeness(self, other: Finish) -> Likeness {
   claim (result == 100) == (self == other)
 
+  // With the wrong surface it's a cousin at best, and chalk is a stranger to anything melted.
+  claim if @surface != other.surface { kinship_for(result) is :stranger | :cousin }
+  claim if (@surface == :chalky) != (other.surface == :chalky) { kinship_for(result) == :stranger }
+
   by_color = 100 - hue_cost(@hue - other.hue)
   by_depth = 100 - depth_cost(@depth - other.depth)
   by_melt = 100 - melt_cost(@melt - other.melt)
@@ -55,6 +59,15 @@ fn ceiling(first: Surface, second: Surface) -> Likeness {
   Kinship.sister.least - 1
 }
 
+// Getting closer in every feature never lowers a score.
+pub proof fn closer_is_no_worse(bowl: Finish, near: Finish, far: Finish) {
+  require near.surface == far.surface or near.surface == bowl.surface
+  require (near.hue - bowl.hue).abs() <= (far.hue - bowl.hue).abs()
+  require (near.depth - bowl.depth).abs() <= (far.depth - bowl.depth).abs()
+  require (near.melt - bowl.melt).abs() <= (far.melt - bowl.melt).abs()
+  claim near.likeness(bowl) >= far.likeness(bowl)
+}
+
 pub table kinship_for(likeness: Likeness) -> Kinship {
   90..=100 => :twin
   75..=89  => :sister
@@ -67,13 +80,15 @@ claim every likeness: Likeness, kinship: Kinship {
 }
 
 pub fn Finish.is_twin_of(self, other: Finish) -> Bool {
-  // Nothing that plainly looks different is ever called a twin.
-  claim if result {
-    @surface == other.surface
+  // Nothing that plainly looks different is ever called a twin, and all that's this close is.
+  claim result
+    == (@surface == other.surface
       and (@hue - other.hue).abs() <= 25
       and (@depth - other.depth).abs() <= 6
-      and (@melt - other.melt).abs() <= 20
-  }
+      and (@melt - other.melt).abs() <= 20)
+
+  // The page names a piece's kinship by this other route.
+  claim result == (kinship_for(@likeness(other)) == :twin)
 
   @likeness(other) >= Kinship.twin.least
 }

@@ -32,8 +32,10 @@ pub type Puzzle { pub readonly glaze: Glaze, pub readonly secret: Recipe }
       @glaze.fire(Recipe { blend: mix, heat: @secret.heat }).is_related_to(@glaze.fire(@secret))
     }
   }
+  // The next heats count even if they're ever set further apart.
   claim every heat: Heat {
-    if (heat.celsius - @secret.heat.celsius).abs() <= 30 {
+    if (heat.celsius - @secret.heat.celsius).abs() <= 30
+        or (Int(heat) - Int(@secret.heat)).abs() == 1 {
       @glaze.fire(Recipe { blend: @secret.blend, heat }).is_related_to(@glaze.fire(@secret))
     }
   }
@@ -44,6 +46,10 @@ pub type Puzzle { pub readonly glaze: Glaze, pub readonly secret: Recipe }
 pub fn Puzzle.bowl(self) -> Finish { @glaze.fire(@secret) }
 
 pub fn Puzzle.twins_at(self, heat: Heat) -> List<Blend> {
+  claim every mix: Blend {
+    result.has(mix) == @glaze.fire(Recipe { blend: mix, heat }).is_twin_of(@glaze.fire(@secret))
+  }
+
   bowl = @bowl()
   blend.all().filter(mix => @glaze.fire(Recipe { blend: mix, heat }).is_twin_of(bowl))
 }

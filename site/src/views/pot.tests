@@ -1,5 +1,7 @@
 import test_tabs { BrowserTab, css, role, wait }
-import ../helpers { fire_pot, open_kiln, open_studio, tap, use_up_tiles }
+import ../helpers {
+  all_firings, fire_pot, open_kiln, open_studio, pot_of, save_after, save_key, tap, use_up_tiles,
+}
 
 with test_tabs
 
@@ -62,4 +64,19 @@ test "the pot isn't fired until the player is sure" {
   expect tab.is_disabled("Open the kiln") and not tab.is_visible("Glaze and fire the pot")
   wait(4s)
   expect tab.is_focused("Open the kiln")
+}
+
+// Each score is worked out by hand, from the feature that's named.
+test "the verdict follows the score, and only her own recipe is called perfect" {
+  set_time_limit(120s)
+  tab = open_studio()
+  for (pot, score, verdict) in [
+    (pot_of(60, 17, :highest), 96, "A twin! Even"),  // The melt is 7 degrees short.
+    (pot_of(61, 16, :high), 85, "A sister."),        // The melt is 30 degrees short.
+    (pot_of(20, 70, :highest), 2, "A stranger."),    // The hue is 243 steps away.
+  ] {
+    tab.store(:local, save_key, save_after(all_firings() + [pot, :open_kiln]))
+    expect tab.texts(css(".score")) == ["{score}% like the bowl"]
+    expect tab.has_text(css(".advice"), verdict)
+  }
 }
