@@ -1,5 +1,8 @@
 import test_tabs { TestColor, wait }
-import ../helpers { color_near, fire_ring, open_studio, point_at, set_mix, tap }
+import ../helpers {
+  all_firings, color_near, fire_ring, open_saved, open_studio, point_at, rack_shown, save_after,
+  save_key, set_mix, tap,
+}
 
 with test_tabs
 
@@ -40,4 +43,14 @@ test "the tile in hand is ringed" {
   wait(100ms)
   expect color_near(tab, 11, 30, 59, right: 9.9) == chalk
   expect color_near(tab, 63, 18, 19, right: 9.9) != chalk
+}
+
+test "the first firing's tiles stay on the chart, in the same colors" {
+  set_time_limit(120s)
+  tab = open_saved(save_after(all_firings()[..2]))
+  plum = color_near(tab, 11, 59, 30)
+  expect plum.r > plum.g + 20 and plum.b > plum.g + 20
+  tab.store(:local, save_key, save_after(all_firings()))
+  wait(1s)
+  expect rack_shown(tab).size == 24 and color_near(tab, 11, 59, 30) == plum
 }

@@ -20,6 +20,7 @@ test "the shelf lists each bowl that's started, and keeps a sealed pot secret" {
   fire_pot(tab, 63, 18, "1240 °C")
   tab.click("Your pots")
   expect tab.texts(css("dialog li")) == ["No. 1 In the kiln", "No. 3 1 of 4 firings"]
+  expect tab.name_of(css("dialog li:last-child canvas")) == "A crystalline plum bowl"
   tab.click("Close")
 
   open_kiln(tab)

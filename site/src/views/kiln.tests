@@ -48,6 +48,7 @@ test "there are four firings and no more" {
   }
 
   expect rack_shown(tab).size == 24 and not tab.is_visible("Fill around it")
+  expect tab.texts(css(".shelf h3 span")) == ["1180 °C", "1210 °C", "1270 °C", "1300 °C"]
 }
 
 test "a share is nudged by one point, as far as its limits" {

@@ -1,12 +1,19 @@
-import test_tabs { BrowserTab, css, role, wait }
+import test_tabs { BrowserTab, TestColor, css, role, wait }
 import ../helpers {
-  all_firings, fire_pot, open_kiln, open_studio, pot_of, save_after, save_key, tap, use_up_tiles,
+  all_firings, fire_pot, open_kiln, open_saved, open_studio, pot_of, save_after, save_key, set_mix,
+  tap, use_up_tiles,
 }
 
 with test_tabs
 
 fn is_door_bricked(tab: BrowserTab) -> Bool {
   tab.color_at(css("#big-kiln"), 260.0, 260.0).a == 255
+}
+
+// Pixels across a bowl's belly. Its picture is 760 of them wide, at whatever size it's shown.
+fn belly_of(tab: BrowserTab, picture: Str) -> List<TestColor> {
+  scale = tab.bounding_box(picture).width / 760.0
+  List.filled_by(8, i => tab.color_at(picture, (205.5 + F64(i) * 50.0) * scale, 350.5 * scale))
 }
 
 test "the potter's own recipe makes a perfect twin, which is hidden until the kiln is open" {
@@ -25,6 +32,8 @@ test "the potter's own recipe makes a perfect twin, which is hidden until the ki
     == ["A 61 · B 16 · C 23 at 1300 °C", "100% like the bowl"]
   expect tab.has_text(css(".advice"), "A perfect twin.")
   expect tab.count(role(:img, "A crystalline turquoise bowl")) == 2
+  belly = belly_of(tab, css(".bowl canvas"))
+  expect belly.all(it => it.a == 255) and belly == belly_of(tab, css(".big-kiln .pot-picture"))
 }
 
 test "a pot comes out as its tile did, and is scored by its worst feature" {
@@ -64,6 +73,19 @@ test "the pot isn't fired until the player is sure" {
   expect tab.is_disabled("Open the kiln") and not tab.is_visible("Glaze and fire the pot")
   wait(4s)
   expect tab.is_focused("Open the kiln")
+}
+
+test "a blend that was tested at another heat is still untested, and is asked about at this one" {
+  set_time_limit(120s)
+  tab = open_saved(save_after(all_firings()))
+  set_mix(tab, 63, 18)
+  expect tab.has_text(css(".hint"), "You’ve tested this recipe.")
+  tab.click("1270 °C")
+  expect tab.has_text(css(".hint"), "You haven’t tested this exact recipe")
+  tab.click("Glaze and fire the pot")
+  expect tab.is_visible("It will be A 63 · B 18 · C 19 at 1270 °C.")
+  tab.click("Fire it")
+  expect tab.texts(css(".kiln-side .recipe")) == ["A 63 · B 18 · C 19 at 1270 °C"]
 }
 
 // Each score is worked out by hand, from the feature that's named.
