@@ -26,28 +26,59 @@ The page is written in Stet, whose pages are experimental. It has been tried onl
 
 ## The rules that it keeps
 
-These are proved:
+### Proved
 
 - **Every blend is three whole percentages that total one hundred.** No other blend can be made.
 - **Identical blends at the same heat give the same finish,** on a tile of any firing and on the pot.
+  The list of tiles that the rack, the chart, the tile in hand and the pot's hint all read has just
+  the recipes that were fired, in order, each with that finish.
 - **A target is wide enough to hit.** At the potter's heat, every blend that's within 3 points of
-  hers on each bucket makes a twin. A twin has the bowl's surface, and is within a quarter of a band
-  of its color, 6 of 100 steps of its depth, and 20° of its melt.
+  hers on each bucket makes a twin, and a pot of it is scored as one. A twin has the bowl's surface,
+  and is within a quarter of a band of its color, 6 of 100 steps of its depth, and 20° of its melt.
 - **A target has visibly related finishes around it.** Every blend within 10 points, and her own
   blend one heat up or down, comes out melted, in the bowl's color band or the next, and within 24
   steps of its depth. The chart's edge cuts off none of those blends.
-- **A game has at most four firings, each of exactly six tiles.** The pot can be committed only after
-  the fourth, and only once. The page asks before it does so.
-- **A likeness is 100% just when the two finishes are the same.**
+- **A game has at most four firings, each of exactly six different blends.** The pot can be committed
+  only after the fourth, and only once. Moving or removing a tile changes that tile and no other.
+- **Each bowl is played once.** No move takes back a firing, a pot or the opening of the kiln, or
+  touches another bowl's game, and the page has no way to save but by making a move.
+- **The page asks before it commits the pot,** from any control, and commits only a recipe that got
+  a yes.
+- **The potter's recipe, the hidden map and the pot's finish stay unseen until the player opens the
+  kiln.** Only potter.stet may look up a bowl, and the clues that it passes on depend on nothing but
+  the bowl's finish and the tiles that have been fired. The exception is the bowl's pattern, below.
+- **A likeness is 100% just when the two finishes are the same,** and getting closer in every feature
+  never lowers it. The wrong surface makes a cousin at best, and a chalky piece is a stranger.
 
-Targets are proposed at random and then checked, and the proofs say that no unfair one gets through.
-That the search finds one is only tested, for all 9,999 bowls.
+### Where the proofs stop
 
-These are only tested:
+- Targets are proposed at random and then checked, and the proofs say that no unfair one gets
+  through. That the search finds one is only tested, for all 9,999 bowls.
+- Two short pieces join the rules to the page, and are only tested. `desk.play` makes a move on the
+  newest save, and potter.stet pairs a bowl with its saved game and passes on just the clues.
+- No claim covers what a view draws, so the wording of the question about the pot is only tested.
+- Where the bowl's crystals and streaks fall comes from her recipe, so that a perfect pot matches it.
+  The views get that number for the painter, and a test checks that they don't say her blend.
+- The answer is hidden from a player, and not from someone who reads the page's code or edits a save.
+  A bowl can also be played again in another browser, or if its save is cleared or couldn't be
+  written. If two tabs save within a few milliseconds, the browser may lose one move.
+- The claims about the page assume that Stet's experimental runtime behaves as its model says.
 
+### Checked when a save is read
+
+A save with a blend or a game that breaks the rules above isn't played. One bad game sets the whole
+save aside: the page starts empty, and its next move keeps the old text under another key.
+
+### Only tested
+
+- **A bowl's number always means the same bowl.** Fingerprints pin the recipe, the finish and 21
+  other pieces of each of the 9,999, with their scores, and the whole map of the first eight. A save
+  in the first release's format is read back too.
 - Everything that's drawn or shown: the tiles, the bowls, the chart, the gauges, the hidden map and
   the scores. That includes one recipe being painted the same way twice. Whether related finishes
   *look* related was judged by eye.
+- That no text, and no label that a screen reader speaks, gives away the answer or the pot's finish
+  early, on the page or in Your pots.
 - The mouse, touch and the keyboard, saving, reloading, two tabs at once, and fitting a phone.
 - The difficulty. Of the first 500 bowls, a simulated player who follows the gauges makes a twin of
   at least four in five, and a blind guess of under one in fifty.
@@ -56,14 +87,14 @@ These are only tested:
 
 | In site/src | |
 |-|-|
-| rules/ | Blends, the glaze's chemistry, the choice of a target and the game. It has no vars or views. |
+| rules/ | Blends, the glaze's chemistry, the choice of a target, the game and its clues. It has no vars or views. |
 | paint/ | Glaze textures, tiles and bowls, worked out a pixel at a time, and the kiln's brickwork |
 | chart/ | Drawing the triangle and the hidden map, and what a gesture on it means |
-| desk, studio and hand | The page's state: what's saved, the game on the table, and the pointer |
+| desk, potter, studio and hand | The page's state: what's saved, the answer, the game on the table, and the pointer |
 | views/ | The markup, with each view's styles beside it |
 
 Any change to rules/glaze.stet or to the search in rules/puzzle.stet may change what a bowl's number
-means, and so what saved games and shared links show.
+means, and so what saved games and shared links show. If rules/numbering.tests fails, it has.
 
 The page uses Stet's look, icons, dialogs, tabs and toasts. It leaves out these parts:
 

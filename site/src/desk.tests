@@ -92,6 +92,14 @@ test "a save that breaks the rules isn't played" {
   expect load_shown(tab) == ["50·49·1"]
 }
 
+test "a save that can't be read is kept when the next move replaces it" {
+  broken = `{"games":[[1,{"heat":"low"}],[2,{"is_opened":true}]]}`
+  tab = open_saved(broken)
+  expect tab.is_checked("1240 °C")
+  tab.click("Add this mix")
+  expect tab.stored(:local, "{save_key}.unread") == broken
+}
+
 test "the game can be played when nothing can be saved" {
   tab = open_studio()
   tab.set_storage_full(true)
