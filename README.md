@@ -29,17 +29,18 @@ The page is written in Stet, whose pages are experimental. It has been tried onl
 ### Proved
 
 - **Every blend is three whole percentages that total one hundred.** No other blend can be made.
-- **Identical blends at the same heat give the same finish,** on a tile of any firing and on the pot.
-  The list of tiles that the rack, the chart, the tile in hand and the pot's hint all read has just
-  the recipes that were fired, in order, each with that finish.
+- **Identical blends at the same heat give the same finish,** on a tile of any firing and on the
+  pot. The list of tiles that the rack, the chart, the tile in hand and the pot's hint all read has
+  just the recipes that were fired, in order, each with that finish.
 - **A target is wide enough to hit.** At the potter's heat, every blend that's within 3 points of
   hers on each bucket makes a twin, and a pot of it is scored as one. A twin has the bowl's surface,
   and is within a quarter of a band of its color, 6 of 100 steps of its depth, and 20° of its melt.
 - **A target has visibly related finishes around it.** Every blend within 10 points, and her own
   blend one heat up or down, comes out melted, in the bowl's color band or the next, and within 24
   steps of its depth. The chart's edge cuts off none of those blends.
-- **A game has at most four firings, each of exactly six different blends.** The pot can be committed
-  only after the fourth, and only once. Moving or removing a tile changes that tile and no other.
+- **A game has at most four firings, each of exactly six different blends.** The pot can be
+  committed only after the fourth, and only once. Moving or removing a tile changes that tile and no
+  other.
 - **Each bowl is played once.** No move takes back a firing, a pot or the opening of the kiln, or
   touches another bowl's game, and the page has no way to save but by making a move.
 - **The page asks before it commits the pot,** from any control, and commits only a recipe that got
@@ -47,8 +48,9 @@ The page is written in Stet, whose pages are experimental. It has been tried onl
 - **The potter's recipe, the hidden map and the pot's finish stay unseen until the player opens the
   kiln.** Only potter.stet may look up a bowl, and the clues that it passes on depend on nothing but
   the bowl's finish and the tiles that have been fired. The exception is the bowl's pattern, below.
-- **A likeness is 100% just when the two finishes are the same,** and getting closer in every feature
-  never lowers it. The wrong surface makes a cousin at best, and a chalky piece is a stranger.
+- **A likeness is 100% just when the two finishes are the same,** and getting closer in every
+  feature never lowers it. The wrong surface makes a cousin at best, and a chalky piece is a
+  stranger.
 
 ### Where the proofs stop
 
@@ -57,10 +59,10 @@ The page is written in Stet, whose pages are experimental. It has been tried onl
 - Two short pieces join the rules to the page, and are only tested. `desk.play` makes a move on the
   newest save, and potter.stet pairs a bowl with its saved game and passes on just the clues.
 - No claim covers what a view draws, so the wording of the question about the pot is only tested.
-- Where the bowl's crystals and streaks fall comes from her recipe, so that a perfect pot matches it.
-  The views get that number for the painter, and a test checks that they don't say her blend.
-- The answer is hidden from a player, and not from someone who reads the page's code or edits a save.
-  A bowl can also be played again in another browser, or if its save is cleared or couldn't be
+- Where the bowl's crystals and streaks fall comes from her recipe, so that a perfect pot matches
+  it. The views get that number for the painter, and a test checks that they don't say her blend.
+- The answer is hidden from a player, and not from someone who reads the page's code or edits a
+  save. A bowl can also be played again in another browser, or if its save is cleared or couldn't be
   written. If two tabs save within a few milliseconds, the browser may lose one move.
 - The claims about the page assume that Stet's experimental runtime behaves as its model says.
 
@@ -99,6 +101,7 @@ means, and so what saved games and shared links show. If rules/numbering.tests f
 The page uses Stet's look, icons, dialogs, tabs and toasts. It leaves out these parts:
 
 - extra/data_table, since the rack is shelves of pictures in firing order, with nothing to sort.
-- extra/zoomable, since a drag on the chart moves a tile, and the whole triangle has to stay in view.
+- extra/zoomable, since a drag on the chart moves a tile, and the whole triangle has to stay in
+  view.
 - widgets/shortcuts, since the only keys belong to the chart while it has the focus.
 - widgets/tooltips, since a tile's notes have to be reachable by touch, and stay beside the bowl.

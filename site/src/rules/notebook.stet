@@ -20,7 +20,11 @@ pub spec fn Notebook.continues(self, earlier: Notebook) -> Bool {
   every number, was in earlier.games { @games.get(number) is some(now) and now.continues(was) }
 }
 
-pub fn Notebook.game_for(self, number: BowlNumber) -> Game { @games.get(number) else Game() }
+pub fn Notebook.game_for(self, number: BowlNumber) -> Game {
+  claim if @games.get(number) is some(saved) { result == saved } else { result == Game() }
+
+  @games.get(number) else Game()
+}
 
 pub fn Notebook.play(edit self, number: BowlNumber, move: Move) {
   claim every other: BowlNumber {
