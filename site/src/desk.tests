@@ -80,6 +80,16 @@ test "two tabs share one game, and firing in both at once spends one firing" {
   expect rack_shown(first).size == 6 and rack_shown(second) == rack_shown(first)
 }
 
+test "a firing isn't spent at a heat that another tab chose after the press" {
+  (first, second) = (open_studio(), open_studio())
+  first.click("Fill around it")
+  first.click("Fire at 1240 °C")
+  second.click("1180 °C")
+  wait(2s)
+  expect rack_shown(first).is_empty() and first.is_enabled("Fire at 1180 °C")
+  expect first.has_text(css(".toast"), "Another tab changed the tiles or the heat")
+}
+
 test "a save that breaks the rules isn't played" {
   tab = open_blank_tab()
   tab.store(:local, save_key, `{"games":[[1,{"load":[{"a":50,"b":50,"c":1}]}]]}`)
@@ -143,6 +153,15 @@ test "a tab that missed the firings can't take them back, or fire a fifth" {
   tab.click("Fire at 1240 °C")
   wait(2s)
   expect tab.stored(:local, save_key) == save_after(all_firings()) and rack_shown(tab).size == 24
+}
+
+test "a tab that missed a firing doesn't spend the next on tiles that it never showed" {
+  tab = open_saved(save_after(all_firings()[..1]))
+  moved_on = save_after(all_firings()[..3])
+  tab.store(:local, save_key, moved_on, is_heard: false)
+  tab.click("Fire at 1240 °C")
+  wait(2s)
+  expect rack_shown(tab).size == 6 and tab.stored(:local, save_key) == moved_on
 }
 
 test "a finished bowl stays finished while others are played" {
