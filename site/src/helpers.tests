@@ -2,6 +2,7 @@
 import json
 import test_tabs { BrowserTab, TestColor, css, open_blank_tab, open_tab, wait }
 import ./rules/blend { Blend, Share }
+import ./rules/game { Game }
 import ./rules/move { Move }
 import ./rules/notebook { Notebook }
 import ./rules/puzzle { BowlNumber }
@@ -82,7 +83,14 @@ pub const save_key = "three-buckets-of-glaze"
 
 // Four rings around the even blend at 1240 °C, as `use_up_tiles` fires them.
 pub fn all_firings() -> List<Move> {
-  List.filled_by(8, i => if i % 2 == 0 { Move.fill_load(blend.even) } else { Move.fire_load })
+  var played = Game(), moves = List<Move>()
+  for i in 0..8 {
+    move: Move = if i % 2 == 0 { :fill_load(blend.even) } else { :fire_load(played.next_firing()) }
+    move.make(edit played)
+    moves.push(move)
+  }
+
+  moves
 }
 
 pub fn pot_of(a: Share, b: Share, heat: Heat) -> Move {

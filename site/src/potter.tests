@@ -6,6 +6,7 @@ import ./helpers {
   save_key, set_mix,
 }
 import ./rules/blend { Blend }
+import ./rules/game { Firing }
 import ./rules/move { Move }
 import ./rules/puzzle { BowlNumber }
 
@@ -17,8 +18,9 @@ const answer_parts = css(".secret, .score, .map, #terrain, #answer, [role=tab], 
 fn round_firings() -> List<Move> {
   var moves = List<Move>()
   for b in 0..40 by 10 {
-    for a in 0..60 by 10 { moves.push(:add_tile(Blend { a, b, c: 100 - a - b })) }
-    moves.push(:fire_load)
+    blends = List.filled_by(6, i => Blend { a: i * 10, b, c: 100 - i * 10 - b })
+    for mix in blends { moves.push(:add_tile(mix)) }
+    moves.push(:fire_load(Firing { heat: :middle, blends }))
   }
 
   moves

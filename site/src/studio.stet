@@ -83,8 +83,9 @@ pub fn fill_load() { play(:fill_load(@mix)) }
 pub action fire_load() {
   skip if running
 
+  shown = @progress.next_firing()
   await sleep(test_firing_time)
-  desk.play(:fire_load)
+  desk.play(:fire_load(shown))
   @picked = none
 }
 

@@ -57,6 +57,9 @@ pub fn Game.stage(self) -> Stage {
 
 pub fn Game.has_room(self) -> Bool { @stage() == :testing and @load.size < tiles_per_firing }
 
+// What would be fired now.
+pub fn Game.next_firing(self) -> Firing { Firing { heat: @heat, blends: @load } }
+
 // Each move returns false, and changes nothing, if it isn't allowed now.
 pub fn Game.add_tile(edit self, blend: Blend) -> Bool {
   claim result == (old @firings.size < 4 and old @load.size < 6 and not old @load.has(blend))

@@ -11,7 +11,7 @@ pub type Move =
   | remove_tile(Blend)
   | fill_load(middle: Blend)
   | set_heat(Heat)
-  | fire_load
+  | fire_load(shown: Firing)
   | commit_pot(Recipe)
   | open_kiln
 
@@ -19,13 +19,19 @@ pub type Move =
 pub fn Move.make(self, edit played: Game) {
   claim played.continues(old played)
 
+  // No firing is spent on tiles or a heat that the player didn't ask for, whatever another tab has
+  // done to the kiln since.
+  claim every spent in played.firings[old played.firings.size..] { self == :fire_load(spent) }
+
   // Each step that can't be undone is taken by its own move, and by no other.
-  claim played.firings
-    == if self is :fire_load and old played.load.size == 6 {
-      old played.firings + [Firing { heat: old played.heat, blends: old played.load }]
-    } else {
-      old played.firings
-    }
+  claim if self is :fire_load(shown)
+      and shown.blends.size == 6
+      and shown.blends == old played.load
+      and shown.heat == old played.heat {
+    played.firings == old played.firings + [shown]
+  } else {
+    played.firings == old played.firings
+  }
 
   claim if self is :commit_pot(chosen) and old played.firings.size == 4 and old played.pot is none {
     played.pot == chosen
@@ -42,7 +48,7 @@ pub fn Move.make(self, edit played: Game) {
     :remove_tile(removed) => played.remove_tile(removed)
     :fill_load(middle) => spread.fill_load(edit played, middle)
     :set_heat(heat) => played.set_heat(heat)
-    :fire_load => _ = played.fire()
+    :fire_load(_) => _ = played.fire()
     :commit_pot(chosen) => _ = played.commit(chosen)
     :open_kiln => played.open_kiln()
   }

@@ -14,13 +14,13 @@ type Count = Int where 0 <= it <= 4
 
 fn mix(choice: Choice) -> Blend { Blend { a: choice, b: 100 - choice, c: 0 } }
 
-fn move_for(step: Step) -> Move {
+fn move_for(step: Step, played: Game) -> Move {
   match step {
     :add(choice) => :add_tile(mix(choice))
     :drag(from, to) => :move_tile(mix(from), mix(to))
     :remove(choice) => :remove_tile(mix(choice))
     :heat(heat) => :set_heat(heat)
-    :fire => :fire_load
+    :fire => :fire_load(played.next_firing())
     :commit(choice) => :commit_pot(Recipe { blend: mix(choice), heat: :low })
     :open => :open_kiln
   }
@@ -61,7 +61,7 @@ fn lead_up(firings: Count) -> List<Step> {
 test "any moves do what a plain model's do" (steps: List<Step>) {
   var played = Game(), model = Model {}
   for step in lead_up(each(0, 3, 4)) + steps {
-    move_for(step).make(edit played)
+    move_for(step, played).make(edit played)
     model.follow(step)
     expect played.firings.flat_map(firing => firing.blends.map(it => (it, firing.heat)))
       == model.fired.map(((choice, heat)) => (mix(choice), heat))

@@ -4,7 +4,7 @@ import ./recipe { Recipe }
 fn finish_game(edit book: Notebook, number: BowlNumber) {
   for _ in 0..4 {
     book.play(number, :fill_load(blend.even))
-    book.play(number, :fire_load)
+    book.play(number, :fire_load(book.game_for(number).next_firing()))
   }
 
   book.play(number, :commit_pot(Recipe { blend: blend.even, heat: :low }))
