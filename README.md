@@ -41,6 +41,8 @@ The page is written in Stet, whose pages are experimental. It has been tried onl
 - **A game has at most four firings, each of exactly six different blends.** The pot can be
   committed only after the fourth, and only once. Moving or removing a tile changes that tile and no
   other.
+- **A firing is spent only on the tiles and the heat that were asked for.** If another tab has
+  changed them, nothing is fired.
 - **Each bowl is played once.** No move takes back a firing, a pot or the opening of the kiln, or
   touches another bowl's game, and the page has no way to save but by making a move.
 - **The page asks before it commits the pot,** from any control, and commits only a recipe that got

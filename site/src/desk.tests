@@ -78,6 +78,7 @@ test "two tabs share one game, and firing in both at once spends one firing" {
   second.click("Fire at 1240 °C")
   wait(3s)
   expect rack_shown(first).size == 6 and rack_shown(second) == rack_shown(first)
+  expect first.count(css(".toast")) == 0 and second.count(css(".toast")) == 0
 }
 
 test "a firing isn't spent at a heat that another tab chose after the press" {

@@ -1,4 +1,5 @@
 // The game on the table, and the moves that the page can make in it.
+import widgets/toasts
 import ./desk
 import ./potter
 import ./rules/blend { Blend }
@@ -87,6 +88,9 @@ pub action fire_load() {
   await sleep(test_firing_time)
   desk.play(:fire_load(shown))
   @picked = none
+  if not @progress.firings.has(shown) {
+    toasts.show("Another tab changed the tiles or the heat, so these weren’t fired.")
+  }
 }
 
 pub action fire_pot(chosen: Recipe) {

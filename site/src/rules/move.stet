@@ -48,7 +48,7 @@ pub fn Move.make(self, edit played: Game) {
     :remove_tile(removed) => played.remove_tile(removed)
     :fill_load(middle) => spread.fill_load(edit played, middle)
     :set_heat(heat) => played.set_heat(heat)
-    :fire_load(_) => _ = played.fire()
+    :fire_load(shown) => if shown == played.next_firing() { _ = played.fire() }
     :commit_pot(chosen) => _ = played.commit(chosen)
     :open_kiln => played.open_kiln()
   }
