@@ -111,6 +111,26 @@ test "a save that can't be read is kept when the next move replaces it" {
   expect tab.stored(:local, "{save_key}.unread") == broken
 }
 
+test "a game that can't be read doesn't take the other bowls' pots with it" {
+  set_time_limit(120s)
+  ended = save_after(all_firings() + [pot_of(63, 18, :middle), :open_kiln])
+  tab = open_saved(ended.replace(`"games":[`, `"games":[[2,{"heat":"blazing"}],`))
+  expect tab.texts(css(".score")) == ["64% like the bowl"]
+  tab.click("Next bowl")
+  tab.click("Add this mix")
+  tab.reload()
+  tab.click("Your pots")
+  expect tab.texts(css("dialog li")) == ["No. 1 A cousin, 64%", "No. 2 0 of 4 firings"]
+}
+
+test "the player is told of a save that can't be read, until a move replaces it" {
+  tab = open_saved(each(`{"games":[[2,{"heat":"blazing"}]]}`, `{"games":[[1,{"he`))
+  expect tab.has_text(css(".toast"), "couldn’t be read")
+  tab.click("Add this mix")
+  tab.reload()
+  expect tab.count(css(".toast")) == 0
+}
+
 test "the game can be played when nothing can be saved" {
   tab = open_studio()
   tab.set_storage_full(true)
