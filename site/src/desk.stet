@@ -7,7 +7,7 @@ import ./rules/move { Move }
 import ./rules/notebook { Notebook }
 import ./rules/puzzle { BowlNumber, last_bowl }
 
-live saved = storage.slot("three-buckets-of-glaze", Notebook())
+live saved = storage.slot("three-buckets-of-glaze", Notebook(), from_text: notebook.read)
 
 pub live book = @saved.value
 pub live number: BowlNumber = number_in_address() else @book.latest

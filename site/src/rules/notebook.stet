@@ -15,6 +15,9 @@ pub Notebook is Json
 
 pub fn Notebook.new() -> Notebook { Notebook {} }
 
+// Gives none if the text isn't a save at all.
+pub fn read(text: Str) -> Notebook? { json.try_decode<Notebook>(text) }
+
 // Whether every game that had been started is still here, with nothing taken back.
 pub spec fn Notebook.continues(self, earlier: Notebook) -> Bool {
   every number, was in earlier.games { @games.get(number) is some(now) and now.continues(was) }
