@@ -70,8 +70,9 @@ The page is written in Stet, whose pages are experimental. It has been tried onl
 
 ### Checked when a save is read
 
-A save with a blend or a game that breaks the rules above isn't played. One bad game sets the whole
-save aside: the page starts empty, and its next move keeps the old text under another key.
+A saved game that breaks the rules above isn't played, and its bowl starts afresh. The page says so,
+and its next move keeps the old text under another key. That the other bowls' games are still read
+is only tested, and none is if the text isn't JSON, as when it has been cut short.
 
 ### Only tested
 

@@ -7,7 +7,10 @@ import ./rules/move { Move }
 import ./rules/notebook { Notebook }
 import ./rules/puzzle { BowlNumber, last_bowl }
 
-live saved = storage.slot("three-buckets-of-glaze", Notebook(), from_text: notebook.read)
+const key = "three-buckets-of-glaze"
+
+live saved =
+  storage.slot(key, Notebook(), from_text: notebook.read, on.outside_change: check_save())
 
 pub live book = @saved.value
 pub live number: BowlNumber = number_in_address() else @book.latest
@@ -25,6 +28,18 @@ task complete_address {
   }
 
   router.replace(address_of(@number))
+}
+
+var has_warned = false
+
+task check_first_save { check_save() }
+
+fn check_save() {
+  text = Storage.get(:local, key) else return
+  if @has_warned or notebook.is_sound(text) { return }
+
+  @has_warned = true
+  toasts.show("Some saved games couldn’t be read, and are left out.", kind: :warning, duration: 0s)
 }
 
 // The move is made on the newest save, in case another tab has played meanwhile.

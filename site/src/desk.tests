@@ -106,9 +106,16 @@ test "a save that breaks the rules isn't played" {
 test "a save that can't be read is kept when the next move replaces it" {
   broken = `{"games":[[1,{"heat":"low"}],[2,{"is_opened":true}]]}`
   tab = open_saved(broken)
-  expect tab.is_checked("1240 °C")
+  expect tab.is_checked("1210 °C")
   tab.click("Add this mix")
-  expect tab.stored(:local, "{save_key}.unread") == broken
+  tab.click("Remove tile 1, A 34 · B 33 · C 33")
+  expect tab.stored(:local, "{save_key}.replaced") == broken
+
+  cut_short = broken[..20]
+  other = open_saved(cut_short, browser: "other")
+  expect other.is_checked("1240 °C")
+  other.click("Add this mix")
+  expect other.stored(:local, "{save_key}.unread") == cut_short
 }
 
 test "a game that can't be read doesn't take the other bowls' pots with it" {
@@ -129,6 +136,12 @@ test "the player is told of a save that can't be read, until a move replaces it"
   tab.click("Add this mix")
   tab.reload()
   expect tab.count(css(".toast")) == 0
+
+  // Another tab's writes bring one warning between them.
+  for heat in ["blazing", "tepid"] {
+    tab.store(:local, save_key, `{"games":[[2,{"heat":"?"}]]}`.replace("?", heat))
+    expect tab.count(css(".toast")) == 1
+  }
 }
 
 test "the game can be played when nothing can be saved" {

@@ -1,5 +1,5 @@
 // Everything that's saved: a game for each bowl that the player has started.
-import json { Json }
+import json { Json, RawJson }
 import ./game { Game }
 import ./move { Move }
 import ./puzzle { BowlNumber, last_bowl }
@@ -15,8 +15,22 @@ pub Notebook is Json
 
 pub fn Notebook.new() -> Notebook { Notebook {} }
 
-// Gives none if the text isn't a save at all.
-pub fn read(text: Str) -> Notebook? { json.try_decode<Notebook>(text) }
+// A save whose parts haven't been checked yet.
+data Unchecked is Json { games: List<RawJson> = [], latest: RawJson? }
+
+// In a damaged save each game is read by itself, so that a bad one costs no other. Gives none if
+// the text isn't a save at all.
+pub fn read(text: Str) -> Notebook? {
+  if json.try_decode<Notebook>(text) is some(whole) { return whole }
+
+  save = try json.try_decode<Unchecked>(text)
+  entries = save.games.filter_map(entry => json.try_decode<(BowlNumber, Game)>(entry.text()))
+  latest = if save.latest is some(raw) { json.try_decode<BowlNumber>(raw.text()) } else { none }
+  Notebook { games: Map.of(entries, entry => entry), latest: latest else 1 }
+}
+
+// Whether `read` would leave nothing out.
+pub fn is_sound(text: Str) -> Bool { json.try_decode<Notebook>(text) is not none }
 
 // Whether every game that had been started is still here, with nothing taken back.
 pub spec fn Notebook.continues(self, earlier: Notebook) -> Bool {
