@@ -29,6 +29,17 @@ test "a game outlasts a reload, at every stage" {
   expect tab.address() == "/?bowl=2" and tab.is_visible("Firing 1 of 4")
 }
 
+// A test can't kill the browser, so this takes from :local what a kill would.
+test "firings outlast a browser that's killed" {
+  set_time_limit(120s)
+  on_disk = save_after(all_firings()[..2])
+  tab = open_saved(on_disk)
+  fire_ring(tab, "1270 °C")
+  tab.store(:local, save_key, on_disk, is_heard: false)
+  tab.reload()
+  expect tab.texts(css(".shelf h3 span")) == ["1240 °C", "1270 °C"]
+}
+
 test "each bowl has its own game, and the page opens at the latest" {
   tab = open_studio()
   tap(tab, 20, 70, 10)
