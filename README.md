@@ -78,13 +78,15 @@ is only tested, and none is if the text isn't JSON, as when it has been cut shor
 
 - **A bowl's number always means the same bowl.** Fingerprints pin the recipe, the finish and 21
   other pieces of each of the 9,999, with their scores, and the whole map of the first eight. A save
-  in the first release's format is read back too.
+  from the first release is read too, and the first move copies it to where games are kept now.
+  After that, moves that are made in the first release aren't seen.
 - Everything that's drawn or shown: the tiles, the bowls, the chart, the gauges, the hidden map and
   the scores. That includes one recipe being painted the same way twice. Whether related finishes
   *look* related was judged by eye.
 - That no text, and no label that a screen reader speaks, gives away the answer or the pot's finish
   early, on the page or in Your pots.
 - The mouse, touch and the keyboard, saving, reloading, two tabs at once, and fitting a phone.
+- Games outlast a browser that's killed. A test imitates that, and a real kill was tried by hand.
 - The difficulty. Of the first 500 bowls, a simulated player who follows the gauges makes a twin of
   at least four in five, and a blind guess of under one in fifty.
 

@@ -9,8 +9,17 @@ import ./rules/puzzle { BowlNumber, last_bowl }
 
 const key = "three-buckets-of-glaze"
 
-live saved =
-  storage.slot(key, Notebook(), from_text: notebook.read, on.outside_change: check_save())
+// The first release saved in :local, where a browser that's killed can lose a minute of moves. That
+// save is only read now, and the first move carries it over.
+live first_release = storage.slot(key, Notebook(), from_text: notebook.read)
+
+live saved = storage.slot(
+  key,
+  @first_release.value,
+  from_text: notebook.read,
+  area: :unsent,
+  on.outside_change: check_save(),
+)
 
 pub live book = @saved.value
 pub live number: BowlNumber = number_in_address() else @book.latest
@@ -35,7 +44,7 @@ var has_warned = false
 task check_first_save { check_save() }
 
 fn check_save() {
-  text = Storage.get(:local, key) else return
+  text = Storage.get(:unsent, key) else Storage.get(:local, key) else return
   if @has_warned or notebook.is_sound(text) { return }
 
   @has_warned = true

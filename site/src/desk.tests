@@ -33,7 +33,7 @@ test "a game outlasts a reload, at every stage" {
 test "firings outlast a browser that's killed" {
   set_time_limit(120s)
   on_disk = save_after(all_firings()[..2])
-  tab = open_saved(on_disk)
+  tab = open_early(on_disk)
   fire_ring(tab, "1270 °C")
   tab.store(:local, save_key, on_disk, is_heard: false)
   tab.reload()
@@ -103,14 +103,12 @@ test "a firing isn't spent at a heat that another tab chose after the press" {
 }
 
 test "a save that breaks the rules isn't played" {
-  tab = open_blank_tab()
-  tab.store(:local, save_key, `{"games":[[1,{"load":[{"a":50,"b":50,"c":1}]}]]}`)
-  tab.visit("/")
+  tab = open_saved(`{"games":[[1,{"load":[{"a":50,"b":50,"c":1}]}]]}`)
   expect load_shown(tab).is_empty()
   twice = `{"games":[[1,{"load":[{"a":50,"b":49,"c":1},{"a":50,"b":49,"c":1}]}]]}`
-  tab.store(:local, save_key, twice)
+  tab.store(:unsent, save_key, twice)
   expect load_shown(tab).is_empty()
-  tab.store(:local, save_key, `{"games":[[1,{"load":[{"a":50,"b":49,"c":1}]}]]}`)
+  tab.store(:unsent, save_key, `{"games":[[1,{"load":[{"a":50,"b":49,"c":1}]}]]}`)
   expect load_shown(tab) == ["50·49·1"]
 }
 
@@ -120,13 +118,13 @@ test "a save that can't be read is kept when the next move replaces it" {
   expect tab.is_checked("1210 °C")
   tab.click("Add this mix")
   tab.click("Remove tile 1, A 34 · B 33 · C 33")
-  expect tab.stored(:local, "{save_key}.replaced") == broken
+  expect tab.stored(:unsent, "{save_key}.replaced") == broken
 
   cut_short = broken[..20]
   other = open_saved(cut_short, browser: "other")
   expect other.is_checked("1240 °C")
   other.click("Add this mix")
-  expect other.stored(:local, "{save_key}.unread") == cut_short
+  expect other.stored(:unsent, "{save_key}.unread") == cut_short
 }
 
 test "a game that can't be read doesn't take the other bowls' pots with it" {
@@ -150,7 +148,7 @@ test "the player is told of a save that can't be read, until a move replaces it"
 
   // Another tab's writes bring one warning between them.
   for heat in ["blazing", "tepid"] {
-    tab.store(:local, save_key, `{"games":[[2,{"heat":"?"}]]}`.replace("?", heat))
+    tab.store(:unsent, save_key, `{"games":[[2,{"heat":"?"}]]}`.replace("?", heat))
     expect tab.count(css(".toast")) == 1
   }
 }
@@ -184,29 +182,29 @@ test "a tab that missed the ending can't commit another pot" {
   ended = save_after(all_firings() + [pot_of(63, 18, :middle), :open_kiln])
   set_mix(tab, 61, 16)
   tab.click("Glaze and fire the pot")
-  tab.store(:local, save_key, ended, is_heard: false)
+  tab.store(:unsent, save_key, ended, is_heard: false)
   tab.click("Fire it")
   wait(4s)
-  expect tab.stored(:local, save_key) == ended
+  expect tab.stored(:unsent, save_key) == ended
   expect tab.texts(css(".score")) == ["64% like the bowl"]
 }
 
 test "a tab that missed the firings can't take them back, or fire a fifth" {
   set_time_limit(120s)
   tab = open_saved(save_after([:fill_load(blend.even)]))
-  tab.store(:local, save_key, save_after(all_firings()), is_heard: false)
+  tab.store(:unsent, save_key, save_after(all_firings()), is_heard: false)
   tab.click("Fire at 1240 °C")
   wait(2s)
-  expect tab.stored(:local, save_key) == save_after(all_firings()) and rack_shown(tab).size == 24
+  expect tab.stored(:unsent, save_key) == save_after(all_firings()) and rack_shown(tab).size == 24
 }
 
 test "a tab that missed a firing doesn't spend the next on tiles that it never showed" {
   tab = open_saved(save_after(all_firings()[..1]))
   moved_on = save_after(all_firings()[..3])
-  tab.store(:local, save_key, moved_on, is_heard: false)
+  tab.store(:unsent, save_key, moved_on, is_heard: false)
   tab.click("Fire at 1240 °C")
   wait(2s)
-  expect rack_shown(tab).size == 6 and tab.stored(:local, save_key) == moved_on
+  expect rack_shown(tab).size == 6 and tab.stored(:unsent, save_key) == moved_on
 }
 
 test "a finished bowl stays finished while others are played" {
@@ -229,11 +227,35 @@ const early_save = `{"games":[[187,{"firings":[`
   + `],"load":[],"heat":"high","pot":{"blend":{"a":22,"b":60,"c":18},"heat":"high"},`
   + `"is_opened":true}]],"latest":187}`
 
+fn open_early(save: Str) -> BrowserTab {
+  tab = open_blank_tab()
+  tab.store(:local, save_key, save)
+  tab.visit("/")
+  tab.set_frame_rate(10)
+  wait(1s)
+  tab
+}
+
 test "a save from the first release shows the same bowl, tiles and score" {
   set_time_limit(120s)
-  tab = open_saved(early_save)
+  tab = open_early(early_save)
   expect tab.address() == "/?bowl=187"
   expect tab.texts(css(".secret, .score")) == ["A 21 · B 62 · C 17 at 1270 °C", "98% like the bowl"]
   expect tab.name_of(css(".shelf:last-child li:first-child button"))
     == "A 21 · B 62 · C 17 at 1270 °C: crystalline honey, a twin"
+}
+
+test "the first move carries over the first release's good games, and leaves its text alone" {
+  set_time_limit(120s)
+  damaged = early_save.replace(`"games":[`, `"games":[[2,{"heat":"blazing"}],`)
+  tab = open_early(damaged)
+  expect tab.has_text(css(".toast"), "couldn’t be read")
+  tab.click("Next bowl")
+  tab.click("Add this mix")
+  expect tab.stored(:local, save_key) == damaged
+
+  tab.store(:local, save_key, none)
+  tab.reload()
+  tab.click("Your pots")
+  expect tab.texts(css("dialog li")) == ["No. 187 A twin, 98%", "No. 188 0 of 4 firings"]
 }

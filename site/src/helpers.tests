@@ -1,6 +1,6 @@
 // Steps that the page tests share.
 import json
-import test_tabs { BrowserTab, TestColor, css, open_blank_tab, open_tab, wait }
+import test_tabs { BrowserTab, TestColor, css, open_tab, wait }
 import ./rules/blend { Blend, Share }
 import ./rules/game { Game }
 import ./rules/move { Move }
@@ -106,8 +106,8 @@ pub fn save_after(moves: [Move], number: BowlNumber = 1) -> Text {
 
 // This is a quick way to a late stage of a game.
 pub fn open_saved(save: Str, address: Str = "/", browser: Str = "tab") -> BrowserTab {
-  tab = open_blank_tab(browser: browser)
-  tab.store(:local, save_key, save)
+  tab = open_tab(address, browser: browser)
+  tab.store(:unsent, save_key, save, is_heard: false)
   tab.visit(address)
   tab.set_frame_rate(10)
   wait(1s)

@@ -46,7 +46,7 @@ test "her recipe and the map are kept back at every stage, and in every dialog" 
   moves = round_firings() + [pot_of(20, 70, :lowest)]
   tab = open_studio()
   for made in [0, 6, 7, 14, 21, 27, 28, 29] {
-    tab.store(:local, save_key, save_after(moves[..made]))
+    tab.store(:unsent, save_key, save_after(moves[..made]))
     expect rack_shown(tab).size == made / 7 * 6 and keeps_the_answer(tab)
     tab.click("Your pots")
     expect keeps_the_answer(tab)

@@ -50,7 +50,7 @@ test "the first firing's tiles stay on the chart, in the same colors" {
   tab = open_saved(save_after(all_firings()[..2]))
   plum = color_near(tab, 11, 59, 30)
   expect plum.r > plum.g + 20 and plum.b > plum.g + 20
-  tab.store(:local, save_key, save_after(all_firings()))
+  tab.store(:unsent, save_key, save_after(all_firings()))
   wait(1s)
   expect rack_shown(tab).size == 24 and color_near(tab, 11, 59, 30) == plum
 }

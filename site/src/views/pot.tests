@@ -97,7 +97,7 @@ test "the verdict follows the score, and only her own recipe is called perfect" 
     (pot_of(61, 16, :high), 85, "A sister."),        // The melt is 30 degrees short.
     (pot_of(20, 70, :highest), 2, "A stranger."),    // The hue is 243 steps away.
   ] {
-    tab.store(:local, save_key, save_after(all_firings() + [pot, :open_kiln]))
+    tab.store(:unsent, save_key, save_after(all_firings() + [pot, :open_kiln]))
     expect tab.texts(css(".score")) == ["{score}% like the bowl"]
     expect tab.has_text(css(".advice"), verdict)
   }
