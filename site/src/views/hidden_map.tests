@@ -1,5 +1,8 @@
 import test_tabs { BrowserTab, TestColor, css, wait }
-import ../helpers { fire_pot, open_kiln, open_studio, spot_on, use_up_tiles }
+import ../helpers {
+  all_firings, fire_pot, open_kiln, open_saved, open_studio, pot_of, save_after, spot_on,
+  use_up_tiles,
+}
 import ../rules/blend { Blend }
 import ../rules/puzzle { Puzzle }
 import ../rules/recipe { Heat, Recipe }
@@ -63,4 +66,18 @@ test "the map is shown only at the end, and agrees with the tiles" {
   plum = color_on(tab, "#terrain", 11, 59, 30)
   expect plum.r > plum.g + 20 and plum.b > plum.g + 20
   expect tab.texts(css(".key li"))[2] == "{twins(:middle).size} twins"
+}
+
+fn open_map() -> BrowserTab {
+  tab = open_saved(save_after(all_firings() + [pot_of(20, 70, :lowest), :open_kiln]))
+  tab.press_in("The hidden map", "enter")
+  tab
+}
+
+test "the arrow keys read the map, starting from her blend" {
+  set_time_limit(120s)
+  tab = open_map()
+  for _ in 0..2 { tab.press("shift+tab") }
+  for _ in 0..2 { tab.press("up") }
+  expect tab.texts(css(".readout")) == ["A 63 · B 15 · C 22 crystalline turquoise"]
 }
