@@ -1,5 +1,6 @@
-import test_tabs { css }
-import ./helpers { fire_pot, fire_ring, open_kiln, open_studio }
+import test_tabs { BrowserTab, css, wait }
+import ./helpers { fire_pot, fire_ring, load_shown, open_kiln, open_studio, spot_on }
+import ./rules/recipe { Heat }
 
 with test_tabs
 
@@ -25,4 +26,65 @@ test "nothing that's pressed at random breaks the page" {
   tab = open_studio()
   fire_ring(tab, "1240 °C")
   tab.run_random_steps(60)
+}
+
+// Reaches a control as a person would, so it fails for one that Tab skips.
+fn tab_to(tab: BrowserTab, target: Str, key: Str = "tab") {
+  for _ in 0..60 {
+    if tab.is_focused(target) { break }
+    tab.press(key)
+  }
+
+  expect tab.is_focused(target)
+}
+
+fn enter_on(tab: BrowserTab, target: Str, key: Str = "tab") {
+  tab_to(tab, target, key: key)
+  tab.press("enter")
+}
+
+test "the keyboard alone plays a whole game, and finds out all that the pointer does" {
+  set_time_limit(120s)
+  tab = open_studio()
+  enter_on(tab, css(".board"))
+  enter_on(tab, "Remove tile 1, A 34 · B 33 · C 33")
+  expect load_shown(tab).is_empty()
+  for firing in 0..4 {
+    enter_on(tab, "Fill around it", key: if firing == 0 { "tab" } else { "shift+tab" })
+    enter_on(tab, "Fire at 1240 °C")
+    wait(2s)
+  }
+
+  enter_on(tab, "A 11 · B 30 · C 59 at 1240 °C: runny cobalt, a stranger")
+  enter_on(tab, "Use this recipe", key: "shift+tab")
+  enter_on(tab, "Glaze and fire the pot")
+  enter_on(tab, "Fire it")
+  wait(4s)
+  enter_on(tab, "Open the kiln")
+  wait(3s)
+  expect tab.texts(css(".kiln-side .recipe")) == ["A 11 · B 30 · C 59 at 1240 °C"]
+  tab_to(tab, css("[role=tab]", text: "Your pot"))
+  tab.press("right")
+
+  // Each walk starts where the last ended, and the first at her blend, A 61 · B 16 · C 23.
+  walks = [
+    ("down", 30, 31, 31, 38), ("left", 20, 31, 51, 18), ("down", 20, 11, 61, 28),
+    ("right", 40, 11, 21, 68), ("up", 10, 21, 16, 63),
+  ]
+  var by_keys = List<List<Text>>()
+  for i, (key, steps, _, _, _) in walks {
+    tab_to(tab, css(".heats :checked"), key: if i == 0 { "shift+tab" } else { "tab" })
+    tab.press("right")
+    tab_to(tab, css(".map"), key: "shift+tab")
+    for _ in 0..steps { tab.press(key) }
+    by_keys.push(tab.texts(css(".readout")))
+  }
+
+  for i, (_, _, a, b, c) in walks {
+    tab.click(Heat.all[i].label())
+    (x, y) = spot_on(tab, css(".map"), a, b, c)
+    tab.point_at(css(".map"), x, y)
+    expect tab.has_text(css(".readout"), "A {a} · B {b} · C {c}")
+    expect tab.texts(css(".readout")) == by_keys[i]
+  }
 }
