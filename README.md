@@ -8,7 +8,7 @@ of six test tiles to find the blend and the heat that made it, and then one pot.
 2. Choose one of five heats, and fire. Tiles come out chalky, glossy, runny or crystalline. Pick one
    up to see how its color, depth and melt compare with the bowl's.
 3. After the fourth firing, glaze your pot and open the kiln. You get its likeness to the bowl, and
-   can explore the whole hidden map at every heat.
+   can explore the whole hidden map at every heat, with the pointer or the arrow keys.
 
 A piece is only as like the bowl as its worst feature. From 60% it's a cousin, from 75% a sister and
 from 90% a twin. With the wrong surface it's a cousin at best, and a chalky one is a stranger.

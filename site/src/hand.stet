@@ -70,11 +70,20 @@ pub fn cancel() {
 
 pub fn leave() { @hovered = none }
 
+// Keys such as Alt+Left belong to the browser.
+fn is_for_browser(event: KeyEvent) -> Bool { event.alt or event.ctrl or event.meta }
+
+// Where an arrow key leads from a blend, or none for any other key.
+pub fn follow_arrow(event: KeyEvent, from: Blend) -> Blend? {
+  if is_for_browser(event) { return none }
+  next = try gesture.after_key(from, event.key)
+  event.prevent_default()
+  next
+}
+
 pub fn press_key(event: KeyEvent) {
-  // Keys such as Alt+Left belong to the browser.
-  if event.alt or event.ctrl or event.meta { return }
-  if gesture.after_key(studio.mix, event.key) is some(next) {
-    event.prevent_default()
+  if is_for_browser(event) { return }
+  if follow_arrow(event, studio.mix) is some(next) {
     studio.set_mix(next)
   } else if event.key == "Enter" {
     place_tile()

@@ -2,8 +2,10 @@
 import browser
 import worker
 import ../chart/answer { Answer }
+import ../chart/layout
 import ../chart/terrain
 import ../hand
+import ../rules/blend { Blend }
 import ../rules/game { Piece }
 import ../rules/puzzle { Puzzle }
 import ../rules/recipe { Recipe }
@@ -15,6 +17,10 @@ const terrain_width = 1050
 
 pub view HiddenMap(mystery: Puzzle, pot: Piece) {
   var heat = mystery.secret.heat
+
+  // The blend that the arrow keys have reached. It's read out until the pointer takes over.
+  var probed: Blend? = none
+  live read_out: Blend? = if @probed is none { hand.hovered } else { @probed }
   live shown = Answer {
     twins: mystery.twins_at(@heat),
     tiles: studio.tiles.filter(tile => tile.recipe.heat == @heat),
@@ -33,11 +39,25 @@ pub view HiddenMap(mystery: Puzzle, pot: Piece) {
     answer.draw(document.element("canvas#answer").get_context("2d") else return, @shown)
   }
 
+  fn point(event: PointerEvent) {
+    @probed = none
+    hand.move(event)
+  }
+
+  fn press_key(event: KeyEvent) {
+    from = @read_out else mystery.secret.blend
+    if hand.follow_arrow(event, from) is some(next) { @probed = next }
+  }
+
   <div
     class="map"
-    on.pointerdown={hand.move(event)}
-    on.pointermove={hand.move(event)}
+    role="application"
+    aria-label="The map. The arrow keys move over it, and tell you how each blend comes out."
+    tabindex="0"
+    on.pointerdown={point(event)}
+    on.pointermove={point(event)}
     on.pointerleave={hand.leave()}
+    on.keydown={press_key(event)}
   >
     <canvas id="terrain" role="img" aria-label="Every blend, fired at {@heat.label()}"></canvas>
     <canvas id="answer" width="1200" height="1120" aria-hidden="true"></canvas>
@@ -46,12 +66,20 @@ pub view HiddenMap(mystery: Puzzle, pot: Piece) {
       <li><b class="ring"></b>"Your pot"</li>
       <li><b class="border"></b>{@shown.twins.size.with_noun("twin", "twins")}</li>
     </ul>
-    if hand.hovered is some(mix) {
-      <p class="readout">
+    if @probed is some(mix) {
+      (x, y) = layout.position(mix)
+      <i
+        class="probe"
+        style.left="{x / layout.width * 100.0}%"
+        style.top="{y / layout.height * 100.0}%"
+      ></i>
+    }
+    <p class="readout" role="status">
+      if @read_out is some(mix) {
         {mix.label()}<br/>
         <i>{mystery.glaze.fire(Recipe { blend: mix, heat: @heat }).name()}</i>
-      </p>
-    }
+      }
+    </p>
   </div>
   <HeatDial chosen={@heat} on.choose={@heat = value}/>
 }

@@ -71,6 +71,7 @@ test "the map is shown only at the end, and agrees with the tiles" {
 fn open_map() -> BrowserTab {
   tab = open_saved(save_after(all_firings() + [pot_of(20, 70, :lowest), :open_kiln]))
   tab.press_in("The hidden map", "enter")
+  wait(1s)
   tab
 }
 
@@ -80,4 +81,9 @@ test "the arrow keys read the map, starting from her blend" {
   for _ in 0..2 { tab.press("shift+tab") }
   for _ in 0..2 { tab.press("up") }
   expect tab.texts(css(".readout")) == ["A 63 · B 15 · C 22 crystalline turquoise"]
+
+  (map, probe) = (tab.bounding_box(css(".map")), tab.bounding_box(css(".probe")))
+  (x, y) = spot_on(tab, css(".map"), 63, 15, 22)
+  expect (probe.x + probe.width / 2.0 - map.x).is_near(x, 1.0)
+  expect (probe.y + probe.height / 2.0 - map.y).is_near(y, 1.0)
 }
