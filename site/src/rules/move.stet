@@ -42,6 +42,19 @@ pub fn Move.make(self, edit played: Game) {
   claim played.is_opened
     == (old played.is_opened or (self is :open_kiln and played.pot is not none))
 
+  // A tile is moved or removed only as the move says.
+  claim if self is :move_tile(from, to) {
+    played.load == (old played.load).map(was => {
+      if was == from and not old played.load.has(to) { to } else { was }
+    })
+  }
+
+  claim if self is :remove_tile(removed) {
+    every other: Blend {
+      played.load.has(other) == (old played.load.has(other) and other != removed)
+    }
+  }
+
   match self {
     :add_tile(added) => _ = played.add_tile(added)
     :move_tile(from, to) => _ = played.move_tile(from, to)
@@ -52,4 +65,11 @@ pub fn Move.make(self, edit played: Game) {
     :commit_pot(chosen) => _ = played.commit(chosen)
     :open_kiln => played.open_kiln()
   }
+}
+
+// The game that `make` would leave.
+pub spec fn Move.made_in(self, earlier: Game) -> Game {
+  var played = earlier
+  @make(edit played)
+  played
 }

@@ -48,6 +48,8 @@ pub fn Notebook.play(edit self, number: BowlNumber, move: Move) {
     other == number or @games.get(other) == (old @games).get(other)
   }
 
+  // The move is made, and nothing more is done to its game.
+  claim @games.get(number) == move.made_in(old @game_for(number))
   claim @game_for(number).pot == old @game_for(number).pot
     or (move is :commit_pot(chosen) and @game_for(number).pot == chosen)
 
