@@ -24,6 +24,16 @@ The page is written in Stet, whose pages are experimental. It has been tried onl
     stet test           # runs the tests, which need Node 22.15 or later, and Chromium
     stet release        # writes the site to site/dist
 
+## Open questions
+
+- Should the bowl's crystals and streaks be placed by its finish, and not by her recipe? The proof
+  of secrecy would then have no exception, but every bowl and pot so far would look a bit different.
+- Should the hidden map ring your pot only at the heat that it was fired at? It's ringed at all
+  five, so a pot that missed on heat can be shown among the twins.
+- Should a double click on a loaded tile remove only that one? It removes the next too, which slides
+  into its place. That makes a load quick to clear, but there's no undo.
+- Should the mix be saved? A reload keeps the load and the heat, but puts the mix back to even.
+
 ## The rules that it keeps
 
 ### Proved
@@ -60,12 +70,14 @@ The page is written in Stet, whose pages are experimental. It has been tried onl
   through. That the search finds one is only tested, for all 9,999 bowls.
 - Two short pieces join the rules to the page, and are only tested. `desk.play` makes a move on the
   newest save, and potter.stet pairs a bowl with its saved game and passes on just the clues.
-- No claim covers what a view draws, so the wording of the question about the pot is only tested.
+- No claim covers what a view draws, or which move a control makes. So it's only tested that the
+  question about the pot names its recipe, that a firing asks for the tiles that were showing, and
+  that nothing but its button opens the kiln.
 - Where the bowl's crystals and streaks fall comes from her recipe, so that a perfect pot matches
   it. The views get that number for the painter, and a test checks that they don't say her blend.
 - The answer is hidden from a player, and not from someone who reads the page's code or edits a
   save. A bowl can also be played again in another browser, or if its save is cleared or couldn't be
-  written. If two tabs save within a few milliseconds, the browser may lose one move.
+  written or read. If two tabs save at the same moment, the browser may lose one move.
 - The claims about the page assume that Stet's experimental runtime behaves as its model says.
 
 ### Checked when a save is read
