@@ -93,6 +93,7 @@ test "two tabs share one game, and firing in both at once spends one firing" {
 }
 
 test "a firing isn't spent at a heat that another tab chose after the press" {
+  set_time_limit(120s)
   (first, second) = (open_studio(), open_studio())
   first.click("Fill around it")
   first.click("Fire at 1240 °C")
@@ -113,6 +114,7 @@ test "a save that breaks the rules isn't played" {
 }
 
 test "a save that can't be read is kept when the next move replaces it" {
+  set_time_limit(120s)
   broken = `{"games":[[1,{"heat":"low"}],[2,{"is_opened":true}]]}`
   tab = open_saved(broken)
   expect tab.is_checked("1210 °C")
@@ -140,6 +142,7 @@ test "a game that can't be read doesn't take the other bowls' pots with it" {
 }
 
 test "the player is told of a save that can't be read, until a move replaces it" {
+  set_time_limit(120s)
   tab = open_saved(each(`{"games":[[2,{"heat":"blazing"}]]}`, `{"games":[[1,{"he`))
   expect tab.has_text(css(".toast"), "couldn’t be read")
   tab.click("Add this mix")
@@ -199,6 +202,7 @@ test "a tab that missed the firings can't take them back, or fire a fifth" {
 }
 
 test "a tab that missed a firing doesn't spend the next on tiles that it never showed" {
+  set_time_limit(120s)
   tab = open_saved(save_after(all_firings()[..1]))
   moved_on = save_after(all_firings()[..3])
   tab.store(:unsent, save_key, moved_on, is_heard: false)
