@@ -4,7 +4,8 @@ import ../helpers {
   use_up_tiles,
 }
 import ../rules/blend { Blend }
-import ../rules/puzzle { Puzzle }
+import ../rules/move { Move }
+import ../rules/puzzle { BowlNumber, Puzzle }
 import ../rules/recipe { Heat, Recipe }
 
 with test_tabs
@@ -68,8 +69,8 @@ test "the map is shown only at the end, and agrees with the tiles" {
   expect tab.texts(css(".key li"))[2] == "{twins(:middle).size} twins"
 }
 
-fn open_map() -> BrowserTab {
-  tab = open_saved(save_after(all_firings() + [pot_of(20, 70, :lowest), :open_kiln]))
+fn open_map(pot: Move, number: BowlNumber = 1) -> BrowserTab {
+  tab = open_saved(save_after(all_firings() + [pot, :open_kiln], number: number))
   tab.press_in("The hidden map", "enter")
   wait(1s)
   tab
@@ -77,7 +78,7 @@ fn open_map() -> BrowserTab {
 
 test "the arrow keys read the map, starting from her blend" {
   set_time_limit(120s)
-  tab = open_map()
+  tab = open_map(pot_of(20, 70, :lowest))
   for _ in 0..2 { tab.press("shift+tab") }
   for _ in 0..2 { tab.press("up") }
   expect tab.texts(css(".readout")) == ["A 63 · B 15 · C 22 crystalline turquoise"]
@@ -86,4 +87,49 @@ test "the arrow keys read the map, starting from her blend" {
   (x, y) = spot_on(tab, css(".map"), 63, 15, 22)
   expect (probe.x + probe.width / 2.0 - map.x).is_near(x, 1.0)
   expect (probe.y + probe.height / 2.0 - map.y).is_near(y, 1.0)
+}
+
+const gold = TestColor { r: 0xff, g: 0xd9, b: 0x8a, a: 255 }
+const ring_color = TestColor { r: 0xf2, g: 0xa0, b: 0x53, a: 255 }
+
+fn is_ringed(tab: BrowserTab, a: Int, b: Int, c: Int) -> Bool {
+  color_on(tab, "#answer", a, b, c, right: 7.7) == ring_color
+}
+
+fn turn_to(tab: BrowserTab, heat: Heat) {
+  tab.click(heat.label())
+  wait(1s)
+}
+
+test "a pot that missed on heat is ringed only at its own, where it's no twin" {
+  set_time_limit(120s)
+  tab = open_map(pot_of(61, 16, :middle))
+  expect tab.has_text(css(".kiln-side"), "A 61 · B 16 · C 23 at 1240 °C")
+  expect tab.is_checked("1300 °C") and not is_ringed(tab, 61, 16, 23)
+  expect tab.texts(css(".key li"))[2] == "76 twins"
+  for heat in Heat.all {
+    turn_to(tab, heat)
+    expect is_ringed(tab, 61, 16, 23) == (heat == :middle)
+    expect color_on(tab, "#answer", 61, 16, 23) == gold
+    expect tab.texts(css(".key li"))[1] == "Your pot, at 1240 °C"
+    if heat == :middle { expect tab.texts(css(".key li"))[2] == "6 twins" }
+  }
+
+  expect not twins(:middle).has(Blend { a: 61, b: 16, c: 23 })
+  tab.click(css("[role=tab]", text: "Your pot"))
+  expect tab.texts(css(".score")) == ["70% like the bowl"]
+}
+
+test "a twin is ringed at its own heat, and not at another where its blend is a twin too" {
+  set_time_limit(120s)
+  chosen = Blend { a: 68, b: 14, c: 18 }
+  expect twins(:high).has(chosen) and twins(:highest).has(chosen)
+
+  tab = open_map(pot_of(68, 14, :high))
+  expect tab.is_checked("1300 °C") and not is_ringed(tab, 68, 14, 18)
+  turn_to(tab, :high)
+  expect is_ringed(tab, 68, 14, 18)
+  expect tab.texts(css(".key li"))[1..3] == ["Your pot, at 1270 °C", "49 twins"]
+  tab.click(css("[role=tab]", text: "Your pot"))
+  expect tab.texts(css(".score")) == ["92% like the bowl"]
 }
