@@ -1,15 +1,47 @@
 // What's drawn over the terrain, once the kiln is open.
 import browser
 import ../rules/blend { Blend }
-import ../rules/game { Piece }
+import ../rules/clues
+import ../rules/finish
+import ../rules/game { Game, Piece }
 import ../rules/point { Point }
+import ../rules/puzzle { Puzzle }
+import ../rules/recipe { Heat }
 import ./buckets
 import ./layout
 import ./marks
 import ./scene { at }
 import ./slate
 
-pub data Answer { twins: List<Blend>, tiles: List<Piece>, secret: Blend, pot: Blend }
+pub data Answer { twins: List<Blend>, tiles: List<Piece>, secret: Blend, pot: Blend? }
+
+pub fn at_heat(heat: Heat, mystery: Puzzle, tiles: [Piece], pot: Piece) -> Answer {
+  // A piece is marked just at the heat that it was fired at, and her blend at every heat.
+  claim result.pot == if pot.recipe.heat == heat { some(pot.recipe.blend) } else { none }
+  claim result.tiles == tiles.filter(tile => tile.recipe.heat == heat)
+  claim result.secret == mystery.secret.blend
+
+  Answer {
+    twins: mystery.twins_at(heat),
+    tiles: tiles.filter(tile => tile.recipe.heat == heat),
+    secret: mystery.secret.blend,
+    pot: pot.recipe.blend,
+  }
+}
+
+// The map never contradicts the score: the pot is ringed among the twins just when it's a twin.
+pub proof fn the_ring_agrees_with_the_score(mystery: Puzzle, played: Game, heat: Heat) {
+  spec known = clues.of(mystery, played)
+  claim if known.pot is some(pot) {
+    shown = at_heat(heat, mystery, known.tiles, pot)
+    is_twin = finish.kinship_for(pot.finish.likeness(known.bowl)) == :twin
+    if shown.pot is some(ringed) {
+      shown.twins.has(ringed) == is_twin
+    } else {
+      heat != pot.recipe.heat
+    }
+  }
+}
 
 pub fn draw(pen: CanvasRenderingContext2D, answer: Answer) {
   scene.begin(pen, layout.width)
@@ -23,7 +55,7 @@ pub fn draw(pen: CanvasRenderingContext2D, answer: Answer) {
   trace_border(pen, answer.twins)
   pen.line_cap = :round
   marks.stroke_boldly(pen, slate.chalk)
-  at(pen, answer.pot, () => marks.draw_ring(pen, 9.0, slate.ember))
+  if answer.pot is some(mix) { at(pen, mix, () => marks.draw_ring(pen, 9.0, slate.ember)) }
   at(pen, answer.secret, () => marks.draw_star(pen))
 }
 

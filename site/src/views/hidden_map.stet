@@ -1,7 +1,7 @@
 // The map that the tiles were samples of, at any heat.
 import browser
 import worker
-import ../chart/answer { Answer }
+import ../chart/answer
 import ../chart/layout
 import ../chart/terrain
 import ../hand
@@ -21,12 +21,7 @@ pub view HiddenMap(mystery: Puzzle, pot: Piece) {
   // The blend that the arrow keys have reached. It's read out until the pointer takes over.
   var probed: Blend? = none
   live read_out: Blend? = if @probed is none { hand.hovered } else { @probed }
-  live shown = Answer {
-    twins: mystery.twins_at(@heat),
-    tiles: studio.tiles.filter(tile => tile.recipe.heat == @heat),
-    secret: mystery.secret.blend,
-    pot: pot.recipe.blend,
-  }
+  live shown = answer.at_heat(@heat, mystery, studio.tiles, pot)
 
   task repaint {
     restart on @heat
