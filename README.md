@@ -8,7 +8,8 @@ of six test tiles to find the blend and the heat that made it, and then one pot.
 2. Choose one of five heats, and fire. Tiles come out chalky, glossy, runny or crystalline. Pick one
    up to see how its color, depth and melt compare with the bowl's.
 3. After the fourth firing, glaze your pot and open the kiln. You get its likeness to the bowl, and
-   can explore the whole hidden map at every heat, with the pointer or the arrow keys.
+   can explore the whole hidden map at every heat, with the pointer or the arrow keys. It opens at
+   her heat. Her blend is starred at all five, and your pot is ringed only at its own.
 
 A piece is only as like the bowl as its worst feature. From 60% it's a cousin, from 75% a sister and
 from 90% a twin. With the wrong surface it's a cousin at best, and a chalky one is a stranger.
@@ -28,8 +29,6 @@ The page is written in Stet, whose pages are experimental. It has been tried onl
 
 - Should the bowl's crystals and streaks be placed by its finish, and not by her recipe? The proof
   of secrecy would then have no exception, but every bowl and pot so far would look a bit different.
-- Should the hidden map ring your pot only at the heat that it was fired at? It's ringed at all
-  five, so a pot that missed on heat can be shown among the twins.
 - Should a double click on a loaded tile remove only that one? It removes the next too, which slides
   into its place. That makes a load quick to clear, but there's no undo.
 - Should the mix be saved? A reload keeps the load and the heat, but puts the mix back to even.
@@ -63,6 +62,8 @@ The page is written in Stet, whose pages are experimental. It has been tried onl
 - **A likeness is 100% just when the two finishes are the same,** and getting closer in every
   feature never lowers it. The wrong surface makes a cousin at best, and a chalky piece is a
   stranger.
+- **The hidden map rings your pot among the twins just when it was scored as a twin.** The marks
+  that are worked out for each heat have the pot only at its own. Drawing them is only tested.
 
 ### Where the proofs stop
 

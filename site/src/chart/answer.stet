@@ -1,4 +1,4 @@
-// What's drawn over the terrain, once the kiln is open.
+// What's drawn over the terrain at one heat, once the kiln is open.
 import browser
 import ../rules/blend { Blend }
 import ../rules/clues
@@ -25,7 +25,7 @@ pub fn at_heat(heat: Heat, mystery: Puzzle, tiles: [Piece], pot: Piece) -> Answe
     twins: mystery.twins_at(heat),
     tiles: tiles.filter(tile => tile.recipe.heat == heat),
     secret: mystery.secret.blend,
-    pot: pot.recipe.blend,
+    pot: if pot.recipe.heat == heat { pot.recipe.blend } else { none },
   }
 }
 

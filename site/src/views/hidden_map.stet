@@ -58,7 +58,7 @@ pub view HiddenMap(mystery: Puzzle, pot: Piece) {
     <canvas id="answer" width="1200" height="1120" aria-hidden="true"></canvas>
     <ul class="key">
       <li><b class="star">"★"</b>"Her blend"</li>
-      <li><b class="ring"></b>"Your pot"</li>
+      <li><b class="ring"></b>"Your pot, at {pot.recipe.heat.label()}"</li>
       <li><b class="border"></b>{@shown.twins.size.with_noun("twin", "twins")}</li>
     </ul>
     if @probed is some(mix) {

@@ -43,11 +43,9 @@ test "the map is shown only at the end, and agrees with the tiles" {
   tab.click("The hidden map")
   wait(1s)
 
-  // It opens at the potter's heat, with a star on her blend and a ring round the pot's.
+  // It opens at the potter's heat, with a star on her blend.
   expect tab.is_checked("1300 °C")
-  expect color_on(tab, "#answer", 61, 16, 23) == TestColor { r: 0xff, g: 0xd9, b: 0x8a, a: 255 }
-  expect color_on(tab, "#answer", 20, 70, 10, right: 7.6).a == 255
-  expect color_on(tab, "#answer", 20, 70, 10).a == 0
+  expect color_on(tab, "#answer", 61, 16, 23) == gold and not is_ringed(tab, 20, 70, 10)
   expect readout_at(tab, 61, 16, 23) == ["A 61 · B 16 · C 23 crystalline turquoise"]
   expect tab.texts(css(".key li"))[2] == "{twins(:highest).size} twins"
   expect color_on(tab, "#terrain", 34, 33, 33).r < 90
@@ -67,6 +65,9 @@ test "the map is shown only at the end, and agrees with the tiles" {
   plum = color_on(tab, "#terrain", 11, 59, 30)
   expect plum.r > plum.g + 20 and plum.b > plum.g + 20
   expect tab.texts(css(".key li"))[2] == "{twins(:middle).size} twins"
+
+  turn_to(tab, :lowest)
+  expect is_ringed(tab, 20, 70, 10) and color_on(tab, "#answer", 20, 70, 10).a == 0
 }
 
 fn open_map(pot: Move, number: BowlNumber = 1) -> BrowserTab {
