@@ -55,7 +55,7 @@ pub fn draw(pen: CanvasRenderingContext2D, answer: Answer) {
   trace_border(pen, answer.twins)
   pen.line_cap = :round
   marks.stroke_boldly(pen, slate.chalk)
-  if answer.pot is some(mix) { at(pen, mix, () => marks.draw_ring(pen, 9.0, slate.ember)) }
+  if answer.pot is some(mix) { at(pen, mix, () => marks.draw_pot_ring(pen)) }
   at(pen, answer.secret, () => marks.draw_star(pen))
 }
 

@@ -77,6 +77,12 @@ pub fn draw_ring(pen: CanvasRenderingContext2D, radius: F64, paint: Str) {
   stroke_boldly(pen, paint)
 }
 
+// White shows on a dark glaze and its edge on a pale one, and the star fits inside it.
+pub fn draw_pot_ring(pen: CanvasRenderingContext2D) {
+  trace_circle(pen, 0.0, 0.0, 15.0)
+  stroke_boldly(pen, "#ffffff", weight: 1.7)
+}
+
 pub fn draw_star(pen: CanvasRenderingContext2D) {
   pen.begin_path()
   for i in 0..10 {
@@ -93,11 +99,11 @@ pub fn draw_star(pen: CanvasRenderingContext2D) {
 }
 
 // The dark edge lets a line show on any glaze.
-pub fn stroke_boldly(pen: CanvasRenderingContext2D, paint: Str) {
-  pen.line_width = 4.5
+pub fn stroke_boldly(pen: CanvasRenderingContext2D, paint: Str, weight: F64 = 1.0) {
+  pen.line_width = 4.5 * weight
   pen.stroke_style = ink
   pen.stroke()
-  pen.line_width = 2.2
+  pen.line_width = 2.2 * weight
   pen.stroke_style = paint
   pen.stroke()
 }

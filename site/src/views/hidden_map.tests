@@ -1,9 +1,11 @@
+import math { tau }
 import test_tabs { BrowserTab, TestColor, css, wait }
 import ../helpers {
   all_firings, fire_pot, open_kiln, open_saved, open_studio, pot_of, save_after, spot_on,
   use_up_tiles,
 }
-import ../rules/blend { Blend }
+import ../chart/layout
+import ../rules/blend { Blend, Share }
 import ../rules/move { Move }
 import ../rules/puzzle { BowlNumber, Puzzle }
 import ../rules/recipe { Heat, Recipe }
@@ -91,10 +93,10 @@ test "the arrow keys read the map, starting from her blend" {
 }
 
 const gold = TestColor { r: 0xff, g: 0xd9, b: 0x8a, a: 255 }
-const ring_color = TestColor { r: 0xf2, g: 0xa0, b: 0x53, a: 255 }
+const white = TestColor { r: 0xff, g: 0xff, b: 0xff, a: 255 }
 
 fn is_ringed(tab: BrowserTab, a: Int, b: Int, c: Int) -> Bool {
-  color_on(tab, "#answer", a, b, c, right: 7.7) == ring_color
+  color_on(tab, "#answer", a, b, c, right: 13.0) == white
 }
 
 fn turn_to(tab: BrowserTab, heat: Heat) {
@@ -133,4 +135,22 @@ test "a twin is ringed at its own heat, and not at another where its blend is a 
   expect tab.texts(css(".key li"))[1..3] == ["Your pot, at 1270 °C", "49 twins"]
   tab.click(css("[role=tab]", text: "Your pot"))
   expect tab.texts(css(".score")) == ["92% like the bowl"]
+}
+
+// Whatever a glaze's color, it's far from white or far from black, and the ring has both.
+test "the ring is white between dark edges all the way round, on persimmon and around her star" {
+  set_time_limit(120s)
+  (number, a, b, heat) = each((2, 36, 50, Heat.high), (1, 61, 16, Heat.highest))
+  tab = open_map(pot_of(Share(a), Share(b), heat), number: BowlNumber(number))
+  (x, y) = spot_on(tab, css("#answer"), a, b, 100 - a - b)
+  scale = tab.bounding_box(css("#answer")).width / layout.width
+  for step in 0..10 {
+    angle = F64(step) * tau / 10.0
+    (right, up) = (scale * angle.sin(), scale * angle.cos())
+    expect tab.color_at(css("#answer"), x + right * 15.0, y - up * 15.0) == white
+    for radius in [12.2, 17.8] {
+      edge = tab.color_at(css("#answer"), x + right * radius, y - up * radius)
+      expect edge.a == 255 and max(edge.r, max(edge.g, edge.b)) <= 0x17
+    }
+  }
 }
