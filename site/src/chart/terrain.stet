@@ -8,7 +8,7 @@ import ../rules/recipe { Heat }
 import ./layout
 
 // The melting point changes by this many degrees from one contour line to the next.
-const contour_step = 25.0
+pub const contour_step = 25.0
 
 // The textures are drawn as if a percentage point were this many millimeters across.
 const mm_per_point = 4.6

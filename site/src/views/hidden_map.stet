@@ -44,37 +44,43 @@ pub view HiddenMap(mystery: Puzzle, pot: Piece) {
     if hand.follow_arrow(event, from) is some(next) { @probed = next }
   }
 
-  <div
-    class="map"
-    role="application"
-    aria-label="The map. The arrow keys move over it, and tell you how each blend comes out."
-    tabindex="0"
-    on.pointerdown={point(event)}
-    on.pointermove={point(event)}
-    on.pointerleave={hand.leave()}
-    on.keydown={press_key(event)}
-  >
-    <canvas id="terrain" role="img" aria-label="Every blend, fired at {@heat.label()}"></canvas>
-    <canvas id="answer" width="1200" height="1120" aria-hidden="true"></canvas>
+  <div class="sheet">
+    <div
+      class="map"
+      role="application"
+      aria-label="The map. The arrow keys move over it, and tell you how each blend comes out."
+      tabindex="0"
+      on.pointerdown={point(event)}
+      on.pointermove={point(event)}
+      on.pointerleave={hand.leave()}
+      on.keydown={press_key(event)}
+    >
+      <canvas id="terrain" role="img" aria-label="Every blend, fired at {@heat.label()}"></canvas>
+      <canvas id="answer" width="1200" height="1120" aria-hidden="true"></canvas>
+      if @probed is some(mix) {
+        (x, y) = layout.position(mix)
+        <i
+          class="probe"
+          style.left="{x / layout.width * 100.0}%"
+          style.top="{y / layout.height * 100.0}%"
+        ></i>
+      }
+      <p class="readout" role="status">
+        if @read_out is some(mix) {
+          {mix.label()}<br/>
+          <i>{mystery.glaze.fire(Recipe { blend: mix, heat: @heat }).name()}</i>
+        }
+      </p>
+    </div>
     <ul class="key">
       <li><b class="star">"★"</b>"Her blend"</li>
       <li><b class="ring"></b>"Your pot, at {pot.recipe.heat.label()}"</li>
       <li><b class="border"></b>{@shown.twins.size.with_noun("twin", "twins")}</li>
+      <li>
+        <b class="contour"></b>
+        "Thin lines join blends that melt at the same heat, {terrain.contour_step.to_fixed(0)}° apart"
+      </li>
     </ul>
-    if @probed is some(mix) {
-      (x, y) = layout.position(mix)
-      <i
-        class="probe"
-        style.left="{x / layout.width * 100.0}%"
-        style.top="{y / layout.height * 100.0}%"
-      ></i>
-    }
-    <p class="readout" role="status">
-      if @read_out is some(mix) {
-        {mix.label()}<br/>
-        <i>{mystery.glaze.fire(Recipe { blend: mix, heat: @heat }).name()}</i>
-      }
-    </p>
   </div>
   <HeatDial chosen={@heat} on.choose={@heat = value}/>
 }

@@ -154,3 +154,30 @@ test "the ring is white between dark edges all the way round, on persimmon and a
     }
   }
 }
+
+test "the key explains the thin lines, and covers none of the triangle at any width" {
+  set_time_limit(120s)
+  tab = open_map(pot_of(36, 50, :high), number: 2)
+  expect tab.is_checked("1270 °C") and is_ringed(tab, 36, 50, 14)
+  expect tab.texts(css(".key li"))[1..] == [
+    "Your pot, at 1270 °C",
+    "149 twins",
+    "Thin lines join blends that melt at the same heat, 25° apart",
+  ]
+
+  for width in [320, 390, 520, 560, 700, 720, 900, 1080, 1100, 1280, 1920] {
+    tab.resize(width, 800)
+    (map, key) = (tab.bounding_box(css(".map")), tab.bounding_box(css(".key")))
+    scale = layout.width / map.width
+
+    // The key is below the map, or its nearest corner is well to the left of the triangle's frame.
+    corner =
+      layout.from_canvas((key.x + key.width - map.x) * scale, (key.y + key.height - map.y) * scale)
+    expect key.y >= map.y + map.height - 0.5
+      or (corner.x < 0.0 and corner.y < 0.0 and not corner.is_on_chart(slack: 5.0))
+    expect not tab.overflows_horizontally(css("html, .key"))
+  }
+
+  tab.click(css("[role=tab]", text: "Your pot"))
+  expect tab.texts(css(".score")) == ["92% like the bowl"]
+}
