@@ -61,3 +61,16 @@ test "a share is nudged by one point, as far as its limits" {
   tab.click("Less C")
   expect mix_shown(tab) == "1% 0% 99%"
 }
+
+fn tile_in(place: Int) -> Text { css(".load li:nth-child({place}) button") }
+
+test "a double click removes one tile, and a click a second later removes the next" {
+  tab = open_studio()
+  tab.click("Fill around it")
+  expect load_shown(tab) == ["34·33·33", "63·18·19", "43·5·52", "11·30·59", "11·59·30", "43·52·5"]
+  tab.double_click(tile_in(2))
+  expect load_shown(tab) == ["34·33·33", "43·5·52", "11·30·59", "11·59·30", "43·52·5"]
+  wait(1s)
+  tab.click(tile_in(2))
+  expect load_shown(tab) == ["34·33·33", "11·30·59", "11·59·30", "43·52·5"]
+}
