@@ -1,4 +1,4 @@
-import test_tabs { css, wait }
+import test_tabs { BrowserTab, css, wait }
 import ../helpers { fire_ring, load_shown, mix_shown, open_studio, rack_shown }
 
 with test_tabs
@@ -73,4 +73,67 @@ test "a double click removes one tile, and a click a second later removes the ne
   wait(1s)
   tab.click(tile_in(2))
   expect load_shown(tab) == ["34·33·33", "11·30·59", "11·59·30", "43·52·5"]
+}
+
+type Way = click | double_click | tap | double_tap | enter | space
+type Place = Int where 1 <= it <= 6
+type Presses = List<(Way, Place)> where it.size <= 8
+
+fn press_tile(tab: BrowserTab, way: Way, place: Int) {
+  match way {
+    :click => tab.click(tile_in(place))
+    :double_click => tab.double_click(tile_in(place))
+    :tap => tab.tap(tile_in(place))
+    :double_tap => for _ in 0..2 {
+      tab.finger_down(css(".load li:nth-child({place})"), 20.0, 30.0)
+      tab.finger_up()
+      wait(150ms)
+    }
+    :enter | :space => tab.press_in(tile_in(place), way.name)
+  }
+}
+
+// No time passes between presses, unless the pointer presses one place twice running.
+fn check_presses(presses: [(Way, Place)]) {
+  tab = open_studio()
+  var left = List<Text>(), last_pointed: Int? = none
+  for (way, wanted) in presses {
+    if left.is_empty() {
+      tab.click("Fill around it")
+      left = load_shown(tab)
+      last_pointed = none
+    }
+
+    place = min(wanted, left.size)
+    if way is not :enter | :space {
+      if last_pointed == place { wait(1s) }
+      last_pointed = place
+    }
+
+    press_tile(tab, way, place)
+    left.remove(place - 1)
+    expect load_shown(tab) == left
+  }
+}
+
+test "each press, single or double, removes just the tile that it began on" (presses: Presses) {
+  set_time_limit(120s)
+  check_presses(presses)
+}
+
+test "quick presses on different places all count, even on coming back to the first" {
+  set_time_limit(120s)
+  way = each(Way.click, Way.tap, Way.double_click, Way.double_tap)
+  check_presses([(way, 2), (way, 3), (way, 2), (way, 1), (way, 2), (way, 1)])
+}
+
+test "the focus keeps its place in the load, so each quick key removes the next tile" {
+  set_time_limit(120s)
+  tab = open_studio()
+  tab.click("Fill around it")
+  tab.click(tile_in(2))
+  for key in ["enter", "enter", "space"] { tab.press(key) }
+  expect load_shown(tab) == ["34·33·33", "43·52·5"] and tab.is_focused(tile_in(2))
+  tab.press("enter")
+  expect load_shown(tab) == ["34·33·33"] and tab.is_focused(css("[aria-label='The kiln']"))
 }
