@@ -4,7 +4,8 @@ A potter has left behind three unlabeled buckets and one extraordinary bowl. You
 of six test tiles to find the blend and the heat that made it, and then one pot.
 
 1. Click the triangle to load six tiles, and drag them to move them. The sliders, the arrow keys and
-   Enter work too, and **Fill around it** loads a ring of tiles around your mix.
+   Enter work too, and **Fill around it** loads a ring of tiles around your mix. Click a tile in the
+   kiln to remove it. A double click or a double tap removes only that one.
 2. Choose one of five heats, and fire. Tiles come out chalky, glossy, runny or crystalline. Pick one
    up to see how its color, depth and melt compare with the bowl's.
 3. After the fourth firing, glaze your pot and open the kiln. You get its likeness to the bowl, and
@@ -29,8 +30,6 @@ The page is written in Stet, whose pages are experimental. It has been tried onl
 
 - Should the bowl's crystals and streaks be placed by its finish, and not by her recipe? The proof
   of secrecy would then have no exception, but every bowl and pot so far would look a bit different.
-- Should a double click on a loaded tile remove only that one? It removes the next too, which slides
-  into its place. That makes a load quick to clear, but there's no undo.
 - Should the mix be saved? A reload keeps the load and the heat, but puts the mix back to even.
 
 ## The rules that it keeps
@@ -98,6 +97,8 @@ is only tested, and none is if the text isn't JSON, as when it has been cut shor
   *look* related was judged by eye.
 - That no text, and no label that a screen reader speaks, gives away the answer or the pot's finish
   early, on the page or in Your pots.
+- That each press on a loaded tile, single or double, removes just that tile. Clicks on other
+  places, clicks a second apart and keys all count. A slow double click was tried by hand.
 - The mouse, touch and the keyboard, saving, reloading, two tabs at once, and fitting a phone.
 - Games outlast a browser that's killed. A test imitates that, and a real kill was tried by hand.
 - The difficulty. Of the first 500 bowls, a simulated player who follows the gauges makes a twin of

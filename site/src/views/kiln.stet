@@ -14,7 +14,9 @@ pub view TestFiring() {
     <ol class="load">
       for slot in 0..tiles_per_firing {
         <li>
-          if @load.get(slot) is some(mix) { <RawTile mix={mix} place={slot + 1}/> }
+          // With the key, a tile that slides in is a new button, so Stet keeps the rest of a double
+          // click from it.
+          if @load.get(slot) is some(mix) { <RawTile key={mix} mix={mix} place={slot + 1}/> }
         </li>
       }
     </ol>
@@ -48,11 +50,27 @@ pub view TestFiring() {
 }
 
 view RawTile(mix: Blend, place: Int) {
+  var has_settled = false
+
+  // A click that comes a second after another counts, even on a system that calls that a double.
+  task settle {
+    await sleep(900ms)
+    @has_settled = true
+  }
+
+  // The focus goes to the tile that takes this one's place.
+  fn remove() {
+    studio.remove_tile(mix)
+    if place <= studio.progress.load.size { Window.focus("raw-tile-{place}") }
+  }
+
   <button
+    id="raw-tile-{place}"
     class="plain raw-tile"
     aria-label="Remove tile {place}, {mix.label()}"
+    data-allow-double-press={if @has_settled { some("") } else { none }}
     disabled={studio.is_firing}
-    on.click={studio.remove_tile(mix)}
+    on.click={remove()}
   >
     <b>"{place}"</b>
     <Shares mix={mix}/>

@@ -1,3 +1,4 @@
+import random
 import test_tabs { BrowserTab, css, wait }
 import ../helpers { fire_ring, load_shown, mix_shown, open_studio, rack_shown }
 
@@ -71,13 +72,14 @@ test "a double click removes one tile, and a click a second later removes the ne
   tab.double_click(tile_in(2))
   expect load_shown(tab) == ["34·33·33", "43·5·52", "11·30·59", "11·59·30", "43·52·5"]
   wait(1s)
+
+  // A test can't make a double click this slow, so it looks for what would let one through.
+  expect tab.attribute(tile_in(2), "data-allow-double-press") is not none
   tab.click(tile_in(2))
   expect load_shown(tab) == ["34·33·33", "11·30·59", "11·59·30", "43·52·5"]
 }
 
 type Way = click | double_click | tap | double_tap | enter | space
-type Place = Int where 1 <= it <= 6
-type Presses = List<(Way, Place)> where it.size <= 8
 
 fn press_tile(tab: BrowserTab, way: Way, place: Int) {
   match way {
@@ -94,7 +96,7 @@ fn press_tile(tab: BrowserTab, way: Way, place: Int) {
 }
 
 // No time passes between presses, unless the pointer presses one place twice running.
-fn check_presses(presses: [(Way, Place)]) {
+fn check_presses(presses: [(Way, Int)]) {
   tab = open_studio()
   var left = List<Text>(), last_pointed: Int? = none
   for (way, wanted) in presses {
@@ -116,8 +118,14 @@ fn check_presses(presses: [(Way, Place)]) {
   }
 }
 
-test "each press, single or double, removes just the tile that it began on" (presses: Presses) {
+// Opening a tab is slow, so there are a few long runs.
+test "each press, single or double, removes just the tile that it began on" {
   set_time_limit(120s)
+  var rng = random.new(each(0..4)), presses = List<(Way, Int)>()
+  for _ in 0..36 {
+    presses.push((Way.all[rng.below(Way.all.size)], rng.between(1, 6)))
+  }
+
   check_presses(presses)
 }
 
