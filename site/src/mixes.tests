@@ -1,8 +1,11 @@
-import test_tabs { css, wait }
+import json
+import random { Rng }
+import test_tabs { BrowserTab, css, wait }
 import ./helpers {
-  all_firings, mix_shown, open_kiln, open_saved, open_studio, rack_shown, save_after, save_key,
-  set_mix,
+  all_firings, mix_shown, open_kiln, open_saved, open_studio, point_at, rack_shown, save_after,
+  save_key, set_mix, tap,
 }
+import ./rules/notebook
 
 with test_tabs
 
@@ -60,4 +63,121 @@ test "a tab that missed a firing doesn't take it back by setting its mix" {
   expect rack_shown(tab) == ["34·33·33", "63·18·19", "43·5·52", "11·30·59", "11·59·30", "43·52·5"]
   expect tab.is_visible("Firing 2 of 4") and mix_shown(tab) == "50% 25% 25%"
   expect tab.stored(:unsent, save_key) == fired
+}
+
+// Each way to set the mix. None of them moves a tile, if the kiln is full or the tiles are used up.
+type Control = slider | slider_drag | nudge | arrow | click | drag | fired_tile | tile_recipe
+
+fn drag_slider(tab: BrowserTab, parts: [F64]) {
+  slider = tab.bounding_box("Bucket A")
+  for i, part in parts {
+    tab.point_at("Bucket A", slider.width * part, slider.height / 2.0)
+    if i == 0 { tab.pointer_down() }
+  }
+}
+
+// The blends here are clear of every tile.
+fn drag_on_chart(tab: BrowserTab, a: Int) {
+  point_at(tab, 90, 5, 5)
+  tab.pointer_down()
+  point_at(tab, a, 10, 90 - a)
+}
+
+fn use_control(tab: BrowserTab, control: Control, edit rng: Rng) {
+  a = rng.between(74, 84)
+  match control {
+    :slider => tab.type("Bucket A", if tab.value("Bucket A") == "{a}" { "70" } else { "{a}" })
+    :slider_drag => drag_slider(tab, [0.5, F64(a) / 100.0])
+    :nudge => tab.click("More B")
+    :arrow => tab.press_in(css(".board"), "down")
+    :click => tap(tab, a, 5, 95 - a)
+    :drag => drag_on_chart(tab, a)
+    :fired_tile => tap(tab, 11, 59, 30)
+    :tile_recipe => tab.click("Use this recipe")
+  }
+
+  if control is :slider_drag | :drag { tab.pointer_up() }
+}
+
+// Bowl 1 is ready for its pot, and bowl 2 has had a firing and has a full kiln.
+fn two_games() -> Text {
+  var book = notebook.read(save_after(all_firings())) else panic("it's a save")
+  for move in all_firings()[..3] { book.play(2, move) }
+  json.encode(book)
+}
+
+test "whichever control sets the mix, a reload brings it back" {
+  set_time_limit(120s)
+  tab = open_saved(two_games(), address: "/?bowl={each(1, 2)}")
+  var rng = random.new(1)
+  for control in Control.all {
+    earlier = mix_shown(tab)
+    use_control(tab, control, edit rng)
+    chosen = mix_shown(tab)
+    tab.reload()
+    expect chosen != earlier and mix_shown(tab) == chosen
+  }
+}
+
+test "two tabs at two bowls agree with a plain model of their mixes, and change no game" {
+  set_time_limit(120s)
+  save = two_games()
+  tabs = [open_saved(save, address: "/?bowl=1"), open_studio(address: "/?bowl=1")]
+  var bowls = [1, 1], set_last = Map<Int, Text>()
+  var shown: List<Text> = ["34% 33% 33%", "34% 33% 33%"]
+  var rng = random.new(each(0..3))
+  for _ in 0..24 {
+    i = rng.below(2)
+    tab = tabs[i]
+    match rng.below(8) {
+      0..=3 => {
+        use_control(tab, Control.all[rng.below(Control.all.size)], edit rng)
+        shown[i] = mix_shown(tab)
+        set_last[bowls[i]] = shown[i]
+      }
+      4 => {
+        drag_on_chart(tab, 80)
+        tab.press("escape")
+        tab.pointer_up()
+      }
+      5 => {
+        if bowls[i] == 1 { tab.click("Another bowl") } else { tab.back() }
+        bowls[i] = 3 - bowls[i]
+        shown[i] = set_last.get(bowls[i]) else "34% 33% 33%"
+      }
+      else => {
+        tab.reload()
+        shown[i] = set_last.get(bowls[i]) else "34% 33% 33%"
+      }
+    }
+
+    expect mix_shown(tabs[0]) == shown[0] and mix_shown(tabs[1]) == shown[1]
+    expect notebook.read(tab.stored(:unsent, save_key) else "")?.games == notebook.read(save)?.games
+  }
+}
+
+test "a drag counts once it's let go, and not before" {
+  set_time_limit(120s)
+  (tab, other) = (open_studio(), open_studio())
+  set_mix(tab, 20, 70)
+  if each(true, false) { drag_on_chart(tab, 80) } else { drag_slider(tab, [0.5, 0.8]) }
+  dragged = mix_shown(tab)
+  other.reload()
+  expect dragged != "20% 70% 10%" and mix_shown(other) == "20% 70% 10%"
+  tab.pointer_up()
+  other.reload()
+  expect mix_shown(tab) == dragged and mix_shown(other) == dragged
+}
+
+// The browser reports no change for this, though the other two shares have moved.
+test "a slider that's dragged out and back sets the mix too" {
+  set_time_limit(120s)
+  tab = open_studio()
+  drag_slider(tab, [0.5])
+  tab.pointer_up()
+  drag_slider(tab, [0.5, 1.0, 0.5])
+  tab.pointer_up()
+  expect mix_shown(tab) == "50% 0% 50%"
+  tab.reload()
+  expect mix_shown(tab) == "50% 0% 50%"
 }
