@@ -19,6 +19,10 @@ There are 9,999 bowls, each with its own glaze. The address, such as `?bowl=7`, 
 same one. Games are saved in the browser, and each bowl is played once, since its ending shows the
 answer.
 
+Each bowl remembers the mix that was last set for it, and a drag counts once it's let go. Two open
+tabs each have their own mix, and a reload or a return to the bowl gets the one that was set last.
+Setting the mix doesn't start a bowl's game, or change which bowl the page opens at.
+
 The page is written in Stet, whose pages are experimental. It has been tried only in Chromium.
 
     stet run --watch    # serves it at http://127.0.0.1:8080
@@ -30,7 +34,6 @@ The page is written in Stet, whose pages are experimental. It has been tried onl
 
 - Should the bowl's crystals and streaks be placed by its finish, and not by her recipe? The proof
   of secrecy would then have no exception, but every bowl and pot so far would look a bit different.
-- Should the mix be saved? A reload keeps the load and the heat, but puts the mix back to even.
 
 ## The rules that it keeps
 
@@ -52,7 +55,9 @@ The page is written in Stet, whose pages are experimental. It has been tried onl
 - **A firing is spent only on the tiles and the heat that were asked for.** If another tab has
   changed them, nothing is fired.
 - **Each bowl is played once.** No move takes back a firing, a pot or the opening of the kiln, or
-  touches another bowl's game, and the page has no way to save but by making a move.
+  touches another bowl's game, and the page has no way to save a game but by making a move.
+- **Setting or remembering the mix never changes a load, a heat, a firing or a pot.** It makes no
+  move, and writes nothing where the games are saved, whatever another tab has done.
 - **The page asks before it commits the pot,** from any control, and commits only a recipe that got
   a yes.
 - **The potter's recipe, the hidden map and the pot's finish stay unseen until the player opens the
@@ -86,6 +91,9 @@ A saved game that breaks the rules above isn't played, and its bowl starts afres
 and its next move keeps the old text under another key. That the other bowls' games are still read
 is only tested, and none is if the text isn't JSON, as when it has been cut short.
 
+A bowl whose mix is missing, can't be read or isn't a blend starts at 34·33·33, and its game is still
+played.
+
 ### Only tested
 
 - **A bowl's number always means the same bowl.** Fingerprints pin the recipe, the finish and 21
@@ -99,6 +107,8 @@ is only tested, and none is if the text isn't JSON, as when it has been cut shor
   early, on the page or in Your pots.
 - That each press on a loaded tile, single or double, removes just that tile. Clicks on other
   places, clicks a second apart and keys all count. A slow double click was tried by hand.
+- That every control's mix is remembered and brought back, in one tab or two. If the browser won't
+  save a mix, the page says so, and remembers it until it's reloaded.
 - The mouse, touch and the keyboard, saving, reloading, two tabs at once, and fitting a phone.
 - Games outlast a browser that's killed. A test imitates that, and a real kill was tried by hand.
 - The difficulty. Of the first 500 bowls, a simulated player who follows the gauges makes a twin of
@@ -111,7 +121,7 @@ is only tested, and none is if the text isn't JSON, as when it has been cut shor
 | rules/ | Blends, the glaze's chemistry, the choice of a target, the game and its clues. It has no vars or views. |
 | paint/ | Glaze textures, tiles and bowls, worked out a pixel at a time, and the kiln's brickwork |
 | chart/ | Drawing the triangle and the hidden map, and what a gesture on it means |
-| desk, potter, studio and hand | The page's state: what's saved, the answer, the game on the table, and the pointer |
+| desk, mixes, potter, studio and hand | The page's state: the saved games, the saved mixes, the answer, the game on the table, and the pointer |
 | views/ | The markup, with each view's styles beside it |
 
 Any change to rules/glaze.stet or to the search in rules/puzzle.stet may change what a bowl's number

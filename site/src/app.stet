@@ -2,6 +2,7 @@ import site
 import widgets/dialog
 import widgets/toasts
 import ./desk
+import ./mixes
 import ./studio
 import ./views/advice { Advice }
 import ./views/bowl { Bowl }
@@ -24,8 +25,8 @@ claim before desk.play(move) {
   }
 }
 
-// Nothing is saved but by a move, and rules/notebook proves that no move takes anything back.
-claim never uses Storage.set except [desk.play]
+// No game is saved but by a move, and rules/notebook proves that no move takes anything back.
+claim never uses Storage.set except [desk.play, mixes.remember]
 
 view Page() {
   <div class="studio dark">

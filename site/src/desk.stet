@@ -7,7 +7,7 @@ import ./rules/move { Move }
 import ./rules/notebook { Notebook }
 import ./rules/puzzle { BowlNumber, last_bowl }
 
-const key = "three-buckets-of-glaze"
+pub const key = "three-buckets-of-glaze"
 
 // The first release saved in :local, where a browser that's killed can lose a minute of moves. That
 // save is only read now, and the first move carries it over.

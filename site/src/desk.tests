@@ -249,6 +249,16 @@ test "a save from the first release shows the same bowl, tiles and score" {
     == "A 21 · B 62 · C 17 at 1270 °C: crystalline honey, a twin"
 }
 
+test "a save from the first release has the even mix, and outlasts the setting of one" {
+  set_time_limit(120s)
+  tab = open_early(`{"games":[[7,{"firings":[` + early_firing + `]}]],"latest":7}`)
+  expect mix_shown(tab) == "34% 33% 33%"
+  set_mix(tab, 61, 16)
+  tab.visit("/")
+  expect tab.address() == "/?bowl=7" and mix_shown(tab) == "61% 16% 23%"
+  expect rack_shown(tab) == ["21·62·17", "100·0·0", "0·100·0", "0·0·100", "34·33·33", "25·60·15"]
+}
+
 test "the first move carries over the first release's good games, and leaves its text alone" {
   set_time_limit(120s)
   damaged = early_save.replace(`"games":[`, `"games":[[2,{"heat":"blazing"}],`)

@@ -36,7 +36,7 @@ pub fn press(event: PointerEvent) {
 
   fired = studio.tiles.map(tile => tile.recipe.blend)
   grip = gesture.grip_at(place, studio.progress.load, fired, event.touch)
-  @held = Gesture { pointer: event.id, start: place, grip, mix_before: studio.mix }
+  @held = Gesture { pointer: event.id, start: place, grip }
   move(event)
 }
 
@@ -44,7 +44,7 @@ pub fn move(event: PointerEvent) {
   place = place_of(event)
   @hovered = if place.is_on_chart(slack: slack) { place.nearest_blend() } else { none }
   if edit @held is some(current) and current.pointer == event.id {
-    studio.set_mix(current.follow(place))
+    studio.drag_mix(current.follow(place))
   }
 }
 
@@ -53,6 +53,7 @@ pub fn release(event: PointerEvent) {
   if ended.pointer != event.id { return }
 
   @held = none
+  studio.drop_mix()
   match ended.grip {
     :raw_tile(lifted) => studio.move_tile(lifted, studio.mix)
     :fired_tile(mix) if not ended.has_moved => {
@@ -65,7 +66,7 @@ pub fn release(event: PointerEvent) {
 }
 
 pub fn cancel() {
-  if @held.take() is some(ended) { studio.set_mix(ended.mix_before) }
+  if @held.take() is not none { studio.cancel_drag() }
 }
 
 pub fn leave() { @hovered = none }

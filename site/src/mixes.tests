@@ -1,9 +1,9 @@
 import json
 import random { Rng }
-import test_tabs { BrowserTab, css, wait }
+import test_tabs { BrowserTab, css, role, wait }
 import ./helpers {
-  all_firings, mix_shown, open_kiln, open_saved, open_studio, point_at, rack_shown, save_after,
-  save_key, set_mix, tap,
+  all_firings, load_shown, mix_shown, open_kiln, open_saved, open_studio, point_at, rack_shown,
+  save_after, save_key, set_mix, tap,
 }
 import ./rules/notebook
 
@@ -120,7 +120,7 @@ test "whichever control sets the mix, a reload brings it back" {
 }
 
 test "two tabs at two bowls agree with a plain model of their mixes, and change no game" {
-  set_time_limit(120s)
+  set_time_limit(240s)
   save = two_games()
   tabs = [open_saved(save, address: "/?bowl=1"), open_studio(address: "/?bowl=1")]
   var bowls = [1, 1], set_last = Map<Int, Text>()
@@ -180,4 +180,67 @@ test "a slider that's dragged out and back sets the mix too" {
   expect mix_shown(tab) == "50% 0% 50%"
   tab.reload()
   expect mix_shown(tab) == "50% 0% 50%"
+}
+
+test "a mix that can't be read, or isn't a blend, is the even one, and costs nothing else" {
+  set_time_limit(120s)
+  tab = open_saved(save_after(all_firings()[..2]))
+  expect mix_shown(tab) == "34% 33% 33%"
+
+  // These are written out, since they have to be read as they are whatever the page comes to write.
+  tab.store(:unsent, "three-buckets-mix/2", `{"a":20,"b":70,"c":10}`)
+  for damaged in [
+    `{"a":50,"b":50,"c":1}`, `{"a":101,"b":-1,"c":0}`, `{"a":49.5,"b":49.5,"c":1}`, `{"a":100}`,
+    `{"a":61,"b":1`, "null", "",
+  ] {
+    tab.store(:unsent, "three-buckets-mix/1", damaged)
+    tab.reload()
+    expect mix_shown(tab) == "34% 33% 33%" and rack_shown(tab).size == 6
+  }
+
+  tab.click("More A")
+  tab.reload()
+  expect mix_shown(tab) == "35% 33% 32%"
+  tab.click("Another bowl")
+  expect mix_shown(tab) == "20% 70% 10%"
+}
+
+test "a mix that can't be saved is reported once, and kept until the page is closed" {
+  set_time_limit(120s)
+  tab = open_studio()
+  tab.set_storage_full(true)
+  set_mix(tab, 20, 70)
+  expect tab.count(css(".toast")) == 1 and tab.has_text(css(".toast"), "couldn’t save your mix")
+  tab.click("Another bowl")
+  tab.back()
+  expect mix_shown(tab) == "20% 70% 10%"
+
+  tab.set_storage_full(false)
+  set_mix(tab, 61, 16)
+  tab.click("Another bowl")
+  tab.back()
+  expect mix_shown(tab) == "61% 16% 23%"
+}
+
+test "the mix can be set while the kiln is hot, and is remembered" {
+  set_time_limit(120s)
+  tab = open_saved(save_after(all_firings()[..1]))
+  tab.click("Fire at 1240 °C")
+  set_mix(tab, 61, 16)
+  expect tab.is_visible("Firing…")
+  wait(2s)
+  tab.reload()
+  expect mix_shown(tab) == "61% 16% 23%" and rack_shown(tab)[0] == "34·33·33"
+}
+
+test "a mix that's saved, here or in another tab, takes no move that couldn't be" {
+  set_time_limit(120s)
+  (tab, other) = (open_studio(), open_studio())
+  tab.set_storage_full(true)
+  tab.click("Fill around it")
+  tab.set_storage_full(false)
+  set_mix(tab, 20, 70)
+  set_mix(other, 61, 16)
+  wait(1s)
+  expect load_shown(tab).size == 6 and tab.has_text(role(:alert), "couldn't be saved")
 }

@@ -1,6 +1,7 @@
 // The game on the table, and the moves that the page can make in it.
 import widgets/toasts
 import ./desk
+import ./mixes
 import ./potter
 import ./rules/blend { Blend }
 import ./rules/finish { Kinship }
@@ -13,8 +14,11 @@ const test_firing_time = 1.5s
 pub const pot_firing_time = 3s
 pub const opening_time = 2.6s
 
-// The blend that's in the mixing cup.
-pub var mix = blend.even
+// The blend that's in the mixing cup. It follows a drag, which only counts once it's let go. This
+// tab keeps its own, whatever another tab sets.
+pub live mix: Blend = @dragged_mix else @settled_mix
+var settled_mix = blend.even
+var dragged_mix: Blend? = none
 
 // The recipe of the tile that the player has picked up to look at.
 var picked: Recipe? = none
@@ -49,7 +53,8 @@ task clear_table {
   fire_load.stop()
   fire_pot.stop()
   open_kiln.stop()
-  @mix = blend.even
+  @settled_mix = mixes.recall(desk.number)
+  @dragged_mix = none
   @picked = none
 }
 
@@ -69,7 +74,22 @@ fn play(move: Move) {
   if not @is_firing { desk.play(move) }
 }
 
-pub fn set_mix(chosen: Blend) { @mix = chosen }
+pub fn set_mix(chosen: Blend) {
+  // Setting the mix is no move, so it changes no game.
+  claim never uses Storage.set except [mixes.remember]
+
+  @settled_mix = chosen
+  @dragged_mix = none
+  mixes.remember(desk.number, chosen)
+}
+
+pub fn drag_mix(to: Blend) { @dragged_mix = to }
+
+pub fn drop_mix() {
+  if @dragged_mix is some(chosen) { set_mix(chosen) }
+}
+
+pub fn cancel_drag() { @dragged_mix = none }
 
 pub fn set_heat(heat: Heat) { play(:set_heat(heat)) }
 

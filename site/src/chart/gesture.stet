@@ -6,14 +6,7 @@ import ./layout
 // What was under the pointer when it went down.
 pub type Grip = slate | raw_tile(Blend) | fired_tile(Blend)
 
-// `mix_before` is put back if the gesture is called off.
-pub data Gesture {
-  pointer: Int,
-  start: Point,
-  grip: Grip,
-  mix_before: Blend,
-  has_moved: Bool = false,
-}
+pub data Gesture { pointer: Int, start: Point, grip: Grip, has_moved: Bool = false }
 
 // A hand wobbles, so a press that strays less than this many percentage points is still a tap.
 const wobble = 1.0

@@ -14,16 +14,23 @@ pub view Mixer() {
       @latest = bucket
     }
 
-    studio.set_mix(studio.mix.with_share(bucket, share, @earlier))
+    studio.drag_mix(studio.mix.with_share(bucket, share, @earlier))
   }
 
   <div class="mixer" role="group" aria-label="Your mix">
-    for bucket in Bucket.all { <Measure bucket={bucket} on.pour={pour(bucket, value)}/> }
+    for bucket in Bucket.all {
+      <Measure bucket={bucket} on.pour={pour(bucket, value)} on.finish={studio.drop_mix()}/>
+    }
   </div>
 }
 
-view Measure(bucket: Bucket, on.pour: Share) {
+view Measure(bucket: Bucket, on.pour: Share, on.finish) {
   live share = studio.mix.share(bucket)
+
+  fn nudge(to: Share) {
+    on.pour(to)
+    on.finish()
+  }
 
   <div class="measure bucket-{bucket.name}">
     <b>{bucket.letter}</b>
@@ -31,7 +38,7 @@ view Measure(bucket: Bucket, on.pour: Share) {
       class="ghost icon small"
       aria-label="Less {bucket.letter}"
       disabled={@share == 0}
-      on.click={on.pour(max(@share - 1, 0))}
+      on.click={nudge(max(@share - 1, 0))}
     >
       <Icon name={icons.minus}/>
     </button>
@@ -40,7 +47,7 @@ view Measure(bucket: Bucket, on.pour: Share) {
       class="ghost icon small"
       aria-label="More {bucket.letter}"
       disabled={@share == 100}
-      on.click={on.pour(min(@share + 1, 100))}
+      on.click={nudge(min(@share + 1, 100))}
     >
       <Icon name={icons.plus}/>
     </button>
@@ -51,6 +58,10 @@ view Measure(bucket: Bucket, on.pour: Share) {
       aria-label="Bucket {bucket.letter}"
       value={@share}
       on.input={on.pour(value)}
+      on.change={on.finish()}
+      // A drag that ends where it began brings no change, but may have moved the other shares.
+      on.pointerup={on.finish()}
+      on.pointercancel={on.finish()}
     />
   </div>
 }
