@@ -30,10 +30,12 @@ The page is written in Stet, whose pages are experimental. It has been tried onl
     stet test           # runs the tests, which need Node 22.15 or later, and Chromium
     stet release        # writes the site to site/dist
 
-## Open questions
+## Limits of saving
 
-- Should the bowl's crystals and streaks be placed by its finish, and not by her recipe? The proof
-  of secrecy would then have no exception, but every bowl and pot so far would look a bit different.
+- If two tabs save at the same instant, the browser may lose one move.
+- A tab whose save has failed may stop saving once another tab saves. It says that it couldn't save
+  until that notice is dismissed, and a reload brings it back to what was saved.
+- After a browser is killed, the page may open with an earlier mix. A reload brings back the latest.
 
 ## The rules that it keeps
 
@@ -57,7 +59,8 @@ The page is written in Stet, whose pages are experimental. It has been tried onl
 - **Each bowl is played once.** No move takes back a firing, a pot or the opening of the kiln, or
   touches another bowl's game, and the page has no way to save a game but by making a move.
 - **Setting or remembering the mix never changes a load, a heat, a firing or a pot.** It makes no
-  move, and writes nothing where the games are saved, whatever another tab has done.
+  move, and writes nothing where the games are saved, whatever another tab has done. That the
+  sliders and the arrow keys do no more than set it is only tested.
 - **The page asks before it commits the pot,** from any control, and commits only a recipe that got
   a yes.
 - **The potter's recipe, the hidden map and the pot's finish stay unseen until the player opens the
@@ -82,7 +85,7 @@ The page is written in Stet, whose pages are experimental. It has been tried onl
   it. The views get that number for the painter, and a test checks that they don't say her blend.
 - The answer is hidden from a player, and not from someone who reads the page's code or edits a
   save. A bowl can also be played again in another browser, or if its save is cleared or couldn't be
-  written or read. If two tabs save at the same moment, the browser may lose one move.
+  written or read.
 - The claims about the page assume that Stet's experimental runtime behaves as its model says.
 
 ### Checked when a save is read
@@ -91,8 +94,8 @@ A saved game that breaks the rules above isn't played, and its bowl starts afres
 and its next move keeps the old text under another key. That the other bowls' games are still read
 is only tested, and none is if the text isn't JSON, as when it has been cut short.
 
-A bowl whose mix is missing, can't be read or isn't a blend starts at 34·33·33, and its game is still
-played.
+A bowl whose mix is missing, can't be read or isn't a blend starts at 34·33·33, and its game is
+still played.
 
 ### Only tested
 
@@ -120,7 +123,7 @@ played.
 |-|-|
 | rules/ | Blends, the glaze's chemistry, the choice of a target, the game and its clues. It has no vars or views. |
 | paint/ | Glaze textures, tiles and bowls, worked out a pixel at a time, and the kiln's brickwork |
-| chart/ | Drawing the triangle and the hidden map, and what a gesture on it means |
+| chart/ | Drawing the triangle and the hidden map, what the map marks, and what a gesture means |
 | desk, mixes, potter, studio and hand | The page's state: the saved games, the saved mixes, the answer, the game on the table, and the pointer |
 | views/ | The markup, with each view's styles beside it |
 

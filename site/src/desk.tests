@@ -1,4 +1,4 @@
-import test_tabs { BrowserTab, css, open_blank_tab, wait }
+import test_tabs { BrowserTab, css, open_blank_tab, role, wait }
 import ./helpers {
   all_firings, fire_pot, fire_ring, load_shown, mix_shown, open_kiln, open_saved, open_studio,
   pot_of, rack_shown, save_after, save_key, set_mix, tap, use_up_tiles,
@@ -163,6 +163,18 @@ test "the game can be played when nothing can be saved" {
   expect rack_shown(tab).size == 6
   fire_ring(tab, "1270 °C")
   expect rack_shown(tab).size == 12
+}
+
+test "a tab whose save has failed goes on saying so after another tab saves" {
+  set_time_limit(120s)
+  (tab, other) = (open_studio(), open_studio())
+  tab.set_storage_full(true)
+  tab.click("Add this mix")
+  tab.set_storage_full(false)
+  other.click("1300 °C")
+  tab.click("1180 °C")
+  wait(10s)
+  expect tab.has_text(role(:alert), "couldn't be saved") and other.count(role(:alert)) == 0
 }
 
 test "the question about the pot is withdrawn when another tab commits one" {
