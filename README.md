@@ -4,13 +4,17 @@ A potter has left behind three unlabeled buckets and one extraordinary bowl. You
 of six test tiles to find the blend and the heat that made it, and then one pot.
 
 1. Click the triangle to load six tiles, and drag them to move them. The sliders, the arrow keys and
-   Enter work too, and **Fill around it** loads a ring of tiles around your mix. Click a tile in the
-   kiln to remove it. A double click or a double tap removes only that one.
+   Enter work too. Click a tile in the kiln to remove it. A double click or a double tap removes
+   only that one. **Fill around it** loads your mix and a ring of tiles around it. It leaves out any
+   blend that's been fired at the chosen heat, and makes up the six with the nearest that haven't.
+   A repeat can still be loaded by hand.
 2. Choose one of five heats, and fire. Tiles come out chalky, glossy, runny or crystalline. Pick one
-   up to see how its color, depth and melt compare with the bowl's.
+   up to see its percentage, and how its color, depth and melt compare with the bowl's. The chart
+   draws the chosen heat's tiles on top and the rest smaller, and a click picks up the one on top.
 3. After the fourth firing, glaze your pot and open the kiln. You get its likeness to the bowl, and
    can explore the whole hidden map at every heat, with the pointer or the arrow keys. It opens at
-   her heat. Her blend is starred at all five, and your pot is ringed only at its own.
+   her heat. Her blend is starred at all five, and your pot is ringed only at its own. That heat's
+   tiles are dots, under the twins' outline.
 
 A piece is only as like the bowl as its worst feature. From 60% it's a cousin, from 75% a sister and
 from 90% a twin. With the wrong surface it's a cousin at best, and a chalky one is a stranger.
@@ -29,6 +33,29 @@ The page is written in Stet, whose pages are experimental. It has been tried onl
     stet prove          # proves the claims
     stet test           # runs the tests, which need Node 22.15 or later, and Chromium
     stet release        # writes the site to site/dist
+
+## Sets
+
+A set is the harder game, where the same 24 tiles have to find three bowls: a glossy, a runny and a
+crystalline one, which the potter fired together at one heat. There are 999, at addresses such as
+`?set=7`, and each has a glaze that no bowl or other set has.
+
+1. Choose a bowl, with the pointer or the arrow keys. On arriving it's the glossy one. The gauges,
+   the rack's dots and the advice speak of the chosen bowl, and the tile in hand gives its
+   percentage for all three. A tile that you picked up stays in hand when you choose another bowl.
+2. Each bowl has its own mix, which choosing it brings up, and there's one heat for all. A tab takes
+   up the three remembered mixes when it arrives at the set, and then keeps its own. Choosing a bowl
+   calls off a drag, and changes no game.
+3. After the fourth firing the three mixes are your three pots, and may repeat a blend. They're
+   committed together, after one question. Each is scored against its own bowl, and the set gets the
+   lowest of the three. The hidden map stars all her blends, and has the chosen bowl's twins and pot.
+
+**Try a set** opens the first unfinished set, and **Next set** the first unfinished one after the
+set that has just ended. Inside a set, **Another bowl** opens the first unfinished single bowl.
+**Copy result** colors each tile by its best kinship to any of the three.
+
+With no address, or a bad one, the page opens at the bowl or set that was last played. An address
+that names both is read as the bowl's, so it's a bad one if there's no such bowl.
 
 ## Limits of saving
 
