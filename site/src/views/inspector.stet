@@ -13,7 +13,10 @@ pub view Inspector(tile: Piece) {
       <div>
         <h2 class="finish-name">{tile.finish.name()}</h2>
         <p class="recipe">{tile.recipe.label()}</p>
-        <p class="kinship">"A {@kinship.name} to the bowl " <Dots kinship={@kinship}/></p>
+        <p class="kinship">
+          "A {@kinship.name} to the bowl, at " <b>"{studio.likeness_of(tile)}%"</b> " "
+          <Dots kinship={@kinship}/>
+        </p>
         if studio.progress.pot is none {
           <button
             class="small"

@@ -21,7 +21,7 @@ test "the best tile of a firing is held up to the bowl" {
 
   // This tile has hue 970, depth 76 and melt 2, which lose 6, 4 and 36 points.
   expect in_hand(tab) == [
-    "Glossy turquoise", "A 63 · B 18 · C 19 at 1240 °C", "A cousin to the bowl",
+    "Glossy turquoise", "A 63 · B 18 · C 19 at 1240 °C", "A cousin to the bowl, at 64%",
     "Matches", "Matches", "About 70° underfired", "Should be crystalline",
   ]
   expect needles(tab) == [54, 47, 24]
@@ -45,6 +45,7 @@ test "a tile is picked up from the rack or from the chart" {
 
   tap(tab, 34, 33, 33)
   expect in_hand(tab)[0] == "Chalky cobalt" and in_hand(tab)[4] == "Hidden by chalk"
+  expect in_hand(tab)[2] == "A stranger to the bowl, at 54%"
   expect needles(tab).size == 2
 
   // The next firing's best tile takes its place.
@@ -87,5 +88,5 @@ test "the advice follows what has come out of the kiln" {
   set_mix(tab, 61, 16)
   fire_ring(tab, "1300 °C")
   expect tab.has_text(css(".advice"), "You’ve fired a twin!")
-  expect in_hand(tab)[2] == "A twin to the bowl" and needles(tab) == [50, 50, 50]
+  expect in_hand(tab)[2] == "A twin to the bowl, at 100%" and needles(tab) == [50, 50, 50]
 }
