@@ -27,8 +27,9 @@ fn round_firings() -> List<Move> {
 }
 
 // The first bowl's blend is A 61 · B 16 · C 23, and no tile or pot here has any of those shares.
+// The tile of A 50 · B 10 · C 40 happens to score 61%.
 fn names_her_blend(tab: BrowserTab) -> Bool {
-  said = tab.screen()
+  said = tab.screen().replace("A cousin to the bowl, at 61%", "")
   ["61", "16", "23"].any(share => {
     in_attributes = [
       "aria-label", "aria-description", "aria-valuetext", "title", "alt", "href",
