@@ -60,6 +60,11 @@ pub fn Game.has_room(self) -> Bool { @stage() == :testing and @load.size < tiles
 // What would be fired now.
 pub fn Game.next_firing(self) -> Firing { Firing { heat: @heat, blends: @load } }
 
+// Whether a tile of this blend has been fired at the heat that's chosen now.
+pub fn Game.would_repeat(self, blend: Blend) -> Bool {
+  @firings.any(firing => firing.heat == @heat and firing.blends.has(blend))
+}
+
 // Each move returns false, and changes nothing, if it isn't allowed now.
 pub fn Game.add_tile(edit self, blend: Blend) -> Bool {
   claim result == (old @firings.size < 4 and old @load.size < 6 and not old @load.has(blend))

@@ -62,6 +62,7 @@ test "a tile's recipe can be taken up again, and comes out the same" {
   tab.click("Use this recipe")
   expect mix_shown(tab) == "63% 18% 19%" and tab.is_checked("1240 °C")
 
+  tab.click("Add this mix")
   fire_ring(tab, "1240 °C")
   (before, again) = (".shelf:nth-child(1) li:nth-child(2)", ".shelf:nth-child(2) li:nth-child(1)")
   tab.click(css("{again} button"))

@@ -1,6 +1,6 @@
 import random
 import test_tabs { BrowserTab, css, wait }
-import ../helpers { fire_ring, load_shown, mix_shown, open_studio, rack_shown }
+import ../helpers { fire_ring, load_shown, mix_shown, open_studio, rack_shown, set_mix }
 
 with test_tabs
 
@@ -50,6 +50,30 @@ test "there are four firings and no more" {
 
   expect rack_shown(tab).size == 24 and not tab.is_visible("Fill around it")
   expect tab.texts(css(".shelf h3 span")) == ["1180 °C", "1210 °C", "1270 °C", "1300 °C"]
+}
+
+test "a fill leaves out a blend that's been fired at the chosen heat" {
+  set_time_limit(120s)
+  tab = open_studio()
+  fire_ring(tab, "1240 °C")
+  set_mix(tab, 63, 18)
+  tab.click("Fill around it")
+  expect load_shown(tab) == ["79·10·11", "68·2·30", "50·16·34", "50·33·17", "68·29·3", "62·18·20"]
+}
+
+test "a fill keeps a blend that's only been fired at another heat" {
+  set_time_limit(120s)
+  tab = open_studio()
+  fire_ring(tab, "1240 °C")
+  set_mix(tab, 63, 18)
+  tab.click("1270 °C")
+  tab.click("Fill around it")
+  expect load_shown(tab) == ["63·18·19", "79·10·11", "68·2·30", "50·16·34", "50·33·17", "68·29·3"]
+  tab.click("Fire at 1270 °C")
+  wait(2s)
+  tab.click(css(".shelf:nth-child(2) li:first-child button"))
+  expect tab.texts(css(".inspector p"))
+    == ["A 63 · B 18 · C 19 at 1270 °C", "A sister to the bowl, at 79%"]
 }
 
 test "a share is nudged by one point, as far as its limits" {
