@@ -75,7 +75,7 @@ dialog h2 { margin-bottom: 0.75rem; font-size: 1.5rem }
 
 /* These sit in the empty corners above the triangle. */
 .key, .readout { position: absolute; top: 6%; pointer-events: none }
-.key { left: 0.75rem; margin: 0; padding: 0; list-style: none }
+.key { left: 0.75rem; max-width: 9.5rem; margin: 0; padding: 0; list-style: none; text-wrap: balance }
 
 .key li {
   display: flex;
@@ -84,6 +84,11 @@ dialog h2 { margin-bottom: 0.75rem; font-size: 1.5rem }
   margin: 0 0 0.25rem;
   color: var(--dust);
   font-size: 0.8125rem;
+}
+
+/* Where the corner beside the triangle is too small for the key, it goes below. */
+@container (width < 31rem) {
+  .key { position: static; display: flex; flex-wrap: wrap; column-gap: 0.75rem; max-width: none }
 }
 
 .readout { right: 0.75rem; font-variant-numeric: tabular-nums; text-align: right }

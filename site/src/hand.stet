@@ -34,8 +34,8 @@ pub fn press(event: PointerEvent) {
   if event.button != 0 or @held is not none or studio.is_firing { return }
   if not place.is_on_chart(slack: slack) { return }
 
-  fired = studio.tiles.map(tile => tile.recipe.blend)
-  grip = gesture.grip_at(place, studio.progress.load, fired, event.touch)
+  fired = studio.tiles.map(tile => tile.recipe)
+  grip = gesture.grip_at(place, studio.progress.load, fired, studio.progress.heat, event.touch)
   @held = Gesture { pointer: event.id, start: place, grip }
   move(event)
 }
@@ -56,11 +56,7 @@ pub fn release(event: PointerEvent) {
   studio.drop_mix()
   match ended.grip {
     :raw_tile(lifted) => studio.move_tile(lifted, studio.mix)
-    :fired_tile(mix) if not ended.has_moved => {
-      if studio.tiles.last_where(tile => tile.recipe.blend == mix) is some(tile) {
-        studio.pick_up(tile)
-      }
-    }
+    :fired_tile(tile) if not ended.has_moved => studio.pick_up(tile)
     else => place_tile()
   }
 }

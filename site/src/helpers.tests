@@ -1,6 +1,7 @@
 // Steps that the page tests share.
 import json
 import test_tabs { BrowserTab, TestColor, css, open_tab, wait }
+import ./chart/layout
 import ./rules/blend { Blend, Share }
 import ./rules/game { Game }
 import ./rules/move { Move }
@@ -43,6 +44,16 @@ pub fn spot(tab: BrowserTab, a: Int, b: Int, c: Int) -> (F64, F64) {
 pub fn color_near(tab: BrowserTab, a: Int, b: Int, c: Int, right: F64 = 6.5) -> TestColor {
   (x, y) = spot(tab, a, b, c)
   tab.color_at(css("#chart"), x + right, y)
+}
+
+// The key is below the chart, or its nearest corner is well to the left of the triangle's frame.
+pub fn is_key_clear_of(tab: BrowserTab, chart: Str) -> Bool {
+  (map, key) = (tab.bounding_box(chart), tab.bounding_box(css(".key")))
+  scale = layout.width / map.width
+  corner =
+    layout.from_canvas((key.x + key.width - map.x) * scale, (key.y + key.height - map.y) * scale)
+  key.y >= map.y + map.height - 0.5
+    or (corner.x < 0.0 and corner.y < 0.0 and not corner.is_on_chart(slack: 5.0))
 }
 
 pub fn set_mix(tab: BrowserTab, a: Int, b: Int) {

@@ -62,7 +62,7 @@ pub fn likeness_of(piece: Piece) -> finish.Likeness { piece.finish.likeness(@bow
 
 pub fn kinship_of(piece: Piece) -> Kinship { finish.kinship_for(likeness_of(piece)) }
 
-pub fn pick_up(tile: Piece) { @picked = tile.recipe }
+pub fn pick_up(tile: Recipe) { @picked = tile }
 
 pub fn use_recipe(chosen: Recipe) {
   set_mix(chosen.blend)

@@ -1,10 +1,11 @@
 // What a press or a key on the chart means.
 import ../rules/blend { Blend, Bucket }
 import ../rules/point { Point }
+import ../rules/recipe { Heat, Recipe }
 import ./layout
 
 // What was under the pointer when it went down.
-pub type Grip = slate | raw_tile(Blend) | fired_tile(Blend)
+pub type Grip = slate | raw_tile(Blend) | fired_tile(Recipe)
 
 pub data Gesture { pointer: Int, start: Point, grip: Grip, has_moved: Bool = false }
 
@@ -12,19 +13,28 @@ pub data Gesture { pointer: Int, start: Point, grip: Grip, has_moved: Bool = fal
 const wobble = 1.0
 
 // A finger is given more room than a mouse to pick up a tile.
-pub fn grip_at(place: Point, load: [Blend], fired: [Blend], is_finger: Bool) -> Grip {
+pub fn grip_at(place: Point, load: [Blend], fired: [Recipe], heat: Heat, is_finger: Bool) -> Grip {
   if layout.closest(load, place, if is_finger { 4.5 } else { 2.6 }) is some(mix) {
     return :raw_tile(mix)
   }
 
-  if layout.closest(fired, place, 2.1) is some(mix) { :fired_tile(mix) } else { :slate }
+  // The chosen heat's tiles are drawn on top, so they come first.
+  on_top = fired.filter(tile => tile.heat == heat)
+  found = tile_at(place, on_top) else tile_at(place, fired) else return :slate
+  :fired_tile(found)
+}
+
+fn tile_at(place: Point, fired: [Recipe]) -> Recipe? {
+  mix = try layout.closest(fired.map(tile => tile.blend), place, 2.1)
+  fired.last_where(tile => tile.blend == mix)
 }
 
 // Follows the pointer, and returns the blend that it's on. A tap on a tile is on exactly that tile.
 pub fn Gesture.follow(edit self, place: Point) -> Blend {
   if place.distance(@start) > wobble { @has_moved = true }
   match @grip {
-    :raw_tile(mix) | :fired_tile(mix) if not @has_moved => mix
+    :raw_tile(mix) if not @has_moved => mix
+    :fired_tile(tile) if not @has_moved => tile.blend
     else => place.nearest_blend()
   }
 }

@@ -5,7 +5,10 @@ import ../paint/color
 import ../rules/finish { Finish, Surface }
 import ./slate { chalk, ink }
 
-const chip_radius = 10.0
+pub const chip_radius = 10.0
+
+// A tile that was fired at another heat than the chosen one is drawn this much smaller.
+pub const small_chip_radius = 6.0
 
 // A haze of a tile's color, so that the slate turns into a map as the tiles come in.
 pub fn draw_wash(pen: CanvasRenderingContext2D, look: Finish) {
@@ -22,16 +25,19 @@ pub fn draw_wash(pen: CanvasRenderingContext2D, look: Finish) {
 }
 
 // A fired tile, with a sign for its surface.
-pub fn draw_chip(pen: CanvasRenderingContext2D, look: Finish) {
+pub fn draw_chip(pen: CanvasRenderingContext2D, look: Finish, radius: F64 = chip_radius) {
   paint = color.of_finish(look)
-  trace_circle(pen, 0.0, 0.0, chip_radius)
+  trace_circle(pen, 0.0, 0.0, radius)
   pen.fill_style = paint.css()
   pen.fill()
   pen.line_width = 1.5
   pen.stroke_style = ink
   pen.stroke()
   is_pale = paint.red + paint.green * 2.0 + paint.blue > 640.0
+  pen.save()
+  pen.scale(radius / chip_radius, radius / chip_radius)
   draw_sign(pen, look.surface, if is_pale { ink } else { chalk })
+  pen.restore()
 }
 
 pub fn draw_sign(pen: CanvasRenderingContext2D, surface: Surface, paint: Str) {

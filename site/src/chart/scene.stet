@@ -2,12 +2,13 @@
 import browser
 import ../rules/blend { Blend, Bucket }
 import ../rules/game { Piece }
+import ../rules/recipe { Heat }
 import ./buckets
 import ./layout
 import ./marks
 import ./slate
 
-pub data Scene { tiles: List<Piece>, load: List<Blend>, mix: Blend, in_hand: Piece? }
+pub data Scene { tiles: List<Piece>, heat: Heat, load: List<Blend>, mix: Blend, in_hand: Piece? }
 
 pub fn draw(pen: CanvasRenderingContext2D, scene: Scene) {
   begin(pen, layout.width)
@@ -18,11 +19,7 @@ pub fn draw(pen: CanvasRenderingContext2D, scene: Scene) {
   slate.draw_scales(pen)
   buckets.draw_buckets(pen)
   draw_guides(pen, scene.mix)
-  for tile in scene.tiles {
-    at(pen, tile.recipe.blend, () => marks.draw_chip(pen, tile.finish))
-  }
-
-  if scene.in_hand is some(tile) { at(pen, tile.recipe.blend, () => draw_in_hand(pen, tile)) }
+  draw_tiles(pen, scene)
   for i, mix in scene.load { at(pen, mix, () => marks.draw_raw_tile(pen, i + 1)) }
   at(pen, scene.mix, () => marks.draw_ring(pen, 16.0, slate.ember))
 }
@@ -47,10 +44,21 @@ fn draw_washes(pen: CanvasRenderingContext2D, tiles: [Piece]) {
   pen.restore()
 }
 
-// It's drawn again on top, since another tile may have the same blend.
-fn draw_in_hand(pen: CanvasRenderingContext2D, tile: Piece) {
-  marks.draw_chip(pen, tile.finish)
-  marks.draw_ring(pen, 11.5, slate.chalk)
+// The chosen heat's tiles are on top of the rest, and the tile in hand is on top of those of its
+// size. Its ring goes round the largest mark of its blend, so that it hides none.
+fn draw_tiles(pen: CanvasRenderingContext2D, scene: Scene) {
+  for tile in scene.tiles.sorted_by(it => (it.recipe.heat == scene.heat, scene.in_hand == it)) {
+    radius = radius_for(tile.recipe.heat == scene.heat)
+    at(pen, tile.recipe.blend, () => marks.draw_chip(pen, tile.finish, radius: radius))
+  }
+
+  mix = scene.in_hand?.recipe.blend else return
+  is_large = scene.tiles.any(tile => tile.recipe.blend == mix and tile.recipe.heat == scene.heat)
+  at(pen, mix, () => marks.draw_ring(pen, radius_for(is_large) + 1.5, slate.chalk))
+}
+
+fn radius_for(is_at_chosen_heat: Bool) -> F64 {
+  if is_at_chosen_heat { marks.chip_radius } else { marks.small_chip_radius }
 }
 
 // Three lines cross at the mix, and each runs out to its bucket's scale.

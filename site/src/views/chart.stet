@@ -10,6 +10,7 @@ import ../studio
 pub view Chart() {
   live shown = Scene {
     tiles: studio.tiles,
+    heat: studio.progress.heat,
     load: hand.load,
     mix: studio.mix,
     in_hand: studio.tile_in_hand,
@@ -58,6 +59,8 @@ view Key() {
         {surface.name}
       </li>
     }
+    <li><b class="chip"></b>"{studio.progress.heat.label()}, on top"</li>
+    <li><b class="chip other"></b>"other heats, smaller"</li>
     <li><b class="ring"></b>"your mix"</li>
   </ul>
 }

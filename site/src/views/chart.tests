@@ -1,7 +1,7 @@
-import test_tabs { TestColor, wait }
+import test_tabs { TestColor, css, wait }
 import ../helpers {
-  all_firings, color_near, fire_ring, open_saved, open_studio, point_at, rack_shown, save_after,
-  save_key, set_mix, tap,
+  all_firings, color_near, fire_ring, is_key_clear_of, open_saved, open_studio, point_at,
+  rack_shown, save_after, save_key, set_mix, tap,
 }
 
 with test_tabs
@@ -53,4 +53,67 @@ test "the first firing's tiles stay on the chart, in the same colors" {
   tab.store(:unsent, save_key, save_after(all_firings()))
   wait(1s)
   expect rack_shown(tab).size == 24 and color_near(tab, 11, 59, 30) == plum
+}
+
+const first_firing = [
+  (34, 33, 33), (63, 18, 19), (43, 5, 52), (11, 30, 59), (11, 59, 30), (43, 52, 5),
+]
+
+fn is_ink(color: TestColor) -> Bool { max(color.r, max(color.g, color.b)) <= 0x20 }
+
+test "the marks of other heats are smaller, and the key says so" {
+  set_time_limit(120s)
+  tab = open_saved(save_after(all_firings()[..2]))
+  set_mix(tab, 90, 5)
+  wait(100ms)
+  expect tab.texts(css(".key li"))[4..6] == ["1240 °C, on top", "other heats, smaller"]
+
+  // A mark's dark edge is 8.6 pixels from its middle, or 5.2 if it's small.
+  for (a, b, c) in first_firing {
+    expect is_ink(color_near(tab, a, b, c, right: 8.4))
+    expect not is_ink(color_near(tab, a, b, c, right: 5.2))
+  }
+
+  tab.click("1270 °C")
+  wait(100ms)
+  expect tab.texts(css(".key li"))[4] == "1270 °C, on top"
+  for (a, b, c) in first_firing {
+    expect not is_ink(color_near(tab, a, b, c, right: 8.9))
+    expect is_ink(color_near(tab, a, b, c, right: 5.0))
+  }
+
+  expect color_near(tab, 63, 18, 19, right: 6.5) == chalk
+}
+
+test "the chosen heat's tile covers another of its blend, even in hand, and is the one to tap" {
+  set_time_limit(120s)
+  tab = open_saved(save_after(all_firings()[..2]))
+  (pale, pale_middle) = (color_near(tab, 34, 33, 33), color_near(tab, 34, 33, 33, right: 2.0))
+  tab.click("1300 °C")
+  fire_ring(tab, "1300 °C")
+  expect color_near(tab, 34, 33, 33) != pale and tab.is_checked("1300 °C")
+
+  tab.click(css(".shelf:nth-child(2) li:first-child button"))
+  tab.click("1240 °C")
+  wait(100ms)
+  expect color_near(tab, 34, 33, 33) == pale
+  expect color_near(tab, 34, 33, 33, right: 2.0) == pale_middle
+  expect color_near(tab, 34, 33, 33, right: 9.9) == chalk
+  tap(tab, 34, 33, 33)
+  expect tab.texts(css(".inspector .recipe")) == ["A 34 · B 33 · C 33 at 1240 °C"]
+
+  // With no tile at the chosen heat, the latest is on top.
+  tab.click("1180 °C")
+  tap(tab, 34, 33, 33)
+  expect tab.texts(css(".inspector .recipe")) == ["A 34 · B 33 · C 33 at 1300 °C"]
+}
+
+test "the key covers none of the triangle at any width" {
+  set_time_limit(120s)
+  tab = open_studio()
+  for width in [320, 390, 520, 560, 700, 720, 900, 1080, 1100, 1280, 1920] {
+    tab.resize(width, 800)
+    expect is_key_clear_of(tab, css("#chart"))
+    expect not tab.overflows_horizontally(css("html, .key"))
+  }
 }

@@ -13,14 +13,8 @@ canvas { position: absolute; inset: 0; width: 100%; height: 100% }
   rotate: 45deg;
 }
 
-.key { max-width: 9.5rem; text-wrap: balance }
 .key b { flex: none; width: 1rem; height: 1rem; line-height: 1 }
 .star { color: #ffd98a; font-size: 1.125rem }
 .ring { border: 3px solid #fff; border-radius: 50% }
 .border { border: 2px solid var(--chalk); border-radius: 3px }
 .key .contour { height: 1px; background: var(--dust) }
-
-/* Where the corner beside the triangle is too small for the key, it goes below. */
-@container (width < 31rem) {
-  .key { position: static; display: flex; flex-wrap: wrap; column-gap: 0.75rem; max-width: none }
-}

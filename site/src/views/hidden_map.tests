@@ -1,8 +1,8 @@
 import math { tau }
 import test_tabs { BrowserTab, TestColor, css, wait }
 import ../helpers {
-  all_firings, fire_pot, open_kiln, open_saved, open_studio, pot_of, save_after, spot_on,
-  use_up_tiles,
+  all_firings, fire_pot, is_key_clear_of, open_kiln, open_saved, open_studio, pot_of, save_after,
+  spot_on, use_up_tiles,
 }
 import ../chart/layout
 import ../rules/blend { Blend, Share }
@@ -167,14 +167,7 @@ test "the key explains the thin lines, and covers none of the triangle at any wi
 
   for width in [320, 390, 520, 560, 700, 720, 900, 1080, 1100, 1280, 1920] {
     tab.resize(width, 800)
-    (map, key) = (tab.bounding_box(css(".map")), tab.bounding_box(css(".key")))
-    scale = layout.width / map.width
-
-    // The key is below the map, or its nearest corner is well to the left of the triangle's frame.
-    corner =
-      layout.from_canvas((key.x + key.width - map.x) * scale, (key.y + key.height - map.y) * scale)
-    expect key.y >= map.y + map.height - 0.5
-      or (corner.x < 0.0 and corner.y < 0.0 and not corner.is_on_chart(slack: 5.0))
+    expect is_key_clear_of(tab, css(".map"))
     expect not tab.overflows_horizontally(css("html, .key"))
   }
 

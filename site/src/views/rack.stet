@@ -39,7 +39,7 @@ view FiredTile(tile: Piece) {
     class="plain fired-tile"
     aria-label="{tile.recipe.label()}: {tile.finish.name()}, a {@kinship.name}"
     aria-pressed={studio.tile_in_hand == tile}
-    on.click={studio.pick_up(tile)}
+    on.click={studio.pick_up(tile.recipe)}
   >
     <TilePicture piece={tile}/>
     <span class="stamp"><Dots kinship={@kinship}/></span>
