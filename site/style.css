@@ -81,7 +81,7 @@ dialog h2 { margin-bottom: 0.75rem; font-size: 1.5rem }
   display: flex;
   align-items: center;
   gap: 0.5rem;
-  margin: 0 0 0.25rem;
+  margin: 0 0 0.125rem;
   color: var(--dust);
   font-size: 0.8125rem;
 }

@@ -48,10 +48,7 @@ pub fn draw(pen: CanvasRenderingContext2D, answer: Answer) {
   slate.draw_frame(pen)
   slate.draw_scales(pen)
   buckets.draw_buckets(pen)
-  for tile in answer.tiles {
-    at(pen, tile.recipe.blend, () => marks.draw_chip(pen, tile.finish))
-  }
-
+  for tile in answer.tiles { at(pen, tile.recipe.blend, () => marks.draw_dot(pen)) }
   trace_border(pen, answer.twins)
   pen.line_cap = :round
   marks.stroke_boldly(pen, slate.chalk)

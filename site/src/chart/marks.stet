@@ -25,7 +25,7 @@ pub fn draw_wash(pen: CanvasRenderingContext2D, look: Finish) {
 }
 
 // A fired tile, with a sign for its surface.
-pub fn draw_chip(pen: CanvasRenderingContext2D, look: Finish, radius: F64 = chip_radius) {
+pub fn draw_chip(pen: CanvasRenderingContext2D, look: Finish, radius: F64) {
   paint = color.of_finish(look)
   trace_circle(pen, 0.0, 0.0, radius)
   pen.fill_style = paint.css()
@@ -38,6 +38,17 @@ pub fn draw_chip(pen: CanvasRenderingContext2D, look: Finish, radius: F64 = chip
   pen.scale(radius / chip_radius, radius / chip_radius)
   draw_sign(pen, look.surface, if is_pale { ink } else { chalk })
   pen.restore()
+}
+
+// A fired tile on the hidden map, which already shows its finish. It's small, and the color of
+// clay, so that it can't be taken for part of the twins' outline.
+pub fn draw_dot(pen: CanvasRenderingContext2D) {
+  trace_circle(pen, 0.0, 0.0, 2.2)
+  pen.fill_style = "#c98f5e"
+  pen.fill()
+  pen.line_width = 1
+  pen.stroke_style = ink
+  pen.stroke()
 }
 
 pub fn draw_sign(pen: CanvasRenderingContext2D, surface: Surface, paint: Str) {

@@ -49,7 +49,7 @@ fn draw_washes(pen: CanvasRenderingContext2D, tiles: [Piece]) {
 fn draw_tiles(pen: CanvasRenderingContext2D, scene: Scene) {
   for tile in scene.tiles.sorted_by(it => (it.recipe.heat == scene.heat, scene.in_hand == it)) {
     radius = radius_for(tile.recipe.heat == scene.heat)
-    at(pen, tile.recipe.blend, () => marks.draw_chip(pen, tile.finish, radius: radius))
+    at(pen, tile.recipe.blend, () => marks.draw_chip(pen, tile.finish, radius))
   }
 
   mix = scene.in_hand?.recipe.blend else return

@@ -12,7 +12,6 @@
 
 #chart { display: block; width: 100% }
 
-.key li { margin-bottom: 0.125rem }
 .key canvas { width: 1.25rem; border-radius: 50%; background: #4a3e35 }
 .chip { width: 1.25rem; height: 1.25rem; border-radius: 50%; background: #7d6e61 }
 .chip.other { scale: 0.6 }

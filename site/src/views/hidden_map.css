@@ -17,4 +17,5 @@ canvas { position: absolute; inset: 0; width: 100%; height: 100% }
 .star { color: #ffd98a; font-size: 1.125rem }
 .ring { border: 3px solid #fff; border-radius: 50% }
 .border { border: 2px solid var(--chalk); border-radius: 3px }
+.dot { border-radius: 50%; background: #c98f5e; scale: 0.375 }
 .key .contour { height: 1px; background: var(--dust) }

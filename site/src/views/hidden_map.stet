@@ -76,6 +76,7 @@ pub view HiddenMap(mystery: Puzzle, pot: Piece) {
       <li><b class="star">"★"</b>"Her blend"</li>
       <li><b class="ring"></b>"Your pot, at {pot.recipe.heat.label()}"</li>
       <li><b class="border"></b>{@shown.twins.size.with_noun("twin", "twins")}</li>
+      <li><b class="dot"></b>"Tiles at this heat"</li>
       <li>
         <b class="contour"></b>
         "Thin lines join blends that melt at the same heat, {terrain.contour_step.to_fixed(0)}° apart"

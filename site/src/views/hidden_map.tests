@@ -6,9 +6,11 @@ import ../helpers {
 }
 import ../chart/layout
 import ../rules/blend { Blend, Share }
+import ../rules/game { Game }
 import ../rules/move { Move }
 import ../rules/puzzle { BowlNumber, Puzzle }
 import ../rules/recipe { Heat, Recipe }
+import ../rules/spread
 
 with test_tabs
 
@@ -137,6 +139,28 @@ test "a twin is ringed at its own heat, and not at another where its blend is a 
   expect tab.texts(css(".score")) == ["92% like the bowl"]
 }
 
+test "tiles that crowd the twins are dots, and leave the outline clear" {
+  set_time_limit(120s)
+  edge = twins(:highest).max_by(mix => mix.c - mix.b) else panic("there are twins")
+  var played = Game(), moves: List<Move> = [:set_heat(:highest)]
+  played.set_heat(:highest)
+  for _ in 0..4 {
+    spread.fill_load(edit played, edge)
+    moves += [Move.fill_load(edge), Move.fire_load(played.next_firing())]
+    expect played.fire()
+  }
+
+  tab = open_saved(save_after(moves + [pot_of(20, 70, :lowest), :open_kiln]))
+  tab.click("The hidden map")
+  wait(1s)
+  expect color_on(tab, "#answer", edge.a, edge.b, edge.c, right: 2.0).r == 0xf1
+  expect color_on(tab, "#answer", edge.a, edge.b, edge.c, right: 9.0).a == 0
+
+  far = played.firings[0].blends[3]
+  expect color_on(tab, "#answer", far.a, far.b, far.c).a == 255
+  expect color_on(tab, "#answer", far.a, far.b, far.c, right: 3.0).a == 0
+}
+
 // Whatever a glaze's color, it's far from white or far from black, and the ring has both.
 test "the ring is white between dark edges all the way round, on persimmon and around her star" {
   set_time_limit(120s)
@@ -162,6 +186,7 @@ test "the key explains the thin lines, and covers none of the triangle at any wi
   expect tab.texts(css(".key li"))[1..] == [
     "Your pot, at 1270 °C",
     "149 twins",
+    "Tiles at this heat",
     "Thin lines join blends that melt at the same heat, 25° apart",
   ]
 
