@@ -5,5 +5,6 @@ limits site
   may connect to self
   // A puzzle holds its answer, so the rest of the page gets one only once the kiln is open.
   only site/src/potter may use site/src/rules/puzzle.Puzzle.numbered
+  only site/src/potter may use site/src/rules/puzzle_set.PuzzleSet.numbered
 
 ui site/

@@ -4,6 +4,7 @@
 import ./blend { Blend }
 import ./finish { Finish }
 import ./puzzle { BowlNumber, Puzzle }
+import ./puzzle_set { PuzzleSet, SetNumber }
 import ./recipe { Heat, Recipe }
 
 fn described(number: BowlNumber) -> Text {
@@ -33,19 +34,19 @@ fn Fingerprint.add_piece(edit self, mystery: Puzzle, bowl: Finish, fired: Recipe
   @add(look.likeness(bowl))
 }
 
+fn Fingerprint.add_bowl(edit self, mystery: Puzzle, number: Int, samples: [Blend]) {
+  bowl = mystery.bowl()
+  @add_piece(mystery, bowl, mystery.secret)
+  for i, mix in samples {
+    @add_piece(mystery, bowl, Recipe { blend: mix, heat: Heat.all[(number + i) % 5] })
+  }
+}
+
 // Each bowl's recipe, and 21 blends from all over its chart, at heats that take turns.
 fn fingerprint_of_bowls(first: BowlNumber, last: BowlNumber) -> u32 {
   samples = blend.all().filter(mix => mix.a % 20 == 0 and mix.b % 20 == 0)
   var print = Fingerprint {}
-  for number in first..=last {
-    mystery = Puzzle.numbered(number)
-    bowl = mystery.bowl()
-    print.add_piece(mystery, bowl, mystery.secret)
-    for i, mix in samples {
-      print.add_piece(mystery, bowl, Recipe { blend: mix, heat: Heat.all[(number + i) % 5] })
-    }
-  }
-
+  for number in first..=last { print.add_bowl(Puzzle.numbered(number), number, samples) }
   print.sum
 }
 
@@ -72,4 +73,29 @@ fn fingerprint_of_map(number: BowlNumber) -> u32 {
 test "the first bowls' maps are as they always were, at every blend and heat" {
   expect List.filled_by(8, i => fingerprint_of_map(i + 1))
     == [75550910, 1164743415, 1519376417, 133238093, 928765130, 3808777932, 2167047880, 2386067211]
+}
+
+test "the first set is as it always was" {
+  expect PuzzleSet.numbered(1).bowls.map(it => "{it.secret.label()}: {it.bowl().name()}") == [
+    "A 70 · B 12 · C 18 at 1240 °C: glossy plum",
+    "A 15 · B 51 · C 34 at 1240 °C: runny honey",
+    "A 51 · B 34 · C 15 at 1240 °C: crystalline oxblood",
+  ]
+}
+
+// The same as for a bowl, for each of a set's three.
+fn fingerprint_of_sets(first: SetNumber, last: SetNumber) -> u32 {
+  samples = blend.all().filter(mix => mix.a % 20 == 0 and mix.b % 20 == 0)
+  var print = Fingerprint {}
+  for number in first..=last {
+    for mystery in PuzzleSet.numbered(number).bowls { print.add_bowl(mystery, number, samples) }
+  }
+
+  print.sum
+}
+
+test "every number means the set that it always has" {
+  set_time_limit(120s)
+  expect List.filled_by(3, i => fingerprint_of_sets(i * 333 + 1, i * 333 + 333))
+    == [873271909, 2134709023, 145209593]
 }

@@ -70,7 +70,7 @@ pub fn Puzzle.numbered(number: BowlNumber) -> Puzzle {
   panic("no fair target was found")
 }
 
-fn Puzzle.if_fair(glaze: Glaze, secret: Recipe) -> Puzzle? {
+pub fn Puzzle.if_fair(glaze: Glaze, secret: Recipe) -> Puzzle? {
   bowl = glaze.fire(secret)
   middle = secret.blend
   if bowl.surface == :chalky or min(middle.a, min(middle.b, middle.c)) < family_reach {
@@ -109,7 +109,7 @@ fn surface_of_bowl(number: BowlNumber) -> Surface {
 }
 
 // A good bowl has a strong, clear color, and isn't at the even blend that everyone tries first.
-fn is_worth_finding(glaze: Glaze, secret: Recipe, surface: Surface) -> Bool {
+pub fn is_worth_finding(glaze: Glaze, secret: Recipe, surface: Surface) -> Bool {
   bowl = glaze.fire(secret)
   bowl.surface == surface
     and 50 <= bowl.depth <= 85
