@@ -2,7 +2,7 @@
 // cover whatever a handler asks for.
 import ./blend { Blend }
 import ./game { Firing, Game }
-import ./recipe { Heat, Recipe }
+import ./recipe { Heat, Pots, Recipe }
 import ./spread
 
 pub type Move =
@@ -13,6 +13,7 @@ pub type Move =
   | set_heat(Heat)
   | fire_load(shown: Firing)
   | commit_pot(Recipe)
+  | commit_set(Pots)
   | open_kiln
 
 // A move that isn't allowed now changes nothing.
@@ -63,6 +64,7 @@ pub fn Move.make(self, edit played: Game) {
     :set_heat(heat) => played.set_heat(heat)
     :fire_load(shown) => if shown == played.next_firing() { _ = played.fire() }
     :commit_pot(chosen) => _ = played.commit(chosen)
+    :commit_set(_) => {}  // Only a set has room for three pots.
     :open_kiln => played.open_kiln()
   }
 }

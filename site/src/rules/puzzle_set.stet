@@ -12,9 +12,6 @@ pub type SetNumber = Int where 1 <= it <= last_set
 // This isn't the bowls' series, so no set has a bowl's glaze. Changing it changes every set.
 const series = 4
 
-// A bowl's position in its set. A single bowl's is 0.
-pub type Place = Int where 0 <= it < 3
-
 pub const surfaces = [Surface.glossy, Surface.runny, Surface.crystalline]
 
 // Each bowl is a Puzzle, and so is as fair a target as a single one.

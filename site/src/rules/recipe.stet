@@ -21,3 +21,12 @@ pub Recipe is Json
 pub fn Recipe.pattern(self) -> Int { ((@blend.a * 101 + @blend.b) * 5 + Int(@heat)) * 16 }
 
 pub fn Recipe.label(self) -> Text { "{@blend.label()} at {@heat.label()}" }
+
+// A bowl's position in its set. A single bowl's is 0.
+pub type Place = Int where 0 <= it < 3
+
+// A set's three pots, in the order of its bowls. They're fired together, so they have one heat.
+pub data Pots { blends: [Blend; 3], heat: Heat }
+pub Pots is Json
+
+pub fn Pots.recipe(self, place: Place) -> Recipe { Recipe { blend: @blends[place], heat: @heat } }
