@@ -18,15 +18,22 @@ pub fn Notebook.new() -> Notebook { Notebook {} }
 // A save whose parts haven't been checked yet.
 data Unchecked is Json { games: List<RawJson> = [], latest: RawJson? }
 
-// In a damaged save each game is read by itself, so that a bad one costs no other. Gives none if
-// the text isn't a save at all.
+// Gives none if the text isn't a save at all.
 pub fn read(text: Str) -> Notebook? {
   if json.try_decode<Notebook>(text) is some(whole) { return whole }
 
+  (games, latest) = try salvage<BowlNumber, Game>(text)
+  Notebook { games: Map.of(games, entry => entry), latest: latest else 1 }
+}
+
+// In a damaged save each game is read by itself, so that a bad one costs no other. Gives the good
+// games, and the latest number.
+pub fn salvage<Number: Json + Owned, Played: Json + Owned>(
+  text: Str,
+) -> (List<(Number, Played)>, Number?)? {
   save = try json.try_decode<Unchecked>(text)
-  entries = save.games.filter_map(entry => json.try_decode<(BowlNumber, Game)>(entry.text()))
-  latest = if save.latest is some(raw) { json.try_decode<BowlNumber>(raw.text()) } else { none }
-  Notebook { games: Map.of(entries, entry => entry), latest: latest else 1 }
+  games = save.games.filter_map(entry => json.try_decode<(Number, Played)>(entry.text()))
+  (games, if save.latest is some(raw) { json.try_decode<Number>(raw.text()) } else { none })
 }
 
 // Whether `read` would leave nothing out.
@@ -66,3 +73,5 @@ pub fn Notebook.next_bowl(self, number: BowlNumber) -> BowlNumber {
 
   number % last_bowl + 1
 }
+
+pub fn Notebook.first_unfinished(self) -> BowlNumber { @next_bowl(last_bowl) }
