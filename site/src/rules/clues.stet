@@ -1,9 +1,11 @@
 // All that the player may know about a bowl. The potter's recipe, the hidden map and the pot's
 // finish aren't in it until the kiln has been opened.
-import ./finish { Finish }
+import ./finish { Finish, Likeness }
 import ./game { Game, Piece }
 import ./puzzle { Puzzle }
-import ./recipe { Recipe }
+import ./puzzle_set { PuzzleSet }
+import ./recipe { Pots, Recipe }
+import ./set_game { SetGame }
 
 // `bowl_pattern` places the bowl's crystals and streaks. It comes from her recipe, so that a
 // perfect pot matches them, and is only for the painter.
@@ -27,6 +29,31 @@ pub fn of(mystery: Puzzle, played: Game) -> Clues {
     pot: played.finished_pot(mystery.glaze),
     answer: if played.is_opened { mystery } else { none },
   }
+}
+
+// A set gives the clues of three single bowls, in its order.
+pub fn of_set(mystery: PuzzleSet, played: SetGame) -> List<Clues> {
+  claim result.size == 3
+  claim every place in 0..3 {
+    identical(result[place], of(mystery.bowls[place], played.game_for(place)))
+  }
+
+  List.filled_by(3, place => of(mystery.bowls[place], played.game_for(place)))
+}
+
+// The pot's likeness to its bowl.
+pub fn Clues.score(self) -> Likeness? { @pot.map(pot => pot.finish.likeness(@bowl)) }
+
+// A game's score is its worst pot's.
+pub fn lowest_score(known: [Clues]) -> Likeness? {
+  claim (result is none) == (every clues in known { clues.pot is none })
+  claim if result is some(lowest) {
+    (any clues in known { clues.score() == lowest }) and every clues in known {
+      if clues.score() is some(score) { lowest <= score }
+    }
+  }
+
+  known.filter_map(clues => clues.score()).min()
 }
 
 // Until the kiln is open, two bowls that look alike and have given the same tiles give the same
@@ -57,4 +84,36 @@ pub proof fn a_near_pot_is_a_twin(mystery: Puzzle, played: Game, chosen: Recipe)
 
   spec known = of(mystery, played)
   claim known.pot is some(pot) and finish.kinship_for(pot.finish.likeness(known.bowl)) == :twin
+}
+
+// Until a set's kiln is open, there's no pot, score or answer to be seen for any of its bowls.
+pub proof fn a_set_is_kept_back(mystery: PuzzleSet, played: SetGame) {
+  require not played.is_opened
+
+  spec known = of_set(mystery, played)
+  claim every clues in known { clues.pot is none and clues.answer is none }
+  claim lowest_score(known) is none
+}
+
+// Each of a set's pots is its own blend at the one heat, and is scored only against its own bowl.
+pub proof fn each_pot_has_its_own_score(mystery: PuzzleSet, played: SetGame, chosen: Pots) {
+  require played.is_opened and played.pots == chosen
+
+  spec glaze = mystery.bowls[0].glaze
+  claim every place in 0..3 {
+    pot = glaze.fire(Recipe { blend: chosen.blends[place], heat: chosen.heat })
+    of_set(mystery, played)[place].score() == pot.likeness(glaze.fire(mystery.bowls[place].secret))
+  }
+}
+
+// Every set can be won: at her heat, three blends that are each within 3 points of hers are twins.
+pub proof fn three_near_pots_are_twins(mystery: PuzzleSet, played: SetGame, chosen: Pots) {
+  require played.is_opened and played.pots == chosen
+  require chosen.heat == mystery.bowls[0].secret.heat
+  require every place in 0..3 {
+    mystery.bowls[place].secret.blend.distance(chosen.blends[place]) <= 3
+  }
+
+  claim lowest_score(of_set(mystery, played)) is some(lowest)
+    and finish.kinship_for(lowest) == :twin
 }

@@ -49,7 +49,7 @@ pub view Ending() {
 action copy_report() {
   skip if running
 
-  text = report.write(desk.number, potter.known) else return
+  text = report.write(:bowl(desk.number), [potter.known]) else return
   if await Clipboard.write("{text}\n{window.location.href}") {
     toasts.show("Copied, with a link to this bowl.", kind: :success)
   } else {
