@@ -4,7 +4,9 @@ import ./puzzle_set { SetNumber }
 
 pub type Challenge = bowl(BowlNumber) | set(SetNumber)
 
-pub fn Challenge.noun(self) -> Str { if self is :set(_) { "set" } else { "bowl" } }
+pub fn Challenge.noun(self) -> Str {
+  if self is :set(_) { "set" } else { "bowl" }
+}
 
 pub fn Challenge.number(self) -> Int {
   match self {

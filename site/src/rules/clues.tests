@@ -86,5 +86,5 @@ test "a set's report colors each tile by its best kinship to any bowl" {
   expect report.write(:set(1), known)
     == "Three Buckets of Glaze, set no. 1\n"
       + "🟨🟨🟨⬛⬛⬛\n".repeat(4)
-      + "My set was a stranger: 100%, 0% and 58%."
+      + "My set was a stranger: 100%, 50% and 0%."
 }

@@ -9,8 +9,9 @@ import ./recipe { Heat, Recipe }
 pub const last_set = 999
 pub type SetNumber = Int where 1 <= it <= last_set
 
-// This isn't the bowls' series, so no set has a bowl's glaze. Changing it changes every set.
-const series = 4
+// This isn't the bowls' series, so no set has a bowl's glaze. It was picked for its first set,
+// which is handsome and isn't given away by the first fill. Changing it changes every set.
+const series = 16
 
 pub const surfaces = [Surface.glossy, Surface.runny, Surface.crystalline]
 
