@@ -25,10 +25,13 @@ h1, h2 { font-family: var(--font-heading); font-weight: 500; letter-spacing: 0 }
 
 main {
   display: grid;
-  grid-template-columns: minmax(0, 22fr) minmax(0, 35fr) minmax(22rem, 22fr);
+  grid-template-columns: minmax(var(--least-table, 0), 22fr) minmax(0, 35fr) minmax(22rem, 22fr);
   gap: 1.25rem;
   align-items: start;
 }
+
+/* A set's three bowls stand side by side. */
+main:has(.bowls) { --least-table: 19rem }
 
 .table-side, .bench, .kiln-side {
   display: grid;

@@ -5,7 +5,7 @@ import ./desk
 import ./mixes
 import ./studio
 import ./views/advice { Advice }
-import ./views/bowl { Bowl }
+import ./views/bowl { Bowl, Bowls }
 import ./views/chart { Chart }
 import ./views/ending { Ending }
 import ./views/inspector { Inspector, Story }
@@ -31,9 +31,9 @@ claim never uses Storage.set except [desk.play, mixes.remember]
 view Page() {
   <div class="studio dark">
     <Masthead/>
-    <main key={desk.number}>
+    <main key={desk.current}>
       <div class="table-side">
-        <Bowl/>
+        if desk.is_set { <Bowls/> } else { <Bowl/> }
         if studio.tile_in_hand is some(tile) { <Inspector tile={tile}/> } else { <Story/> }
       </div>
       <div class="bench" tabindex="-1">

@@ -1,13 +1,21 @@
-// The saved notebook, and the bowl that this tab has it open at. The address holds the bowl's
-// number, so a bowl can be shared, and Back works.
+// The saved games, and the bowl or set that this tab has open. The address holds its number, so it
+// can be shared, and Back works.
 import router
 import storage
 import widgets/toasts
+import ./rules/challenge { Challenge }
+import ./rules/game { Game }
 import ./rules/move { Move }
 import ./rules/notebook { Notebook }
 import ./rules/puzzle { BowlNumber, last_bowl }
+import ./rules/puzzle_set { SetNumber, last_set }
+import ./rules/recipe { Place }
+import ./rules/set_book { SetBook }
 
+// Every key that the games are saved under begins with this one.
 pub const key = "three-buckets-of-glaze"
+const sets_key = key + "-sets"
+const latest_key = key + "-set-is-latest"
 
 // The first release saved in :local, where a browser that's killed can lose a minute of moves. That
 // save is only read now, and the first move carries it over.
@@ -21,22 +29,62 @@ live saved = storage.slot(
   on.outside_change: check_save(),
 )
 
+live saved_sets = storage.slot(
+  sets_key,
+  SetBook(),
+  from_text: set_book.read,
+  area: :unsent,
+  on.outside_change: check_save(),
+)
+
+// This is only written along with a game, whose slot says if the browser won't save.
+live set_is_latest = storage.slot(latest_key, false, area: :unsent, shows_notice: false)
+
 pub live book = @saved.value
-pub live number: BowlNumber = number_in_address() else @book.latest
+pub live sets = @saved_sets.value
+pub live current: Challenge = in_address() else last_played()
+pub live is_set = @current is :set(_)
 
-fn number_in_address() -> BowlNumber? { BowlNumber.of(try (try router.query("bowl")).to_int()) }
+// An address that names both is read as the bowl's.
+fn in_address() -> Challenge? {
+  if router.query("bowl") is some(text) { return :bowl(try BowlNumber.of(try text.to_int())) }
+  :set(try SetNumber.of(try (try router.query("set")).to_int()))
+}
 
-pub fn address_of(bowl: BowlNumber) -> Href { "?bowl={bowl}" }
+fn last_played() -> Challenge {
+  if @set_is_latest.value { :set(@sets.latest) } else { :bowl(@book.latest) }
+}
+
+pub fn address_of(played: Challenge) -> Href {
+  match played {
+    :bowl(number) => "?bowl={number}"
+    :set(number) => "?set={number}"
+  }
+}
+
+// The game as one of its bowls sees it.
+pub fn game_for(played: Challenge, place: Place) -> Game {
+  match played {
+    :bowl(number) => @book.game_for(number)
+    :set(number) => @sets.game_for(number).game_for(place)
+  }
+}
+
+pub fn next_bowl() -> Challenge {
+  :bowl(if @current is :bowl(number) { @book.next_bowl(number) } else { @book.first_unfinished() })
+}
 
 task complete_address {
   restart on router.url
 
-  if number_in_address() is not none { return }
+  if in_address() is not none { return }
   if router.query("bowl") is not none {
     toasts.show("There’s no such bowl. They’re numbered from 1 to {last_bowl}.")
+  } else if router.query("set") is not none {
+    toasts.show("There’s no such set. They’re numbered from 1 to {last_set}.")
   }
 
-  router.replace(address_of(@number))
+  router.replace(address_of(@current))
 }
 
 var has_warned = false
@@ -44,15 +92,23 @@ var has_warned = false
 task check_first_save { check_save() }
 
 fn check_save() {
-  text = Storage.get(:unsent, key) else Storage.get(:local, key) else return
-  if @has_warned or notebook.is_sound(text) { return }
+  if @has_warned or is_all_sound() { return }
 
   @has_warned = true
   toasts.show("Some saved games couldn’t be read, and are left out.", kind: :warning, duration: 0s)
 }
 
+fn is_all_sound() -> Bool {
+  if Storage.get(:unsent, sets_key) is some(text) and not set_book.is_sound(text) { return false }
+  notebook.is_sound(Storage.get(:unsent, key) else Storage.get(:local, key) else return true)
+}
+
 // The move is made on the newest save, in case another tab has played meanwhile.
 pub fn play(move: Move) {
-  bowl = @number
-  @saved.change(it => it.play(bowl, move))
+  match copy @current {
+    :bowl(number) => @saved.change(it => it.play(number, move))
+    :set(number) => @saved_sets.change(it => it.play(number, move))
+  }
+
+  @set_is_latest.set(@is_set)
 }

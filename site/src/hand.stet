@@ -24,7 +24,7 @@ pub live load = match @held?.grip {
 const slack = 5.0
 
 task let_go {
-  restart on desk.number
+  restart on desk.current, studio.place
 
   @held = none
 }

@@ -7,7 +7,9 @@ import ./rules/game { Game }
 import ./rules/move { Move }
 import ./rules/notebook { Notebook }
 import ./rules/puzzle { BowlNumber }
+import ./rules/puzzle_set { SetNumber }
 import ./rules/recipe { Heat, Recipe }
+import ./rules/set_book { SetBook }
 
 pub fn open_studio(address: Str = "/") -> BrowserTab {
   tab = open_tab(address)
@@ -124,3 +126,23 @@ pub fn open_saved(save: Str, address: Str = "/", browser: Str = "tab") -> Browse
   wait(1s)
   tab
 }
+
+pub const sets_key = "three-buckets-of-glaze-sets"
+
+pub fn set_save_after(moves: [Move], number: SetNumber = 1) -> Text {
+  var book = SetBook()
+  for move in moves { book.play(number, move) }
+  json.encode(book)
+}
+
+// Opens a set, as these moves would leave it.
+pub fn open_set(moves: [Move], number: SetNumber = 1, browser: Str = "tab") -> BrowserTab {
+  tab = open_tab("/?set={number}", browser: browser)
+  tab.store(:unsent, sets_key, set_save_after(moves, number: number), is_heard: false)
+  tab.reload()
+  tab.set_frame_rate(10)
+  wait(1s)
+  tab
+}
+
+pub fn choose(tab: BrowserTab, surface: Str) { tab.click("The {surface} bowl") }

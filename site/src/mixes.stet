@@ -1,28 +1,37 @@
-// The mix that was last set for each bowl. Each is saved under a key of its own, apart from the
-// notebook, so one that's stale or can't be read costs no game and no other bowl's mix.
+// The mix that was last set for each bowl, single or in a set. Each is saved under a key of its
+// own, apart from the games, so one that's stale or can't be read costs no game and no other mix.
 import json
 import widgets/toasts
 import ./desk
 import ./rules/blend { Blend }
-import ./rules/puzzle { BowlNumber }
+import ./rules/challenge { Challenge }
+import ./rules/puzzle_set
+import ./rules/recipe { Place }
 
 // Mixes that the browser wouldn't save last as long as this page does.
-var unsaved = Map<BowlNumber, Blend>()
+var unsaved = Map<(Challenge, Place), Blend>()
 
-fn key_for(bowl: BowlNumber) -> Text { "three-buckets-mix/{bowl}" }
-
-pub fn recall(bowl: BowlNumber) -> Blend { @unsaved.get(bowl) else read(bowl) else blend.even }
-
-fn read(bowl: BowlNumber) -> Blend? {
-  json.try_decode<Blend>(try Storage.get(:unsent, key_for(bowl)))
+fn key_for(played: Challenge, place: Place) -> Text {
+  match played {
+    :bowl(number) => "three-buckets-mix/{number}"
+    :set(number) => "three-buckets-mix/set/{number}/{puzzle_set.surfaces[place].name}"
+  }
 }
 
-pub fn remember(bowl: BowlNumber, mix: Blend) {
-  // It never writes over the notebook, or a copy that's kept of it.
+pub fn recall(played: Challenge, place: Place) -> Blend {
+  @unsaved.get((played, place)) else read(played, place) else blend.even
+}
+
+fn read(played: Challenge, place: Place) -> Blend? {
+  json.try_decode<Blend>(try Storage.get(:unsent, key_for(played, place)))
+}
+
+pub fn remember(played: Challenge, place: Place, mix: Blend) {
+  // It never writes over the games, or a copy that's kept of them.
   claim before Storage.set(_, key, _) { not key.starts_with(desk.key) }
 
-  if Storage.set(:unsent, key_for(bowl), json.encode(mix)) {
-    _ = @unsaved.swap_remove(bowl)
+  if Storage.set(:unsent, key_for(played, place), json.encode(mix)) {
+    _ = @unsaved.swap_remove((played, place))
     return
   }
 
@@ -30,5 +39,5 @@ pub fn remember(bowl: BowlNumber, mix: Blend) {
     toasts.show("This browser couldn’t save your mix.", kind: :warning)
   }
 
-  @unsaved[bowl] = mix
+  @unsaved[(played, place)] = mix
 }

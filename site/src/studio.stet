@@ -8,33 +8,40 @@ import ./rules/finish { Kinship }
 import ./rules/game { Piece, tiles_per_firing }
 import ./rules/move { Move }
 import ./rules/puzzle { Puzzle }
-import ./rules/recipe { Heat, Recipe }
+import ./rules/recipe { Heat, Place, Recipe }
 
 const test_firing_time = 1.5s
 pub const pot_firing_time = 3s
 pub const opening_time = 2.6s
 
+// Which of a set's bowls is chosen. All that's said below of a bowl, its mix or its pot is about
+// that one.
+pub live place: Place = if desk.is_set { @chosen_place } else { 0 }
+var chosen_place: Place = 0
+
 // The blend that's in the mixing cup. It follows a drag, which only counts once it's let go. This
-// tab keeps its own, whatever another tab sets.
-pub live mix: Blend = @dragged_mix else @settled_mix
-var settled_mix = blend.even
+// tab keeps its own for each bowl, whatever another tab sets.
+pub live mix: Blend = @dragged_mix else @settled_mixes[@place]
+var settled_mixes = [blend.even; 3]
 var dragged_mix: Blend? = none
 
 // The recipe of the tile that the player has picked up to look at.
 var picked: Recipe? = none
 
-pub live progress = desk.book.game_for(desk.number)
-pub live bowl = potter.known.bowl
+pub live progress = desk.game_for(desk.current, @place)
+pub live known = potter.known[@place]
+pub live bowl = @known.bowl
+pub live bowl_name: Text = if desk.is_set { "the {@bowl.surface.name} bowl" } else { "the bowl" }
 pub live stage = @progress.stage()
-pub live tiles = potter.known.tiles
+pub live tiles = @known.tiles
 pub live shelves = @tiles.chunks(tiles_per_firing).list()
-pub live pot = potter.known.pot
+pub live pot = @known.pot
 pub live is_firing = fire_load.running or fire_pot.running
 pub live is_opening = open_kiln.running
 
 // The verdict and the secret are held back until the last brick of the door is out.
 pub live judged_pot: Piece? = if @is_opening { none } else { @pot }
-pub live answer: Puzzle? = if @is_opening { none } else { potter.known.answer }
+pub live answer: Puzzle? = if @is_opening { none } else { @known.answer }
 
 // Until another is picked up, the tile in hand is the best of the latest firing, or the best of
 // them all when the firings are over.
@@ -48,12 +55,13 @@ fn best_tile() -> Piece? {
 
 // A firing that's under way mustn't end up in the next bowl's game.
 task clear_table {
-  restart on desk.number
+  restart on desk.current
 
   fire_load.stop()
   fire_pot.stop()
   open_kiln.stop()
-  @settled_mix = mixes.recall(desk.number)
+  @chosen_place = 0
+  for i in 0..potter.known.size { @settled_mixes[i] = mixes.recall(desk.current, Place(i)) }
   @dragged_mix = none
   @picked = none
 }
@@ -61,6 +69,14 @@ task clear_table {
 pub fn likeness_of(piece: Piece) -> finish.Likeness { piece.finish.likeness(@bowl) }
 
 pub fn kinship_of(piece: Piece) -> Kinship { finish.kinship_for(likeness_of(piece)) }
+
+pub fn choose_bowl(chosen: Place) {
+  // Choosing changes no game, and no mix.
+  claim never uses Storage.set
+
+  @chosen_place = chosen
+  @dragged_mix = none
+}
 
 pub fn pick_up(tile: Recipe) { @picked = tile }
 
@@ -78,9 +94,9 @@ pub fn set_mix(chosen: Blend) {
   // Setting the mix is no move, so it changes no game.
   claim never uses Storage.set except [mixes.remember]
 
-  @settled_mix = chosen
+  @settled_mixes[@place] = chosen
   @dragged_mix = none
-  mixes.remember(desk.number, chosen)
+  mixes.remember(desk.current, @place, chosen)
 }
 
 pub fn drag_mix(to: Blend) { @dragged_mix = to }

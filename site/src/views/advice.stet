@@ -1,4 +1,5 @@
 // A line above the chart that says what to do next.
+import ../desk
 import ../rules/game { Piece }
 import ../studio
 
@@ -22,6 +23,10 @@ fn testing_advice() -> Text {
   }
 
   if studio.tiles.any(tile => studio.kinship_of(tile) == :twin) {
+    if desk.is_set {
+      return "You’ve fired a twin of {studio.bowl_name}! Test close around it, or turn to the other two."
+    }
+
     return "You’ve fired a twin! Test close around it, and see how near to perfect you can get."
   }
 
@@ -29,7 +34,7 @@ fn testing_advice() -> Text {
     return "Nothing has melted yet. Try more heat, or other blends."
   }
 
-  "Pick up each tile to compare it with the bowl, and then load six more."
+  "Pick up each tile to compare it with {studio.bowl_name}, and then load six more."
 }
 
 fn verdict(pot: Piece) -> Text {

@@ -1,16 +1,40 @@
-// The bowl that the potter left.
+// The bowl that the potter left, or the three of a set.
 import ../desk
 import ../potter
+import ../rules/recipe { Place }
 import ../studio
 import ./pieces { PotPicture }
 
 pub view Bowl() {
   <figure class="bowl">
-    <PotPicture look={studio.bowl} pattern={potter.known.bowl_pattern}/>
+    <PotPicture look={studio.bowl} pattern={studio.known.bowl_pattern}/>
     <figcaption>
-      <small>"The potter’s bowl, no. {desk.number}"</small>
+      <small>"The potter’s bowl, no. {desk.current.number()}"</small>
       <h2 class="finish-name">{studio.bowl.name()}</h2>
       if studio.answer is some(answer) { <p class="secret">{answer.secret.label()}</p> }
     </figcaption>
   </figure>
+}
+
+pub view Bowls() {
+  <fieldset class="bowls">
+    <legend><small>"The potter’s set, no. {desk.current.number()}"</small></legend>
+    for i, known in potter.known key i {
+      <label>
+        <input
+          type="radio"
+          name="bowl"
+          aria-label="The {known.bowl.surface.name} bowl"
+          checked={studio.place == i}
+          on.change={studio.choose_bowl(Place(i))}
+        />
+        <PotPicture look={known.bowl} pattern={known.bowl_pattern} width={400}/>
+        <span class="finish-name">{known.bowl.name()}</span>
+        if not studio.is_opening and known.answer is some(answer) {
+          <span class="secret">{answer.secret.label()}</span>
+        }
+      </label>
+    }
+    <p>"She fired all three together, at one heat."</p>
+  </fieldset>
 }

@@ -20,7 +20,7 @@ pub view Collection(on.close) {
       <ul>
         for number in @numbers {
           <li>
-            <a href={desk.address_of(number)} on.click={on.close()}>
+            <a href={desk.address_of(:bowl(number))} on.click={on.close()}>
               <Entry number={number} played={desk.book.game_for(number)}/>
             </a>
           </li>
@@ -32,7 +32,7 @@ pub view Collection(on.close) {
 }
 
 view Entry(number: BowlNumber, played: Game) {
-  live known = potter.known_about(number)
+  live known = potter.known_about(:bowl(number))[0]
 
   if @known.pot is some(pot) {
     likeness = pot.finish.likeness(@known.bowl)

@@ -36,9 +36,7 @@ pub view Ending() {
       </tabs.Tabs>
       <div class="row">
         <button on.click={copy_report()}>"Copy result"</button>
-        <a class="button primary" href={desk.address_of(desk.book.next_bowl(desk.number))}>
-          "Next bowl"
-        </a>
+        <a class="button primary" href={desk.address_of(desk.next_bowl())}>"Next bowl"</a>
       </div>
     </footer>
   } else {
@@ -49,7 +47,7 @@ pub view Ending() {
 action copy_report() {
   skip if running
 
-  text = report.write(:bowl(desk.number), [potter.known]) else return
+  text = report.write(desk.current, potter.known) else return
   if await Clipboard.write("{text}\n{window.location.href}") {
     toasts.show("Copied, with a link to this bowl.", kind: :success)
   } else {

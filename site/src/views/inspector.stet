@@ -1,4 +1,6 @@
 // One fired tile, held up to the bowl.
+import ../desk
+import ../potter
 import ../rules/game { Piece }
 import ../studio
 import ./comparison { Comparison, Dots }
@@ -14,7 +16,7 @@ pub view Inspector(tile: Piece) {
         <h2 class="finish-name">{tile.finish.name()}</h2>
         <p class="recipe">{tile.recipe.label()}</p>
         <p class="kinship">
-          "A {@kinship.name} to the bowl, at " <b>"{studio.likeness_of(tile)}%"</b> " "
+          "A {@kinship.name} to {studio.bowl_name}, at " <b>"{studio.likeness_of(tile)}%"</b> " "
           <Dots kinship={@kinship}/>
         </p>
         if studio.progress.pot is none {
@@ -28,6 +30,15 @@ pub view Inspector(tile: Piece) {
         }
       </div>
     </header>
+    if desk.is_set {
+      <ul class="likenesses" aria-label="Its likeness to each bowl">
+        for i, known in potter.known key i {
+          <li class.chosen={studio.place == i}>
+            "{known.bowl.surface.name} " <b>"{tile.finish.likeness(known.bowl)}%"</b>
+          </li>
+        }
+      </ul>
+    }
     <Comparison look={tile.finish}/>
   </section>
 }
@@ -35,15 +46,25 @@ pub view Inspector(tile: Piece) {
 pub view Story() {
   <section class="story panel">
     <p>
-      "The potter is gone. She left this bowl, and three buckets of glaze with no labels. Some blend "
-      "of them made it, at some heat."
+      if desk.is_set {
+        "The potter is gone. She left these bowls, and three buckets of glaze with no labels. Each "
+        "bowl has its own blend of them. Choose one to work on."
+      } else {
+        "The potter is gone. She left this bowl, and three buckets of glaze with no labels. Some "
+        "blend of them made it, at some heat."
+      }
     </p>
     <p>
       "You have clay for "
       <b>"four firings of six test tiles"</b>
       ", and then for "
-      <b>"one pot"</b>
-      ". Make it the bowl’s twin."
+      if desk.is_set {
+        <b>"three pots"</b>
+        ". Make a twin of each bowl."
+      } else {
+        <b>"one pot"</b>
+        ". Make it the bowl’s twin."
+      }
     </p>
   </section>
 }

@@ -16,7 +16,10 @@ pub view Masthead() {
     <button class="ghost" on.click={@shows_pots = true}>
       <Icon name={icons.amphora}/><span>"Your pots"</span>
     </button>
-    <a class="button ghost" href={desk.address_of(desk.book.next_bowl(desk.number))}>
+    <a class="button ghost" href={desk.address_of(:set(desk.sets.first_unfinished()))}>
+      <Icon name={icons.layers}/><span>"Try a set"</span>
+    </a>
+    <a class="button ghost" href={desk.address_of(desk.next_bowl())}>
       <Icon name={icons.arrow_right}/><span>"Another bowl"</span>
     </a>
   </header>
