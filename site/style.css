@@ -47,7 +47,7 @@ dialog {
   color: var(--chalk);
 }
 
-dialog.confirm { width: min(26rem, 100% - 2rem) }
+dialog.confirm { width: min(26rem, 100% - 2rem); white-space: pre-line }
 dialog h2 { margin-bottom: 0.75rem; font-size: 1.5rem }
 
 .bench { outline: none }

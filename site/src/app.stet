@@ -12,7 +12,7 @@ import ./views/inspector { Inspector, Story }
 import ./views/kiln { TestFiring }
 import ./views/masthead { Masthead }
 import ./views/mixer { Mixer }
-import ./views/pot { PotChoice, PotReport }
+import ./views/pot { PotChoice, PotReport, SetReport }
 import ./views/rack { Rack }
 
 // The built site works in any folder.
@@ -25,7 +25,14 @@ claim before desk.play(move) {
   }
 }
 
-// No game is saved but by a move, and rules/notebook proves that no move takes anything back.
+// Nor are a set's three.
+claim before desk.play(move) {
+  if move is :commit_set(chosen) {
+    dialog.confirm returned true and pot.is_sure_of_set(chosen) returned true
+  }
+}
+
+// No game is saved but by a move, and the rules prove that no move takes anything back.
 claim never uses Storage.set except [desk.play, mixes.remember]
 
 view Page() {
@@ -42,7 +49,7 @@ view Page() {
       </div>
       <div class="kiln-side">
         if studio.progress.pot is some(chosen) {
-          <PotReport chosen={chosen}/>
+          if desk.is_set { <SetReport/> } else { <PotReport chosen={chosen}/> }
         } else if studio.stage == :choosing {
           <PotChoice/>
         } else {

@@ -74,6 +74,11 @@ pub fn next_bowl() -> Challenge {
   :bowl(if @current is :bowl(number) { @book.next_bowl(number) } else { @book.first_unfinished() })
 }
 
+// A bowl is followed by a bowl, and a set by a set.
+pub fn next_alike() -> Challenge {
+  if @current is :set(number) { :set(@sets.next_set(number)) } else { next_bowl() }
+}
+
 task complete_address {
   restart on router.url
 

@@ -8,7 +8,7 @@ import ./rules/move { Move }
 import ./rules/notebook { Notebook }
 import ./rules/puzzle { BowlNumber }
 import ./rules/puzzle_set { SetNumber }
-import ./rules/recipe { Heat, Recipe }
+import ./rules/recipe { Heat, Pots, Recipe }
 import ./rules/set_book { SetBook }
 
 pub fn open_studio(address: Str = "/") -> BrowserTab {
@@ -146,3 +146,26 @@ pub fn open_set(moves: [Move], number: SetNumber = 1, browser: Str = "tab") -> B
 }
 
 pub fn choose(tab: BrowserTab, surface: Str) { tab.click("The {surface} bowl") }
+
+// The first set's shares of A and B. She fired it at 1210 °C.
+pub const her_glossy = (69, 18)
+pub const her_runny = (47, 39)
+pub const her_crystalline = (13, 70)
+pub const her_set = [her_glossy, her_runny, her_crystalline]
+
+pub fn pots_of(shares: [(Int, Int); 3], heat: Heat) -> Move {
+  var blends = [blend.even; 3]
+  for i, (a, b) in shares { blends[i] = Blend { a: Share(a), b: Share(b), c: Share(100 - a - b) } }
+  :commit_set(Pots { blends, heat })
+}
+
+pub fn mix_pots(tab: BrowserTab, shares: [(Int, Int)], heat: Str) {
+  for i, (a, b) in shares {
+    choose(tab, ["glossy", "runny", "crystalline"][i])
+    set_mix(tab, a, b)
+  }
+
+  tab.click(heat)
+}
+
+pub fn pots_shown(tab: BrowserTab) -> List<Text> { tab.texts(css(".set-pot .recipe")) }

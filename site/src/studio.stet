@@ -4,11 +4,12 @@ import ./desk
 import ./mixes
 import ./potter
 import ./rules/blend { Blend }
-import ./rules/finish { Kinship }
+import ./rules/clues
+import ./rules/finish { Finish, Kinship }
 import ./rules/game { Piece, tiles_per_firing }
 import ./rules/move { Move }
 import ./rules/puzzle { Puzzle }
-import ./rules/recipe { Heat, Place, Recipe }
+import ./rules/recipe { Heat, Place, Pots, Recipe }
 
 const test_firing_time = 1.5s
 pub const pot_firing_time = 3s
@@ -25,23 +26,34 @@ pub live mix: Blend = @dragged_mix else @settled_mixes[@place]
 var settled_mixes = [blend.even; 3]
 var dragged_mix: Blend? = none
 
+// A set's three mixes, at the chosen heat.
+pub live mixed_pots = Pots { blends: all_mixes(), heat: @progress.heat }
+
+fn all_mixes() -> [Blend; 3] {
+  var blends = @settled_mixes
+  blends[@place] = @mix
+  blends
+}
+
 // The recipe of the tile that the player has picked up to look at.
 var picked: Recipe? = none
 
 pub live progress = desk.game_for(desk.current, @place)
 pub live known = potter.known[@place]
 pub live bowl = @known.bowl
-pub live bowl_name: Text = if desk.is_set { "the {@bowl.surface.name} bowl" } else { "the bowl" }
 pub live stage = @progress.stage()
 pub live tiles = @known.tiles
 pub live shelves = @tiles.chunks(tiles_per_firing).list()
 pub live pot = @known.pot
-pub live is_firing = fire_load.running or fire_pot.running
+pub live is_firing = fire_load.running or fire_pot.running or fire_set.running
 pub live is_opening = open_kiln.running
 
 // The verdict and the secret are held back until the last brick of the door is out.
 pub live judged_pot: Piece? = if @is_opening { none } else { @pot }
-pub live answer: Puzzle? = if @is_opening { none } else { @known.answer }
+pub live answers: List<Puzzle> =
+  if @is_opening { [] } else { potter.known.filter_map(it => it.answer) }
+pub live answer: Puzzle? = @answers.get(@place)
+pub live score: finish.Likeness? = if @is_opening { none } else { clues.lowest_score(potter.known) }
 
 // Until another is picked up, the tile in hand is the best of the latest firing, or the best of
 // them all when the firings are over.
@@ -59,11 +71,16 @@ task clear_table {
 
   fire_load.stop()
   fire_pot.stop()
+  fire_set.stop()
   open_kiln.stop()
   @chosen_place = 0
   for i in 0..potter.known.size { @settled_mixes[i] = mixes.recall(desk.current, Place(i)) }
   @dragged_mix = none
   @picked = none
+}
+
+pub fn name_of(hers: Finish) -> Text {
+  if desk.is_set { "the {hers.surface.name} bowl" } else { "the bowl" }
 }
 
 pub fn likeness_of(piece: Piece) -> finish.Likeness { piece.finish.likeness(@bowl) }
@@ -133,6 +150,13 @@ pub action fire_pot(chosen: Recipe) {
   skip if running
 
   desk.play(:commit_pot(chosen))
+  await sleep(pot_firing_time)
+}
+
+pub action fire_set(chosen: Pots) {
+  skip if running
+
+  desk.play(:commit_set(chosen))
   await sleep(pot_firing_time)
 }
 

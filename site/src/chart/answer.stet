@@ -6,25 +6,30 @@ import ../rules/finish
 import ../rules/game { Game, Piece }
 import ../rules/point { Point }
 import ../rules/puzzle { Puzzle }
-import ../rules/recipe { Heat }
+import ../rules/puzzle_set { PuzzleSet }
+import ../rules/recipe { Heat, Place }
+import ../rules/set_game { SetGame }
 import ./buckets
 import ./layout
 import ./marks
 import ./scene { at }
 import ./slate
 
-pub data Answer { twins: List<Blend>, tiles: List<Piece>, secret: Blend, pot: Blend? }
+pub data Answer { twins: List<Blend>, tiles: List<Piece>, stars: List<Blend>, pot: Blend? }
 
-pub fn at_heat(heat: Heat, mystery: Puzzle, tiles: [Piece], pot: Piece) -> Answer {
-  // A piece is marked just at the heat that it was fired at, and her blend at every heat.
+// `bowls` is her one bowl or a set's three, and the twins and the pot are those of the one at `place`.
+pub fn at_heat(heat: Heat, bowls: [Puzzle], place: Place, tiles: [Piece], pot: Piece) -> Answer {
+  require place < bowls.size
+
+  // A piece is marked just at the heat that it was fired at, and her blends at every heat.
   claim result.pot == if pot.recipe.heat == heat { some(pot.recipe.blend) } else { none }
   claim result.tiles == tiles.filter(tile => tile.recipe.heat == heat)
-  claim result.secret == mystery.secret.blend
+  claim result.stars == bowls.map(bowl => bowl.secret.blend)
 
   Answer {
-    twins: mystery.twins_at(heat),
+    twins: bowls[place].twins_at(heat),
     tiles: tiles.filter(tile => tile.recipe.heat == heat),
-    secret: mystery.secret.blend,
+    stars: bowls.map(bowl => bowl.secret.blend),
     pot: if pot.recipe.heat == heat { pot.recipe.blend } else { none },
   }
 }
@@ -33,10 +38,23 @@ pub fn at_heat(heat: Heat, mystery: Puzzle, tiles: [Piece], pot: Piece) -> Answe
 pub proof fn the_ring_agrees_with_the_score(mystery: Puzzle, played: Game, heat: Heat) {
   spec known = clues.of(mystery, played)
   claim if known.pot is some(pot) {
-    shown = at_heat(heat, mystery, known.tiles, pot)
+    shown = at_heat(heat, [mystery], 0, known.tiles, pot)
     is_twin = finish.kinship_for(pot.finish.likeness(known.bowl)) == :twin
     if shown.pot is some(ringed) {
       shown.twins.has(ringed) == is_twin
+    } else {
+      heat != pot.recipe.heat
+    }
+  }
+}
+
+// The same goes for whichever of a set's bowls is chosen.
+pub proof fn each_ring_agrees_with_its_score(mystery: PuzzleSet, played: SetGame, place: Place, heat: Heat) {
+  spec known = clues.of_set(mystery, played)[place]
+  claim if known.pot is some(pot) and known.score() is some(score) {
+    shown = at_heat(heat, mystery.bowls, place, known.tiles, pot)
+    if shown.pot is some(ringed) {
+      shown.twins.has(ringed) == (finish.kinship_for(score) == :twin)
     } else {
       heat != pot.recipe.heat
     }
@@ -53,7 +71,7 @@ pub fn draw(pen: CanvasRenderingContext2D, answer: Answer) {
   pen.line_cap = :round
   marks.stroke_boldly(pen, slate.chalk)
   if answer.pot is some(mix) { at(pen, mix, () => marks.draw_pot_ring(pen)) }
-  at(pen, answer.secret, () => marks.draw_star(pen))
+  for mix in answer.stars { at(pen, mix, () => marks.draw_star(pen)) }
 }
 
 // Each blend is a small hexagon, and the border is the sides that have no twin beyond them.

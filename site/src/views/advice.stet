@@ -1,5 +1,7 @@
 // A line above the chart that says what to do next.
 import ../desk
+import ../potter
+import ../rules/finish { Likeness }
 import ../rules/game { Piece }
 import ../studio
 
@@ -7,9 +9,13 @@ pub view Advice() { <p class="advice" role="status">{advice()}</p> }
 
 fn advice() -> Text {
   if studio.is_firing { return "The kiln is climbing…" }
+  if desk.is_set and studio.score is some(score) { return set_verdict(score) }
   if studio.judged_pot is some(pot) { return verdict(pot) }
   match studio.stage {
     :testing => testing_advice()
+    :choosing if desk.is_set =>
+      "The tiles are used up. Set the mix for {studio.name_of(studio.bowl)}, and then check the "
+        + "other two. One heat fires them all."
     :choosing => "The tiles are used up. Choose a blend and a heat for your one pot."
     :sealed => "The kiln has cooled. There’s nothing left to do but look."
     :opened => "Brick by brick…"
@@ -24,7 +30,7 @@ fn testing_advice() -> Text {
 
   if studio.tiles.any(tile => studio.kinship_of(tile) == :twin) {
     if desk.is_set {
-      return "You’ve fired a twin of {studio.bowl_name}! Test close around it, or turn to the other two."
+      return "You’ve fired a twin of {studio.name_of(studio.bowl)}! Test close around it, or turn to the other two."
     }
 
     return "You’ve fired a twin! Test close around it, and see how near to perfect you can get."
@@ -34,7 +40,7 @@ fn testing_advice() -> Text {
     return "Nothing has melted yet. Try more heat, or other blends."
   }
 
-  "Pick up each tile to compare it with {studio.bowl_name}, and then load six more."
+  "Pick up each tile to compare it with {studio.name_of(studio.bowl)}, and then load six more."
 }
 
 fn verdict(pot: Piece) -> Text {
@@ -44,5 +50,18 @@ fn verdict(pot: Piece) -> Text {
     :sister => "A sister. Side by side they differ, but they belong on the same shelf."
     :cousin => "A cousin. There’s a family likeness, if the light is kind."
     :stranger => "A stranger. It isn’t her bowl, but it will hold soup."
+  }
+}
+
+fn set_verdict(score: Likeness) -> Text {
+  if potter.known.all(known => known.answer?.secret == known.pot?.recipe) {
+    return "Three perfect twins. You’ve found her very recipes."
+  }
+
+  match finish.kinship_for(score) {
+    :twin => "The set is a twin! Even the potter couldn’t tell which three are hers."
+    :sister => "The set is a sister. Side by side they differ, but all six belong on one shelf."
+    :cousin => "The set is a cousin. There’s a family likeness, if the light is kind."
+    :stranger => "The set is a stranger, since it’s only as like hers as its worst pot."
   }
 }

@@ -19,8 +19,9 @@ legend { width: 100%; margin-bottom: 0.375rem; padding: 0; font-weight: 400 }
 
 label {
   position: relative;
-  display: grid;
-  align-content: start;
+  display: flex;
+  flex-direction: column;
+  align-items: stretch;
   gap: 0.125rem;
   padding: 0.25rem 0 0.5rem;
   border-radius: 12px;
@@ -33,4 +34,4 @@ label:has(:checked) { background: #ffffff1c; box-shadow: 0 0 0 1.5px var(--chalk
 label:has(:focus-visible) { outline: 2px solid var(--chalk); outline-offset: 3px }
 input { position: absolute; inset: 0; width: 100%; height: 100%; margin: 0; opacity: 0; cursor: pointer }
 label .finish-name { font: italic 1.0625rem/1.2 var(--font-heading); word-spacing: 100vw }
-label .secret { font-size: 0.75rem }
+label .secret { font-size: 0.75rem; letter-spacing: -0.03em }

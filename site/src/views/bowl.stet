@@ -3,7 +3,7 @@ import ../desk
 import ../potter
 import ../rules/recipe { Place }
 import ../studio
-import ./pieces { PotPicture }
+import ./pieces { PotPicture, set_width }
 
 pub view Bowl() {
   <figure class="bowl">
@@ -28,10 +28,12 @@ pub view Bowls() {
           checked={studio.place == i}
           on.change={studio.choose_bowl(Place(i))}
         />
-        <PotPicture look={known.bowl} pattern={known.bowl_pattern} width={400}/>
+        <PotPicture look={known.bowl} pattern={known.bowl_pattern} width={set_width}/>
         <span class="finish-name">{known.bowl.name()}</span>
-        if not studio.is_opening and known.answer is some(answer) {
-          <span class="secret">{answer.secret.label()}</span>
+        if studio.answers.get(i) is some(answer) {
+          <span class="secret">
+            {answer.secret.blend.label()}<br/>"at {answer.secret.heat.label()}"
+          </span>
         }
       </label>
     }

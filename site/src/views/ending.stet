@@ -8,20 +8,18 @@ import ../rules/report
 import ../studio
 import ./hidden_map { HiddenMap }
 import ./opening { Opening }
+import ./pot { title }
 
-table Sight | label: Str {
-  kiln      | "Your pot"
-  map       | "The hidden map"
-}
+type Sight = kiln | map
 
 pub view Ending() {
   var sight = Sight.kiln
 
-  if studio.judged_pot is some(pot) and studio.answer is some(mystery) {
+  if studio.judged_pot is some(pot) {
     <tabs.Panel id="ending">
       match @sight {
         :kiln => <Opening/>
-        :map => <HiddenMap mystery={mystery} pot={pot}/>
+        :map => <HiddenMap bowls={studio.answers} place={studio.place} pot={pot}/>
       }
     </tabs.Panel>
     <footer>
@@ -32,11 +30,11 @@ pub view Ending() {
         selected={@sight}
         on.select={@sight = value}
       >
-        view label(it) { {it.label} }
+        view label(it) { if it == :kiln { {title()} } else { "The hidden map" } }
       </tabs.Tabs>
       <div class="row">
         <button on.click={copy_report()}>"Copy result"</button>
-        <a class="button primary" href={desk.address_of(desk.next_bowl())}>"Next bowl"</a>
+        <a class="button primary" href={desk.address_of(desk.next_alike())}>"Next {desk.current.noun()}"</a>
       </div>
     </footer>
   } else {
@@ -49,7 +47,7 @@ action copy_report() {
 
   text = report.write(desk.current, potter.known) else return
   if await Clipboard.write("{text}\n{window.location.href}") {
-    toasts.show("Copied, with a link to this bowl.", kind: :success)
+    toasts.show("Copied, with a link to this {desk.current.noun()}.", kind: :success)
   } else {
     toasts.show("This browser wouldn’t copy it.", kind: :error)
   }

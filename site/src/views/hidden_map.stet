@@ -8,29 +8,39 @@ import ../hand
 import ../rules/blend { Blend }
 import ../rules/game { Piece }
 import ../rules/puzzle { Puzzle }
-import ../rules/recipe { Recipe }
+import ../rules/recipe { Heat, Place, Recipe }
 import ../studio
 import ./kiln { HeatDial }
 import ./pieces
 
 const terrain_width = 1050
 
-pub view HiddenMap(mystery: Puzzle, pot: Piece) {
-  var heat = mystery.secret.heat
+// A set's bowls share a glaze and a heat, so choosing another changes only the marks.
+pub view HiddenMap(bowls: [Puzzle], place: Place, pot: Piece) {
+  var heat = bowls[0].secret.heat
+  var painted: Heat? = none
 
   // The blend that the arrow keys have reached. It's read out until the pointer takes over.
   var probed: Blend? = none
   live read_out: Blend? = if @probed is none { hand.hovered } else { @probed }
-  live shown = answer.at_heat(@heat, mystery, studio.tiles, pot)
+  live shown = answer.at_heat(@heat, bowls, place, studio.tiles, pot)
 
   task repaint {
     restart on @heat
 
-    (glaze, chosen) = (mystery.glaze, @heat)
+    (glaze, chosen) = (bowls[0].glaze, @heat)
     land = await worker.run(() => terrain.paint(glaze, chosen, terrain_width))
       else terrain.paint(glaze, chosen, terrain_width)
     await next_draw()
     pieces.show(document.element("canvas#terrain"), land)
+    @painted = chosen
+  }
+
+  // The marks wait for their terrain.
+  task mark {
+    run while @painted == @heat
+    restart on @shown
+
     answer.draw(document.element("canvas#answer").get_context("2d") else return, @shown)
   }
 
@@ -40,7 +50,7 @@ pub view HiddenMap(mystery: Puzzle, pot: Piece) {
   }
 
   fn press_key(event: KeyEvent) {
-    from = @read_out else mystery.secret.blend
+    from = @read_out else bowls[place].secret.blend
     if hand.follow_arrow(event, from) is some(next) { @probed = next }
   }
 
@@ -68,14 +78,17 @@ pub view HiddenMap(mystery: Puzzle, pot: Piece) {
       <p class="readout" role="status">
         if @read_out is some(mix) {
           {mix.label()}<br/>
-          <i>{mystery.glaze.fire(Recipe { blend: mix, heat: @heat }).name()}</i>
+          <i>{bowls[0].glaze.fire(Recipe { blend: mix, heat: @heat }).name()}</i>
         }
       </p>
     </div>
     <ul class="key">
-      <li><b class="star">"★"</b>"Her blend"</li>
+      twin = if bowls.size > 1 { "{studio.bowl.surface.name} twin" } else { "twin" }
+      <li>
+        <b class="star">"★"</b>if bowls.size > 1 { "Her three blends" } else { "Her blend" }
+      </li>
       <li><b class="ring"></b>"Your pot, at {pot.recipe.heat.label()}"</li>
-      <li><b class="border"></b>{@shown.twins.size.with_noun("twin", "twins")}</li>
+      <li><b class="border"></b>{@shown.twins.size.with_noun(twin, "{twin}s")}</li>
       <li><b class="dot"></b>"Tiles at this heat"</li>
       <li>
         <b class="contour"></b>

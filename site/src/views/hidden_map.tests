@@ -1,8 +1,8 @@
 import math { tau }
 import test_tabs { BrowserTab, TestColor, css, wait }
 import ../helpers {
-  all_firings, fire_pot, is_key_clear_of, open_kiln, open_saved, open_studio, pot_of, save_after,
-  spot_on, use_up_tiles,
+  choose, her_crystalline, her_glossy, her_runny, her_set, open_set, pots_of, all_firings, fire_pot,
+  is_key_clear_of, open_kiln, open_saved, open_studio, pot_of, save_after, spot_on, use_up_tiles,
 }
 import ../chart/layout
 import ../rules/blend { Blend, Share }
@@ -198,4 +198,53 @@ test "the key explains the thin lines, and covers none of the triangle at any wi
 
   tab.click(css("[role=tab]", text: "Your pot"))
   expect tab.texts(css(".score")) == ["92% like the bowl"]
+}
+
+// Whether the twins' outline, which is chalk, passes a little to the right of a blend.
+fn is_outlined(tab: BrowserTab, a: Int, b: Int) -> Bool {
+  List
+    .filled_by(40, i => 19.0 + F64(i))
+    .any(right => color_on(tab, "#answer", a, b, 100 - a - b, right: right).r == 0xf1)
+}
+
+test "a set's map stars all her blends, and has the chosen bowl's twins and ring" {
+  set_time_limit(240s)
+  tab = open_set(
+    all_firings() + [pots_of([her_runny, her_glossy, her_crystalline], :low), :open_kiln]
+  )
+  tab.click("The hidden map")
+  wait(1s)
+  expect tab.is_checked("1210 °C")
+  for (surface, place, ringed, twin_count) in [
+    ("glossy", 0, 1, 108), ("runny", 1, 0, 99), ("crystalline", 2, 2, 110),
+  ] {
+    choose(tab, surface)
+    wait(100ms)
+    expect tab.texts(css(".key li"))[2] == "{twin_count} {surface} twins"
+    for i, (a, b) in her_set {
+      expect color_on(tab, "#answer", a, b, 100 - a - b) == gold
+      expect is_ringed(tab, a, b, 100 - a - b) == (i == ringed)
+      expect is_outlined(tab, a, b) == (i == place)
+    }
+  }
+
+  for heat in Heat.all.filter(it => it != :low) {
+    turn_to(tab, heat)
+    choose(tab, if Int(heat) % 2 == 0 { "glossy" } else { "crystalline" })
+    wait(100ms)
+    expect tab.is_checked(heat.label())
+    for (a, b) in her_set {
+      expect color_on(tab, "#answer", a, b, 100 - a - b) == gold
+      expect not is_ringed(tab, a, b, 100 - a - b)
+    }
+  }
+
+  choose(tab, "crystalline")
+  tab.press_in(css(".map"), "left")
+  expect tab.has_text(css(".readout"), "A 13 · B 71 · C 16")
+  turn_to(tab, :low)
+  for width in [320, 520, 560, 700, 900, 1080, 1100, 1280, 1366, 1920] {
+    tab.resize(width, 800)
+    expect is_key_clear_of(tab, css(".map")) and not tab.overflows_horizontally(css("html, .key"))
+  }
 }

@@ -11,7 +11,16 @@
     radial-gradient(70% 60% at 50% 62%, #4a3222, #0f0906);
 }
 
-.pot { position: absolute; bottom: 10%; left: 18%; width: 64% }
+.big-kiln > .pot { position: absolute; bottom: 10%; left: 18%; width: 64% }
+.chamber:has(+ .pairs) { background: radial-gradient(70% 70% at 50% 55%, #4a3222, #0f0906) }
+.pairs { position: absolute; inset: auto 15% 10%; container-type: inline-size }
+.pair { display: flex; justify-content: center; gap: 1cqi; border-bottom: 1cqi solid #5a4230 }
+figure { position: relative; width: 31cqi; margin: 0 0 1cqi }
+
+/* The captions are in the gaps beside the bowls' feet. */
+figcaption { position: absolute; bottom: 0; left: 86%; font-size: max(0.6875rem, 3.6cqi); line-height: 1.1 }
+.pot figcaption { right: 86%; left: auto; text-align: right }
+figcaption b { display: block }
 
 /* With this, the kiln is as tall as the hidden map, so that the tabs below them stay put. */
 .outcome {

@@ -2,9 +2,12 @@
 import browser
 import math { pi }
 import ../chart/scene
+import ../desk
 import ../paint/brickwork
+import ../potter
+import ../rules/finish
 import ../studio { opening_time, pot_firing_time }
-import ./pieces { PotPicture }
+import ./pieces { PotPicture, set_width }
 
 pub view Opening() {
   task animate {
@@ -25,13 +28,20 @@ pub view Opening() {
   <div class="big-kiln">
     <div class="chamber"></div>
     if studio.pot is some(pot) {
-      <div class="pot"><PotPicture look={pot.finish} pattern={pot.recipe.pattern()}/></div>
+      if desk.is_set {
+        <Pairs/>
+      } else {
+        <div class="pot"><PotPicture look={pot.finish} pattern={pot.recipe.pattern()}/></div>
+      }
     }
     <canvas id="big-kiln" width="1200" height="960" aria-hidden="true"></canvas>
   </div>
   <div class="outcome">
-    if studio.judged_pot is some(pot) {
-      <p class="score"><b>"{studio.likeness_of(pot)}%"</b> " like the bowl"</p>
+    if studio.score is some(score) {
+      <p class="score">
+        <b>"{score}%"</b>
+        if desk.is_set { " for the set, a {finish.kinship_for(score).name}" } else { " like the bowl" }
+      </p>
     } else {
       <button
         class="primary"
@@ -41,6 +51,28 @@ pub view Opening() {
       >
         "Open the kiln"
       </button>
+    }
+  </div>
+}
+
+// A shelf for each of a set's pots, with her bowl beside it.
+view Pairs() {
+  <div class="pairs">
+    for i, known in potter.known key i {
+      pot = known.pot else continue
+      <div class="pair">
+        <figure class="pot">
+          <PotPicture look={pot.finish} pattern={pot.recipe.pattern()} width={set_width}/>
+          <figcaption>
+            "Yours"
+            if not studio.is_opening and known.score() is some(score) { " " <b>"{score}%"</b> }
+          </figcaption>
+        </figure>
+        <figure>
+          <PotPicture look={known.bowl} pattern={known.bowl_pattern} width={set_width}/>
+          <figcaption>"Hers"</figcaption>
+        </figure>
+      </div>
     }
   </div>
 }

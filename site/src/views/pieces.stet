@@ -17,6 +17,9 @@ pub view TilePicture(piece: Piece) {
   ></canvas>
 }
 
+// Each of a set's bowls is shown small.
+pub const set_width = 400
+
 // `width` is in the picture's own pixels. Twice the width on screen gives smooth edges.
 pub view PotPicture(look: Finish, pattern: Int, width: Int = 760) {
   <canvas

@@ -1,7 +1,10 @@
-// The panel for the one full pot: choosing its recipe, and then how it came out.
+// The panel for the one full pot, or a set's three: choosing the recipe, and then how it came out.
 import icons { Icon }
 import widgets/dialog
-import ../rules/recipe { Recipe }
+import ../desk
+import ../potter
+import ../rules/finish { Finish }
+import ../rules/recipe { Place, Pots, Recipe }
 import ../studio
 import ./comparison { Comparison }
 import ./kiln { HeatDial }
@@ -19,26 +22,57 @@ pub view PotChoice() {
   action ask_to_fire() {
     skip if running
 
-    asked = @chosen
-    if await is_sure_of(asked) { studio.fire_pot(asked) }
+    if desk.is_set {
+      asked = studio.mixed_pots
+      if await is_sure_of_set(asked) { studio.fire_set(asked) }
+    } else {
+      asked = @chosen
+      if await is_sure_of(asked) { studio.fire_pot(asked) }
+    }
   }
 
-  <section class="panel" aria-label="Your pot">
-    <h2>"Your pot"</h2>
-    <p class="recipe">{@chosen.label()}</p>
-    <p class="hint">
-      if studio.tiles.first_where(tile => tile.recipe == @chosen) is some(tile) {
-        "You’ve tested this recipe. The pot will be {tile.finish.name()}, "
-        "a {studio.kinship_of(tile).name} to the bowl."
-      } else {
-        "You haven’t tested this exact recipe, so it’s a leap of faith."
+  <section class="panel" aria-label={title()}>
+    <h2>{title()}</h2>
+    if desk.is_set {
+      for i, known in potter.known key i {
+        mixed = studio.mixed_pots.recipe(Place(i))
+        <SetPot place={Place(i)} bowl={known.bowl} recipe={mixed}>
+          <Hint recipe={mixed} bowl={known.bowl}/>
+        </SetPot>
       }
-    </p>
+    } else {
+      <p class="recipe">{@chosen.label()}</p>
+      <Hint recipe={@chosen} bowl={studio.bowl}/>
+    }
     <HeatDial chosen={studio.progress.heat} on.choose={studio.set_heat(value)}/>
     <button class="primary" on.click={ask_to_fire()}>
-      <Icon name={icons.flame}/>"Glaze and fire the pot"
+      <Icon name={icons.flame}/>
+      if desk.is_set { "Glaze and fire the pots" } else { "Glaze and fire the pot" }
     </button>
   </section>
+}
+
+pub fn title() -> Str {
+  if desk.is_set { "Your three pots" } else { "Your pot" }
+}
+
+view Hint(recipe: Recipe, bowl: Finish) {
+  <p class="hint">
+    if studio.tiles.first_where(tile => tile.recipe == recipe) is some(tile) {
+      "You’ve tested this recipe. The pot will be {tile.finish.name()}, "
+      "a {finish.kinship_for(tile.finish.likeness(bowl)).name} to {studio.name_of(bowl)}."
+    } else {
+      "You haven’t tested this exact recipe, so it’s a leap of faith."
+    }
+  </p>
+}
+
+view SetPot(place: Place, bowl: Finish, recipe: Recipe, children: view()) {
+  <div class="set-pot" class.chosen={studio.place == place}>
+    <h3>"For {studio.name_of(bowl)}"</h3>
+    <p class="recipe">{recipe.label()}</p>
+    children()
+  </div>
 }
 
 fn is_sure_of(asked: Recipe) -> Bool {
@@ -46,6 +80,19 @@ fn is_sure_of(asked: Recipe) -> Bool {
     "Fire your only pot?",
     detail: "It will be {asked.label()}.",
     accept: "Fire it",
+    decline: "Not yet",
+  )
+}
+
+fn is_sure_of_set(asked: Pots) -> Bool {
+  [glossy, runny, crystalline] = asked.blends
+  await dialog.confirm(
+    "Fire all three pots?",
+    detail: "They will be fired together at {asked.heat.label()}:\n"
+      + "{glossy.label()} for the glossy bowl,\n"
+      + "{runny.label()} for the runny bowl and\n"
+      + "{crystalline.label()} for the crystalline bowl.",
+    accept: "Fire them",
     decline: "Not yet",
   )
 }
@@ -58,5 +105,23 @@ pub view PotReport(chosen: Recipe) {
     </h2>
     <p class="recipe">{chosen.label()}</p>
     if studio.judged_pot is some(pot) { <Comparison look={pot.finish}/> }
+  </section>
+}
+
+pub view SetReport() {
+  <section class="panel" aria-label={title()}>
+    <h2>{title()}</h2>
+    for i, known in potter.known key i {
+      committed = desk.game_for(desk.current, Place(i)).pot else continue
+      <SetPot place={Place(i)} bowl={known.bowl} recipe={committed}>
+        if not studio.is_opening and known.pot is some(pot) and known.score() is some(score) {
+          <p class="result">
+            "It’s " <i>{pot.finish.name()}</i> ", a {finish.kinship_for(score).name} at "
+            <b>"{score}%"</b>
+          </p>
+          if studio.place == i { <Comparison look={pot.finish}/> }
+        }
+      </SetPot>
+    }
   </section>
 }
