@@ -155,7 +155,10 @@ pub const her_set = [her_glossy, her_runny, her_crystalline]
 
 pub fn pots_of(shares: [(Int, Int); 3], heat: Heat) -> Move {
   var blends = [blend.even; 3]
-  for i, (a, b) in shares { blends[i] = Blend { a: Share(a), b: Share(b), c: Share(100 - a - b) } }
+  for i, (a, b) in shares {
+    blends[i] = Blend { a: Share(a), b: Share(b), c: Share(100 - a - b) }
+  }
+
   :commit_set(Pots { blends, heat })
 }
 

@@ -50,8 +50,13 @@ pub live is_opening = open_kiln.running
 
 // The verdict and the secret are held back until the last brick of the door is out.
 pub live judged_pot: Piece? = if @is_opening { none } else { @pot }
-pub live answers: List<Puzzle> =
-  if @is_opening { [] } else { potter.known.filter_map(it => it.answer) }
+
+pub live answers: List<Puzzle> = if @is_opening {
+  []
+} else {
+  potter.known.filter_map(it => it.answer)
+}
+
 pub live answer: Puzzle? = @answers.get(@place)
 pub live score: finish.Likeness? = if @is_opening { none } else { clues.lowest_score(potter.known) }
 

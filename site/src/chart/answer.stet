@@ -17,7 +17,8 @@ import ./slate
 
 pub data Answer { twins: List<Blend>, tiles: List<Piece>, stars: List<Blend>, pot: Blend? }
 
-// `bowls` is her one bowl or a set's three, and the twins and the pot are those of the one at `place`.
+// `bowls` is her one bowl or a set's three, and the twins and the pot are those of the one at
+// `place`.
 pub fn at_heat(heat: Heat, bowls: [Puzzle], place: Place, tiles: [Piece], pot: Piece) -> Answer {
   require place < bowls.size
 
@@ -49,7 +50,12 @@ pub proof fn the_ring_agrees_with_the_score(mystery: Puzzle, played: Game, heat:
 }
 
 // The same goes for whichever of a set's bowls is chosen.
-pub proof fn each_ring_agrees_with_its_score(mystery: PuzzleSet, played: SetGame, place: Place, heat: Heat) {
+pub proof fn each_ring_agrees_with_its_score(
+  mystery: PuzzleSet,
+  played: SetGame,
+  place: Place,
+  heat: Heat,
+) {
   spec known = clues.of_set(mystery, played)[place]
   claim if known.pot is some(pot) and known.score() is some(score) {
     shown = at_heat(heat, mystery.bowls, place, known.tiles, pot)

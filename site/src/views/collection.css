@@ -7,7 +7,10 @@ ul {
   list-style: none;
 }
 
+.sets { grid-template-columns: repeat(auto-fill, minmax(14rem, 1fr)) }
+h3 { margin: 0.75rem 0 0.25rem; color: var(--dust); font-size: 0.875rem; font-weight: 500 }
 li { margin: 0 }
+.pictures { display: grid; grid-auto-columns: minmax(0, 1fr); grid-auto-flow: column }
 
 a {
   display: grid;

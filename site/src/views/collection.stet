@@ -1,29 +1,35 @@
-// Every bowl that the player has started, with the pots that came of them.
+// Every bowl and set that the player has started, with the pots that came of them.
 import widgets/dialog
 import ../desk
 import ../potter
+import ../rules/challenge { Challenge }
+import ../rules/clues
 import ../rules/finish
-import ../rules/game { Game, firing_count }
-import ../rules/puzzle { BowlNumber }
+import ../rules/game { firing_count }
 import ./pieces { PotPicture }
 
-const picture_width = 320
-
 pub view Collection(on.close) {
-  live numbers = desk.book.games.keys().sorted()
+  live bowls = desk.book.games.keys().sorted().map(number => Challenge.bowl(number))
+  live sets = desk.sets.games.keys().sorted().map(number => Challenge.set(number))
 
   <dialog.Dialog aria-label="Your pots" on.close={on.close()}>
     <h2>"Your pots"</h2>
-    if @numbers.is_empty() {
+    if @bowls.is_empty() and @sets.is_empty() {
       <p>"The shelf is bare. Each bowl that you start on will be kept here, and then your pot."</p>
-    } else {
+    }
+    if not @bowls.is_empty() {
+      <h3>"Single bowls"</h3>
       <ul>
-        for number in @numbers {
-          <li>
-            <a href={desk.address_of(:bowl(number))} on.click={on.close()}>
-              <Entry number={number} played={desk.book.game_for(number)}/>
-            </a>
-          </li>
+        for started in @bowls key started.number() {
+          <Entry started={started} picture_width={320} on.open={on.close()}/>
+        }
+      </ul>
+    }
+    if not @sets.is_empty() {
+      <h3>"Sets"</h3>
+      <ul class="sets">
+        for started in @sets key started.number() {
+          <Entry started={started} picture_width={200} on.open={on.close()}/>
         }
       </ul>
     }
@@ -31,25 +37,37 @@ pub view Collection(on.close) {
   </dialog.Dialog>
 }
 
-view Entry(number: BowlNumber, played: Game) {
-  live known = potter.known_about(:bowl(number))[0]
+view Entry(started: Challenge, picture_width: Int, on.open) {
+  live known = potter.known_about(started)
+  live played = desk.game_for(started, 0)
 
-  if @known.pot is some(pot) {
-    likeness = pot.finish.likeness(@known.bowl)
-    <PotPicture look={pot.finish} pattern={pot.recipe.pattern()} width={picture_width}/>
-    <b>"No. {number}"</b>
-    <small>"A {finish.kinship_for(likeness).name}, {likeness}%"</small>
-  } else {
-    <div class="unfinished">
-      <PotPicture look={@known.bowl} pattern={@known.bowl_pattern} width={picture_width}/>
-    </div>
-    <b>"No. {number}"</b>
-    <small>
-      if played.stage() == :sealed {
-        "In the kiln"
-      } else {
-        "{played.firings.size} of {firing_count} firings"
-      }
-    </small>
-  }
+  <li>
+    <a href={desk.address_of(started)} on.click={on.open()}>
+      <div class="pictures" class.unfinished={not @played.is_opened}>
+        for i, each_bowl in @known key i {
+          if each_bowl.pot is some(pot) {
+            <PotPicture look={pot.finish} pattern={pot.recipe.pattern()} width={picture_width}/>
+          } else {
+            <PotPicture
+              look={each_bowl.bowl}
+              pattern={each_bowl.bowl_pattern}
+              width={picture_width}
+            />
+          }
+        }
+      </div>
+      <b>
+        if started is :set(_) { "Set no. " } else { "No. " } "{started.number()}"
+      </b>
+      <small>
+        if clues.lowest_score(@known) is some(score) {
+          "A {finish.kinship_for(score).name}, {score}%"
+        } else if @played.stage() == :sealed {
+          "In the kiln"
+        } else {
+          "{@played.firings.size} of {firing_count} firings"
+        }
+      </small>
+    </a>
+  </li>
 }

@@ -1,5 +1,8 @@
 import test_tabs { css, role }
-import ../helpers { fire_pot, fire_ring, open_kiln, open_studio, set_mix, use_up_tiles }
+import ../helpers {
+  all_firings, fire_pot, fire_ring, her_crystalline, her_glossy, her_runny, open_kiln, open_set,
+  open_studio, pots_of, set_mix, use_up_tiles,
+}
 
 with test_tabs
 
@@ -45,4 +48,29 @@ test "the result that's copied has a square for each tile, and a link" {
     == ["Three Buckets of Glaze, bowl no. 1", "⬛🟫⬛⬛⬛⬛", "⬛⬛⬛⬛⬛⬛", "⬛⬛⬛⬛⬛⬛"]
   expect lines[4].starts_with("🟨") and lines[4].char_count() == 6
   expect lines[5] == "My pot was a cousin, 64% like the bowl." and lines[6].ends_with("/?bowl=1")
+}
+
+test "sets have their own heading, with their progress or their three pots and score" {
+  set_time_limit(120s)
+  tab = open_set(all_firings() + [pots_of([her_runny, her_glossy, her_crystalline], :low)])
+  tab.click("Your pots")
+  expect tab.texts(css("dialog :is(h3, li)")) == ["Sets", "Set no. 1 In the kiln"]
+  expect tab.name_of(css("dialog canvas:first-child")) == "A glossy plum bowl"
+  tab.click("Close")
+
+  open_kiln(tab)
+  for address in ["/?set=5", "/?bowl=5"] {
+    tab.visit(address)
+    fire_ring(tab, "1240 °C")
+  }
+
+  tab.click("Your pots")
+  expect tab.texts(css("dialog :is(h3, li)")) == [
+    "Single bowls", "No. 5 1 of 4 firings",
+    "Sets", "Set no. 1 A stranger, 50%", "Set no. 5 1 of 4 firings",
+  ]
+  expect List.filled_by(3, i => tab.name_of(css(".sets li:first-child canvas:nth-child({i + 1})")))
+    == ["A runny oxblood bowl", "A glossy plum bowl", "A crystalline honey bowl"]
+  tab.click(css(".sets li:last-child a"))
+  expect tab.address() == "/?set=5" and not tab.is_visible(role(:dialog))
 }

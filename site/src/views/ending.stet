@@ -30,11 +30,15 @@ pub view Ending() {
         selected={@sight}
         on.select={@sight = value}
       >
-        view label(it) { if it == :kiln { {title()} } else { "The hidden map" } }
+        view label(it) {
+          if it == :kiln { {title()} } else { "The hidden map" }
+        }
       </tabs.Tabs>
       <div class="row">
         <button on.click={copy_report()}>"Copy result"</button>
-        <a class="button primary" href={desk.address_of(desk.next_alike())}>"Next {desk.current.noun()}"</a>
+        <a class="button primary" href={desk.address_of(desk.next_alike())}>
+          "Next {desk.current.noun()}"
+        </a>
       </div>
     </footer>
   } else {

@@ -29,3 +29,5 @@ ul { padding: 0; list-style: none }
   margin: 0.75rem 0 0;
   color: var(--dust);
 }
+
+h3 { margin: 1.25rem 0 0.25rem; color: var(--ember); font-size: 1rem }

@@ -43,6 +43,13 @@ pub view Help(on.close) {
         <li><Dots kinship={kinship}/>" {kinship.name}, from {kinship.least}%"</li>
       }
     </ul>
+    <h3>"Sets"</h3>
+    <p>
+      "In a set, the same 24 tiles have to find three bowls: a glossy, a runny and a crystalline one,"
+      " which she fired together at one heat. Choose a bowl to bring up its own mix, and to hold the"
+      " tiles up to it. After four firings, the three mixes are your three pots, fired at one heat."
+      " Each is scored against its own bowl, and the set gets the lowest score."
+    </p>
     <footer><button class="primary" on.click={on.close()}>"To the buckets"</button></footer>
   </dialog.Dialog>
 }

@@ -16,7 +16,8 @@ pub view Inspector(tile: Piece) {
         <h2 class="finish-name">{tile.finish.name()}</h2>
         <p class="recipe">{tile.recipe.label()}</p>
         <p class="kinship">
-          "A {@kinship.name} to {studio.name_of(studio.bowl)}, at " <b>"{studio.likeness_of(tile)}%"</b> " "
+          "A {@kinship.name} to {studio.name_of(studio.bowl)}, at "
+          <b>"{studio.likeness_of(tile)}%"</b> " "
           <Dots kinship={@kinship}/>
         </p>
         if studio.progress.pot is none {

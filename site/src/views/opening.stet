@@ -40,7 +40,11 @@ pub view Opening() {
     if studio.score is some(score) {
       <p class="score">
         <b>"{score}%"</b>
-        if desk.is_set { " for the set, a {finish.kinship_for(score).name}" } else { " like the bowl" }
+        if desk.is_set {
+          " for the set, a {finish.kinship_for(score).name}"
+        } else {
+          " like the bowl"
+        }
       </p>
     } else {
       <button
