@@ -12,10 +12,12 @@ import ./rules/puzzle_set { SetNumber, last_set }
 import ./rules/recipe { Place }
 import ./rules/set_book { SetBook }
 
-// Every key that the games are saved under begins with this one.
 pub const key = "three-buckets-of-glaze"
-const sets_key = key + "-sets"
-const latest_key = key + "-set-is-latest"
+const sets_key = "three-buckets-of-glaze-sets"
+const latest_key = "three-buckets-of-glaze-set-is-latest"
+
+// No mix is saved under a key that begins with the first.
+claim sets_key.starts_with(key) and latest_key.starts_with(key)
 
 // The first release saved in :local, where a browser that's killed can lose a minute of moves. That
 // save is only read now, and the first move carries it over.

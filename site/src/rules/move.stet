@@ -56,6 +56,13 @@ pub fn Move.make(self, edit played: Game) {
     }
   }
 
+  // A fill adds no recipe that's been fired.
+  claim if self is :fill_load(_) {
+    every added in played.load[old played.load.size..] {
+      every firing in played.firings { firing.heat != played.heat or not firing.blends.has(added) }
+    }
+  }
+
   match self {
     :add_tile(added) => _ = played.add_tile(added)
     :move_tile(from, to) => _ = played.move_tile(from, to)

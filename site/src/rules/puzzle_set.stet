@@ -49,17 +49,31 @@ pub fn PuzzleSet.numbered(number: SetNumber) -> PuzzleSet {
 }
 
 fn PuzzleSet.if_found(glaze: Glaze, heat: Heat, edit rng: Rng) -> PuzzleSet? {
-  tried = List.filled_by(60, _ => Recipe { blend: random_inner_blend(edit rng), heat })
+  tried = List.filled_by(60, _ => random_inner_blend(edit rng))
 
   // The rarer surfaces go first, so that a glaze that lacks one is soon given up.
-  runny = try first_target(glaze, tried, :runny, [])
-  crystalline = try first_target(glaze, tried, :crystalline, [runny.secret])
-  glossy = try first_target(glaze, tried, :glossy, [runny.secret, crystalline.secret])
+  runny = try first_target(glaze, heat, tried, :runny, [])
+  crystalline = try first_target(glaze, heat, tried, :crystalline, [runny.secret])
+  glossy = try first_target(glaze, heat, tried, :glossy, [runny.secret, crystalline.secret])
   PuzzleSet { bowls: [glossy, runny, crystalline] }
 }
 
-fn first_target(glaze: Glaze, tried: [Recipe], surface: Surface, taken: [Recipe]) -> Puzzle? {
-  for secret in tried {
+fn first_target(
+  glaze: Glaze,
+  heat: Heat,
+  tried: [Blend],
+  surface: Surface,
+  taken: [Recipe],
+) -> Puzzle? {
+  claim if result is some(found) {
+    identical(found.glaze, glaze)
+      and found.secret.heat == heat
+      and found.bowl().surface == surface
+      and taken.all(other => are_apart(glaze, found.secret, other))
+  }
+
+  for mix in tried {
+    secret = Recipe { blend: mix, heat }
     if not puzzle.is_worth_finding(glaze, secret, surface) { continue }
     if not taken.all(other => are_apart(glaze, secret, other)) { continue }
     if Puzzle.if_fair(glaze, secret) is some(found) { return found }
