@@ -1,5 +1,8 @@
 import test_tabs { BrowserTab, css, wait }
-import ./helpers { fire_pot, fire_ring, load_shown, open_kiln, open_studio, spot_on }
+import ./helpers {
+  all_firings, fire_pot, fire_ring, her_set, load_shown, mix_pots, open_kiln, open_set, open_studio,
+  pots_shown, spot_on,
+}
 import ./rules/recipe { Heat }
 
 with test_tabs
@@ -26,6 +29,29 @@ test "nothing that's pressed at random breaks the page" {
   tab = open_studio()
   fire_ring(tab, "1240 °C")
   tab.run_random_steps(60)
+}
+
+test "a set's ending fits a small phone" {
+  set_time_limit(120s)
+  tab = open_set(all_firings())
+  tab.resize(320, 640)
+  mix_pots(tab, her_set, "1210 °C")
+  parts = css("html, .panel, .bowls label")
+  expect not tab.overflows_horizontally(parts)
+  tab.click("Glaze and fire the pots")
+  tab.click("Fire them")
+  wait(4s)
+  open_kiln(tab)
+  expect not tab.overflows_horizontally(parts)
+  tab.click("The hidden map")
+  expect not tab.overflows_horizontally(parts)
+  tab.click("Your pots")
+  expect not tab.overflows_horizontally(css("dialog"))
+}
+
+test "nothing that's pressed at random breaks a set" {
+  set_time_limit(240s)
+  open_set(all_firings()[..each(2, 8)]).run_random_steps(50)
 }
 
 // Reaches a control as a person would, so it fails for one that Tab skips.
@@ -87,4 +113,25 @@ test "the keyboard alone plays a whole game, and finds out all that the pointer 
     expect tab.has_text(css(".readout"), "A {a} · B {b} · C {c}")
     expect tab.texts(css(".readout")) == by_keys[i]
   }
+}
+
+test "the keyboard alone chooses a set's bowls, and fires their pots" {
+  set_time_limit(120s)
+  tab = open_set(all_firings())
+  var best_tiles = List<Text>()
+  for _ in 0..3 {
+    best_tiles += tab.texts(css(".kinship b"))
+    enter_on(tab, "Use this recipe")
+    tab_to(tab, css(".bowls :checked"), key: "shift+tab")
+    tab.press("right")
+  }
+
+  expect tab.is_checked("The glossy bowl")
+  enter_on(tab, "Glaze and fire the pots")
+  enter_on(tab, "Fire them")
+  wait(4s)
+  enter_on(tab, "Open the kiln")
+  wait(3s)
+  expect Set.of(pots_shown(tab)).size == 3
+  expect tab.texts(css(".pot b")) == best_tiles and best_tiles == ["74%", "90%", "74%"]
 }

@@ -2,13 +2,14 @@
 // as well as the text.
 import test_tabs { BrowserTab, css, wait }
 import ./helpers {
-  all_firings, open_kiln, open_saved, open_studio, point_at, pot_of, rack_shown, save_after,
-  save_key, set_mix,
+  choose, her_set, open_set, pots_of, set_save_after, sets_key, all_firings, open_kiln, open_saved,
+  open_studio, point_at, pot_of, rack_shown, save_after, save_key, set_mix,
 }
 import ./rules/blend { Blend }
 import ./rules/game { Firing }
 import ./rules/move { Move }
 import ./rules/puzzle { BowlNumber }
+import ./rules/puzzle_set { SetNumber }
 
 with test_tabs
 
@@ -146,4 +147,52 @@ test "mixing her very recipe, or pointing at it, gives no sign" {
 
   expect right.texts(css(".readout")) == ["A 61 · B 16 · C 23"]
   expect right.screen().replace("61", "14").replace("16", "79").replace("23", "7") == wrong.screen()
+}
+
+// All that's said about a set, with each of its bowls chosen in turn.
+fn said_of_set(tab: BrowserTab, words: [Str]) -> List<Text> {
+  ["glossy", "runny", "crystalline"].map(surface => {
+    choose(tab, surface)
+    said_apart_from(tab, words)
+  })
+}
+
+test "a set's recipes and its map are kept back at every stage, whichever bowl is chosen" {
+  set_time_limit(240s)
+  moves = round_firings() + [pots_of([(20, 70); 3], :lowest), :open_kiln]
+  tab = open_set([])
+  for made in [0, 7, 28, 29, 30] {
+    tab.store(:unsent, sets_key, set_save_after(moves[..made]))
+    said = said_of_set(tab, []).join(" ")
+    is_open = made == 30
+    expect (tab.count(answer_parts) > 0) == is_open
+    for (a, b) in her_set {
+      expect said.contains("A {a} · B {b}") == is_open and not said.contains("{a}·{b}")
+    }
+  }
+}
+
+// Both are persimmon, honey and moss, but one was fired at 1210 °C and the other at 1300 °C.
+test "two sets of the same names start alike, whatever their blends and heats" {
+  set_time_limit(120s)
+  said = [54, 75].map(number => {
+    tab = open_set([:set_heat(:high)], number: SetNumber(number), browser: "{number}")
+    said_of_set(tab, ["{number}"])
+  })
+
+  expect said[0] == said[1]
+}
+
+test "three perfect pots and three chalky ones can't be told apart until the kiln is open" {
+  set_time_limit(120s)
+  perfect = open_set(all_firings() + [pots_of(her_set, :low)])
+  chalky = open_set(all_firings() + [pots_of([(10, 10); 3], :lowest)], browser: "other")
+  recipes = [
+    "A 69 · B 18 · C 13 at 1210 °C", "A 47 · B 39 · C 14 at 1210 °C",
+    "A 13 · B 70 · C 17 at 1210 °C", "A 10 · B 10 · C 80 at 1180 °C",
+  ]
+  expect said_of_set(perfect, recipes) == said_of_set(chalky, recipes)
+  open_kiln(perfect)
+  open_kiln(chalky)
+  expect said_apart_from(perfect, recipes) != said_apart_from(chalky, recipes)
 }

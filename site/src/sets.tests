@@ -1,5 +1,5 @@
 // Finding a set, choosing among its bowls, and testing for them.
-import test_tabs { BrowserTab, css, wait }
+import test_tabs { BrowserTab, css, role, wait }
 import ./helpers {
   all_firings, choose, fire_ring, load_shown, mix_shown, open_saved, open_set, open_studio,
   point_at, pot_of, rack_shown, save_after, save_key, set_mix, set_save_after, sets_key,
@@ -195,6 +195,48 @@ test "a set that can't be read is reported, kept, and costs no other game" {
   expect tab.address() == "/?set=1" and tab.stored(:unsent, "{sets_key}.replaced") == damaged
   tab.click("Another bowl")
   expect rack_shown(tab).size == 6
+}
+
+test "a set can be played when nothing can be saved, and the page says so" {
+  set_time_limit(120s)
+  tab = open_studio(address: "/?set=1")
+  tab.set_storage_full(true)
+  choose(tab, "runny")
+  set_mix(tab, 20, 70)
+  for _ in 0..2 { fire_ring(tab, "1270 °C") }
+  expect rack_shown(tab).size == 12 and tab.has_text(role(:alert), "couldn't be saved")
+  tab.click("Another bowl")
+  expect mix_shown(tab) == "34% 33% 33%"
+  tab.back()
+  choose(tab, "runny")
+  expect mix_shown(tab) == "20% 70% 10%"
+}
+
+test "two tabs share a set, and firing in both at once spends one firing" {
+  set_time_limit(120s)
+  (first, second) = (open_set(all_firings()[..1]), open_studio(address: "/?set=1"))
+  choose(second, "runny")
+  first.click("Fire at 1240 °C")
+  second.click("Fire at 1240 °C")
+  wait(3s)
+  expect rack_shown(first).size == 6 and rack_shown(second) == rack_shown(first)
+  expect first.is_checked("The glossy bowl") and second.is_checked("The runny bowl")
+}
+
+// This is written out, since it has to be read as it is whatever the page comes to write.
+const a_firing = `{"heat":"high","blends":[{"a":21,"b":62,"c":17},{"a":100,"b":0,"c":0},`
+  + `{"a":0,"b":100,"c":0},{"a":0,"b":0,"c":100},{"a":34,"b":33,"c":33},{"a":25,"b":60,"c":15}]}`
+
+const first_saved_set = `{"games":[[1,{"tests":{"firings":[`
+  + "{a_firing},{a_firing},{a_firing},{a_firing}"
+  + `],"load":[],"heat":"low","is_opened":false},"pots":{"blends":[{"a":47,"b":39,"c":14},`
+  + `{"a":47,"b":39,"c":14},{"a":13,"b":70,"c":17}],"heat":"low"},"is_opened":true}]],"latest":1}`
+
+test "a set that was saved by the first release with sets shows the same scores" {
+  set_time_limit(120s)
+  tab = open_studio(address: "/?set=1")
+  tab.store(:unsent, sets_key, first_saved_set)
+  expect tab.texts(css(".pot b")) == ["50%", "100%", "100%"]
 }
 
 test "the three bowls stand side by side at any width" {

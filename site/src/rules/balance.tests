@@ -5,6 +5,7 @@ import ./finish { Finish }
 import ./game { Game, Piece }
 import ./notes { Feature }
 import ./puzzle { Puzzle }
+import ./puzzle_set { PuzzleSet }
 import ./recipe { Heat, Recipe }
 import ./spread
 
@@ -57,4 +58,27 @@ test "a blind guess makes a twin of under one bowl in fifty" {
   })
 
   expect found < 10
+}
+
+// The same player fires one wide ring, and then one around its best guess for each bowl. It's given
+// her heat, which a real player has to find.
+fn is_set_found_by_rings(mystery: PuzzleSet) -> Bool {
+  (glaze, heat) = (mystery.bowls[0].glaze, mystery.bowls[0].secret.heat)
+  var played = Game()
+  played.set_heat(heat)
+  for target in [mystery.bowls[0]][..] + mystery.bowls {
+    spread.fill_load(edit played, best_guess(played.tiles(glaze), target.bowl()).blend)
+    expect played.fire()
+  }
+
+  mystery.bowls.all(target => {
+    guess = best_guess(played.tiles(glaze), target.bowl())
+    glaze.fire(Recipe { ..guess, heat }).is_twin_of(target.bowl())
+  })
+}
+
+test "ringing the best tile wins under one set in four, even at her heat" {
+  set_time_limit(120s)
+  won = List.filled_by(200, i => PuzzleSet.numbered(i + 1)).count(it => is_set_found_by_rings(it))
+  expect 0 < won < 50
 }
