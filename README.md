@@ -63,10 +63,14 @@ that names both is read as the bowl's, so it's a bad one if there's no such bowl
 - A tab whose save has failed may stop saving once another tab saves. It says that it couldn't save
   until that notice is dismissed, and a reload brings it back to what was saved.
 - After a browser is killed, the page may open with an earlier mix. A reload brings back the latest.
+- Sets are saved apart from single bowls, so a tab that's been open since before sets can't harm
+  them. But a move in such a tab doesn't count as playing later than a set.
 
 ## The rules that it keeps
 
 ### Proved
+
+What's said here of a bowl holds for each of a set's three.
 
 - **Every blend is three whole percentages that total one hundred.** No other blend can be made.
 - **Identical blends at the same heat give the same finish,** on a tile of any firing and on the
@@ -83,16 +87,26 @@ that names both is read as the bowl's, so it's a bad one if there's no such bowl
   other.
 - **A firing is spent only on the tiles and the heat that were asked for.** If another tab has
   changed them, nothing is fired.
-- **Each bowl is played once.** No move takes back a firing, a pot or the opening of the kiln, or
-  touches another bowl's game, and the page has no way to save a game but by making a move.
+- **Fill around it never loads a blend that's been fired at the chosen heat.** That it makes up the
+  six, and with the nearest blends, is only tested.
+- **Each bowl or set is played once.** No move takes back a firing, a pot or the opening of the
+  kiln, or touches another game, and the page has no way to save a game but by making a move.
+- **A set is a glossy, a runny and a crystalline bowl, from one glaze at one heat.** Any two are
+  strangers, in different color bands, with blends more than 20 points apart on some bucket.
+- **A set's three pots are committed together, at one heat, once, or not at all.** Each is scored
+  only against its own bowl, and the set gets the lowest score.
+- **Every set can be won.** At her heat, any three blends that are each within 3 points of hers on
+  every bucket make three twins.
+- **Choosing a bowl saves nothing,** so it changes no game.
 - **Setting or remembering the mix never changes a load, a heat, a firing or a pot.** It makes no
   move, and writes nothing where the games are saved, whatever another tab has done. That the
   sliders and the arrow keys do no more than set it is only tested.
-- **The page asks before it commits the pot,** from any control, and commits only a recipe that got
-  a yes.
+- **The page asks before it commits the pot, or a set's three,** from any control, and commits only
+  what got a yes.
 - **The potter's recipe, the hidden map and the pot's finish stay unseen until the player opens the
-  kiln.** Only potter.stet may look up a bowl, and the clues that it passes on depend on nothing but
-  the bowl's finish and the tiles that have been fired. The exception is the bowl's pattern, below.
+  kiln.** Only potter.stet may look up a bowl or a set, and the clues that it passes on depend on
+  nothing but the bowl's finish and the tiles that have been fired. The exception is the bowl's
+  pattern, below.
 - **A likeness is 100% just when the two finishes are the same,** and getting closer in every
   feature never lowers it. The wrong surface makes a cousin at best, and a chalky piece is a
   stranger.
@@ -102,12 +116,13 @@ that names both is read as the bowl's, so it's a bad one if there's no such bowl
 ### Where the proofs stop
 
 - Targets are proposed at random and then checked, and the proofs say that no unfair one gets
-  through. That the search finds one is only tested, for all 9,999 bowls.
+  through. That the search finds one is only tested, for all 9,999 bowls and 999 sets.
 - Two short pieces join the rules to the page, and are only tested. `desk.play` makes a move on the
-  newest save, and potter.stet pairs a bowl with its saved game and passes on just the clues.
+  newest save of the bowl or set that's open, and potter.stet pairs that with its saved game and
+  passes on just the clues.
 - No claim covers what a view draws, or which move a control makes. So it's only tested that the
-  question about the pot names its recipe, that a firing asks for the tiles that were showing, and
-  that nothing but its button opens the kiln.
+  question names the recipes, that a set's pots are its three mixes, that a firing asks for the
+  tiles that were showing, and that nothing but its button opens the kiln.
 - Where the bowl's crystals and streaks fall comes from her recipe, so that a perfect pot matches
   it. The views get that number for the painter, and a test checks that they don't say her blend.
 - The answer is hidden from a player, and not from someone who reads the page's code or edits a
@@ -117,9 +132,10 @@ that names both is read as the bowl's, so it's a bad one if there's no such bowl
 
 ### Checked when a save is read
 
-A saved game that breaks the rules above isn't played, and its bowl starts afresh. The page says so,
-and its next move keeps the old text under another key. That the other bowls' games are still read
-is only tested, and none is if the text isn't JSON, as when it has been cut short.
+A saved game that breaks the rules above isn't played, and its bowl or set starts afresh. The page
+says so, and its next move in a game of that kind keeps the old text under another key. That the
+other games are still read is only tested, and none of that kind is if the text isn't JSON, as when
+it has been cut short.
 
 A bowl whose mix is missing, can't be read or isn't a blend starts at 34·33·33, and its game is
 still played.
@@ -130,6 +146,11 @@ still played.
   other pieces of each of the 9,999, with their scores, and the whole map of the first eight. A save
   from the first release is read too, and the first move copies it to where games are kept now.
   After that, moves that are made in the first release aren't seen.
+- **A set's number always means the same set,** by the same fingerprints of each of its bowls. No
+  set has the glaze of a bowl or of another set. One heat away, her blends score 85%, or 74% where
+  the surface has changed. Those are tried for all 999.
+- That playing a set leaves the single bowls' save as it was, and that the page opens at what was
+  last played.
 - Everything that's drawn or shown: the tiles, the bowls, the chart, the gauges, the hidden map and
   the scores. That includes one recipe being painted the same way twice. Whether related finishes
   *look* related was judged by eye.
@@ -142,25 +163,29 @@ still played.
 - The mouse, touch and the keyboard, saving, reloading, two tabs at once, and fitting a phone.
 - Games outlast a browser that's killed. A test imitates that, and a real kill was tried by hand.
 - The difficulty. Of the first 500 bowls, a simulated player who follows the gauges makes a twin of
-  at least four in five, and a blind guess of under one in fifty.
+  at least four in five, and a blind guess of under one in fifty. Given her heat, and a
+  ring for each bowl, that player wins under one in four of the first 200 sets.
 
 ## Where things are
 
 | In site/src | |
 |-|-|
-| rules/ | Blends, the glaze's chemistry, the choice of a target, the game and its clues. It has no vars or views. |
+| rules/ | Blends, the glaze's chemistry, the choice of a target or a set, the games and their clues. It has no vars or views. |
 | paint/ | Glaze textures, tiles and bowls, worked out a pixel at a time, and the kiln's brickwork |
 | chart/ | Drawing the triangle and the hidden map, what the map marks, and what a gesture means |
 | desk, mixes, potter, studio and hand | The page's state: the saved games, the saved mixes, the answer, the game on the table, and the pointer |
 | views/ | The markup, with each view's styles beside it |
 
-Any change to rules/glaze.stet or to the search in rules/puzzle.stet may change what a bowl's number
-means, and so what saved games and shared links show. If rules/numbering.tests fails, it has.
+Any change to rules/glaze.stet or to the searches in rules/puzzle.stet and rules/puzzle_set.stet may
+change what a number means, and so what saved games and shared links show. If rules/numbering.tests
+fails, it has.
 
 The page uses Stet's look, icons, dialogs, tabs and toasts. It leaves out these parts:
 
 - extra/data_table, since the rack is shelves of pictures in firing order, with nothing to sort.
 - extra/zoomable, since a drag on the chart moves a tile, and the whole triangle has to stay in
   view.
+- widgets/tabs for a set's bowls, which are radio buttons, since choosing one changes parts all over
+  the page and not one panel.
 - widgets/shortcuts, since the only keys belong to the chart while it has the focus.
 - widgets/tooltips, since a tile's notes have to be reachable by touch, and stay beside the bowl.
