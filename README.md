@@ -48,7 +48,8 @@ crystalline one, which the potter fired together at one heat. There are 999, at 
    calls off a drag, and changes no game.
 3. After the fourth firing the three mixes are your three pots, and may repeat a blend. They're
    committed together, after one question. Each is scored against its own bowl, and the set gets the
-   lowest of the three. The hidden map stars all her blends, and has the chosen bowl's twins and pot.
+   lowest of the three. The hidden map stars all her blends, and has the chosen bowl's twins and
+   pot.
 
 **Try a set** opens the first unfinished set, and **Next set** the first unfinished one after the
 set that has just ended. Inside a set, **Another bowl** opens the first unfinished single bowl.

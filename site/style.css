@@ -78,7 +78,15 @@ dialog h2 { margin-bottom: 0.75rem; font-size: 1.5rem }
 
 /* These sit in the empty corners above the triangle. */
 .key, .readout { position: absolute; top: 6%; pointer-events: none }
-.key { left: 0.75rem; max-width: 9.5rem; margin: 0; padding: 0; list-style: none; text-wrap: balance }
+
+.key {
+  left: 0.75rem;
+  max-width: 9.5rem;
+  margin: 0;
+  padding: 0;
+  list-style: none;
+  text-wrap: balance;
+}
 
 .key li {
   display: flex;

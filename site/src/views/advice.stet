@@ -30,7 +30,8 @@ fn testing_advice() -> Text {
 
   if studio.tiles.any(tile => studio.kinship_of(tile) == :twin) {
     if desk.is_set {
-      return "You’ve fired a twin of {studio.name_of(studio.bowl)}! Test close around it, or turn to the other two."
+      return "You’ve fired a twin of {studio.name_of(studio.bowl)}! "
+        + "Test close around it, or turn to the other two."
     }
 
     return "You’ve fired a twin! Test close around it, and see how near to perfect you can get."

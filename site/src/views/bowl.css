@@ -30,8 +30,24 @@ label {
 }
 
 label:hover { background: #ffffff12 }
-label:has(:checked) { background: #ffffff1c; box-shadow: 0 0 0 1.5px var(--chalk); color: var(--chalk) }
+
+label:has(:checked) {
+  background: #ffffff1c;
+  box-shadow: 0 0 0 1.5px var(--chalk);
+  color: var(--chalk);
+}
+
 label:has(:focus-visible) { outline: 2px solid var(--chalk); outline-offset: 3px }
-input { position: absolute; inset: 0; width: 100%; height: 100%; margin: 0; opacity: 0; cursor: pointer }
+
+input {
+  position: absolute;
+  inset: 0;
+  width: 100%;
+  height: 100%;
+  margin: 0;
+  opacity: 0;
+  cursor: pointer;
+}
+
 label .finish-name { font: italic 1.0625rem/1.2 var(--font-heading); word-spacing: 100vw }
 label .secret { font-size: 0.75rem; letter-spacing: -0.03em }

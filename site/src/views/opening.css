@@ -18,7 +18,14 @@
 figure { position: relative; width: 31cqi; margin: 0 0 1cqi }
 
 /* The captions are in the gaps beside the bowls' feet. */
-figcaption { position: absolute; bottom: 0; left: 86%; font-size: max(0.6875rem, 3.6cqi); line-height: 1.1 }
+figcaption {
+  position: absolute;
+  bottom: 0;
+  left: 86%;
+  font-size: max(0.6875rem, 3.6cqi);
+  line-height: 1.1;
+}
+
 .pot figcaption { right: 86%; left: auto; text-align: right }
 figcaption b { display: block }
 
