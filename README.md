@@ -27,6 +27,9 @@ Each bowl remembers the mix that was last set for it, and a drag counts once it'
 tabs each have their own mix, and a reload or a return to the bowl gets the one that was set last.
 Setting the mix doesn't start a bowl's game, or change which bowl the page opens at.
 
+On a phone, your pots and their score stay in view when the kiln finishes opening. The mixer's three
+controls stand apart at every width, and have a row each where there's no room for them side by side.
+
 The page is written in Stet, whose pages are experimental. It has been tried only in Chromium.
 
     stet run --watch    # serves it at http://127.0.0.1:8080
@@ -57,6 +60,21 @@ set that has just ended. Inside a set, **Another bowl** opens the first unfinish
 
 With no address, or a bad one, the page opens at the bowl or set that was last played. An address
 that names both is read as the bowl's, so it's a bad one if there's no such bowl.
+
+## Undo
+
+**Undo**, in the test firing's panel, takes back your last step in a bowl or a set, and then the one
+before that. The loaded tiles, their order and the heat come back exactly as they were. There's no
+redo. It's disabled while the kiln is hot, and when there's nothing that it can take back.
+
+- A step is anything that changes the load or the heat: adding, moving or removing a tile, a whole
+  fill, choosing a heat, or the heat that **Use this recipe** sets. A press that changed nothing
+  isn't one. Nor is setting the mix, choosing a bowl or picking up a tile, which Undo leaves alone.
+- **A firing can't be undone,** since its tiles have been seen and there are only four. Undo stops
+  there, so the steps that led up to it are forgotten too.
+- What Undo does is saved like any move, and a game that's been started stays in Your pots.
+- The steps belong to one tab. They're forgotten when it reloads or leaves for another game, or when
+  another tab changes this game. Another tab's moves in other games don't matter.
 
 ## Limits of saving
 
