@@ -111,6 +111,11 @@ pub fn Game.set_heat(edit self, heat: Heat) {
   @heat = heat
 }
 
+// Whether the two differ in no more than the load and the heat, which are all that can be undone.
+pub fn Game.can_return_to(self, earlier: Game) -> Bool {
+  @firings == earlier.firings and @pot == earlier.pot and @is_opened == earlier.is_opened
+}
+
 pub fn Game.fire(edit self) -> Bool {
   claim result == (old @load.size == 6)
   claim identical(self, Game { ..old self, firings: @firings, load: @load })

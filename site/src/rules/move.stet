@@ -11,6 +11,7 @@ pub type Move =
   | remove_tile(Blend)
   | fill_load(middle: Blend)
   | set_heat(Heat)
+  | undo(from: Game, to: Game)
   | fire_load(shown: Firing)
   | commit_pot(Recipe)
   | commit_set(Pots)
@@ -63,12 +64,18 @@ pub fn Move.make(self, edit played: Game) {
     }
   }
 
+  // Undo is whole, or does nothing. It does nothing if another tab has changed the game since.
+  claim if self is :undo(from, to) {
+    if old played == from and from.can_return_to(to) { played == to } else { played == old played }
+  }
+
   match self {
     :add_tile(added) => _ = played.add_tile(added)
     :move_tile(from, to) => _ = played.move_tile(from, to)
     :remove_tile(removed) => played.remove_tile(removed)
     :fill_load(middle) => spread.fill_load(edit played, middle)
     :set_heat(heat) => played.set_heat(heat)
+    :undo(from, to) => if played == from and played.can_return_to(to) { played = to }
     :fire_load(shown) => if shown == played.next_firing() { _ = played.fire() }
     :commit_pot(chosen) => _ = played.commit(chosen)
     :commit_set(_) => {}  // Only a set has room for three pots.

@@ -70,3 +70,34 @@ test "any moves do what a plain model's do" (steps: List<Step>) {
     expect played.is_opened == model.is_open
   }
 }
+
+fn game_after(steps: [Step]) -> Game {
+  var played = Game()
+  for step in steps { move_for(step, played).make(edit played) }
+  played
+}
+
+test "undo brings back the load, its order and the heat" {
+  earlier = game_after(lead_up(each(0, 3)))
+  later = game_after(lead_up(Count(earlier.firings.size)) + [:remove(2), :drag(0, 7), :heat(:low)])
+  var played = copy later
+  Move.undo(from: later, to: earlier).make(edit played)
+  expect played == earlier and played.load == List.filled_by(5, i => mix(i))
+}
+
+test "undo does nothing to a game that has changed since" {
+  later = game_after([:add(0), :add(1)])
+  changed = game_after([:add(0), :add(1), each(Step.add(2), Step.heat(:low), Step.drag(0, 5))])
+  var played = copy changed
+  Move.undo(from: later, to: Game()).make(edit played)
+  expect played == changed
+}
+
+test "undo takes back no firing, pot or opening" {
+  steps = lead_up(3) + [:add(5), :fire, :commit(0), :open]
+  made = steps.size - each(0, 1, 2)
+  later = game_after(steps[..made])
+  var played = copy later
+  Move.undo(from: later, to: game_after(steps[..made - 1])).make(edit played)
+  expect played == later
+}
