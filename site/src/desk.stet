@@ -11,6 +11,7 @@ import ./rules/puzzle { BowlNumber, last_bowl }
 import ./rules/puzzle_set { SetNumber, last_set }
 import ./rules/recipe { Place }
 import ./rules/set_book { SetBook }
+import ./rules/steps { Steps }
 
 pub const key = "three-buckets-of-glaze"
 const sets_key = "three-buckets-of-glaze-sets"
@@ -28,7 +29,7 @@ live saved = storage.slot(
   @first_release.value,
   from_text: notebook.read,
   area: :unsent,
-  on.outside_change: check_save(),
+  on.outside_change: take_in_change(),
 )
 
 live saved_sets = storage.slot(
@@ -36,7 +37,7 @@ live saved_sets = storage.slot(
   SetBook(),
   from_text: set_book.read,
   area: :unsent,
-  on.outside_change: check_save(),
+  on.outside_change: take_in_change(),
 )
 
 // This is only written along with a game, whose slot says if the browser won't save.
@@ -110,12 +111,41 @@ fn is_all_sound() -> Bool {
   notebook.is_sound(Storage.get(:unsent, key) else Storage.get(:local, key) else return true)
 }
 
+// This tab's steps in the open game. A set's are kept as its first bowl sees them.
+var taken = Steps()
+pub live can_undo = @taken.can_undo()
+
+task forget_steps {
+  restart on @current
+
+  @taken = Steps()
+}
+
+// A save holds many games, and the change may have been to another.
+fn take_in_change() {
+  check_save()
+  @taken.notice(game_for(@current, 0))
+}
+
 // The move is made on the newest save, in case another tab has played meanwhile.
 pub fn play(move: Move) {
-  match copy @current {
-    :bowl(number) => @saved.change(it => it.play(number, move))
-    :set(number) => @saved_sets.change(it => it.play(number, move))
+  (before, after) = match copy @current {
+    :bowl(number) => @saved.change(it => {
+      found = it.game_for(number)
+      it.play(number, move)
+      (found, it.game_for(number))
+    })
+    :set(number) => @saved_sets.change(it => {
+      found = it.game_for(number).game_for(0)
+      it.play(number, move)
+      (found, it.game_for(number).game_for(0))
+    })
   }
 
+  @taken.follow(move, before, after)
   @set_is_latest.set(@is_set)
+}
+
+pub fn undo() {
+  if @taken.take_last() is some(move) { play(move) }
 }

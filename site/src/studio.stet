@@ -47,6 +47,7 @@ pub live shelves = @tiles.chunks(tiles_per_firing).list()
 pub live pot = @known.pot
 pub live is_firing = fire_load.running or fire_pot.running or fire_set.running
 pub live is_opening = open_kiln.running
+pub live can_undo = desk.can_undo and not @is_firing
 
 // The verdict and the secret are held back until the last brick of the door is out.
 pub live judged_pot: Piece? = if @is_opening { none } else { @pot }
@@ -138,6 +139,10 @@ pub fn move_tile(from: Blend, to: Blend) { play(:move_tile(from, to)) }
 pub fn remove_tile(removed: Blend) { play(:remove_tile(removed)) }
 
 pub fn fill_load() { play(:fill_load(@mix)) }
+
+pub fn undo() {
+  if @can_undo { desk.undo() }
+}
 
 pub action fire_load() {
   skip if running

@@ -14,7 +14,8 @@ pub view Help(on.close) {
     <ol>
       <li>
         <b>"Pick six blends on the triangle."</b>
-        " The nearer a corner, the more of that bucket. Drag a tile to move it."
+        " The nearer a corner, the more of that bucket. Drag a tile to move it. Undo takes back"
+        " your last change to the tiles or the heat, and then the one before, but never a firing."
       </li>
       <li>
         <b>"Choose a heat, and fire."</b>

@@ -8,6 +8,7 @@ test "the help shows each surface, and what counts as a twin, and explains sets"
   expect tab.texts(css(".kinships li"))
     == ["cousin, from 60%", "sister, from 75%", "twin, from 90%"]
   expect tab.has_text(css("dialog"), "the set gets the lowest score")
+  expect tab.has_text(css("dialog"), "Undo takes back your last change to the tiles or the heat")
   tab.click("To the buckets")
   expect tab.count(css(".surfaces")) == 0
 }

@@ -1,3 +1,4 @@
+header { display: flex; align-items: center; justify-content: space-between }
 h2 { font-size: 1.25rem }
 .pair { display: grid; grid-template-columns: 1fr 1fr; gap: 0.5rem }
 

@@ -10,7 +10,12 @@ pub view TestFiring() {
   live missing = tiles_per_firing - @load.size
 
   <section class="panel" class.hot={studio.is_firing} aria-label="The kiln" tabindex="-1">
-    <h2>"Firing {studio.progress.firings.size + 1} of {firing_count}"</h2>
+    <header>
+      <h2>"Firing {studio.progress.firings.size + 1} of {firing_count}"</h2>
+      <button class="small" disabled={not studio.can_undo} on.click={studio.undo()}>
+        <Icon name={icons.undo_2}/>"Undo"
+      </button>
+    </header>
     <ol class="load">
       for slot in 0..tiles_per_firing {
         <li>

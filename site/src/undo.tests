@@ -1,0 +1,154 @@
+// The Undo button, in one tab.
+import test_tabs { BrowserTab, css, wait }
+import ./helpers {
+  choose, fire_ring, load_shown, mix_shown, open_studio, point_at, rack_shown, set_mix, tap,
+}
+
+with test_tabs
+
+const first_ring: List<Text> = [
+  "34·33·33", "63·18·19", "43·5·52", "11·30·59", "11·59·30", "43·52·5",
+]
+
+fn drag(tab: BrowserTab, from: (Int, Int, Int), to: (Int, Int, Int)) {
+  point_at(tab, from.0, from.1, from.2)
+  tab.pointer_down()
+  point_at(tab, to.0, to.1, to.2)
+  tab.pointer_up()
+}
+
+test "a fill is undone whole, and its game stays in Your pots" {
+  set_time_limit(120s)
+  tab = open_studio()
+  expect tab.is_disabled("Undo")
+  tab.click("Fill around it")
+  tab.click("Undo")
+  expect load_shown(tab).is_empty() and tab.is_disabled("Undo")
+  tab.click("Your pots")
+  expect tab.texts(css("dialog li")) == ["No. 1 0 of 4 firings"]
+}
+
+test "a removed tile comes back to its place, and a fill leaves the tile that was there before" {
+  set_time_limit(120s)
+  tab = open_studio()
+  tap(tab, 20, 70, 10)
+  set_mix(tab, 34, 33)
+  tab.click("Fill around it")
+  filled: List<Text> = ["20·70·10", "34·33·33", "63·18·19", "43·5·52", "11·30·59", "11·59·30"]
+  expect load_shown(tab) == filled
+  tab.click("Remove tile 3, A 63 · B 18 · C 19")
+  tab.click("Undo")
+  expect load_shown(tab) == filled
+  tab.click("Undo")
+  expect load_shown(tab) == ["20·70·10"] and mix_shown(tab) == "34% 33% 33%"
+}
+
+test "a heat and a drag are steps, and a press that changes nothing isn't" {
+  set_time_limit(120s)
+  tab = open_studio()
+  tab.click("Fill around it")
+  drag(tab, (63, 18, 19), (80, 10, 10))
+  tab.click("1300 °C")
+  tap(tab, 34, 33, 33)
+  drag(tab, (43, 5, 52), (11, 30, 59))
+  tap(tab, 5, 90, 5)
+  tab.click("Undo")
+  expect tab.is_checked("1240 °C") and load_shown(tab)[1] == "80·10·10"
+  tab.click("Undo")
+  expect load_shown(tab) == first_ring and mix_shown(tab) == "5% 90% 5%"
+}
+
+test "the heat of a recipe that's used is undone, and its mix and the rack are left" {
+  set_time_limit(120s)
+  tab = open_studio()
+  fire_ring(tab, "1240 °C")
+  tab.click("1300 °C")
+  tab.click("Use this recipe")
+  expect mix_shown(tab) == "63% 18% 19%" and tab.is_checked("1240 °C")
+  tab.click("Fill around it")
+  tab.click(css(".rack li:nth-child(4) button"))
+  tab.click("Undo")
+  expect load_shown(tab).is_empty() and tab.is_checked("1240 °C")
+  tab.click("Undo")
+  expect tab.is_checked("1300 °C") and mix_shown(tab) == "63% 18% 19%"
+  expect rack_shown(tab) == first_ring
+  expect tab.texts(css(".inspector .recipe")) == ["A 11 · B 30 · C 59 at 1240 °C"]
+}
+
+test "in a set, the chosen bowl and the mixes are left, and what's undone is saved" {
+  set_time_limit(120s)
+  tab = open_studio(address: "/?set=1")
+  choose(tab, "runny")
+  set_mix(tab, 47, 39)
+  tab.click("Fill around it")
+  choose(tab, "crystalline")
+  tab.click("Undo")
+  expect load_shown(tab).is_empty() and tab.is_checked("The crystalline bowl")
+  choose(tab, "runny")
+  expect mix_shown(tab) == "47% 39% 14%" and tab.is_disabled("Undo")
+  tab.reload()
+  expect load_shown(tab).is_empty()
+  tab.click("Your pots")
+  expect tab.texts(css("dialog li")) == ["Set no. 1 0 of 4 firings"]
+}
+
+test "the steps are forgotten on leaving for another game, and on a reload" {
+  set_time_limit(120s)
+  tab = open_studio()
+  tab.click("Fill around it")
+  tab.click(each("Another bowl", "Try a set"))
+  expect tab.is_disabled("Undo")
+  tab.back()
+  expect load_shown(tab) == first_ring and tab.is_disabled("Undo")
+  tab.click("Remove tile 1, A 34 · B 33 · C 33")
+  expect tab.is_enabled("Undo")
+  tab.reload()
+  expect load_shown(tab).size == 5 and tab.is_disabled("Undo")
+}
+
+test "a link to the open game doesn't leave it" {
+  set_time_limit(120s)
+  tab = open_studio(address: "/?set=1")
+  tab.click("Fill around it")
+  tab.click("Try a set")
+  tab.click("Undo")
+  expect load_shown(tab).is_empty()
+}
+
+test "Undo is disabled while the kiln is hot, and stops at the firing" {
+  set_time_limit(120s)
+  tab = open_studio(address: each("/?bowl=1", "/?set=1"))
+  tab.click("Fill around it")
+  tab.click("1270 °C")
+  tab.click("Fire at 1270 °C")
+  expect tab.is_disabled("Undo")
+  wait(2s)
+  expect tab.is_disabled("Undo")
+  tab.click("Add this mix")
+  tab.click("Undo")
+  expect tab.is_disabled("Undo") and load_shown(tab).is_empty()
+  expect rack_shown(tab) == first_ring and tab.is_checked("1270 °C")
+}
+
+test "each quick press takes back a step, by the pointer or a key" {
+  set_time_limit(120s)
+  tab = open_studio()
+  for heat in ["1180 °C", "1210 °C", "1270 °C", "1300 °C"] { tab.click(heat) }
+  tab.double_click("Undo")
+  expect tab.is_checked("1210 °C")
+  for key in ["enter", "space"] { tab.press(key) }
+  expect tab.is_checked("1240 °C") and tab.is_disabled("Undo")
+  tab.press("tab")
+  expect tab.is_focused("Add this mix")
+}
+
+test "steps are undone when nothing can be saved" {
+  set_time_limit(120s)
+  tab = open_studio()
+  tab.click("Add this mix")
+  tab.set_storage_full(true)
+  tab.click("Fill around it")
+  tab.click("1300 °C")
+  for _ in 0..2 { tab.click("Undo") }
+  expect load_shown(tab) == ["34·33·33"] and tab.is_checked("1240 °C")
+}
