@@ -1,7 +1,8 @@
-// The Undo button, in one tab.
+// The Undo button, in one tab and in two.
 import test_tabs { BrowserTab, css, wait }
 import ./helpers {
-  choose, fire_ring, load_shown, mix_shown, open_studio, point_at, rack_shown, set_mix, tap,
+  choose, fire_ring, load_shown, mix_shown, open_studio, point_at, rack_shown, save_key, set_mix,
+  sets_key, tap,
 }
 
 with test_tabs
@@ -151,4 +152,105 @@ test "steps are undone when nothing can be saved" {
   tab.click("1300 °C")
   for _ in 0..2 { tab.click("Undo") }
   expect load_shown(tab) == ["34·33·33"] and tab.is_checked("1240 °C")
+}
+
+const games = [("/?bowl=1", save_key), ("/?set=1", sets_key)]
+
+test "another tab's change is never taken back, and ends this tab's steps" {
+  set_time_limit(120s)
+  (address, _) = games[each(0, 1)]
+  (first, second) = (open_studio(address: address), open_studio(address: address))
+  first.click("Fill around it")
+  expect second.is_disabled("Undo")
+  second.click("Remove tile 1, A 34 · B 33 · C 33")
+  expect load_shown(first) == first_ring[1..] and first.is_disabled("Undo")
+  first.click("1270 °C")
+  first.click("Undo")
+  for tab in [first, second] {
+    expect load_shown(tab) == first_ring[1..] and tab.is_checked("1240 °C")
+    expect tab.is_disabled("Undo")
+  }
+}
+
+test "the steps stay forgotten when another tab undoes its change" {
+  set_time_limit(120s)
+  (first, second) = (open_studio(), open_studio())
+  first.click("Fill around it")
+  second.click("1300 °C")
+  second.click("Undo")
+  expect load_shown(first) == first_ring and first.is_checked("1240 °C")
+  expect first.is_disabled("Undo") and second.is_disabled("Undo")
+}
+
+test "tabs on different games each keep their steps, and undo only their own" {
+  set_time_limit(120s)
+  tabs = ["bowl=1", "bowl=2", "set=1", "set=2"].map(name => open_studio(address: "/?{name}"))
+  for tab in tabs { tab.click("Fill around it") }
+  for undone, pressed in tabs {
+    pressed.click("Undo")
+    for i, tab in tabs {
+      expect load_shown(tab).size == if i <= undone { 0 } else { 6 }
+    }
+  }
+}
+
+// Saves what a tab would that edited the text this way, without the page hearing of it.
+fn change_unheard(tab: BrowserTab, key: Str, from: Str, to: Str) -> Text {
+  saved = tab.stored(:unsent, key) else panic("a move has been made")
+  expect saved.contains(from)
+  changed = saved.replace(from, to)
+  tab.store(:unsent, key, changed, is_heard: false)
+  changed
+}
+
+test "a tab that missed another's change takes nothing back" {
+  set_time_limit(120s)
+  (address, key) = games[each(0, 1)]
+  tab = open_studio(address: address)
+  tab.click("Add this mix")
+  tab.click("Fill around it")
+  theirs = change_unheard(tab, key, `"middle"`, `"low"`)
+  tab.click("Undo")
+  expect tab.stored(:unsent, key) == theirs and tab.is_disabled("Undo")
+  expect load_shown(tab) == first_ring and tab.is_checked("1210 °C")
+}
+
+test "a step after a missed change is undone only as far as that change" {
+  set_time_limit(120s)
+  (address, key) = games[each(0, 1)]
+  tab = open_studio(address: address)
+  tab.click("Add this mix")
+  theirs = change_unheard(tab, key, `"middle"`, `"low"`)
+  tab.click("Fill around it")
+  tab.click("Undo")
+  expect tab.stored(:unsent, key) == theirs and tab.is_disabled("Undo")
+}
+
+test "a missed change to another game costs no steps, and isn't taken back" {
+  set_time_limit(120s)
+  (address, key) = games[each(0, 1)]
+  tab = open_studio(address: address)
+  tab.click("Add this mix")
+  _ = change_unheard(tab, key, `"games":[`, `"games":[[2,{}],`)
+  tab.click("Fill around it")
+  _ = change_unheard(tab, key, `"games":[`, `"games":[[3,{}],`)
+  for _ in 0..2 { tab.click("Undo") }
+  expect load_shown(tab).is_empty()
+  tab.reload()
+  tab.click("Your pots")
+  expect tab.count(css("dialog li")) == 3
+}
+
+test "a tab whose save has failed doesn't undo over another tab's move" {
+  set_time_limit(120s)
+  (tab, other) = (open_studio(), open_studio())
+  tab.click("Add this mix")
+  tab.set_storage_full(true)
+  tab.click("Fill around it")
+  tab.set_storage_full(false)
+  other.click("1300 °C")
+  tab.click("Undo")
+  wait(10s)
+  other.reload()
+  expect load_shown(other) == ["34·33·33"] and other.is_checked("1300 °C")
 }
