@@ -50,7 +50,7 @@ dialog {
 dialog.confirm { width: min(26rem, 100% - 2rem); white-space: pre-line }
 dialog h2 { margin-bottom: 0.75rem; font-size: 1.5rem }
 
-.bench { outline: none }
+.bench { outline: none; container-type: inline-size }
 
 .panel {
   display: grid;
