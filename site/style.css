@@ -141,7 +141,10 @@ dialog h2 { margin-bottom: 0.75rem; font-size: 1.5rem }
   main { display: flex; flex-direction: column; align-items: stretch }
   .table-side, .kiln-side { display: contents }
   .bowl { align-self: center; width: min(100%, 17rem) }
-  .inspector { order: 1 }
+
+  /* It comes early in the markup, so the browser would hold it still, and push the kiln off the top
+     as the verdict grows between them. */
+  .inspector { order: 1; overflow-anchor: none }
   .rack { order: 2 }
   .shelf.unused { display: none }
   .advice { padding: 0.5rem 0 0; min-height: 3.5rem; font-size: 1.0625rem }

@@ -41,3 +41,8 @@ figcaption b { display: block }
 .primary { min-height: 3rem; padding: 0 2.5rem; font-size: 1.125rem }
 .score { font: 1.375rem var(--font-heading) }
 .score b { color: var(--ember); font-size: 3.5rem; font-weight: 500 }
+
+/* On a phone her recipe appears above the kiln, and may push the score down by this much. */
+@media (width < 44rem) {
+  .outcome { scroll-margin-bottom: 3rem }
+}

@@ -21,7 +21,12 @@ pub view Opening() {
       await play(pen, pot_firing_time, part => ((part * pi).sin(), 0.0))
     }
 
-    if studio.is_opening { await play(pen, opening_time, part => (0.0, part)) }
+    if studio.is_opening {
+      // The score takes the button's place, and needs more room.
+      Window.scroll_into_view("outcome")
+      await play(pen, opening_time, part => (0.0, part))
+    }
+
     draw(pen, 0.0, if studio.stage == :opened { 1.0 } else { 0.0 })
   }
 
@@ -36,7 +41,7 @@ pub view Opening() {
     }
     <canvas id="big-kiln" width="1200" height="960" aria-hidden="true"></canvas>
   </div>
-  <div class="outcome">
+  <div id="outcome" class="outcome">
     if studio.score is some(score) {
       <p class="score">
         <b>"{score}%"</b>

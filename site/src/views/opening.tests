@@ -1,0 +1,56 @@
+// Where the page is scrolled to, when the kiln has opened on a phone.
+import test_tabs { BrowserTab, css, wait }
+import ../helpers {
+  all_firings, fire_pot, her_set, mix_pots, open_saved, open_set, open_studio, pot_of, pots_of,
+  save_after, use_up_tiles,
+}
+
+with test_tabs
+
+// Nothing above the kiln gains more than two lines, so it shouldn't move any further.
+fn check_opening(tab: BrowserTab, pots: Int, height: F64) {
+  tab.click("Open the kiln")
+  was = tab.bounding_box(css("#big-kiln"))
+  wait(5s)
+  shown = tab.bounding_boxes(css(".big-kiln .pot, .score"))
+  expect shown.size == pots + 1
+  expect shown.all(box => box.y >= 0.0 and box.y + box.height <= height)
+  expect (tab.bounding_box(css("#big-kiln")).y - was.y).abs() <= 60.0
+}
+
+test "a set's pots and its score stay on the screen" {
+  set_time_limit(240s)
+  tab = open_studio(address: "/?set=1")
+  tab.resize(390, 844)
+  use_up_tiles(tab)
+  mix_pots(tab, her_set, "1210 °C")
+  tab.click("Glaze and fire the pots")
+  tab.click("Fire them")
+  wait(4s)
+  check_opening(tab, 3, 844.0)
+}
+
+test "a single pot and its score stay on the screen" {
+  set_time_limit(120s)
+  tab = open_saved(save_after(all_firings()))
+  tab.resize(390, 844)
+  fire_pot(tab, 63, 18, "1240 °C")
+  check_opening(tab, 1, 844.0)
+}
+
+test "they stay on the screen when the button is at its very foot" {
+  set_time_limit(120s)
+  pots = each(1, 3)
+  tab = if pots == 3 {
+    open_set(all_firings() + [pots_of(her_set, :low)])
+  } else {
+    open_saved(save_after(all_firings() + [pot_of(63, 18, :middle)]))
+  }
+
+  tab.resize(390, 844)
+  tab.scroll_by(css(".advice"), 0.0, -2000.0)
+  button = tab.bounding_box("Open the kiln")
+  height = (button.y + button.height + 1.0).to_int() else panic("it's on the page")
+  tab.resize(390, height)
+  check_opening(tab, pots, F64(height))
+}
