@@ -141,6 +141,9 @@ pub fn remove_tile(removed: Blend) { play(:remove_tile(removed)) }
 pub fn fill_load() { play(:fill_load(@mix)) }
 
 pub fn undo() {
+  // It saves a move, and no mix.
+  claim never uses Storage.set except [desk.play]
+
   if @can_undo { desk.undo() }
 }
 
