@@ -28,7 +28,7 @@ tabs each have their own mix, and a reload or a return to the bowl gets the one 
 Setting the mix doesn't start a bowl's game, or change which bowl the page opens at.
 
 On a phone, your pots and their score stay in view when the kiln finishes opening. The mixer's three
-controls stand apart at every width, and have a row each where there's no room for them side by side.
+controls stand apart at every width, and have a row each on a phone or below a narrow chart.
 
 The page is written in Stet, whose pages are experimental. It has been tried only in Chromium.
 
@@ -81,6 +81,8 @@ redo. It's disabled while the kiln is hot, and when there's nothing that it can 
 - If two tabs save at the same instant, the browser may lose one move.
 - A tab whose save has failed may stop saving once another tab saves. It says that it couldn't save
   until that notice is dismissed, and a reload brings it back to what was saved.
+- A frozen tab doesn't hear of another's moves, and finds them at its next move or Undo. If they've
+  left the game exactly as it was, it keeps its steps.
 - After a browser is killed, the page may open with an earlier mix. A reload brings back the latest.
 - Sets are saved apart from single bowls, so a tab that's been open since before sets can't harm
   them. But a move in such a tab doesn't count as playing later than a set.
@@ -110,6 +112,12 @@ What's said here of a bowl holds for each of a set's three.
   six, and with the nearest blends, is only tested.
 - **Each bowl or set is played once.** No move takes back a firing, a pot or the opening of the
   kiln, or touches another game, and the page has no way to save a game but by making a move.
+- **Undo takes back a step whole.** The game is then exactly as it was, with the load in its order
+  and the heat, and the next press does what it would have done before that step. A press that
+  changed nothing isn't a step. Undo is a move, so it takes back no firing and changes no other
+  game.
+- **Undo never takes back what another tab did.** If the game isn't as this tab left it, Undo
+  changes nothing, and a later step is taken back only as far as the other tab's work.
 - **A set is a glossy, a runny and a crystalline bowl, from one glaze at one heat.** Any two are
   strangers, in different color bands, with blends more than 20 points apart on some bucket.
 - **A set's three pots are committed together, at one heat, once, or not at all.** Each is scored
@@ -137,8 +145,8 @@ What's said here of a bowl holds for each of a set's three.
 - Targets are proposed at random and then checked, and the proofs say that no unfair one gets
   through. That the search finds one is only tested, for all 9,999 bowls and 999 sets.
 - Two short pieces join the rules to the page, and are only tested. `desk.play` makes a move on the
-  newest save of the bowl or set that's open, and potter.stet pairs that with its saved game and
-  passes on just the clues.
+  newest save of the bowl or set that's open, and tells Undo's steps what it found and left.
+  potter.stet pairs that bowl or set with its saved game, and passes on just the clues.
 - No claim covers what a view draws, or which move a control makes. So it's only tested that the
   question names the recipes, that a set's pots are its three mixes, that a firing asks for the
   tiles that were showing, and that nothing but its button opens the kiln.
@@ -177,6 +185,9 @@ still played.
   early, on the page or in Your pots.
 - That each press on a loaded tile, single or double, removes just that tile. Clicks on other
   places, clicks a second apart and keys all count. A slow double click was tried by hand.
+- That Undo is disabled while the kiln is hot, and leaves the mix, the chosen bowl and the tile in
+  hand alone. That its steps are forgotten on leaving, and as soon as another tab's change is heard.
+- That the pots stay in view on a phone, and that 12 px separate the mixer's controls at 15 widths.
 - That every control's mix is remembered and brought back, in one tab or two. If the browser won't
   save a mix, the page says so, and remembers it until it's reloaded.
 - The mouse, touch and the keyboard, saving, reloading, two tabs at once, and fitting a phone.
@@ -189,17 +200,17 @@ still played.
 
 | In site/src | |
 |-|-|
-| rules/ | Blends, the glaze's chemistry, the choice of a target or a set, the games and their clues. It has no vars or views. |
+| rules/ | Blends, the glaze's chemistry, the choice of a target or a set, the games, Undo's steps and the clues. It has no vars or views. |
 | paint/ | Glaze textures, tiles and bowls, worked out a pixel at a time, and the kiln's brickwork |
 | chart/ | Drawing the triangle and the hidden map, what the map marks, and what a gesture means |
-| desk, mixes, potter, studio and hand | The page's state: the saved games, the saved mixes, the answer, the game on the table, and the pointer |
+| desk, mixes, potter, studio and hand | The page's state: the saved games and this tab's steps, the saved mixes, the answer, the game on the table, and the pointer |
 | views/ | The markup, with each view's styles beside it |
 
 Any change to rules/glaze.stet or to the searches in rules/puzzle.stet and rules/puzzle_set.stet may
 change what a number means, and so what saved games and shared links show. If rules/numbering.tests
 fails, it has.
 
-The page uses Stet's look, icons, dialogs, tabs and toasts. It leaves out these parts:
+The page uses Stet's look, icons, dialogs, tabs, toasts and extra/undo. It leaves out these parts:
 
 - extra/data_table, since the rack is shelves of pictures in firing order, with nothing to sort.
 - extra/zoomable, since a drag on the chart moves a tile, and the whole triangle has to stay in
