@@ -91,33 +91,33 @@ redo. It's disabled while the kiln is hot, and when there's nothing that it can 
 
 ### Proved
 
-What's said here of a bowl holds for each of a set's three.
+What's said here of a bowl holds for each of a set's three. These are proofs about the game's rules.
+Showing them on the page and saving them are mostly only tested, as the next section says.
 
 - **Every blend is three whole percentages that total one hundred.** No other blend can be made.
 - **Identical blends at the same heat give the same finish,** on a tile of any firing and on the
-  pot. The list of tiles that the rack, the chart, the tile in hand and the pot's hint all read has
-  just the recipes that were fired, in order, each with that finish.
+  pot. A game's tiles are just the recipes that were fired, in order, each with that finish.
 - **A target is wide enough to hit.** At the potter's heat, every blend that's within 3 points of
   hers on each bucket makes a twin, and a pot of it is scored as one. A twin has the bowl's surface,
   and is within a quarter of a band of its color, 6 of 100 steps of its depth, and 20° of its melt.
-- **A target has visibly related finishes around it.** Every blend within 10 points, and her own
-  blend one heat up or down, comes out melted, in the bowl's color band or the next, and within 24
-  steps of its depth. The chart's edge cuts off none of those blends.
+- **A target has visibly related finishes around it.** At her heat, every blend within 10 points of
+  hers comes out melted, in the bowl's color band or the next, and within 24 steps of its depth. So
+  does her own blend, one heat up or down. The chart's edge cuts off none of those blends.
 - **A game has at most four firings, each of exactly six different blends.** The pot can be
   committed only after the fourth, and only once. Moving or removing a tile changes that tile and no
   other.
 - **A firing is spent only on the tiles and the heat that were asked for.** If another tab has
   changed them, nothing is fired.
-- **Fill around it never loads a blend that's been fired at the chosen heat.** That it makes up the
-  six, and with the nearest blends, is only tested.
+- **Fill around it never loads a blend that's been fired at the chosen heat.** Changing the heat
+  afterward can still make a tile a repeat. That it makes up the six with the nearest blends is only
+  tested.
 - **Each bowl or set is played once.** No move takes back a firing, a pot or the opening of the
   kiln, or touches another game, and the page has no way to save a game but by making a move.
-- **Undo takes back a step whole.** The game is then exactly as it was, with the load in its order
-  and the heat, and the next press does what it would have done before that step. A press that
-  changed nothing isn't a step. Undo is a move, so it takes back no firing and changes no other
-  game.
+- **Undo takes back a step whole.** The loaded tiles, their order and the heat are then exactly as
+  they were, and the next press takes back the step before. A press that changed nothing isn't a
+  step. Undo takes back no firing, and changes no other game.
 - **Undo never takes back what another tab did.** If the game isn't as this tab left it, Undo
-  changes nothing, and a later step is taken back only as far as the other tab's work.
+  changes nothing. Steps that you take after that can be undone, but no earlier ones.
 - **A set is a glossy, a runny and a crystalline bowl, from one glaze at one heat.** Any two are
   strangers, in different color bands, with blends more than 20 points apart on some bucket.
 - **A set's three pots are committed together, at one heat, once, or not at all.** Each is scored
@@ -131,22 +131,25 @@ What's said here of a bowl holds for each of a set's three.
 - **The page asks before it commits the pot, or a set's three,** from any control, and commits only
   what got a yes.
 - **The potter's recipe, the hidden map and the pot's finish stay unseen until the player opens the
-  kiln.** Only potter.stet may look up a bowl or a set, and the clues that it passes on depend on
-  nothing but the bowl's finish and the tiles that have been fired. The exception is the bowl's
-  pattern, below.
+  kiln.** Until then the clues depend on nothing but the bowl's finish, its pattern (see below) and
+  the tiles that have been fired. If you've tested the pot's recipe, the page does say how it will
+  come out. Only one file, potter.stet, may look up an answer.
 - **A likeness is 100% just when the two finishes are the same,** and getting closer in every
   feature never lowers it. The wrong surface makes a cousin at best, and a chalky piece is a
   stranger.
-- **The hidden map rings your pot among the twins just when it was scored as a twin.** The marks
-  that are worked out for each heat have the pot only at its own. Drawing them is only tested.
+- **The hidden map agrees with your score.** Your pot is ringed only at its own heat, and is among
+  the twins there just when it was scored as a twin.
 
 ### Where the proofs stop
 
 - Targets are proposed at random and then checked, and the proofs say that no unfair one gets
   through. That the search finds one is only tested, for all 9,999 bowls and 999 sets.
-- Two short pieces join the rules to the page, and are only tested. `desk.play` makes a move on the
-  newest save of the bowl or set that's open, and tells Undo's steps what it found and left.
-  potter.stet pairs that bowl or set with its saved game, and passes on just the clues.
+- The code that joins the rules to the page, in desk, studio and potter, is mostly only tested. It
+  makes each move on the open game's newest save, keeps Undo's steps and passes them back unchanged,
+  and gives each game its own bowl's clues. It's also only tested that leaving a game calls off its
+  firing, and the question about its pot, so that neither lands in the next game.
+- No proof says that the browser keeps a move. As "Limits of saving" says, one can be lost, even a
+  firing or a pot, and even to another tab's move in a different game.
 - No claim covers what a view draws, or which move a control makes. So it's only tested that the
   question names the recipes, that a set's pots are its three mixes, that a firing asks for the
   tiles that were showing, and that nothing but its button opens the kiln.
@@ -160,9 +163,9 @@ What's said here of a bowl holds for each of a set's three.
 ### Checked when a save is read
 
 A saved game that breaks the rules above isn't played, and its bowl or set starts afresh. The page
-says so, and its next move in a game of that kind keeps the old text under another key. That the
-other games are still read is only tested, and none of that kind is if the text isn't JSON, as when
-it has been cut short.
+says so, and keeps a copy of the damaged save when it next writes over it. That the other games are
+still read is only tested. There's one save for all the single bowls and one for all the sets, so if
+one is cut short, or otherwise isn't JSON, every game in it starts afresh.
 
 A bowl whose mix is missing, can't be read or isn't a blend starts at 34·33·33, and its game is
 still played.
@@ -187,7 +190,8 @@ still played.
   places, clicks a second apart and keys all count. A slow double click was tried by hand.
 - That Undo is disabled while the kiln is hot, and leaves the mix, the chosen bowl and the tile in
   hand alone. That its steps are forgotten on leaving, and as soon as another tab's change is heard.
-- That the pots stay in view on a phone, and that 12 px separate the mixer's controls at 15 widths.
+- That the pots stay in view on an upright phone, and that 12 px separate the mixer's controls at 15
+  widths.
 - That every control's mix is remembered and brought back, in one tab or two. If the browser won't
   save a mix, the page says so, and remembers it until it's reloaded.
 - The mouse, touch and the keyboard, saving, reloading, two tabs at once, and fitting a phone.
