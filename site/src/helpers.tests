@@ -1,6 +1,6 @@
 // Steps that the page tests share.
 import json
-import test_tabs { BrowserTab, TestColor, css, open_tab, wait }
+import test_tabs { BrowserTab, TestColor, css, open_blank_tab, open_tab, wait }
 import ./chart/layout
 import ./rules/blend { Blend, Share }
 import ./rules/game { Game }
@@ -172,3 +172,40 @@ pub fn mix_pots(tab: BrowserTab, shares: [(Int, Int)], heat: Str) {
 }
 
 pub fn pots_shown(tab: BrowserTab) -> List<Text> { tab.texts(css(".set-pot .recipe")) }
+
+// Opens bowl 1 or set 1 on a touch screen, as these moves would leave it.
+pub fn open_phone(width: Int, height: Int, moves: [Move], is_set: Bool = false) -> BrowserTab {
+  tab = open_blank_tab()
+  tab.add_touch_screen()
+  tab.resize(width, height)
+  tab.visit(if is_set { "/?set=1" } else { "/?bowl=1" })
+  if is_set {
+    tab.store(:unsent, sets_key, set_save_after(moves), is_heard: false)
+  } else {
+    tab.store(:unsent, save_key, save_after(moves), is_heard: false)
+  }
+
+  tab.reload()
+  tab.set_frame_rate(10)
+  wait(1s)
+  tab
+}
+
+// How far down the page is scrolled, in pixels.
+pub fn scrolled(tab: BrowserTab) -> F64 { -tab.bounding_box(css(".studio")).y }
+
+pub fn touch(tab: BrowserTab, target: Str, place: (F64, F64)) {
+  (x, y) = place
+  tab.finger_down(target, x, y)
+  tab.finger_up()
+}
+
+// Slides a finger from a point of the target, and gives how far that scrolled the page.
+pub fn swipe(tab: BrowserTab, target: Str, start: (F64, F64), right: F64, down: F64) -> F64 {
+  (x, y) = start
+  tab.finger_down(target, x, y)
+  was = scrolled(tab)
+  tab.finger_move(target, x + right, y + down)
+  tab.finger_up()
+  scrolled(tab) - was
+}

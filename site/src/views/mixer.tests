@@ -1,12 +1,14 @@
-import test_tabs { BoundingBox, css }
-import ../helpers { open_studio }
+import test_tabs { BoundingBox, BrowserTab, css }
+import ../helpers { all_firings, choose, mix_shown, open_phone, open_studio, swipe, touch }
+
+with test_tabs
 
 // The room after one box and before another, across the page or down it.
 fn gap(first: BoundingBox, next: BoundingBox) -> F64 {
   max(next.x - first.x - first.width, next.y - first.y - first.height)
 }
 
-test "at least 12 px separate each of the mixer's controls from the next" with test_tabs {
+test "at least 12 px separate each of the mixer's controls from the next" {
   set_time_limit(120s)
   tab = open_studio(address: each("/?bowl=1", "/?set=1"))
   tab.type("Bucket A", "100")
@@ -20,4 +22,67 @@ test "at least 12 px separate each of the mixer's controls from the next" with t
     expect a.all(part => b.all(next => gap(part, next) >= 12.0))
     expect b.all(part => c.all(next => gap(part, next) >= 12.0))
   }
+}
+
+// The place that's some part of the way along a slider.
+fn along(tab: BrowserTab, slider: Str, part: F64) -> (F64, F64) {
+  box = tab.bounding_box(slider)
+  (box.width * part, box.height / 2.0)
+}
+
+fn share_of(tab: BrowserTab, slider: Str) -> Int {
+  tab.value(slider).to_int() else panic("a slider holds a number")
+}
+
+test "a swipe up from a slider scrolls and leaves the pot alone, and a tap there sets it" {
+  set_time_limit(120s)
+  tab = open_phone(390, 844, all_firings())
+  tab.tap("Use this recipe")
+  tab.hover(css(".bowl"))
+  place = along(tab, "Bucket A", 0.2)
+  expect swipe(tab, "Bucket A", place, 0.0, -200.0) > 100.0
+  expect tab.texts(css(".kiln-side .recipe")) == ["A 63 · B 18 · C 19 at 1240 °C"]
+  expect share_of(tab, "Bucket A") == 63
+  tab.reload()
+  expect mix_shown(tab) == "63% 18% 19%"
+
+  touch(tab, "Bucket A", place)
+  tapped = mix_shown(tab)
+  expect 15 <= share_of(tab, "Bucket A") <= 22
+  tab.reload()
+  expect mix_shown(tab) == tapped and 15 <= share_of(tab, "Bucket A") <= 22
+}
+
+fn set_mixes_shown(tab: BrowserTab) -> List<Text> {
+  var mixes = List<Text>()
+  for surface in ["glossy", "crystalline", "runny"] {
+    choose(tab, surface)
+    mixes.push(mix_shown(tab))
+  }
+
+  mixes
+}
+
+test "in a set, a swipe from a slider sets no mix, and a drag sets the chosen bowl's" {
+  set_time_limit(120s)
+  even = "34% 33% 33%"
+  tab = open_phone(360, 640, [], is_set: true)
+  choose(tab, "runny")
+  expect swipe(tab, "Bucket B", along(tab, "Bucket B", 0.8), 0.0, -150.0) > 100.0
+  expect set_mixes_shown(tab) == [even, even, even]
+
+  (x, y) = along(tab, "Bucket B", 0.34)
+  tab.finger_down("Bucket B", x, y)
+  for right in [30.0, 60.0] {
+    was = mix_shown(tab)
+    share = share_of(tab, "Bucket B")
+    tab.finger_move("Bucket B", x + right, y)
+    expect share_of(tab, "Bucket B") > share + 10 and mix_shown(tab) != was
+  }
+
+  dragged = mix_shown(tab)
+  tab.finger_up()
+  expect set_mixes_shown(tab) == [even, even, dragged]
+  tab.reload()
+  expect set_mixes_shown(tab) == [even, even, dragged]
 }
