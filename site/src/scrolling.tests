@@ -1,0 +1,62 @@
+// Scrolling never changes a mix or a game, wherever the finger lands.
+import random
+import test_tabs { BrowserTab, css }
+import ./helpers { all_firings, her_set, open_phone, pot_of, pots_of, scrolled }
+import ./rules/move { Move }
+
+with test_tabs
+
+const whole_page = css(".studio")
+
+const controls =
+  css("a, input, button:not(.rack *), .rack li:first-child button, [role=application]")
+
+// All that the page shows, with its fields' values, and all that it has saved.
+fn state_of(tab: BrowserTab) -> (Text, List<Text?>) {
+  (tab.screen(), tab.stored_keys(:unsent).map(key => tab.stored(:unsent, key)))
+}
+
+type Scene = loading | choosing | map
+
+fn open_at(scene: Scene, width: Int, height: Int, is_set: Bool) -> BrowserTab {
+  pot = if is_set { pots_of(her_set, :low) } else { pot_of(63, 18, :middle) }
+  moves: List<Move> = match scene {
+    :loading => all_firings()[..3]
+    :choosing => all_firings()
+    :map => all_firings() + [pot, :open_kiln]
+  }
+
+  tab = open_phone(width, height, moves, is_set: is_set)
+  if scene == :map { tab.tap("The hidden map") }
+  tab
+}
+
+test "a swipe from any control changes nothing, from the moment that the finger lands" {
+  set_time_limit(300s)
+  (scene, width, height, is_set) = each(
+    (Scene.loading, 390, 664, false),
+    (Scene.choosing, 844, 390, true),
+    (Scene.map, 360, 640, true),
+  )
+  tab = open_at(scene, width, height, is_set)
+  var rng = random.new(width)
+  (found, top) = (state_of(tab), scrolled(tab))
+  for box in tab.bounding_boxes(controls) {
+    // A triangle is for dragging in, so its picture is touched beside it.
+    part = if box.height > 300.0 { 0.05 } else { 0.1 + 0.8 * rng.float() }
+    (x, y) = (box.x + box.width * part, top + box.y + box.height / 2.0)
+    tab.scroll_by(whole_page, 0.0, y - scrolled(tab) - F64(height) / 2.0)
+    tab.finger_down(whole_page, x, y)
+    expect state_of(tab) == found
+
+    // A thumb wobbles, and then goes off at a slant, whichever way the page has room.
+    was = scrolled(tab)
+    down = if was > 0.0 { min(90.0, F64(height) - y + was - 1.0) } else { -min(90.0, y - 1.0) }
+    right = (rng.float() - 0.5) * down
+    tab.finger_move(whole_page, x + 6.0 * rng.float() - 3.0, y)
+    tab.finger_move(whole_page, (x + right).clamp(1.0, F64(width) - 1.0), y + down)
+    expect scrolled(tab) != was and state_of(tab) == found
+    tab.finger_up()
+    expect state_of(tab) == found
+  }
+}
