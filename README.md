@@ -27,6 +27,9 @@ Each bowl remembers the mix that was last set for it, and a drag counts once it'
 tabs each have their own mix, and a reload or a return to the bowl gets the one that was set last.
 Setting the mix doesn't start a bowl's game, or change which bowl the page opens at.
 
+Scrolling never changes a mix or a game. A finger sets a slider by a tap or a sideways drag, and a
+swipe up or down from one only scrolls. A drag that the browser interrupts is called off.
+
 On a phone, your pots and their score stay in view when the kiln finishes opening. The mixer's three
 controls stand apart at every width, and have a row each on a phone or below a narrow chart.
 
@@ -194,6 +197,7 @@ still played.
   widths.
 - That every control's mix is remembered and brought back, in one tab or two. If the browser won't
   save a mix, the page says so, and remembers it until it's reloaded.
+- That a swipe from any control changes nothing that's shown or saved.
 - The mouse, touch and the keyboard, saving, reloading, two tabs at once, and fitting a phone.
 - Games outlast a browser that's killed. A test imitates that, and a real kill was tried by hand.
 - The difficulty. Of the first 500 bowls, a simulated player who follows the gauges makes a twin of

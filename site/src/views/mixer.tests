@@ -86,3 +86,39 @@ test "in a set, a swipe from a slider sets no mix, and a drag sets the chosen bo
   tab.reload()
   expect set_mixes_shown(tab) == [even, even, dragged]
 }
+
+test "a swipe, or a drag that's interrupted, doesn't change which share the next press keeps" {
+  set_time_limit(120s)
+  tab = open_phone(390, 844, [])
+  (x, y) = along(tab, "Bucket C", 0.6)
+  tab.finger_down("Bucket C", x, y)
+  if each(true, false) {
+    tab.finger_move("Bucket C", x, y - 100.0)
+    tab.finger_up()
+  } else {
+    tab.finger_move("Bucket C", x + 40.0, y)
+    expect share_of(tab, "Bucket C") > 70
+    tab.cancel_touch()
+  }
+
+  expect mix_shown(tab) == "34% 33% 33%" and share_of(tab, "Bucket C") == 33
+  tab.tap("More B")
+  expect mix_shown(tab) == "34% 34% 32%"
+  tab.press_in("Bucket C", "left")
+  tab.reload()
+  expect mix_shown(tab) == "35% 34% 31%"
+}
+
+test "a second finger that lands on a slider during a scroll sets nothing" {
+  set_time_limit(120s)
+  tab = open_phone(390, 844, [])
+  (x, y) = along(tab, "Bucket A", 0.8)
+  tab.finger_down("Bucket A", x, y)
+  tab.finger_move("Bucket A", x, y - 100.0)
+  tab.finger_down("Bucket C", x, y, finger: 2)
+  tab.finger_move("Bucket C", x - 60.0, y, finger: 2)
+  for finger in [2, 1] { tab.finger_up(finger: finger) }
+  expect mix_shown(tab) == "34% 33% 33%"
+  tab.reload()
+  expect mix_shown(tab) == "34% 33% 33%"
+}
