@@ -1,6 +1,15 @@
 // Every move that the page shows is saved, or the page is showing that it isn't.
+import random { Rng }
 import test_tabs { BrowserTab, css, wait }
-import ./helpers { fire_ring, load_shown, open_phone, open_studio, rack_shown, scrolled }
+import ./helpers {
+  fire_ring, load_shown, open_phone, open_studio, rack_shown, save_key, scrolled, sets_key,
+}
+import ./rules/blend { Blend }
+import ./rules/game { Game }
+import ./rules/notebook
+import ./rules/puzzle { BowlNumber }
+import ./rules/recipe { Heat }
+import ./rules/set_book
 
 with test_tabs
 
@@ -57,4 +66,76 @@ test "the warning is in view however far the page is scrolled, and goes once all
   expect not tab.is_visible(warning)
   tab.reload()
   expect rack_shown(tab).size == 12
+}
+
+// The game that a reload would bring. These tabs only ever reach the first set.
+fn saved_game(tab: BrowserTab) -> Game {
+  if tab.address().strip_prefix("/?bowl=") is some(digits) {
+    book = notebook.read(tab.stored(:unsent, save_key) else "") else return Game()
+    return book.game_for(BowlNumber(digits.to_int() else panic("it's a number")))
+  }
+
+  sets = set_book.read(tab.stored(:unsent, sets_key) else "") else return Game()
+  sets.game_for(1).game_for(0)
+}
+
+fn written(blends: [Blend]) -> List<Text> { blends.map(it => "{it.a}·{it.b}·{it.c}") }
+
+fn shows(tab: BrowserTab, played: Game) -> Bool {
+  load_shown(tab) == written(played.load)
+    and rack_shown(tab) == played.firings.flat_map(it => written(it.blends))
+    and tab.is_checked(played.heat.label())
+}
+
+fn make_a_move(tab: BrowserTab, edit rng: Rng) {
+  if rng.below(3) == 0 or rack_shown(tab).size == 24 {
+    tab.click(Heat.all[rng.below(5)].label())
+  } else if rng.below(3) == 0 and tab.is_enabled("Undo") {
+    tab.click("Undo")
+  } else if tab.is_enabled("Fill around it") {
+    tab.click("Fill around it")
+  } else {
+    tab.click(css(".kiln-side .primary"))
+    wait(2s)
+  }
+}
+
+test "whatever two tabs do while storage comes and goes, each shows what's saved or a warning" {
+  set_time_limit(300s)
+  tabs = [open_studio(), open_studio()]
+  var rng = random.new(each(0..4))
+  var has_met_full_storage = [false, false]
+  for _ in 0..30 {
+    i = rng.below(2)
+    (tab, other) = (tabs[i], tabs[1 - i])
+    (theirs, were_saved) = (saved_game(other), not other.is_visible(warning))
+    is_full = rng.below(4) == 0
+    tab.set_storage_full(is_full)
+    match rng.below(10) {
+      0 => tab.click("Try a set")
+      1 => tab.click("Another bowl")
+      2 => {
+        tab.reload()
+        has_met_full_storage[i] = false
+      }
+      else => {
+        make_a_move(tab, edit rng)
+        if is_full { has_met_full_storage[i] = true }
+      }
+    }
+
+    tab.set_storage_full(false)
+    while tab.count(notice_button) > 0 {
+      wait(1s)
+      tab.click(css("[role=alert]:first-of-type button"))
+    }
+
+    for j, it in tabs {
+      expect shows(it, saved_game(it)) or warns_of_moves(it)
+      expect has_met_full_storage[j] or not it.is_visible(warning)
+    }
+
+    // No tab catches up by writing over the other's game.
+    if were_saved and tab.address() != other.address() { expect saved_game(other) == theirs }
+  }
 }
