@@ -81,9 +81,16 @@ redo. It's disabled while the kiln is hot, and when there's nothing that it can 
 
 ## Limits of saving
 
+For as long as a tab has a move or a mix that isn't saved, in any game, a bar across the top of the
+window says so. It can't be dismissed, and goes when everything in the tab is saved, or on a reload.
+It has a row of its own, so the page scrolls under it and dialogs open below it. Once there's room,
+the next move in any bowl saves all the single bowls, and the next in any set saves all the sets.
+Either saves the mixes too, except one that another tab has set since.
+
 - If two tabs save at the same instant, the browser may lose one move.
-- A tab whose save has failed may stop saving once another tab saves. It says that it couldn't save
-  until that notice is dismissed, and a reload brings it back to what was saved.
+- A tab whose save has failed may stay unable to save once another tab saves, since it never writes
+  over that tab's games to catch up. Its warning then stays, and a reload brings it back to what was
+  saved.
 - A frozen tab doesn't hear of another's moves, and finds them at its next move or Undo. If they've
   left the game exactly as it was, it keeps its steps.
 - After a browser is killed, the page may open with an earlier mix. A reload brings back the latest.
@@ -197,6 +204,8 @@ still played.
   widths.
 - That every control's mix is remembered and brought back, in one tab or two. If the browser won't
   save a mix, the page says so, and remembers it until it's reloaded.
+- That a tab shows either what's saved or its warning, with two tabs and storage that comes and
+  goes. That the warning stays in view, and that no tab catches up over another's game.
 - That a swipe from any control changes nothing that's shown or saved.
 - The mouse, touch and the keyboard, saving, reloading, two tabs at once, and fitting a phone.
 - Games outlast a browser that's killed. A test imitates that, and a real kill was tried by hand.

@@ -11,6 +11,7 @@
   --panel: #261e19;
   --edge: #42362d;
   --ember: #f2a053;
+  --warning-height: 0px;
 }
 
 h1, h2, h3, p { margin: 0 }
@@ -18,10 +19,13 @@ h1, h2 { font-family: var(--font-heading); font-weight: 500; letter-spacing: 0 }
 
 .studio {
   min-height: 100dvh;
-  padding: 0 max(1.5rem, 50% - 47rem) 1rem;
+  padding-bottom: 1rem;
   background: radial-gradient(60rem 42rem at 14% 22%, #3d3026, #1c1612 75%);
   color: var(--chalk);
 }
+
+/* The warning of unsaved moves is the only part that runs from edge to edge. */
+.studio > :is(header, main) { margin-inline: max(1.5rem, 50% - 47rem) }
 
 main {
   display: grid;
@@ -49,6 +53,15 @@ dialog {
 
 dialog.confirm { width: min(26rem, 100% - 2rem); white-space: pre-line }
 dialog h2 { margin-bottom: 0.75rem; font-size: 1.5rem }
+
+/* While that warning shows, dialogs and whatever is scrolled into view stay below it. */
+:root:has(.unsaved) { --warning-height: 2.5rem; scroll-padding-top: var(--warning-height) }
+dialog::backdrop { top: var(--warning-height) }
+
+.unsaved ~ dialog {
+  top: var(--warning-height);
+  max-height: calc(100dvh - var(--warning-height) - 2rem);
+}
 
 .bench { outline: none; container-type: inline-size }
 
@@ -132,12 +145,12 @@ dialog h2 { margin-bottom: 0.75rem; font-size: 1.5rem }
 /* On a phone there's one column, with the tile in hand just above the rack that it's picked from. */
 @media (width < 44rem) {
   .studio {
-    padding-inline: 0.75rem;
     background-size: 100% 42rem;
     background-repeat: no-repeat;
     background-color: #1c1612;
   }
 
+  .studio > :is(header, main) { margin-inline: 0.75rem }
   main { display: flex; flex-direction: column; align-items: stretch }
   .table-side, .kiln-side { display: contents }
   .bowl { align-self: center; width: min(100%, 17rem) }

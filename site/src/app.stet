@@ -14,6 +14,7 @@ import ./views/masthead { Masthead }
 import ./views/mixer { Mixer }
 import ./views/pot { PotChoice, PotReport, SetReport }
 import ./views/rack { Rack }
+import ./views/unsaved { Unsaved }
 
 // The built site works in any folder.
 const config = site.Config { base: "./" }
@@ -37,6 +38,7 @@ claim never uses Storage.set except [desk.play, mixes.remember]
 
 view Page() {
   <div class="studio dark">
+    <Unsaved/>
     <Masthead/>
     <main key={desk.current}>
       <div class="table-side">

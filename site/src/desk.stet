@@ -48,6 +48,9 @@ pub live sets = @saved_sets.value
 pub live current: Challenge = in_address() else last_played()
 pub live is_set = @current is :set(_)
 
+// Whether this tab has a move that isn't saved, in any bowl or set.
+pub live has_unsaved = @saved.has_failed or @saved_sets.has_failed
+
 // An address that names both is read as the bowl's.
 fn in_address() -> Challenge? {
   if router.query("bowl") is some(text) { return :bowl(try BowlNumber.of(try text.to_int())) }

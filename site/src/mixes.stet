@@ -8,8 +8,20 @@ import ./rules/challenge { Challenge }
 import ./rules/puzzle_set
 import ./rules/recipe { Place }
 
-// Mixes that the browser wouldn't save last as long as this page does.
-var unsaved = Map<(Challenge, Place), Blend>()
+// A mix that the browser wouldn't save, and the one that it was to replace.
+data Unsaved { mix: Blend, replaces: Blend? }
+
+// These last as long as this page does, or until they can be saved.
+var unsaved = Map<(Challenge, Place), Unsaved>()
+pub live has_unsaved = not @unsaved.is_empty()
+
+// They're tried again after each move, unless another tab has set a later mix for that bowl.
+task catch_up {
+  restart on desk.book, desk.sets, desk.has_unsaved
+
+  @unsaved.retain(((played, place), waiting) => read(played, place) == waiting.replaces)
+  for (played, place), waiting in copy @unsaved { remember(played, place, waiting.mix) }
+}
 
 fn key_for(played: Challenge, place: Place) -> Text {
   match played {
@@ -19,7 +31,7 @@ fn key_for(played: Challenge, place: Place) -> Text {
 }
 
 pub fn recall(played: Challenge, place: Place) -> Blend {
-  @unsaved.get((played, place)) else read(played, place) else blend.even
+  @unsaved.get((played, place))?.mix else read(played, place) else blend.even
 }
 
 fn read(played: Challenge, place: Place) -> Blend? {
@@ -39,5 +51,5 @@ pub fn remember(played: Challenge, place: Place, mix: Blend) {
     toasts.show("This browser couldn’t save your mix.", kind: :warning)
   }
 
-  @unsaved[(played, place)] = mix
+  @unsaved[(played, place)] = Unsaved { mix, replaces: read(played, place) }
 }

@@ -2,7 +2,8 @@
 import random { Rng }
 import test_tabs { BrowserTab, css, wait }
 import ./helpers {
-  fire_ring, load_shown, open_phone, open_studio, rack_shown, save_key, scrolled, sets_key,
+  fire_ring, load_shown, mix_shown, set_mix, tap, open_phone, open_studio, rack_shown, save_key,
+  scrolled, sets_key,
 }
 import ./rules/blend { Blend }
 import ./rules/game { Game }
@@ -138,4 +139,63 @@ test "whatever two tabs do while storage comes and goes, each shows what's saved
     // No tab catches up by writing over the other's game.
     if were_saved and tab.address() != other.address() { expect saved_game(other) == theirs }
   }
+}
+
+test "the warning outlasts a saved move while another game's isn't, and leaving that game" {
+  set_time_limit(120s)
+  tab = open_studio()
+  tab.set_storage_full(true)
+  tab.click("Fill around it")
+  tab.set_storage_full(false)
+  tab.click("Try a set")
+  tab.click("Fill around it")
+  expect warns_of_moves(tab)
+  tab.click("Another bowl")
+  tab.click("1300 °C")
+  expect not tab.is_visible(warning)
+}
+
+test "the warning goes only once the mixes are saved too, and another tab's later mix wins" {
+  set_time_limit(120s)
+  tab = open_studio()
+  tab.set_storage_full(true)
+  set_mix(tab, 20, 70)
+  expect tab.texts(warning) == ["A mix isn’t saved. Reloading or closing this tab will lose it."]
+  tab.click("Another bowl")
+  tap(tab, 50, 25, 25)
+  expect warns_of_moves(tab)
+
+  tab.set_storage_full(false)
+  set_mix(open_studio(address: "/?bowl=1"), 61, 16)
+  tab.click("1300 °C")
+  expect not tab.is_visible(warning)
+  tab.reload()
+  expect mix_shown(tab) == "50% 25% 25%" and load_shown(tab) == ["50·25·25"]
+  tab.visit("/?bowl=1")
+  expect mix_shown(tab) == "61% 16% 23%"
+}
+
+test "the warning covers no control that has the focus, and no dialog covers it" {
+  set_time_limit(120s)
+  (width, height) = each((320, 568), (568, 320), (1280, 800))
+  tab = open_phone(width, height, [])
+  tab.set_storage_full(true)
+  tab.click("Fill around it")
+  tab.click(notice_button)
+  bar = tab.bounding_box(warning)
+  expect bar.y == 0.0 and bar.height == 40.0 and not tab.overflows_horizontally(css("html"))
+
+  tab.focus("Fire at 1240 °C")
+  for _ in 0..40 {
+    if tab.is_focused("How to play") { break }
+    tab.press("shift+tab")
+    if not tab.is_focused(css(".board")) {
+      expect not tab.bounding_box(css(":focus")).overlaps(bar)
+    }
+  }
+
+  tab.press("enter")
+  wait(1s)
+  sheet = tab.bounding_box(css("dialog"))
+  expect not sheet.overlaps(tab.bounding_box(warning)) and sheet.y + sheet.height <= F64(height)
 }
