@@ -1,8 +1,8 @@
 // Where the page is scrolled to, when the kiln has opened on a phone.
-import test_tabs { BrowserTab, css, wait }
+import test_tabs { BoundingBox, BrowserTab, css, wait }
 import ../helpers {
-  all_firings, fire_pot, her_set, mix_pots, open_saved, open_set, open_studio, pot_of, pots_of,
-  save_after, use_up_tiles,
+  all_firings, fire_pot, her_set, mix_pots, open_phone, open_saved, open_set, open_studio, pot_of,
+  pots_of, save_after, use_up_tiles,
 }
 
 with test_tabs
@@ -53,4 +53,39 @@ test "they stay on the screen when the button is at its very foot" {
   height = (button.y + button.height + 1.0).to_int() else panic("it's on the page")
   tab.resize(390, height)
   check_opening(tab, pots, F64(height))
+}
+
+// Whether there are this many matches, each wholly on the screen.
+fn are_in_view(tab: BrowserTab, target: Str, count: Int, screen: BoundingBox) -> Bool {
+  boxes = tab.bounding_boxes(target)
+  boxes.size == count and boxes.all(box => {
+    box.x >= screen.x
+      and box.x + box.width <= screen.x + screen.width
+      and box.y >= screen.y
+      and box.y + box.height <= screen.y + screen.height
+  })
+}
+
+const pot_places = css(".big-kiln .pot")
+
+fn say_yes_to_pots(tab: BrowserTab, is_set: Bool) {
+  tab.tap(if is_set { "Glaze and fire the pots" } else { "Glaze and fire the pot" })
+  tab.tap(if is_set { "Fire them" } else { "Fire it" })
+  wait(4s)
+}
+
+test "the pots and the score are on the screen of a phone that's held either way" {
+  set_time_limit(120s)
+  (width, height) = each((915, 412), (844, 390), (667, 375), (568, 320), (390, 844), (320, 568))
+  is_set = each(false, true)
+  screen = BoundingBox { x: 0.0, y: 0.0, width: F64(width), height: F64(height) }
+  pots = if is_set { 3 } else { 1 }
+  tab = open_phone(width, height, all_firings(), is_set: is_set)
+  say_yes_to_pots(tab, is_set)
+  expect are_in_view(tab, "Open the kiln", 1, screen)
+  tab.tap("Open the kiln")
+  wait(1s)
+  expect are_in_view(tab, pot_places, pots, screen)
+  wait(4s)
+  expect are_in_view(tab, pot_places, pots, screen) and are_in_view(tab, css(".score"), 1, screen)
 }
