@@ -1,9 +1,11 @@
 // Where the page is scrolled to, when the kiln has opened on a phone.
+import random
 import test_tabs { BoundingBox, BrowserTab, css, wait }
 import ../helpers {
   all_firings, fire_pot, her_set, mix_pots, open_phone, open_saved, open_set, open_studio, pot_of,
   pots_of, save_after, use_up_tiles,
 }
+import ../rules/recipe { Heat }
 
 with test_tabs
 
@@ -88,4 +90,39 @@ test "the pots and the score are on the screen of a phone that's held either way
   expect are_in_view(tab, pot_places, pots, screen)
   wait(4s)
   expect are_in_view(tab, pot_places, pots, screen) and are_in_view(tab, css(".score"), 1, screen)
+}
+
+test "on any phone, however it was scrolled, the pots stay in view until the score joins them" {
+  set_time_limit(120s)
+  run = each(0..12)
+  var rng = random.new(run)
+  (short, long) = (if run < 4 { 320 } else { rng.between(320, 440) }, rng.between(568, 960))
+  (width, height) = if run % 3 == 0 { (short, long) } else { (long, short) }
+  is_set = run % 2 == 0
+  pots = if is_set { 3 } else { 1 }
+
+  // Her own recipes and a wild guess bring verdicts and scores of different lengths.
+  heat = Heat.all[rng.below(5)]
+  chosen = if is_set { pots_of(her_set, heat) } else { pot_of(61, 16, heat) }
+  tab = open_phone(width, height, all_firings() + [chosen], is_set: is_set)
+
+  // The warning of an unsaved move takes the top of the screen.
+  is_full = rng.below(2) == 0
+  tab.set_storage_full(is_full)
+  top = if is_full { 40.0 } else { 0.0 }
+  screen = BoundingBox { x: 0.0, y: top, width: F64(width), height: F64(height) - top }
+
+  // The button may be anywhere from the screen's top to its foot.
+  button = tab.bounding_box("Open the kiln")
+  tab.scroll_by(css(".studio"), 0.0, -3000.0)
+  wanted = rng.float() * (F64(height) - button.height)
+  tab.scroll_by(css(".studio"), 0.0, tab.bounding_box("Open the kiln").y - wanted)
+  tab.tap("Open the kiln")
+  for _ in 0..10 {
+    wait(300ms)
+    expect are_in_view(tab, pot_places, pots, screen)
+  }
+
+  expect are_in_view(tab, css(".score"), 1, screen)
+  expect tab.bounding_boxes(pot_places).all(pot => pot.width >= 50.0)
 }
