@@ -30,8 +30,10 @@ Setting the mix doesn't start a bowl's game, or change which bowl the page opens
 Scrolling never changes a mix or a game. A finger sets a slider by a tap or a sideways drag, and a
 swipe up or down from one only scrolls. A drag that the browser interrupts is called off.
 
-On a phone, your pots and their score stay in view when the kiln finishes opening. The mixer's three
-controls stand apart at every width, and have a row each on a phone or below a narrow chart.
+On a phone that's held either way, down to 320 px on its short side, your pots are in view while the
+kiln opens, and they and their score are when it's open. The kiln is smaller on a short screen. The
+mixer's three controls stand apart at every width, and have a row each on a phone or below a narrow
+chart.
 
 The page is written in Stet, whose pages are experimental. It has been tried only in Chromium.
 
@@ -200,8 +202,8 @@ still played.
   places, clicks a second apart and keys all count. A slow double click was tried by hand.
 - That Undo is disabled while the kiln is hot, and leaves the mix, the chosen bowl and the tile in
   hand alone. That its steps are forgotten on leaving, and as soon as another tab's change is heard.
-- That the pots stay in view on an upright phone, and that 12 px separate the mixer's controls at 15
-  widths.
+- That the pots and the score stay in view on a phone that's held either way, and that 12 px
+  separate the mixer's controls at 15 widths.
 - That every control's mix is remembered and brought back, in one tab or two. If the browser won't
   save a mix, the page says so, and remembers it until it's reloaded.
 - That a tab shows either what's saved or its warning, with two tabs and storage that comes and

@@ -15,6 +15,13 @@ type Sight = kiln | map
 pub view Ending() {
   var sight = Sight.kiln
 
+  // The verdict and her recipe appear above the kiln, and may push it off the screen.
+  task keep_kiln_in_view {
+    await until studio.is_opening
+    await until not studio.is_opening
+    Window.scroll_into_view("opening")
+  }
+
   if studio.judged_pot is some(pot) {
     <tabs.Panel id="ending">
       match @sight {

@@ -1,4 +1,12 @@
-.big-kiln { position: relative }
+/* The kiln shrinks on a short screen, so that it and the score can be seen whole together. */
+#opening {
+  --edge-room: 0.5rem;
+  --outcome-height: calc(2.2rem + 13.34cqi);
+  --kiln-height: calc(100svh - var(--warning-height) - var(--outcome-height) - 2 * var(--edge-room));
+  scroll-margin-block: var(--edge-room);
+}
+
+.big-kiln { position: relative; max-width: calc(var(--kiln-height) * 5 / 4); margin-inline: auto }
 #big-kiln { position: relative; display: block; width: 100%; pointer-events: none }
 
 /* These follow the doorway that brickwork.stet draws. */
@@ -30,19 +38,14 @@ figcaption {
 figcaption b { display: block }
 
 /* With this, the kiln is as tall as the hidden map, so that the tabs below them stay put. */
-.outcome {
-  display: grid;
-  place-content: center;
-  box-sizing: content-box;
-  height: 2.2rem;
-  padding-block: 6.67%;
-}
+.outcome { display: grid; place-content: center; min-height: var(--outcome-height) }
 
 .primary { min-height: 3rem; padding: 0 2.5rem; font-size: 1.125rem }
 .score { font: 1.375rem var(--font-heading) }
 .score b { color: var(--ember); font-size: 3.5rem; font-weight: 500 }
 
-/* On a phone her recipe appears above the kiln, and may push the score down by this much. */
-@media (width < 44rem) {
-  .outcome { scroll-margin-bottom: 3rem }
+/* On a phone that's held sideways, the score gives up room to the kiln, but can still wrap. */
+@media (height < 30rem) {
+  #opening { --outcome-height: 4rem }
+  .score b { font-size: 2.25rem; line-height: 1 }
 }

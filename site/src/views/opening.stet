@@ -17,50 +17,51 @@ pub view Opening() {
     pen = document.element("canvas#big-kiln").get_context("2d") else return
     if studio.is_firing {
       // On a phone, the button that started this is a screen further down.
-      Window.scroll_into_view("big-kiln")
+      Window.scroll_into_view("opening")
       await play(pen, pot_firing_time, part => ((part * pi).sin(), 0.0))
     }
 
     if studio.is_opening {
-      // The score takes the button's place, and needs more room.
-      Window.scroll_into_view("outcome")
+      Window.scroll_into_view("opening")
       await play(pen, opening_time, part => (0.0, part))
     }
 
     draw(pen, 0.0, if studio.stage == :opened { 1.0 } else { 0.0 })
   }
 
-  <div class="big-kiln">
-    <div class="chamber"></div>
-    if studio.pot is some(pot) {
-      if desk.is_set {
-        <Pairs/>
-      } else {
-        <div class="pot"><PotPicture look={pot.finish} pattern={pot.recipe.pattern()}/></div>
-      }
-    }
-    <canvas id="big-kiln" width="1200" height="960" aria-hidden="true"></canvas>
-  </div>
-  <div id="outcome" class="outcome">
-    if studio.score is some(score) {
-      <p class="score">
-        <b>"{score}%"</b>
+  <div id="opening">
+    <div class="big-kiln">
+      <div class="chamber"></div>
+      if studio.pot is some(pot) {
         if desk.is_set {
-          " for the set, a {finish.kinship_for(score).name}"
+          <Pairs/>
         } else {
-          " like the bowl"
+          <div class="pot"><PotPicture look={pot.finish} pattern={pot.recipe.pattern()}/></div>
         }
-      </p>
-    } else {
-      <button
-        class="primary"
-        disabled={studio.is_firing or studio.is_opening}
-        autofocus={not studio.is_firing}
-        on.click={studio.open_kiln()}
-      >
-        "Open the kiln"
-      </button>
-    }
+      }
+      <canvas id="big-kiln" width="1200" height="960" aria-hidden="true"></canvas>
+    </div>
+    <div class="outcome">
+      if studio.score is some(score) {
+        <p class="score">
+          <b>"{score}%"</b>
+          if desk.is_set {
+            " for the set, a {finish.kinship_for(score).name}"
+          } else {
+            " like the bowl"
+          }
+        </p>
+      } else {
+        <button
+          class="primary"
+          disabled={studio.is_firing or studio.is_opening}
+          autofocus={not studio.is_firing}
+          on.click={studio.open_kiln()}
+        >
+          "Open the kiln"
+        </button>
+      }
+    </div>
   </div>
 }
 
