@@ -2,7 +2,8 @@ import math { tau }
 import test_tabs { BrowserTab, TestColor, css, wait }
 import ../helpers {
   choose, her_crystalline, her_glossy, her_runny, her_set, open_set, pots_of, all_firings, fire_pot,
-  is_key_clear_of, open_kiln, open_saved, open_studio, pot_of, save_after, spot_on, use_up_tiles,
+  is_key_clear_of, open_kiln, open_phone, open_saved, open_studio, pot_of, save_after, spot_on,
+  swipe, touch, use_up_tiles,
 }
 import ../chart/layout
 import ../rules/blend { Blend, Share }
@@ -87,11 +88,7 @@ test "the arrow keys read the map, starting from her blend" {
   for _ in 0..2 { tab.press("shift+tab") }
   for _ in 0..2 { tab.press("up") }
   expect tab.texts(css(".readout")) == ["A 63 · B 15 · C 22 crystalline turquoise"]
-
-  (map, probe) = (tab.bounding_box(css(".map")), tab.bounding_box(css(".probe")))
-  (x, y) = spot_on(tab, css(".map"), 63, 15, 22)
-  expect (probe.x + probe.width / 2.0 - map.x).is_near(x, 1.0)
-  expect (probe.y + probe.height / 2.0 - map.y).is_near(y, 1.0)
+  expect is_marked(tab, 63, 15, 22)
 }
 
 const gold = TestColor { r: 0xff, g: 0xd9, b: 0x8a, a: 255 }
@@ -247,4 +244,33 @@ test "a set's map stars all her blends, and has the chosen bowl's twins and ring
     tab.resize(width, 800)
     expect is_key_clear_of(tab, css(".map")) and not tab.overflows_horizontally(css("html, .key"))
   }
+}
+
+const map = css(".map")
+
+fn is_marked(tab: BrowserTab, a: Int, b: Int, c: Int) -> Bool {
+  (sheet, probe) = (tab.bounding_box(map), tab.bounding_box(css(".probe")))
+  (x, y) = spot_on(tab, map, a, b, c)
+  (probe.x + probe.width / 2.0 - sheet.x).is_near(x, 1.0)
+    and (probe.y + probe.height / 2.0 - sheet.y).is_near(y, 1.0)
+}
+
+test "a finger's reading stays when it lifts, and at another heat" {
+  set_time_limit(120s)
+  tab = open_phone(390, 844, all_firings() + [pot_of(63, 18, :middle), :open_kiln])
+  tab.tap("The hidden map")
+  expect tab.is_checked("1300 °C")
+  (first, last) = (spot_on(tab, map, 50, 25, 25), spot_on(tab, map, 20, 20, 60))
+  touch(tab, map, first)
+  wait(1s)
+  expect tab.texts(css(".readout")) == ["A 50 · B 25 · C 25 glossy turquoise"]
+  expect is_marked(tab, 50, 25, 25)
+
+  expect swipe(tab, map, first, last.0 - first.0, last.1 - first.1) == 0.0
+  expect tab.texts(css(".readout")) == ["A 20 · B 20 · C 60 runny turquoise"]
+  tab.tap("1180 °C")
+  expect tab.texts(css(".readout")) == ["A 20 · B 20 · C 60 glossy turquoise"]
+
+  expect swipe(tab, map, spot_on(tab, map, 40, -20, 80), 0.0, -100.0) > 50.0
+  expect is_marked(tab, 20, 20, 60)
 }
