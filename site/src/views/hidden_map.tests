@@ -1,10 +1,12 @@
 import math { tau }
+import random { Rng }
 import test_tabs { BrowserTab, TestColor, css, wait }
 import ../helpers {
-  choose, her_crystalline, her_glossy, her_runny, her_set, open_set, pots_of, all_firings, fire_pot,
-  is_key_clear_of, open_kiln, open_phone, open_saved, open_studio, pot_of, save_after, spot_on,
-  swipe, touch, use_up_tiles,
+  choose, her_crystalline, her_glossy, her_runny, her_set, scrolled, open_set, pots_of, all_firings,
+  fire_pot, is_key_clear_of, open_kiln, open_phone, open_saved, open_studio, pot_of, save_after,
+  spot_on, swipe, touch, use_up_tiles,
 }
+import ../chart/gesture
 import ../chart/layout
 import ../rules/blend { Blend, Share }
 import ../rules/game { Game }
@@ -273,4 +275,61 @@ test "a finger's reading stays when it lifts, and at another heat" {
 
   expect swipe(tab, map, spot_on(tab, map, 40, -20, 80), 0.0, -100.0) > 50.0
   expect is_marked(tab, 20, 20, 60)
+}
+
+fn any_blend(edit rng: Rng) -> Blend {
+  every_blend = blend.all()
+  every_blend[rng.below(every_blend.size)]
+}
+
+fn spot_of(tab: BrowserTab, mix: Blend) -> (F64, F64) { spot_on(tab, map, mix.a, mix.b, mix.c) }
+
+fn reads(tab: BrowserTab, mix: Blend, heat: Heat) -> Bool {
+  look = Puzzle.numbered(1).glaze.fire(Recipe { blend: mix, heat })
+  tab.texts(css(".readout")) == ["{mix.label()} {look.name()}"]
+}
+
+test "through any taps, drags, swipes, keys and heats, the map reads the last place pointed at" {
+  set_time_limit(240s)
+  (width, height) = each((390, 844), (320, 640), (1024, 768))
+  tab = open_phone(width, height, all_firings() + [pot_of(63, 18, :middle), :open_kiln])
+  tab.tap("The hidden map")
+  var rng = random.new(width), heat = Heat.highest, mix = blend.even
+  touch(tab, map, spot_of(tab, mix))
+  for _ in 0..24 {
+    expect reads(tab, mix, heat) and is_marked(tab, mix.a, mix.b, mix.c)
+    match rng.below(6) {
+      0 => {
+        mix = any_blend(edit rng)
+        touch(tab, map, spot_of(tab, mix))
+      }
+      1 | 2 => {
+        // A drag starts on the mark, with the whole map in view.
+        tab.scroll_by(map, 0.0, tab.bounding_box(map).y - 100.0)
+        was = scrolled(tab)
+        tab.finger_down(map, spot_of(tab, mix).0, spot_of(tab, mix).1)
+        for _ in 0..2 {
+          mix = any_blend(edit rng)
+          tab.finger_move(map, spot_of(tab, mix).0, spot_of(tab, mix).1)
+          expect reads(tab, mix, heat) and scrolled(tab) == was
+        }
+
+        tab.finger_up()
+      }
+      3 => {
+        heat = Heat.all[rng.below(5)]
+        tab.tap(heat.label())
+      }
+      4 => {
+        tab.press_in(map, "left")
+        mix = gesture.after_key(mix, "ArrowLeft") else panic("it's an arrow")
+      }
+      else => {
+        tab.scroll_by(map, 0.0, tab.bounding_box(map).y - 100.0)
+        expect swipe(tab, map, spot_on(tab, map, 40, 80, -20), 0.0, 80.0) < 0.0
+      }
+    }
+  }
+
+  expect reads(tab, mix, heat)
 }
