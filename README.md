@@ -16,6 +16,10 @@ of six test tiles to find the blend and the heat that made it, and then one pot.
    her heat. Her blend is starred at all five, and your pot is ringed only at its own. That heat's
    tiles are dots, under the twins' outline.
 
+On the hidden map, a tap or a drag in the triangle reads the blend under the finger. The last reading
+stays marked, at any heat, until you use the arrow keys or point elsewhere, which may be a tap beside
+the triangle. A swipe from outside the triangle scrolls, and keeps the reading.
+
 A piece is only as like the bowl as its worst feature. From 60% it's a cousin, from 75% a sister and
 from 90% a twin. With the wrong surface it's a cousin at best, and a chalky one is a stranger.
 
@@ -208,6 +212,7 @@ still played.
   save a mix, the page says so, and remembers it until it's reloaded.
 - That a tab shows either what's saved or its warning, with two tabs and storage that comes and
   goes. That the warning stays in view, and that no tab catches up over another's game.
+- That a finger reads the hidden map, and that its reading stays.
 - That a swipe from any control changes nothing that's shown or saved.
 - The mouse, touch and the keyboard, saving, reloading, two tabs at once, and fitting a phone.
 - Games outlast a browser that's killed. A test imitates that, and a real kill was tried by hand.

@@ -89,6 +89,17 @@ dialog::backdrop { top: var(--warning-height) }
 .finish-name { font-style: italic }
 .finish-name::first-letter { text-transform: uppercase }
 
+/* A finger drags inside the triangle, and scrolls the page from anywhere else. */
+.triangle {
+  position: absolute;
+  inset: 0;
+  clip-path: polygon(50% 5%, 98% 93%, 2% 93%);
+  cursor: crosshair;
+  touch-action: none;
+  user-select: none;
+  -webkit-user-select: none;
+}
+
 /* These sit in the empty corners above the triangle. */
 .key, .readout { position: absolute; top: 6%; pointer-events: none }
 

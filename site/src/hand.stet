@@ -40,11 +40,17 @@ pub fn press(event: PointerEvent) {
   move(event)
 }
 
-pub fn move(event: PointerEvent) {
+pub fn blend_under(event: PointerEvent) -> Blend? {
   place = place_of(event)
-  @hovered = if place.is_on_chart(slack: slack) { place.nearest_blend() } else { none }
+  if place.is_on_chart(slack: slack) { place.nearest_blend() } else { none }
+}
+
+pub fn hover(event: PointerEvent) { @hovered = blend_under(event) }
+
+pub fn move(event: PointerEvent) {
+  hover(event)
   if edit @held is some(current) and current.pointer == event.id {
-    studio.drag_mix(current.follow(place))
+    studio.drag_mix(current.follow(place_of(event)))
   }
 }
 

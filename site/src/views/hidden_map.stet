@@ -20,8 +20,11 @@ pub view HiddenMap(bowls: [Puzzle], place: Place, pot: Piece) {
   var heat = bowls[0].secret.heat
   var painted: Heat? = none
 
-  // The blend that the arrow keys have reached. It's read out until the pointer takes over.
+  // The blend that a finger or the arrow keys have reached. It's read out until a mouse takes over.
   var probed: Blend? = none
+
+  // The finger that came down in the triangle, until it lifts. Any other may be scrolling.
+  var finger: Int? = none
   live read_out: Blend? = if @probed is none { hand.hovered } else { @probed }
   live shown = answer.at_heat(@heat, bowls, place, studio.tiles, pot)
 
@@ -44,9 +47,32 @@ pub view HiddenMap(bowls: [Puzzle], place: Place, pot: Piece) {
     answer.draw(document.element("canvas#answer").get_context("2d") else return, @shown)
   }
 
+  fn press(event: PointerEvent) {
+    is_in_triangle = hand.blend_under(event) is not none
+    if (event.touch or event.pen) and is_in_triangle and @finger is none { @finger = event.id }
+    point(event)
+  }
+
   fn point(event: PointerEvent) {
-    @probed = none
-    hand.move(event)
+    // Reading the map changes no mix and no game.
+    claim never uses Storage.set
+    claim studio.drag_mix never called
+
+    if @finger == event.id {
+      if hand.blend_under(event) is some(mix) { @probed = mix }
+    } else if not event.touch {
+      @probed = none
+      hand.hover(event)
+    }
+  }
+
+  // A tap beside the triangle puts the reading away. A swipe there is canceled, and never lifts.
+  fn lift(event: PointerEvent) {
+    if @finger == event.id {
+      @finger = none
+    } else if @finger is none and hand.blend_under(event) is none {
+      @probed = none
+    }
   }
 
   fn press_key(event: KeyEvent) {
@@ -60,8 +86,10 @@ pub view HiddenMap(bowls: [Puzzle], place: Place, pot: Piece) {
       role="application"
       aria-label="The map. The arrow keys move over it, and tell you how each blend comes out."
       tabindex="0"
-      on.pointerdown={point(event)}
+      on.pointerdown={press(event)}
       on.pointermove={point(event)}
+      on.pointerup={lift(event)}
+      on.pointercancel={if @finger == event.id { @finger = none }}
       on.pointerleave={hand.leave()}
       on.keydown={press_key(event)}
     >
@@ -75,6 +103,7 @@ pub view HiddenMap(bowls: [Puzzle], place: Place, pot: Piece) {
           style.top="{y / layout.height * 100.0}%"
         ></i>
       }
+      <div class="triangle"></div>
       <p class="readout" role="status">
         if @read_out is some(mix) {
           {mix.label()}<br/>

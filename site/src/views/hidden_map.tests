@@ -333,3 +333,29 @@ test "through any taps, drags, swipes, keys and heats, the map reads the last pl
 
   expect reads(tab, mix, heat)
 }
+
+test "a reading outlasts a second finger and a drag off the edge, but not pointing elsewhere" {
+  set_time_limit(120s)
+  tab = open_phone(390, 844, all_firings() + [pot_of(63, 18, :middle), :open_kiln])
+  tab.tap("The hidden map")
+  (inside, other) = (spot_on(tab, map, 50, 25, 25), spot_on(tab, map, 20, 20, 60))
+  beside = spot_on(tab, map, 50, 75, -25)
+  tab.finger_down(map, inside.0, inside.1)
+  tab.finger_down(map, other.0, other.1, finger: 2)
+  tab.finger_up(finger: 2)
+  expect is_marked(tab, 50, 25, 25)
+  tab.finger_move(map, beside.0, beside.1)
+  tab.finger_up()
+  expect tab.texts(css(".readout")) == ["A 50 · B 50 · C 0 glossy plum"]
+  expect is_marked(tab, 50, 50, 0)
+
+  touch(tab, map, beside)
+  expect tab.texts(css(".readout")) == [""] and tab.count(css(".probe")) == 0
+
+  // A mouse leaves no mark, and takes its reading with it.
+  touch(tab, map, inside)
+  expect readout_at(tab, 20, 20, 60) == ["A 20 · B 20 · C 60 runny turquoise"]
+  expect tab.count(css(".probe")) == 0
+  tab.hover(css(".advice"))
+  expect tab.texts(css(".readout")) == [""]
+}
