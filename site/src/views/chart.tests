@@ -102,10 +102,34 @@ test "the chosen heat's tile covers another of its blend, even in hand, and is t
   tap(tab, 34, 33, 33)
   expect tab.texts(css(".inspector .recipe")) == ["A 34 · B 33 · C 33 at 1240 °C"]
 
-  // With no tile at the chosen heat, the latest is on top.
+  // With no tile of the blend at the chosen heat or in hand, the latest is on top.
   tab.click("1180 °C")
+  tap(tab, 63, 18, 19)
   tap(tab, 34, 33, 33)
   expect tab.texts(css(".inspector .recipe")) == ["A 34 · B 33 · C 33 at 1300 °C"]
+}
+
+test "a click picks up the tile in hand where that's drawn on top, and not the one that it covers" {
+  set_time_limit(120s)
+  tab = open_saved(save_after(all_firings()[..2]))
+  tab.click("1300 °C")
+  fire_ring(tab, "1300 °C")
+  tab.click("1180 °C")
+  tab.click(css(".shelf:nth-child(1) li:first-child button"))
+  for (chosen, fired_at, name, likeness) in [
+    ("1180 °C", "1240 °C", "chalky cobalt", "54%"),
+    ("1300 °C", "1300 °C", "crystalline cobalt", "71%"),
+  ] {
+    tab.click(chosen)
+    wait(100ms)
+    seen = color_near(tab, 34, 33, 33, right: 2.0)
+    tap(tab, 34, 33, 33)
+    wait(100ms)
+    expect tab.texts(css(".inspector .recipe, .inspector .kinship b"))
+      == ["A 34 · B 33 · C 33 at {fired_at}", likeness]
+    expect tab.texts(css(".inspector h2")).join("").lower_ascii() == name
+    expect color_near(tab, 34, 33, 33, right: 2.0) == seen
+  }
 }
 
 test "the key covers none of the triangle at any width" {
