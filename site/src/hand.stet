@@ -3,6 +3,7 @@
 import widgets/toasts
 import ./chart/gesture { Gesture }
 import ./chart/layout
+import ./chart/scene { Scene }
 import ./desk
 import ./rules/blend { Blend }
 import ./rules/point { Point }
@@ -14,10 +15,19 @@ var held: Gesture? = none
 pub var hovered: Blend? = none
 
 // The load as it would be if the pointer were let go now.
-pub live load = match @held?.grip {
+live load = match @held?.grip {
   some(:raw_tile(lifted)) =>
     studio.progress.load.map(it => if it == lifted { studio.mix } else { it })
   else => studio.progress.load
+}
+
+// What the chart draws, which is also what a press lands on.
+pub live shown = Scene {
+  tiles: studio.tiles,
+  heat: studio.progress.heat,
+  load: @load,
+  mix: studio.mix,
+  in_hand: studio.tile_in_hand,
 }
 
 // A press this many percentage points outside the triangle still counts as on its edge.
@@ -34,8 +44,7 @@ pub fn press(event: PointerEvent) {
   if event.button != 0 or @held is not none or studio.is_firing { return }
   if not place.is_on_chart(slack: slack) { return }
 
-  fired = studio.tiles.map(tile => tile.recipe)
-  grip = gesture.grip_at(place, studio.progress.load, fired, studio.progress.heat, event.touch)
+  grip = gesture.grip_at(place, @shown, event.touch)
   @held = Gesture { pointer: event.id, start: place, grip }
   move(event)
 }

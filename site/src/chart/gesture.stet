@@ -1,8 +1,9 @@
 // What a press or a key on the chart means.
 import ../rules/blend { Blend, Bucket }
 import ../rules/point { Point }
-import ../rules/recipe { Heat, Recipe }
+import ../rules/recipe { Recipe }
 import ./layout
+import ./scene { Scene }
 
 // What was under the pointer when it went down.
 pub type Grip = slate | raw_tile(Blend) | fired_tile(Recipe)
@@ -13,13 +14,23 @@ pub data Gesture { pointer: Int, start: Point, grip: Grip, has_moved: Bool = fal
 const wobble = 1.0
 
 // A finger is given more room than a mouse to pick up a tile.
-pub fn grip_at(place: Point, load: [Blend], fired: [Recipe], heat: Heat, is_finger: Bool) -> Grip {
-  if layout.closest(load, place, if is_finger { 4.5 } else { 2.6 }) is some(mix) {
+pub fn grip_at(place: Point, shown: Scene, is_finger: Bool) -> Grip {
+  // A tile that's picked up is drawn, and no tile of its blend is drawn over it.
+  spec drawn = shown.stacked()
+  claim if result is :fired_tile(picked) {
+    any i in 0..drawn.size {
+      drawn[i].recipe == picked
+        and every later in i + 1..drawn.size { drawn[later].recipe.blend != picked.blend }
+    }
+  }
+
+  if layout.closest(shown.load, place, if is_finger { 4.5 } else { 2.6 }) is some(mix) {
     return :raw_tile(mix)
   }
 
   // The chosen heat's tiles are drawn on top, so they come first.
-  on_top = fired.filter(tile => tile.heat == heat)
+  fired = shown.tiles.map(tile => tile.recipe)
+  on_top = fired.filter(tile => tile.heat == shown.heat)
   found = tile_at(place, on_top) else tile_at(place, fired) else return :slate
   :fired_tile(found)
 }

@@ -10,6 +10,12 @@ import ./slate
 
 pub data Scene { tiles: List<Piece>, heat: Heat, load: List<Blend>, mix: Blend, in_hand: Piece? }
 
+// The fired tiles in the order that they're drawn. The chosen heat's are on top of the rest, and
+// the tile in hand is on top of those of its size.
+pub fn Scene.stacked(self) -> List<Piece> {
+  @tiles.sorted_by(it => (it.recipe.heat == @heat, @in_hand == it))
+}
+
 pub fn draw(pen: CanvasRenderingContext2D, scene: Scene) {
   begin(pen, layout.width)
   slate.draw_slate(pen)
@@ -44,10 +50,9 @@ fn draw_washes(pen: CanvasRenderingContext2D, tiles: [Piece]) {
   pen.restore()
 }
 
-// The chosen heat's tiles are on top of the rest, and the tile in hand is on top of those of its
-// size. Its ring goes round the largest mark of its blend, so that it hides none.
+// The ring of the tile in hand goes round the largest mark of its blend, so that it hides none.
 fn draw_tiles(pen: CanvasRenderingContext2D, scene: Scene) {
-  for tile in scene.tiles.sorted_by(it => (it.recipe.heat == scene.heat, scene.in_hand == it)) {
+  for tile in scene.stacked() {
     radius = radius_for(tile.recipe.heat == scene.heat)
     at(pen, tile.recipe.blend, () => marks.draw_chip(pen, tile.finish, radius))
   }

@@ -1,27 +1,19 @@
 // The mixing chart's canvas, and the key to its signs.
 import browser
 import ../chart/marks
-import ../chart/scene { Scene }
+import ../chart/scene
 import ../chart/slate
 import ../hand
 import ../rules/finish { Surface }
 import ../studio
 
 pub view Chart() {
-  live shown = Scene {
-    tiles: studio.tiles,
-    heat: studio.progress.heat,
-    load: hand.load,
-    mix: studio.mix,
-    in_hand: studio.tile_in_hand,
-  }
-
   task repaint {
-    restart on @shown
+    restart on hand.shown
 
     await next_draw()
     canvas = document.element("canvas#chart")
-    scene.draw(canvas.get_context("2d") else return, @shown)
+    scene.draw(canvas.get_context("2d") else return, hand.shown)
   }
 
   <div class="chart">
