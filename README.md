@@ -10,7 +10,8 @@ of six test tiles to find the blend and the heat that made it, and then one pot.
    A repeat can still be loaded by hand.
 2. Choose one of five heats, and fire. Tiles come out chalky, glossy, runny or crystalline. Pick one
    up to see its percentage, and how its color, depth and melt compare with the bowl's. The chart
-   draws the chosen heat's tiles on top and the rest smaller, and a click picks up the one on top.
+   draws the chosen heat's tiles on top and the rest smaller. Of one blend's smaller tiles, the one
+   in hand is on top, or else the latest. A click or a tap picks up the blend's top tile.
 3. After the fourth firing, glaze your pot and open the kiln. You get its likeness to the bowl, and
    can explore the whole hidden map at every heat, with the pointer or the arrow keys. It opens at
    her heat. Her blend is starred at all five, and your pot is ringed only at its own. That heat's
@@ -153,6 +154,10 @@ Showing them on the page and saving them are mostly only tested, as the next sec
 - **A likeness is 100% just when the two finishes are the same,** and getting closer in every
   feature never lowers it. The wrong surface makes a cousin at best, and a chalky piece is a
   stranger.
+- **Of one blend's tiles on the chart, you pick up the one on top.** No tile of that blend comes
+  after it in the order that the chart draws them. Which blend a press lands on, and that the chart
+  follows that order, are only tested.
+- **Pointing at the hidden map saves nothing, and drags no mix.**
 - **The hidden map agrees with your score.** Your pot is ringed only at its own heat, and is among
   the twins there just when it was scored as a twin.
 

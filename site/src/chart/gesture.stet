@@ -1,5 +1,6 @@
 // What a press or a key on the chart means.
 import ../rules/blend { Blend, Bucket }
+import ../rules/game { Piece }
 import ../rules/point { Point }
 import ../rules/recipe { Recipe }
 import ./layout
@@ -29,15 +30,14 @@ pub fn grip_at(place: Point, shown: Scene, is_finger: Bool) -> Grip {
   }
 
   // The chosen heat's tiles are drawn on top, so they come first.
-  fired = shown.tiles.map(tile => tile.recipe)
-  on_top = fired.filter(tile => tile.heat == shown.heat)
-  found = tile_at(place, on_top) else tile_at(place, fired) else return :slate
-  :fired_tile(found)
+  at_heat = shown.tiles.filter(tile => tile.recipe.heat == shown.heat)
+  mix = blend_at(place, at_heat) else blend_at(place, shown.tiles) else return :slate
+  top = shown.stacked().last_where(tile => tile.recipe.blend == mix) else panic("it's been fired")
+  :fired_tile(top.recipe)
 }
 
-fn tile_at(place: Point, fired: [Recipe]) -> Recipe? {
-  mix = try layout.closest(fired.map(tile => tile.blend), place, 2.1)
-  fired.last_where(tile => tile.blend == mix)
+fn blend_at(place: Point, tiles: [Piece]) -> Blend? {
+  layout.closest(tiles.map(tile => tile.recipe.blend), place, 2.1)
 }
 
 // Follows the pointer, and returns the blend that it's on. A tap on a tile is on exactly that tile.
