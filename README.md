@@ -157,7 +157,8 @@ Showing them on the page and saving them are mostly only tested, as the next sec
 - **Of one blend's tiles on the chart, you pick up the one on top.** No tile of that blend comes
   after it in the order that the chart draws them. Which blend a press lands on, and that the chart
   follows that order, are only tested.
-- **Pointing at the hidden map saves nothing, and drags no mix.**
+- **Moving a pointer over the hidden map saves nothing, and drags no mix.** That lifting it, the keys
+  and the map's heats save nothing is only tested.
 - **The hidden map agrees with your score.** Your pot is ringed only at its own heat, and is among
   the twins there just when it was scored as a twin.
 

@@ -191,6 +191,11 @@ pub fn open_phone(width: Int, height: Int, moves: [Move], is_set: Bool = false) 
   tab
 }
 
+// All that the page has saved, both games and mixes.
+pub fn all_saved(tab: BrowserTab) -> List<Text?> {
+  tab.stored_keys(:unsent).map(key => tab.stored(:unsent, key))
+}
+
 // How far down the page is scrolled, in pixels.
 pub fn scrolled(tab: BrowserTab) -> F64 { -tab.bounding_box(css(".studio")).y }
 

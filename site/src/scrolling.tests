@@ -1,7 +1,7 @@
 // Scrolling never changes a mix or a game, wherever the finger lands.
 import random
 import test_tabs { BrowserTab, css }
-import ./helpers { all_firings, her_set, open_phone, pot_of, pots_of, scrolled }
+import ./helpers { all_firings, all_saved, her_set, open_phone, pot_of, pots_of, scrolled }
 import ./rules/move { Move }
 
 with test_tabs
@@ -12,9 +12,7 @@ const controls =
   css("a, input, button:not(.rack *), .rack li:first-child button, [role=application]")
 
 // All that the page shows, with its fields' values, and all that it has saved.
-fn state_of(tab: BrowserTab) -> (Text, List<Text?>) {
-  (tab.screen(), tab.stored_keys(:unsent).map(key => tab.stored(:unsent, key)))
-}
+fn state_of(tab: BrowserTab) -> (Text, List<Text?>) { (tab.screen(), all_saved(tab)) }
 
 type Scene = loading | choosing | map
 

@@ -3,8 +3,8 @@ import random { Rng }
 import test_tabs { BrowserTab, TestColor, css, wait }
 import ../helpers {
   choose, her_crystalline, her_glossy, her_runny, her_set, scrolled, open_set, pots_of, all_firings,
-  fire_pot, is_key_clear_of, open_kiln, open_phone, open_saved, open_studio, pot_of, save_after,
-  spot_on, swipe, touch, use_up_tiles,
+  all_saved, fire_pot, is_key_clear_of, open_kiln, open_phone, open_saved, open_studio, pot_of,
+  save_after, spot_on, swipe, touch, use_up_tiles,
 }
 import ../chart/gesture
 import ../chart/layout
@@ -294,6 +294,7 @@ test "through any taps, drags, swipes, keys and heats, the map reads the last pl
   (width, height) = each((390, 844), (320, 640), (1024, 768))
   tab = open_phone(width, height, all_firings() + [pot_of(63, 18, :middle), :open_kiln])
   tab.tap("The hidden map")
+  saved = all_saved(tab)
   var rng = random.new(width), heat = Heat.highest, mix = blend.even
   touch(tab, map, spot_of(tab, mix))
   for _ in 0..24 {
@@ -331,7 +332,7 @@ test "through any taps, drags, swipes, keys and heats, the map reads the last pl
     }
   }
 
-  expect reads(tab, mix, heat)
+  expect reads(tab, mix, heat) and all_saved(tab) == saved
 }
 
 test "a reading outlasts a second finger and a drag off the edge, but not pointing elsewhere" {
