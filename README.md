@@ -33,7 +33,8 @@ tabs each have their own mix, and a reload or a return to the bowl gets the one 
 Setting the mix doesn't start a bowl's game, or change which bowl the page opens at.
 
 Scrolling never changes a mix or a game. A finger sets a slider by a tap or a sideways drag, and a
-swipe up or down from one only scrolls. A drag that the browser interrupts is called off.
+swipe up or down from one only scrolls. A drag that the browser interrupts is called off. A finger
+that stops the page from coasting isn't a tap, on a slider or on the chart.
 
 On a phone that's held either way, down to 320 px on its short side, your pots are in view while the
 kiln opens, and they and their score are when it's open. The kiln is smaller on a short screen. The
@@ -219,7 +220,8 @@ still played.
 - That a tab shows either what's saved or its warning, with two tabs and storage that comes and
   goes. That the warning stays in view, and that no tab catches up over another's game.
 - That a finger reads the hidden map, and that its reading stays.
-- That a swipe from any control changes nothing that's shown or saved.
+- That a swipe from any control changes nothing that's shown or saved. A test's page never coasts,
+  so stopping one with a finger was tried by hand.
 - The mouse, touch and the keyboard, saving, reloading, two tabs at once, and fitting a phone.
 - Games outlast a browser that's killed. A test imitates that, and a real kill was tried by hand.
 - The difficulty. Of the first 500 bowls, a simulated player who follows the gauges makes a twin of

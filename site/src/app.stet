@@ -2,6 +2,7 @@ import site
 import widgets/dialog
 import widgets/toasts
 import ./desk
+import ./hand
 import ./mixes
 import ./studio
 import ./views/advice { Advice }
@@ -40,7 +41,7 @@ view Page() {
   <div class="studio dark">
     <Unsaved/>
     <Masthead/>
-    <main key={desk.current}>
+    <main key={desk.current} on.touchstart={hand.land(event.handle)}>
       <div class="table-side">
         if desk.is_set { <Bowls/> } else { <Bowl/> }
         if studio.tile_in_hand is some(tile) { <Inspector tile={tile}/> } else { <Story/> }

@@ -1,5 +1,6 @@
 // The pointer on the chart. A tile is only placed or moved when the pointer is let go, so a gesture
 // that's interrupted changes nothing.
+import browser
 import widgets/toasts
 import ./chart/gesture { Gesture }
 import ./chart/layout
@@ -78,6 +79,17 @@ pub fn release(event: PointerEvent) {
 
 pub fn cancel() {
   if @held.take() is not none { studio.cancel_drag() }
+}
+
+// Whether the latest finger landed on a page that was still coasting from a swipe. It came to stop
+// the page or to swipe again, so it's no tap.
+pub var has_caught_scroll = false
+
+// A browser lets no page cancel such a touch. It says the same of one that lands outside every
+// listener, as a tap just beside a slider could, so this has to listen to the whole table.
+pub fn land(touch_start: EventHandle) {
+  @has_caught_scroll = browser.event_of(touch_start)?.cancelable == false
+  if @has_caught_scroll { cancel() }
 }
 
 pub fn leave() { @hovered = none }

@@ -1,6 +1,7 @@
 // Sliders for the blend in the mixing cup.
 import browser
 import icons { Icon }
+import ../hand
 import ../rules/blend { Bucket, Share }
 import ../studio
 
@@ -62,7 +63,7 @@ view Measure(bucket: Bucket, on.pour: Share, on.finish, on.call_off) {
   }
 
   fn lift() {
-    if @held_back.take() is some(tapped) { on.pour(tapped) }
+    if @held_back.take() is some(tapped) and not hand.has_caught_scroll { on.pour(tapped) }
     on.finish()
   }
 
