@@ -17,9 +17,9 @@ of six test tiles to find the blend and the heat that made it, and then one pot.
    her heat. Her blend is starred at all five, and your pot is ringed only at its own. That heat's
    tiles are dots, under the twins' outline.
 
-On the hidden map, a tap or a drag in the triangle reads the blend under the finger. The last reading
-stays marked, at any heat, until you use the arrow keys or point elsewhere, which may be a tap beside
-the triangle. A swipe from outside the triangle scrolls, and keeps the reading.
+On the hidden map, a tap or a drag in the triangle reads the blend under the finger. The last
+reading stays marked, at any heat, until you use the arrow keys or point elsewhere, which may be a
+tap beside the triangle. A swipe from outside the triangle scrolls, and keeps the reading.
 
 A piece is only as like the bowl as its worst feature. From 60% it's a cousin, from 75% a sister and
 from 90% a twin. With the wrong surface it's a cousin at best, and a chalky one is a stranger.
@@ -95,7 +95,8 @@ It has a row of its own, so the page scrolls under it and dialogs open below it.
 the next move in any bowl saves all the single bowls, and the next in any set saves all the sets.
 Either saves the mixes too, except one that another tab has set since.
 
-- If two tabs save at the same instant, the browser may lose one move.
+- If two tabs save at the same instant, the browser may lose one move. Neither tab can tell, so
+  there's no warning.
 - A tab whose save has failed may stay unable to save once another tab saves, since it never writes
   over that tab's games to catch up. Its warning then stays, and a reload brings it back to what was
   saved.
@@ -158,8 +159,8 @@ Showing them on the page and saving them are mostly only tested, as the next sec
 - **Of one blend's tiles on the chart, you pick up the one on top.** No tile of that blend comes
   after it in the order that the chart draws them. Which blend a press lands on, and that the chart
   follows that order, are only tested.
-- **Moving a pointer over the hidden map saves nothing, and drags no mix.** That lifting it, the keys
-  and the map's heats save nothing is only tested.
+- **Moving a pointer over the hidden map saves nothing, and drags no mix.** That lifting it, the
+  keys and the map's heats save nothing is only tested.
 - **The hidden map agrees with your score.** Your pot is ringed only at its own heat, and is among
   the twins there just when it was scored as a twin.
 

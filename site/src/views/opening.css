@@ -1,9 +1,9 @@
 /* The kiln shrinks on a short screen, so that it and the score can be seen whole together. */
 #opening {
-  --edge-room: 0.5rem;
+  --room: 0.5rem;
   --outcome-height: calc(2.2rem + 13.34cqi);
-  --kiln-height: calc(100svh - var(--warning-height) - var(--outcome-height) - 2 * var(--edge-room));
-  scroll-margin-block: var(--edge-room);
+  --kiln-height: calc(100svh - var(--warning-height) - var(--outcome-height) - 2 * var(--room));
+  scroll-margin-block: var(--room);
 }
 
 .big-kiln { position: relative; max-width: calc(var(--kiln-height) * 5 / 4); margin-inline: auto }
