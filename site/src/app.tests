@@ -1,7 +1,7 @@
 import test_tabs { BrowserTab, css, wait }
 import ./helpers {
-  all_firings, fire_pot, fire_ring, her_set, load_shown, mix_pots, open_kiln, open_set, open_studio,
-  pots_shown, spot_on,
+  all_firings, fire_pot, fire_ring, her_set, load_shown, mix_pots, open_game, open_kiln,
+  open_studio, pots_shown, set_1, spot_on,
 }
 import ./rules/recipe { Heat }
 
@@ -33,7 +33,7 @@ test "nothing that's pressed at random breaks the page" {
 
 test "a set's ending fits a small phone" {
   set_time_limit(120s)
-  tab = open_set(all_firings())
+  tab = open_game(set_1, all_firings())
   tab.resize(320, 640)
   mix_pots(tab, her_set, "1210 °C")
   parts = css("html, .panel, .bowls label")
@@ -51,7 +51,7 @@ test "a set's ending fits a small phone" {
 
 test "nothing that's pressed at random breaks a set" {
   set_time_limit(240s)
-  open_set(all_firings()[..each(2, 8)]).run_random_steps(50)
+  open_game(set_1, all_firings()[..each(2, 8)]).run_random_steps(50)
 }
 
 // Reaches a control as a person would, so it fails for one that Tab skips.
@@ -117,7 +117,7 @@ test "the keyboard alone plays a whole game, and finds out all that the pointer 
 
 test "the keyboard alone chooses a set's bowls, and fires their pots" {
   set_time_limit(120s)
-  tab = open_set(all_firings())
+  tab = open_game(set_1, all_firings())
   var best_tiles = List<Text>()
   for _ in 0..3 {
     best_tiles += tab.texts(css(".kinship b"))

@@ -1,7 +1,7 @@
-import test_tabs { BrowserTab, css, open_blank_tab, role, wait }
+import test_tabs { BrowserTab, css, role, wait }
 import ./helpers {
-  all_firings, fire_pot, fire_ring, load_shown, mix_shown, open_kiln, open_saved, open_studio,
-  pot_of, rack_shown, save_after, save_key, set_mix, tap, use_up_tiles,
+  all_firings, bowl_1, bowls_key, fire_pot, fire_ring, load_shown, mix_shown, open_game, open_kiln,
+  open_studio, pot_of, rack_shown, save_after, set_mix, tap, use_up_tiles,
 }
 import ./rules/blend
 
@@ -32,10 +32,10 @@ test "a game outlasts a reload, at every stage" {
 // A test can't kill the browser, so this takes from :local what a kill would.
 test "firings outlast a browser that's killed" {
   set_time_limit(120s)
-  on_disk = save_after(all_firings()[..2])
-  tab = open_early(on_disk)
+  on_disk = save_after(bowl_1, all_firings()[..2])
+  tab = open_studio(bowls: on_disk, area: :local)
   fire_ring(tab, "1270 °C")
-  tab.store(:local, save_key, on_disk, is_heard: false)
+  tab.store(:local, bowls_key, on_disk, is_heard: false)
   tab.reload()
   expect tab.texts(css(".shelf h3 span")) == ["1240 °C", "1270 °C"]
 }
@@ -104,35 +104,35 @@ test "a firing isn't spent at a heat that another tab chose after the press" {
 }
 
 test "a save that breaks the rules isn't played" {
-  tab = open_saved(`{"games":[[1,{"load":[{"a":50,"b":50,"c":1}]}]]}`)
+  tab = open_studio(bowls: `{"games":[[1,{"load":[{"a":50,"b":50,"c":1}]}]]}`)
   expect load_shown(tab).is_empty()
   twice = `{"games":[[1,{"load":[{"a":50,"b":49,"c":1},{"a":50,"b":49,"c":1}]}]]}`
-  tab.store(:unsent, save_key, twice)
+  tab.store(:unsent, bowls_key, twice)
   expect load_shown(tab).is_empty()
-  tab.store(:unsent, save_key, `{"games":[[1,{"load":[{"a":50,"b":49,"c":1}]}]]}`)
+  tab.store(:unsent, bowls_key, `{"games":[[1,{"load":[{"a":50,"b":49,"c":1}]}]]}`)
   expect load_shown(tab) == ["50·49·1"]
 }
 
 test "a save that can't be read is kept when the next move replaces it" {
   set_time_limit(120s)
   broken = `{"games":[[1,{"heat":"low"}],[2,{"is_opened":true}]]}`
-  tab = open_saved(broken)
+  tab = open_studio(bowls: broken)
   expect tab.is_checked("1210 °C")
   tab.click("Add this mix")
   tab.click("Remove tile 1, A 34 · B 33 · C 33")
-  expect tab.stored(:unsent, "{save_key}.replaced") == broken
+  expect tab.stored(:unsent, "{bowls_key}.replaced") == broken
 
   cut_short = broken[..20]
-  other = open_saved(cut_short, browser: "other")
+  other = open_studio(bowls: cut_short, browser: "other")
   expect other.is_checked("1240 °C")
   other.click("Add this mix")
-  expect other.stored(:unsent, "{save_key}.unread") == cut_short
+  expect other.stored(:unsent, "{bowls_key}.unread") == cut_short
 }
 
 test "a game that can't be read doesn't take the other bowls' pots with it" {
   set_time_limit(120s)
-  ended = save_after(all_firings() + [pot_of(63, 18, :middle), :open_kiln])
-  tab = open_saved(ended.replace(`"games":[`, `"games":[[2,{"heat":"blazing"}],`))
+  ended = save_after(bowl_1, all_firings() + [pot_of(63, 18, :middle), :open_kiln])
+  tab = open_studio(bowls: ended.replace(`"games":[`, `"games":[[2,{"heat":"blazing"}],`))
   expect tab.texts(css(".score")) == ["64% like the bowl"]
   tab.click("Next bowl")
   tab.click("Add this mix")
@@ -143,7 +143,7 @@ test "a game that can't be read doesn't take the other bowls' pots with it" {
 
 test "the player is told of a save that can't be read, until a move replaces it" {
   set_time_limit(120s)
-  tab = open_saved(each(`{"games":[[2,{"heat":"blazing"}]]}`, `{"games":[[1,{"he`))
+  tab = open_studio(bowls: each(`{"games":[[2,{"heat":"blazing"}]]}`, `{"games":[[1,{"he`))
   expect tab.has_text(css(".toast"), "couldn’t be read")
   tab.click("Add this mix")
   tab.reload()
@@ -151,7 +151,7 @@ test "the player is told of a save that can't be read, until a move replaces it"
 
   // Another tab's writes bring one warning between them.
   for heat in ["blazing", "tepid"] {
-    tab.store(:unsent, save_key, `{"games":[[2,{"heat":"?"}]]}`.replace("?", heat))
+    tab.store(:unsent, bowls_key, `{"games":[[2,{"heat":"?"}]]}`.replace("?", heat))
     expect tab.count(css(".toast")) == 1
   }
 }
@@ -179,7 +179,7 @@ test "a tab whose save has failed goes on saying so after another tab saves" {
 
 test "the question about the pot is withdrawn when another tab commits one" {
   set_time_limit(120s)
-  first = open_saved(save_after(all_firings()))
+  first = open_game(bowl_1, all_firings())
   second = open_studio()
   set_mix(first, 63, 18)
   set_mix(second, 61, 16)
@@ -193,39 +193,40 @@ test "the question about the pot is withdrawn when another tab commits one" {
 
 test "a tab that missed the ending can't commit another pot" {
   set_time_limit(120s)
-  tab = open_saved(save_after(all_firings()))
-  ended = save_after(all_firings() + [pot_of(63, 18, :middle), :open_kiln])
+  tab = open_game(bowl_1, all_firings())
+  ended = save_after(bowl_1, all_firings() + [pot_of(63, 18, :middle), :open_kiln])
   set_mix(tab, 61, 16)
   tab.click("Glaze and fire the pot")
-  tab.store(:unsent, save_key, ended, is_heard: false)
+  tab.store(:unsent, bowls_key, ended, is_heard: false)
   tab.click("Fire it")
   wait(4s)
-  expect tab.stored(:unsent, save_key) == ended
+  expect tab.stored(:unsent, bowls_key) == ended
   expect tab.texts(css(".score")) == ["64% like the bowl"]
 }
 
 test "a tab that missed the firings can't take them back, or fire a fifth" {
   set_time_limit(120s)
-  tab = open_saved(save_after([:fill_load(blend.even)]))
-  tab.store(:unsent, save_key, save_after(all_firings()), is_heard: false)
+  tab = open_game(bowl_1, [:fill_load(blend.even)])
+  tab.store(:unsent, bowls_key, save_after(bowl_1, all_firings()), is_heard: false)
   tab.click("Fire at 1240 °C")
   wait(2s)
-  expect tab.stored(:unsent, save_key) == save_after(all_firings()) and rack_shown(tab).size == 24
+  expect tab.stored(:unsent, bowls_key) == save_after(bowl_1, all_firings())
+    and rack_shown(tab).size == 24
 }
 
 test "a tab that missed a firing doesn't spend the next on tiles that it never showed" {
   set_time_limit(120s)
-  tab = open_saved(save_after(all_firings()[..1]))
-  moved_on = save_after(all_firings()[..3])
-  tab.store(:unsent, save_key, moved_on, is_heard: false)
+  tab = open_game(bowl_1, all_firings()[..1])
+  moved_on = save_after(bowl_1, all_firings()[..3])
+  tab.store(:unsent, bowls_key, moved_on, is_heard: false)
   tab.click("Fire at 1240 °C")
   wait(2s)
-  expect rack_shown(tab).size == 6 and tab.stored(:unsent, save_key) == moved_on
+  expect rack_shown(tab).size == 6 and tab.stored(:unsent, bowls_key) == moved_on
 }
 
 test "a finished bowl stays finished while others are played" {
   set_time_limit(120s)
-  tab = open_saved(save_after(all_firings() + [pot_of(63, 18, :middle), :open_kiln]))
+  tab = open_game(bowl_1, all_firings() + [pot_of(63, 18, :middle), :open_kiln])
   tab.click("Next bowl")
   fire_ring(tab, "1240 °C")
   tab.visit("/?bowl=1")
@@ -243,18 +244,9 @@ const early_save = `{"games":[[187,{"firings":[`
   + `],"load":[],"heat":"high","pot":{"blend":{"a":22,"b":60,"c":18},"heat":"high"},`
   + `"is_opened":true}]],"latest":187}`
 
-fn open_early(save: Str) -> BrowserTab {
-  tab = open_blank_tab()
-  tab.store(:local, save_key, save)
-  tab.visit("/")
-  tab.set_frame_rate(10)
-  wait(1s)
-  tab
-}
-
 test "a save from the first release shows the same bowl, tiles and score" {
   set_time_limit(120s)
-  tab = open_early(early_save)
+  tab = open_studio(bowls: early_save, area: :local)
   expect tab.address() == "/?bowl=187"
   expect tab.texts(css(".secret, .score")) == ["A 21 · B 62 · C 17 at 1270 °C", "98% like the bowl"]
   expect tab.name_of(css(".shelf:last-child li:first-child button"))
@@ -263,7 +255,10 @@ test "a save from the first release shows the same bowl, tiles and score" {
 
 test "a save from the first release has the even mix, and outlasts the setting of one" {
   set_time_limit(120s)
-  tab = open_early(`{"games":[[7,{"firings":[` + early_firing + `]}]],"latest":7}`)
+  tab = open_studio(
+    bowls: `{"games":[[7,{"firings":[` + early_firing + `]}]],"latest":7}`,
+    area: :local,
+  )
   expect mix_shown(tab) == "34% 33% 33%"
   set_mix(tab, 61, 16)
   tab.visit("/")
@@ -274,13 +269,13 @@ test "a save from the first release has the even mix, and outlasts the setting o
 test "the first move carries over the first release's good games, and leaves its text alone" {
   set_time_limit(120s)
   damaged = early_save.replace(`"games":[`, `"games":[[2,{"heat":"blazing"}],`)
-  tab = open_early(damaged)
+  tab = open_studio(bowls: damaged, area: :local)
   expect tab.has_text(css(".toast"), "couldn’t be read")
   tab.click("Next bowl")
   tab.click("Add this mix")
-  expect tab.stored(:local, save_key) == damaged
+  expect tab.stored(:local, bowls_key) == damaged
 
-  tab.store(:local, save_key, none)
+  tab.store(:local, bowls_key, none)
   tab.reload()
   tab.click("Your pots")
   expect tab.texts(css("dialog li")) == ["No. 187 A twin, 98%", "No. 188 0 of 4 firings"]

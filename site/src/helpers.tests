@@ -1,21 +1,77 @@
 // Steps that the page tests share.
 import json
-import test_tabs { BrowserTab, TestColor, css, open_blank_tab, open_tab, wait }
+import test_tabs { BrowserTab, TabStorageArea, TestColor, css, open_blank_tab, wait }
 import ./chart/layout
 import ./rules/blend { Blend, Share }
+import ./rules/challenge { Challenge }
 import ./rules/game { Game }
 import ./rules/move { Move }
 import ./rules/notebook { Notebook }
-import ./rules/puzzle { BowlNumber }
-import ./rules/puzzle_set { SetNumber }
 import ./rules/recipe { Heat, Pots, Recipe }
 import ./rules/set_book { SetBook }
 
-pub fn open_studio(address: Str = "/") -> BrowserTab {
-  tab = open_tab(address)
+pub const bowls_key = "three-buckets-of-glaze"
+pub const sets_key = "three-buckets-of-glaze-sets"
+
+pub const bowl_1 = Challenge.bowl(1)
+pub const set_1 = Challenge.set(1)
+
+// `bowls` and `sets` are saves for the page to find in `area`, and `phone` is the width and height
+// of a touch screen. Tabs share their storage unless they name different browsers.
+pub fn open_studio(
+  address: Str = "/",
+  bowls: Text? = none,
+  sets: Text? = none,
+  area: TabStorageArea = :unsent,
+  phone: (Int, Int)? = none,
+  browser: Str = "tab",
+) -> BrowserTab {
+  tab = open_blank_tab(browser: browser)
+  if phone is some((width, height)) {
+    tab.add_touch_screen()
+    tab.resize(width, height)
+  }
+
+  // A test can only reach :unsent through a page.
+  if area == :unsent and (bowls is not none or sets is not none) { tab.visit(address) }
+  if bowls is not none { tab.store(area, bowls_key, bowls, is_heard: false) }
+  if sets is not none { tab.store(area, sets_key, sets, is_heard: false) }
+  tab.visit(address)
   tab.set_frame_rate(10)
   wait(1s)
   tab
+}
+
+// Opens a game as these moves would leave it, which is a quick way to a late stage.
+pub fn open_game(
+  played: Challenge,
+  moves: [Move],
+  phone: (Int, Int)? = none,
+  browser: Str = "tab",
+) -> BrowserTab {
+  save = save_after(played, moves)
+  match played {
+    :bowl(number) =>
+      open_studio(address: "/?bowl={number}", bowls: save, phone: phone, browser: browser)
+    :set(number) =>
+      open_studio(address: "/?set={number}", sets: save, phone: phone, browser: browser)
+  }
+}
+
+// The save that these moves would leave.
+pub fn save_after(played: Challenge, moves: [Move]) -> Text {
+  match played {
+    :bowl(number) => {
+      var book = Notebook()
+      for move in moves { book.play(number, move) }
+      json.encode(book)
+    }
+    :set(number) => {
+      var book = SetBook()
+      for move in moves { book.play(number, move) }
+      json.encode(book)
+    }
+  }
 }
 
 pub fn mix_shown(tab: BrowserTab) -> Text { tab.texts(css(".mixer .share")).join(" ") }
@@ -92,8 +148,6 @@ pub fn open_kiln(tab: BrowserTab) {
   wait(3s)
 }
 
-pub const save_key = "three-buckets-of-glaze"
-
 // Four rings around the even blend at 1240 °C, as `use_up_tiles` fires them.
 pub fn all_firings() -> List<Move> {
   var played = Game(), moves = List<Move>()
@@ -108,41 +162,6 @@ pub fn all_firings() -> List<Move> {
 
 pub fn pot_of(a: Share, b: Share, heat: Heat) -> Move {
   :commit_pot(Recipe { blend: Blend { a, b, c: 100 - a - b }, heat })
-}
-
-// The save that these moves would leave.
-pub fn save_after(moves: [Move], number: BowlNumber = 1) -> Text {
-  var book = Notebook()
-  for move in moves { book.play(number, move) }
-  json.encode(book)
-}
-
-// This is a quick way to a late stage of a game.
-pub fn open_saved(save: Str, address: Str = "/", browser: Str = "tab") -> BrowserTab {
-  tab = open_tab(address, browser: browser)
-  tab.store(:unsent, save_key, save, is_heard: false)
-  tab.visit(address)
-  tab.set_frame_rate(10)
-  wait(1s)
-  tab
-}
-
-pub const sets_key = "three-buckets-of-glaze-sets"
-
-pub fn set_save_after(moves: [Move], number: SetNumber = 1) -> Text {
-  var book = SetBook()
-  for move in moves { book.play(number, move) }
-  json.encode(book)
-}
-
-// Opens a set, as these moves would leave it.
-pub fn open_set(moves: [Move], number: SetNumber = 1, browser: Str = "tab") -> BrowserTab {
-  tab = open_tab("/?set={number}", browser: browser)
-  tab.store(:unsent, sets_key, set_save_after(moves, number: number), is_heard: false)
-  tab.reload()
-  tab.set_frame_rate(10)
-  wait(1s)
-  tab
 }
 
 pub fn choose(tab: BrowserTab, surface: Str) { tab.click("The {surface} bowl") }
@@ -172,24 +191,6 @@ pub fn mix_pots(tab: BrowserTab, shares: [(Int, Int)], heat: Str) {
 }
 
 pub fn pots_shown(tab: BrowserTab) -> List<Text> { tab.texts(css(".set-pot .recipe")) }
-
-// Opens bowl 1 or set 1 on a touch screen, as these moves would leave it.
-pub fn open_phone(width: Int, height: Int, moves: [Move], is_set: Bool = false) -> BrowserTab {
-  tab = open_blank_tab()
-  tab.add_touch_screen()
-  tab.resize(width, height)
-  tab.visit(if is_set { "/?set=1" } else { "/?bowl=1" })
-  if is_set {
-    tab.store(:unsent, sets_key, set_save_after(moves), is_heard: false)
-  } else {
-    tab.store(:unsent, save_key, save_after(moves), is_heard: false)
-  }
-
-  tab.reload()
-  tab.set_frame_rate(10)
-  wait(1s)
-  tab
-}
 
 // All that the page has saved, both games and mixes.
 pub fn all_saved(tab: BrowserTab) -> List<Text?> {

@@ -2,8 +2,8 @@ import json
 import random { Rng }
 import test_tabs { BrowserTab, css, role, wait }
 import ./helpers {
-  all_firings, load_shown, mix_shown, open_kiln, open_saved, open_studio, point_at, rack_shown,
-  save_after, save_key, set_mix, tap,
+  all_firings, bowl_1, bowls_key, load_shown, mix_shown, open_game, open_kiln, open_studio,
+  point_at, rack_shown, save_after, set_mix, tap,
 }
 import ./rules/notebook
 
@@ -11,7 +11,7 @@ with test_tabs
 
 test "a reload keeps the pot's recipe, and the page still asks before firing it" {
   set_time_limit(120s)
-  tab = open_saved(save_after(all_firings()))
+  tab = open_game(bowl_1, all_firings())
   set_mix(tab, 61, 16)
   tab.click("1300 °C")
   tab.reload()
@@ -56,13 +56,13 @@ test "two tabs each have their own mix, and a reload gets the one that was set l
 test "a tab that missed a firing doesn't take it back by setting its mix" {
   set_time_limit(120s)
   tab = open_studio()
-  fired = save_after(all_firings()[..2])
-  tab.store(:unsent, save_key, fired, is_heard: false)
+  fired = save_after(bowl_1, all_firings()[..2])
+  tab.store(:unsent, bowls_key, fired, is_heard: false)
   set_mix(tab, 50, 25)
   tab.reload()
   expect rack_shown(tab) == ["34·33·33", "63·18·19", "43·5·52", "11·30·59", "11·59·30", "43·52·5"]
   expect tab.is_visible("Firing 2 of 4") and mix_shown(tab) == "50% 25% 25%"
-  expect tab.stored(:unsent, save_key) == fired
+  expect tab.stored(:unsent, bowls_key) == fired
 }
 
 // Each way to set the mix. None of them moves a tile, if the kiln is full or the tiles are used up.
@@ -101,14 +101,14 @@ fn use_control(tab: BrowserTab, control: Control, edit rng: Rng) {
 
 // Bowl 1 is ready for its pot, and bowl 2 has had a firing and has a full kiln.
 fn two_games() -> Text {
-  var book = notebook.read(save_after(all_firings())) else panic("it's a save")
+  var book = notebook.read(save_after(bowl_1, all_firings())) else panic("it's a save")
   for move in all_firings()[..3] { book.play(2, move) }
   json.encode(book)
 }
 
 test "whichever control sets the mix, a reload brings it back" {
   set_time_limit(120s)
-  tab = open_saved(two_games(), address: "/?bowl={each(1, 2)}")
+  tab = open_studio(address: "/?bowl={each(1, 2)}", bowls: two_games())
   var rng = random.new(1)
   for control in Control.all {
     earlier = mix_shown(tab)
@@ -122,7 +122,7 @@ test "whichever control sets the mix, a reload brings it back" {
 test "two tabs at two bowls agree with a plain model of their mixes, and change no game" {
   set_time_limit(240s)
   save = two_games()
-  tabs = [open_saved(save, address: "/?bowl=1"), open_studio(address: "/?bowl=1")]
+  tabs = [open_studio(address: "/?bowl=1", bowls: save), open_studio(address: "/?bowl=1")]
   var bowls = [1, 1], set_last = Map<Int, Text>()
   var shown: List<Text> = ["34% 33% 33%", "34% 33% 33%"]
   var rng = random.new(each(0..3))
@@ -152,7 +152,8 @@ test "two tabs at two bowls agree with a plain model of their mixes, and change 
     }
 
     expect mix_shown(tabs[0]) == shown[0] and mix_shown(tabs[1]) == shown[1]
-    expect notebook.read(tab.stored(:unsent, save_key) else "")?.games == notebook.read(save)?.games
+    expect notebook.read(tab.stored(:unsent, bowls_key) else "")?.games
+      == notebook.read(save)?.games
   }
 }
 
@@ -184,7 +185,7 @@ test "a slider that's dragged out and back sets the mix too" {
 
 test "a mix that can't be read, or isn't a blend, is the even one, and costs nothing else" {
   set_time_limit(120s)
-  tab = open_saved(save_after(all_firings()[..2]))
+  tab = open_game(bowl_1, all_firings()[..2])
   expect mix_shown(tab) == "34% 33% 33%"
 
   // These are written out, since they have to be read as they are whatever the page comes to write.
@@ -224,7 +225,7 @@ test "a mix that can't be saved is reported once, and kept until the page is clo
 
 test "the mix can be set while the kiln is hot, and is remembered" {
   set_time_limit(120s)
-  tab = open_saved(save_after(all_firings()[..1]))
+  tab = open_game(bowl_1, all_firings()[..1])
   tab.click("Fire at 1240 °C")
   set_mix(tab, 61, 16)
   expect tab.is_visible("Firing…")

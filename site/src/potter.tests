@@ -2,8 +2,8 @@
 // as well as the text.
 import test_tabs { BrowserTab, css, wait }
 import ./helpers {
-  choose, her_set, open_set, pots_of, set_save_after, sets_key, all_firings, open_kiln, open_saved,
-  open_studio, point_at, pot_of, rack_shown, save_after, save_key, set_mix,
+  all_firings, bowl_1, bowls_key, choose, her_set, open_game, open_kiln, open_studio, point_at,
+  pot_of, pots_of, rack_shown, save_after, set_1, set_mix, sets_key,
 }
 import ./rules/blend { Blend }
 import ./rules/game { Firing }
@@ -48,7 +48,7 @@ test "her recipe and the map are kept back at every stage, and in every dialog" 
   moves = round_firings() + [pot_of(20, 70, :lowest)]
   tab = open_studio()
   for made in [0, 6, 7, 14, 21, 27, 28, 29] {
-    tab.store(:unsent, save_key, save_after(moves[..made]))
+    tab.store(:unsent, bowls_key, save_after(bowl_1, moves[..made]))
     expect rack_shown(tab).size == made / 7 * 6 and keeps_the_answer(tab)
     tab.click("Your pots")
     expect keeps_the_answer(tab)
@@ -61,7 +61,7 @@ test "her recipe and the map are kept back at every stage, and in every dialog" 
 
 test "they're kept back while the pot is fired and the door comes down, and are then shown" {
   set_time_limit(120s)
-  tab = open_saved(save_after(round_firings()))
+  tab = open_game(bowl_1, round_firings())
   set_mix(tab, 20, 70)
   always(
     () => keeps_the_answer(tab),
@@ -88,8 +88,8 @@ test "they're kept back while the pot is fired and the door comes down, and are 
 
 test "one bowl's ending shows nothing of the next" {
   set_time_limit(120s)
-  ended = save_after(all_firings() + [pot_of(20, 70, :lowest), :open_kiln], number: 2)
-  tab = open_saved(ended, address: "/?bowl=1")
+  ended = save_after(:bowl(2), all_firings() + [pot_of(20, 70, :lowest), :open_kiln])
+  tab = open_studio(address: "/?bowl=1", bowls: ended)
   tab.click("Your pots")
   tab.click(css("dialog li a"))
   tab.click("The hidden map")
@@ -112,8 +112,8 @@ fn said_apart_from(tab: BrowserTab, words: [Str]) -> Text {
 test "two bowls of one name start alike, whatever their blends and heats" {
   set_time_limit(120s)
   said = [43, 57].map(number => {
-    started = save_after([:set_heat(:high)], number: BowlNumber(number))
-    said_apart_from(open_saved(started, browser: "{number}"), ["{number}"])
+    started = save_after(:bowl(BowlNumber(number)), [:set_heat(:high)])
+    said_apart_from(open_studio(bowls: started, browser: "{number}"), ["{number}"])
   })
 
   expect said[0] == said[1]
@@ -121,8 +121,8 @@ test "two bowls of one name start alike, whatever their blends and heats" {
 
 test "a perfect pot and a chalky one can't be told apart until the kiln is open" {
   set_time_limit(120s)
-  perfect = open_saved(save_after(all_firings() + [pot_of(61, 16, :highest)]))
-  chalky = open_saved(save_after(all_firings() + [pot_of(45, 55, :lowest)]), browser: "other")
+  perfect = open_game(bowl_1, all_firings() + [pot_of(61, 16, :highest)])
+  chalky = open_game(bowl_1, all_firings() + [pot_of(45, 55, :lowest)], browser: "other")
   recipes = ["A 61 · B 16 · C 23 at 1300 °C", "A 45 · B 55 · C 0 at 1180 °C"]
   expect said_apart_from(perfect, recipes) == said_apart_from(chalky, recipes)
   for (x, y) in [(260.0, 260.0), (260.0, 120.0), (160.0, 320.0)] {
@@ -137,8 +137,8 @@ test "a perfect pot and a chalky one can't be told apart until the kiln is open"
 
 test "mixing her very recipe, or pointing at it, gives no sign" {
   set_time_limit(120s)
-  save = save_after(all_firings()[..each(0, 8)])
-  (right, wrong) = (open_saved(save), open_saved(save, browser: "other"))
+  save = save_after(bowl_1, all_firings()[..each(0, 8)])
+  (right, wrong) = (open_studio(bowls: save), open_studio(bowls: save, browser: "other"))
   for (tab, a, b) in [(right, 61, 16), (wrong, 14, 79)] {
     set_mix(tab, a, b)
     tab.click("1300 °C")
@@ -160,9 +160,9 @@ fn said_of_set(tab: BrowserTab, words: [Str]) -> List<Text> {
 test "a set's recipes and its map are kept back at every stage, whichever bowl is chosen" {
   set_time_limit(240s)
   moves = round_firings() + [pots_of([(20, 70); 3], :lowest), :open_kiln]
-  tab = open_set([])
+  tab = open_game(set_1, [])
   for made in [0, 7, 28, 29, 30] {
-    tab.store(:unsent, sets_key, set_save_after(moves[..made]))
+    tab.store(:unsent, sets_key, save_after(set_1, moves[..made]))
     said = said_of_set(tab, []).join(" ")
     is_open = made == 30
     expect (tab.count(answer_parts) > 0) == is_open
@@ -176,7 +176,7 @@ test "a set's recipes and its map are kept back at every stage, whichever bowl i
 test "two sets of the same names start alike, whatever their blends and heats" {
   set_time_limit(120s)
   said = [54, 75].map(number => {
-    tab = open_set([:set_heat(:high)], number: SetNumber(number), browser: "{number}")
+    tab = open_game(:set(SetNumber(number)), [:set_heat(:high)], browser: "{number}")
     said_of_set(tab, ["{number}"])
   })
 
@@ -185,8 +185,8 @@ test "two sets of the same names start alike, whatever their blends and heats" {
 
 test "three perfect pots and three chalky ones can't be told apart until the kiln is open" {
   set_time_limit(120s)
-  perfect = open_set(all_firings() + [pots_of(her_set, :low)])
-  chalky = open_set(all_firings() + [pots_of([(10, 10); 3], :lowest)], browser: "other")
+  perfect = open_game(set_1, all_firings() + [pots_of(her_set, :low)])
+  chalky = open_game(set_1, all_firings() + [pots_of([(10, 10); 3], :lowest)], browser: "other")
   recipes = [
     "A 69 · B 18 · C 13 at 1210 °C", "A 47 · B 39 · C 14 at 1210 °C",
     "A 13 · B 70 · C 17 at 1210 °C", "A 10 · B 10 · C 80 at 1180 °C",

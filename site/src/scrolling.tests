@@ -1,7 +1,10 @@
 // Scrolling never changes a mix or a game, wherever the finger lands.
 import random
 import test_tabs { BrowserTab, css }
-import ./helpers { all_firings, all_saved, her_set, open_phone, pot_of, pots_of, scrolled }
+import ./helpers {
+  all_firings, all_saved, bowl_1, her_set, open_game, pot_of, pots_of, scrolled, set_1,
+}
+import ./rules/challenge { Challenge }
 import ./rules/move { Move }
 
 with test_tabs
@@ -16,27 +19,27 @@ fn state_of(tab: BrowserTab) -> (Text, List<Text?>) { (tab.screen(), all_saved(t
 
 type Scene = loading | choosing | map
 
-fn open_at(scene: Scene, width: Int, height: Int, is_set: Bool) -> BrowserTab {
-  pot = if is_set { pots_of(her_set, :low) } else { pot_of(63, 18, :middle) }
+fn open_at(scene: Scene, width: Int, height: Int, played: Challenge) -> BrowserTab {
+  pot = if played is :set(_) { pots_of(her_set, :low) } else { pot_of(63, 18, :middle) }
   moves: List<Move> = match scene {
     :loading => all_firings()[..3]
     :choosing => all_firings()
     :map => all_firings() + [pot, :open_kiln]
   }
 
-  tab = open_phone(width, height, moves, is_set: is_set)
+  tab = open_game(played, moves, phone: (width, height))
   if scene == :map { tab.tap("The hidden map") }
   tab
 }
 
 test "a swipe from any control changes nothing, from the moment that the finger lands" {
   set_time_limit(300s)
-  (scene, width, height, is_set) = each(
-    (Scene.loading, 390, 664, false),
-    (Scene.choosing, 844, 390, true),
-    (Scene.map, 360, 640, true),
+  (scene, width, height, played) = each(
+    (Scene.loading, 390, 664, bowl_1),
+    (Scene.choosing, 844, 390, set_1),
+    (Scene.map, 360, 640, set_1),
   )
-  tab = open_at(scene, width, height, is_set)
+  tab = open_at(scene, width, height, played)
   var rng = random.new(width)
   (found, top) = (state_of(tab), scrolled(tab))
   for box in tab.bounding_boxes(controls) {

@@ -1,8 +1,8 @@
 // Finding a set, choosing among its bowls, and testing for them.
 import test_tabs { BrowserTab, css, role, wait }
 import ./helpers {
-  all_firings, choose, fire_ring, load_shown, mix_shown, open_saved, open_set, open_studio,
-  point_at, pot_of, rack_shown, save_after, save_key, set_mix, set_save_after, sets_key,
+  all_firings, bowl_1, bowls_key, choose, fire_ring, load_shown, mix_shown, open_game, open_studio,
+  point_at, pot_of, rack_shown, save_after, set_1, set_mix, sets_key,
 }
 
 with test_tabs
@@ -28,7 +28,7 @@ test "a set opens at its glossy bowl, and each of its bowls remembers its own mi
   expect tab.address() == "/?bowl=1" and mix_shown(tab) == "34% 33% 33%"
   tab.click("Your pots")
   expect tab.has_text(css("dialog"), "The shelf is bare.")
-  expect tab.stored(:unsent, sets_key) is none and tab.stored(:unsent, save_key) is none
+  expect tab.stored(:unsent, sets_key) is none and tab.stored(:unsent, bowls_key) is none
   tab.back()
   expect tab.is_checked("The glossy bowl") and mix_shown(tab) == "20% 70% 10%"
   tab.visit("/?set=2")
@@ -43,7 +43,7 @@ fn dots_shown(tab: BrowserTab) -> List<Int> {
 
 test "the gauges, the dots and the advice speak of the chosen bowl" {
   set_time_limit(120s)
-  tab = open_set(all_firings()[..2])
+  tab = open_game(set_1, all_firings()[..2])
   saved = tab.stored(:unsent, sets_key)
   expect in_hand(tab) == [
     "A 63 · B 18 · C 19 at 1240 °C", "A cousin to the glossy bowl, at 74%",
@@ -120,12 +120,12 @@ test "with no address, or a bad one, the page opens at what was last played" {
   set_time_limit(120s)
   tab = open_studio(address: "/?bowl=2")
   fire_ring(tab, "1240 °C")
-  bowls = tab.stored(:unsent, save_key)
+  bowls = tab.stored(:unsent, bowls_key)
   tab.visit("/?set=5")
   fire_ring(tab, "1240 °C")
   tab.visit("/")
   expect tab.address() == "/?set=5" and rack_shown(tab).size == 6
-  expect tab.stored(:unsent, save_key) == bowls
+  expect tab.stored(:unsent, bowls_key) == bowls
   for (bad, missing) in [
     ("set=0", "set"), ("set=1000", "set"), ("set=x", "set"), ("bowl=0", "bowl"),
     ("bowl=0&set=3", "bowl"),
@@ -149,23 +149,23 @@ const save_before_sets = `{"games":[[1,{"firings":[],"load":[],"heat":"low","is_
 
 test "a save from before sets opens at its latest bowl, and a set leaves its text alone" {
   set_time_limit(120s)
-  tab = open_saved(save_before_sets)
+  tab = open_studio(bowls: save_before_sets)
   expect tab.address() == "/?bowl=9" and load_shown(tab) == ["20·70·10"]
   tab.click("Try a set")
   expect load_shown(tab).is_empty() and tab.is_checked("1240 °C")
   fire_ring(tab, "1300 °C")
-  expect tab.stored(:unsent, save_key) == save_before_sets
+  expect tab.stored(:unsent, bowls_key) == save_before_sets
 
   // A tab from before sets may still be open, and write the bowls back.
-  tab.store(:unsent, save_key, save_before_sets.replace("low", "middle"))
+  tab.store(:unsent, bowls_key, save_before_sets.replace("low", "middle"))
   tab.reload()
   expect rack_shown(tab).size == 6
 }
 
 test "inside a set, another bowl is the first that's unfinished" {
   set_time_limit(120s)
-  ended = save_after(all_firings() + [pot_of(63, 18, :middle), :open_kiln])
-  tab = open_saved(ended, address: "/?set=7")
+  ended = save_after(bowl_1, all_firings() + [pot_of(63, 18, :middle), :open_kiln])
+  tab = open_studio(address: "/?set=7", bowls: ended)
   tab.click("Another bowl")
   expect tab.address() == "/?bowl=2"
 }
@@ -184,9 +184,9 @@ test "leaving a set in the middle of a firing fires nothing of the bowl with its
 
 test "a set that can't be read is reported, kept, and costs no other game" {
   set_time_limit(120s)
-  tab = open_saved(save_after(all_firings()[..2]), address: "/?set=2")
-  damaged = set_save_after(all_firings()[..2], number: 2)
-    .replace(`"games":[`, `"games":[[1,{"is_opened":true}],`)
+  tab = open_studio(address: "/?set=2", bowls: save_after(bowl_1, all_firings()[..2]))
+  damaged =
+    save_after(:set(2), all_firings()[..2]).replace(`"games":[`, `"games":[[1,{"is_opened":true}],`)
   tab.store(:unsent, sets_key, damaged, is_heard: false)
   tab.reload()
   expect tab.has_text(css(".toast"), "couldn’t be read") and rack_shown(tab).size == 6
@@ -214,7 +214,7 @@ test "a set can be played when nothing can be saved, and the page says so" {
 
 test "two tabs share a set, and firing in both at once spends one firing" {
   set_time_limit(120s)
-  (first, second) = (open_set(all_firings()[..1]), open_studio(address: "/?set=1"))
+  (first, second) = (open_game(set_1, all_firings()[..1]), open_studio(address: "/?set=1"))
   choose(second, "runny")
   first.click("Fire at 1240 °C")
   second.click("Fire at 1240 °C")
@@ -241,7 +241,7 @@ test "a set that was saved by the first release with sets shows the same scores"
 
 test "the three bowls stand side by side at any width" {
   set_time_limit(120s)
-  tab = open_set(all_firings()[..2])
+  tab = open_game(set_1, all_firings()[..2])
   for width in [320, 390, 704, 760, 1080, 1100, 1920] {
     tab.resize(width, 800)
     [left, middle, right] = tab.bounding_boxes(css(".bowls canvas")) else panic("there are three")

@@ -1,7 +1,7 @@
 // The Undo button, in one tab and in two.
 import test_tabs { BrowserTab, css, wait }
 import ./helpers {
-  choose, fire_ring, load_shown, mix_shown, open_studio, point_at, rack_shown, save_key, set_mix,
+  bowls_key, choose, fire_ring, load_shown, mix_shown, open_studio, point_at, rack_shown, set_mix,
   sets_key, tap,
 }
 
@@ -154,7 +154,7 @@ test "steps are undone when nothing can be saved" {
   expect load_shown(tab) == ["34·33·33"] and tab.is_checked("1240 °C")
 }
 
-const games = [("/?bowl=1", save_key), ("/?set=1", sets_key)]
+const games = [("/?bowl=1", bowls_key), ("/?set=1", sets_key)]
 
 test "another tab's change is never taken back, and ends this tab's steps" {
   set_time_limit(120s)

@@ -2,8 +2,8 @@
 import random { Rng }
 import test_tabs { BrowserTab, css, wait }
 import ./helpers {
-  fire_ring, load_shown, mix_shown, set_mix, tap, open_phone, open_studio, rack_shown, save_key,
-  scrolled, sets_key,
+  bowl_1, bowls_key, fire_ring, load_shown, mix_shown, open_game, open_studio, rack_shown, scrolled,
+  set_mix, sets_key, tap,
 }
 import ./rules/blend { Blend }
 import ./rules/game { Game }
@@ -51,7 +51,7 @@ test "a tab that can't save says so after its notice is dismissed, and spares th
 
 test "the warning is in view however far the page is scrolled, and goes once all is saved" {
   set_time_limit(120s)
-  tab = open_phone(390, 844, [])
+  tab = open_game(bowl_1, [], phone: (390, 844))
   tab.set_storage_full(true)
   tab.click("Fill around it")
   tab.click(notice_button)
@@ -72,7 +72,7 @@ test "the warning is in view however far the page is scrolled, and goes once all
 // The game that a reload would bring. These tabs only ever reach the first set.
 fn saved_game(tab: BrowserTab) -> Game {
   if tab.address().strip_prefix("/?bowl=") is some(digits) {
-    book = notebook.read(tab.stored(:unsent, save_key) else "") else return Game()
+    book = notebook.read(tab.stored(:unsent, bowls_key) else "") else return Game()
     return book.game_for(BowlNumber(digits.to_int() else panic("it's a number")))
   }
 
@@ -178,7 +178,7 @@ test "the warning goes only once the mixes are saved too, and another tab's late
 test "the warning covers no control that has the focus, and no dialog covers it" {
   set_time_limit(120s)
   (width, height) = each((320, 568), (568, 320), (1280, 800))
-  tab = open_phone(width, height, [])
+  tab = open_game(bowl_1, [], phone: (width, height))
   tab.set_storage_full(true)
   tab.click("Fill around it")
   tab.click(notice_button)

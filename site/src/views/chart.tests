@@ -1,7 +1,7 @@
 import test_tabs { TestColor, css, wait }
 import ../helpers {
-  all_firings, color_near, fire_ring, is_key_clear_of, open_saved, open_studio, point_at,
-  rack_shown, save_after, save_key, set_mix, tap,
+  all_firings, bowl_1, bowls_key, color_near, fire_ring, is_key_clear_of, open_game, open_studio,
+  point_at, rack_shown, save_after, set_mix, tap,
 }
 
 with test_tabs
@@ -47,10 +47,10 @@ test "the tile in hand is ringed" {
 
 test "the first firing's tiles stay on the chart, in the same colors" {
   set_time_limit(120s)
-  tab = open_saved(save_after(all_firings()[..2]))
+  tab = open_game(bowl_1, all_firings()[..2])
   plum = color_near(tab, 11, 59, 30)
   expect plum.r > plum.g + 20 and plum.b > plum.g + 20
-  tab.store(:unsent, save_key, save_after(all_firings()))
+  tab.store(:unsent, bowls_key, save_after(bowl_1, all_firings()))
   wait(1s)
   expect rack_shown(tab).size == 24 and color_near(tab, 11, 59, 30) == plum
 }
@@ -63,7 +63,7 @@ fn is_ink(color: TestColor) -> Bool { max(color.r, max(color.g, color.b)) <= 0x2
 
 test "the marks of other heats are smaller, and the key says so" {
   set_time_limit(120s)
-  tab = open_saved(save_after(all_firings()[..2]))
+  tab = open_game(bowl_1, all_firings()[..2])
   set_mix(tab, 90, 5)
   wait(100ms)
   expect tab.texts(css(".key li"))[4..6] == ["1240 °C, on top", "other heats, smaller"]
@@ -87,7 +87,7 @@ test "the marks of other heats are smaller, and the key says so" {
 
 test "the chosen heat's tile covers another of its blend, even in hand, and is the one to tap" {
   set_time_limit(120s)
-  tab = open_saved(save_after(all_firings()[..2]))
+  tab = open_game(bowl_1, all_firings()[..2])
   (pale, pale_middle) = (color_near(tab, 34, 33, 33), color_near(tab, 34, 33, 33, right: 2.0))
   tab.click("1300 °C")
   fire_ring(tab, "1300 °C")
@@ -111,7 +111,7 @@ test "the chosen heat's tile covers another of its blend, even in hand, and is t
 
 test "a click picks up the tile in hand where that's drawn on top, and not the one that it covers" {
   set_time_limit(120s)
-  tab = open_saved(save_after(all_firings()[..2]))
+  tab = open_game(bowl_1, all_firings()[..2])
   tab.click("1300 °C")
   fire_ring(tab, "1300 °C")
   tab.click("1180 °C")

@@ -1,7 +1,7 @@
 import test_tabs { css, role }
 import ../helpers {
-  all_firings, fire_pot, fire_ring, her_crystalline, her_glossy, her_runny, open_kiln, open_set,
-  open_studio, pots_of, set_mix, use_up_tiles,
+  all_firings, fire_pot, fire_ring, her_crystalline, her_glossy, her_runny, open_game, open_kiln,
+  open_studio, pots_of, set_1, set_mix, use_up_tiles,
 }
 
 with test_tabs
@@ -52,7 +52,7 @@ test "the result that's copied has a square for each tile, and a link" {
 
 test "sets have their own heading, with their progress or their three pots and score" {
   set_time_limit(120s)
-  tab = open_set(all_firings() + [pots_of([her_runny, her_glossy, her_crystalline], :low)])
+  tab = open_game(set_1, all_firings() + [pots_of([her_runny, her_glossy, her_crystalline], :low)])
   tab.click("Your pots")
   expect tab.texts(css("dialog :is(h3, li)")) == ["Sets", "Set no. 1 In the kiln"]
   expect tab.name_of(css("dialog canvas:first-child")) == "A glossy plum bowl"

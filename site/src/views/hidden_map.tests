@@ -2,9 +2,9 @@ import math { tau }
 import random { Rng }
 import test_tabs { BrowserTab, TestColor, css, wait }
 import ../helpers {
-  choose, her_crystalline, her_glossy, her_runny, her_set, scrolled, open_set, pots_of, all_firings,
-  all_saved, fire_pot, is_key_clear_of, open_kiln, open_phone, open_saved, open_studio, pot_of,
-  save_after, spot_on, swipe, touch, use_up_tiles,
+  all_firings, all_saved, bowl_1, choose, fire_pot, her_crystalline, her_glossy, her_runny, her_set,
+  is_key_clear_of, open_game, open_kiln, open_studio, pot_of, pots_of, scrolled, set_1, spot_on,
+  swipe, touch, use_up_tiles,
 }
 import ../chart/gesture
 import ../chart/layout
@@ -78,7 +78,7 @@ test "the map is shown only at the end, and agrees with the tiles" {
 }
 
 fn open_map(pot: Move, number: BowlNumber = 1) -> BrowserTab {
-  tab = open_saved(save_after(all_firings() + [pot, :open_kiln], number: number))
+  tab = open_game(:bowl(number), all_firings() + [pot, :open_kiln])
   tab.press_in("The hidden map", "enter")
   wait(1s)
   tab
@@ -149,7 +149,7 @@ test "tiles that crowd the twins are dots, and leave the outline clear" {
     expect played.fire()
   }
 
-  tab = open_saved(save_after(moves + [pot_of(20, 70, :lowest), :open_kiln]))
+  tab = open_game(bowl_1, moves + [pot_of(20, 70, :lowest), :open_kiln])
   tab.click("The hidden map")
   wait(1s)
   expect color_on(tab, "#answer", edge.a, edge.b, edge.c, right: 2.0).r == 0xf1
@@ -208,8 +208,9 @@ fn is_outlined(tab: BrowserTab, a: Int, b: Int) -> Bool {
 
 test "a set's map stars all her blends, and has the chosen bowl's twins and ring" {
   set_time_limit(240s)
-  tab = open_set(
-    all_firings() + [pots_of([her_runny, her_glossy, her_crystalline], :low), :open_kiln]
+  tab = open_game(
+    set_1,
+    all_firings() + [pots_of([her_runny, her_glossy, her_crystalline], :low), :open_kiln],
   )
   tab.click("The hidden map")
   wait(1s)
@@ -259,7 +260,7 @@ fn is_marked(tab: BrowserTab, a: Int, b: Int, c: Int) -> Bool {
 
 test "a finger's reading stays when it lifts, and at another heat" {
   set_time_limit(120s)
-  tab = open_phone(390, 844, all_firings() + [pot_of(63, 18, :middle), :open_kiln])
+  tab = open_game(bowl_1, all_firings() + [pot_of(63, 18, :middle), :open_kiln], phone: (390, 844))
   tab.tap("The hidden map")
   expect tab.is_checked("1300 °C")
   (first, last) = (spot_on(tab, map, 50, 25, 25), spot_on(tab, map, 20, 20, 60))
@@ -292,7 +293,11 @@ fn reads(tab: BrowserTab, mix: Blend, heat: Heat) -> Bool {
 test "through any taps, drags, swipes, keys and heats, the map reads the last place pointed at" {
   set_time_limit(240s)
   (width, height) = each((390, 844), (320, 640), (1024, 768))
-  tab = open_phone(width, height, all_firings() + [pot_of(63, 18, :middle), :open_kiln])
+  tab = open_game(
+    bowl_1,
+    all_firings() + [pot_of(63, 18, :middle), :open_kiln],
+    phone: (width, height),
+  )
   tab.tap("The hidden map")
   saved = all_saved(tab)
   var rng = random.new(width), heat = Heat.highest, mix = blend.even
@@ -337,7 +342,7 @@ test "through any taps, drags, swipes, keys and heats, the map reads the last pl
 
 test "a reading outlasts a second finger and a drag off the edge, but not pointing elsewhere" {
   set_time_limit(120s)
-  tab = open_phone(390, 844, all_firings() + [pot_of(63, 18, :middle), :open_kiln])
+  tab = open_game(bowl_1, all_firings() + [pot_of(63, 18, :middle), :open_kiln], phone: (390, 844))
   tab.tap("The hidden map")
   (inside, other) = (spot_on(tab, map, 50, 25, 25), spot_on(tab, map, 20, 20, 60))
   beside = spot_on(tab, map, 50, 75, -25)

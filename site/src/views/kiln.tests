@@ -1,6 +1,6 @@
 import random
 import test_tabs { BrowserTab, css, wait }
-import ../helpers { fire_ring, load_shown, mix_shown, open_studio, rack_shown, set_mix }
+import ../helpers { fire_ring, load_shown, mix_shown, open_studio, rack_shown, set_mix, tap }
 
 with test_tabs
 

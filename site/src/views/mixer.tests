@@ -1,5 +1,7 @@
 import test_tabs { BoundingBox, BrowserTab, css }
-import ../helpers { all_firings, choose, mix_shown, open_phone, open_studio, swipe, touch }
+import ../helpers {
+  all_firings, bowl_1, choose, mix_shown, open_game, open_studio, set_1, swipe, touch,
+}
 
 with test_tabs
 
@@ -36,7 +38,7 @@ fn share_of(tab: BrowserTab, slider: Str) -> Int {
 
 test "a swipe up from a slider scrolls and leaves the pot alone, and a tap there sets it" {
   set_time_limit(120s)
-  tab = open_phone(390, 844, all_firings())
+  tab = open_game(bowl_1, all_firings(), phone: (390, 844))
   tab.tap("Use this recipe")
   tab.hover(css(".bowl"))
   place = along(tab, "Bucket A", 0.2)
@@ -66,7 +68,7 @@ fn set_mixes_shown(tab: BrowserTab) -> List<Text> {
 test "in a set, a swipe from a slider sets no mix, and a drag sets the chosen bowl's" {
   set_time_limit(120s)
   even = "34% 33% 33%"
-  tab = open_phone(360, 640, [], is_set: true)
+  tab = open_game(set_1, [], phone: (360, 640))
   choose(tab, "runny")
   expect swipe(tab, "Bucket B", along(tab, "Bucket B", 0.8), 0.0, -150.0) > 100.0
   expect set_mixes_shown(tab) == [even, even, even]
@@ -89,7 +91,7 @@ test "in a set, a swipe from a slider sets no mix, and a drag sets the chosen bo
 
 test "a swipe, or a drag that's interrupted, doesn't change which share the next press keeps" {
   set_time_limit(120s)
-  tab = open_phone(390, 844, [])
+  tab = open_game(bowl_1, [], phone: (390, 844))
   (x, y) = along(tab, "Bucket C", 0.6)
   tab.finger_down("Bucket C", x, y)
   if each(true, false) {
@@ -111,7 +113,7 @@ test "a swipe, or a drag that's interrupted, doesn't change which share the next
 
 test "a second finger that lands on a slider during a scroll sets nothing" {
   set_time_limit(120s)
-  tab = open_phone(390, 844, [])
+  tab = open_game(bowl_1, [], phone: (390, 844))
   (x, y) = along(tab, "Bucket A", 0.8)
   tab.finger_down("Bucket A", x, y)
   tab.finger_move("Bucket A", x, y - 100.0)

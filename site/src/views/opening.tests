@@ -2,8 +2,8 @@
 import random
 import test_tabs { BoundingBox, BrowserTab, css, wait }
 import ../helpers {
-  all_firings, fire_pot, her_set, mix_pots, open_phone, open_saved, open_set, open_studio, pot_of,
-  pots_of, save_after, use_up_tiles,
+  all_firings, bowl_1, fire_pot, her_set, mix_pots, open_game, open_studio, pot_of, pots_of, set_1,
+  use_up_tiles,
 }
 import ../rules/recipe { Heat }
 
@@ -34,7 +34,7 @@ test "a set's pots and its score stay on the screen" {
 
 test "a single pot and its score stay on the screen" {
   set_time_limit(120s)
-  tab = open_saved(save_after(all_firings()))
+  tab = open_game(bowl_1, all_firings())
   tab.resize(390, 844)
   fire_pot(tab, 63, 18, "1240 °C")
   check_opening(tab, 1, 844.0)
@@ -44,9 +44,9 @@ test "they stay on the screen when the button is at its very foot" {
   set_time_limit(120s)
   pots = each(1, 3)
   tab = if pots == 3 {
-    open_set(all_firings() + [pots_of(her_set, :low)])
+    open_game(set_1, all_firings() + [pots_of(her_set, :low)])
   } else {
-    open_saved(save_after(all_firings() + [pot_of(63, 18, :middle)]))
+    open_game(bowl_1, all_firings() + [pot_of(63, 18, :middle)])
   }
 
   tab.resize(390, 844)
@@ -79,10 +79,11 @@ fn say_yes_to_pots(tab: BrowserTab, is_set: Bool) {
 test "the pots and the score are on the screen of a phone that's held either way" {
   set_time_limit(120s)
   (width, height) = each((915, 412), (844, 390), (667, 375), (568, 320), (390, 844), (320, 568))
-  is_set = each(false, true)
+  played = each(bowl_1, set_1)
+  is_set = played is :set(_)
   screen = BoundingBox { x: 0.0, y: 0.0, width: F64(width), height: F64(height) }
   pots = if is_set { 3 } else { 1 }
-  tab = open_phone(width, height, all_firings(), is_set: is_set)
+  tab = open_game(played, all_firings(), phone: (width, height))
   say_yes_to_pots(tab, is_set)
   expect are_in_view(tab, "Open the kiln", 1, screen)
   tab.tap("Open the kiln")
@@ -103,8 +104,13 @@ test "on any phone, however it was scrolled, the pots stay in view until the sco
 
   // Her own recipes and a wild guess bring verdicts and scores of different lengths.
   heat = Heat.all[rng.below(5)]
-  chosen = if is_set { pots_of(her_set, heat) } else { pot_of(61, 16, heat) }
-  tab = open_phone(width, height, all_firings() + [chosen], is_set: is_set)
+  (played, chosen) = if is_set {
+    (set_1, pots_of(her_set, heat))
+  } else {
+    (bowl_1, pot_of(61, 16, heat))
+  }
+
+  tab = open_game(played, all_firings() + [chosen], phone: (width, height))
 
   // The warning of an unsaved move takes the top of the screen.
   is_full = rng.below(2) == 0

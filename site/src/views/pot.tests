@@ -1,7 +1,7 @@
 import test_tabs { BrowserTab, TestColor, css, role, wait }
 import ../helpers {
-  all_firings, fire_pot, open_kiln, open_saved, open_studio, pot_of, save_after, save_key, set_mix,
-  tap, use_up_tiles,
+  all_firings, bowl_1, bowls_key, fire_pot, open_game, open_kiln, open_studio, pot_of, save_after,
+  set_mix, tap, use_up_tiles,
 }
 
 with test_tabs
@@ -77,7 +77,7 @@ test "the pot isn't fired until the player is sure" {
 
 test "a blend that was tested at another heat is still untested, and is asked about at this one" {
   set_time_limit(120s)
-  tab = open_saved(save_after(all_firings()))
+  tab = open_game(bowl_1, all_firings())
   set_mix(tab, 63, 18)
   expect tab.has_text(css(".hint"), "You’ve tested this recipe.")
   tab.click("1270 °C")
@@ -97,7 +97,7 @@ test "the verdict follows the score, and only her own recipe is called perfect" 
     (pot_of(61, 16, :high), 85, "A sister."),        // The melt is 30 degrees short.
     (pot_of(20, 70, :highest), 2, "A stranger."),    // The hue is 243 steps away.
   ] {
-    tab.store(:unsent, save_key, save_after(all_firings() + [pot, :open_kiln]))
+    tab.store(:unsent, bowls_key, save_after(bowl_1, all_firings() + [pot, :open_kiln]))
     expect tab.texts(css(".score")) == ["{score}% like the bowl"]
     expect tab.has_text(css(".advice"), verdict)
   }

@@ -1,8 +1,8 @@
 // A set's three pots, from the panel to the open kiln.
 import test_tabs { BrowserTab, css, wait }
 import ../helpers {
-  all_firings, choose, her_crystalline, her_glossy, her_runny, her_set, mix_pots, open_kiln,
-  open_set, open_studio, pots_of, pots_shown, set_save_after, sets_key, use_up_tiles,
+  all_firings, choose, her_crystalline, her_glossy, her_runny, her_set, mix_pots, open_game,
+  open_kiln, open_studio, pots_of, pots_shown, save_after, set_1, sets_key, use_up_tiles,
 }
 
 with test_tabs
@@ -50,7 +50,7 @@ test "her blends at her heat are asked about, sealed in together, and come out p
 
 test "each pot has its own hint, about its own bowl, and two may share a blend" {
   set_time_limit(120s)
-  tab = open_set(all_firings())
+  tab = open_game(set_1, all_firings())
   mix_pots(tab, [(63, 18), (63, 18), (5, 5)], "1240 °C")
   expect tab.texts(css(".hint")) == [
     "You’ve tested this recipe. The pot will be runny plum, a cousin to the glossy bowl.",
@@ -67,7 +67,7 @@ test "each pot has its own hint, about its own bowl, and two may share a blend" 
 test "each pot is scored against its own bowl, and stands beside it" {
   set_time_limit(120s)
   swapped = pots_of([her_runny, her_glossy, her_crystalline], :low)
-  tab = open_set(all_firings() + [swapped, :open_kiln])
+  tab = open_game(set_1, all_firings() + [swapped, :open_kiln])
 
   // The glossy and the runny bowl are 124 steps of hue apart, which loses 50 points.
   expect tab.texts(css(".result")) == [
@@ -86,12 +86,12 @@ test "each pot is scored against its own bowl, and stands beside it" {
 
 test "the set's verdict follows its worst pot" {
   set_time_limit(120s)
-  tab = open_set([])
+  tab = open_game(set_1, [])
   for (pots, score, verdict) in [
     (pots_of([(69, 18), (47, 39), (16, 67)], :low), "twin", "The set is a twin!"),
     (pots_of(her_set, :middle), "cousin", "The set is a cousin."),
   ] {
-    tab.store(:unsent, sets_key, set_save_after(all_firings() + [pots, :open_kiln]))
+    tab.store(:unsent, sets_key, save_after(set_1, all_firings() + [pots, :open_kiln]))
     expect tab.has_text(css(".score"), score) and tab.has_text(css(".advice"), verdict)
   }
 
@@ -101,7 +101,7 @@ test "the set's verdict follows its worst pot" {
 
 test "the question is withdrawn when another tab commits three pots" {
   set_time_limit(240s)
-  first = open_set(all_firings())
+  first = open_game(set_1, all_firings())
   second = open_studio(address: "/?set=1")
   mix_pots(first, [(20, 70), (10, 10), (50, 25)], "1210 °C")
   first.click("Glaze and fire the pots")
@@ -119,8 +119,8 @@ test "the question is withdrawn when another tab commits three pots" {
 
 test "a tab that missed the pots can't commit others, whatever is pressed" {
   set_time_limit(120s)
-  tab = open_set(all_firings())
-  sealed = set_save_after(all_firings() + [pots_of(her_set, :low)])
+  tab = open_game(set_1, all_firings())
+  sealed = save_after(set_1, all_firings() + [pots_of(her_set, :low)])
   tab.click("Glaze and fire the pots")
   tab.store(:unsent, sets_key, sealed, is_heard: false)
   tab.click(each("Fire them", "Not yet"))
@@ -131,7 +131,7 @@ test "a tab that missed the pots can't commit others, whatever is pressed" {
 
 test "leaving a set withdraws its question" {
   set_time_limit(120s)
-  tab = open_set(all_firings())
+  tab = open_game(set_1, all_firings())
   tab.click("Another bowl")
   tab.click("Try a set")
   tab.click("Glaze and fire the pots")
@@ -142,7 +142,7 @@ test "leaving a set withdraws its question" {
 
 test "a set's result is copied with a link, and the next set is the next that's unfinished" {
   set_time_limit(120s)
-  tab = open_set(all_firings() + [pots_of(her_set, :low), :open_kiln])
+  tab = open_game(set_1, all_firings() + [pots_of(her_set, :low), :open_kiln])
   tab.click("Copy result")
   lines = (tab.copied() else "").lines().map(line => "{line}")
   expect lines.size == 7 and lines[1..5].all(row => row.char_count() == 6)
