@@ -1,7 +1,7 @@
 import test_tabs { BrowserTab, css, wait }
 import ./helpers {
-  all_firings, fire_pot, fire_ring, her_set, load_shown, mix_pots, open_game, open_kiln,
-  open_studio, pots_shown, set_1, spot_on,
+  all_firings, blend_of, board, fire_pot, fire_ring, her_blend, her_set, load_shown, map, mix_pots,
+  open_game, open_kiln, open_studio, point_at, pots_shown, set_1,
 }
 import ./rules/recipe { Heat }
 
@@ -12,11 +12,11 @@ test "a whole game fits a small phone" {
   tab = open_studio()
   tab.resize(340, 700)
   for _ in 0..4 {
-    fire_ring(tab, "1270 °C")
+    fire_ring(tab, :high)
     expect not tab.overflows_horizontally(css("html, .panel, .measure"))
   }
 
-  fire_pot(tab, 61, 16, "1300 °C")
+  fire_pot(tab, her_blend, :highest)
   kiln = tab.bounding_box(css("#big-kiln"))
   expect kiln.y >= -1.0 and kiln.y + kiln.height <= 701.0
   open_kiln(tab)
@@ -27,7 +27,7 @@ test "a whole game fits a small phone" {
 test "nothing that's pressed at random breaks the page" {
   set_time_limit(120s)
   tab = open_studio()
-  fire_ring(tab, "1240 °C")
+  fire_ring(tab, :middle)
   tab.run_random_steps(60)
 }
 
@@ -35,7 +35,7 @@ test "a set's ending fits a small phone" {
   set_time_limit(120s)
   tab = open_game(set_1, all_firings())
   tab.resize(320, 640)
-  mix_pots(tab, her_set, "1210 °C")
+  mix_pots(tab, her_set, :low)
   parts = css("html, .panel, .bowls label")
   expect not tab.overflows_horizontally(parts)
   tab.click("Glaze and fire the pots")
@@ -72,7 +72,7 @@ fn enter_on(tab: BrowserTab, target: Str, key: Str = "tab") {
 test "the keyboard alone plays a whole game, and finds out all that the pointer does" {
   set_time_limit(120s)
   tab = open_studio()
-  enter_on(tab, css(".board"))
+  enter_on(tab, board)
   enter_on(tab, "Remove tile 1, A 34 · B 33 · C 33")
   expect load_shown(tab).is_empty()
   for firing in 0..4 {
@@ -94,23 +94,25 @@ test "the keyboard alone plays a whole game, and finds out all that the pointer 
 
   // Each walk starts where the last ended, and the first at her blend, A 61 · B 16 · C 23.
   walks = [
-    ("down", 30, 31, 31, 38), ("left", 20, 31, 51, 18), ("down", 20, 11, 61, 28),
-    ("right", 40, 11, 21, 68), ("up", 10, 21, 16, 63),
+    ("down", 30, blend_of(31, 31, 38)),
+    ("left", 20, blend_of(31, 51, 18)),
+    ("down", 20, blend_of(11, 61, 28)),
+    ("right", 40, blend_of(11, 21, 68)),
+    ("up", 10, blend_of(21, 16, 63)),
   ]
   var by_keys = List<List<Text>>()
-  for i, (key, steps, _, _, _) in walks {
+  for i, (key, steps, _) in walks {
     tab_to(tab, css(".heats :checked"), key: if i == 0 { "shift+tab" } else { "tab" })
     tab.press("right")
-    tab_to(tab, css(".map"), key: "shift+tab")
+    tab_to(tab, map, key: "shift+tab")
     for _ in 0..steps { tab.press(key) }
     by_keys.push(tab.texts(css(".readout")))
   }
 
-  for i, (_, _, a, b, c) in walks {
+  for i, (_, _, mix) in walks {
     tab.click(Heat.all[i].label())
-    (x, y) = spot_on(tab, css(".map"), a, b, c)
-    tab.point_at(css(".map"), x, y)
-    expect tab.has_text(css(".readout"), "A {a} · B {b} · C {c}")
+    point_at(tab, mix, triangle: map)
+    expect tab.has_text(css(".readout"), "A {mix.a} · B {mix.b} · C {mix.c}")
     expect tab.texts(css(".readout")) == by_keys[i]
   }
 }

@@ -1,7 +1,8 @@
 import test_tabs { BrowserTab, css, role, wait }
 import ./helpers {
-  all_firings, bowl_1, bowls_key, fire_pot, fire_ring, load_shown, mix_shown, open_game, open_kiln,
-  open_studio, pot_of, rack_shown, save_after, set_mix, tap, use_up_tiles,
+  all_firings, blend_of, board, bowl_1, bowls_key, click_chart, cousin_blend, fire_pot, fire_ring,
+  her_blend, load_shown, mix_shown, open_game, open_kiln, open_studio, pot_of, rack_shown,
+  save_after, set_mix, use_up_tiles,
 }
 import ./rules/blend
 
@@ -12,14 +13,14 @@ fn bowl_shown(tab: BrowserTab) -> Text { tab.texts(css(".bowl figcaption")).join
 test "a game outlasts a reload, at every stage" {
   set_time_limit(120s)
   tab = open_studio()
-  tap(tab, 20, 70, 10)
+  click_chart(tab, blend_of(20, 70, 10))
   tab.click("1180 °C")
   tab.reload()
   expect load_shown(tab) == ["20·70·10"] and tab.is_checked("1180 °C")
 
   use_up_tiles(tab)
   fired = rack_shown(tab)
-  fire_pot(tab, 63, 18, "1240 °C")
+  fire_pot(tab, cousin_blend, :middle)
   tab.reload()
   expect rack_shown(tab) == fired and tab.count(css(".score")) == 0
   open_kiln(tab)
@@ -34,7 +35,7 @@ test "firings outlast a browser that's killed" {
   set_time_limit(120s)
   on_disk = save_after(bowl_1, all_firings()[..2])
   tab = open_studio(bowls: on_disk, area: :local)
-  fire_ring(tab, "1270 °C")
+  fire_ring(tab, :high)
   tab.store(:local, bowls_key, on_disk, is_heard: false)
   tab.reload()
   expect tab.texts(css(".shelf h3 span")) == ["1240 °C", "1270 °C"]
@@ -42,11 +43,11 @@ test "firings outlast a browser that's killed" {
 
 test "each bowl has its own game, and the page opens at the latest" {
   tab = open_studio()
-  tap(tab, 20, 70, 10)
+  click_chart(tab, blend_of(20, 70, 10))
   tab.click("Another bowl")
   expect bowl_shown(tab) == "the potter’s bowl, no. 2 runny persimmon"
   expect load_shown(tab).is_empty() and mix_shown(tab) == "34% 33% 33%"
-  tap(tab, 50, 25, 25)
+  click_chart(tab, blend_of(50, 25, 25))
   tab.back()
   expect tab.address() == "/?bowl=1" and load_shown(tab) == ["20·70·10"]
   tab.visit("/")
@@ -82,7 +83,7 @@ test "leaving withdraws the question about the pot" {
 
 test "two tabs share one game, and firing in both at once spends one firing" {
   (first, second) = (open_studio(), open_studio())
-  tap(first, 20, 70, 10)
+  click_chart(first, blend_of(20, 70, 10))
   second.click("Fill around it")
   expect load_shown(first) == load_shown(second) and load_shown(first)[0] == "20·70·10"
   first.click("Fire at 1240 °C")
@@ -131,7 +132,7 @@ test "a save that can't be read is kept when the next move replaces it" {
 
 test "a game that can't be read doesn't take the other bowls' pots with it" {
   set_time_limit(120s)
-  ended = save_after(bowl_1, all_firings() + [pot_of(63, 18, :middle), :open_kiln])
+  ended = save_after(bowl_1, all_firings() + [pot_of(cousin_blend, :middle), :open_kiln])
   tab = open_studio(bowls: ended.replace(`"games":[`, `"games":[[2,{"heat":"blazing"}],`))
   expect tab.texts(css(".score")) == ["64% like the bowl"]
   tab.click("Next bowl")
@@ -159,9 +160,9 @@ test "the player is told of a save that can't be read, until a move replaces it"
 test "the game can be played when nothing can be saved" {
   tab = open_studio()
   tab.set_storage_full(true)
-  fire_ring(tab, "1270 °C")
+  fire_ring(tab, :high)
   expect rack_shown(tab).size == 6
-  fire_ring(tab, "1270 °C")
+  fire_ring(tab, :high)
   expect rack_shown(tab).size == 12
 }
 
@@ -181,8 +182,8 @@ test "the question about the pot is withdrawn when another tab commits one" {
   set_time_limit(120s)
   first = open_game(bowl_1, all_firings())
   second = open_studio()
-  set_mix(first, 63, 18)
-  set_mix(second, 61, 16)
+  set_mix(first, cousin_blend)
+  set_mix(second, her_blend)
   first.click("Glaze and fire the pot")
   second.click("Glaze and fire the pot")
   first.click("Fire it")
@@ -194,8 +195,8 @@ test "the question about the pot is withdrawn when another tab commits one" {
 test "a tab that missed the ending can't commit another pot" {
   set_time_limit(120s)
   tab = open_game(bowl_1, all_firings())
-  ended = save_after(bowl_1, all_firings() + [pot_of(63, 18, :middle), :open_kiln])
-  set_mix(tab, 61, 16)
+  ended = save_after(bowl_1, all_firings() + [pot_of(cousin_blend, :middle), :open_kiln])
+  set_mix(tab, her_blend)
   tab.click("Glaze and fire the pot")
   tab.store(:unsent, bowls_key, ended, is_heard: false)
   tab.click("Fire it")
@@ -226,13 +227,13 @@ test "a tab that missed a firing doesn't spend the next on tiles that it never s
 
 test "a finished bowl stays finished while others are played" {
   set_time_limit(120s)
-  tab = open_game(bowl_1, all_firings() + [pot_of(63, 18, :middle), :open_kiln])
+  tab = open_game(bowl_1, all_firings() + [pot_of(cousin_blend, :middle), :open_kiln])
   tab.click("Next bowl")
-  fire_ring(tab, "1240 °C")
+  fire_ring(tab, :middle)
   tab.visit("/?bowl=1")
   wait(1s)
   expect tab.texts(css(".score")) == ["64% like the bowl"] and rack_shown(tab).size == 24
-  expect tab.count(css(".board")) == 0
+  expect tab.count(board) == 0
 }
 
 // This is written out, since it has to be read as it is whatever the page comes to write.
@@ -260,7 +261,7 @@ test "a save from the first release has the even mix, and outlasts the setting o
     area: :local,
   )
   expect mix_shown(tab) == "34% 33% 33%"
-  set_mix(tab, 61, 16)
+  set_mix(tab, her_blend)
   tab.visit("/")
   expect tab.address() == "/?bowl=7" and mix_shown(tab) == "61% 16% 23%"
   expect rack_shown(tab) == ["21·62·17", "100·0·0", "0·100·0", "0·0·100", "34·33·33", "25·60·15"]

@@ -1,23 +1,27 @@
 import test_tabs { css, wait }
-import ./helpers { fire_ring, load_shown, mix_shown, open_studio, point_at, rack_shown, spot, tap }
+import ./helpers {
+  blend_of, board, click_chart, fire_ring, load_shown, mix_shown, open_studio, point_at, rack_shown,
+  spot, spot_outside,
+}
 
 with test_tabs
 
-const board = css(".board")
-
 test "a click adds a tile of the blend under it, and a second click adds no more" {
   tab = open_studio()
-  point_at(tab, 20, 70, 10)
+  point_at(tab, blend_of(20, 70, 10))
   expect tab.texts(css(".readout")) == ["A 20 · B 70 · C 10"] and mix_shown(tab) == "34% 33% 33%"
-  tap(tab, 20, 70, 10)
-  tap(tab, 21, 69, 10)
-  tap(tab, 0, 0, 100)
+  click_chart(tab, blend_of(20, 70, 10))
+  click_chart(tab, blend_of(21, 69, 10))
+  click_chart(tab, blend_of(0, 0, 100))
   expect load_shown(tab) == ["20·70·10", "0·0·100"] and mix_shown(tab) == "0% 0% 100%"
 }
 
 test "a click beside the triangle does nothing" {
   tab = open_studio()
-  tap(tab, 60, -25, 65)
+  (x, y) = spot_outside(tab, board, 60, -25, 65)
+  tab.point_at(board, x, y)
+  tab.pointer_down()
+  tab.pointer_up()
   expect load_shown(tab).is_empty() and mix_shown(tab) == "34% 33% 33%"
 }
 
@@ -25,38 +29,39 @@ test "a seventh tile is refused, with a reason" {
   tab = open_studio()
   tab.click("Fill around it")
   loaded = load_shown(tab)
-  tap(tab, 90, 5, 5)
-  tap(tab, 5, 90, 5)
+  click_chart(tab, blend_of(90, 5, 5))
+  click_chart(tab, blend_of(5, 90, 5))
   expect load_shown(tab) == loaded and tab.count(css(".toast")) == 1
   expect tab.has_text(css(".toast"), "The kiln holds six tiles.")
 }
 
 test "a tile is dragged, and stops at the edge" {
   tab = open_studio()
-  tap(tab, 20, 70, 10)
-  tap(tab, 50, 25, 25)
-  point_at(tab, 20, 70, 10)
+  click_chart(tab, blend_of(20, 70, 10))
+  click_chart(tab, blend_of(50, 25, 25))
+  point_at(tab, blend_of(20, 70, 10))
   tab.pointer_down()
-  point_at(tab, -10, 45, 65)
+  (x, y) = spot_outside(tab, board, -10, 45, 65)
+  tab.point_at(board, x, y)
   tab.pointer_up()
   expect load_shown(tab) == ["0·40·60", "50·25·25"]
 }
 
 test "a tile that's dropped on another goes back" {
   tab = open_studio()
-  tap(tab, 20, 70, 10)
-  tap(tab, 50, 25, 25)
+  click_chart(tab, blend_of(20, 70, 10))
+  click_chart(tab, blend_of(50, 25, 25))
   tab.pointer_down()
-  point_at(tab, 20, 70, 10)
+  point_at(tab, blend_of(20, 70, 10))
   tab.pointer_up()
   expect load_shown(tab) == ["20·70·10", "50·25·25"]
 }
 
 test "Escape calls off a drag" {
   tab = open_studio()
-  tap(tab, 20, 70, 10)
+  click_chart(tab, blend_of(20, 70, 10))
   tab.pointer_down()
-  point_at(tab, 50, 25, 25)
+  point_at(tab, blend_of(50, 25, 25))
   tab.press("escape")
   tab.pointer_up()
   expect load_shown(tab) == ["20·70·10"] and mix_shown(tab) == "20% 70% 10%"
@@ -64,7 +69,7 @@ test "Escape calls off a drag" {
 
 test "a second finger is ignored, and an interrupted touch adds nothing" {
   tab = open_studio()
-  (first, second) = (spot(tab, 20, 70, 10), spot(tab, 50, 25, 25))
+  (first, second) = (spot(tab, board, blend_of(20, 70, 10)), spot(tab, board, blend_of(50, 25, 25)))
   tab.finger_down(board, first.0, first.1)
   tab.finger_down(board, second.0, second.1, finger: 2)
   tab.finger_up(finger: 2)
@@ -82,9 +87,9 @@ test "the load can't be moved while it's firing" {
   tab = open_studio()
   tab.click("Fill around it")
   tab.click("Fire at 1240 °C")
-  point_at(tab, 34, 33, 33)
+  point_at(tab, blend_of(34, 33, 33))
   tab.pointer_down()
-  point_at(tab, 80, 10, 10)
+  point_at(tab, blend_of(80, 10, 10))
   wait(2s)
   tab.pointer_up()
   expect rack_shown(tab)[0] == "34·33·33" and load_shown(tab).is_empty()
@@ -92,8 +97,8 @@ test "the load can't be moved while it's firing" {
 
 test "a tap on a fired tile takes up its blend, and adds nothing" {
   tab = open_studio()
-  fire_ring(tab, "1240 °C")
-  tap(tab, 64, 18, 18)
+  fire_ring(tab, :middle)
+  click_chart(tab, blend_of(64, 18, 18))
   expect mix_shown(tab) == "63% 18% 19%" and load_shown(tab).is_empty()
 }
 

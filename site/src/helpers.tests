@@ -1,4 +1,4 @@
-// Steps that the page tests share.
+// What the page tests share. They give a blend as a Blend, and a heat as a Heat.
 import json
 import test_tabs { BrowserTab, TabStorageArea, TestColor, css, open_blank_tab, wait }
 import ./chart/layout
@@ -10,11 +10,65 @@ import ./rules/notebook { Notebook }
 import ./rules/recipe { Heat, Pots, Recipe }
 import ./rules/set_book { SetBook }
 
-pub const bowls_key = "three-buckets-of-glaze"
-pub const sets_key = "three-buckets-of-glaze-sets"
+// Blends, moves and saves.
+
+pub fn blend_of(a: Int, b: Int, c: Int) -> Blend { Blend { a: Share(a), b: Share(b), c: Share(c) } }
 
 pub const bowl_1 = Challenge.bowl(1)
 pub const set_1 = Challenge.set(1)
+
+// What "Fill around it" loads first, around the even blend.
+pub const first_ring = [
+  blend_of(34, 33, 33), blend_of(63, 18, 19), blend_of(43, 5, 52),
+  blend_of(11, 30, 59), blend_of(11, 59, 30), blend_of(43, 52, 5),
+]
+
+// The first bowl's blend, which she fired at 1300 °C, and the best of the first ring at 1240 °C.
+pub const her_blend = blend_of(61, 16, 23)
+pub const cousin_blend = blend_of(63, 18, 19)
+
+// The first set's blends. She fired it at 1210 °C.
+pub const her_glossy = blend_of(69, 18, 13)
+pub const her_runny = blend_of(47, 39, 14)
+pub const her_crystalline = blend_of(13, 70, 17)
+pub const her_set = [her_glossy, her_runny, her_crystalline]
+
+// Four rings around the even blend at 1240 °C, as `use_up_tiles` fires them.
+pub fn all_firings() -> List<Move> {
+  var played = Game(), moves = List<Move>()
+  for i in 0..8 {
+    move: Move = if i % 2 == 0 { :fill_load(blend.even) } else { :fire_load(played.next_firing()) }
+    move.make(edit played)
+    moves.push(move)
+  }
+
+  moves
+}
+
+pub fn pot_of(mix: Blend, heat: Heat) -> Move { :commit_pot(Recipe { blend: mix, heat }) }
+
+pub fn pots_of(blends: [Blend; 3], heat: Heat) -> Move { :commit_set(Pots { blends, heat }) }
+
+pub const bowls_key = "three-buckets-of-glaze"
+pub const sets_key = "three-buckets-of-glaze-sets"
+
+// The save that these moves would leave.
+pub fn save_after(played: Challenge, moves: [Move]) -> Text {
+  match played {
+    :bowl(number) => {
+      var book = Notebook()
+      for move in moves { book.play(number, move) }
+      json.encode(book)
+    }
+    :set(number) => {
+      var book = SetBook()
+      for move in moves { book.play(number, move) }
+      json.encode(book)
+    }
+  }
+}
+
+// Opening a tab.
 
 // `bowls` and `sets` are saves for the page to find in `area`, and `phone` is the width and height
 // of a touch screen. Tabs share their storage unless they name different browsers.
@@ -58,89 +112,53 @@ pub fn open_game(
   }
 }
 
-// The save that these moves would leave.
-pub fn save_after(played: Challenge, moves: [Move]) -> Text {
-  match played {
-    :bowl(number) => {
-      var book = Notebook()
-      for move in moves { book.play(number, move) }
-      json.encode(book)
-    }
-    :set(number) => {
-      var book = SetBook()
-      for move in moves { book.play(number, move) }
-      json.encode(book)
-    }
-  }
-}
+// Playing, with the mouse and the keys.
 
-pub fn mix_shown(tab: BrowserTab) -> Text { tab.texts(css(".mixer .share")).join(" ") }
+pub fn choose(tab: BrowserTab, surface: Str) { tab.click("The {surface} bowl") }
 
-pub fn load_shown(tab: BrowserTab) -> List<Text> { tab.texts(css(".load .shares")) }
-
-pub fn rack_shown(tab: BrowserTab) -> List<Text> { tab.texts(css(".rack .shares")) }
-
-pub fn fire_ring(tab: BrowserTab, heat: Str) {
-  tab.click("Fill around it")
-  tab.click(heat)
-  tab.click("Fire at {heat}")
-  wait(2s)
-}
-
-// Where a blend is on the chart, in pixels. It's a weighted average of the triangle's corners.
-pub fn spot_on(tab: BrowserTab, chart: Str, a: Int, b: Int, c: Int) -> (F64, F64) {
-  scale = tab.bounding_box(chart).width / 600.0 / 100.0
-  (F64(a * 300 + b * 60 + c * 540) * scale, (F64(a) * 79.9 + F64(b + c) * 495.6) * scale)
-}
-
-pub fn spot(tab: BrowserTab, a: Int, b: Int, c: Int) -> (F64, F64) {
-  spot_on(tab, css("#chart"), a, b, c)
-}
-
-// The chart's color some pixels to the right of a blend. The default is on a tile, but clear of the
-// sign that's drawn on it.
-pub fn color_near(tab: BrowserTab, a: Int, b: Int, c: Int, right: F64 = 6.5) -> TestColor {
-  (x, y) = spot(tab, a, b, c)
-  tab.color_at(css("#chart"), x + right, y)
-}
-
-// The key is below the chart, or its nearest corner is well to the left of the triangle's frame.
-pub fn is_key_clear_of(tab: BrowserTab, chart: Str) -> Bool {
-  (map, key) = (tab.bounding_box(chart), tab.bounding_box(css(".key")))
-  scale = layout.width / map.width
-  corner =
-    layout.from_canvas((key.x + key.width - map.x) * scale, (key.y + key.height - map.y) * scale)
-  key.y >= map.y + map.height - 0.5
-    or (corner.x < 0.0 and corner.y < 0.0 and not corner.is_on_chart(slack: 5.0))
-}
-
-pub fn set_mix(tab: BrowserTab, a: Int, b: Int) {
+pub fn set_mix(tab: BrowserTab, mix: Blend) {
   tab.type("Bucket B", "0")
-  tab.type("Bucket A", "{a}")
-  tab.type("Bucket B", "{b}")
+  tab.type("Bucket A", "{mix.a}")
+  tab.type("Bucket B", "{mix.b}")
 }
 
-pub fn point_at(tab: BrowserTab, a: Int, b: Int, c: Int) {
-  (x, y) = spot(tab, a, b, c)
-  tab.point_at(css(".board"), x, y)
+pub fn point_at(tab: BrowserTab, mix: Blend, triangle: Str = board) {
+  (x, y) = spot(tab, triangle, mix)
+  tab.point_at(triangle, x, y)
 }
 
-pub fn tap(tab: BrowserTab, a: Int, b: Int, c: Int) {
-  point_at(tab, a, b, c)
+pub fn click_chart(tab: BrowserTab, mix: Blend) {
+  point_at(tab, mix)
   tab.pointer_down()
   tab.pointer_up()
 }
 
-pub fn use_up_tiles(tab: BrowserTab) {
-  for _ in 0..4 { fire_ring(tab, "1240 °C") }
+pub fn fire_ring(tab: BrowserTab, heat: Heat) {
+  tab.click("Fill around it")
+  tab.click(heat.label())
+  tab.click("Fire at {heat.label()}")
+  wait(2s)
 }
 
-pub fn fire_pot(tab: BrowserTab, a: Int, b: Int, heat: Str) {
-  set_mix(tab, a, b)
-  tab.click(heat)
+pub fn use_up_tiles(tab: BrowserTab) {
+  for _ in 0..4 { fire_ring(tab, :middle) }
+}
+
+pub fn fire_pot(tab: BrowserTab, mix: Blend, heat: Heat) {
+  set_mix(tab, mix)
+  tab.click(heat.label())
   tab.click("Glaze and fire the pot")
   tab.click("Fire it")
   wait(4s)
+}
+
+pub fn mix_pots(tab: BrowserTab, blends: [Blend; 3], heat: Heat) {
+  for i, surface in ["glossy", "runny", "crystalline"] {
+    choose(tab, surface)
+    set_mix(tab, blends[i])
+  }
+
+  tab.click(heat.label())
 }
 
 pub fn open_kiln(tab: BrowserTab) {
@@ -148,59 +166,9 @@ pub fn open_kiln(tab: BrowserTab) {
   wait(3s)
 }
 
-// Four rings around the even blend at 1240 °C, as `use_up_tiles` fires them.
-pub fn all_firings() -> List<Move> {
-  var played = Game(), moves = List<Move>()
-  for i in 0..8 {
-    move: Move = if i % 2 == 0 { :fill_load(blend.even) } else { :fire_load(played.next_firing()) }
-    move.make(edit played)
-    moves.push(move)
-  }
+// Playing with a finger.
 
-  moves
-}
-
-pub fn pot_of(a: Share, b: Share, heat: Heat) -> Move {
-  :commit_pot(Recipe { blend: Blend { a, b, c: 100 - a - b }, heat })
-}
-
-pub fn choose(tab: BrowserTab, surface: Str) { tab.click("The {surface} bowl") }
-
-// The first set's shares of A and B. She fired it at 1210 °C.
-pub const her_glossy = (69, 18)
-pub const her_runny = (47, 39)
-pub const her_crystalline = (13, 70)
-pub const her_set = [her_glossy, her_runny, her_crystalline]
-
-pub fn pots_of(shares: [(Int, Int); 3], heat: Heat) -> Move {
-  var blends = [blend.even; 3]
-  for i, (a, b) in shares {
-    blends[i] = Blend { a: Share(a), b: Share(b), c: Share(100 - a - b) }
-  }
-
-  :commit_set(Pots { blends, heat })
-}
-
-pub fn mix_pots(tab: BrowserTab, shares: [(Int, Int)], heat: Str) {
-  for i, (a, b) in shares {
-    choose(tab, ["glossy", "runny", "crystalline"][i])
-    set_mix(tab, a, b)
-  }
-
-  tab.click(heat)
-}
-
-pub fn pots_shown(tab: BrowserTab) -> List<Text> { tab.texts(css(".set-pot .recipe")) }
-
-// All that the page has saved, both games and mixes.
-pub fn all_saved(tab: BrowserTab) -> List<Text?> {
-  tab.stored_keys(:unsent).map(key => tab.stored(:unsent, key))
-}
-
-// How far down the page is scrolled, in pixels.
-pub fn scrolled(tab: BrowserTab) -> F64 { -tab.bounding_box(css(".studio")).y }
-
-pub fn touch(tab: BrowserTab, target: Str, place: (F64, F64)) {
+pub fn tap_at(tab: BrowserTab, target: Str, place: (F64, F64)) {
   (x, y) = place
   tab.finger_down(target, x, y)
   tab.finger_up()
@@ -214,4 +182,61 @@ pub fn swipe(tab: BrowserTab, target: Str, start: (F64, F64), right: F64, down: 
   tab.finger_move(target, x + right, y + down)
   tab.finger_up()
   scrolled(tab) - was
+}
+
+// Reading the page back.
+
+pub fn mix_shown(tab: BrowserTab) -> Text { tab.texts(css(".mixer .share")).join(" ") }
+
+pub fn load_shown(tab: BrowserTab) -> List<Text> { tab.texts(css(".load .shares")) }
+
+pub fn rack_shown(tab: BrowserTab) -> List<Text> { tab.texts(css(".rack .shares")) }
+
+pub fn pots_shown(tab: BrowserTab) -> List<Text> { tab.texts(css(".set-pot .recipe")) }
+
+// All that the page has saved, both games and mixes.
+pub fn all_saved(tab: BrowserTab) -> List<Text?> {
+  tab.stored_keys(:unsent).map(key => tab.stored(:unsent, key))
+}
+
+// How far down the page is scrolled, in pixels.
+pub fn scrolled(tab: BrowserTab) -> F64 { -tab.bounding_box(css(".studio")).y }
+
+// The two triangles: the mixing chart, and the hidden map.
+
+pub const board = css(".board")
+pub const map = css(".map")
+
+// Where a blend is on a triangle or one of its canvases, in pixels.
+pub fn spot(tab: BrowserTab, triangle: Str, mix: Blend) -> (F64, F64) {
+  weigh_corners(tab, triangle, mix.a, mix.b, mix.c)
+}
+
+// A place beyond an edge is no blend, since one of its shares is negative.
+pub fn spot_outside(tab: BrowserTab, triangle: Str, a: Int, b: Int, c: Int) -> (F64, F64) {
+  require min(a, min(b, c)) < 0
+
+  weigh_corners(tab, triangle, a, b, c)
+}
+
+// This leaves chart/layout.stet out, so that it can catch a slip there.
+fn weigh_corners(tab: BrowserTab, triangle: Str, a: Int, b: Int, c: Int) -> (F64, F64) {
+  scale = tab.bounding_box(triangle).width / 600.0 / 100.0
+  (F64(a * 300 + b * 60 + c * 540) * scale, (F64(a) * 79.9 + F64(b + c) * 495.6) * scale)
+}
+
+// A canvas's color at a blend, or some pixels to the right of it.
+pub fn color_near(tab: BrowserTab, canvas: Str, mix: Blend, right: F64 = 0.0) -> TestColor {
+  (x, y) = spot(tab, canvas, mix)
+  tab.color_at(canvas, x + right, y)
+}
+
+// The key is below the chart, or its nearest corner is well to the left of the triangle's frame.
+pub fn is_key_clear_of(tab: BrowserTab, triangle: Str) -> Bool {
+  (box, key) = (tab.bounding_box(triangle), tab.bounding_box(css(".key")))
+  scale = layout.width / box.width
+  corner =
+    layout.from_canvas((key.x + key.width - box.x) * scale, (key.y + key.height - box.y) * scale)
+  key.y >= box.y + box.height - 0.5
+    or (corner.x < 0.0 and corner.y < 0.0 and not corner.is_on_chart(slack: 5.0))
 }

@@ -2,8 +2,8 @@ import json
 import random { Rng }
 import test_tabs { BrowserTab, css, role, wait }
 import ./helpers {
-  all_firings, bowl_1, bowls_key, load_shown, mix_shown, open_game, open_kiln, open_studio,
-  point_at, rack_shown, save_after, set_mix, tap,
+  all_firings, blend_of, board, bowl_1, bowls_key, click_chart, cousin_blend, her_blend, load_shown,
+  mix_shown, open_game, open_kiln, open_studio, point_at, rack_shown, save_after, set_mix,
 }
 import ./rules/notebook
 
@@ -12,7 +12,7 @@ with test_tabs
 test "a reload keeps the pot's recipe, and the page still asks before firing it" {
   set_time_limit(120s)
   tab = open_game(bowl_1, all_firings())
-  set_mix(tab, 61, 16)
+  set_mix(tab, her_blend)
   tab.click("1300 °C")
   tab.reload()
   expect tab.texts(css(".kiln-side .recipe")) == ["A 61 · B 16 · C 23 at 1300 °C"]
@@ -27,14 +27,14 @@ test "a reload keeps the pot's recipe, and the page still asks before firing it"
 test "each bowl remembers its own mix, which doesn't start its game" {
   set_time_limit(120s)
   tab = open_studio()
-  set_mix(tab, 20, 70)
+  set_mix(tab, blend_of(20, 70, 10))
   tab.click("Another bowl")
   expect tab.address() == "/?bowl=2" and mix_shown(tab) == "34% 33% 33%"
-  set_mix(tab, 50, 25)
+  set_mix(tab, blend_of(50, 25, 25))
   tab.back()
   expect mix_shown(tab) == "20% 70% 10%"
   tab.forward()
-  set_mix(tab, 51, 25)
+  set_mix(tab, blend_of(51, 25, 24))
   tab.click("Your pots")
   expect tab.has_text(css("dialog"), "The shelf is bare.")
   tab.visit("/")
@@ -44,9 +44,9 @@ test "each bowl remembers its own mix, which doesn't start its game" {
 test "two tabs each have their own mix, and a reload gets the one that was set last" {
   set_time_limit(120s)
   (first, second) = (open_studio(), open_studio())
-  set_mix(first, 63, 18)
+  set_mix(first, cousin_blend)
   expect mix_shown(second) == "34% 33% 33%"
-  set_mix(second, 61, 16)
+  set_mix(second, her_blend)
   wait(1s)
   expect mix_shown(first) == "63% 18% 19%"
   first.reload()
@@ -58,7 +58,7 @@ test "a tab that missed a firing doesn't take it back by setting its mix" {
   tab = open_studio()
   fired = save_after(bowl_1, all_firings()[..2])
   tab.store(:unsent, bowls_key, fired, is_heard: false)
-  set_mix(tab, 50, 25)
+  set_mix(tab, blend_of(50, 25, 25))
   tab.reload()
   expect rack_shown(tab) == ["34·33·33", "63·18·19", "43·5·52", "11·30·59", "11·59·30", "43·52·5"]
   expect tab.is_visible("Firing 2 of 4") and mix_shown(tab) == "50% 25% 25%"
@@ -78,9 +78,9 @@ fn drag_slider(tab: BrowserTab, parts: [F64]) {
 
 // The blends here are clear of every tile.
 fn drag_on_chart(tab: BrowserTab, a: Int) {
-  point_at(tab, 90, 5, 5)
+  point_at(tab, blend_of(90, 5, 5))
   tab.pointer_down()
-  point_at(tab, a, 10, 90 - a)
+  point_at(tab, blend_of(a, 10, 90 - a))
 }
 
 fn use_control(tab: BrowserTab, control: Control, edit rng: Rng) {
@@ -89,10 +89,10 @@ fn use_control(tab: BrowserTab, control: Control, edit rng: Rng) {
     :slider => tab.type("Bucket A", if tab.value("Bucket A") == "{a}" { "70" } else { "{a}" })
     :slider_drag => drag_slider(tab, [0.5, F64(a) / 100.0])
     :nudge => tab.click("More B")
-    :arrow => tab.press_in(css(".board"), "down")
-    :click => tap(tab, a, 5, 95 - a)
+    :arrow => tab.press_in(board, "down")
+    :click => click_chart(tab, blend_of(a, 5, 95 - a))
     :drag => drag_on_chart(tab, a)
-    :fired_tile => tap(tab, 11, 59, 30)
+    :fired_tile => click_chart(tab, blend_of(11, 59, 30))
     :tile_recipe => tab.click("Use this recipe")
   }
 
@@ -160,7 +160,7 @@ test "two tabs at two bowls agree with a plain model of their mixes, and change 
 test "a drag counts once it's let go, and not before" {
   set_time_limit(120s)
   (tab, other) = (open_studio(), open_studio())
-  set_mix(tab, 20, 70)
+  set_mix(tab, blend_of(20, 70, 10))
   if each(true, false) { drag_on_chart(tab, 80) } else { drag_slider(tab, [0.5, 0.8]) }
   dragged = mix_shown(tab)
   other.reload()
@@ -210,14 +210,14 @@ test "a mix that can't be saved is reported once, and kept until the page is clo
   set_time_limit(120s)
   tab = open_studio()
   tab.set_storage_full(true)
-  set_mix(tab, 20, 70)
+  set_mix(tab, blend_of(20, 70, 10))
   expect tab.count(css(".toast")) == 1 and tab.has_text(css(".toast"), "couldn’t save your mix")
   tab.click("Another bowl")
   tab.back()
   expect mix_shown(tab) == "20% 70% 10%"
 
   tab.set_storage_full(false)
-  set_mix(tab, 61, 16)
+  set_mix(tab, her_blend)
   tab.click("Another bowl")
   tab.back()
   expect mix_shown(tab) == "61% 16% 23%"
@@ -227,7 +227,7 @@ test "the mix can be set while the kiln is hot, and is remembered" {
   set_time_limit(120s)
   tab = open_game(bowl_1, all_firings()[..1])
   tab.click("Fire at 1240 °C")
-  set_mix(tab, 61, 16)
+  set_mix(tab, her_blend)
   expect tab.is_visible("Firing…")
   wait(2s)
   tab.reload()
@@ -240,8 +240,8 @@ test "a mix that's saved, here or in another tab, takes no move that couldn't be
   tab.set_storage_full(true)
   tab.click("Fill around it")
   tab.set_storage_full(false)
-  set_mix(tab, 20, 70)
-  set_mix(other, 61, 16)
+  set_mix(tab, blend_of(20, 70, 10))
+  set_mix(other, her_blend)
   wait(1s)
   expect load_shown(tab).size == 6 and tab.has_text(role(:alert), "couldn't be saved")
 }

@@ -2,8 +2,8 @@
 // as well as the text.
 import test_tabs { BrowserTab, css, wait }
 import ./helpers {
-  all_firings, bowl_1, bowls_key, choose, her_set, open_game, open_kiln, open_studio, point_at,
-  pot_of, pots_of, rack_shown, save_after, set_1, set_mix, sets_key,
+  all_firings, blend_of, bowl_1, bowls_key, choose, her_blend, her_set, open_game, open_kiln,
+  open_studio, point_at, pot_of, pots_of, rack_shown, save_after, set_1, set_mix, sets_key,
 }
 import ./rules/blend { Blend }
 import ./rules/game { Firing }
@@ -45,7 +45,7 @@ fn keeps_the_answer(tab: BrowserTab) -> Bool {
 
 test "her recipe and the map are kept back at every stage, and in every dialog" {
   set_time_limit(120s)
-  moves = round_firings() + [pot_of(20, 70, :lowest)]
+  moves = round_firings() + [pot_of(blend_of(20, 70, 10), :lowest)]
   tab = open_studio()
   for made in [0, 6, 7, 14, 21, 27, 28, 29] {
     tab.store(:unsent, bowls_key, save_after(bowl_1, moves[..made]))
@@ -62,7 +62,7 @@ test "her recipe and the map are kept back at every stage, and in every dialog" 
 test "they're kept back while the pot is fired and the door comes down, and are then shown" {
   set_time_limit(120s)
   tab = open_game(bowl_1, round_firings())
-  set_mix(tab, 20, 70)
+  set_mix(tab, blend_of(20, 70, 10))
   always(
     () => keeps_the_answer(tab),
     () => {
@@ -88,7 +88,7 @@ test "they're kept back while the pot is fired and the door comes down, and are 
 
 test "one bowl's ending shows nothing of the next" {
   set_time_limit(120s)
-  ended = save_after(:bowl(2), all_firings() + [pot_of(20, 70, :lowest), :open_kiln])
+  ended = save_after(:bowl(2), all_firings() + [pot_of(blend_of(20, 70, 10), :lowest), :open_kiln])
   tab = open_studio(address: "/?bowl=1", bowls: ended)
   tab.click("Your pots")
   tab.click(css("dialog li a"))
@@ -121,8 +121,9 @@ test "two bowls of one name start alike, whatever their blends and heats" {
 
 test "a perfect pot and a chalky one can't be told apart until the kiln is open" {
   set_time_limit(120s)
-  perfect = open_game(bowl_1, all_firings() + [pot_of(61, 16, :highest)])
-  chalky = open_game(bowl_1, all_firings() + [pot_of(45, 55, :lowest)], browser: "other")
+  perfect = open_game(bowl_1, all_firings() + [pot_of(her_blend, :highest)])
+  chalky =
+    open_game(bowl_1, all_firings() + [pot_of(blend_of(45, 55, 0), :lowest)], browser: "other")
   recipes = ["A 61 · B 16 · C 23 at 1300 °C", "A 45 · B 55 · C 0 at 1180 °C"]
   expect said_apart_from(perfect, recipes) == said_apart_from(chalky, recipes)
   for (x, y) in [(260.0, 260.0), (260.0, 120.0), (160.0, 320.0)] {
@@ -139,10 +140,10 @@ test "mixing her very recipe, or pointing at it, gives no sign" {
   set_time_limit(120s)
   save = save_after(bowl_1, all_firings()[..each(0, 8)])
   (right, wrong) = (open_studio(bowls: save), open_studio(bowls: save, browser: "other"))
-  for (tab, a, b) in [(right, 61, 16), (wrong, 14, 79)] {
-    set_mix(tab, a, b)
+  for (tab, mix) in [(right, her_blend), (wrong, blend_of(14, 79, 7))] {
+    set_mix(tab, mix)
     tab.click("1300 °C")
-    point_at(tab, a, b, 100 - a - b)
+    point_at(tab, mix)
   }
 
   expect right.texts(css(".readout")) == ["A 61 · B 16 · C 23"]
@@ -159,15 +160,16 @@ fn said_of_set(tab: BrowserTab, words: [Str]) -> List<Text> {
 
 test "a set's recipes and its map are kept back at every stage, whichever bowl is chosen" {
   set_time_limit(240s)
-  moves = round_firings() + [pots_of([(20, 70); 3], :lowest), :open_kiln]
+  moves = round_firings() + [pots_of([blend_of(20, 70, 10); 3], :lowest), :open_kiln]
   tab = open_game(set_1, [])
   for made in [0, 7, 28, 29, 30] {
     tab.store(:unsent, sets_key, save_after(set_1, moves[..made]))
     said = said_of_set(tab, []).join(" ")
     is_open = made == 30
     expect (tab.count(answer_parts) > 0) == is_open
-    for (a, b) in her_set {
-      expect said.contains("A {a} · B {b}") == is_open and not said.contains("{a}·{b}")
+    for mix in her_set {
+      expect said.contains("A {mix.a} · B {mix.b}") == is_open
+        and not said.contains("{mix.a}·{mix.b}")
     }
   }
 }
@@ -186,7 +188,11 @@ test "two sets of the same names start alike, whatever their blends and heats" {
 test "three perfect pots and three chalky ones can't be told apart until the kiln is open" {
   set_time_limit(120s)
   perfect = open_game(set_1, all_firings() + [pots_of(her_set, :low)])
-  chalky = open_game(set_1, all_firings() + [pots_of([(10, 10); 3], :lowest)], browser: "other")
+  chalky = open_game(
+    set_1,
+    all_firings() + [pots_of([blend_of(10, 10, 80); 3], :lowest)],
+    browser: "other",
+  )
   recipes = [
     "A 69 · B 18 · C 13 at 1210 °C", "A 47 · B 39 · C 14 at 1210 °C",
     "A 13 · B 70 · C 17 at 1210 °C", "A 10 · B 10 · C 80 at 1180 °C",

@@ -2,7 +2,8 @@
 import random
 import test_tabs { BrowserTab, css }
 import ./helpers {
-  all_firings, all_saved, bowl_1, her_set, open_game, pot_of, pots_of, scrolled, set_1,
+  all_firings, all_saved, bowl_1, cousin_blend, her_set, map, open_game, pot_of, pots_of, scrolled,
+  set_1,
 }
 import ./rules/challenge { Challenge }
 import ./rules/move { Move }
@@ -20,7 +21,8 @@ fn state_of(tab: BrowserTab) -> (Text, List<Text?>) { (tab.screen(), all_saved(t
 type Scene = loading | choosing | map
 
 fn open_at(scene: Scene, width: Int, height: Int, played: Challenge) -> BrowserTab {
-  pot = if played is :set(_) { pots_of(her_set, :low) } else { pot_of(63, 18, :middle) }
+  pot = if played is :set(_) { pots_of(her_set, :low) } else { pot_of(cousin_blend, :middle) }
+
   moves: List<Move> = match scene {
     :loading => all_firings()[..3]
     :choosing => all_firings()

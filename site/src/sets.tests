@@ -1,8 +1,8 @@
 // Finding a set, choosing among its bowls, and testing for them.
 import test_tabs { BrowserTab, css, role, wait }
 import ./helpers {
-  all_firings, bowl_1, bowls_key, choose, fire_ring, load_shown, mix_shown, open_game, open_studio,
-  point_at, pot_of, rack_shown, save_after, set_1, set_mix, sets_key,
+  all_firings, blend_of, bowl_1, bowls_key, choose, cousin_blend, fire_ring, load_shown, mix_shown,
+  open_game, open_studio, point_at, pot_of, rack_shown, save_after, set_1, set_mix, sets_key,
 }
 
 with test_tabs
@@ -15,10 +15,10 @@ test "a set opens at its glossy bowl, and each of its bowls remembers its own mi
   expect tab.texts(css(".bowls .finish-name")).map(name => name.lower_ascii())
     == ["glossy plum", "runny oxblood", "crystalline honey"]
   expect tab.is_visible("She fired all three together, at one heat.")
-  set_mix(tab, 20, 70)
+  set_mix(tab, blend_of(20, 70, 10))
   choose(tab, "runny")
   expect mix_shown(tab) == "34% 33% 33%"
-  set_mix(tab, 10, 10)
+  set_mix(tab, blend_of(10, 10, 80))
   tab.reload()
   expect tab.is_checked("The glossy bowl") and mix_shown(tab) == "20% 70% 10%"
   choose(tab, "runny")
@@ -78,7 +78,7 @@ test "the three bowls share the load, the heat and the firings" {
   tab = open_studio(address: "/?set=1")
   tab.click("1210 °C")
   choose(tab, "runny")
-  set_mix(tab, 47, 39)
+  set_mix(tab, blend_of(47, 39, 14))
   tab.click("Add this mix")
   choose(tab, "crystalline")
   tab.click("Fill around it")
@@ -94,10 +94,10 @@ test "the three bowls share the load, the heat and the firings" {
 test "choosing a bowl calls off a drag, so that it sets neither mix" {
   set_time_limit(120s)
   tab = open_studio(address: "/?set=1")
-  point_at(tab, 80, 10, 10)
+  point_at(tab, blend_of(80, 10, 10))
   tab.pointer_down()
   tab.press_in("The glossy bowl", "right")
-  point_at(tab, 70, 20, 10)
+  point_at(tab, blend_of(70, 20, 10))
   tab.pointer_up()
   expect mix_shown(tab) == "34% 33% 33%" and load_shown(tab).is_empty()
   choose(tab, "glossy")
@@ -108,7 +108,7 @@ test "two tabs each keep their own three mixes, and a reload gets those that wer
   set_time_limit(120s)
   (first, second) = (open_studio(address: "/?set=1"), open_studio(address: "/?set=1"))
   choose(second, "runny")
-  set_mix(second, 10, 10)
+  set_mix(second, blend_of(10, 10, 80))
   choose(first, "runny")
   expect mix_shown(first) == "34% 33% 33%"
   first.reload()
@@ -119,10 +119,10 @@ test "two tabs each keep their own three mixes, and a reload gets those that wer
 test "with no address, or a bad one, the page opens at what was last played" {
   set_time_limit(120s)
   tab = open_studio(address: "/?bowl=2")
-  fire_ring(tab, "1240 °C")
+  fire_ring(tab, :middle)
   bowls = tab.stored(:unsent, bowls_key)
   tab.visit("/?set=5")
-  fire_ring(tab, "1240 °C")
+  fire_ring(tab, :middle)
   tab.visit("/")
   expect tab.address() == "/?set=5" and rack_shown(tab).size == 6
   expect tab.stored(:unsent, bowls_key) == bowls
@@ -138,7 +138,7 @@ test "with no address, or a bad one, the page opens at what was last played" {
   expect tab.has_text(css(".bowl small"), "7") and tab.count(css(".bowls, .toast")) == 0
   tab.click("Add this mix")
   tab.visit("/?set=999")
-  set_mix(tab, 20, 70)
+  set_mix(tab, blend_of(20, 70, 10))
   tab.visit("/")
   expect tab.address() == "/?bowl=7"
 }
@@ -153,7 +153,7 @@ test "a save from before sets opens at its latest bowl, and a set leaves its tex
   expect tab.address() == "/?bowl=9" and load_shown(tab) == ["20·70·10"]
   tab.click("Try a set")
   expect load_shown(tab).is_empty() and tab.is_checked("1240 °C")
-  fire_ring(tab, "1300 °C")
+  fire_ring(tab, :highest)
   expect tab.stored(:unsent, bowls_key) == save_before_sets
 
   // A tab from before sets may still be open, and write the bowls back.
@@ -164,7 +164,7 @@ test "a save from before sets opens at its latest bowl, and a set leaves its tex
 
 test "inside a set, another bowl is the first that's unfinished" {
   set_time_limit(120s)
-  ended = save_after(bowl_1, all_firings() + [pot_of(63, 18, :middle), :open_kiln])
+  ended = save_after(bowl_1, all_firings() + [pot_of(cousin_blend, :middle), :open_kiln])
   tab = open_studio(address: "/?set=7", bowls: ended)
   tab.click("Another bowl")
   expect tab.address() == "/?bowl=2"
@@ -202,8 +202,8 @@ test "a set can be played when nothing can be saved, and the page says so" {
   tab = open_studio(address: "/?set=1")
   tab.set_storage_full(true)
   choose(tab, "runny")
-  set_mix(tab, 20, 70)
-  for _ in 0..2 { fire_ring(tab, "1270 °C") }
+  set_mix(tab, blend_of(20, 70, 10))
+  for _ in 0..2 { fire_ring(tab, :high) }
   expect rack_shown(tab).size == 12 and tab.has_text(role(:alert), "couldn't be saved")
   tab.click("Another bowl")
   expect mix_shown(tab) == "34% 33% 33%"

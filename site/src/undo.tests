@@ -1,20 +1,21 @@
 // The Undo button, in one tab and in two.
 import test_tabs { BrowserTab, css, wait }
 import ./helpers {
-  bowls_key, choose, fire_ring, load_shown, mix_shown, open_studio, point_at, rack_shown, set_mix,
-  sets_key, tap,
+  blend_of, bowls_key, choose, click_chart, cousin_blend, fire_ring, load_shown, mix_shown,
+  open_studio, point_at, rack_shown, set_mix, sets_key,
 }
+import ./rules/blend { Blend }
 
 with test_tabs
 
-const first_ring: List<Text> = [
+const first_ring_shown: List<Text> = [
   "34·33·33", "63·18·19", "43·5·52", "11·30·59", "11·59·30", "43·52·5",
 ]
 
-fn drag(tab: BrowserTab, from: (Int, Int, Int), to: (Int, Int, Int)) {
-  point_at(tab, from.0, from.1, from.2)
+fn drag(tab: BrowserTab, from: Blend, to: Blend) {
+  point_at(tab, from)
   tab.pointer_down()
-  point_at(tab, to.0, to.1, to.2)
+  point_at(tab, to)
   tab.pointer_up()
 }
 
@@ -32,8 +33,8 @@ test "a fill is undone whole, and its game stays in Your pots" {
 test "a removed tile comes back to its place, and a fill leaves the tile that was there before" {
   set_time_limit(120s)
   tab = open_studio()
-  tap(tab, 20, 70, 10)
-  set_mix(tab, 34, 33)
+  click_chart(tab, blend_of(20, 70, 10))
+  set_mix(tab, blend_of(34, 33, 33))
   tab.click("Fill around it")
   filled: List<Text> = ["20·70·10", "34·33·33", "63·18·19", "43·5·52", "11·30·59", "11·59·30"]
   expect load_shown(tab) == filled
@@ -48,21 +49,21 @@ test "a heat and a drag are steps, and a press that changes nothing isn't" {
   set_time_limit(120s)
   tab = open_studio()
   tab.click("Fill around it")
-  drag(tab, (63, 18, 19), (80, 10, 10))
+  drag(tab, cousin_blend, blend_of(80, 10, 10))
   tab.click("1300 °C")
-  tap(tab, 34, 33, 33)
-  drag(tab, (43, 5, 52), (11, 30, 59))
-  tap(tab, 5, 90, 5)
+  click_chart(tab, blend_of(34, 33, 33))
+  drag(tab, blend_of(43, 5, 52), blend_of(11, 30, 59))
+  click_chart(tab, blend_of(5, 90, 5))
   tab.click("Undo")
   expect tab.is_checked("1240 °C") and load_shown(tab)[1] == "80·10·10"
   tab.click("Undo")
-  expect load_shown(tab) == first_ring and mix_shown(tab) == "5% 90% 5%"
+  expect load_shown(tab) == first_ring_shown and mix_shown(tab) == "5% 90% 5%"
 }
 
 test "the heat of a recipe that's used is undone, and its mix and the rack are left" {
   set_time_limit(120s)
   tab = open_studio()
-  fire_ring(tab, "1240 °C")
+  fire_ring(tab, :middle)
   tab.click("1300 °C")
   tab.click("Use this recipe")
   expect mix_shown(tab) == "63% 18% 19%" and tab.is_checked("1240 °C")
@@ -72,7 +73,7 @@ test "the heat of a recipe that's used is undone, and its mix and the rack are l
   expect load_shown(tab).is_empty() and tab.is_checked("1240 °C")
   tab.click("Undo")
   expect tab.is_checked("1300 °C") and mix_shown(tab) == "63% 18% 19%"
-  expect rack_shown(tab) == first_ring
+  expect rack_shown(tab) == first_ring_shown
   expect tab.texts(css(".inspector .recipe")) == ["A 11 · B 30 · C 59 at 1240 °C"]
 }
 
@@ -80,7 +81,7 @@ test "in a set, the chosen bowl and the mixes are left, and what's undone is sav
   set_time_limit(120s)
   tab = open_studio(address: "/?set=1")
   choose(tab, "runny")
-  set_mix(tab, 47, 39)
+  set_mix(tab, blend_of(47, 39, 14))
   tab.click("Fill around it")
   choose(tab, "crystalline")
   tab.click("Undo")
@@ -100,7 +101,7 @@ test "the steps are forgotten on leaving for another game, and on a reload" {
   tab.click(each("Another bowl", "Try a set"))
   expect tab.is_disabled("Undo")
   tab.back()
-  expect load_shown(tab) == first_ring and tab.is_disabled("Undo")
+  expect load_shown(tab) == first_ring_shown and tab.is_disabled("Undo")
   tab.click("Remove tile 1, A 34 · B 33 · C 33")
   expect tab.is_enabled("Undo")
   tab.reload()
@@ -128,7 +129,7 @@ test "Undo is disabled while the kiln is hot, and stops at the firing" {
   tab.click("Add this mix")
   tab.click("Undo")
   expect tab.is_disabled("Undo") and load_shown(tab).is_empty()
-  expect rack_shown(tab) == first_ring and tab.is_checked("1270 °C")
+  expect rack_shown(tab) == first_ring_shown and tab.is_checked("1270 °C")
 }
 
 test "each quick press takes back a step, by the pointer or a key" {
@@ -163,11 +164,11 @@ test "another tab's change is never taken back, and ends this tab's steps" {
   first.click("Fill around it")
   expect second.is_disabled("Undo")
   second.click("Remove tile 1, A 34 · B 33 · C 33")
-  expect load_shown(first) == first_ring[1..] and first.is_disabled("Undo")
+  expect load_shown(first) == first_ring_shown[1..] and first.is_disabled("Undo")
   first.click("1270 °C")
   first.click("Undo")
   for tab in [first, second] {
-    expect load_shown(tab) == first_ring[1..] and tab.is_checked("1240 °C")
+    expect load_shown(tab) == first_ring_shown[1..] and tab.is_checked("1240 °C")
     expect tab.is_disabled("Undo")
   }
 }
@@ -178,7 +179,7 @@ test "the steps stay forgotten when another tab undoes its change" {
   first.click("Fill around it")
   second.click("1300 °C")
   second.click("Undo")
-  expect load_shown(first) == first_ring and first.is_checked("1240 °C")
+  expect load_shown(first) == first_ring_shown and first.is_checked("1240 °C")
   expect first.is_disabled("Undo") and second.is_disabled("Undo")
 }
 
@@ -212,7 +213,7 @@ test "a tab that missed another's change takes nothing back" {
   theirs = change_unheard(tab, key, `"middle"`, `"low"`)
   tab.click("Undo")
   expect tab.stored(:unsent, key) == theirs and tab.is_disabled("Undo")
-  expect load_shown(tab) == first_ring and tab.is_checked("1210 °C")
+  expect load_shown(tab) == first_ring_shown and tab.is_checked("1210 °C")
 }
 
 test "a step after a missed change is undone only as far as that change" {

@@ -2,8 +2,8 @@
 import random { Rng }
 import test_tabs { BrowserTab, css, wait }
 import ./helpers {
-  bowl_1, bowls_key, fire_ring, load_shown, mix_shown, open_game, open_studio, rack_shown, scrolled,
-  set_mix, sets_key, tap,
+  blend_of, board, bowl_1, bowls_key, click_chart, fire_ring, her_blend, load_shown, mix_shown,
+  open_game, open_studio, rack_shown, scrolled, set_mix, sets_key,
 }
 import ./rules/blend { Blend }
 import ./rules/game { Game }
@@ -39,7 +39,7 @@ test "a tab that can't save says so after its notice is dismissed, and spares th
   expect warns_of_moves(tab)
   fire(tab)
   expect warns_of_moves(tab)
-  fire_ring(tab, "1240 °C")
+  fire_ring(tab, :middle)
   expect warns_of_moves(tab) and rack_shown(tab).size == 12
   expect not other.is_visible(warning)
 
@@ -63,7 +63,7 @@ test "the warning is in view however far the page is scrolled, and goes once all
   }
 
   tab.set_storage_full(false)
-  fire_ring(tab, "1240 °C")
+  fire_ring(tab, :middle)
   expect not tab.is_visible(warning)
   tab.reload()
   expect rack_shown(tab).size == 12
@@ -159,14 +159,14 @@ test "the warning goes only once the mixes are saved too, and another tab's late
   set_time_limit(120s)
   tab = open_studio()
   tab.set_storage_full(true)
-  set_mix(tab, 20, 70)
+  set_mix(tab, blend_of(20, 70, 10))
   expect tab.texts(warning) == ["A mix isn’t saved. Reloading or closing this tab will lose it."]
   tab.click("Another bowl")
-  tap(tab, 50, 25, 25)
+  click_chart(tab, blend_of(50, 25, 25))
   expect warns_of_moves(tab)
 
   tab.set_storage_full(false)
-  set_mix(open_studio(address: "/?bowl=1"), 61, 16)
+  set_mix(open_studio(address: "/?bowl=1"), her_blend)
   tab.click("1300 °C")
   expect not tab.is_visible(warning)
   tab.reload()
@@ -189,9 +189,7 @@ test "the warning covers no control that has the focus, and no dialog covers it"
   for _ in 0..40 {
     if tab.is_focused("How to play") { break }
     tab.press("shift+tab")
-    if not tab.is_focused(css(".board")) {
-      expect not tab.bounding_box(css(":focus")).overlaps(bar)
-    }
+    if not tab.is_focused(board) { expect not tab.bounding_box(css(":focus")).overlaps(bar) }
   }
 
   tab.press("enter")

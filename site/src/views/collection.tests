@@ -1,7 +1,7 @@
 import test_tabs { css, role }
 import ../helpers {
-  all_firings, fire_pot, fire_ring, her_crystalline, her_glossy, her_runny, open_game, open_kiln,
-  open_studio, pots_of, set_1, set_mix, use_up_tiles,
+  all_firings, cousin_blend, fire_pot, fire_ring, her_blend, her_crystalline, her_glossy, her_runny,
+  open_game, open_kiln, open_studio, pots_of, set_1, set_mix, use_up_tiles,
 }
 
 with test_tabs
@@ -17,10 +17,10 @@ test "the shelf starts bare" {
 test "the shelf lists each bowl that's started, and keeps a sealed pot secret" {
   set_time_limit(120s)
   tab = open_studio(address: "/?bowl=3")
-  fire_ring(tab, "1240 °C")
+  fire_ring(tab, :middle)
   tab.visit("/?bowl=1")
   use_up_tiles(tab)
-  fire_pot(tab, 63, 18, "1240 °C")
+  fire_pot(tab, cousin_blend, :middle)
   tab.click("Your pots")
   expect tab.texts(css("dialog li")) == ["No. 1 In the kiln", "No. 3 1 of 4 firings"]
   expect tab.name_of(css("dialog li:last-child canvas")) == "A crystalline plum bowl"
@@ -37,10 +37,10 @@ test "the shelf lists each bowl that's started, and keeps a sealed pot secret" {
 test "the result that's copied has a square for each tile, and a link" {
   set_time_limit(120s)
   tab = open_studio()
-  for _ in 0..3 { fire_ring(tab, "1240 °C") }
-  set_mix(tab, 61, 16)
-  fire_ring(tab, "1300 °C")
-  fire_pot(tab, 63, 18, "1240 °C")
+  for _ in 0..3 { fire_ring(tab, :middle) }
+  set_mix(tab, her_blend)
+  fire_ring(tab, :highest)
+  fire_pot(tab, cousin_blend, :middle)
   open_kiln(tab)
   tab.click("Copy result")
   lines = (tab.copied() else "").lines().map(line => "{line}")
@@ -61,7 +61,7 @@ test "sets have their own heading, with their progress or their three pots and s
   open_kiln(tab)
   for address in ["/?set=5", "/?bowl=5"] {
     tab.visit(address)
-    fire_ring(tab, "1240 °C")
+    fire_ring(tab, :middle)
   }
 
   tab.click("Your pots")

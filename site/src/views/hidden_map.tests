@@ -2,13 +2,14 @@ import math { tau }
 import random { Rng }
 import test_tabs { BrowserTab, TestColor, css, wait }
 import ../helpers {
-  all_firings, all_saved, bowl_1, choose, fire_pot, her_crystalline, her_glossy, her_runny, her_set,
-  is_key_clear_of, open_game, open_kiln, open_studio, pot_of, pots_of, scrolled, set_1, spot_on,
-  swipe, touch, use_up_tiles,
+  all_firings, all_saved, blend_of, bowl_1, choose, color_near, cousin_blend, fire_pot, her_blend,
+  her_crystalline, her_glossy, her_runny, her_set, is_key_clear_of, map, open_game, open_kiln,
+  open_studio, point_at, pot_of, pots_of, scrolled, set_1, spot, spot_outside, swipe, tap_at,
+  use_up_tiles,
 }
 import ../chart/gesture
 import ../chart/layout
-import ../rules/blend { Blend, Share }
+import ../rules/blend { Blend }
 import ../rules/game { Game }
 import ../rules/move { Move }
 import ../rules/puzzle { BowlNumber, Puzzle }
@@ -17,14 +18,12 @@ import ../rules/spread
 
 with test_tabs
 
-fn color_on(tab: BrowserTab, canvas: Str, a: Int, b: Int, c: Int, right: F64 = 0.0) -> TestColor {
-  (x, y) = spot_on(tab, css(canvas), a, b, c)
-  tab.color_at(css(canvas), x + right, y)
-}
+// The map is two canvases, with the marks drawn over the terrain.
+const terrain_layer = css("#terrain")
+const mark_layer = css("#answer")
 
-fn readout_at(tab: BrowserTab, a: Int, b: Int, c: Int) -> List<Text> {
-  (x, y) = spot_on(tab, css(".map"), a, b, c)
-  tab.point_at(css(".map"), x, y)
+fn readout_at(tab: BrowserTab, mix: Blend) -> List<Text> {
+  point_at(tab, mix, triangle: map)
   tab.texts(css(".readout"))
 }
 
@@ -44,7 +43,7 @@ test "the map is shown only at the end, and agrees with the tiles" {
   set_time_limit(120s)
   tab = open_studio()
   use_up_tiles(tab)
-  fire_pot(tab, 20, 70, "1180 °C")
+  fire_pot(tab, blend_of(20, 70, 10), :lowest)
   expect not tab.is_visible("The hidden map")
   open_kiln(tab)
   tab.click("The hidden map")
@@ -52,29 +51,30 @@ test "the map is shown only at the end, and agrees with the tiles" {
 
   // It opens at the potter's heat, with a star on her blend.
   expect tab.is_checked("1300 °C")
-  expect color_on(tab, "#answer", 61, 16, 23) == gold and not is_ringed(tab, 20, 70, 10)
-  expect readout_at(tab, 61, 16, 23) == ["A 61 · B 16 · C 23 crystalline turquoise"]
+  expect color_near(tab, mark_layer, her_blend) == gold and not is_ringed(tab, blend_of(20, 70, 10))
+  expect readout_at(tab, her_blend) == ["A 61 · B 16 · C 23 crystalline turquoise"]
   expect tab.texts(css(".key li"))[2] == "{twins(:highest).size} twins"
-  expect color_on(tab, "#terrain", 34, 33, 33).r < 90
-    and color_on(tab, "#answer", 11, 59, 30).a == 0
+  expect color_near(tab, terrain_layer, blend_of(34, 33, 33)).r < 90
+    and color_near(tab, mark_layer, blend_of(11, 59, 30)).a == 0
 
   // The twins' border passes half a point, which is two pixels, beyond the last of them.
   last = twins(:highest).max_by(mix => mix.c - mix.b) else panic("there are twins")
-  expect color_on(tab, "#answer", last.a, last.b, last.c, right: 2.0).r == 0xf1
-  expect color_on(tab, "#answer", last.a, last.b, last.c, right: 8.0).a == 0
+  expect color_near(tab, mark_layer, last, right: 2.0).r == 0xf1
+  expect color_near(tab, mark_layer, last, right: 8.0).a == 0
 
   // The even blend's tile was chalky at this heat, and A 11 · B 59 · C 30 was plum.
   tab.click("1240 °C")
   wait(1s)
-  expect readout_at(tab, 34, 33, 33) == ["A 34 · B 33 · C 33 chalky cobalt"]
-  expect color_on(tab, "#terrain", 34, 33, 33).r > 110
-    and color_on(tab, "#answer", 11, 59, 30).a == 255
-  plum = color_on(tab, "#terrain", 11, 59, 30)
+  expect readout_at(tab, blend_of(34, 33, 33)) == ["A 34 · B 33 · C 33 chalky cobalt"]
+  expect color_near(tab, terrain_layer, blend_of(34, 33, 33)).r > 110
+    and color_near(tab, mark_layer, blend_of(11, 59, 30)).a == 255
+  plum = color_near(tab, terrain_layer, blend_of(11, 59, 30))
   expect plum.r > plum.g + 20 and plum.b > plum.g + 20
   expect tab.texts(css(".key li"))[2] == "{twins(:middle).size} twins"
 
   turn_to(tab, :lowest)
-  expect is_ringed(tab, 20, 70, 10) and color_on(tab, "#answer", 20, 70, 10).a == 0
+  expect is_ringed(tab, blend_of(20, 70, 10))
+    and color_near(tab, mark_layer, blend_of(20, 70, 10)).a == 0
 }
 
 fn open_map(pot: Move, number: BowlNumber = 1) -> BrowserTab {
@@ -86,18 +86,18 @@ fn open_map(pot: Move, number: BowlNumber = 1) -> BrowserTab {
 
 test "the arrow keys read the map, starting from her blend" {
   set_time_limit(120s)
-  tab = open_map(pot_of(20, 70, :lowest))
+  tab = open_map(pot_of(blend_of(20, 70, 10), :lowest))
   for _ in 0..2 { tab.press("shift+tab") }
   for _ in 0..2 { tab.press("up") }
   expect tab.texts(css(".readout")) == ["A 63 · B 15 · C 22 crystalline turquoise"]
-  expect is_marked(tab, 63, 15, 22)
+  expect is_marked(tab, blend_of(63, 15, 22))
 }
 
 const gold = TestColor { r: 0xff, g: 0xd9, b: 0x8a, a: 255 }
 const white = TestColor { r: 0xff, g: 0xff, b: 0xff, a: 255 }
 
-fn is_ringed(tab: BrowserTab, a: Int, b: Int, c: Int) -> Bool {
-  color_on(tab, "#answer", a, b, c, right: 13.0) == white
+fn is_ringed(tab: BrowserTab, mix: Blend) -> Bool {
+  color_near(tab, mark_layer, mix, right: 13.0) == white
 }
 
 fn turn_to(tab: BrowserTab, heat: Heat) {
@@ -107,32 +107,32 @@ fn turn_to(tab: BrowserTab, heat: Heat) {
 
 test "a pot that missed on heat is ringed only at its own, where it's no twin" {
   set_time_limit(120s)
-  tab = open_map(pot_of(61, 16, :middle))
+  tab = open_map(pot_of(her_blend, :middle))
   expect tab.has_text(css(".kiln-side"), "A 61 · B 16 · C 23 at 1240 °C")
-  expect tab.is_checked("1300 °C") and not is_ringed(tab, 61, 16, 23)
+  expect tab.is_checked("1300 °C") and not is_ringed(tab, her_blend)
   expect tab.texts(css(".key li"))[2] == "76 twins"
   for heat in Heat.all {
     turn_to(tab, heat)
-    expect is_ringed(tab, 61, 16, 23) == (heat == :middle)
-    expect color_on(tab, "#answer", 61, 16, 23) == gold
+    expect is_ringed(tab, her_blend) == (heat == :middle)
+    expect color_near(tab, mark_layer, her_blend) == gold
     expect tab.texts(css(".key li"))[1] == "Your pot, at 1240 °C"
     if heat == :middle { expect tab.texts(css(".key li"))[2] == "6 twins" }
   }
 
-  expect not twins(:middle).has(Blend { a: 61, b: 16, c: 23 })
+  expect not twins(:middle).has(her_blend)
   tab.click(css("[role=tab]", text: "Your pot"))
   expect tab.texts(css(".score")) == ["70% like the bowl"]
 }
 
 test "a twin is ringed at its own heat, and not at another where its blend is a twin too" {
   set_time_limit(120s)
-  chosen = Blend { a: 68, b: 14, c: 18 }
+  chosen = blend_of(68, 14, 18)
   expect twins(:high).has(chosen) and twins(:highest).has(chosen)
 
-  tab = open_map(pot_of(68, 14, :high))
-  expect tab.is_checked("1300 °C") and not is_ringed(tab, 68, 14, 18)
+  tab = open_map(pot_of(chosen, :high))
+  expect tab.is_checked("1300 °C") and not is_ringed(tab, chosen)
   turn_to(tab, :high)
-  expect is_ringed(tab, 68, 14, 18)
+  expect is_ringed(tab, chosen)
   expect tab.texts(css(".key li"))[1..3] == ["Your pot, at 1270 °C", "49 twins"]
   tab.click(css("[role=tab]", text: "Your pot"))
   expect tab.texts(css(".score")) == ["92% like the bowl"]
@@ -149,30 +149,30 @@ test "tiles that crowd the twins are dots, and leave the outline clear" {
     expect played.fire()
   }
 
-  tab = open_game(bowl_1, moves + [pot_of(20, 70, :lowest), :open_kiln])
+  tab = open_game(bowl_1, moves + [pot_of(blend_of(20, 70, 10), :lowest), :open_kiln])
   tab.click("The hidden map")
   wait(1s)
-  expect color_on(tab, "#answer", edge.a, edge.b, edge.c, right: 2.0).r == 0xf1
-  expect color_on(tab, "#answer", edge.a, edge.b, edge.c, right: 9.0).a == 0
+  expect color_near(tab, mark_layer, edge, right: 2.0).r == 0xf1
+  expect color_near(tab, mark_layer, edge, right: 9.0).a == 0
 
   far = played.firings[0].blends[3]
-  expect color_on(tab, "#answer", far.a, far.b, far.c).a == 255
-  expect color_on(tab, "#answer", far.a, far.b, far.c, right: 3.0).a == 0
+  expect color_near(tab, mark_layer, far).a == 255
+  expect color_near(tab, mark_layer, far, right: 3.0).a == 0
 }
 
 // Whatever a glaze's color, it's far from white or far from black, and the ring has both.
 test "the ring is white between dark edges all the way round, on persimmon and around her star" {
   set_time_limit(120s)
-  (number, a, b, heat) = each((2, 36, 50, Heat.high), (1, 61, 16, Heat.highest))
-  tab = open_map(pot_of(Share(a), Share(b), heat), number: BowlNumber(number))
-  (x, y) = spot_on(tab, css("#answer"), a, b, 100 - a - b)
-  scale = tab.bounding_box(css("#answer")).width / layout.width
+  (number, mix, heat) = each((2, blend_of(36, 50, 14), Heat.high), (1, her_blend, Heat.highest))
+  tab = open_map(pot_of(mix, heat), number: BowlNumber(number))
+  (x, y) = spot(tab, mark_layer, mix)
+  scale = tab.bounding_box(mark_layer).width / layout.width
   for step in 0..10 {
     angle = F64(step) * tau / 10.0
     (right, up) = (scale * angle.sin(), scale * angle.cos())
-    expect tab.color_at(css("#answer"), x + right * 15.0, y - up * 15.0) == white
+    expect tab.color_at(mark_layer, x + right * 15.0, y - up * 15.0) == white
     for radius in [12.2, 17.8] {
-      edge = tab.color_at(css("#answer"), x + right * radius, y - up * radius)
+      edge = tab.color_at(mark_layer, x + right * radius, y - up * radius)
       expect edge.a == 255 and max(edge.r, max(edge.g, edge.b)) <= 0x17
     }
   }
@@ -180,8 +180,8 @@ test "the ring is white between dark edges all the way round, on persimmon and a
 
 test "the key explains the thin lines, and covers none of the triangle at any width" {
   set_time_limit(120s)
-  tab = open_map(pot_of(36, 50, :high), number: 2)
-  expect tab.is_checked("1270 °C") and is_ringed(tab, 36, 50, 14)
+  tab = open_map(pot_of(blend_of(36, 50, 14), :high), number: 2)
+  expect tab.is_checked("1270 °C") and is_ringed(tab, blend_of(36, 50, 14))
   expect tab.texts(css(".key li"))[1..] == [
     "Your pot, at 1270 °C",
     "149 twins",
@@ -191,7 +191,7 @@ test "the key explains the thin lines, and covers none of the triangle at any wi
 
   for width in [320, 390, 520, 560, 700, 720, 900, 1080, 1100, 1280, 1920] {
     tab.resize(width, 800)
-    expect is_key_clear_of(tab, css(".map"))
+    expect is_key_clear_of(tab, map)
     expect not tab.overflows_horizontally(css("html, .key"))
   }
 
@@ -200,10 +200,10 @@ test "the key explains the thin lines, and covers none of the triangle at any wi
 }
 
 // Whether the twins' outline, which is chalk, passes a little to the right of a blend.
-fn is_outlined(tab: BrowserTab, a: Int, b: Int) -> Bool {
+fn is_outlined(tab: BrowserTab, mix: Blend) -> Bool {
   List
     .filled_by(40, i => 19.0 + F64(i))
-    .any(right => color_on(tab, "#answer", a, b, 100 - a - b, right: right).r == 0xf1)
+    .any(right => color_near(tab, mark_layer, mix, right: right).r == 0xf1)
 }
 
 test "a set's map stars all her blends, and has the chosen bowl's twins and ring" {
@@ -221,10 +221,10 @@ test "a set's map stars all her blends, and has the chosen bowl's twins and ring
     choose(tab, surface)
     wait(100ms)
     expect tab.texts(css(".key li"))[2] == "{twin_count} {surface} twins"
-    for i, (a, b) in her_set {
-      expect color_on(tab, "#answer", a, b, 100 - a - b) == gold
-      expect is_ringed(tab, a, b, 100 - a - b) == (i == ringed)
-      expect is_outlined(tab, a, b) == (i == place)
+    for i, mix in her_set {
+      expect color_near(tab, mark_layer, mix) == gold
+      expect is_ringed(tab, mix) == (i == ringed)
+      expect is_outlined(tab, mix) == (i == place)
     }
   }
 
@@ -233,57 +233,57 @@ test "a set's map stars all her blends, and has the chosen bowl's twins and ring
     choose(tab, if Int(heat) % 2 == 0 { "glossy" } else { "crystalline" })
     wait(100ms)
     expect tab.is_checked(heat.label())
-    for (a, b) in her_set {
-      expect color_on(tab, "#answer", a, b, 100 - a - b) == gold
-      expect not is_ringed(tab, a, b, 100 - a - b)
+    for mix in her_set {
+      expect color_near(tab, mark_layer, mix) == gold
+      expect not is_ringed(tab, mix)
     }
   }
 
   choose(tab, "crystalline")
-  tab.press_in(css(".map"), "left")
+  tab.press_in(map, "left")
   expect tab.has_text(css(".readout"), "A 13 · B 71 · C 16")
   turn_to(tab, :low)
   for width in [320, 520, 560, 700, 900, 1080, 1100, 1280, 1366, 1920] {
     tab.resize(width, 800)
-    expect is_key_clear_of(tab, css(".map")) and not tab.overflows_horizontally(css("html, .key"))
+    expect is_key_clear_of(tab, map) and not tab.overflows_horizontally(css("html, .key"))
   }
 }
 
-const map = css(".map")
-
-fn is_marked(tab: BrowserTab, a: Int, b: Int, c: Int) -> Bool {
+fn is_marked(tab: BrowserTab, mix: Blend) -> Bool {
   (sheet, probe) = (tab.bounding_box(map), tab.bounding_box(css(".probe")))
-  (x, y) = spot_on(tab, map, a, b, c)
+  (x, y) = spot(tab, map, mix)
   (probe.x + probe.width / 2.0 - sheet.x).is_near(x, 1.0)
     and (probe.y + probe.height / 2.0 - sheet.y).is_near(y, 1.0)
 }
 
 test "a finger's reading stays when it lifts, and at another heat" {
   set_time_limit(120s)
-  tab = open_game(bowl_1, all_firings() + [pot_of(63, 18, :middle), :open_kiln], phone: (390, 844))
+  tab = open_game(
+    bowl_1,
+    all_firings() + [pot_of(cousin_blend, :middle), :open_kiln],
+    phone: (390, 844),
+  )
   tab.tap("The hidden map")
   expect tab.is_checked("1300 °C")
-  (first, last) = (spot_on(tab, map, 50, 25, 25), spot_on(tab, map, 20, 20, 60))
-  touch(tab, map, first)
+  (first, last) = (spot(tab, map, blend_of(50, 25, 25)), spot(tab, map, blend_of(20, 20, 60)))
+  tap_at(tab, map, first)
   wait(1s)
   expect tab.texts(css(".readout")) == ["A 50 · B 25 · C 25 glossy turquoise"]
-  expect is_marked(tab, 50, 25, 25)
+  expect is_marked(tab, blend_of(50, 25, 25))
 
   expect swipe(tab, map, first, last.0 - first.0, last.1 - first.1) == 0.0
   expect tab.texts(css(".readout")) == ["A 20 · B 20 · C 60 runny turquoise"]
   tab.tap("1180 °C")
   expect tab.texts(css(".readout")) == ["A 20 · B 20 · C 60 glossy turquoise"]
 
-  expect swipe(tab, map, spot_on(tab, map, 40, -20, 80), 0.0, -100.0) > 50.0
-  expect is_marked(tab, 20, 20, 60)
+  expect swipe(tab, map, spot_outside(tab, map, 40, -20, 80), 0.0, -100.0) > 50.0
+  expect is_marked(tab, blend_of(20, 20, 60))
 }
 
 fn any_blend(edit rng: Rng) -> Blend {
   every_blend = blend.all()
   every_blend[rng.below(every_blend.size)]
 }
-
-fn spot_of(tab: BrowserTab, mix: Blend) -> (F64, F64) { spot_on(tab, map, mix.a, mix.b, mix.c) }
 
 fn reads(tab: BrowserTab, mix: Blend, heat: Heat) -> Bool {
   look = Puzzle.numbered(1).glaze.fire(Recipe { blend: mix, heat })
@@ -295,28 +295,28 @@ test "through any taps, drags, swipes, keys and heats, the map reads the last pl
   (width, height) = each((390, 844), (320, 640), (1024, 768))
   tab = open_game(
     bowl_1,
-    all_firings() + [pot_of(63, 18, :middle), :open_kiln],
+    all_firings() + [pot_of(cousin_blend, :middle), :open_kiln],
     phone: (width, height),
   )
   tab.tap("The hidden map")
   saved = all_saved(tab)
   var rng = random.new(width), heat = Heat.highest, mix = blend.even
-  touch(tab, map, spot_of(tab, mix))
+  tap_at(tab, map, spot(tab, map, mix))
   for _ in 0..24 {
-    expect reads(tab, mix, heat) and is_marked(tab, mix.a, mix.b, mix.c)
+    expect reads(tab, mix, heat) and is_marked(tab, mix)
     match rng.below(6) {
       0 => {
         mix = any_blend(edit rng)
-        touch(tab, map, spot_of(tab, mix))
+        tap_at(tab, map, spot(tab, map, mix))
       }
       1 | 2 => {
         // A drag starts on the mark, with the whole map in view.
         tab.scroll_by(map, 0.0, tab.bounding_box(map).y - 100.0)
         was = scrolled(tab)
-        tab.finger_down(map, spot_of(tab, mix).0, spot_of(tab, mix).1)
+        tab.finger_down(map, spot(tab, map, mix).0, spot(tab, map, mix).1)
         for _ in 0..2 {
           mix = any_blend(edit rng)
-          tab.finger_move(map, spot_of(tab, mix).0, spot_of(tab, mix).1)
+          tab.finger_move(map, spot(tab, map, mix).0, spot(tab, map, mix).1)
           expect reads(tab, mix, heat) and scrolled(tab) == was
         }
 
@@ -332,7 +332,7 @@ test "through any taps, drags, swipes, keys and heats, the map reads the last pl
       }
       else => {
         tab.scroll_by(map, 0.0, tab.bounding_box(map).y - 100.0)
-        expect swipe(tab, map, spot_on(tab, map, 40, 80, -20), 0.0, 80.0) < 0.0
+        expect swipe(tab, map, spot_outside(tab, map, 40, 80, -20), 0.0, 80.0) < 0.0
       }
     }
   }
@@ -342,25 +342,29 @@ test "through any taps, drags, swipes, keys and heats, the map reads the last pl
 
 test "a reading outlasts a second finger and a drag off the edge, but not pointing elsewhere" {
   set_time_limit(120s)
-  tab = open_game(bowl_1, all_firings() + [pot_of(63, 18, :middle), :open_kiln], phone: (390, 844))
+  tab = open_game(
+    bowl_1,
+    all_firings() + [pot_of(cousin_blend, :middle), :open_kiln],
+    phone: (390, 844),
+  )
   tab.tap("The hidden map")
-  (inside, other) = (spot_on(tab, map, 50, 25, 25), spot_on(tab, map, 20, 20, 60))
-  beside = spot_on(tab, map, 50, 75, -25)
+  (inside, other) = (spot(tab, map, blend_of(50, 25, 25)), spot(tab, map, blend_of(20, 20, 60)))
+  beside = spot_outside(tab, map, 50, 75, -25)
   tab.finger_down(map, inside.0, inside.1)
   tab.finger_down(map, other.0, other.1, finger: 2)
   tab.finger_up(finger: 2)
-  expect is_marked(tab, 50, 25, 25)
+  expect is_marked(tab, blend_of(50, 25, 25))
   tab.finger_move(map, beside.0, beside.1)
   tab.finger_up()
   expect tab.texts(css(".readout")) == ["A 50 · B 50 · C 0 glossy plum"]
-  expect is_marked(tab, 50, 50, 0)
+  expect is_marked(tab, blend_of(50, 50, 0))
 
-  touch(tab, map, beside)
+  tap_at(tab, map, beside)
   expect tab.texts(css(".readout")) == [""] and tab.count(css(".probe")) == 0
 
   // A mouse leaves no mark, and takes its reading with it.
-  touch(tab, map, inside)
-  expect readout_at(tab, 20, 20, 60) == ["A 20 · B 20 · C 60 runny turquoise"]
+  tap_at(tab, map, inside)
+  expect readout_at(tab, blend_of(20, 20, 60)) == ["A 20 · B 20 · C 60 runny turquoise"]
   expect tab.count(css(".probe")) == 0
   tab.hover(css(".advice"))
   expect tab.texts(css(".readout")) == [""]

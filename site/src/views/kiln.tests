@@ -1,6 +1,9 @@
 import random
 import test_tabs { BrowserTab, css, wait }
-import ../helpers { fire_ring, load_shown, mix_shown, open_studio, rack_shown, set_mix, tap }
+import ../helpers {
+  cousin_blend, fire_ring, load_shown, mix_shown, open_studio, rack_shown, set_mix,
+}
+import ../rules/recipe { Heat }
 
 with test_tabs
 
@@ -43,7 +46,7 @@ test "a firing puts its tiles on the rack once, however often it's pressed" {
 test "there are four firings and no more" {
   set_time_limit(120s)
   tab = open_studio()
-  for heat in ["1180 °C", "1210 °C", "1270 °C", "1300 °C"] {
+  for heat in [Heat.lowest, Heat.low, Heat.high, Heat.highest] {
     expect tab.is_visible("Fill around it")
     fire_ring(tab, heat)
   }
@@ -55,8 +58,8 @@ test "there are four firings and no more" {
 test "a fill leaves out a blend that's been fired at the chosen heat" {
   set_time_limit(120s)
   tab = open_studio()
-  fire_ring(tab, "1240 °C")
-  set_mix(tab, 63, 18)
+  fire_ring(tab, :middle)
+  set_mix(tab, cousin_blend)
   tab.click("Fill around it")
   expect load_shown(tab) == ["79·10·11", "68·2·30", "50·16·34", "50·33·17", "68·29·3", "62·18·20"]
 }
@@ -64,8 +67,8 @@ test "a fill leaves out a blend that's been fired at the chosen heat" {
 test "a fill keeps a blend that's only been fired at another heat" {
   set_time_limit(120s)
   tab = open_studio()
-  fire_ring(tab, "1240 °C")
-  set_mix(tab, 63, 18)
+  fire_ring(tab, :middle)
+  set_mix(tab, cousin_blend)
   tab.click("1270 °C")
   tab.click("Fill around it")
   expect load_shown(tab) == ["63·18·19", "79·10·11", "68·2·30", "50·16·34", "50·33·17", "68·29·3"]

@@ -1,6 +1,6 @@
 import test_tabs { BoundingBox, BrowserTab, css }
 import ../helpers {
-  all_firings, bowl_1, choose, mix_shown, open_game, open_studio, set_1, swipe, touch,
+  all_firings, bowl_1, choose, mix_shown, open_game, open_studio, set_1, swipe, tap_at,
 }
 
 with test_tabs
@@ -48,7 +48,7 @@ test "a swipe up from a slider scrolls and leaves the pot alone, and a tap there
   tab.reload()
   expect mix_shown(tab) == "63% 18% 19%"
 
-  touch(tab, "Bucket A", place)
+  tap_at(tab, "Bucket A", place)
   tapped = mix_shown(tab)
   expect 15 <= share_of(tab, "Bucket A") <= 22
   tab.reload()

@@ -2,8 +2,8 @@
 import random
 import test_tabs { BoundingBox, BrowserTab, css, wait }
 import ../helpers {
-  all_firings, bowl_1, fire_pot, her_set, mix_pots, open_game, open_studio, pot_of, pots_of, set_1,
-  use_up_tiles,
+  all_firings, bowl_1, cousin_blend, fire_pot, her_blend, her_set, mix_pots, open_game, open_studio,
+  pot_of, pots_of, set_1, use_up_tiles,
 }
 import ../rules/recipe { Heat }
 
@@ -25,7 +25,7 @@ test "a set's pots and its score stay on the screen" {
   tab = open_studio(address: "/?set=1")
   tab.resize(390, 844)
   use_up_tiles(tab)
-  mix_pots(tab, her_set, "1210 °C")
+  mix_pots(tab, her_set, :low)
   tab.click("Glaze and fire the pots")
   tab.click("Fire them")
   wait(4s)
@@ -36,7 +36,7 @@ test "a single pot and its score stay on the screen" {
   set_time_limit(120s)
   tab = open_game(bowl_1, all_firings())
   tab.resize(390, 844)
-  fire_pot(tab, 63, 18, "1240 °C")
+  fire_pot(tab, cousin_blend, :middle)
   check_opening(tab, 1, 844.0)
 }
 
@@ -46,7 +46,7 @@ test "they stay on the screen when the button is at its very foot" {
   tab = if pots == 3 {
     open_game(set_1, all_firings() + [pots_of(her_set, :low)])
   } else {
-    open_game(bowl_1, all_firings() + [pot_of(63, 18, :middle)])
+    open_game(bowl_1, all_firings() + [pot_of(cousin_blend, :middle)])
   }
 
   tab.resize(390, 844)
@@ -107,7 +107,7 @@ test "on any phone, however it was scrolled, the pots stay in view until the sco
   (played, chosen) = if is_set {
     (set_1, pots_of(her_set, heat))
   } else {
-    (bowl_1, pot_of(61, 16, heat))
+    (bowl_1, pot_of(her_blend, heat))
   }
 
   tab = open_game(played, all_firings() + [chosen], phone: (width, height))

@@ -1,7 +1,7 @@
 import test_tabs { BrowserTab, TestColor, css, role, wait }
 import ../helpers {
-  all_firings, bowl_1, bowls_key, fire_pot, open_game, open_kiln, open_studio, pot_of, save_after,
-  set_mix, tap, use_up_tiles,
+  all_firings, blend_of, bowl_1, bowls_key, click_chart, cousin_blend, fire_pot, her_blend,
+  open_game, open_kiln, open_studio, pot_of, save_after, set_mix, use_up_tiles,
 }
 
 with test_tabs
@@ -20,7 +20,7 @@ test "the potter's own recipe makes a perfect twin, which is hidden until the ki
   set_time_limit(120s)
   tab = open_studio()
   use_up_tiles(tab)
-  fire_pot(tab, 61, 16, "1300 °C")
+  fire_pot(tab, her_blend, :highest)
   expect is_door_bricked(tab) and tab.count(css(".pot-picture")) == 1
   tab.click("Open the kiln")
   wait(1s)
@@ -44,7 +44,7 @@ test "a pot comes out as its tile did, and is scored by its worst feature" {
   // The best of all the tiles is in hand, though it came from the first firing.
   tab.click("Use this recipe")
   expect tab.has_text(css(".hint"), "The pot will be glossy turquoise, a cousin to the bowl.")
-  fire_pot(tab, 63, 18, "1240 °C")
+  fire_pot(tab, cousin_blend, :middle)
   open_kiln(tab)
 
   // It's 72 degrees short of the bowl's melt, which loses 36 points.
@@ -63,7 +63,7 @@ test "the pot isn't fired until the player is sure" {
   set_time_limit(120s)
   tab = open_studio()
   use_up_tiles(tab)
-  tap(tab, 5, 5, 90)
+  click_chart(tab, blend_of(5, 5, 90))
   expect tab.has_text(css(".hint"), "You haven’t tested this exact recipe")
   tab.click("Glaze and fire the pot")
   expect tab.is_visible("It will be A 5 · B 5 · C 90 at 1240 °C.")
@@ -78,7 +78,7 @@ test "the pot isn't fired until the player is sure" {
 test "a blend that was tested at another heat is still untested, and is asked about at this one" {
   set_time_limit(120s)
   tab = open_game(bowl_1, all_firings())
-  set_mix(tab, 63, 18)
+  set_mix(tab, cousin_blend)
   expect tab.has_text(css(".hint"), "You’ve tested this recipe.")
   tab.click("1270 °C")
   expect tab.has_text(css(".hint"), "You haven’t tested this exact recipe")
@@ -93,9 +93,9 @@ test "the verdict follows the score, and only her own recipe is called perfect" 
   set_time_limit(120s)
   tab = open_studio()
   for (pot, score, verdict) in [
-    (pot_of(60, 17, :highest), 96, "A twin! Even"),  // The melt is 7 degrees short.
-    (pot_of(61, 16, :high), 85, "A sister."),        // The melt is 30 degrees short.
-    (pot_of(20, 70, :highest), 2, "A stranger."),    // The hue is 243 steps away.
+    (pot_of(blend_of(60, 17, 23), :highest), 96, "A twin! Even"),  // The melt is 7 degrees short.
+    (pot_of(her_blend, :high), 85, "A sister."),                   // The melt is 30 degrees short.
+    (pot_of(blend_of(20, 70, 10), :highest), 2, "A stranger."),    // The hue is 243 steps away.
   ] {
     tab.store(:unsent, bowls_key, save_after(bowl_1, all_firings() + [pot, :open_kiln]))
     expect tab.texts(css(".score")) == ["{score}% like the bowl"]

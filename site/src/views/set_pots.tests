@@ -1,8 +1,9 @@
 // A set's three pots, from the panel to the open kiln.
 import test_tabs { BrowserTab, css, wait }
 import ../helpers {
-  all_firings, choose, her_crystalline, her_glossy, her_runny, her_set, mix_pots, open_game,
-  open_kiln, open_studio, pots_of, pots_shown, save_after, set_1, sets_key, use_up_tiles,
+  all_firings, blend_of, choose, cousin_blend, her_crystalline, her_glossy, her_runny, her_set,
+  mix_pots, open_game, open_kiln, open_studio, pots_of, pots_shown, save_after, set_1, sets_key,
+  use_up_tiles,
 }
 
 with test_tabs
@@ -17,7 +18,7 @@ test "her blends at her heat are asked about, sealed in together, and come out p
   set_time_limit(240s)
   tab = open_studio(address: "/?set=1")
   use_up_tiles(tab)
-  mix_pots(tab, her_set, "1210 °C")
+  mix_pots(tab, her_set, :low)
   expect pots_shown(tab) == her_recipes
   undecided = tab.stored(:unsent, sets_key)
   tab.click("Glaze and fire the pots")
@@ -51,7 +52,7 @@ test "her blends at her heat are asked about, sealed in together, and come out p
 test "each pot has its own hint, about its own bowl, and two may share a blend" {
   set_time_limit(120s)
   tab = open_game(set_1, all_firings())
-  mix_pots(tab, [(63, 18), (63, 18), (5, 5)], "1240 °C")
+  mix_pots(tab, [cousin_blend, cousin_blend, blend_of(5, 5, 90)], :middle)
   expect tab.texts(css(".hint")) == [
     "You’ve tested this recipe. The pot will be runny plum, a cousin to the glossy bowl.",
     "You’ve tested this recipe. The pot will be runny plum, a stranger to the runny bowl.",
@@ -88,7 +89,11 @@ test "the set's verdict follows its worst pot" {
   set_time_limit(120s)
   tab = open_game(set_1, [])
   for (pots, score, verdict) in [
-    (pots_of([(69, 18), (47, 39), (16, 67)], :low), "twin", "The set is a twin!"),
+    (
+      pots_of([blend_of(69, 18, 13), blend_of(47, 39, 14), blend_of(16, 67, 17)], :low),
+      "twin",
+      "The set is a twin!",
+    ),
     (pots_of(her_set, :middle), "cousin", "The set is a cousin."),
   ] {
     tab.store(:unsent, sets_key, save_after(set_1, all_firings() + [pots, :open_kiln]))
@@ -103,9 +108,9 @@ test "the question is withdrawn when another tab commits three pots" {
   set_time_limit(240s)
   first = open_game(set_1, all_firings())
   second = open_studio(address: "/?set=1")
-  mix_pots(first, [(20, 70), (10, 10), (50, 25)], "1210 °C")
+  mix_pots(first, [blend_of(20, 70, 10), blend_of(10, 10, 80), blend_of(50, 25, 25)], :low)
   first.click("Glaze and fire the pots")
-  mix_pots(second, her_set, "1210 °C")
+  mix_pots(second, her_set, :low)
   second.click("Glaze and fire the pots")
   expect first.is_visible("Fire them")
   second.click("Fire them")
