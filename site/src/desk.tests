@@ -1,8 +1,8 @@
 import test_tabs { BrowserTab, css, role, wait }
 import ./helpers {
-  all_firings, blend_of, board, bowl_1, bowls_key, click_chart, cousin_blend, fire_pot, fire_ring,
-  her_blend, load_shown, mix_shown, open_game, open_kiln, open_studio, pot_of, rack_shown,
-  save_after, set_mix, use_up_tiles,
+  all_firings, blend_of, board, bowl_1, bowls_key, click_chart, cousin_blend, finished_bowl,
+  fire_pot, fire_ring, her_blend, load_shown, mix_shown, open_game, open_kiln, open_studio,
+  rack_shown, save_after, set_mix, use_up_tiles, written_firing,
 }
 import ./rules/blend
 
@@ -132,7 +132,7 @@ test "a save that can't be read is kept when the next move replaces it" {
 
 test "a game that can't be read doesn't take the other bowls' pots with it" {
   set_time_limit(120s)
-  ended = save_after(bowl_1, all_firings() + [pot_of(cousin_blend, :middle), :open_kiln])
+  ended = save_after(bowl_1, finished_bowl())
   tab = open_studio(bowls: ended.replace(`"games":[`, `"games":[[2,{"heat":"blazing"}],`))
   expect tab.texts(css(".score")) == ["64% like the bowl"]
   tab.click("Next bowl")
@@ -195,7 +195,7 @@ test "the question about the pot is withdrawn when another tab commits one" {
 test "a tab that missed the ending can't commit another pot" {
   set_time_limit(120s)
   tab = open_game(bowl_1, all_firings())
-  ended = save_after(bowl_1, all_firings() + [pot_of(cousin_blend, :middle), :open_kiln])
+  ended = save_after(bowl_1, finished_bowl())
   set_mix(tab, her_blend)
   tab.click("Glaze and fire the pot")
   tab.store(:unsent, bowls_key, ended, is_heard: false)
@@ -227,7 +227,7 @@ test "a tab that missed a firing doesn't spend the next on tiles that it never s
 
 test "a finished bowl stays finished while others are played" {
   set_time_limit(120s)
-  tab = open_game(bowl_1, all_firings() + [pot_of(cousin_blend, :middle), :open_kiln])
+  tab = open_game(bowl_1, finished_bowl())
   tab.click("Next bowl")
   fire_ring(tab, :middle)
   tab.visit("/?bowl=1")
@@ -237,11 +237,8 @@ test "a finished bowl stays finished while others are played" {
 }
 
 // This is written out, since it has to be read as it is whatever the page comes to write.
-const early_firing = `{"heat":"high","blends":[{"a":21,"b":62,"c":17},{"a":100,"b":0,"c":0},`
-  + `{"a":0,"b":100,"c":0},{"a":0,"b":0,"c":100},{"a":34,"b":33,"c":33},{"a":25,"b":60,"c":15}]}`
-
 const early_save = `{"games":[[187,{"firings":[`
-  + "{early_firing},{early_firing},{early_firing},{early_firing}"
+  + "{written_firing},{written_firing},{written_firing},{written_firing}"
   + `],"load":[],"heat":"high","pot":{"blend":{"a":22,"b":60,"c":18},"heat":"high"},`
   + `"is_opened":true}]],"latest":187}`
 
@@ -257,7 +254,7 @@ test "a save from the first release shows the same bowl, tiles and score" {
 test "a save from the first release has the even mix, and outlasts the setting of one" {
   set_time_limit(120s)
   tab = open_studio(
-    bowls: `{"games":[[7,{"firings":[` + early_firing + `]}]],"latest":7}`,
+    bowls: `{"games":[[7,{"firings":[` + written_firing + `]}]],"latest":7}`,
     area: :local,
   )
   expect mix_shown(tab) == "34% 33% 33%"

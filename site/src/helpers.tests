@@ -49,8 +49,16 @@ pub fn pot_of(mix: Blend, heat: Heat) -> Move { :commit_pot(Recipe { blend: mix,
 
 pub fn pots_of(blends: [Blend; 3], heat: Heat) -> Move { :commit_set(Pots { blends, heat }) }
 
+// A whole game of the first bowl, which scores 64%.
+pub fn finished_bowl() -> List<Move> { all_firings() + [pot_of(cousin_blend, :middle), :open_kiln] }
+
 pub const bowls_key = "three-buckets-of-glaze"
 pub const sets_key = "three-buckets-of-glaze-sets"
+
+// This is written out, since it has to be read as it is whatever the page comes to write.
+pub const written_firing = `{"heat":"high","blends":[{"a":21,"b":62,"c":17},`
+  + `{"a":100,"b":0,"c":0},{"a":0,"b":100,"c":0},{"a":0,"b":0,"c":100},`
+  + `{"a":34,"b":33,"c":33},{"a":25,"b":60,"c":15}]}`
 
 // The save that these moves would leave.
 pub fn save_after(played: Challenge, moves: [Move]) -> Text {
@@ -187,6 +195,9 @@ pub fn swipe(tab: BrowserTab, target: Str, start: (F64, F64), right: F64, down: 
 // Reading the page back.
 
 pub fn mix_shown(tab: BrowserTab) -> Text { tab.texts(css(".mixer .share")).join(" ") }
+
+// Blends as the load and the rack show them.
+pub fn as_shown(blends: [Blend]) -> List<Text> { blends.map(it => "{it.a}·{it.b}·{it.c}") }
 
 pub fn load_shown(tab: BrowserTab) -> List<Text> { tab.texts(css(".load .shares")) }
 

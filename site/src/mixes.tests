@@ -2,8 +2,9 @@ import json
 import random { Rng }
 import test_tabs { BrowserTab, css, role, wait }
 import ./helpers {
-  all_firings, blend_of, board, bowl_1, bowls_key, click_chart, cousin_blend, her_blend, load_shown,
-  mix_shown, open_game, open_kiln, open_studio, point_at, rack_shown, save_after, set_mix,
+  all_firings, as_shown, blend_of, board, bowl_1, bowls_key, click_chart, cousin_blend, first_ring,
+  her_blend, load_shown, mix_shown, open_game, open_kiln, open_studio, point_at, rack_shown,
+  save_after, set_mix,
 }
 import ./rules/notebook
 
@@ -60,7 +61,7 @@ test "a tab that missed a firing doesn't take it back by setting its mix" {
   tab.store(:unsent, bowls_key, fired, is_heard: false)
   set_mix(tab, blend_of(50, 25, 25))
   tab.reload()
-  expect rack_shown(tab) == ["34·33·33", "63·18·19", "43·5·52", "11·30·59", "11·59·30", "43·52·5"]
+  expect rack_shown(tab) == as_shown(first_ring)
   expect tab.is_visible("Firing 2 of 4") and mix_shown(tab) == "50% 25% 25%"
   expect tab.stored(:unsent, bowls_key) == fired
 }

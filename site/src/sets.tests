@@ -1,8 +1,9 @@
 // Finding a set, choosing among its bowls, and testing for them.
 import test_tabs { BrowserTab, css, role, wait }
 import ./helpers {
-  all_firings, blend_of, bowl_1, bowls_key, choose, cousin_blend, fire_ring, load_shown, mix_shown,
-  open_game, open_studio, point_at, pot_of, rack_shown, save_after, set_1, set_mix, sets_key,
+  all_firings, blend_of, bowl_1, bowls_key, choose, finished_bowl, fire_ring, load_shown, mix_shown,
+  open_game, open_studio, point_at, rack_shown, save_after, set_1, set_mix, sets_key,
+  written_firing,
 }
 
 with test_tabs
@@ -164,7 +165,7 @@ test "a save from before sets opens at its latest bowl, and a set leaves its tex
 
 test "inside a set, another bowl is the first that's unfinished" {
   set_time_limit(120s)
-  ended = save_after(bowl_1, all_firings() + [pot_of(cousin_blend, :middle), :open_kiln])
+  ended = save_after(bowl_1, finished_bowl())
   tab = open_studio(address: "/?set=7", bowls: ended)
   tab.click("Another bowl")
   expect tab.address() == "/?bowl=2"
@@ -224,11 +225,8 @@ test "two tabs share a set, and firing in both at once spends one firing" {
 }
 
 // This is written out, since it has to be read as it is whatever the page comes to write.
-const a_firing = `{"heat":"high","blends":[{"a":21,"b":62,"c":17},{"a":100,"b":0,"c":0},`
-  + `{"a":0,"b":100,"c":0},{"a":0,"b":0,"c":100},{"a":34,"b":33,"c":33},{"a":25,"b":60,"c":15}]}`
-
 const first_saved_set = `{"games":[[1,{"tests":{"firings":[`
-  + "{a_firing},{a_firing},{a_firing},{a_firing}"
+  + "{written_firing},{written_firing},{written_firing},{written_firing}"
   + `],"load":[],"heat":"low","is_opened":false},"pots":{"blends":[{"a":47,"b":39,"c":14},`
   + `{"a":47,"b":39,"c":14},{"a":13,"b":70,"c":17}],"heat":"low"},"is_opened":true}]],"latest":1}`
 

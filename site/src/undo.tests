@@ -1,16 +1,12 @@
 // The Undo button, in one tab and in two.
 import test_tabs { BrowserTab, css, wait }
 import ./helpers {
-  blend_of, bowls_key, choose, click_chart, cousin_blend, fire_ring, load_shown, mix_shown,
-  open_studio, point_at, rack_shown, set_mix, sets_key,
+  as_shown, blend_of, bowls_key, choose, click_chart, cousin_blend, fire_ring, first_ring,
+  load_shown, mix_shown, open_studio, point_at, rack_shown, set_mix, sets_key,
 }
 import ./rules/blend { Blend }
 
 with test_tabs
-
-const first_ring_shown: List<Text> = [
-  "34·33·33", "63·18·19", "43·5·52", "11·30·59", "11·59·30", "43·52·5",
-]
 
 fn drag(tab: BrowserTab, from: Blend, to: Blend) {
   point_at(tab, from)
@@ -57,7 +53,7 @@ test "a heat and a drag are steps, and a press that changes nothing isn't" {
   tab.click("Undo")
   expect tab.is_checked("1240 °C") and load_shown(tab)[1] == "80·10·10"
   tab.click("Undo")
-  expect load_shown(tab) == first_ring_shown and mix_shown(tab) == "5% 90% 5%"
+  expect load_shown(tab) == as_shown(first_ring) and mix_shown(tab) == "5% 90% 5%"
 }
 
 test "the heat of a recipe that's used is undone, and its mix and the rack are left" {
@@ -73,7 +69,7 @@ test "the heat of a recipe that's used is undone, and its mix and the rack are l
   expect load_shown(tab).is_empty() and tab.is_checked("1240 °C")
   tab.click("Undo")
   expect tab.is_checked("1300 °C") and mix_shown(tab) == "63% 18% 19%"
-  expect rack_shown(tab) == first_ring_shown
+  expect rack_shown(tab) == as_shown(first_ring)
   expect tab.texts(css(".inspector .recipe")) == ["A 11 · B 30 · C 59 at 1240 °C"]
 }
 
@@ -101,7 +97,7 @@ test "the steps are forgotten on leaving for another game, and on a reload" {
   tab.click(each("Another bowl", "Try a set"))
   expect tab.is_disabled("Undo")
   tab.back()
-  expect load_shown(tab) == first_ring_shown and tab.is_disabled("Undo")
+  expect load_shown(tab) == as_shown(first_ring) and tab.is_disabled("Undo")
   tab.click("Remove tile 1, A 34 · B 33 · C 33")
   expect tab.is_enabled("Undo")
   tab.reload()
@@ -129,7 +125,7 @@ test "Undo is disabled while the kiln is hot, and stops at the firing" {
   tab.click("Add this mix")
   tab.click("Undo")
   expect tab.is_disabled("Undo") and load_shown(tab).is_empty()
-  expect rack_shown(tab) == first_ring_shown and tab.is_checked("1270 °C")
+  expect rack_shown(tab) == as_shown(first_ring) and tab.is_checked("1270 °C")
 }
 
 test "each quick press takes back a step, by the pointer or a key" {
@@ -164,11 +160,11 @@ test "another tab's change is never taken back, and ends this tab's steps" {
   first.click("Fill around it")
   expect second.is_disabled("Undo")
   second.click("Remove tile 1, A 34 · B 33 · C 33")
-  expect load_shown(first) == first_ring_shown[1..] and first.is_disabled("Undo")
+  expect load_shown(first) == as_shown(first_ring[1..]) and first.is_disabled("Undo")
   first.click("1270 °C")
   first.click("Undo")
   for tab in [first, second] {
-    expect load_shown(tab) == first_ring_shown[1..] and tab.is_checked("1240 °C")
+    expect load_shown(tab) == as_shown(first_ring[1..]) and tab.is_checked("1240 °C")
     expect tab.is_disabled("Undo")
   }
 }
@@ -179,7 +175,7 @@ test "the steps stay forgotten when another tab undoes its change" {
   first.click("Fill around it")
   second.click("1300 °C")
   second.click("Undo")
-  expect load_shown(first) == first_ring_shown and first.is_checked("1240 °C")
+  expect load_shown(first) == as_shown(first_ring) and first.is_checked("1240 °C")
   expect first.is_disabled("Undo") and second.is_disabled("Undo")
 }
 
@@ -213,7 +209,7 @@ test "a tab that missed another's change takes nothing back" {
   theirs = change_unheard(tab, key, `"middle"`, `"low"`)
   tab.click("Undo")
   expect tab.stored(:unsent, key) == theirs and tab.is_disabled("Undo")
-  expect load_shown(tab) == first_ring_shown and tab.is_checked("1210 °C")
+  expect load_shown(tab) == as_shown(first_ring) and tab.is_checked("1210 °C")
 }
 
 test "a step after a missed change is undone only as far as that change" {

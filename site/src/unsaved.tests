@@ -2,10 +2,9 @@
 import random { Rng }
 import test_tabs { BrowserTab, css, wait }
 import ./helpers {
-  blend_of, board, bowl_1, bowls_key, click_chart, fire_ring, her_blend, load_shown, mix_shown,
-  open_game, open_studio, rack_shown, scrolled, set_mix, sets_key,
+  as_shown, blend_of, board, bowl_1, bowls_key, click_chart, fire_ring, her_blend, load_shown,
+  mix_shown, open_game, open_studio, rack_shown, scrolled, set_mix, sets_key,
 }
-import ./rules/blend { Blend }
 import ./rules/game { Game }
 import ./rules/notebook
 import ./rules/puzzle { BowlNumber }
@@ -80,11 +79,9 @@ fn saved_game(tab: BrowserTab) -> Game {
   sets.game_for(1).game_for(0)
 }
 
-fn written(blends: [Blend]) -> List<Text> { blends.map(it => "{it.a}·{it.b}·{it.c}") }
-
 fn shows(tab: BrowserTab, played: Game) -> Bool {
-  load_shown(tab) == written(played.load)
-    and rack_shown(tab) == played.firings.flat_map(it => written(it.blends))
+  load_shown(tab) == as_shown(played.load)
+    and rack_shown(tab) == played.firings.flat_map(it => as_shown(it.blends))
     and tab.is_checked(played.heat.label())
 }
 

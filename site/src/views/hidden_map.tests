@@ -2,7 +2,7 @@ import math { tau }
 import random { Rng }
 import test_tabs { BrowserTab, TestColor, css, wait }
 import ../helpers {
-  all_firings, all_saved, blend_of, bowl_1, choose, color_near, cousin_blend, fire_pot, her_blend,
+  all_firings, all_saved, blend_of, bowl_1, choose, color_near, finished_bowl, fire_pot, her_blend,
   her_crystalline, her_glossy, her_runny, her_set, is_key_clear_of, map, open_game, open_kiln,
   open_studio, point_at, pot_of, pots_of, scrolled, set_1, spot, spot_outside, swipe, tap_at,
   use_up_tiles,
@@ -258,11 +258,7 @@ fn is_marked(tab: BrowserTab, mix: Blend) -> Bool {
 
 test "a finger's reading stays when it lifts, and at another heat" {
   set_time_limit(120s)
-  tab = open_game(
-    bowl_1,
-    all_firings() + [pot_of(cousin_blend, :middle), :open_kiln],
-    phone: (390, 844),
-  )
+  tab = open_game(bowl_1, finished_bowl(), phone: (390, 844))
   tab.tap("The hidden map")
   expect tab.is_checked("1300 °C")
   (first, last) = (spot(tab, map, blend_of(50, 25, 25)), spot(tab, map, blend_of(20, 20, 60)))
@@ -293,11 +289,7 @@ fn reads(tab: BrowserTab, mix: Blend, heat: Heat) -> Bool {
 test "through any taps, drags, swipes, keys and heats, the map reads the last place pointed at" {
   set_time_limit(240s)
   (width, height) = each((390, 844), (320, 640), (1024, 768))
-  tab = open_game(
-    bowl_1,
-    all_firings() + [pot_of(cousin_blend, :middle), :open_kiln],
-    phone: (width, height),
-  )
+  tab = open_game(bowl_1, finished_bowl(), phone: (width, height))
   tab.tap("The hidden map")
   saved = all_saved(tab)
   var rng = random.new(width), heat = Heat.highest, mix = blend.even
@@ -342,11 +334,7 @@ test "through any taps, drags, swipes, keys and heats, the map reads the last pl
 
 test "a reading outlasts a second finger and a drag off the edge, but not pointing elsewhere" {
   set_time_limit(120s)
-  tab = open_game(
-    bowl_1,
-    all_firings() + [pot_of(cousin_blend, :middle), :open_kiln],
-    phone: (390, 844),
-  )
+  tab = open_game(bowl_1, finished_bowl(), phone: (390, 844))
   tab.tap("The hidden map")
   (inside, other) = (spot(tab, map, blend_of(50, 25, 25)), spot(tab, map, blend_of(20, 20, 60)))
   beside = spot_outside(tab, map, 50, 75, -25)

@@ -1,20 +1,11 @@
 import random
 import test_tabs { BrowserTab, css, wait }
 import ../helpers {
-  cousin_blend, fire_ring, load_shown, mix_shown, open_studio, rack_shown, set_mix,
+  as_shown, cousin_blend, fire_ring, first_ring, load_shown, open_studio, rack_shown, set_mix,
 }
 import ../rules/recipe { Heat }
 
 with test_tabs
-
-test "two sliders set a blend exactly, and the third keeps the total" {
-  tab = open_studio()
-  expect mix_shown(tab) == "34% 33% 33%"
-  tab.type("Bucket A", "60")
-  expect mix_shown(tab) == "60% 33% 7%"
-  tab.type("Bucket C", "15")
-  expect mix_shown(tab) == "60% 25% 15%" and tab.value("Bucket B") == "25"
-}
 
 test "tiles are added and removed, and only six can be fired" {
   tab = open_studio()
@@ -79,23 +70,12 @@ test "a fill keeps a blend that's only been fired at another heat" {
     == ["A 63 · B 18 · C 19 at 1270 °C", "A sister to the bowl, at 79%"]
 }
 
-test "a share is nudged by one point, as far as its limits" {
-  tab = open_studio()
-  tab.click("More A")
-  tab.click("Less B")
-  expect mix_shown(tab) == "35% 32% 33%"
-  tab.type("Bucket C", "100")
-  expect tab.is_disabled("More C") and tab.is_disabled("Less A")
-  tab.click("Less C")
-  expect mix_shown(tab) == "1% 0% 99%"
-}
-
 fn tile_in(place: Int) -> Text { css(".load li:nth-child({place}) button") }
 
 test "a double click removes one tile, and a click a second later removes the next" {
   tab = open_studio()
   tab.click("Fill around it")
-  expect load_shown(tab) == ["34·33·33", "63·18·19", "43·5·52", "11·30·59", "11·59·30", "43·52·5"]
+  expect load_shown(tab) == as_shown(first_ring)
   tab.double_click(tile_in(2))
   expect load_shown(tab) == ["34·33·33", "43·5·52", "11·30·59", "11·59·30", "43·52·5"]
   wait(1s)

@@ -5,6 +5,26 @@ import ../helpers {
 
 with test_tabs
 
+test "two sliders set a blend exactly, and the third keeps the total" {
+  tab = open_studio()
+  expect mix_shown(tab) == "34% 33% 33%"
+  tab.type("Bucket A", "60")
+  expect mix_shown(tab) == "60% 33% 7%"
+  tab.type("Bucket C", "15")
+  expect mix_shown(tab) == "60% 25% 15%" and tab.value("Bucket B") == "25"
+}
+
+test "a share is nudged by one point, as far as its limits" {
+  tab = open_studio()
+  tab.click("More A")
+  tab.click("Less B")
+  expect mix_shown(tab) == "35% 32% 33%"
+  tab.type("Bucket C", "100")
+  expect tab.is_disabled("More C") and tab.is_disabled("Less A")
+  tab.click("Less C")
+  expect mix_shown(tab) == "1% 0% 99%"
+}
+
 // The room after one box and before another, across the page or down it.
 fn gap(first: BoundingBox, next: BoundingBox) -> F64 {
   max(next.x - first.x - first.width, next.y - first.y - first.height)

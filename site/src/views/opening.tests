@@ -9,14 +9,30 @@ import ../rules/recipe { Heat }
 
 with test_tabs
 
+const pot_places = css(".big-kiln .pot")
+
+// The part of a screen that's below `top`.
+fn screen_of(width: Int, height: Int, top: F64 = 0.0) -> BoundingBox {
+  BoundingBox { x: 0.0, y: top, width: F64(width), height: F64(height) - top }
+}
+
+// Whether there are this many matches, each wholly on the screen.
+fn are_in_view(tab: BrowserTab, target: Str, count: Int, screen: BoundingBox) -> Bool {
+  boxes = tab.bounding_boxes(target)
+  boxes.size == count and boxes.all(box => {
+    box.x >= screen.x
+      and box.x + box.width <= screen.x + screen.width
+      and box.y >= screen.y
+      and box.y + box.height <= screen.y + screen.height
+  })
+}
+
 // Nothing above the kiln gains more than two lines, so it shouldn't move any further.
-fn check_opening(tab: BrowserTab, pots: Int, height: F64) {
+fn open_without_a_jump(tab: BrowserTab, pots: Int, screen: BoundingBox) {
   tab.click("Open the kiln")
   was = tab.bounding_box(css("#big-kiln"))
   wait(5s)
-  shown = tab.bounding_boxes(css(".big-kiln .pot, .score"))
-  expect shown.size == pots + 1
-  expect shown.all(box => box.y >= 0.0 and box.y + box.height <= height)
+  expect are_in_view(tab, pot_places, pots, screen) and are_in_view(tab, css(".score"), 1, screen)
   expect (tab.bounding_box(css("#big-kiln")).y - was.y).abs() <= 60.0
 }
 
@@ -29,7 +45,7 @@ test "a set's pots and its score stay on the screen" {
   tab.click("Glaze and fire the pots")
   tab.click("Fire them")
   wait(4s)
-  check_opening(tab, 3, 844.0)
+  open_without_a_jump(tab, 3, screen_of(390, 844))
 }
 
 test "a single pot and its score stay on the screen" {
@@ -37,7 +53,7 @@ test "a single pot and its score stay on the screen" {
   tab = open_game(bowl_1, all_firings())
   tab.resize(390, 844)
   fire_pot(tab, cousin_blend, :middle)
-  check_opening(tab, 1, 844.0)
+  open_without_a_jump(tab, 1, screen_of(390, 844))
 }
 
 test "they stay on the screen when the button is at its very foot" {
@@ -54,21 +70,8 @@ test "they stay on the screen when the button is at its very foot" {
   button = tab.bounding_box("Open the kiln")
   height = (button.y + button.height + 1.0).to_int() else panic("it's on the page")
   tab.resize(390, height)
-  check_opening(tab, pots, F64(height))
+  open_without_a_jump(tab, pots, screen_of(390, height))
 }
-
-// Whether there are this many matches, each wholly on the screen.
-fn are_in_view(tab: BrowserTab, target: Str, count: Int, screen: BoundingBox) -> Bool {
-  boxes = tab.bounding_boxes(target)
-  boxes.size == count and boxes.all(box => {
-    box.x >= screen.x
-      and box.x + box.width <= screen.x + screen.width
-      and box.y >= screen.y
-      and box.y + box.height <= screen.y + screen.height
-  })
-}
-
-const pot_places = css(".big-kiln .pot")
 
 fn say_yes_to_pots(tab: BrowserTab, is_set: Bool) {
   tab.tap(if is_set { "Glaze and fire the pots" } else { "Glaze and fire the pot" })
@@ -81,7 +84,7 @@ test "the pots and the score are on the screen of a phone that's held either way
   (width, height) = each((915, 412), (844, 390), (667, 375), (568, 320), (390, 844), (320, 568))
   played = each(bowl_1, set_1)
   is_set = played is :set(_)
-  screen = BoundingBox { x: 0.0, y: 0.0, width: F64(width), height: F64(height) }
+  screen = screen_of(width, height)
   pots = if is_set { 3 } else { 1 }
   tab = open_game(played, all_firings(), phone: (width, height))
   say_yes_to_pots(tab, is_set)
@@ -115,8 +118,7 @@ test "on any phone, however it was scrolled, the pots stay in view until the sco
   // The warning of an unsaved move takes the top of the screen.
   is_full = rng.below(2) == 0
   tab.set_storage_full(is_full)
-  top = if is_full { 40.0 } else { 0.0 }
-  screen = BoundingBox { x: 0.0, y: top, width: F64(width), height: F64(height) - top }
+  screen = screen_of(width, height, top: if is_full { 40.0 } else { 0.0 })
 
   // The button may be anywhere from the screen's top to its foot.
   button = tab.bounding_box("Open the kiln")
