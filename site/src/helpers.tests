@@ -242,6 +242,14 @@ pub fn color_near(tab: BrowserTab, canvas: Str, mix: Blend, right: F64 = 0.0) ->
   tab.color_at(canvas, x + right, y)
 }
 
+// Whether the hidden map has its mark on this blend.
+pub fn is_marked(tab: BrowserTab, mix: Blend) -> Bool {
+  (sheet, probe) = (tab.bounding_box(map), tab.bounding_box(css(".probe")))
+  (x, y) = spot(tab, map, mix)
+  (probe.x + probe.width / 2.0 - sheet.x).is_near(x, 1.0)
+    and (probe.y + probe.height / 2.0 - sheet.y).is_near(y, 1.0)
+}
+
 // The key is below the chart, or its nearest corner is well to the left of the triangle's frame.
 pub fn is_key_clear_of(tab: BrowserTab, triangle: Str) -> Bool {
   (box, key) = (tab.bounding_box(triangle), tab.bounding_box(css(".key")))

@@ -3,9 +3,9 @@ import random { Rng }
 import test_tabs { BrowserTab, TestColor, css, wait }
 import ../helpers {
   all_firings, all_saved, blend_of, bowl_1, choose, color_near, finished_bowl, fire_pot, her_blend,
-  her_crystalline, her_glossy, her_runny, her_set, is_key_clear_of, map, open_game, open_kiln,
-  open_studio, point_at, pot_of, pots_of, scrolled, set_1, spot, spot_outside, swipe, tap_at,
-  use_up_tiles,
+  her_crystalline, her_glossy, her_runny, her_set, is_key_clear_of, is_marked, map, open_game,
+  open_kiln, open_studio, point_at, pot_of, pots_of, scrolled, set_1, spot, spot_outside, swipe,
+  tap_at, use_up_tiles,
 }
 import ../chart/gesture
 import ../chart/layout
@@ -247,13 +247,6 @@ test "a set's map stars all her blends, and has the chosen bowl's twins and ring
     tab.resize(width, 800)
     expect is_key_clear_of(tab, map) and not tab.overflows_horizontally(css("html, .key"))
   }
-}
-
-fn is_marked(tab: BrowserTab, mix: Blend) -> Bool {
-  (sheet, probe) = (tab.bounding_box(map), tab.bounding_box(css(".probe")))
-  (x, y) = spot(tab, map, mix)
-  (probe.x + probe.width / 2.0 - sheet.x).is_near(x, 1.0)
-    and (probe.y + probe.height / 2.0 - sheet.y).is_near(y, 1.0)
 }
 
 test "a finger's reading stays when it lifts, and at another heat" {
