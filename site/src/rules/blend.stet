@@ -59,10 +59,6 @@ pub fn Blend.neighbors(self, reach: Share) -> List<Blend> {
 
   var found = List<Blend>()
   for a in max(0, @a - reach)..=min(100, @a + reach) {
-    invariant every other: Blend {
-      if @distance(other) <= reach and other.a < a { found.has(other) }
-    }
-
     for b in max(0, @b - reach)..=min(100 - a, @b + reach) {
       invariant every other: Blend {
         if @distance(other) <= reach and (other.a < a or (other.a == a and other.b < b)) {

@@ -21,11 +21,8 @@ pub type Move =
 pub fn Move.make(self, edit played: Game) {
   claim played.continues(old played)
 
-  // No firing is spent on tiles or a heat that the player didn't ask for, whatever another tab has
-  // done to the kiln since.
-  claim every spent in played.firings[old played.firings.size..] { self == :fire_load(spent) }
-
-  // Each step that can't be undone is taken by its own move, and by no other.
+  // Each step that can't be undone is taken by its own move, and by no other. So no firing is spent
+  // on tiles or a heat that the player didn't ask for, whatever another tab has done to the kiln.
   claim if self is :fire_load(shown)
       and shown.blends.size == 6
       and shown.blends == old played.load

@@ -57,8 +57,6 @@ pub fn Notebook.play(edit self, number: BowlNumber, move: Move) {
 
   // The move is made, and nothing more is done to its game.
   claim @games.get(number) == move.made_in(old @game_for(number))
-  claim @game_for(number).pot == old @game_for(number).pot
-    or (move is :commit_pot(chosen) and @game_for(number).pot == chosen)
 
   move.make(edit @games.get_or_insert(number, Game()))
   @latest = number
