@@ -3,39 +3,41 @@
 import router
 import storage
 import widgets/toasts
+import ./rules/book { Book, BowlBook, SetBook }
 import ./rules/challenge { Challenge }
 import ./rules/game { Game }
 import ./rules/move { Move }
-import ./rules/notebook { Notebook }
+import ./rules/playable { Playable }
 import ./rules/puzzle { BowlNumber, last_bowl }
 import ./rules/puzzle_set { SetNumber, last_set }
 import ./rules/recipe { Place }
-import ./rules/set_book { SetBook }
 import ./rules/steps { Steps }
 
-pub const key = "three-buckets-of-glaze"
-const sets_key = "three-buckets-of-glaze-sets"
+const bowl_book_key = "three-buckets-of-glaze"
+const set_book_key = "three-buckets-of-glaze-sets"
 const latest_key = "three-buckets-of-glaze-set-is-latest"
 
-// No mix is saved under a key that begins with the first.
-claim sets_key.starts_with(key) and latest_key.starts_with(key)
+// `mixes.remember` is proved never to write under a key that begins with this. That protects the
+// games only so long as each of their keys does begin with it.
+pub const key_prefix = "three-buckets-of-glaze"
+claim [bowl_book_key, set_book_key, latest_key].all(key => key.starts_with(key_prefix))
 
 // The first release saved in :local, where a browser that's killed can lose a minute of moves. That
 // save is only read now, and the first move carries it over.
-live first_release = storage.slot(key, Notebook(), from_text: notebook.read)
+live first_release = storage.slot(bowl_book_key, BowlBook(), from_text: book.read<BowlBook>)
 
-live saved = storage.slot(
-  key,
+live saved_bowls = storage.slot(
+  bowl_book_key,
   @first_release.value,
-  from_text: notebook.read,
+  from_text: book.read<BowlBook>,
   area: :unsent,
   on.outside_change: take_in_change(),
 )
 
 live saved_sets = storage.slot(
-  sets_key,
+  set_book_key,
   SetBook(),
-  from_text: set_book.read,
+  from_text: book.read<SetBook>,
   area: :unsent,
   on.outside_change: take_in_change(),
 )
@@ -43,13 +45,13 @@ live saved_sets = storage.slot(
 // This is only written along with a game, whose slot says if the browser won't save.
 live set_is_latest = storage.slot(latest_key, false, area: :unsent, shows_notice: false)
 
-pub live book = @saved.value
+pub live bowls = @saved_bowls.value
 pub live sets = @saved_sets.value
 pub live current: Challenge = in_address() else last_played()
 pub live is_set = @current is :set(_)
 
 // Whether this tab has a move that isn't saved, in any bowl or set.
-pub live has_unsaved = @saved.has_failed or @saved_sets.has_failed
+pub live has_unsaved = @saved_bowls.has_failed or @saved_sets.has_failed
 
 // An address that names both is read as the bowl's.
 fn in_address() -> Challenge? {
@@ -58,7 +60,7 @@ fn in_address() -> Challenge? {
 }
 
 fn last_played() -> Challenge {
-  if @set_is_latest.value { :set(@sets.latest) } else { :bowl(@book.latest) }
+  if @set_is_latest.value { :set(@sets.latest) } else { :bowl(@bowls.latest) }
 }
 
 pub fn address_of(played: Challenge) -> Href {
@@ -68,21 +70,35 @@ pub fn address_of(played: Challenge) -> Href {
   }
 }
 
+// How far a game has got, whichever of its bowls is chosen.
+pub fn progress_of(played: Challenge) -> Game {
+  match played {
+    :bowl(number) => @bowls.game_for(number).progress()
+    :set(number) => @sets.game_for(number).progress()
+  }
+}
+
 // The game as one of its bowls sees it.
 pub fn game_for(played: Challenge, place: Place) -> Game {
   match played {
-    :bowl(number) => @book.game_for(number)
+    :bowl(number) => @bowls.game_for(number)
     :set(number) => @sets.game_for(number).game_for(place)
   }
 }
 
 pub fn next_bowl() -> Challenge {
-  :bowl(if @current is :bowl(number) { @book.next_bowl(number) } else { @book.first_unfinished() })
+  :bowl(
+    if @current is :bowl(number) {
+      @bowls.next_unfinished(number)
+    } else {
+      @bowls.first_unfinished()
+    }
+  )
 }
 
 // A bowl is followed by a bowl, and a set by a set.
 pub fn next_alike() -> Challenge {
-  if @current is :set(number) { :set(@sets.next_set(number)) } else { next_bowl() }
+  if @current is :set(number) { :set(@sets.next_unfinished(number)) } else { next_bowl() }
 }
 
 task complete_address {
@@ -110,11 +126,16 @@ fn check_save() {
 }
 
 fn is_all_sound() -> Bool {
-  if Storage.get(:unsent, sets_key) is some(text) and not set_book.is_sound(text) { return false }
-  notebook.is_sound(Storage.get(:unsent, key) else Storage.get(:local, key) else return true)
+  if Storage.get(:unsent, set_book_key) is some(text) and not book.is_sound<SetBook>(text) {
+    return false
+  }
+
+  bowls_text =
+    Storage.get(:unsent, bowl_book_key) else Storage.get(:local, bowl_book_key) else return true
+  book.is_sound<BowlBook>(bowls_text)
 }
 
-// This tab's steps in the open game. A set's are kept as its first bowl sees them.
+// This tab's steps in the open game.
 var taken = Steps()
 pub live can_undo = @taken.can_undo()
 
@@ -127,26 +148,25 @@ task forget_steps {
 // A save holds many games, and the change may have been to another.
 fn take_in_change() {
   check_save()
-  @taken.notice(game_for(@current, 0))
+  @taken.notice(progress_of(@current))
 }
 
 // The move is made on the newest save, in case another tab has played meanwhile.
 pub fn play(move: Move) {
   (before, after) = match copy @current {
-    :bowl(number) => @saved.change(it => {
-      found = it.game_for(number)
-      it.play(number, move)
-      (found, it.game_for(number))
-    })
-    :set(number) => @saved_sets.change(it => {
-      found = it.game_for(number).game_for(0)
-      it.play(number, move)
-      (found, it.game_for(number).game_for(0))
-    })
+    :bowl(number) => @saved_bowls.change((edit it) => play_in(edit it, number, move))
+    :set(number) => @saved_sets.change((edit it) => play_in(edit it, number, move))
   }
 
   @taken.follow(move, before, after)
   @set_is_latest.set(@is_set)
+}
+
+// Gives the game's progress before the move, and after it.
+fn play_in<B: Book>(edit saved: B, number: B.Number, move: Move) -> (Game, Game) {
+  before = saved.game_for(number).progress()
+  saved.play(number, move)
+  (before, saved.game_for(number).progress())
 }
 
 pub fn undo() {

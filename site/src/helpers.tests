@@ -3,12 +3,11 @@ import json
 import test_tabs { BrowserTab, TabStorageArea, TestColor, css, open_blank_tab, wait }
 import ./chart/layout
 import ./rules/blend { Blend, Share }
+import ./rules/book { Book, BowlBook, SetBook }
 import ./rules/challenge { Challenge }
 import ./rules/game { Game }
 import ./rules/move { Move }
-import ./rules/notebook { Notebook }
 import ./rules/recipe { Heat, Pots, Recipe }
-import ./rules/set_book { SetBook }
 
 // Blends, moves and saves.
 
@@ -63,17 +62,15 @@ pub const written_firing = `{"heat":"high","blends":[{"a":21,"b":62,"c":17},`
 // The save that these moves would leave.
 pub fn save_after(played: Challenge, moves: [Move]) -> Text {
   match played {
-    :bowl(number) => {
-      var book = Notebook()
-      for move in moves { book.play(number, move) }
-      json.encode(book)
-    }
-    :set(number) => {
-      var book = SetBook()
-      for move in moves { book.play(number, move) }
-      json.encode(book)
-    }
+    :bowl(number) => written_after(BowlBook(), number, moves)
+    :set(number) => written_after(SetBook(), number, moves)
   }
+}
+
+fn written_after<B: Book>(take empty: B, number: B.Number, moves: [Move]) -> Text {
+  var saved = empty
+  for move in moves { saved.play(number, move) }
+  json.encode(saved)
 }
 
 // Opening a tab.

@@ -17,7 +17,7 @@ pub live has_unsaved = not @unsaved.is_empty()
 
 // They're tried again after each move, unless another tab has set a later mix for that bowl.
 task catch_up {
-  restart on desk.book, desk.sets, desk.has_unsaved
+  restart on desk.bowls, desk.sets, desk.has_unsaved
 
   @unsaved.retain(((played, place), waiting) => read(played, place) == waiting.replaces)
   for (played, place), waiting in copy @unsaved { remember(played, place, waiting.mix) }
@@ -40,7 +40,7 @@ fn read(played: Challenge, place: Place) -> Blend? {
 
 pub fn remember(played: Challenge, place: Place, mix: Blend) {
   // It never writes over the games, or a copy that's kept of them.
-  claim before Storage.set(_, key, _) { not key.starts_with(desk.key) }
+  claim before Storage.set(_, key, _) { not key.starts_with(desk.key_prefix) }
 
   if Storage.set(:unsent, key_for(played, place), json.encode(mix)) {
     _ = @unsaved.swap_remove((played, place))

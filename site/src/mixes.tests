@@ -6,7 +6,7 @@ import ./helpers {
   her_blend, load_shown, mix_shown, open_game, open_kiln, open_studio, point_at, rack_shown,
   save_after, set_mix,
 }
-import ./rules/notebook
+import ./rules/book { Book, BowlBook }
 
 with test_tabs
 
@@ -102,9 +102,9 @@ fn use_control(tab: BrowserTab, control: Control, edit rng: Rng) {
 
 // Bowl 1 is ready for its pot, and bowl 2 has had a firing and has a full kiln.
 fn two_games() -> Text {
-  var book = notebook.read(save_after(bowl_1, all_firings())) else panic("it's a save")
-  for move in all_firings()[..3] { book.play(2, move) }
-  json.encode(book)
+  var saved = book.read<BowlBook>(save_after(bowl_1, all_firings())) else panic("it's a save")
+  for move in all_firings()[..3] { saved.play(2, move) }
+  json.encode(saved)
 }
 
 test "whichever control sets the mix, a reload brings it back" {
@@ -153,8 +153,8 @@ test "two tabs at two bowls agree with a plain model of their mixes, and change 
     }
 
     expect mix_shown(tabs[0]) == shown[0] and mix_shown(tabs[1]) == shown[1]
-    expect notebook.read(tab.stored(:unsent, bowls_key) else "")?.games
-      == notebook.read(save)?.games
+    expect book.read<BowlBook>(tab.stored(:unsent, bowls_key) else "")?.games
+      == book.read<BowlBook>(save)?.games
   }
 }
 

@@ -5,6 +5,7 @@ import ./rules/challenge { Challenge }
 import ./rules/clues { Clues }
 import ./rules/puzzle { BowlNumber, Puzzle }
 import ./rules/puzzle_set { PuzzleSet, SetNumber }
+import ./rules/book { Book }
 
 type Mystery = bowl(BowlNumber, Puzzle) | set(SetNumber, PuzzleSet)
 
@@ -25,7 +26,7 @@ fn mystery_of(played: Challenge) -> Mystery {
 
 fn clues_to(hidden: Mystery) -> List<Clues> {
   match hidden {
-    :bowl(number, single) => [clues.of(single, desk.book.game_for(number))]
+    :bowl(number, single) => [clues.of(single, desk.bowls.game_for(number))]
     :set(number, three) => clues.of_set(three, desk.sets.game_for(number))
   }
 }

@@ -5,11 +5,10 @@ import ./helpers {
   as_shown, blend_of, board, bowl_1, bowls_key, click_chart, fire_ring, her_blend, load_shown,
   mix_shown, open_game, open_studio, rack_shown, scrolled, set_mix, sets_key,
 }
+import ./rules/book { Book, BowlBook, SetBook }
 import ./rules/game { Game }
-import ./rules/notebook
 import ./rules/puzzle { BowlNumber }
 import ./rules/recipe { Heat }
-import ./rules/set_book
 
 with test_tabs
 
@@ -71,11 +70,11 @@ test "the warning is in view however far the page is scrolled, and goes once all
 // The game that a reload would bring. These tabs only ever reach the first set.
 fn saved_game(tab: BrowserTab) -> Game {
   if tab.address().strip_prefix("/?bowl=") is some(digits) {
-    book = notebook.read(tab.stored(:unsent, bowls_key) else "") else return Game()
-    return book.game_for(BowlNumber(digits.to_int() else panic("it's a number")))
+    bowls = book.read<BowlBook>(tab.stored(:unsent, bowls_key) else "") else return Game()
+    return bowls.game_for(BowlNumber(digits.to_int() else panic("it's a number")))
   }
 
-  sets = set_book.read(tab.stored(:unsent, sets_key) else "") else return Game()
+  sets = book.read<SetBook>(tab.stored(:unsent, sets_key) else "") else return Game()
   sets.game_for(1).game_for(0)
 }
 

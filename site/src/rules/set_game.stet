@@ -70,10 +70,3 @@ pub fn SetGame.play(edit self, move: Move) {
     else => move.make(edit @tests)
   }
 }
-
-// The game that `play` would leave.
-pub spec fn SetGame.after(self, move: Move) -> SetGame {
-  var played = self
-  played.play(move)
-  played
-}

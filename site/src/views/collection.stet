@@ -9,7 +9,7 @@ import ../rules/game { firing_count }
 import ./pieces { PotPicture }
 
 pub view Collection(on.close) {
-  live bowls = desk.book.games.keys().sorted().map(number => Challenge.bowl(number))
+  live bowls = desk.bowls.games.keys().sorted().map(number => Challenge.bowl(number))
   live sets = desk.sets.games.keys().sorted().map(number => Challenge.set(number))
 
   <dialog.Dialog aria-label="Your pots" on.close={on.close()}>
@@ -39,7 +39,7 @@ pub view Collection(on.close) {
 
 view Entry(started: Challenge, picture_width: Int, on.open) {
   live known = potter.known_about(started)
-  live played = desk.game_for(started, 0)
+  live played = desk.progress_of(started)
 
   <li>
     <a href={desk.address_of(started)} on.click={on.open()}>

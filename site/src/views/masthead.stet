@@ -3,6 +3,7 @@ import icons { Icon }
 import ../desk
 import ./collection { Collection }
 import ./help { Help }
+import ../rules/book { Book }
 
 pub view Masthead() {
   var shows_help = false
