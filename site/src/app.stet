@@ -10,11 +10,11 @@ import ./views/bowl { Bowl, Bowls }
 import ./views/chart { Chart }
 import ./views/ending { Ending }
 import ./views/inspector { Inspector, Story }
-import ./views/kiln { TestFiring }
 import ./views/masthead { Masthead }
 import ./views/mixer { Mixer }
 import ./views/pot { PotChoice, PotReport, SetReport }
 import ./views/rack { Rack }
+import ./views/test_firing { TestFiring }
 import ./views/unsaved { Unsaved }
 
 // The built site works in any folder.

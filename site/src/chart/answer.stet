@@ -1,5 +1,6 @@
 // What's drawn over the terrain at one heat, once the kiln is open.
 import browser
+import ../paint/canvas
 import ../rules/blend { Blend }
 import ../rules/clues
 import ../rules/finish
@@ -11,8 +12,7 @@ import ../rules/recipe { Heat, Place }
 import ../rules/set_game { SetGame }
 import ./buckets
 import ./layout
-import ./marks
-import ./scene { at }
+import ./marks { at }
 import ./slate
 
 pub data Answer { twins: List<Blend>, tiles: List<Piece>, stars: List<Blend>, pot: Blend? }
@@ -68,7 +68,7 @@ pub proof fn each_ring_agrees_with_its_score(
 }
 
 pub fn draw(pen: CanvasRenderingContext2D, answer: Answer) {
-  scene.begin(pen, layout.width)
+  canvas.begin(pen, layout.width)
   slate.draw_frame(pen)
   slate.draw_scales(pen)
   buckets.draw_buckets(pen)

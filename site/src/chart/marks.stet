@@ -1,14 +1,25 @@
-// What's marked on the chart. Each of these draws around the pen's origin.
+// What's marked on the chart. Each mark is drawn around the pen's origin.
 import browser
 import math { tau }
 import ../paint/color
+import ../rules/blend { Blend }
 import ../rules/finish { Finish, Surface }
+import ./layout
 import ./slate { chalk, ink }
 
 pub const chip_radius = 10.0
 
 // A tile that was fired at another heat than the chosen one is drawn this much smaller.
 pub const small_chip_radius = 6.0
+
+// Draws a mark with the pen's origin at a blend.
+pub fn at(pen: CanvasRenderingContext2D, mix: Blend, draw_mark: fn()) {
+  (x, y) = layout.position(mix)
+  pen.save()
+  pen.translate(x, y)
+  draw_mark()
+  pen.restore()
+}
 
 // A haze of a tile's color, so that the slate turns into a map as the tiles come in.
 pub fn draw_wash(pen: CanvasRenderingContext2D, look: Finish) {

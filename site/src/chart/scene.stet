@@ -1,11 +1,12 @@
 // Draws the whole mixing chart.
 import browser
+import ../paint/canvas
 import ../rules/blend { Blend, Bucket }
 import ../rules/game { Piece }
 import ../rules/recipe { Heat }
 import ./buckets
 import ./layout
-import ./marks
+import ./marks { at }
 import ./slate
 
 pub data Scene { tiles: List<Piece>, heat: Heat, load: List<Blend>, mix: Blend, in_hand: Piece? }
@@ -17,7 +18,7 @@ pub fn Scene.stacked(self) -> List<Piece> {
 }
 
 pub fn draw(pen: CanvasRenderingContext2D, scene: Scene) {
-  begin(pen, layout.width)
+  canvas.begin(pen, layout.width)
   slate.draw_slate(pen)
   draw_washes(pen, scene.tiles)
   slate.draw_grid(pen)
@@ -28,15 +29,6 @@ pub fn draw(pen: CanvasRenderingContext2D, scene: Scene) {
   draw_tiles(pen, scene)
   for i, mix in scene.load { at(pen, mix, () => marks.draw_raw_tile(pen, i + 1)) }
   at(pen, scene.mix, () => marks.draw_ring(pen, 16.0, slate.ember))
-}
-
-// Wipes a canvas, and makes it `width` units across.
-pub fn begin(pen: CanvasRenderingContext2D, width: F64) {
-  pen.reset()
-  scale = F64(pen.canvas.width) / width
-  pen.scale(scale, scale)
-  pen.text_align = :center
-  pen.text_baseline = :middle
 }
 
 fn draw_washes(pen: CanvasRenderingContext2D, tiles: [Piece]) {
@@ -71,13 +63,4 @@ fn draw_guides(pen: CanvasRenderingContext2D, mix: Blend) {
   pen.line_width = 1
   pen.stroke_style = "rgb(242 160 83 / 0.55)"
   for bucket in Bucket.all { slate.draw_share_line(pen, bucket, mix.share(bucket)) }
-}
-
-// Draws a mark with the pen's origin at a blend.
-pub fn at(pen: CanvasRenderingContext2D, mix: Blend, draw_mark: fn()) {
-  (x, y) = layout.position(mix)
-  pen.save()
-  pen.translate(x, y)
-  draw_mark()
-  pen.restore()
 }

@@ -8,6 +8,10 @@ pub fn Challenge.noun(self) -> Str {
   if self is :set(_) { "set" } else { "bowl" }
 }
 
+pub fn Challenge.pots_title(self) -> Str {
+  if self is :set(_) { "Your three pots" } else { "Your pot" }
+}
+
 pub fn Challenge.number(self) -> Int {
   match self {
     :bowl(number) => number

@@ -4,6 +4,7 @@ import ../chart/marks
 import ../chart/scene
 import ../chart/slate
 import ../hand
+import ../paint/canvas
 import ../rules/finish { Surface }
 import ../studio
 
@@ -12,8 +13,7 @@ pub view Chart() {
     restart on hand.shown
 
     await next_draw()
-    canvas = document.element("canvas#chart")
-    scene.draw(canvas.get_context("2d") else return, hand.shown)
+    scene.draw(document.element("canvas#chart").get_context("2d") else return, hand.shown)
   }
 
   <div class="chart">
@@ -57,9 +57,9 @@ view Key() {
   </ul>
 }
 
-fn draw_key(canvas: HTMLCanvasElement, surface: Surface) {
-  pen = canvas.get_context("2d") else return
-  scene.begin(pen, 20.0)
+fn draw_key(sign: HTMLCanvasElement, surface: Surface) {
+  pen = sign.get_context("2d") else return
+  canvas.begin(pen, 20.0)
   pen.translate(10, 10)
   marks.draw_sign(pen, surface, slate.chalk)
 }

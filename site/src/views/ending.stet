@@ -8,7 +8,6 @@ import ../rules/report
 import ../studio
 import ./hidden_map { HiddenMap }
 import ./opening { Opening }
-import ./pot { title }
 
 type Sight = kiln | map
 
@@ -38,7 +37,7 @@ pub view Ending() {
         on.select={@sight = value}
       >
         view label(it) {
-          if it == :kiln { {title()} } else { "The hidden map" }
+          if it == :kiln { {desk.current.pots_title()} } else { "The hidden map" }
         }
       </tabs.Tabs>
       <div class="row">

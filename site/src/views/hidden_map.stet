@@ -5,13 +5,13 @@ import ../chart/answer
 import ../chart/layout
 import ../chart/terrain
 import ../hand
+import ../paint/canvas
 import ../rules/blend { Blend }
 import ../rules/game { Piece }
 import ../rules/puzzle { Puzzle }
 import ../rules/recipe { Heat, Place, Recipe }
 import ../studio
-import ./kiln { HeatDial }
-import ./pieces
+import ./heat_dial { HeatDial }
 
 const terrain_width = 1050
 
@@ -35,7 +35,7 @@ pub view HiddenMap(bowls: [Puzzle], place: Place, pot: Piece) {
     land = await worker.run(() => terrain.paint(glaze, chosen, terrain_width))
       else terrain.paint(glaze, chosen, terrain_width)
     await next_draw()
-    pieces.show(document.element("canvas#terrain"), land)
+    canvas.show(document.element("canvas#terrain"), land)
     @painted = chosen
   }
 

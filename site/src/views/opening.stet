@@ -1,9 +1,9 @@
 // The big kiln, from the pot's firing until it's open.
 import browser
 import math { pi }
-import ../chart/scene
 import ../desk
 import ../paint/brickwork
+import ../paint/canvas
 import ../potter
 import ../rules/finish
 import ../studio { opening_time, pot_firing_time }
@@ -99,6 +99,6 @@ fn play(pen: CanvasRenderingContext2D, time: Duration, pose: fn(F64) -> (F64, F6
 }
 
 fn draw(pen: CanvasRenderingContext2D, glow: F64, opened: F64) {
-  scene.begin(pen, brickwork.width)
+  canvas.begin(pen, brickwork.width)
   brickwork.draw(pen, glow, opened)
 }

@@ -1,11 +1,16 @@
-// Canvases that show fired pieces.
+// How a tile or a pot is shown, wherever it appears.
 import browser
 import worker
+import ../paint/canvas { show }
 import ../paint/picture { Picture }
 import ../paint/pot
 import ../paint/tile
+import ../rules/blend { Blend }
 import ../rules/finish { Finish }
 import ../rules/game { Piece }
+
+// The blend that's written on a tile.
+pub view Shares(mix: Blend) { <span class="shares">"{mix.a}·{mix.b}·{mix.c}"</span> }
 
 pub view TilePicture(piece: Piece) {
   <canvas
@@ -43,12 +48,4 @@ fn painted_tile(piece: Piece) -> Picture {
 
 fn painted_pot(look: Finish, pattern: Int, width: Int) -> Picture {
   await worker.run(() => pot.paint(look, pattern, width)) else pot.paint(look, pattern, width)
-}
-
-pub fn show(canvas: HTMLCanvasElement, picture: Picture) {
-  canvas.width = picture.width
-  canvas.height = picture.height
-  pen = canvas.get_context("2d") else return
-  pixels = ImageData(Uint8ClampedArray(picture.bytes), picture.width, sh: picture.height)
-  pen.put_image_data(pixels, 0, 0)
 }

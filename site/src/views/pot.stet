@@ -7,7 +7,7 @@ import ../rules/finish { Finish }
 import ../rules/recipe { Place, Pots, Recipe }
 import ../studio
 import ./comparison { Comparison }
-import ./kiln { HeatDial }
+import ./heat_dial { HeatDial }
 
 pub view PotChoice() {
   live chosen = Recipe { blend: studio.mix, heat: studio.progress.heat }
@@ -31,8 +31,8 @@ pub view PotChoice() {
     }
   }
 
-  <section class="panel" aria-label={title()}>
-    <h2>{title()}</h2>
+  <section class="panel" aria-label={desk.current.pots_title()}>
+    <h2>{desk.current.pots_title()}</h2>
     if desk.is_set {
       for i, known in potter.known key i {
         mixed = studio.mixed_pots.recipe(Place(i))
@@ -50,10 +50,6 @@ pub view PotChoice() {
       if desk.is_set { "Glaze and fire the pots" } else { "Glaze and fire the pot" }
     </button>
   </section>
-}
-
-pub fn title() -> Str {
-  if desk.is_set { "Your three pots" } else { "Your pot" }
 }
 
 view Hint(recipe: Recipe, bowl: Finish) {
@@ -109,8 +105,8 @@ pub view PotReport(chosen: Recipe) {
 }
 
 pub view SetReport() {
-  <section class="panel" aria-label={title()}>
-    <h2>{title()}</h2>
+  <section class="panel" aria-label={desk.current.pots_title()}>
+    <h2>{desk.current.pots_title()}</h2>
     for i, known in potter.known key i {
       committed = desk.game_for(desk.current, Place(i)).pot else continue
       <SetPot place={Place(i)} bowl={known.bowl} recipe={committed}>

@@ -3,8 +3,7 @@ import ../rules/game { Piece, firing_count, tiles_per_firing }
 import ../rules/recipe { Heat }
 import ../studio
 import ./comparison { Dots }
-import ./kiln { Shares }
-import ./pieces { TilePicture }
+import ./pieces { Shares, TilePicture }
 
 pub view Rack() {
   <section class="rack" aria-label="Fired tiles">

@@ -1,9 +1,10 @@
-// The kiln's controls: the tiles that are loaded, the heat, and the button that fires them.
+// A test firing's panel: the tiles that are loaded, the heat, and the button that fires them.
 import icons { Icon }
 import ../rules/blend { Blend }
 import ../rules/game { firing_count, tiles_per_firing }
-import ../rules/recipe { Heat }
 import ../studio
+import ./heat_dial { HeatDial }
+import ./pieces { Shares }
 
 pub view TestFiring() {
   live load = studio.progress.load
@@ -81,24 +82,4 @@ view RawTile(mix: Blend, place: Int) {
     <Shares mix={mix}/>
     <Icon name={icons.x}/>
   </button>
-}
-
-pub view Shares(mix: Blend) { <span class="shares">"{mix.a}·{mix.b}·{mix.c}"</span> }
-
-pub view HeatDial(chosen: Heat, on.choose: Heat) {
-  <fieldset class="heats" disabled={studio.is_firing}>
-    <legend class="sr-only">"Heat"</legend>
-    for heat in Heat.all {
-      <label class="heat-{heat.name}">
-        <input
-          type="radio"
-          name="heat"
-          aria-label={heat.label()}
-          checked={chosen == heat}
-          on.change={on.choose(heat)}
-        />
-        "{heat.celsius}°"
-      </label>
-    }
-  </fieldset>
 }
