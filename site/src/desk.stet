@@ -10,7 +10,7 @@ import ./rules/move { Move }
 import ./rules/playable { Playable }
 import ./rules/puzzle { BowlNumber, last_bowl }
 import ./rules/puzzle_set { SetNumber, last_set }
-import ./rules/recipe { Place }
+import ./rules/recipe { BowlIndex }
 import ./rules/steps { Steps }
 
 const bowl_book_key = "three-buckets-of-glaze"
@@ -79,10 +79,10 @@ pub fn progress_of(played: Challenge) -> Game {
 }
 
 // The game as one of its bowls sees it.
-pub fn game_for(played: Challenge, place: Place) -> Game {
+pub fn game_for(played: Challenge, index: BowlIndex) -> Game {
   match played {
     :bowl(number) => @bowls.game_for(number)
-    :set(number) => @sets.game_for(number).game_for(place)
+    :set(number) => @sets.game_for(number).game_for(index)
   }
 }
 

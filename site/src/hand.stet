@@ -35,7 +35,7 @@ pub live shown = Scene {
 const slack = 5.0
 
 task let_go {
-  restart on desk.current, studio.place
+  restart on desk.current, studio.bowl_index
 
   @held = none
 }
@@ -73,7 +73,7 @@ pub fn release(event: PointerEvent) {
   match ended.grip {
     :raw_tile(lifted) => studio.move_tile(lifted, studio.mix)
     :fired_tile(tile) if not ended.has_moved => studio.pick_up(tile)
-    else => place_tile()
+    else => load_tile()
   }
 }
 
@@ -110,13 +110,13 @@ pub fn press_key(event: KeyEvent) {
   if follow_arrow(event, studio.mix) is some(next) {
     studio.set_mix(next)
   } else if event.key == "Enter" {
-    place_tile()
+    load_tile()
   } else if event.key == "Escape" {
     cancel()
   }
 }
 
-fn place_tile() {
+fn load_tile() {
   if studio.stage != :testing { return }
   if studio.progress.has_room() { studio.add_tile(studio.mix) } else { say_kiln_is_full() }
 }

@@ -6,44 +6,44 @@ import ./desk
 import ./rules/blend { Blend }
 import ./rules/challenge { Challenge }
 import ./rules/puzzle_set
-import ./rules/recipe { Place }
+import ./rules/recipe { BowlIndex }
 
 // A mix that the browser wouldn't save, and the one that it was to replace.
 data Unsaved { mix: Blend, replaces: Blend? }
 
 // These last as long as this page does, or until they can be saved.
-var unsaved = Map<(Challenge, Place), Unsaved>()
+var unsaved = Map<(Challenge, BowlIndex), Unsaved>()
 pub live has_unsaved = not @unsaved.is_empty()
 
 // They're tried again after each move, unless another tab has set a later mix for that bowl.
 task catch_up {
   restart on desk.bowls, desk.sets, desk.has_unsaved
 
-  @unsaved.retain(((played, place), waiting) => read(played, place) == waiting.replaces)
-  for (played, place), waiting in copy @unsaved { remember(played, place, waiting.mix) }
+  @unsaved.retain(((played, index), waiting) => read(played, index) == waiting.replaces)
+  for (played, index), waiting in copy @unsaved { remember(played, index, waiting.mix) }
 }
 
-fn key_for(played: Challenge, place: Place) -> Text {
+fn key_for(played: Challenge, index: BowlIndex) -> Text {
   match played {
     :bowl(number) => "three-buckets-mix/{number}"
-    :set(number) => "three-buckets-mix/set/{number}/{puzzle_set.surfaces[place].name}"
+    :set(number) => "three-buckets-mix/set/{number}/{puzzle_set.surfaces[index].name}"
   }
 }
 
-pub fn recall(played: Challenge, place: Place) -> Blend {
-  @unsaved.get((played, place))?.mix else read(played, place) else blend.even
+pub fn recall(played: Challenge, index: BowlIndex) -> Blend {
+  @unsaved.get((played, index))?.mix else read(played, index) else blend.even
 }
 
-fn read(played: Challenge, place: Place) -> Blend? {
-  json.try_decode<Blend>(try Storage.get(:unsent, key_for(played, place)))
+fn read(played: Challenge, index: BowlIndex) -> Blend? {
+  json.try_decode<Blend>(try Storage.get(:unsent, key_for(played, index)))
 }
 
-pub fn remember(played: Challenge, place: Place, mix: Blend) {
+pub fn remember(played: Challenge, index: BowlIndex, mix: Blend) {
   // It never writes over the games, or a copy that's kept of them.
   claim before Storage.set(_, key, _) { not key.starts_with(desk.key_prefix) }
 
-  if Storage.set(:unsent, key_for(played, place), json.encode(mix)) {
-    _ = @unsaved.swap_remove((played, place))
+  if Storage.set(:unsent, key_for(played, index), json.encode(mix)) {
+    _ = @unsaved.swap_remove((played, index))
     return
   }
 
@@ -51,5 +51,5 @@ pub fn remember(played: Challenge, place: Place, mix: Blend) {
     toasts.show("This browser couldn’t save your mix.", kind: :warning)
   }
 
-  @unsaved[(played, place)] = Unsaved { mix, replaces: read(played, place) }
+  @unsaved[(played, index)] = Unsaved { mix, replaces: read(played, index) }
 }

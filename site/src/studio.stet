@@ -9,7 +9,7 @@ import ./rules/finish { Finish, Kinship }
 import ./rules/game { Piece, tiles_per_firing }
 import ./rules/move { Move }
 import ./rules/puzzle { Puzzle }
-import ./rules/recipe { Heat, Place, Pots, Recipe }
+import ./rules/recipe { Heat, BowlIndex, Pots, Recipe }
 
 const test_firing_time = 1.5s
 pub const pot_firing_time = 3s
@@ -17,12 +17,12 @@ pub const opening_time = 2.6s
 
 // Which of a set's bowls is chosen. All that's said below of a bowl, its mix or its pot is about
 // that one.
-pub live place: Place = if desk.is_set { @chosen_place } else { 0 }
-var chosen_place: Place = 0
+pub live bowl_index: BowlIndex = if desk.is_set { @chosen_index } else { 0 }
+var chosen_index: BowlIndex = 0
 
 // The blend that's in the mixing cup. It follows a drag, which only counts once it's let go. This
 // tab keeps its own for each bowl, whatever another tab sets.
-pub live mix: Blend = @dragged_mix else @settled_mixes[@place]
+pub live mix: Blend = @dragged_mix else @settled_mixes[@bowl_index]
 var settled_mixes = [blend.even; 3]
 var dragged_mix: Blend? = none
 
@@ -31,15 +31,15 @@ pub live mixed_pots = Pots { blends: all_mixes(), heat: @progress.heat }
 
 fn all_mixes() -> [Blend; 3] {
   var blends = @settled_mixes
-  blends[@place] = @mix
+  blends[@bowl_index] = @mix
   blends
 }
 
 // The recipe of the tile that the player has picked up to look at.
 var picked: Recipe? = none
 
-pub live progress = desk.game_for(desk.current, @place)
-pub live known = potter.known[@place]
+pub live progress = desk.game_for(desk.current, @bowl_index)
+pub live known = potter.known[@bowl_index]
 pub live bowl = @known.bowl
 pub live stage = @progress.stage()
 pub live tiles = @known.tiles
@@ -58,7 +58,7 @@ pub live answers: List<Puzzle> = if @is_opening {
   potter.known.filter_map(it => it.answer)
 }
 
-pub live answer: Puzzle? = @answers.get(@place)
+pub live answer: Puzzle? = @answers.get(@bowl_index)
 pub live score: finish.Likeness? = if @is_opening { none } else { clues.lowest_score(potter.known) }
 
 // Until another is picked up, the tile in hand is the best of the latest firing, or the best of
@@ -79,8 +79,8 @@ task clear_table {
   fire_pot.stop()
   fire_set.stop()
   open_kiln.stop()
-  @chosen_place = 0
-  for i in 0..potter.known.size { @settled_mixes[i] = mixes.recall(desk.current, Place(i)) }
+  @chosen_index = 0
+  for i in 0..potter.known.size { @settled_mixes[i] = mixes.recall(desk.current, BowlIndex(i)) }
   @dragged_mix = none
   @picked = none
 }
@@ -93,11 +93,11 @@ pub fn likeness_of(piece: Piece) -> finish.Likeness { piece.finish.likeness(@bow
 
 pub fn kinship_of(piece: Piece) -> Kinship { finish.kinship_for(likeness_of(piece)) }
 
-pub fn choose_bowl(chosen: Place) {
+pub fn choose_bowl(chosen: BowlIndex) {
   // Choosing changes no game, and no mix.
   claim never uses Storage.set
 
-  @chosen_place = chosen
+  @chosen_index = chosen
   @dragged_mix = none
 }
 
@@ -117,9 +117,9 @@ pub fn set_mix(chosen: Blend) {
   // Setting the mix is no move, so it changes no game.
   claim never uses Storage.set except [mixes.remember]
 
-  @settled_mixes[@place] = chosen
+  @settled_mixes[@bowl_index] = chosen
   @dragged_mix = none
-  mixes.remember(desk.current, @place, chosen)
+  mixes.remember(desk.current, @bowl_index, chosen)
 }
 
 pub fn drag_mix(to: Blend) { @dragged_mix = to }

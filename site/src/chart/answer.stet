@@ -8,7 +8,7 @@ import ../rules/game { Game, Piece }
 import ../rules/point { Point }
 import ../rules/puzzle { Puzzle }
 import ../rules/puzzle_set { PuzzleSet }
-import ../rules/recipe { Heat, Place }
+import ../rules/recipe { Heat, BowlIndex }
 import ../rules/set_game { SetGame }
 import ./buckets
 import ./layout
@@ -18,9 +18,15 @@ import ./slate
 pub data Answer { twins: List<Blend>, tiles: List<Piece>, stars: List<Blend>, pot: Blend? }
 
 // `bowls` is her one bowl or a set's three, and the twins and the pot are those of the one at
-// `place`.
-pub fn at_heat(heat: Heat, bowls: [Puzzle], place: Place, tiles: [Piece], pot: Piece) -> Answer {
-  require place < bowls.size
+// `index`.
+pub fn at_heat(
+  heat: Heat,
+  bowls: [Puzzle],
+  index: BowlIndex,
+  tiles: [Piece],
+  pot: Piece,
+) -> Answer {
+  require index < bowls.size
 
   // A piece is marked just at the heat that it was fired at, and her blends at every heat.
   claim result.pot == if pot.recipe.heat == heat { some(pot.recipe.blend) } else { none }
@@ -28,7 +34,7 @@ pub fn at_heat(heat: Heat, bowls: [Puzzle], place: Place, tiles: [Piece], pot: P
   claim result.stars == bowls.map(bowl => bowl.secret.blend)
 
   Answer {
-    twins: bowls[place].twins_at(heat),
+    twins: bowls[index].twins_at(heat),
     tiles: tiles.filter(tile => tile.recipe.heat == heat),
     stars: bowls.map(bowl => bowl.secret.blend),
     pot: if pot.recipe.heat == heat { pot.recipe.blend } else { none },
@@ -53,12 +59,12 @@ pub proof fn the_ring_agrees_with_the_score(mystery: Puzzle, played: Game, heat:
 pub proof fn each_ring_agrees_with_its_score(
   mystery: PuzzleSet,
   played: SetGame,
-  place: Place,
+  index: BowlIndex,
   heat: Heat,
 ) {
-  spec known = clues.of_set(mystery, played)[place]
+  spec known = clues.of_set(mystery, played)[index]
   claim if known.pot is some(pot) and known.score() is some(score) {
-    shown = at_heat(heat, mystery.bowls, place, known.tiles, pot)
+    shown = at_heat(heat, mystery.bowls, index, known.tiles, pot)
     if shown.pot is some(ringed) {
       shown.twins.has(ringed) == (finish.kinship_for(score) == :twin)
     } else {

@@ -87,7 +87,7 @@ pub fn draw_sign(pen: CanvasRenderingContext2D, surface: Surface, paint: Str) {
 }
 
 // A tile that's waiting to be fired, with its number in the load.
-pub fn draw_raw_tile(pen: CanvasRenderingContext2D, place: Int) {
+pub fn draw_raw_tile(pen: CanvasRenderingContext2D, slot: Int) {
   pen.begin_path()
   pen.round_rect(-9, -11, 18, 22, 4)
   pen.fill_style = "#e9e2d6"
@@ -97,7 +97,7 @@ pub fn draw_raw_tile(pen: CanvasRenderingContext2D, place: Int) {
   pen.stroke()
   pen.font = "bold 14px system-ui, sans-serif"
   pen.fill_style = ink
-  pen.fill_text("{place}", 0, 1)
+  pen.fill_text("{slot}", 0, 1)
 }
 
 pub fn draw_ring(pen: CanvasRenderingContext2D, radius: F64, paint: Str) {

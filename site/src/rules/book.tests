@@ -49,8 +49,8 @@ test "every good game is read, whatever is beside it" (
   for (bowl, move) in moves { book.play(bowl * 2, move) }
 
   var entries = book.games.map((number, played) => json.encode((number, played)))
-  for (place, kind) in damage {
-    entries.insert(Int(place) % (entries.size + 1), bad_entries[Int(kind) % bad_entries.size])
+  for (position, kind) in damage {
+    entries.insert(Int(position) % (entries.size + 1), bad_entries[Int(kind) % bad_entries.size])
   }
 
   games = "\"games\":[{entries.join(",")}]"

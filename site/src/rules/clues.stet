@@ -34,11 +34,11 @@ pub fn of(mystery: Puzzle, played: Game) -> Clues {
 // A set gives the clues of three single bowls, in its order.
 pub fn of_set(mystery: PuzzleSet, played: SetGame) -> List<Clues> {
   claim result.size == 3
-  claim every place in 0..3 {
-    identical(result[place], of(mystery.bowls[place], played.game_for(place)))
+  claim every index in 0..3 {
+    identical(result[index], of(mystery.bowls[index], played.game_for(index)))
   }
 
-  List.filled_by(3, place => of(mystery.bowls[place], played.game_for(place)))
+  List.filled_by(3, index => of(mystery.bowls[index], played.game_for(index)))
 }
 
 // The pot's likeness to its bowl.
@@ -100,9 +100,9 @@ pub proof fn each_pot_has_its_own_score(mystery: PuzzleSet, played: SetGame, cho
   require played.is_opened and played.pots == chosen
 
   spec glaze = mystery.bowls[0].glaze
-  claim every place in 0..3 {
-    pot = glaze.fire(Recipe { blend: chosen.blends[place], heat: chosen.heat })
-    of_set(mystery, played)[place].score() == pot.likeness(glaze.fire(mystery.bowls[place].secret))
+  claim every index in 0..3 {
+    pot = glaze.fire(Recipe { blend: chosen.blends[index], heat: chosen.heat })
+    of_set(mystery, played)[index].score() == pot.likeness(glaze.fire(mystery.bowls[index].secret))
   }
 }
 
@@ -110,8 +110,8 @@ pub proof fn each_pot_has_its_own_score(mystery: PuzzleSet, played: SetGame, cho
 pub proof fn three_near_pots_are_twins(mystery: PuzzleSet, played: SetGame, chosen: Pots) {
   require played.is_opened and played.pots == chosen
   require chosen.heat == mystery.bowls[0].secret.heat
-  require every place in 0..3 {
-    mystery.bowls[place].secret.blend.distance(chosen.blends[place]) <= 3
+  require every index in 0..3 {
+    mystery.bowls[index].secret.blend.distance(chosen.blends[index]) <= 3
   }
 
   claim lowest_score(of_set(mystery, played)) is some(lowest)

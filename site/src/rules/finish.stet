@@ -47,10 +47,26 @@ pub fn Finish.likeness(self, other: Finish) -> Likeness {
   max(0, min(min(by_color, by_depth), min(by_melt, ceiling(@surface, other.surface))))
 }
 
+// A feature loses this many points of likeness for so many steps of difference.
+data Rate { points: Int, steps: Int }
+
+const hue_rate = Rate { points: 2, steps: 5 }
+const depth_rate = Rate { points: 5, steps: 3 }
+const melt_rate = Rate { points: 1, steps: 2 }
+
+fn Rate.cost(self, difference: Int) -> Int { (difference.abs() * @points).ceil_div(@steps) }
+
 // These give the points of likeness that a difference loses.
-pub fn hue_cost(difference: Int) -> Int { (difference.abs() * 2).ceil_div(5) }
-pub fn depth_cost(difference: Int) -> Int { (difference.abs() * 5).ceil_div(3) }
-pub fn melt_cost(difference: Int) -> Int { difference.abs().ceil_div(2) }
+pub fn hue_cost(difference: Int) -> Int { hue_rate.cost(difference) }
+pub fn depth_cost(difference: Int) -> Int { depth_rate.cost(difference) }
+pub fn melt_cost(difference: Int) -> Int { melt_rate.cost(difference) }
+
+// These go the other way, to the difference that would lose some points. It has their sign.
+pub fn hue_difference(points: Int) -> Int { points * hue_rate.steps / hue_rate.points }
+
+pub fn depth_difference(points: Int) -> F64 {
+  F64(points) * (F64(depth_rate.steps) / F64(depth_rate.points))
+}
 
 // The best likeness that two surfaces allow.
 fn ceiling(first: Surface, second: Surface) -> Likeness {

@@ -20,3 +20,6 @@ test "another surface is a cousin at best, and chalk is a stranger" {
 test "likeness is the same both ways" (first: Finish, second: Finish) {
   expect first.likeness(second) == second.likeness(first)
 }
+
+expect hue_difference(10) == 25 and hue_cost(25) == 10 and hue_difference(-3) == -7
+expect depth_difference(10) == 6.0 and depth_cost(6) == 10

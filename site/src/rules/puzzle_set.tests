@@ -8,8 +8,8 @@ test "every number has a set, in many colors and from every heat but the lowest"
   }
 
   for band in finish.Band.all {
-    for place in 0..3 {
-      expect sets.count(set => band_at(set.bowls[place].bowl().hue) == band) >= 50
+    for index in 0..3 {
+      expect sets.count(set => band_at(set.bowls[index].bowl().hue) == band) >= 50
     }
   }
 }

@@ -17,16 +17,26 @@ pub fn Heat.label(self) -> Text { "{@celsius} °C" }
 pub data Recipe { blend: Blend, heat: Heat }
 pub Recipe is Json
 
+// paint/skin.stet seeds each layer of a texture with the pattern plus a number from 0 to 12. With
+// the patterns this far apart, no layer of one recipe has the seed of another's.
+const seeds_per_pattern = 16
+
 // Where a piece's crystals and streaks fall. Identical recipes match down to the last of them.
-pub fn Recipe.pattern(self) -> Int { ((@blend.a * 101 + @blend.b) * 5 + Int(@heat)) * 16 }
+pub fn Recipe.pattern(self) -> Int {
+  // A share has 101 values, and C follows from A and B, so each recipe has its own number.
+  number = (@blend.a * 101 + @blend.b) * Heat.all.size + Int(@heat)
+  number * seeds_per_pattern
+}
 
 pub fn Recipe.label(self) -> Text { "{@blend.label()} at {@heat.label()}" }
 
-// A bowl's position in its set. A single bowl's is 0.
-pub type Place = Int where 0 <= it < 3
+// Which of a set's three bowls is meant. A single bowl's is 0.
+pub type BowlIndex = Int where 0 <= it < 3
 
 // A set's three pots, in the order of its bowls. They're fired together, so they have one heat.
 pub data Pots { blends: [Blend; 3], heat: Heat }
 pub Pots is Json
 
-pub fn Pots.recipe(self, place: Place) -> Recipe { Recipe { blend: @blends[place], heat: @heat } }
+pub fn Pots.recipe(self, index: BowlIndex) -> Recipe {
+  Recipe { blend: @blends[index], heat: @heat }
+}

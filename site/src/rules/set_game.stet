@@ -2,7 +2,7 @@
 import json { Json }
 import ./game { Game }
 import ./move { Move }
-import ./recipe { Place, Pots }
+import ./recipe { BowlIndex, Pots }
 
 // The tests are played as a single bowl's are. The pots are one value, so they can't be committed
 // apart, or at different heats.
@@ -27,17 +27,17 @@ pub spec fn SetGame.continues(self, earlier: SetGame) -> Bool {
 }
 
 // The game as one of the bowls sees it, with the shared tiles and its own pot.
-pub fn SetGame.game_for(self, place: Place) -> Game {
+pub fn SetGame.game_for(self, index: BowlIndex) -> Game {
   claim result.firings == @tests.firings and result.load == @tests.load
   claim result.heat == @tests.heat and result.is_opened == @is_opened
   claim if @pots is some(pots) {
-    result.pot is some(pot) and pot.blend == pots.blends[place] and pot.heat == pots.heat
+    result.pot is some(pot) and pot.blend == pots.blends[index] and pot.heat == pots.heat
   } else {
     result.pot is none
   }
 
   var played = @tests
-  if @pots is some(pots) { _ = played.commit(pots.recipe(place)) }
+  if @pots is some(pots) { _ = played.commit(pots.recipe(index)) }
   if @is_opened { played.open_kiln() }
   played
 }

@@ -22,15 +22,15 @@ test "a set is played as three single games would be, if they kept in step" (ste
   for step in List.filled(each(0, 3, 4), Step.fill_and_fire(blend.even)) + steps {
     for move in moves_for(step, played.tests) {
       played.play(move)
-      for place, edit single in singles {
+      for index, edit single in singles {
         match move {
           :commit_set(pots) =>
-            _ = single.commit(Recipe { blend: pots.blends[place], heat: pots.heat })
+            _ = single.commit(Recipe { blend: pots.blends[index], heat: pots.heat })
           :commit_pot(_) => {}
           else => move.make(edit single)
         }
 
-        expect played.game_for(Place(place)) == single
+        expect played.game_for(BowlIndex(index)) == single
       }
 
       expect json.try_decode<SetGame>(json.encode(played)) == played

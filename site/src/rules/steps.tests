@@ -32,7 +32,7 @@ fn press_undo(edit steps: Steps, edit played: Game) {
   if steps.take_last() is some(move) { play(edit steps, edit played, move) }
 }
 
-// Undo as the ticket tells it. Each step is the game before it and the game after it.
+// Undo as README.md tells it. Each step is the game before it and the game after it.
 data Model { played: Game = Game(), steps: List<(Game, Game)> = [] }
 
 fn Model.look(edit self) {

@@ -1,7 +1,7 @@
 // The bowl that the potter left, or the three of a set.
 import ../desk
 import ../potter
-import ../rules/recipe { Place }
+import ../rules/recipe { BowlIndex }
 import ../studio
 import ./pieces { PotPicture, set_width }
 
@@ -25,8 +25,8 @@ pub view Bowls() {
           type="radio"
           name="bowl"
           aria-label="The {known.bowl.surface.name} bowl"
-          checked={studio.place == i}
-          on.change={studio.choose_bowl(Place(i))}
+          checked={studio.bowl_index == i}
+          on.change={studio.choose_bowl(BowlIndex(i))}
         />
         <PotPicture look={known.bowl} pattern={known.bowl_pattern} width={set_width}/>
         <span class="finish-name">{known.bowl.name()}</span>

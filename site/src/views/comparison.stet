@@ -45,11 +45,12 @@ fn along_gauge(offset: Int) -> F64 {
   50.0 + (F64(offset) / F64(gauge_reach)).clamp(-1.0, 1.0) * 50.0
 }
 
-// The color of a gauge at an offset from its middle.
+// The color of a gauge at an offset from its middle, in points of likeness. For color and depth,
+// that's how a piece would look if its needle stood there.
 fn swatch(feature: Feature, bowl: Finish, offset: Int) -> Color {
   match feature {
-    :color => color.tint_at((bowl.hue + offset * 5 / 2).clamp(0, 2000)).rich
-    :depth => color.tint_at(bowl.hue).at_depth(F64(bowl.depth) + F64(offset) * 0.6)
+    :color => color.tint_at((bowl.hue + finish.hue_difference(offset)).clamp(0, 2000)).rich
+    :depth => color.tint_at(bowl.hue).at_depth(F64(bowl.depth) + finish.depth_difference(offset))
     :melt =>
       color.hex(0x6f6a66).toward(color.hex(0xff8a2a), F64(offset) / F64(gauge_reach) / 2.0 + 0.5)
   }

@@ -25,7 +25,7 @@ pub view Ending() {
     <tabs.Panel id="ending">
       match @sight {
         :kiln => <Opening/>
-        :map => <HiddenMap bowls={studio.answers} place={studio.place} pot={pot}/>
+        :map => <HiddenMap bowls={studio.answers} index={studio.bowl_index} pot={pot}/>
       }
     </tabs.Panel>
     <footer>

@@ -9,14 +9,14 @@ import ../paint/canvas
 import ../rules/blend { Blend }
 import ../rules/game { Piece }
 import ../rules/puzzle { Puzzle }
-import ../rules/recipe { Heat, Place, Recipe }
+import ../rules/recipe { Heat, BowlIndex, Recipe }
 import ../studio
 import ./heat_dial { HeatDial }
 
 const terrain_width = 1050
 
 // A set's bowls share a glaze and a heat, so choosing another changes only the marks.
-pub view HiddenMap(bowls: [Puzzle], place: Place, pot: Piece) {
+pub view HiddenMap(bowls: [Puzzle], index: BowlIndex, pot: Piece) {
   var heat = bowls[0].secret.heat
   var painted: Heat? = none
 
@@ -26,7 +26,7 @@ pub view HiddenMap(bowls: [Puzzle], place: Place, pot: Piece) {
   // The finger that came down in the triangle, until it lifts. Any other may be scrolling.
   var finger: Int? = none
   live read_out: Blend? = if @probed is none { hand.hovered } else { @probed }
-  live shown = answer.at_heat(@heat, bowls, place, studio.tiles, pot)
+  live shown = answer.at_heat(@heat, bowls, index, studio.tiles, pot)
 
   task repaint {
     restart on @heat
@@ -76,7 +76,7 @@ pub view HiddenMap(bowls: [Puzzle], place: Place, pot: Piece) {
   }
 
   fn press_key(event: KeyEvent) {
-    from = @read_out else bowls[place].secret.blend
+    from = @read_out else bowls[index].secret.blend
     if hand.follow_arrow(event, from) is some(next) { @probed = next }
   }
 

@@ -215,7 +215,7 @@ test "a set's map stars all her blends, and has the chosen bowl's twins and ring
   tab.click("The hidden map")
   wait(1s)
   expect tab.is_checked("1210 °C")
-  for (surface, place, ringed, twin_count) in [
+  for (surface, index, ringed, twin_count) in [
     ("glossy", 0, 1, 108), ("runny", 1, 0, 99), ("crystalline", 2, 2, 110),
   ] {
     choose(tab, surface)
@@ -224,7 +224,7 @@ test "a set's map stars all her blends, and has the chosen bowl's twins and ring
     for i, mix in her_set {
       expect color_near(tab, mark_layer, mix) == gold
       expect is_ringed(tab, mix) == (i == ringed)
-      expect is_outlined(tab, mix) == (i == place)
+      expect is_outlined(tab, mix) == (i == index)
     }
   }
 

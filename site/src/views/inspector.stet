@@ -34,7 +34,7 @@ pub view Inspector(tile: Piece) {
     if desk.is_set {
       <ul class="likenesses" aria-label="Its likeness to each bowl">
         for i, known in potter.known key i {
-          <li class.chosen={studio.place == i}>
+          <li class.chosen={studio.bowl_index == i}>
             "{known.bowl.surface.name} " <b>"{tile.finish.likeness(known.bowl)}%"</b>
           </li>
         }

@@ -9,7 +9,7 @@ import ../rules/recipe { Heat }
 
 with test_tabs
 
-const pot_places = css(".big-kiln .pot")
+const pot_figures = css(".big-kiln .pot")
 
 // The part of a screen that's below `top`.
 fn screen_of(width: Int, height: Int, top: F64 = 0.0) -> BoundingBox {
@@ -32,7 +32,7 @@ fn open_without_a_jump(tab: BrowserTab, pots: Int, screen: BoundingBox) {
   tab.click("Open the kiln")
   was = tab.bounding_box(css("#big-kiln"))
   wait(5s)
-  expect are_in_view(tab, pot_places, pots, screen) and are_in_view(tab, css(".score"), 1, screen)
+  expect are_in_view(tab, pot_figures, pots, screen) and are_in_view(tab, css(".score"), 1, screen)
   expect (tab.bounding_box(css("#big-kiln")).y - was.y).abs() <= 60.0
 }
 
@@ -91,9 +91,9 @@ test "the pots and the score are on the screen of a phone that's held either way
   expect are_in_view(tab, "Open the kiln", 1, screen)
   tab.tap("Open the kiln")
   wait(1s)
-  expect are_in_view(tab, pot_places, pots, screen)
+  expect are_in_view(tab, pot_figures, pots, screen)
   wait(4s)
-  expect are_in_view(tab, pot_places, pots, screen) and are_in_view(tab, css(".score"), 1, screen)
+  expect are_in_view(tab, pot_figures, pots, screen) and are_in_view(tab, css(".score"), 1, screen)
 }
 
 test "on any phone, however it was scrolled, the pots stay in view until the score joins them" {
@@ -128,9 +128,9 @@ test "on any phone, however it was scrolled, the pots stay in view until the sco
   tab.tap("Open the kiln")
   for _ in 0..10 {
     wait(300ms)
-    expect are_in_view(tab, pot_places, pots, screen)
+    expect are_in_view(tab, pot_figures, pots, screen)
   }
 
   expect are_in_view(tab, css(".score"), 1, screen)
-  expect tab.bounding_boxes(pot_places).all(pot => pot.width >= 50.0)
+  expect tab.bounding_boxes(pot_figures).all(pot => pot.width >= 50.0)
 }

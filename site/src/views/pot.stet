@@ -4,7 +4,7 @@ import widgets/dialog
 import ../desk
 import ../potter
 import ../rules/finish { Finish }
-import ../rules/recipe { Place, Pots, Recipe }
+import ../rules/recipe { BowlIndex, Pots, Recipe }
 import ../studio
 import ./comparison { Comparison }
 import ./heat_dial { HeatDial }
@@ -35,8 +35,8 @@ pub view PotChoice() {
     <h2>{desk.current.pots_title()}</h2>
     if desk.is_set {
       for i, known in potter.known key i {
-        mixed = studio.mixed_pots.recipe(Place(i))
-        <SetPot place={Place(i)} bowl={known.bowl} recipe={mixed}>
+        mixed = studio.mixed_pots.recipe(BowlIndex(i))
+        <SetPot index={BowlIndex(i)} bowl={known.bowl} recipe={mixed}>
           <Hint recipe={mixed} bowl={known.bowl}/>
         </SetPot>
       }
@@ -63,8 +63,8 @@ view Hint(recipe: Recipe, bowl: Finish) {
   </p>
 }
 
-view SetPot(place: Place, bowl: Finish, recipe: Recipe, children: view()) {
-  <div class="set-pot" class.chosen={studio.place == place}>
+view SetPot(index: BowlIndex, bowl: Finish, recipe: Recipe, children: view()) {
+  <div class="set-pot" class.chosen={studio.bowl_index == index}>
     <h3>"For {studio.name_of(bowl)}"</h3>
     <p class="recipe">{recipe.label()}</p>
     children()
@@ -108,14 +108,14 @@ pub view SetReport() {
   <section class="panel" aria-label={desk.current.pots_title()}>
     <h2>{desk.current.pots_title()}</h2>
     for i, known in potter.known key i {
-      committed = desk.game_for(desk.current, Place(i)).pot else continue
-      <SetPot place={Place(i)} bowl={known.bowl} recipe={committed}>
+      committed = desk.game_for(desk.current, BowlIndex(i)).pot else continue
+      <SetPot index={BowlIndex(i)} bowl={known.bowl} recipe={committed}>
         if not studio.is_opening and known.pot is some(pot) and known.score() is some(score) {
           <p class="result">
             "It’s " <i>{pot.finish.name()}</i> ", a {finish.kinship_for(score).name} at "
             <b>"{score}%"</b>
           </p>
-          if studio.place == i { <Comparison look={pot.finish}/> }
+          if studio.bowl_index == i { <Comparison look={pot.finish}/> }
         }
       </SetPot>
     }

@@ -9,7 +9,7 @@ pub view Rack() {
   <section class="rack" aria-label="Fired tiles">
     for index in 0..firing_count {
       if studio.shelves.get(index) is some(tiles) {
-        <Shelf tiles={tiles} heat={studio.progress.firings[index].heat} place={index + 1}/>
+        <Shelf tiles={tiles} heat={studio.progress.firings[index].heat} firing_number={index + 1}/>
       } else {
         <div class="shelf unused">
           <h3>"Firing {index + 1}"</h3>
@@ -22,9 +22,9 @@ pub view Rack() {
   </section>
 }
 
-view Shelf(tiles: [Piece], heat: Heat, place: Int) {
+view Shelf(tiles: [Piece], heat: Heat, firing_number: Int) {
   <div class="shelf">
-    <h3>"Firing {place} " <span class="heat-{heat.name}">{heat.label()}</span></h3>
+    <h3>"Firing {firing_number} " <span class="heat-{heat.name}">{heat.label()}</span></h3>
     <ol>
       for i, tile in tiles key i { <li><FiredTile tile={tile}/></li> }
     </ol>

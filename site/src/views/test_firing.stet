@@ -18,11 +18,11 @@ pub view TestFiring() {
       </button>
     </header>
     <ol class="load">
-      for slot in 0..tiles_per_firing {
+      for slot in 1..=tiles_per_firing {
         <li>
           // With the key, a tile that slides in is a new button, so Stet keeps the rest of a double
           // click from it.
-          if @load.get(slot) is some(mix) { <RawTile key={mix} mix={mix} place={slot + 1}/> }
+          if @load.get(slot - 1) is some(mix) { <RawTile key={mix} mix={mix} slot={slot}/> }
         </li>
       }
     </ol>
@@ -55,7 +55,7 @@ pub view TestFiring() {
   </section>
 }
 
-view RawTile(mix: Blend, place: Int) {
+view RawTile(mix: Blend, slot: Int) {
   var has_settled = false
 
   // A click that comes a second after another counts, even on a system that calls that a double.
@@ -64,21 +64,21 @@ view RawTile(mix: Blend, place: Int) {
     @has_settled = true
   }
 
-  // The focus goes to the tile that takes this one's place.
+  // The focus goes to the tile that takes this one's slot.
   fn remove() {
     studio.remove_tile(mix)
-    if place <= studio.progress.load.size { Window.focus("raw-tile-{place}") }
+    if slot <= studio.progress.load.size { Window.focus("raw-tile-{slot}") }
   }
 
   <button
-    id="raw-tile-{place}"
+    id="raw-tile-{slot}"
     class="plain raw-tile"
-    aria-label="Remove tile {place}, {mix.label()}"
+    aria-label="Remove tile {slot}, {mix.label()}"
     data-allow-double-press={if @has_settled { some("") } else { none }}
     disabled={studio.is_firing}
     on.click={remove()}
   >
-    <b>"{place}"</b>
+    <b>"{slot}"</b>
     <Shares mix={mix}/>
     <Icon name={icons.x}/>
   </button>

@@ -70,7 +70,7 @@ test "a fill keeps a blend that's only been fired at another heat" {
     == ["A 63 · B 18 · C 19 at 1270 °C", "A sister to the bowl, at 79%"]
 }
 
-fn tile_in(place: Int) -> Text { css(".load li:nth-child({place}) button") }
+fn tile_in(slot: Int) -> Text { css(".load li:nth-child({slot}) button") }
 
 test "a double click removes one tile, and a click a second later removes the next" {
   tab = open_studio()
@@ -88,17 +88,17 @@ test "a double click removes one tile, and a click a second later removes the ne
 
 type Way = click | double_click | tap | double_tap | enter | space
 
-fn press_tile(tab: BrowserTab, way: Way, place: Int) {
+fn press_tile(tab: BrowserTab, way: Way, slot: Int) {
   match way {
-    :click => tab.click(tile_in(place))
-    :double_click => tab.double_click(tile_in(place))
-    :tap => tab.tap(tile_in(place))
+    :click => tab.click(tile_in(slot))
+    :double_click => tab.double_click(tile_in(slot))
+    :tap => tab.tap(tile_in(slot))
     :double_tap => for _ in 0..2 {
-      tab.finger_down(css(".load li:nth-child({place})"), 20.0, 30.0)
+      tab.finger_down(css(".load li:nth-child({slot})"), 20.0, 30.0)
       tab.finger_up()
       wait(150ms)
     }
-    :enter | :space => tab.press_in(tile_in(place), way.name)
+    :enter | :space => tab.press_in(tile_in(slot), way.name)
   }
 }
 
@@ -113,14 +113,14 @@ fn check_presses(presses: [(Way, Int)]) {
       last_pointed = none
     }
 
-    place = min(wanted, left.size)
+    slot = min(wanted, left.size)
     if way is not :enter | :space {
-      if last_pointed == place { wait(1s) }
-      last_pointed = place
+      if last_pointed == slot { wait(1s) }
+      last_pointed = slot
     }
 
-    press_tile(tab, way, place)
-    left.remove(place - 1)
+    press_tile(tab, way, slot)
+    left.remove(slot - 1)
     expect load_shown(tab) == left
   }
 }
