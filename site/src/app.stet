@@ -48,12 +48,12 @@ view Page() {
       </div>
       <div class="bench" tabindex="-1">
         <Advice/>
-        if studio.progress.pot is none { <Chart/><Mixer/> } else { <Ending/> }
+        if desk.progress.pot is none { <Chart/><Mixer/> } else { <Ending/> }
       </div>
       <div class="kiln-side">
-        if studio.progress.pot is some(chosen) {
+        if desk.progress.pot is some(chosen) {
           if desk.is_set { <SetReport/> } else { <PotReport chosen={chosen}/> }
-        } else if studio.stage == :choosing {
+        } else if desk.stage == :choosing {
           <PotChoice/>
         } else {
           <TestFiring/>

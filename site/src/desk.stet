@@ -49,6 +49,8 @@ pub live bowls = @saved_bowls.value
 pub live sets = @saved_sets.value
 pub live current: Challenge = in_address() else last_played()
 pub live is_set = @current is :set(_)
+pub live progress = progress_of(@current)
+pub live stage = @progress.stage()
 
 // Whether this tab has a move that isn't saved, in any bowl or set.
 pub live has_unsaved = @saved_bowls.has_failed or @saved_sets.has_failed

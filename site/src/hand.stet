@@ -6,6 +6,7 @@ import ./chart/gesture { Gesture }
 import ./chart/layout
 import ./chart/scene { Scene }
 import ./desk
+import ./kiln
 import ./rules/blend { Blend }
 import ./rules/point { Point }
 import ./studio
@@ -18,14 +19,14 @@ pub var hovered: Blend? = none
 // The load as it would be if the pointer were let go now.
 live load = match @held?.grip {
   some(:raw_tile(lifted)) =>
-    studio.progress.load.map(it => if it == lifted { studio.mix } else { it })
-  else => studio.progress.load
+    desk.progress.load.map(it => if it == lifted { studio.mix } else { it })
+  else => desk.progress.load
 }
 
 // What the chart draws, which is also what a press lands on.
 pub live shown = Scene {
   tiles: studio.tiles,
-  heat: studio.progress.heat,
+  heat: desk.progress.heat,
   load: @load,
   mix: studio.mix,
   in_hand: studio.tile_in_hand,
@@ -42,7 +43,7 @@ task let_go {
 
 pub fn press(event: PointerEvent) {
   place = place_of(event)
-  if event.button != 0 or @held is not none or studio.is_firing { return }
+  if event.button != 0 or @held is not none or kiln.is_firing { return }
   if not place.is_on_chart(slack: slack) { return }
 
   grip = gesture.grip_at(place, @shown, event.touch)
@@ -117,8 +118,8 @@ pub fn press_key(event: KeyEvent) {
 }
 
 fn load_tile() {
-  if studio.stage != :testing { return }
-  if studio.progress.has_room() { studio.add_tile(studio.mix) } else { say_kiln_is_full() }
+  if desk.stage != :testing { return }
+  if desk.progress.has_room() { studio.add_tile(studio.mix) } else { say_kiln_is_full() }
 }
 
 // It isn't said again while it's still showing.

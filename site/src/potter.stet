@@ -1,11 +1,11 @@
 // The only part of the page that knows the answers, as package.stet requires. It gives out nothing
 // but the clues that a saved game has earned.
 import ./desk
+import ./rules/book { Book }
 import ./rules/challenge { Challenge }
 import ./rules/clues { Clues }
 import ./rules/puzzle { BowlNumber, Puzzle }
 import ./rules/puzzle_set { PuzzleSet, SetNumber }
-import ./rules/book { Book }
 
 type Mystery = bowl(BowlNumber, Puzzle) | set(SetNumber, PuzzleSet)
 

@@ -1,5 +1,6 @@
 // A line above the chart that says what to do next.
 import ../desk
+import ../kiln
 import ../potter
 import ../rules/finish { Likeness }
 import ../rules/game { Piece }
@@ -8,10 +9,10 @@ import ../studio
 pub view Advice() { <p class="advice" role="status">{advice()}</p> }
 
 fn advice() -> Text {
-  if studio.is_firing { return "The kiln is climbing…" }
+  if kiln.is_firing { return "The kiln is climbing…" }
   if desk.is_set and studio.score is some(score) { return set_verdict(score) }
   if studio.judged_pot is some(pot) { return verdict(pot) }
-  match studio.stage {
+  match desk.stage {
     :testing => testing_advice()
     :choosing if desk.is_set =>
       "The tiles are used up. Set the mix for {studio.name_of(studio.bowl)}, and then check the "
@@ -23,7 +24,7 @@ fn advice() -> Text {
 }
 
 fn testing_advice() -> Text {
-  if not studio.progress.has_room() { return "The kiln is full. Choose a heat, and fire it." }
+  if not desk.progress.has_room() { return "The kiln is full. Choose a heat, and fire it." }
   if studio.tiles.is_empty() {
     return "Pick six blends on the chart. Spread them wide, to learn how the colors lie."
   }

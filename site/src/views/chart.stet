@@ -3,6 +3,7 @@ import browser
 import ../chart/marks
 import ../chart/scene
 import ../chart/slate
+import ../desk
 import ../hand
 import ../paint/canvas
 import ../rules/finish { Surface }
@@ -51,7 +52,7 @@ view Key() {
         {surface.name}
       </li>
     }
-    <li><b class="chip"></b>"{studio.progress.heat.label()}, on top"</li>
+    <li><b class="chip"></b>"{desk.progress.heat.label()}, on top"</li>
     <li><b class="chip other"></b>"other heats, smaller"</li>
     <li><b class="ring"></b>"your mix"</li>
   </ul>

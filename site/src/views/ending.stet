@@ -3,6 +3,7 @@ import browser
 import widgets/tabs
 import widgets/toasts
 import ../desk
+import ../kiln
 import ../potter
 import ../rules/report
 import ../studio
@@ -16,8 +17,8 @@ pub view Ending() {
 
   // The verdict and her recipe appear above the kiln, and may push it off the screen.
   task keep_kiln_in_view {
-    await until studio.is_opening
-    await until not studio.is_opening
+    await until kiln.is_opening
+    await until not kiln.is_opening
     Window.scroll_into_view("opening")
   }
 

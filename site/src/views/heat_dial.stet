@@ -1,9 +1,9 @@
 // The five heats to choose from, for a test firing, the pot or the hidden map.
+import ../kiln
 import ../rules/recipe { Heat }
-import ../studio
 
 pub view HeatDial(chosen: Heat, on.choose: Heat) {
-  <fieldset class="heats" disabled={studio.is_firing}>
+  <fieldset class="heats" disabled={kiln.is_firing}>
     <legend class="sr-only">"Heat"</legend>
     for heat in Heat.all {
       <label class="heat-{heat.name}">

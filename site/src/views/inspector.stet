@@ -1,5 +1,6 @@
 // One fired tile, held up to the bowl.
 import ../desk
+import ../kiln
 import ../potter
 import ../rules/game { Piece }
 import ../studio
@@ -20,12 +21,8 @@ pub view Inspector(tile: Piece) {
           <b>"{studio.likeness_of(tile)}%"</b> " "
           <Dots kinship={@kinship}/>
         </p>
-        if studio.progress.pot is none {
-          <button
-            class="small"
-            disabled={studio.is_firing}
-            on.click={studio.use_recipe(tile.recipe)}
-          >
+        if desk.progress.pot is none {
+          <button class="small" disabled={kiln.is_firing} on.click={studio.use_recipe(tile.recipe)}>
             "Use this recipe"
           </button>
         }

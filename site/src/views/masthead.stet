@@ -1,9 +1,9 @@
 // The page's title, and what can be reached from anywhere.
 import icons { Icon }
 import ../desk
+import ../rules/book { Book }
 import ./collection { Collection }
 import ./help { Help }
-import ../rules/book { Book }
 
 pub view Masthead() {
   var shows_help = false

@@ -2,31 +2,32 @@
 import browser
 import math { pi }
 import ../desk
+import ../kiln { opening_time, pot_firing_time }
 import ../paint/brickwork
 import ../paint/canvas
 import ../potter
 import ../rules/finish
-import ../studio { opening_time, pot_firing_time }
+import ../studio
 import ./pieces { PotPicture, set_width }
 
 pub view Opening() {
   task animate {
-    restart on studio.is_firing, studio.is_opening, studio.stage
+    restart on kiln.is_firing, kiln.is_opening, desk.stage
 
     await next_draw()
     pen = document.element("canvas#big-kiln").get_context("2d") else return
-    if studio.is_firing {
+    if kiln.is_firing {
       // On a phone, the button that started this is a screen further down.
       Window.scroll_into_view("opening")
       await play(pen, pot_firing_time, part => ((part * pi).sin(), 0.0))
     }
 
-    if studio.is_opening {
+    if kiln.is_opening {
       Window.scroll_into_view("opening")
       await play(pen, opening_time, part => (0.0, part))
     }
 
-    draw(pen, 0.0, if studio.stage == :opened { 1.0 } else { 0.0 })
+    draw(pen, 0.0, if desk.stage == :opened { 1.0 } else { 0.0 })
   }
 
   <div id="opening">
@@ -54,9 +55,9 @@ pub view Opening() {
       } else {
         <button
           class="primary"
-          disabled={studio.is_firing or studio.is_opening}
-          autofocus={not studio.is_firing}
-          on.click={studio.open_kiln()}
+          disabled={kiln.is_firing or kiln.is_opening}
+          autofocus={not kiln.is_firing}
+          on.click={kiln.open()}
         >
           "Open the kiln"
         </button>
@@ -75,7 +76,7 @@ view Pairs() {
           <PotPicture look={pot.finish} pattern={pot.recipe.pattern()} width={set_width}/>
           <figcaption>
             "Yours"
-            if not studio.is_opening and known.score() is some(score) { " " <b>"{score}%"</b> }
+            if not kiln.is_opening and known.score() is some(score) { " " <b>"{score}%"</b> }
           </figcaption>
         </figure>
         <figure>

@@ -2,6 +2,7 @@
 import icons { Icon }
 import widgets/dialog
 import ../desk
+import ../kiln
 import ../potter
 import ../rules/finish { Finish }
 import ../rules/recipe { BowlIndex, Pots, Recipe }
@@ -10,7 +11,7 @@ import ./comparison { Comparison }
 import ./heat_dial { HeatDial }
 
 pub view PotChoice() {
-  live chosen = Recipe { blend: studio.mix, heat: studio.progress.heat }
+  live chosen = Recipe { blend: studio.mix, heat: desk.progress.heat }
 
   // An action outlasts its view, so the question has to be withdrawn if the player goes to another
   // bowl, or another tab commits the pot.
@@ -24,10 +25,10 @@ pub view PotChoice() {
 
     if desk.is_set {
       asked = studio.mixed_pots
-      if await is_sure_of_set(asked) { studio.fire_set(asked) }
+      if await is_sure_of_set(asked) { kiln.fire_pots(:commit_set(asked)) }
     } else {
       asked = @chosen
-      if await is_sure_of(asked) { studio.fire_pot(asked) }
+      if await is_sure_of(asked) { kiln.fire_pots(:commit_pot(asked)) }
     }
   }
 
@@ -44,7 +45,7 @@ pub view PotChoice() {
       <p class="recipe">{@chosen.label()}</p>
       <Hint recipe={@chosen} bowl={studio.bowl}/>
     }
-    <HeatDial chosen={studio.progress.heat} on.choose={studio.set_heat(value)}/>
+    <HeatDial chosen={desk.progress.heat} on.choose={studio.set_heat(value)}/>
     <button class="primary" on.click={ask_to_fire()}>
       <Icon name={icons.flame}/>
       if desk.is_set { "Glaze and fire the pots" } else { "Glaze and fire the pot" }
@@ -110,7 +111,7 @@ pub view SetReport() {
     for i, known in potter.known key i {
       committed = desk.game_for(desk.current, BowlIndex(i)).pot else continue
       <SetPot index={BowlIndex(i)} bowl={known.bowl} recipe={committed}>
-        if not studio.is_opening and known.pot is some(pot) and known.score() is some(score) {
+        if not kiln.is_opening and known.pot is some(pot) and known.score() is some(score) {
           <p class="result">
             "It’s " <i>{pot.finish.name()}</i> ", a {finish.kinship_for(score).name} at "
             <b>"{score}%"</b>

@@ -1,4 +1,5 @@
 // The fired tiles, with a shelf for each firing.
+import ../desk
 import ../rules/game { Piece, firing_count, tiles_per_firing }
 import ../rules/recipe { Heat }
 import ../studio
@@ -9,7 +10,7 @@ pub view Rack() {
   <section class="rack" aria-label="Fired tiles">
     for index in 0..firing_count {
       if studio.shelves.get(index) is some(tiles) {
-        <Shelf tiles={tiles} heat={studio.progress.firings[index].heat} firing_number={index + 1}/>
+        <Shelf tiles={tiles} heat={desk.progress.firings[index].heat} firing_number={index + 1}/>
       } else {
         <div class="shelf unused">
           <h3>"Firing {index + 1}"</h3>

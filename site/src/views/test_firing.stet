@@ -1,5 +1,7 @@
 // A test firing's panel: the tiles that are loaded, the heat, and the button that fires them.
 import icons { Icon }
+import ../desk
+import ../kiln
 import ../rules/blend { Blend }
 import ../rules/game { firing_count, tiles_per_firing }
 import ../studio
@@ -7,12 +9,12 @@ import ./heat_dial { HeatDial }
 import ./pieces { Shares }
 
 pub view TestFiring() {
-  live load = studio.progress.load
+  live load = desk.progress.load
   live missing = tiles_per_firing - @load.size
 
-  <section class="panel" class.hot={studio.is_firing} aria-label="The kiln" tabindex="-1">
+  <section class="panel" class.hot={kiln.is_firing} aria-label="The kiln" tabindex="-1">
     <header>
-      <h2>"Firing {studio.progress.firings.size + 1} of {firing_count}"</h2>
+      <h2>"Firing {desk.progress.firings.size + 1} of {firing_count}"</h2>
       <button class="small" disabled={not studio.can_undo} on.click={studio.undo()}>
         <Icon name={icons.undo_2}/>"Undo"
       </button>
@@ -37,19 +39,15 @@ pub view TestFiring() {
         <Icon name={icons.circle_dot_dashed}/>"Fill around it"
       </button>
     </div>
-    <HeatDial chosen={studio.progress.heat} on.choose={studio.set_heat(value)}/>
-    <button
-      class="primary"
-      disabled={@missing > 0 or studio.is_firing}
-      on.click={studio.fire_load()}
-    >
+    <HeatDial chosen={desk.progress.heat} on.choose={studio.set_heat(value)}/>
+    <button class="primary" disabled={@missing > 0 or kiln.is_firing} on.click={kiln.fire_load()}>
       <Icon name={icons.flame}/>
-      if studio.is_firing {
+      if kiln.is_firing {
         "Firing…"
       } else if @missing > 0 {
         "Load {@missing.with_noun("more tile", "more tiles")}"
       } else {
-        "Fire at {studio.progress.heat.label()}"
+        "Fire at {desk.progress.heat.label()}"
       }
     </button>
   </section>
@@ -67,7 +65,7 @@ view RawTile(mix: Blend, slot: Int) {
   // The focus goes to the tile that takes this one's slot.
   fn remove() {
     studio.remove_tile(mix)
-    if slot <= studio.progress.load.size { Window.focus("raw-tile-{slot}") }
+    if slot <= desk.progress.load.size { Window.focus("raw-tile-{slot}") }
   }
 
   <button
@@ -75,7 +73,7 @@ view RawTile(mix: Blend, slot: Int) {
     class="plain raw-tile"
     aria-label="Remove tile {slot}, {mix.label()}"
     data-allow-double-press={if @has_settled { some("") } else { none }}
-    disabled={studio.is_firing}
+    disabled={kiln.is_firing}
     on.click={remove()}
   >
     <b>"{slot}"</b>
