@@ -6,5 +6,7 @@ limits site
   // A puzzle holds its answer, so the rest of the page gets one only once the kiln is open.
   only site/src/potter may use site/src/rules/puzzle.Puzzle.numbered
   only site/src/potter may use site/src/rules/puzzle_set.PuzzleSet.numbered
+  // These clues don't wait for the kiln's door, as the open game's verdict has to.
+  only site/src/views/collection may use site/src/potter.known_about
 
 ui site/

@@ -7,6 +7,7 @@ import ./chart/layout
 import ./chart/scene { Scene }
 import ./desk
 import ./kiln
+import ./potter
 import ./rules/blend { Blend }
 import ./rules/point { Point }
 import ./studio
@@ -25,7 +26,7 @@ live load = match @held?.grip {
 
 // What the chart draws, which is also what a press lands on.
 pub live shown = Scene {
-  tiles: studio.tiles,
+  tiles: potter.tiles,
   heat: desk.progress.heat,
   load: @load,
   mix: studio.mix,

@@ -4,12 +4,11 @@ import ./kiln
 import ./mixes
 import ./potter
 import ./rules/blend { Blend }
-import ./rules/clues
-import ./rules/finish { Finish, Kinship }
+import ./rules/finish { Kinship }
 import ./rules/game { Piece, tiles_per_firing }
 import ./rules/move { Move }
-import ./rules/puzzle { Puzzle }
 import ./rules/recipe { Heat, BowlIndex, Pots, Recipe }
+import ./rules/target { Target }
 
 // Which of a set's bowls is chosen. All that's said below of a bowl, its mix or its pot is about
 // that one.
@@ -34,36 +33,17 @@ fn all_mixes() -> [Blend; 3] {
 // The recipe of the tile that the player has picked up to look at.
 var picked: Recipe? = none
 
-pub live known = potter.known[@bowl_index]
-pub live bowl = @known.bowl
-pub live tiles = @known.tiles
-pub live shelves = @tiles.chunks(tiles_per_firing).list()
-pub live pot = @known.pot
+pub live target = potter.targets[@bowl_index]
+pub live shelves = potter.tiles.chunks(tiles_per_firing).list()
 pub live can_undo = desk.can_undo and not kiln.is_firing
-
-// The verdict and the secret are held back until the last brick of the door is out.
-pub live judged_pot: Piece? = if kiln.is_opening { none } else { @pot }
-
-pub live answers: List<Puzzle> = if kiln.is_opening {
-  []
-} else {
-  potter.known.filter_map(it => it.answer)
-}
-
-pub live answer: Puzzle? = @answers.get(@bowl_index)
-
-pub live score: finish.Likeness? = if kiln.is_opening {
-  none
-} else {
-  clues.lowest_score(potter.known)
-}
 
 // Until another is picked up, the tile in hand is the best of the latest firing, or the best of
 // them all when the firings are over.
-pub live tile_in_hand: Piece? = @tiles.last_where(tile => @picked == tile.recipe) else best_tile()
+pub live tile_in_hand: Piece? =
+  potter.tiles.last_where(tile => @picked == tile.recipe) else best_tile()
 
 fn best_tile() -> Piece? {
-  if desk.stage != :testing { return @tiles.max_by(tile => likeness_of(tile)) }
+  if desk.stage != :testing { return potter.tiles.max_by(tile => likeness_of(tile)) }
   latest = try @shelves.last()
   latest.max_by(tile => likeness_of(tile))
 }
@@ -72,16 +52,18 @@ task clear_table {
   restart on desk.current
 
   @chosen_index = 0
-  for i in 0..potter.known.size { @settled_mixes[i] = mixes.recall(desk.current, BowlIndex(i)) }
+  for i in 0..potter.targets.size { @settled_mixes[i] = mixes.recall(desk.current, BowlIndex(i)) }
   @dragged_mix = none
   @picked = none
 }
 
-pub fn name_of(hers: Finish) -> Text {
-  if desk.is_set { "the {hers.surface.name} bowl" } else { "the bowl" }
+pub fn is_chosen(bowl: Target) -> Bool { bowl.index == @bowl_index }
+
+pub fn name_of(bowl: Target) -> Text {
+  if desk.is_set { "the {bowl.look.surface.name} bowl" } else { "the bowl" }
 }
 
-pub fn likeness_of(piece: Piece) -> finish.Likeness { piece.finish.likeness(@bowl) }
+pub fn likeness_of(piece: Piece) -> finish.Likeness { piece.finish.likeness(@target.look) }
 
 pub fn kinship_of(piece: Piece) -> Kinship { finish.kinship_for(likeness_of(piece)) }
 

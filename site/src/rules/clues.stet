@@ -41,6 +41,9 @@ pub fn of_set(mystery: PuzzleSet, played: SetGame) -> List<Clues> {
   List.filled_by(3, index => of(mystery.bowls[index], played.game_for(index)))
 }
 
+// A set's bowls share their tiles, so the first one's clues have them all.
+pub fn fired_tiles(known: [Clues]) -> [Piece] { known[0].tiles }
+
 // The pot's likeness to its bowl.
 pub fn Clues.score(self) -> Likeness? { @pot.map(pot => pot.finish.likeness(@bowl)) }
 

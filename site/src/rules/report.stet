@@ -7,7 +7,7 @@ import ./game { tiles_per_firing }
 pub fn write(played: Challenge, known: [Clues]) -> Text? {
   kinship = finish.kinship_for(try clues.lowest_score(known))
   var lines: List<Text> = ["Three Buckets of Glaze, {played.noun()} no. {played.number()}"]
-  for firing in known[0].tiles.chunks(tiles_per_firing) {
+  for firing in clues.fired_tiles(known).chunks(tiles_per_firing) {
     lines.push(firing.map(tile => square(tile.finish, known)).join(""))
   }
 

@@ -3,19 +3,20 @@ import ../desk
 import ../kiln
 import ../potter
 import ../rules/finish { Likeness }
-import ../rules/game { Piece }
 import ../studio
 
 pub view Advice() { <p class="advice" role="status">{advice()}</p> }
 
 fn advice() -> Text {
   if kiln.is_firing { return "The kiln is climbing…" }
-  if desk.is_set and studio.score is some(score) { return set_verdict(score) }
-  if studio.judged_pot is some(pot) { return verdict(pot) }
+  if potter.score is some(score) {
+    return if desk.is_set { set_verdict(score) } else { bowl_verdict(score) }
+  }
+
   match desk.stage {
     :testing => testing_advice()
     :choosing if desk.is_set =>
-      "The tiles are used up. Set the mix for {studio.name_of(studio.bowl)}, and then check the "
+      "The tiles are used up. Set the mix for {studio.name_of(studio.target)}, and then check the "
         + "other two. One heat fires them all."
     :choosing => "The tiles are used up. Choose a blend and a heat for your one pot."
     :sealed => "The kiln has cooled. There’s nothing left to do but look."
@@ -25,29 +26,29 @@ fn advice() -> Text {
 
 fn testing_advice() -> Text {
   if not desk.progress.has_room() { return "The kiln is full. Choose a heat, and fire it." }
-  if studio.tiles.is_empty() {
+  if potter.tiles.is_empty() {
     return "Pick six blends on the chart. Spread them wide, to learn how the colors lie."
   }
 
-  if studio.tiles.any(tile => studio.kinship_of(tile) == :twin) {
+  if potter.tiles.any(tile => studio.kinship_of(tile) == :twin) {
     if desk.is_set {
-      return "You’ve fired a twin of {studio.name_of(studio.bowl)}! "
+      return "You’ve fired a twin of {studio.name_of(studio.target)}! "
         + "Test close around it, or turn to the other two."
     }
 
     return "You’ve fired a twin! Test close around it, and see how near to perfect you can get."
   }
 
-  if studio.tiles.all(tile => tile.finish.surface == :chalky) {
+  if potter.tiles.all(tile => tile.finish.surface == :chalky) {
     return "Nothing has melted yet. Try more heat, or other blends."
   }
 
-  "Pick up each tile to compare it with {studio.name_of(studio.bowl)}, and then load six more."
+  "Pick up each tile to compare it with {studio.name_of(studio.target)}, and then load six more."
 }
 
-fn verdict(pot: Piece) -> Text {
-  if studio.answer?.secret == pot.recipe { return "A perfect twin. You’ve found her very recipe." }
-  match studio.kinship_of(pot) {
+fn bowl_verdict(score: Likeness) -> Text {
+  if potter.is_perfect { return "A perfect twin. You’ve found her very recipe." }
+  match finish.kinship_for(score) {
     :twin => "A twin! Even the potter would have to turn them over to tell which is hers."
     :sister => "A sister. Side by side they differ, but they belong on the same shelf."
     :cousin => "A cousin. There’s a family likeness, if the light is kind."
@@ -56,10 +57,7 @@ fn verdict(pot: Piece) -> Text {
 }
 
 fn set_verdict(score: Likeness) -> Text {
-  if potter.known.all(known => known.answer?.secret == known.pot?.recipe) {
-    return "Three perfect twins. You’ve found her very recipes."
-  }
-
+  if potter.is_perfect { return "Three perfect twins. You’ve found her very recipes." }
   match finish.kinship_for(score) {
     :twin => "The set is a twin! Even the potter couldn’t tell which three are hers."
     :sister => "The set is a sister. Side by side they differ, but all six belong on one shelf."

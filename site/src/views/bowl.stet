@@ -1,17 +1,18 @@
 // The bowl that the potter left, or the three of a set.
 import ../desk
 import ../potter
-import ../rules/recipe { BowlIndex }
 import ../studio
 import ./pieces { PotPicture, set_width }
 
 pub view Bowl() {
+  live bowl = studio.target
+
   <figure class="bowl">
-    <PotPicture look={studio.bowl} pattern={studio.known.bowl_pattern}/>
+    <PotPicture look={@bowl.look} pattern={@bowl.pattern}/>
     <figcaption>
       <small>"The potter’s bowl, no. {desk.current.number()}"</small>
-      <h2 class="finish-name">{studio.bowl.name()}</h2>
-      if studio.answer is some(answer) { <p class="secret">{answer.secret.label()}</p> }
+      <h2 class="finish-name">{@bowl.look.name()}</h2>
+      if @bowl.verdict is some(verdict) { <p class="secret">{verdict.her_recipe.label()}</p> }
     </figcaption>
   </figure>
 }
@@ -19,20 +20,20 @@ pub view Bowl() {
 pub view Bowls() {
   <fieldset class="bowls">
     <legend><small>"The potter’s set, no. {desk.current.number()}"</small></legend>
-    for i, known in potter.known key i {
+    for bowl in potter.targets key bowl.index {
       <label>
         <input
           type="radio"
           name="bowl"
-          aria-label="The {known.bowl.surface.name} bowl"
-          checked={studio.bowl_index == i}
-          on.change={studio.choose_bowl(BowlIndex(i))}
+          aria-label="The {bowl.look.surface.name} bowl"
+          checked={studio.is_chosen(bowl)}
+          on.change={studio.choose_bowl(bowl.index)}
         />
-        <PotPicture look={known.bowl} pattern={known.bowl_pattern} width={set_width}/>
-        <span class="finish-name">{known.bowl.name()}</span>
-        if studio.answers.get(i) is some(answer) {
+        <PotPicture look={bowl.look} pattern={bowl.pattern} width={set_width}/>
+        <span class="finish-name">{bowl.look.name()}</span>
+        if bowl.verdict is some(verdict) {
           <span class="secret">
-            {answer.secret.blend.label()}<br/>"at {answer.secret.heat.label()}"
+            {verdict.her_recipe.blend.label()}<br/>"at {verdict.her_recipe.heat.label()}"
           </span>
         }
       </label>

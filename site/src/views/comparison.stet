@@ -9,7 +9,7 @@ const gauge_reach = 70
 const swatch_count = 21
 
 pub view Comparison(look: Finish) {
-  live bowl = studio.bowl
+  live bowl = studio.target.look
 
   <dl class="comparison">
     for feature in Feature.all {
@@ -31,7 +31,8 @@ pub view Comparison(look: Finish) {
 
 view Gauge(feature: Feature, offset: Int?) {
   for i in 0..swatch_count {
-    paint = swatch(feature, studio.bowl, (i * 2 + 1 - swatch_count) * gauge_reach / swatch_count)
+    paint =
+      swatch(feature, studio.target.look, (i * 2 + 1 - swatch_count) * gauge_reach / swatch_count)
     <span style.background-color="rgb({paint.red} {paint.green} {paint.blue})"></span>
   }
   <i class="goal" style.width="{along_gauge(twin_offset) - along_gauge(-twin_offset)}%"></i>

@@ -5,7 +5,6 @@ import widgets/toasts
 import ../desk
 import ../kiln
 import ../potter
-import ../rules/report
 import ../studio
 import ./hidden_map { HiddenMap }
 import ./opening { Opening }
@@ -22,11 +21,11 @@ pub view Ending() {
     Window.scroll_into_view("opening")
   }
 
-  if studio.judged_pot is some(pot) {
+  if studio.target.verdict is some(verdict) {
     <tabs.Panel id="ending">
       match @sight {
         :kiln => <Opening/>
-        :map => <HiddenMap bowls={studio.answers} index={studio.bowl_index} pot={pot}/>
+        :map => <HiddenMap bowls={potter.puzzles} index={studio.bowl_index} pot={verdict.pot}/>
       }
     </tabs.Panel>
     <footer>
@@ -56,7 +55,7 @@ pub view Ending() {
 action copy_report() {
   skip if running
 
-  text = report.write(desk.current, potter.known) else return
+  text = potter.write_report() else return
   if await Clipboard.write("{text}\n{window.location.href}") {
     toasts.show("Copied, with a link to this {desk.current.noun()}.", kind: :success)
   } else {

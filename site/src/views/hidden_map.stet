@@ -6,6 +6,7 @@ import ../chart/layout
 import ../chart/terrain
 import ../hand
 import ../paint/canvas
+import ../potter
 import ../rules/blend { Blend }
 import ../rules/game { Piece }
 import ../rules/puzzle { Puzzle }
@@ -26,7 +27,7 @@ pub view HiddenMap(bowls: [Puzzle], index: BowlIndex, pot: Piece) {
   // The finger that came down in the triangle, until it lifts. Any other may be scrolling.
   var finger: Int? = none
   live read_out: Blend? = if @probed is none { hand.hovered } else { @probed }
-  live shown = answer.at_heat(@heat, bowls, index, studio.tiles, pot)
+  live shown = answer.at_heat(@heat, bowls, index, potter.tiles, pot)
 
   task repaint {
     restart on @heat
@@ -112,7 +113,7 @@ pub view HiddenMap(bowls: [Puzzle], index: BowlIndex, pot: Piece) {
       </p>
     </div>
     <ul class="key">
-      twin = if bowls.size > 1 { "{studio.bowl.surface.name} twin" } else { "twin" }
+      twin = if bowls.size > 1 { "{studio.target.look.surface.name} twin" } else { "twin" }
       <li>
         <b class="star">"★"</b>if bowls.size > 1 { "Her three blends" } else { "Her blend" }
       </li>

@@ -17,7 +17,7 @@ pub view Inspector(tile: Piece) {
         <h2 class="finish-name">{tile.finish.name()}</h2>
         <p class="recipe">{tile.recipe.label()}</p>
         <p class="kinship">
-          "A {@kinship.name} to {studio.name_of(studio.bowl)}, at "
+          "A {@kinship.name} to {studio.name_of(studio.target)}, at "
           <b>"{studio.likeness_of(tile)}%"</b> " "
           <Dots kinship={@kinship}/>
         </p>
@@ -30,9 +30,9 @@ pub view Inspector(tile: Piece) {
     </header>
     if desk.is_set {
       <ul class="likenesses" aria-label="Its likeness to each bowl">
-        for i, known in potter.known key i {
-          <li class.chosen={studio.bowl_index == i}>
-            "{known.bowl.surface.name} " <b>"{tile.finish.likeness(known.bowl)}%"</b>
+        for bowl in potter.targets key bowl.index {
+          <li class.chosen={studio.is_chosen(bowl)}>
+            "{bowl.look.surface.name} " <b>"{tile.finish.likeness(bowl.look)}%"</b>
           </li>
         }
       </ul>

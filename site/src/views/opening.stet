@@ -33,7 +33,7 @@ pub view Opening() {
   <div id="opening">
     <div class="big-kiln">
       <div class="chamber"></div>
-      if studio.pot is some(pot) {
+      if studio.target.pot_in_doorway is some(pot) {
         if desk.is_set {
           <Pairs/>
         } else {
@@ -43,7 +43,7 @@ pub view Opening() {
       <canvas id="big-kiln" width="1200" height="960" aria-hidden="true"></canvas>
     </div>
     <div class="outcome">
-      if studio.score is some(score) {
+      if potter.score is some(score) {
         <p class="score">
           <b>"{score}%"</b>
           if desk.is_set {
@@ -69,18 +69,18 @@ pub view Opening() {
 // A shelf for each of a set's pots, with her bowl beside it.
 view Pairs() {
   <div class="pairs">
-    for i, known in potter.known key i {
-      pot = known.pot else continue
+    for bowl in potter.targets key bowl.index {
+      pot = bowl.pot_in_doorway else continue
       <div class="pair">
         <figure class="pot">
           <PotPicture look={pot.finish} pattern={pot.recipe.pattern()} width={set_width}/>
           <figcaption>
             "Yours"
-            if not kiln.is_opening and known.score() is some(score) { " " <b>"{score}%"</b> }
+            if bowl.verdict is some(verdict) { " " <b>"{verdict.score}%"</b> }
           </figcaption>
         </figure>
         <figure>
-          <PotPicture look={known.bowl} pattern={known.bowl_pattern} width={set_width}/>
+          <PotPicture look={bowl.look} pattern={bowl.pattern} width={set_width}/>
           <figcaption>"Hers"</figcaption>
         </figure>
       </div>

@@ -4,8 +4,9 @@ import widgets/dialog
 import ../desk
 import ../kiln
 import ../potter
-import ../rules/finish { Finish }
-import ../rules/recipe { BowlIndex, Pots, Recipe }
+import ../rules/finish
+import ../rules/recipe { Pots, Recipe }
+import ../rules/target { Target }
 import ../studio
 import ./comparison { Comparison }
 import ./heat_dial { HeatDial }
@@ -35,15 +36,15 @@ pub view PotChoice() {
   <section class="panel" aria-label={desk.current.pots_title()}>
     <h2>{desk.current.pots_title()}</h2>
     if desk.is_set {
-      for i, known in potter.known key i {
-        mixed = studio.mixed_pots.recipe(BowlIndex(i))
-        <SetPot index={BowlIndex(i)} bowl={known.bowl} recipe={mixed}>
-          <Hint recipe={mixed} bowl={known.bowl}/>
+      for bowl in potter.targets key bowl.index {
+        mixed = studio.mixed_pots.recipe(bowl.index)
+        <SetPot bowl={bowl} recipe={mixed}>
+          <Hint recipe={mixed} bowl={bowl}/>
         </SetPot>
       }
     } else {
       <p class="recipe">{@chosen.label()}</p>
-      <Hint recipe={@chosen} bowl={studio.bowl}/>
+      <Hint recipe={@chosen} bowl={studio.target}/>
     }
     <HeatDial chosen={desk.progress.heat} on.choose={studio.set_heat(value)}/>
     <button class="primary" on.click={ask_to_fire()}>
@@ -53,19 +54,19 @@ pub view PotChoice() {
   </section>
 }
 
-view Hint(recipe: Recipe, bowl: Finish) {
+view Hint(recipe: Recipe, bowl: Target) {
   <p class="hint">
-    if studio.tiles.first_where(tile => tile.recipe == recipe) is some(tile) {
+    if potter.tiles.first_where(tile => tile.recipe == recipe) is some(tile) {
       "You’ve tested this recipe. The pot will be {tile.finish.name()}, "
-      "a {finish.kinship_for(tile.finish.likeness(bowl)).name} to {studio.name_of(bowl)}."
+      "a {finish.kinship_for(tile.finish.likeness(bowl.look)).name} to {studio.name_of(bowl)}."
     } else {
       "You haven’t tested this exact recipe, so it’s a leap of faith."
     }
   </p>
 }
 
-view SetPot(index: BowlIndex, bowl: Finish, recipe: Recipe, children: view()) {
-  <div class="set-pot" class.chosen={studio.bowl_index == index}>
+view SetPot(bowl: Target, recipe: Recipe, children: view()) {
+  <div class="set-pot" class.chosen={studio.is_chosen(bowl)}>
     <h3>"For {studio.name_of(bowl)}"</h3>
     <p class="recipe">{recipe.label()}</p>
     children()
@@ -98,25 +99,26 @@ pub view PotReport(chosen: Recipe) {
   <section class="panel" aria-label="Your pot">
     <h2>
       "Your pot"
-      if studio.judged_pot is some(pot) { " is " <i>{pot.finish.name()}</i> }
+      if studio.target.verdict is some(verdict) { " is " <i>{verdict.pot.finish.name()}</i> }
     </h2>
     <p class="recipe">{chosen.label()}</p>
-    if studio.judged_pot is some(pot) { <Comparison look={pot.finish}/> }
+    if studio.target.verdict is some(verdict) { <Comparison look={verdict.pot.finish}/> }
   </section>
 }
 
 pub view SetReport() {
   <section class="panel" aria-label={desk.current.pots_title()}>
     <h2>{desk.current.pots_title()}</h2>
-    for i, known in potter.known key i {
-      committed = desk.game_for(desk.current, BowlIndex(i)).pot else continue
-      <SetPot index={BowlIndex(i)} bowl={known.bowl} recipe={committed}>
-        if not kiln.is_opening and known.pot is some(pot) and known.score() is some(score) {
+    for bowl in potter.targets key bowl.index {
+      committed = desk.game_for(desk.current, bowl.index).pot else continue
+      <SetPot bowl={bowl} recipe={committed}>
+        if bowl.verdict is some(verdict) {
+          (look, score) = (verdict.pot.finish, verdict.score)
           <p class="result">
-            "It’s " <i>{pot.finish.name()}</i> ", a {finish.kinship_for(score).name} at "
+            "It’s " <i>{look.name()}</i> ", a {finish.kinship_for(score).name} at "
             <b>"{score}%"</b>
           </p>
-          if studio.bowl_index == i { <Comparison look={pot.finish}/> }
+          if studio.is_chosen(bowl) { <Comparison look={look}/> }
         }
       </SetPot>
     }
