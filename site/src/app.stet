@@ -4,7 +4,7 @@ import widgets/toasts
 import ./desk
 import ./hand
 import ./mixes
-import ./studio
+import ./shelves
 import ./views/advice { Advice }
 import ./views/bowl { Bowl, Bowls }
 import ./views/chart { Chart }
@@ -44,7 +44,7 @@ view Page() {
     <main key={desk.current} on.touchstart={hand.land(event.handle)}>
       <div class="table-side">
         if desk.is_set { <Bowls/> } else { <Bowl/> }
-        if studio.tile_in_hand is some(tile) { <Inspector tile={tile}/> } else { <Story/> }
+        if shelves.tile_in_hand is some(tile) { <Inspector tile={tile}/> } else { <Story/> }
       </div>
       <div class="bench" tabindex="-1">
         <Advice/>

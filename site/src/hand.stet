@@ -5,11 +5,14 @@ import widgets/toasts
 import ./chart/gesture { Gesture }
 import ./chart/layout
 import ./chart/scene { Scene }
+import ./choice
+import ./cup
 import ./desk
 import ./kiln
 import ./potter
 import ./rules/blend { Blend }
 import ./rules/point { Point }
+import ./shelves
 import ./studio
 
 var held: Gesture? = none
@@ -19,8 +22,7 @@ pub var hovered: Blend? = none
 
 // The load as it would be if the pointer were let go now.
 live load = match @held?.grip {
-  some(:raw_tile(lifted)) =>
-    desk.progress.load.map(it => if it == lifted { studio.mix } else { it })
+  some(:raw_tile(lifted)) => desk.progress.load.map(it => if it == lifted { cup.mix } else { it })
   else => desk.progress.load
 }
 
@@ -29,15 +31,15 @@ pub live shown = Scene {
   tiles: potter.tiles,
   heat: desk.progress.heat,
   load: @load,
-  mix: studio.mix,
-  in_hand: studio.tile_in_hand,
+  mix: cup.mix,
+  in_hand: shelves.tile_in_hand,
 }
 
 // A press this many percentage points outside the triangle still counts as on its edge.
 const slack = 5.0
 
 task let_go {
-  restart on desk.current, studio.bowl_index
+  restart on desk.current, choice.index
 
   @held = none
 }
@@ -62,7 +64,7 @@ pub fn hover(event: PointerEvent) { @hovered = blend_under(event) }
 pub fn move(event: PointerEvent) {
   hover(event)
   if edit @held is some(current) and current.pointer == event.id {
-    studio.drag_mix(current.follow(place_of(event)))
+    cup.drag_mix(current.follow(place_of(event)))
   }
 }
 
@@ -71,16 +73,16 @@ pub fn release(event: PointerEvent) {
   if ended.pointer != event.id { return }
 
   @held = none
-  studio.drop_mix()
+  cup.drop_mix()
   match ended.grip {
-    :raw_tile(lifted) => studio.move_tile(lifted, studio.mix)
-    :fired_tile(tile) if not ended.has_moved => studio.pick_up(tile)
+    :raw_tile(lifted) => studio.move_tile(lifted, cup.mix)
+    :fired_tile(tile) if not ended.has_moved => shelves.pick_up(tile)
     else => load_tile()
   }
 }
 
 pub fn cancel() {
-  if @held.take() is not none { studio.cancel_drag() }
+  if @held.take() is not none { cup.cancel_drag() }
 }
 
 // Whether the latest finger landed on a page that was still coasting from a swipe. It came to stop
@@ -109,8 +111,8 @@ pub fn follow_arrow(event: KeyEvent, from: Blend) -> Blend? {
 
 pub fn press_key(event: KeyEvent) {
   if is_for_browser(event) { return }
-  if follow_arrow(event, studio.mix) is some(next) {
-    studio.set_mix(next)
+  if follow_arrow(event, cup.mix) is some(next) {
+    cup.set_mix(next)
   } else if event.key == "Enter" {
     load_tile()
   } else if event.key == "Escape" {
@@ -120,7 +122,7 @@ pub fn press_key(event: KeyEvent) {
 
 fn load_tile() {
   if desk.stage != :testing { return }
-  if desk.progress.has_room() { studio.add_tile(studio.mix) } else { say_kiln_is_full() }
+  if desk.progress.has_room() { studio.add_tile(cup.mix) } else { say_kiln_is_full() }
 }
 
 // It isn't said again while it's still showing.

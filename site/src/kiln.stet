@@ -2,7 +2,7 @@
 import widgets/toasts
 import ./desk
 import ./rules/move { Move }
-import ./studio
+import ./shelves
 
 const test_firing_time = 1.5s
 pub const pot_firing_time = 3s
@@ -27,7 +27,7 @@ pub action fire_load() {
   shown = desk.progress.next_firing()
   await sleep(test_firing_time)
   desk.play(:fire_load(shown))
-  studio.put_down()
+  shelves.put_down()
   if not desk.progress.firings.has(shown) {
     toasts.show("Another tab changed the tiles or the heat, so these weren’t fired.")
   }

@@ -40,9 +40,11 @@ pub live puzzles: List<Puzzle> = @revealed.filter_map(it => it.answer)
 pub fn write_report() -> Text? { report.write(desk.current, @revealed) }
 
 fn target_at(index: BowlIndex) -> Target {
+  look = @known[index].bowl
   Target {
     index,
-    look: @known[index].bowl,
+    name: if desk.is_set { "the {look.surface.name} bowl" } else { "the bowl" },
+    look,
     pattern: @known[index].bowl_pattern,
     pot_in_doorway: @known[index].pot,
     verdict: if @revealed.get(index) is some(told) { Verdict.of(told) } else { none },

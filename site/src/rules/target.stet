@@ -8,6 +8,8 @@ import ./recipe { BowlIndex, Recipe }
 // Whatever is said about the pot comes from the verdict.
 pub data Target {
   index: BowlIndex,
+  // What a sentence calls it: "the bowl", or in a set, such as "the runny bowl".
+  name: Text,
   look: Finish,
   pattern: Int,
   pot_in_doorway: Piece?,

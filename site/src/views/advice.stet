@@ -1,9 +1,9 @@
 // A line above the chart that says what to do next.
+import ../choice
 import ../desk
 import ../kiln
 import ../potter
 import ../rules/finish { Likeness }
-import ../studio
 
 pub view Advice() { <p class="advice" role="status">{advice()}</p> }
 
@@ -16,7 +16,7 @@ fn advice() -> Text {
   match desk.stage {
     :testing => testing_advice()
     :choosing if desk.is_set =>
-      "The tiles are used up. Set the mix for {studio.name_of(studio.target)}, and then check the "
+      "The tiles are used up. Set the mix for {choice.bowl.name}, and then check the "
         + "other two. One heat fires them all."
     :choosing => "The tiles are used up. Choose a blend and a heat for your one pot."
     :sealed => "The kiln has cooled. There’s nothing left to do but look."
@@ -30,9 +30,9 @@ fn testing_advice() -> Text {
     return "Pick six blends on the chart. Spread them wide, to learn how the colors lie."
   }
 
-  if potter.tiles.any(tile => studio.kinship_of(tile) == :twin) {
+  if potter.tiles.any(tile => choice.kinship_of(tile) == :twin) {
     if desk.is_set {
-      return "You’ve fired a twin of {studio.name_of(studio.target)}! "
+      return "You’ve fired a twin of {choice.bowl.name}! "
         + "Test close around it, or turn to the other two."
     }
 
@@ -43,7 +43,7 @@ fn testing_advice() -> Text {
     return "Nothing has melted yet. Try more heat, or other blends."
   }
 
-  "Pick up each tile to compare it with {studio.name_of(studio.target)}, and then load six more."
+  "Pick up each tile to compare it with {choice.bowl.name}, and then load six more."
 }
 
 fn bowl_verdict(score: Likeness) -> Text {

@@ -1,11 +1,11 @@
 // The bowl that the potter left, or the three of a set.
+import ../choice
 import ../desk
 import ../potter
-import ../studio
 import ./pieces { PotPicture, set_width }
 
 pub view Bowl() {
-  live bowl = studio.target
+  live bowl = choice.bowl
 
   <figure class="bowl">
     <PotPicture look={@bowl.look} pattern={@bowl.pattern}/>
@@ -26,8 +26,8 @@ pub view Bowls() {
           type="radio"
           name="bowl"
           aria-label="The {bowl.look.surface.name} bowl"
-          checked={studio.is_chosen(bowl)}
-          on.change={studio.choose_bowl(bowl.index)}
+          checked={choice.is_chosen(bowl)}
+          on.change={choice.choose(bowl)}
         />
         <PotPicture look={bowl.look} pattern={bowl.pattern} width={set_width}/>
         <span class="finish-name">{bowl.look.name()}</span>

@@ -3,11 +3,11 @@ import browser
 import ../chart/marks
 import ../chart/scene
 import ../chart/slate
+import ../cup
 import ../desk
 import ../hand
 import ../paint/canvas
 import ../rules/finish { Surface }
-import ../studio
 
 pub view Chart() {
   task repaint {
@@ -34,7 +34,7 @@ pub view Chart() {
       <div class="triangle"></div>
     </div>
     if hand.hovered is some(mix) { <p class="readout" aria-hidden="true">{mix.label()}</p> }
-    <p class="sr-only" role="status">"Your mix is {studio.mix.label()}"</p>
+    <p class="sr-only" role="status">"Your mix is {cup.mix.label()}"</p>
     <Key/>
   </div>
 }

@@ -1,15 +1,15 @@
 // How a piece measures up to the bowl.
+import ../choice
 import ../paint/color { Color }
 import ../rules/finish { Finish, Kinship }
 import ../rules/notes { Feature, twin_offset }
-import ../studio
 
 // A gauge has the bowl in its middle, and each end is this many points of likeness away.
 const gauge_reach = 70
 const swatch_count = 21
 
 pub view Comparison(look: Finish) {
-  live bowl = studio.target.look
+  live bowl = choice.bowl.look
 
   <dl class="comparison">
     for feature in Feature.all {
@@ -32,7 +32,7 @@ pub view Comparison(look: Finish) {
 view Gauge(feature: Feature, offset: Int?) {
   for i in 0..swatch_count {
     paint =
-      swatch(feature, studio.target.look, (i * 2 + 1 - swatch_count) * gauge_reach / swatch_count)
+      swatch(feature, choice.bowl.look, (i * 2 + 1 - swatch_count) * gauge_reach / swatch_count)
     <span style.background-color="rgb({paint.red} {paint.green} {paint.blue})"></span>
   }
   <i class="goal" style.width="{along_gauge(twin_offset) - along_gauge(-twin_offset)}%"></i>

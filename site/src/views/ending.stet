@@ -2,10 +2,10 @@
 import browser
 import widgets/tabs
 import widgets/toasts
+import ../choice
 import ../desk
 import ../kiln
 import ../potter
-import ../studio
 import ./hidden_map { HiddenMap }
 import ./opening { Opening }
 
@@ -21,11 +21,11 @@ pub view Ending() {
     Window.scroll_into_view("opening")
   }
 
-  if studio.target.verdict is some(verdict) {
+  if choice.bowl.verdict is some(verdict) {
     <tabs.Panel id="ending">
       match @sight {
         :kiln => <Opening/>
-        :map => <HiddenMap bowls={potter.puzzles} index={studio.bowl_index} pot={verdict.pot}/>
+        :map => <HiddenMap bowls={potter.puzzles} index={choice.index} pot={verdict.pot}/>
       }
     </tabs.Panel>
     <footer>

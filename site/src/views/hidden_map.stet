@@ -4,6 +4,8 @@ import worker
 import ../chart/answer
 import ../chart/layout
 import ../chart/terrain
+import ../choice
+import ../cup
 import ../hand
 import ../paint/canvas
 import ../potter
@@ -11,7 +13,6 @@ import ../rules/blend { Blend }
 import ../rules/game { Piece }
 import ../rules/puzzle { Puzzle }
 import ../rules/recipe { Heat, BowlIndex, Recipe }
-import ../studio
 import ./heat_dial { HeatDial }
 
 const terrain_width = 1050
@@ -57,7 +58,7 @@ pub view HiddenMap(bowls: [Puzzle], index: BowlIndex, pot: Piece) {
   fn point(event: PointerEvent) {
     // Reading the map changes no mix and no game.
     claim never uses Storage.set
-    claim studio.drag_mix never called
+    claim cup.drag_mix never called
 
     if @finger == event.id {
       if hand.blend_under(event) is some(mix) { @probed = mix }
@@ -113,7 +114,7 @@ pub view HiddenMap(bowls: [Puzzle], index: BowlIndex, pot: Piece) {
       </p>
     </div>
     <ul class="key">
-      twin = if bowls.size > 1 { "{studio.target.look.surface.name} twin" } else { "twin" }
+      twin = if bowls.size > 1 { "{choice.bowl.look.surface.name} twin" } else { "twin" }
       <li>
         <b class="star">"★"</b>if bowls.size > 1 { "Her three blends" } else { "Her blend" }
       </li>

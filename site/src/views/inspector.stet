@@ -1,4 +1,5 @@
 // One fired tile, held up to the bowl.
+import ../choice
 import ../desk
 import ../kiln
 import ../potter
@@ -8,7 +9,7 @@ import ./comparison { Comparison, Dots }
 import ./pieces { TilePicture }
 
 pub view Inspector(tile: Piece) {
-  live kinship = studio.kinship_of(tile)
+  live kinship = choice.kinship_of(tile)
 
   <section class="inspector panel" aria-label="The tile in your hand">
     <header>
@@ -17,8 +18,8 @@ pub view Inspector(tile: Piece) {
         <h2 class="finish-name">{tile.finish.name()}</h2>
         <p class="recipe">{tile.recipe.label()}</p>
         <p class="kinship">
-          "A {@kinship.name} to {studio.name_of(studio.target)}, at "
-          <b>"{studio.likeness_of(tile)}%"</b> " "
+          "A {@kinship.name} to {choice.bowl.name}, at "
+          <b>"{choice.likeness_of(tile)}%"</b> " "
           <Dots kinship={@kinship}/>
         </p>
         if desk.progress.pot is none {
@@ -31,7 +32,7 @@ pub view Inspector(tile: Piece) {
     if desk.is_set {
       <ul class="likenesses" aria-label="Its likeness to each bowl">
         for bowl in potter.targets key bowl.index {
-          <li class.chosen={studio.is_chosen(bowl)}>
+          <li class.chosen={choice.is_chosen(bowl)}>
             "{bowl.look.surface.name} " <b>"{tile.finish.likeness(bowl.look)}%"</b>
           </li>
         }

@@ -1,9 +1,9 @@
 // Sliders for the blend in the mixing cup.
 import browser
 import icons { Icon }
+import ../cup
 import ../hand
 import ../rules/blend { Bucket, Share }
-import ../studio
 
 pub view Mixer() {
   // The two buckets that were set last. The one that was set before this one stays as it is.
@@ -16,7 +16,7 @@ pub view Mixer() {
   fn pour(bucket: Bucket, share: Share) {
     @pouring = bucket
     kept = if bucket == @latest { @earlier } else { @latest }
-    studio.drag_mix(studio.mix.with_share(bucket, share, kept))
+    cup.drag_mix(cup.mix.with_share(bucket, share, kept))
   }
 
   fn finish() {
@@ -26,11 +26,11 @@ pub view Mixer() {
       @latest = bucket
     }
 
-    studio.drop_mix()
+    cup.drop_mix()
   }
 
   fn call_off() {
-    if @pouring.take() is not none { studio.cancel_drag() }
+    if @pouring.take() is not none { cup.cancel_drag() }
   }
 
   <div class="mixer" role="group" aria-label="Your mix">
@@ -46,7 +46,7 @@ pub view Mixer() {
 }
 
 view Measure(bucket: Bucket, on.pour: Share, on.finish, on.call_off) {
-  live share = studio.mix.share(bucket)
+  live share = cup.mix.share(bucket)
 
   // The browser moves a slider as soon as a finger lands, though that may be the start of a scroll.
   // So that share is held back, and counts only if it was a tap. Once the page is scrolling, a

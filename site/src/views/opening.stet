@@ -1,13 +1,13 @@
 // The big kiln, from the pot's firing until it's open.
 import browser
 import math { pi }
+import ../choice
 import ../desk
 import ../kiln { opening_time, pot_firing_time }
 import ../paint/brickwork
 import ../paint/canvas
 import ../potter
 import ../rules/finish
-import ../studio
 import ./pieces { PotPicture, set_width }
 
 pub view Opening() {
@@ -33,7 +33,7 @@ pub view Opening() {
   <div id="opening">
     <div class="big-kiln">
       <div class="chamber"></div>
-      if studio.target.pot_in_doorway is some(pot) {
+      if choice.bowl.pot_in_doorway is some(pot) {
         if desk.is_set {
           <Pairs/>
         } else {

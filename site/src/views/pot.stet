@@ -1,6 +1,8 @@
 // The panel for the one full pot, or a set's three: choosing the recipe, and then how it came out.
 import icons { Icon }
 import widgets/dialog
+import ../choice
+import ../cup
 import ../desk
 import ../kiln
 import ../potter
@@ -12,7 +14,7 @@ import ./comparison { Comparison }
 import ./heat_dial { HeatDial }
 
 pub view PotChoice() {
-  live chosen = Recipe { blend: studio.mix, heat: desk.progress.heat }
+  live chosen = Recipe { blend: cup.mix, heat: desk.progress.heat }
 
   // An action outlasts its view, so the question has to be withdrawn if the player goes to another
   // bowl, or another tab commits the pot.
@@ -25,7 +27,7 @@ pub view PotChoice() {
     skip if running
 
     if desk.is_set {
-      asked = studio.mixed_pots
+      asked = cup.pots
       if await is_sure_of_set(asked) { kiln.fire_pots(:commit_set(asked)) }
     } else {
       asked = @chosen
@@ -37,14 +39,14 @@ pub view PotChoice() {
     <h2>{desk.current.pots_title()}</h2>
     if desk.is_set {
       for bowl in potter.targets key bowl.index {
-        mixed = studio.mixed_pots.recipe(bowl.index)
+        mixed = cup.pots.recipe(bowl.index)
         <SetPot bowl={bowl} recipe={mixed}>
           <Hint recipe={mixed} bowl={bowl}/>
         </SetPot>
       }
     } else {
       <p class="recipe">{@chosen.label()}</p>
-      <Hint recipe={@chosen} bowl={studio.target}/>
+      <Hint recipe={@chosen} bowl={choice.bowl}/>
     }
     <HeatDial chosen={desk.progress.heat} on.choose={studio.set_heat(value)}/>
     <button class="primary" on.click={ask_to_fire()}>
@@ -58,7 +60,7 @@ view Hint(recipe: Recipe, bowl: Target) {
   <p class="hint">
     if potter.tiles.first_where(tile => tile.recipe == recipe) is some(tile) {
       "You’ve tested this recipe. The pot will be {tile.finish.name()}, "
-      "a {finish.kinship_for(tile.finish.likeness(bowl.look)).name} to {studio.name_of(bowl)}."
+      "a {finish.kinship_for(tile.finish.likeness(bowl.look)).name} to {bowl.name}."
     } else {
       "You haven’t tested this exact recipe, so it’s a leap of faith."
     }
@@ -66,8 +68,8 @@ view Hint(recipe: Recipe, bowl: Target) {
 }
 
 view SetPot(bowl: Target, recipe: Recipe, children: view()) {
-  <div class="set-pot" class.chosen={studio.is_chosen(bowl)}>
-    <h3>"For {studio.name_of(bowl)}"</h3>
+  <div class="set-pot" class.chosen={choice.is_chosen(bowl)}>
+    <h3>"For {bowl.name}"</h3>
     <p class="recipe">{recipe.label()}</p>
     children()
   </div>
@@ -99,10 +101,10 @@ pub view PotReport(chosen: Recipe) {
   <section class="panel" aria-label="Your pot">
     <h2>
       "Your pot"
-      if studio.target.verdict is some(verdict) { " is " <i>{verdict.pot.finish.name()}</i> }
+      if choice.bowl.verdict is some(verdict) { " is " <i>{verdict.pot.finish.name()}</i> }
     </h2>
     <p class="recipe">{chosen.label()}</p>
-    if studio.target.verdict is some(verdict) { <Comparison look={verdict.pot.finish}/> }
+    if choice.bowl.verdict is some(verdict) { <Comparison look={verdict.pot.finish}/> }
   </section>
 }
 
@@ -118,7 +120,7 @@ pub view SetReport() {
             "It’s " <i>{look.name()}</i> ", a {finish.kinship_for(score).name} at "
             <b>"{score}%"</b>
           </p>
-          if studio.is_chosen(bowl) { <Comparison look={look}/> }
+          if choice.is_chosen(bowl) { <Comparison look={look}/> }
         }
       </SetPot>
     }

@@ -1,15 +1,16 @@
 // The fired tiles, with a shelf for each firing.
+import ../choice
 import ../desk
 import ../rules/game { Piece, firing_count, tiles_per_firing }
 import ../rules/recipe { Heat }
-import ../studio
+import ../shelves
 import ./comparison { Dots }
 import ./pieces { Shares, TilePicture }
 
 pub view Rack() {
   <section class="rack" aria-label="Fired tiles">
     for index in 0..firing_count {
-      if studio.shelves.get(index) is some(tiles) {
+      if shelves.by_firing.get(index) is some(tiles) {
         <Shelf tiles={tiles} heat={desk.progress.firings[index].heat} firing_number={index + 1}/>
       } else {
         <div class="shelf unused">
@@ -33,13 +34,13 @@ view Shelf(tiles: [Piece], heat: Heat, firing_number: Int) {
 }
 
 view FiredTile(tile: Piece) {
-  live kinship = studio.kinship_of(tile)
+  live kinship = choice.kinship_of(tile)
 
   <button
     class="plain fired-tile"
     aria-label="{tile.recipe.label()}: {tile.finish.name()}, a {@kinship.name}"
-    aria-pressed={studio.tile_in_hand == tile}
-    on.click={studio.pick_up(tile.recipe)}
+    aria-pressed={shelves.tile_in_hand == tile}
+    on.click={shelves.pick_up(tile.recipe)}
   >
     <TilePicture piece={tile}/>
     <span class="stamp"><Dots kinship={@kinship}/></span>

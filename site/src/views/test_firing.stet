@@ -1,5 +1,6 @@
 // A test firing's panel: the tiles that are loaded, the heat, and the button that fires them.
 import icons { Icon }
+import ../cup
 import ../desk
 import ../kiln
 import ../rules/blend { Blend }
@@ -29,10 +30,7 @@ pub view TestFiring() {
       }
     </ol>
     <div class="pair">
-      <button
-        disabled={@missing == 0 or @load.has(studio.mix)}
-        on.click={studio.add_tile(studio.mix)}
-      >
+      <button disabled={@missing == 0 or @load.has(cup.mix)} on.click={studio.add_tile(cup.mix)}>
         <Icon name={icons.plus}/>"Add this mix"
       </button>
       <button disabled={@missing == 0} on.click={studio.fill_load()}>
