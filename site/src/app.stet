@@ -2,7 +2,8 @@ import site
 import widgets/dialog
 import widgets/toasts
 import ./desk
-import ./hand
+import ./input/hand
+import ./input/touch
 import ./mixes
 import ./shelves
 import ./views/advice { Advice }
@@ -41,7 +42,7 @@ view Page() {
   <div class="studio dark">
     <Unsaved/>
     <Masthead/>
-    <main key={desk.current} on.touchstart={hand.land(event.handle)}>
+    <touch.Table key={desk.current} on.caught_scroll={hand.cancel()}>
       <div class="table-side">
         if desk.is_set { <Bowls/> } else { <Bowl/> }
         if shelves.tile_in_hand is some(tile) { <Inspector tile={tile}/> } else { <Story/> }
@@ -60,7 +61,7 @@ view Page() {
         }
         <Rack/>
       </div>
-    </main>
+    </touch.Table>
     <toasts.ToastList/>
     <dialog.ConfirmDialog/>
   </div>

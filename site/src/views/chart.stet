@@ -5,7 +5,8 @@ import ../chart/scene
 import ../chart/slate
 import ../cup
 import ../desk
-import ../hand
+import ../input/hand
+import ../input/triangle
 import ../paint/canvas
 import ../rules/finish { Surface }
 
@@ -27,13 +28,13 @@ pub view Chart() {
       on.pointermove={hand.move(event)}
       on.pointerup={hand.release(event)}
       on.pointercancel={hand.cancel()}
-      on.pointerleave={hand.leave()}
+      on.pointerleave={triangle.leave()}
       on.keydown={hand.press_key(event)}
     >
       <canvas id="chart" width="1200" height="1120" aria-hidden="true"></canvas>
       <div class="triangle"></div>
     </div>
-    if hand.hovered is some(mix) { <p class="readout" aria-hidden="true">{mix.label()}</p> }
+    if triangle.hovered is some(mix) { <p class="readout" aria-hidden="true">{mix.label()}</p> }
     <p class="sr-only" role="status">"Your mix is {cup.mix.label()}"</p>
     <Key/>
   </div>

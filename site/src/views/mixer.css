@@ -25,7 +25,7 @@ button {
   touch-action: manipulation;
 }
 
-input { grid-area: 1 / 2; width: 100%; min-width: 0; accent-color: var(--bucket) }
+.slider { grid-area: 1 / 2; width: 100%; min-width: 0; accent-color: var(--bucket) }
 
 .bucket-a { --bucket: #c3ccd2 }
 .bucket-b { --bucket: #d9b27c }
@@ -36,7 +36,7 @@ input { grid-area: 1 / 2; width: 100%; min-width: 0; accent-color: var(--bucket)
   @container (width >= 27rem) {
     .mixer { grid-template-columns: repeat(3, minmax(0, 1fr)); gap: 4% }
     .measure { grid-template-columns: 1fr auto auto auto; column-gap: 0 }
-    input { grid-area: 2 / 1 / auto / -1 }
+    .slider { grid-area: 2 / 1 / auto / -1 }
     button { width: 1.625rem }
   }
 }

@@ -1,8 +1,7 @@
 // Sliders for the blend in the mixing cup.
-import browser
 import icons { Icon }
 import ../cup
-import ../hand
+import ../input/touch { Slider }
 import ../rules/blend { Bucket, Share }
 
 pub view Mixer() {
@@ -48,30 +47,6 @@ pub view Mixer() {
 view Measure(bucket: Bucket, on.pour: Share, on.finish, on.call_off) {
   live share = cup.mix.share(bucket)
 
-  // The browser moves a slider as soon as a finger lands, though that may be the start of a scroll.
-  // So that share is held back, and counts only if it was a tap. Once the page is scrolling, a
-  // finger has touch events but no pointer events.
-  var may_be_scrolling = false
-  var held_back: Share? = none
-
-  fn slide(to: Share) {
-    if not @may_be_scrolling { return on.pour(to) }
-
-    @held_back = to
-    slider = document.element(".bucket-{bucket.name} input").as<HTMLInputElement>() else return
-    slider.value = "{@share}"
-  }
-
-  fn lift() {
-    if @held_back.take() is some(tapped) and not hand.has_caught_scroll { on.pour(tapped) }
-    on.finish()
-  }
-
-  fn end_touch() {
-    @may_be_scrolling = false
-    @held_back = none
-  }
-
   fn nudge(to: Share) {
     on.pour(to)
     on.finish()
@@ -96,25 +71,13 @@ view Measure(bucket: Bucket, on.pour: Share, on.finish, on.call_off) {
     >
       <Icon name={icons.plus}/>
     </button>
-    <input
-      type="range"
-      min="0"
-      max="100"
+    <Slider
+      class="slider"
       aria-label="Bucket {bucket.letter}"
-      value={@share}
-      on.input={slide(value)}
-      on.change={on.finish()}
-      // A drag that ends where it began brings no change, but may have moved the other shares.
-      on.pointerup={lift()}
-      on.touchstart={@may_be_scrolling = true}
-      on.touchmove={@held_back = none}
-      on.pointermove={@may_be_scrolling = false}
-      on.pointercancel={
-        @may_be_scrolling = event.touch or event.pen
-        on.call_off()
-      }
-      on.touchend={end_touch()}
-      on.touchcancel={end_touch()}
+      share={@share}
+      on.slide={on.pour(value)}
+      on.finish={on.finish()}
+      on.call_off={on.call_off()}
     />
   </div>
 }

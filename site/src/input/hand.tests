@@ -1,5 +1,5 @@
 import test_tabs { css, wait }
-import ./helpers {
+import ../helpers {
   blend_of, board, click_chart, fire_ring, load_shown, mix_shown, open_studio, point_at, rack_shown,
   spot, spot_outside,
 }
