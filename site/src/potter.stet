@@ -22,7 +22,7 @@ live mystery = mystery_of(desk.current)
 live known = clues_to(@mystery)
 
 // The clues have the ending as soon as the kiln is opened, but it's held back until the last brick
-// of the door is out. Everything below that tells of the ending comes from here.
+// of the door is out. Every score, verdict and recipe of hers that the table shows comes from here.
 live revealed: List<Clues> = if kiln.is_opening { [] } else { @known }
 
 pub live tiles: List<Piece> = clues.fired_tiles(@known)

@@ -8,7 +8,7 @@ import ../rules/game { Game, Piece }
 import ../rules/point { Point }
 import ../rules/puzzle { Puzzle }
 import ../rules/puzzle_set { PuzzleSet }
-import ../rules/recipe { Heat, BowlIndex }
+import ../rules/recipe { BowlIndex, Heat }
 import ../rules/set_game { SetGame }
 import ./buckets
 import ./layout

@@ -80,8 +80,8 @@ pub fn read<B: Book>(text: Str) -> B? {
 pub fn is_sound<B: Book>(text: Str) -> Bool { json.try_decode<B>(text) is not none }
 
 // The two books follow. They're saved apart, since a page from before sets would write the bowls'
-// save back without the sets. Each is a record of its own, since `stet accept` can't follow two
-// saves of one generic type. In both, `latest` is the game that was last worked on.
+// save back without the sets. Each is a record of its own, since `stet accept` couldn't compare a
+// generic one with the old saves. In both, `latest` is the game that was last worked on.
 
 pub type BowlBook {
   pub readonly games: Map<BowlNumber, Game> = Map(),

@@ -11,7 +11,7 @@ import ../paint/canvas
 import ../potter
 import ../rules/game { Piece }
 import ../rules/puzzle { Puzzle }
-import ../rules/recipe { Heat, BowlIndex, Recipe }
+import ../rules/recipe { BowlIndex, Heat, Recipe }
 import ./heat_dial { HeatDial }
 
 const terrain_width = 1050
