@@ -79,9 +79,8 @@ These rules are proved.
 
 These rules are tested.
 
-- Every bowl and set has a target, since the search for a fair one succeeds for each number.
-- A number always means the same bowl or set. Fingerprints pin each bowl's recipe, its finish and
-  21 other pieces with their scores, and the whole maps of the first eight.
+- The search for a fair target succeeds for every bowl and set.
+- A number always means the same bowl or set, which a fingerprint of each one pins.
 - No set has the glaze of a bowl or of another set.
 - Of the first 500 bowls, a simulated player who follows the gauges makes a twin of at least four in
   five, and a blind guess of under one in fifty. Given her heat and a ring of tiles for each bowl,
@@ -194,8 +193,7 @@ These rules are tested.
   where the page opens.
 - Each bowl remembers the mix that was last set for it, by any control. A drag counts once it's let
   go, and one that the browser interrupts is called off.
-- Each tab takes up the remembered mixes when it arrives at a game or reloads, and then keeps its
-  own.
+- A tab takes up the remembered mixes on arriving or reloading, and then keeps its own.
 - A bowl whose mix is missing or can't be read starts at 34·33·33, and its game is still played.
 
 ### Addresses and saves
@@ -207,12 +205,12 @@ These rules are tested.
 - **Another bowl**, **Next bowl** and **Next set** open the next game of their kind that's
   unfinished, and the last number is followed by the first. **Try a set** opens the first unfinished
   set, and inside a set, **Another bowl** opens the first unfinished bowl.
-- Games are saved in the browser, are shared by its tabs, and outlast its being killed. The single
+- The browser saves the games for all its tabs, and keeps them even if it's killed. The single
   bowls have one save and the sets another, and playing a set leaves the bowls' save as it was.
 - A save from the first release is read too, and the first move copies it to where games are kept
   now.
-- A saved game that breaks the rules starts afresh, and the others are still read. The page says so,
-  and keeps a copy of the damaged save when it next writes over it.
+- Each game is checked as it's read. One that breaks the rules starts afresh, and the others are
+  still read. The page says so, and keeps a copy of the damaged save when it next writes over it.
 - While a tab has a move or a mix that isn't saved, in any game, a bar across the top says so. It
   can't be dismissed, and goes when everything is saved, or on a reload. It has a row of its own, so
   the page scrolls under it and dialogs open below it.
@@ -254,8 +252,8 @@ never coasts, so that was tried by hand, as were a slow double click and a real 
   as it was, it keeps its steps.
 - If a save is cut short, or otherwise isn't JSON, every game in it starts afresh. The page has no
   way to bring back the copy that it keeps.
-- Once the first release's save has been copied, moves in a tab of that release aren't seen. A move
-  in a tab from before sets doesn't count as playing later than a set.
+- Once the first release's save has been copied, moves in a tab of that release are dropped with no
+  notice. A move in a tab from before sets doesn't count as playing later than a set.
 - If the browser's graphics restart, the pictures are blank until a reload.
 - In forced colors, nothing marks a set's chosen bowl. On white, the key's signs and the blend under
   the rack's chosen tile are hard to see.
